@@ -1,0 +1,81 @@
+// A loom as it really stands, which may not be as the pattern says, and the cloth that it weaves.
+import ./pattern { Frame, Pattern, Pedal, Ties, max_frames }
+import ./yarn { Yarn }
+
+// What has become of a thread on its way through the frames.
+pub type Path = through(Frame) | broken_heddle(Frame) | no_heddle | snapped
+
+// Whether a thread crosses a neighbor between its heddle and the reed, and if so from which side.
+pub type Lean = straight | from_left | from_right
+
+pub data Thread { yarn: Yarn, path: Path, lean: Lean = :straight }
+
+// What the weaver's feet did at one row, in place of the step that was due.
+pub type Misstep = pressed(Pedal) | skipped | doubled
+pub data Stumble { row: Size, misstep: Misstep }
+
+pub data Loom {
+  threads: List<Thread>,  // These are in the order that they pass through the reed.
+  ties: Ties,
+  is_hung: [Bool; max_frames],  // A frame whose hanging cord is slack never rises.
+  steps: List<Pedal>,
+  stumble: Stumble?,
+} where steps.size > 0
+
+// One place in the cloth, where a row meets a lengthwise thread or the gap that it has left.
+pub type Crossing = thread_on_top(Yarn) | weft_on_top(Yarn) | gap
+
+pub fn intended_thread(pattern: Pattern, thread: Size) -> Thread {
+  Thread { yarn: pattern.warp[thread], path: :through(pattern.frame_of(thread)) }
+}
+
+// The loom that's set up just as the pattern says.
+pub fn Loom.intended(pattern: Pattern) -> Loom {
+  Loom {
+    threads: List.filled_by(pattern.width(), thread => intended_thread(pattern, thread)),
+    ties: pattern.ties,
+    is_hung: [true; max_frames],
+    steps: pattern.steps,
+    stumble: none,
+  }
+}
+
+// The pedal that's pressed for a row. After a skipped or a doubled step, every later row is one
+// step ahead or behind.
+pub fn Loom.pedal_of(self, row: Size) -> Pedal {
+  count = @steps.size
+  step = row % count
+  stumble = @stumble else return @steps[step]
+  match stumble.misstep {
+    :pressed(pedal) if row == stumble.row => pedal
+    :skipped if row >= stumble.row => @steps[(step + 1) % count]
+    :doubled if row >= stumble.row => @steps[(step + count - 1) % count]
+    else => @steps[step]
+  }
+}
+
+pub fn Loom.raises(self, pedal: Pedal, frame: Frame) -> Bool {
+  @ties[pedal][frame] and @is_hung[frame]
+}
+
+// Every picture of cloth, and every comparison of two cloths, comes from this one function.
+pub fn Loom.crossing(self, thread: Size, row: Size) -> Crossing {
+  Thread { yarn, path, .. } = @threads[thread]
+  match path {
+    :through(frame) if @raises(@pedal_of(row), frame) => :thread_on_top(yarn)
+    :snapped => :gap
+    else => :weft_on_top(yarn)
+  }
+}
+
+// With no mistake, a thread is on top just where the row's pedal is tied to the thread's frame.
+pub proof fn weaves_the_pattern(pattern: Pattern, thread: Size, row: Size) {
+  require thread < pattern.width()
+
+  spec yarn = pattern.warp[thread]
+  spec frame = pattern.threading[thread % pattern.threading.size]
+  spec pedal = pattern.steps[row % pattern.steps.size]
+
+  claim Loom.intended(pattern).crossing(thread, row)
+    == if pattern.ties[pedal][frame] { Crossing.thread_on_top(yarn) } else { :weft_on_top(yarn) }
+}

@@ -1,0 +1,28 @@
+import ./helpers { picture, twill }
+
+fn stumbling(misstep: Misstep) -> Loom {
+  Loom { ..Loom.intended(twill()), stumble: Stumble { row: 1, misstep } }
+}
+
+test "a twill's floats move over by one thread in each row, and then start again" {
+  expect picture(Loom.intended(twill()), rows: 5)
+    == ["rr..gg..", ".rr..gg.", "..rr..gg", "r..rg..g", "rr..gg.."]
+}
+
+test "a wrong pedal changes one row" {
+  expect picture(stumbling(:pressed(3))) == ["rr..gg..", "r..rg..g", "..rr..gg", "r..rg..g"]
+}
+
+test "a skipped step brings every later row forward" {
+  expect picture(stumbling(:skipped)) == ["rr..gg..", "..rr..gg", "r..rg..g", "rr..gg.."]
+}
+
+test "a doubled step weaves the row before again, and holds back every later row" {
+  expect picture(stumbling(:doubled)) == ["rr..gg..", "rr..gg..", ".rr..gg.", "..rr..gg"]
+}
+
+test "the cloth is two or more whole rounds of the pedals" {
+  expect twill().length() == 28
+  expect Pattern { ..twill(), steps: [0, 1, 2] }.length() == 30
+  expect Pattern { ..twill(), steps: List.filled(50, 0) }.length() == 100
+}

@@ -1,0 +1,62 @@
+// What the weaver means to weave. Threads and pedals are numbered from her left, and frames from
+// the front. The code counts them from 0, and only the page's words count from 1.
+import json { Json }
+import ./yarn { Yarn }
+
+pub const max_frames = 8
+pub const max_pedals = 10
+pub const max_threads = 2000
+pub const max_steps = 120
+
+// The page weaves at least this many rows, so that a flaw's rhythm can be seen.
+const min_rows = 28
+
+pub type Frame = Int where 0 <= it < max_frames
+pub type Pedal = Int where 0 <= it < max_pedals
+
+// For each frame, whether one pedal has a cord tied to it.
+pub type Cords = [Bool; max_frames]
+pub type Ties = [Cords; max_pedals]
+
+pub data Pattern {
+  name: Text,
+  frames: Int,
+  pedals: Int,
+  warp: List<Yarn>,        // The color of each lengthwise thread.
+  threading: List<Frame>,  // The frame that lifts each thread. It repeats across the warp.
+  ties: Ties,
+  steps: List<Pedal>,  // The pedal for each row. It repeats along the cloth.
+  weft: Yarn,
+}
+  where 2 <= frames <= max_frames
+    and 2 <= pedals <= max_pedals
+    and 2 <= warp.size <= max_threads
+    and 1 <= threading.size <= max_threads
+    and 1 <= steps.size <= max_steps
+    and threading.all(frame => frame < frames)
+    and steps.all(pedal => pedal < pedals)
+
+pub Pattern is Json
+
+pub fn Pattern.width(self) -> Int { @warp.size }
+
+// The number of rows that the page weaves, which is always two or more whole rounds of the pedals.
+pub fn Pattern.length(self) -> Int { max(2, min_rows.ceil_div(@steps.size)) * @steps.size }
+
+pub fn Pattern.frame_of(self, thread: Size) -> Frame { @threading[thread % @threading.size] }
+
+pub fn Pattern.step_of(self, row: Size) -> Size { row % @steps.size }
+
+pub fn Pattern.pedal_of(self, row: Size) -> Pedal { @steps[@step_of(row)] }
+
+// Makes the ties from a list of the frames that each pedal raises.
+pub fn ties_of(raised: [List<Frame>]) -> Ties {
+  require raised.size <= max_pedals
+
+  var ties = [[false; max_frames]; max_pedals]
+  for pedal, frames in raised {
+    for frame in frames { ties[pedal][frame] = true }
+  }
+
+  ties
+}
