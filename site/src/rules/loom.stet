@@ -40,6 +40,19 @@ pub fn Loom.intended(pattern: Pattern) -> Loom {
   }
 }
 
+// Puts the thread at one place of every repeat on a frame.
+pub fn Loom.thread_each(edit self, place: Size, repeat: Size, frame: Frame) {
+  require repeat > 0
+
+  @threads = List.filled_by(@threads.size, at => {
+    if at % repeat == place {
+      Thread { ..@threads[at], path: :through(frame) }
+    } else {
+      @threads[at]
+    }
+  })
+}
+
 // The pedal that's pressed for a row. After a skipped or a doubled step, every later row is one
 // step ahead or behind.
 pub fn Loom.pedal_of(self, row: Size) -> Pedal {
