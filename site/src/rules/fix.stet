@@ -1,0 +1,77 @@
+// What the weaver does at the loom to undo a mistake.
+import ./loom { Loom }
+import ./mistake { Mistake }
+import ./pattern { Frame, Pattern, Pedal }
+
+pub type Fix =
+  | rethread(thread: Size, frame: Frame)
+  | new_heddle(thread: Size, frame: Frame)
+  | join(thread: Size, frame: Frame)
+  | uncross(thread: Size)  // This fix and the next are for a thread and the one to its right.
+  | swap_heddles(thread: Size)
+  | rethread_each(place: Size, repeat: Size, frame: Frame)
+  | rehang(frame: Frame)
+  | tie(pedal: Pedal, frame: Frame)
+  | untie(pedal: Pedal, frame: Frame)
+  | move_tie(pedal: Pedal, from: Frame, to: Frame)
+  | correct_step(step: Size, pedal: Pedal)
+  | reweave(row: Size)
+
+pub fn fix_for(mistake: Mistake, pattern: Pattern) -> Fix {
+  require mistake.is_possible(pattern)
+  claim result.made_on(mistake.loom(pattern)) == Loom.intended(pattern)
+
+  match mistake {
+    :wrong_frame(thread, _) | :no_heddle(thread) => :rethread(thread, pattern.frame_of(thread))
+    :broken_heddle(thread) => :new_heddle(thread, pattern.frame_of(thread))
+    :snapped(thread) => :join(thread, pattern.frame_of(thread))
+    :crossed(thread) => :uncross(thread)
+    :swapped(thread) => :swap_heddles(thread)
+    :wrong_in_each_repeat(place, _) =>
+      :rethread_each(place, pattern.threading.size, pattern.threading[place])
+    :slack_frame(frame) => :rehang(frame)
+    :loose_tie(pedal, frame) => :tie(pedal, frame)
+    :extra_tie(pedal, frame) => :untie(pedal, frame)
+    :moved_tie(pedal, from, to) => :move_tie(pedal, to, from)
+    :wrong_step(step, _) => :correct_step(step, pattern.steps[step])
+    :stumble(stumble) => :reweave(stumble.row)
+  }
+}
+
+// The loom after the fix has been made. It doesn't look at the pattern, so a fix for some other
+// mistake leaves the flaw in place, and may add one.
+pub fn Fix.made_on(self, before: Loom) -> Loom {
+  var loom = before
+  match self {
+    :rethread(thread, frame) | :new_heddle(thread, frame) => {
+      if loom.threads[thread].path != :snapped { loom.threads[thread].path = :through(frame) }
+    }
+    :join(thread, frame) => {
+      if loom.threads[thread].path == :snapped { loom.threads[thread].path = :through(frame) }
+    }
+    :uncross(thread) => {
+      if loom.threads[thread].lean == :from_right {
+        loom.threads.swap(thread, thread + 1)
+        loom.threads[thread].lean = :straight
+        loom.threads[thread + 1].lean = :straight
+      }
+    }
+    :swap_heddles(thread) => {
+      loom.threads[thread].path = before.threads[thread + 1].path
+      loom.threads[thread + 1].path = before.threads[thread].path
+    }
+    :rethread_each(place, repeat, frame) => loom.thread_each(place, repeat, frame)
+    :rehang(frame) => loom.is_hung[frame] = true
+    :tie(pedal, frame) => loom.ties[pedal][frame] = true
+    :untie(pedal, frame) => loom.ties[pedal][frame] = false
+    :move_tie(pedal, from, to) => {
+      loom.ties[pedal][from] = false
+      loom.ties[pedal][to] = true
+    }
+    :correct_step(step, pedal) => loom.steps[step] = pedal
+    // Taking the cloth back to a row undoes a stumble in that row or in any later one.
+    :reweave(row) => if loom.stumble is some(stumble) and stumble.row >= row { loom.stumble = none }
+  }
+
+  loom
+}
