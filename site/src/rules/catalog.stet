@@ -3,8 +3,11 @@ import ./loom { Stumble }
 import ./mistake { Mistake }
 import ./pattern { Frame, Pattern, Pedal, max_frames, max_pedals }
 
-pub fn all_mistakes(pattern: Pattern) -> List<Mistake> {
-  claim every mistake: Mistake { result.has(mistake) == mistake.is_possible(pattern) }
+pub type Catalog { pub readonly pattern: Pattern, pub readonly mistakes: List<Mistake> }
+  claim every mistake: Mistake { @mistakes.has(mistake) == mistake.is_possible(@pattern) }
+
+pub fn Catalog.new(pattern: Pattern) -> Catalog {
+  claim result.pattern == pattern
 
   var found = List<Mistake>()
   for number in 0..max(pattern.width(), max(pattern.length(), max_pedals)) {
@@ -15,7 +18,7 @@ pub fn all_mistakes(pattern: Pattern) -> List<Mistake> {
     found += numbered(number).filter(mistake => mistake.is_possible(pattern))
   }
 
-  found
+  Catalog { pattern, mistakes: found }
 }
 
 // The number of the thread, frame, pedal or row that a mistake is listed under.

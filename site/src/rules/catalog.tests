@@ -5,10 +5,10 @@ test "each mistake is listed once" {
   repeats_and_frames = 4 * 3 + 4
   ties = 8 + 8 + 4 * 4
   rows = 4 * 3 + 28 * 3 + 27 * 2
-  expect all_mistakes(twill()).size == threads + repeats_and_frames + ties + rows
+  expect Catalog(twill()).mistakes.size == threads + repeats_and_frames + ties + rows
 }
 
 test "a threading that doesn't repeat has no mistake in each repeat" {
   pattern = Pattern { ..twill(), threading: [0, 1, 2, 3, 2, 1, 0, 1] }
-  expect not all_mistakes(pattern).any(mistake => mistake is :wrong_in_each_repeat(_, _))
+  expect not Catalog(pattern).mistakes.any(mistake => mistake is :wrong_in_each_repeat(_, _))
 }

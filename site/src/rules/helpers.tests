@@ -33,3 +33,35 @@ pub fn picture(loom: Loom, rows: Int = 4) -> List<Text> {
     line
   })
 }
+
+// A generated test draws one of these, since a Pattern that's drawn at random is seldom valid. It
+// has few colors, frames and pedals, so that many of its mistakes weave alike.
+pub data SmallPattern {
+  is_red: [Bool; 7],
+  threading: [Digit; 7],
+  repeat: Count,
+  ties: [[Bool; 3]; 3],
+  steps: [Digit; 7],
+  round: Count,
+}
+
+pub type Digit = Int where 0 <= it <= 2
+pub type Count = Int where 1 <= it <= 7
+
+pub fn SmallPattern.pattern(self) -> Pattern {
+  var ties = ties_of([])
+  for pedal in 0..3 {
+    for frame in 0..3 { ties[pedal][frame] = @ties[pedal][frame] }
+  }
+
+  Pattern {
+    name: "Small",
+    frames: 3,
+    pedals: 3,
+    warp: @is_red.map(is_red => if is_red { Yarn.red } else { :green }),
+    threading: List.filled_by(@repeat, at => @threading[at]),
+    ties,
+    steps: List.filled_by(@round, at => @steps[at]),
+    weft: :white,
+  }
+}
