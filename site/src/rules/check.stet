@@ -1,0 +1,46 @@
+// What the weaver can look at on the loom, and what she'd see there.
+import ./loom { Loom, Thread }
+import ./pattern { Cords, Frame, Pedal, max_frames, max_pedals }
+
+pub type Check =
+  | cords(pedal: Pedal)    // Which frames is this pedal tied to?
+  | hanging(frame: Frame)  // Is this frame's hanging cord tight?
+  | tread(step: Size)      // Which pedal does she press at this step?
+  | follow(thread: Size)   // Where does this thread go, from the reed back?
+
+pub type Sight = tied_to(Cords) | hung(Bool) | presses(Pedal) | thread(Thread)
+
+pub fn Check.sight(self, loom: Loom) -> Sight {
+  match self {
+    :cords(pedal) => :tied_to(loom.ties[pedal])
+    :hanging(frame) => :hung(loom.is_hung[frame])
+    :tread(step) => :presses(loom.steps[step])
+    :follow(thread) => :thread(loom.threads[thread])
+  }
+}
+
+// Finds a check that comes out differently on two looms, trying the quick ones first. A stumble
+// leaves no trace on the loom, so there's none if that's all that differs.
+pub fn check_between(a: Loom, b: Loom) -> Check? {
+  require a.threads.size == b.threads.size and a.steps.size == b.steps.size
+  claim if result is some(check) { check.sight(a) != check.sight(b) }
+  claim if result is none { Loom { ..a, stumble: b.stumble } == b }
+
+  for pedal in 0..max_pedals {
+    if a.ties[pedal] != b.ties[pedal] { return :cords(pedal) }
+  }
+
+  for frame in 0..max_frames {
+    if a.is_hung[frame] != b.is_hung[frame] { return :hanging(frame) }
+  }
+
+  for step in 0..a.steps.size {
+    if a.steps[step] != b.steps[step] { return :tread(step) }
+  }
+
+  for thread in 0..a.threads.size {
+    if a.threads[thread] != b.threads[thread] { return :follow(thread) }
+  }
+
+  none
+}

@@ -1,0 +1,72 @@
+// Works back from the swatch that the weaver chose, through checks on the loom, to one fix.
+import ./catalog { Catalog }
+import ./check { Check, Sight, check_between }
+import ./fix { Fix, fix_for }
+import ./lookalikes { is_flaw, looks_like, lookalikes }
+import ./loom { Loom }
+import ./mistake { Mistake }
+import ./pattern { Pattern }
+
+// What she saw when she made a check.
+pub data Finding { check: Check, sight: Sight }
+
+pub type Advice = look(Check) | mend(Fix) | nothing_fits
+
+pub fn Finding.fits(self, loom: Loom) -> Bool { @check.sight(loom) == @sight }
+
+// The mistakes that are still suspected. Only a finding can clear one that weaves the swatch.
+pub fn suspects(catalog: Catalog, swatch: Mistake, findings: [Finding]) -> List<Mistake> {
+  require swatch.is_possible(catalog.pattern)
+  claim every mistake: Mistake {
+    result.has(mistake)
+      == (is_flaw(catalog.pattern, swatch)
+        and looks_like(catalog.pattern, mistake, swatch)
+        and findings.all(finding => finding.fits(mistake.loom(catalog.pattern))))
+  }
+
+  lookalikes(catalog, swatch).filter(mistake => {
+    findings.all(finding => finding.fits(mistake.loom(catalog.pattern)))
+  })
+}
+
+// Says what to do next. A fix is only advised once no check can tell the suspects apart.
+pub fn advise(pattern: Pattern, suspects: [Mistake]) -> Advice {
+  require suspects.all(mistake => mistake.is_possible(pattern))
+  claim (result is :nothing_fits) == suspects.is_empty()
+
+  // The fix restores the loom, whichever suspect is the true one.
+  claim if result is :mend(fix) {
+    every mistake in suspects { fix.made_on(mistake.loom(pattern)) == Loom.intended(pattern) }
+  }
+
+  // She's never sent to the loom for nothing, since any sight clears at least one suspect.
+  claim if result is :look(check) {
+    any a in suspects {
+      any b in suspects { check.sight(a.loom(pattern)) != check.sight(b.loom(pattern)) }
+    }
+  }
+
+  first = suspects.min_by(unwoven_from) else return :nothing_fits
+  for other in suspects {
+    if check_between(first.loom(pattern), other.loom(pattern)) is some(check) {
+      return :look(check)
+    }
+  }
+
+  :mend(fix_for(first, pattern))
+}
+
+// Stumbles can't be told apart at the loom, but weaving again from the earliest undoes any of them.
+fn unwoven_from(mistake: Mistake) -> Int {
+  if mistake is :stumble(stumble) { stumble.row } else { Int.max_value() }
+}
+
+// The different sights that a check would give, if one of the suspects is the true mistake.
+pub fn expected_sights(pattern: Pattern, suspects: [Mistake], check: Check) -> List<Sight> {
+  require suspects.all(mistake => mistake.is_possible(pattern))
+  claim every mistake in suspects { result.has(check.sight(mistake.loom(pattern))) }
+
+  var sights = List<Sight>()
+  for mistake in suspects { sights.push_unique(check.sight(mistake.loom(pattern))) }
+  sights
+}

@@ -1,0 +1,59 @@
+import ./helpers { SmallPattern, picture, twill }
+import ./loom { Stumble, Thread }
+
+fn advice(pattern: Pattern, swatch: Mistake, findings: [Finding]) -> Advice {
+  advise(pattern, suspects(Catalog(pattern), swatch, findings))
+}
+
+fn followed(thread: Size, seen: Thread) -> Finding {
+  Finding { check: :follow(thread), sight: :thread(seen) }
+}
+
+test "a swatch with one cause needs no check" {
+  expect advice(twill(), :wrong_frame(1, 3), []) == :mend(:rethread(1, 1))
+}
+
+test "following the thread tells a crossed one from a swapped one" {
+  expect advice(twill(), :crossed(1), []) == :look(:follow(1))
+
+  crossing = Thread { yarn: :red, path: :through(2), lean: :from_right }
+  expect advice(twill(), :crossed(1), [followed(1, crossing)]) == :mend(:uncross(1))
+
+  straight = Thread { yarn: :red, path: :through(2) }
+  expect advice(twill(), :crossed(1), [followed(1, straight)]) == :mend(:swap_heddles(1))
+}
+
+test "nothing is advised if the loom agrees with no suspect" {
+  as_intended = Thread { yarn: :red, path: :through(1) }
+  expect advice(twill(), :crossed(1), [followed(1, as_intended)]) == :nothing_fits
+}
+
+test "stumbles that weave alike share the fix for the earliest" {
+  pattern = Pattern { ..twill(), steps: [0, 1, 1, 2] }
+  later = Mistake.stumble(Stumble { row: 2, misstep: :skipped })
+  expect suspects(Catalog(pattern), later, []).size == 2
+  expect advice(pattern, later, []) == :mend(:reweave(1))
+}
+
+test "honest answers always end in a fix that restores the cloth" (small: SmallPattern, pick: u16) {
+  pattern = small.pattern()
+  catalog = Catalog(pattern)
+  truth = catalog.mistakes[Int(pick) % catalog.mistakes.size]
+  loom = truth.loom(pattern)
+  intended = picture(Loom.intended(pattern), rows: pattern.length())
+
+  // She picks the swatch that matches her cloth, which needn't have been woven from her mistake.
+  swatch = lookalikes(catalog, truth).last() else {
+    expect picture(loom, rows: pattern.length()) == intended
+    return
+  }
+
+  var findings = List<Finding>()
+  while advice(pattern, swatch, findings) is :look(check) {
+    expect findings.size < 10
+    findings.push(Finding { check, sight: check.sight(loom) })
+  }
+
+  :mend(fix) = advice(pattern, swatch, findings) else panic("the true mistake was cleared")
+  expect picture(fix.made_on(loom), rows: pattern.length()) == intended
+}
