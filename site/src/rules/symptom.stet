@@ -1,0 +1,90 @@
+// What the weaver can say about a flaw by looking at it, and the mistakes that fit what she says.
+import ./catalog { Catalog }
+import ./mistake { Mistake }
+import ./pattern { Pattern, Pedal }
+
+pub type Direction = along | across
+pub type Rhythm = once | each_repeat | more_often
+
+// A crossing of the cloth that she points at.
+pub data Spot { thread: Size, row: Size }
+
+// The thread or the row that a flaw through this spot would follow.
+pub fn Spot.line(self, direction: Direction) -> Size {
+  if direction == :along { @thread } else { @row }
+}
+
+pub fn Spot.on_line(self, direction: Direction, line: Size) -> Spot {
+  if direction == :along { Spot { ..self, thread: line } } else { Spot { ..self, row: line } }
+}
+
+pub table direction_of(mistake: Mistake) -> Direction {
+  :wrong_frame(_, _) or :no_heddle(_) or :broken_heddle(_) or :snapped(_) => :along
+  :crossed(_) or :swapped(_)                                  => :along
+  :wrong_in_each_repeat(_, _) or :slack_frame(_)              => :along
+  :loose_tie(_, _) or :extra_tie(_, _) or :moved_tie(_, _, _) => :across
+  :wrong_step(_, _) or :stumble(_)                            => :across
+}
+
+// The threads that a mistake spoils if its flaw runs along the cloth, or else the rows.
+pub fn lines_of(mistake: Mistake, pattern: Pattern) -> List<Size> {
+  match mistake {
+    :wrong_frame(at, _) | :no_heddle(at) | :broken_heddle(at) | :snapped(at) => [at]
+    :crossed(at) | :swapped(at) => [at, at + 1]
+    :wrong_in_each_repeat(place, _) => spaced(place, pattern.threading.size, pattern.width())
+    :slack_frame(frame) =>
+      spaced(0, 1, pattern.width()).filter(thread => pattern.frame_of(thread) == frame)
+    :loose_tie(pedal, _) | :extra_tie(pedal, _) | :moved_tie(pedal, _, _) =>
+      spaced(0, 1, pattern.length()).filter(row => pattern.pedal_of(row) == pedal)
+    :wrong_step(step, _) => spaced(step, pattern.steps.size, pattern.length())
+    :stumble(stumble) => [stumble.row]
+  }
+}
+
+pub fn spaced(first: Size, gap: Size, end: Size) -> List<Size> {
+  var lines = List<Size>()
+  for line in first..end by gap { lines.push(line) }
+  lines
+}
+
+pub fn rhythm_of(mistake: Mistake, pattern: Pattern) -> Rhythm {
+  match mistake {
+    :wrong_in_each_repeat(_, _) | :wrong_step(_, _) => :each_repeat
+    :slack_frame(frame) => rhythm_for(pattern.threading.count(other => other == frame))
+    :loose_tie(pedal, _) | :extra_tie(pedal, _) | :moved_tie(pedal, _, _) =>
+      rhythm_for(pattern.steps.count(other => other == pedal))
+    else => :once
+  }
+}
+
+fn rhythm_for(lines_in_a_repeat: Int) -> Rhythm {
+  if lines_in_a_repeat > 1 { :more_often } else { :each_repeat }
+}
+
+// The line of a mistake that's nearest to the spot. It's none if the mistake is in a pedal or a
+// frame that the pattern never uses.
+pub fn nearest_line(mistake: Mistake, pattern: Pattern, spot: Spot) -> Size? {
+  target = spot.line(direction_of(mistake))
+  lines_of(mistake, pattern).min_by(line => (line - target).abs())
+}
+
+// The mistakes that fit her answers. If she can't tell the rhythm, any will do.
+pub fn fitting(catalog: Catalog, direction: Direction, rhythm: Rhythm?) -> List<Mistake> {
+  catalog.mistakes.filter(mistake => {
+    direction_of(mistake) == direction
+      and (rhythm is none or rhythm == rhythm_of(mistake, catalog.pattern))
+  })
+}
+
+// Pointing is never exact, so the spot only orders the mistakes, and doesn't rule any out.
+pub fn nearest_first(mistakes: [Mistake], pattern: Pattern, spot: Spot) -> List<Mistake> {
+  claim every mistake: Mistake { result.has(mistake) == mistakes.has(mistake) }
+
+  distances = mistakes.map(mistake => (distance(mistake, pattern, spot), mistake))
+  distances.sorted_by(pair => pair.0).map(pair => pair.1)
+}
+
+fn distance(mistake: Mistake, pattern: Pattern, spot: Spot) -> Int {
+  line = nearest_line(mistake, pattern, spot) else return Int.max_value()
+  (line - spot.line(direction_of(mistake))).abs()
+}

@@ -1,0 +1,50 @@
+import ./helpers { SmallPattern, twill }
+import ./loom { Loom, Stumble }
+
+test "each mistake only changes crossings on its own lines" (small: SmallPattern, pick: u16) {
+  pattern = small.pattern()
+  mistakes = Catalog(pattern).mistakes
+  mistake = mistakes[Int(pick) % mistakes.size]
+  (loom, intended) = (mistake.loom(pattern), Loom.intended(pattern))
+  lines = lines_of(mistake, pattern)
+
+  // After a skipped or doubled step the pattern goes on out of step, so the flaw is where it
+  // breaks.
+  does_shift = mistake is :stumble(Stumble { misstep: :skipped | :doubled, .. })
+  for thread in 0..pattern.width() {
+    for row in 0..pattern.length() {
+      if loom.crossing(thread, row) == intended.crossing(thread, row) { continue }
+      line = Spot { thread, row }.line(direction_of(mistake))
+      expect lines.has(line) or (does_shift and row > lines[0])
+    }
+  }
+}
+
+test "a tie's flaw comes back as often as its pedal is pressed" {
+  pattern = Pattern { ..twill(), steps: [0, 1, 2, 3, 2, 1] }
+  expect rhythm_of(:loose_tie(0, 0), pattern) == :each_repeat
+  expect lines_of(:loose_tie(0, 0), pattern) == [0, 6, 12, 18, 24]
+  expect rhythm_of(:loose_tie(2, 2), pattern) == :more_often
+  expect lines_of(:loose_tie(2, 2), pattern) == [2, 4, 8, 10, 14, 16, 20, 22, 26, 28]
+}
+
+test "a slack frame's flaw comes back as often as the frame is threaded" {
+  pattern = Pattern { ..twill(), threading: [0, 1, 2, 1] }
+  expect rhythm_of(:slack_frame(0), pattern) == :each_repeat
+  expect rhythm_of(:slack_frame(1), pattern) == :more_often
+  expect lines_of(:slack_frame(1), pattern) == [1, 3, 5, 7]
+}
+
+test "the answers choose the mistakes, and not knowing the rhythm keeps them all" {
+  catalog = Catalog(twill())
+  expect fitting(catalog, :along, :once).size == 62
+  expect fitting(catalog, :along, :each_repeat).size == 16
+  expect fitting(catalog, :along, :more_often).is_empty()
+  expect fitting(catalog, :along, none).size == 78
+}
+
+test "a flaw that repeats is as near as its nearest line" {
+  mistakes: List<Mistake> = [:snapped(1), :snapped(7), :slack_frame(1), :crossed(2)]
+  expect nearest_first(mistakes, twill(), Spot { thread: 5, row: 0 })
+    == [:slack_frame(1), :snapped(7), :crossed(2), :snapped(1)]
+}
