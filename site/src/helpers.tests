@@ -1,0 +1,42 @@
+// Reads the page's pictures back, for the page tests.
+import test_tabs { BrowserTab, css }
+import ./rules/yarn { Yarn }
+
+// Reads the cloth in an <svg> from its strokes, with the top row first. A thread on top is its
+// color's initial, and the weft is a dot. A question mark is a crossing that no stroke covers, and
+// a star is one that two do.
+pub fn cloth_in(tab: BrowserTab, svg: Str) -> List<Text> {
+  size = (
+    tab.attribute(css("{svg} .weave rect"), "width"),
+    tab.attribute(css("{svg} .weave rect"), "height"),
+  )
+  (some(width), some(height)) = size else panic("there's no cloth in {svg}")
+  var grid = List.filled(number(height) / 10, List.filled(number(width) / 10, u8('?')))
+  paint(edit grid, tab.attribute(css("{svg} .weft .body"), "d") else "", '.')
+  for yarn in Yarn.all {
+    strokes = css("{svg} .warp [data-yarn={yarn.name}]")
+    if tab.count(strokes) == 0 { continue }
+    paint(edit grid, tab.attribute(strokes, "d") else "", yarn.name[0])
+  }
+
+  grid.map(row => row.utf8_lossy())
+}
+
+// A stroke is written as "M15 3v14" or "M3 15h14", and a crossing is 10 units square.
+fn paint(edit grid: List<List<u8>>, path: Str, mark: u8) {
+  for stroke in path.split('M') {
+    [x, y, length] = stroke.replace("v", " ").replace("h", " ").words().list() else continue
+    for step in 0..=number(length) / 10 {
+      (right, down) = if stroke.has('h') { (step, 0) } else { (0, step) }
+      edit crossing = grid[number(y) / 10 + down][number(x) / 10 + right]
+      crossing = if crossing == '?' { mark } else { '*' }
+    }
+  }
+}
+
+fn number(text: Str) -> Int { text.to_int() else panic("{text} isn't a number") }
+
+// The bottom left corner of a cloth, which has its first threads and its first rows.
+pub fn corner(cloth: [Text], threads: Int, rows: Int) -> List<Text> {
+  cloth.last_items(rows).map(row => Text(row.first_bytes(threads)))
+}
