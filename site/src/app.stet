@@ -1,21 +1,22 @@
 // A troubleshooter for a foot loom, which works back from a flaw in the cloth to its cause.
+import messages
 import site
-import ./pictures/patch { Patch }
-import ./pictures/weave { Weave }
-import ./rules/loom { Loom }
-import ./rules/samples { samples }
-import ./rules/symptom { Spot }
+import ./finder/finder { Finder }
 
 const config = site.Config { base: "./" }
 
+table Say | text: Literal? {
+  title   | `Finding the Crossed Thread`
+  tagline | `From a line in your cloth to the thread, pedal or tie that made it.`
+}
+
+Say is translated
+
 view Page() {
-  <main>
-    <h1>"Finding the Crossed Thread"</h1>
-    for pattern in samples key pattern.name {
-      patch = Patch.around(Spot { thread: 0, row: 0 }, 144, 42, pattern)
-      <svg viewBox="0 0 {patch.width()} {patch.height()}" role="img" aria-label={pattern.name}>
-        <Weave loom={Loom.intended(pattern)} weft={pattern.weft} patch={patch}/>
-      </svg>
-    }
-  </main>
+  <div class="page">
+    <header class="masthead">
+      <hgroup><h1>{say(:title)}</h1><p>{say(:tagline)}</p></hgroup>
+    </header>
+    <main><Finder/></main>
+  </div>
 }

@@ -1,12 +1,25 @@
-import test_tabs { open_tab }
+import test_tabs { css, open_tab }
 import ./helpers { cloth_in, corner }
 
 with test_tabs
 
 test "the cloth is drawn from the pattern, with its first row at the bottom" {
-  cloth = cloth_in(open_tab("/"), "[aria-label='Ojo de pájaro']")
+  cloth = cloth_in(open_tab("/"), "#cloth")
   expect cloth.size == 28 and cloth.all(row => row.size == 113)
   expect not cloth.any(row => row.has('?') or row.has('*'))
   expect corner(cloth, 20, 3)
     == ["..rr..rrr..rr...yy..", ".rr..rr.rr..rr.yy..t", "rr..rr...rr..ryy..tt"]
+}
+
+test "the rhythms that are offered come from the pattern" {
+  tab = open_tab("/")
+  tab.click("Along the cloth")
+  expect tab.texts(css(".choice strong")) == ["Just once", "Every 14 threads", "More often"]
+  expect tab.is_focused(css("#question", text: "How does it repeat?"))
+}
+
+test "a double click answers only one question" {
+  tab = open_tab("/")
+  tab.double_click("Along the cloth")
+  expect tab.texts(css("#question")) == ["How does it repeat?"]
 }

@@ -37,6 +37,13 @@ pub fn Patch.around(spot: Spot, threads: Size, rows: Size, pattern: Pattern) -> 
   }
 }
 
+pub fn Patch.whole(pattern: Pattern) -> Patch {
+  Patch {
+    threads: Span { start: 0, end: pattern.width() },
+    rows: Span { start: 0, end: pattern.length() },
+  }
+}
+
 // The lines that a flaw in this direction could follow.
 pub fn Patch.lines(self, direction: Direction) -> Span {
   if direction == :along { @threads } else { @rows }
@@ -53,6 +60,14 @@ pub fn Patch.left_of(self, thread: Size) -> Int { (thread - @threads.start) * ce
 
 // The cloth is seen from the weaver's bench, so the rows that were woven first are at the bottom.
 pub fn Patch.top_of(self, row: Size) -> Int { (@rows.end - 1 - row) * cell }
+
+// A path round one thread or one row.
+pub fn Patch.outline(self, direction: Direction, line: Size) -> Text {
+  match direction {
+    :along => "M{@left_of(line)} 0h{cell}v{@height()}h-{cell}z"
+    :across => "M0 {@top_of(line)}h{@width()}v{cell}H0z"
+  }
+}
 
 // The crossing at a point of the picture, given as fractions of its width and its height.
 pub fn Patch.spot_at(self, right: F64, down: F64) -> Spot {

@@ -6,6 +6,9 @@ import ./pattern { Pattern, Pedal }
 pub type Direction = along | across
 pub type Rhythm = once | each_repeat | more_often
 
+// Her answers. The rhythm is none if she can't tell.
+pub data Symptom { direction: Direction, rhythm: Rhythm? }
+
 // A crossing of the cloth that she points at.
 pub data Spot { thread: Size, row: Size }
 
@@ -68,8 +71,9 @@ pub fn nearest_line(mistake: Mistake, pattern: Pattern, spot: Spot) -> Size? {
   lines_of(mistake, pattern).min_by(line => (line - target).abs())
 }
 
-// The mistakes that fit her answers. If she can't tell the rhythm, any will do.
-pub fn fitting(catalog: Catalog, direction: Direction, rhythm: Rhythm?) -> List<Mistake> {
+// The mistakes that fit her answers.
+pub fn fitting(catalog: Catalog, symptom: Symptom) -> List<Mistake> {
+  Symptom { direction, rhythm } = symptom
   catalog.mistakes.filter(mistake => {
     direction_of(mistake) == direction
       and (rhythm is none or rhythm == rhythm_of(mistake, catalog.pattern))

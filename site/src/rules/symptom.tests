@@ -37,10 +37,10 @@ test "a slack frame's flaw comes back as often as the frame is threaded" {
 
 test "the answers choose the mistakes, and not knowing the rhythm keeps them all" {
   catalog = Catalog(twill())
-  expect fitting(catalog, :along, :once).size == 62
-  expect fitting(catalog, :along, :each_repeat).size == 16
-  expect fitting(catalog, :along, :more_often).is_empty()
-  expect fitting(catalog, :along, none).size == 78
+  expect fitting(catalog, Symptom { direction: :along, rhythm: :once }).size == 62
+  expect fitting(catalog, Symptom { direction: :along, rhythm: :each_repeat }).size == 16
+  expect fitting(catalog, Symptom { direction: :along, rhythm: :more_often }).is_empty()
+  expect fitting(catalog, Symptom { direction: :along, rhythm: none }).size == 78
 }
 
 test "a flaw that repeats is as near as its nearest line" {

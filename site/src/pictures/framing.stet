@@ -1,0 +1,48 @@
+// Chooses the patch of cloth that a mistake's swatch shows.
+import ../rules/loom { Loom }
+import ../rules/mistake { Mistake }
+import ../rules/pattern { Pattern }
+import ../rules/symptom { Spot, direction_of, nearest_line }
+import ./patch { Patch }
+
+pub table Zoom | threads: Size | rows: Size {
+  close        | 21            | 18
+  wide         | 45            | 28
+}
+
+pub fn Zoom.around(self, spot: Spot, pattern: Pattern) -> Patch {
+  Patch.around(spot, @threads, @rows, pattern)
+}
+
+// Swatches are easiest to compare if they all show the same patch, so this is the one round the
+// spot, unless the flaw can't be seen there.
+pub fn patch_for(mistake: Mistake, pattern: Pattern, spot: Spot, zoom: Zoom) -> Patch {
+  usual = zoom.around(spot, pattern)
+  direction = direction_of(mistake)
+  line = nearest_line(mistake, pattern, spot) else return usual
+  middle = if usual.lines(direction).has(line) { spot } else { spot.on_line(direction, line) }
+  patch = zoom.around(middle, pattern)
+  if not changes(mistake, pattern, patch).is_empty() { return patch }
+
+  // A pattern that's woven in blocks can hide a flaw for many rows or threads.
+  nearest = changes(mistake, pattern, Patch.whole(pattern)).min_by(change => {
+    (change.thread - middle.thread).abs() + (change.row - middle.row).abs()
+  })
+
+  zoom.around(nearest else middle, pattern)
+}
+
+// The crossings of a patch that a mistake changes.
+pub fn changes(mistake: Mistake, pattern: Pattern, patch: Patch) -> List<Spot> {
+  (loom, intended) = (mistake.loom(pattern), Loom.intended(pattern))
+  var found = List<Spot>()
+  for thread in patch.threads.start..patch.threads.end {
+    for row in patch.rows.start..patch.rows.end {
+      if loom.crossing(thread, row) != intended.crossing(thread, row) {
+        found.push(Spot { thread, row })
+      }
+    }
+  }
+
+  found
+}
