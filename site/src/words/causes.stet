@@ -1,0 +1,48 @@
+// Words for each mistake.
+import messages
+import ../rules/loom { Stumble }
+import ../rules/mistake { Mistake }
+import ../rules/pattern { Pattern }
+
+table Say                                         | text: Literal? {
+  wrong_frame(thread: Int, frame: Int, right: Int) | `Thread {thread} is on frame {frame}, not {right}`
+  no_heddle(thread: Int)                          | `Thread {thread} missed its heddle`
+  broken_heddle(thread: Int)                      | `The heddle of thread {thread} has broken`
+  snapped(thread: Int)                            | `Thread {thread} has snapped, and left a gap`
+  crossed(left: Int, right: Int)                  | `Threads {left} and {right} are crossed`
+  swapped(left: Int, right: Int)                  | `Threads {left} and {right} are on each other’s frames`
+  each_repeat(place: Int, frame: Int, right: Int) | `Thread {place} of each repeat is on frame {frame}, not {right}`
+  slack_frame(frame: Int)                         | `Frame {frame} hangs slack, and never rises`
+  loose_tie(pedal: Int, frame: Int)               | `Pedal {pedal} has lost its tie to frame {frame}`
+  extra_tie(pedal: Int, frame: Int)               | `Pedal {pedal} has an extra tie, to frame {frame}`
+  moved_tie(pedal: Int, frame: Int, right: Int)   | `Pedal {pedal} is tied to frame {frame}, not {right}`
+  wrong_step(step: Int, pedal: Int, right: Int)   | `Step {step} is always woven with pedal {pedal}, not {right}`
+  pressed(row: Int, pedal: Int, right: Int)       | `Row {row} was woven with pedal {pedal}, not {right}`
+  skipped(row: Int)                               | `A step was skipped at row {row}`
+  doubled(row: Int)                               | `A step was woven twice at row {row}`
+}
+
+Say is translated
+
+pub fn cause(pattern: Pattern, mistake: Mistake) -> Text {
+  say(match mistake {
+    :wrong_frame(thread, frame) => :wrong_frame(thread + 1, frame + 1, pattern.frame_of(thread) + 1)
+    :no_heddle(thread) => :no_heddle(thread + 1)
+    :broken_heddle(thread) => :broken_heddle(thread + 1)
+    :snapped(thread) => :snapped(thread + 1)
+    :crossed(thread) => :crossed(thread + 1, thread + 2)
+    :swapped(thread) => :swapped(thread + 1, thread + 2)
+    :wrong_in_each_repeat(place, frame) =>
+      :each_repeat(place + 1, frame + 1, pattern.frame_of(place) + 1)
+    :slack_frame(frame) => :slack_frame(frame + 1)
+    :loose_tie(pedal, frame) => :loose_tie(pedal + 1, frame + 1)
+    :extra_tie(pedal, frame) => :extra_tie(pedal + 1, frame + 1)
+    :moved_tie(pedal, from, to) => :moved_tie(pedal + 1, to + 1, from + 1)
+    :wrong_step(step, pedal) => :wrong_step(step + 1, pedal + 1, pattern.steps[step] + 1)
+    :stumble(Stumble { row, misstep }) => match misstep {
+      :pressed(pedal) => :pressed(row + 1, pedal + 1, pattern.pedal_of(row) + 1)
+      :skipped => :skipped(row + 1)
+      :doubled => :doubled(row + 1)
+    }
+  })
+}

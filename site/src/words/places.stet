@@ -1,0 +1,47 @@
+// Words for colors, and for the way to a thread, a pedal or a frame.
+import messages
+import ../rules/bearing { Bearing, Stripe, count_to }
+import ../rules/pattern { Frame, Pattern, Pedal }
+import ../rules/yarn { Yarn }
+
+table Say                                       | text: Literal? {
+  color(yarn: Yarn)                             | `{yarn, select, white {white} yellow {yellow} orange {orange} red {red} pink {pink} purple {purple} indigo {indigo} turquoise {turquoise} green {green} brown {brown} other {black}}`
+  side(is_left: Bool)                           | `{is_left, select, true {left} other {right}}`
+  end(is_front: Bool)                           | `{is_front, select, true {front} other {back}}`
+  only_stripe(color: Text)                      | `the {color} stripe`
+  nth_stripe(number: Int, color: Text, side: Text) | `the {number, selectordinal, one {#st} two {#nd} few {#rd} other {#th}} {color} stripe from the {side}`
+  from_edge(count: Int, side: Text)             | `{count, plural, one {Take the first thread at the {side} edge.} other {Count # threads in from the {side} edge.}}`
+  from_stripe(count: Int, side: Text, stripe: Text) | `In {stripe}, {count, plural, one {take the first thread on} other {count # threads from}} its {side} side.`
+  to_pedal(pedal: Int, number: Int, side: Text) | `Pedal {pedal} is the {number, selectordinal, one {#st} two {#nd} few {#rd} other {#th}} from the {side}.`
+  to_frame(frame: Int, number: Int, end: Text)  | `Frame {frame} is the {number, selectordinal, one {#st} two {#nd} few {#rd} other {#th}} from the {end}.`
+}
+
+Say is translated
+
+pub fn color_name(yarn: Yarn) -> Text { say(:color(yarn)) }
+
+pub fn stripe_name(pattern: Pattern, stripe: Stripe) -> Text {
+  color = color_name(stripe.yarn)
+  count = stripe.among_its_color(pattern.warp) else return say(:only_stripe(color))
+  say(:nth_stripe(count.number, color, say(:side(count.from == :left))))
+}
+
+pub fn way_to_thread(pattern: Pattern, bearing: Bearing) -> Text {
+  side = say(:side(bearing.count.from == :left))
+  if bearing.landmark() == 0 or bearing.landmark() == pattern.width() {
+    return say(:from_edge(bearing.count.number, side))
+  }
+
+  say(:from_stripe(bearing.count.number, side, stripe_name(pattern, bearing.stripe)))
+}
+
+pub fn way_to_pedal(pattern: Pattern, pedal: Pedal) -> Text {
+  count = count_to(pedal, pattern.pedals)
+  say(:to_pedal(pedal + 1, count.number, say(:side(count.from == :left))))
+}
+
+// Frames are numbered from the front, so that's the "left" of their count.
+pub fn way_to_frame(pattern: Pattern, frame: Frame) -> Text {
+  count = count_to(frame, pattern.frames)
+  say(:to_frame(frame + 1, count.number, say(:end(count.from == :left))))
+}
