@@ -67,3 +67,25 @@ hgroup p { margin: 0; color: var(--muted-foreground) }
 .swatch .arrows { fill: var(--mark) }
 .swatch .veil { fill: var(--paper); opacity: 0; transition: opacity 0.2s }
 .lit .veil { opacity: 0.55 }
+
+/* Pointing at the flaw. */
+.pointing { cursor: crosshair }
+.marker { fill: none; stroke: white; stroke-width: 1.5; filter: drop-shadow(0 0 1.5px black) drop-shadow(0 0 1px black) }
+.marker circle { stroke-width: 3 }
+.pointer { display: grid; gap: 0.375rem }
+.slider { display: grid; grid-template-columns: 6rem auto minmax(0, 1fr) auto; align-items: center; gap: 0.375rem }
+.slider span { font-size: 0.875rem; white-space: nowrap }
+.whereabouts { min-height: 2.8em; margin: 0; color: var(--muted-foreground); font-size: 0.875rem; line-height: 1.4 }
+
+/* The swatches, beside the patch that they're compared with. */
+.comparison { display: grid; grid-template-columns: 17rem minmax(0, 1fr); align-items: start; gap: 1.5rem }
+.comparison aside { position: sticky; top: 0.75rem; display: grid; gap: 0.625rem }
+figure { margin: 0 }
+figcaption { font-family: var(--font-heading); font-weight: 700; text-align: center }
+.viewing { display: grid; justify-items: start; gap: 0.625rem; font-size: 0.875rem }
+.swatches { grid-template-columns: repeat(auto-fill, minmax(min(45%, 13rem), 1fr)) }
+.swatches.far { grid-template-columns: repeat(auto-fill, minmax(min(100%, 20rem), 1fr)) }
+.swatches .badge { justify-self: start; margin-bottom: 0.125rem; background: var(--secondary); font-size: 0.75rem }
+.reference .arrows { fill: var(--muted-foreground) }
+.cause { font-size: 0.875rem; font-weight: 400; line-height: 1.3 }
+.cause + .cause { margin-top: 0.125rem; padding-top: 0.25rem; border-top: 1px dashed var(--line) }

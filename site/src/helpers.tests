@@ -40,3 +40,9 @@ fn number(text: Str) -> Int { text.to_int() else panic("{text} isn't a number") 
 pub fn corner(cloth: [Text], threads: Int, rows: Int) -> List<Text> {
   cloth.last_items(rows).map(row => Text(row.first_bytes(threads)))
 }
+
+// Answers the two questions, which brings up the swatches.
+pub fn compare(tab: BrowserTab, direction: Str, rhythm: Str) {
+  tab.click(direction)
+  tab.click(rhythm)
+}

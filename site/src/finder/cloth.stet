@@ -1,9 +1,10 @@
 // The large picture of the cloth, as it lies on the loom.
 import messages
 import ../pictures/floats { floats_of }
-import ../pictures/patch { Patch, Span, page_with }
+import ../pictures/patch { Patch, Span, cell, page_with }
 import ../pictures/weave { Weave }
 import ../rules/loom { Loom }
+import ../rules/symptom { Direction }
 import ./search
 
 // A larger cloth is shown a page at a time.
@@ -41,11 +42,30 @@ pub view Cloth() {
         viewBox="0 0 {@patch.width()} {@patch.height()}"
         role="img"
         aria-label={title}
+        class.pointing={search.stage is :comparing(_)}
+        on.click={search.point_at(@patch.spot_at(event.x / event.width, event.y / event.height))}
       >
         <Weave loom={@loom} weft={pattern.weft} patch={@patch}/>
+        if search.stage is :comparing(symptom) {
+          <Marker patch={@patch} direction={symptom.direction}/>
+        }
       </svg>
     </div>
   </section>
+}
+
+// Outlines the line that she's pointing at, and rings the spot on it.
+view Marker(patch: Patch, direction: Direction) {
+  spot = search.spot
+
+  <g class="marker">
+    <path d={patch.outline(direction, spot.line(direction))}/>
+    <circle
+      cx={patch.left_of(spot.thread) + cell / 2}
+      cy={patch.top_of(spot.row) + cell / 2}
+      r="34"
+    />
+  </g>
 }
 
 // The threads that are still to be woven, which run on toward the reed.

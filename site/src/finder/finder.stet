@@ -1,6 +1,7 @@
 // The screen that leads from a flaw to its fix.
 import ./cloth { Cloth }
 import ./asking { DirectionQuestion, RhythmQuestion }
+import ./comparing { Comparison }
 import ./search
 
 pub view Finder() {
@@ -9,7 +10,7 @@ pub view Finder() {
     match search.stage {
       :asking_direction => <DirectionQuestion/>
       :asking_rhythm(direction) => <RhythmQuestion direction={direction}/>
-      :comparing(_) => {}
+      :comparing(symptom) => <Comparison symptom={symptom}/>
     }
   </section>
 }

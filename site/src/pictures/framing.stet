@@ -6,7 +6,7 @@ import ../rules/symptom { Spot, direction_of, nearest_line }
 import ./patch { Patch }
 
 pub table Zoom | threads: Size | rows: Size {
-  close        | 21            | 18
+  close        | 17            | 16
   wide         | 45            | 28
 }
 

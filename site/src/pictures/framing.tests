@@ -5,15 +5,15 @@ const spot = Spot { thread: 50, row: 14 }
 
 test "a flaw near the spot is shown in the patch round the spot" {
   expect patch_for(:snapped(44), samples[0], spot, :close)
-    == Patch { threads: Span { start: 40, end: 61 }, rows: Span { start: 5, end: 23 } }
+    == Patch { threads: Span { start: 42, end: 59 }, rows: Span { start: 6, end: 22 } }
 }
 
 test "the patch moves to a flaw that's further away" {
-  expect patch_for(:snapped(90), samples[0], spot, :close).threads == Span { start: 80, end: 101 }
+  expect patch_for(:snapped(90), samples[0], spot, :close).threads == Span { start: 82, end: 99 }
 }
 
 test "the patch moves along a thread to the rows where its flaw shows" {
   // Frames 0 and 1 rise together under the first pedal, which is pressed for 60 rows.
   blocks = Pattern { ..samples[0], steps: List.filled(60, 0) + [1] }
-  expect patch_for(:wrong_frame(56, 1), blocks, spot, :close).rows == Span { start: 51, end: 69 }
+  expect patch_for(:wrong_frame(56, 1), blocks, spot, :close).rows == Span { start: 52, end: 68 }
 }

@@ -1,0 +1,100 @@
+// The swatches that are woven with each candidate mistake, for her to hold against her cloth.
+import icons { Icon }
+import messages
+import ../pictures/framing { Zoom, patch_for }
+import ../pictures/swatch { FlawedSwatch, Marks, Swatch }
+import ../rules/lookalikes { group_by_cloth }
+import ../rules/loom { Loom }
+import ../rules/mistake { Mistake }
+import ../rules/symptom { Direction, Symptom, fitting, nearest_first }
+import ../words/causes { cause }
+import ./pointer { Pointer }
+import ./question { Question }
+import ./search
+
+table Say           | text: Literal? {
+  which_swatch      | `Which swatch matches your cloth?`
+  point_first       | `Tap the cloth above where the flaw is. The nearest mistakes come first.`
+  intended          | `As it should be`
+  zoom              | `Size of the swatches`
+  close             | `Close up`
+  wide              | `Wide`
+  light             | `Light up each flaw`
+  alike(count: Int) | `{count} causes, one cloth`
+  more              | `Show more swatches`
+  no_more           | `That is every flaw that fits your answers. If none matches, change an answer. There may also be more than one mistake.`
+}
+
+Say is translated
+
+var zoom = Zoom.close
+var is_lit = false
+
+pub view Comparison(symptom: Symptom) {
+  live candidates = fitting(search.catalog, symptom)
+  live in_order = nearest_first(@candidates, search.pattern, search.spot)
+
+  // One group more than is shown tells whether there are any more.
+  live groups = group_by_cloth(search.catalog, @in_order, search.swatches_shown + 1)
+
+  <Question title={say(:which_swatch)} hint={say(:point_first)}/>
+  <div class="comparison">
+    <aside>
+      <Reference direction={symptom.direction}/>
+      <Pointer direction={symptom.direction}/>
+      <Viewing/>
+    </aside>
+    <div class="stack">
+      <div class="choices swatches" class.lit={@is_lit} class.far={@zoom == :wide}>
+        for group in @groups.first_items(search.swatches_shown) key group[0] {
+          <Candidate group={group} on.choose={}/>
+        }
+      </div>
+      if @groups.size > search.swatches_shown {
+        <button on.click={search.show_more()}>
+          <Icon name={icons.chevrons_down}/>{say(:more)}
+        </button>
+      } else {
+        <p class="muted">{say(:no_more)}</p>
+      }
+    </div>
+  </div>
+}
+
+// The same patch as the swatches show, with no mistake in it.
+view Reference(direction: Direction) {
+  <figure class="reference">
+    <Swatch
+      pattern={search.pattern}
+      loom={Loom.intended(search.pattern)}
+      patch={@zoom.around(search.spot, search.pattern)}
+      marks={Marks { direction, lines: [search.spot.line(direction)] }}
+    />
+    <figcaption>{say(:intended)}</figcaption>
+  </figure>
+}
+
+view Viewing() {
+  <div class="viewing">
+    <div class="segmented" role="group" aria-label={say(:zoom)}>
+      <button aria-pressed={@zoom == :close} on.click={@zoom = :close}>{say(:close)}</button>
+      <button aria-pressed={@zoom == :wide} on.click={@zoom = :wide}>{say(:wide)}</button>
+    </div>
+    <label><input type="checkbox" role="switch" checked={edit @is_lit}/>{say(:light)}</label>
+  </div>
+}
+
+// One swatch, with all the mistakes that weave it.
+view Candidate(group: List<Mistake>, on.choose) {
+  live patch = patch_for(group[0], search.pattern, search.spot, @zoom)
+
+  <button class="choice plain" on.click={on.choose()}>
+    <FlawedSwatch pattern={search.pattern} mistake={group[0]} patch={@patch}/>
+    <span>
+      if group.size > 1 { <span class="badge">{say(:alike(group.size))}</span> }
+      for mistake in group key mistake {
+        <span class="cause">{cause(search.pattern, mistake)}</span>
+      }
+    </span>
+  </button>
+}

@@ -1,0 +1,70 @@
+import test_tabs { BrowserTab, css, open_tab }
+import ../helpers { cloth_in, compare, corner }
+
+with test_tabs
+
+fn causes(tab: BrowserTab, swatch: Int) -> List<Text> {
+  tab.texts(css(".swatches > :nth-child({swatch}) .cause"))
+}
+
+test "the swatches start at the thread that she points at, with lookalikes on one card" {
+  tab = open_tab("/")
+  compare(tab, "Along the cloth", "Just once")
+  tab.type("Thread", "3")
+  expect tab.texts(css(".whereabouts")) == ["Count 3 threads in from the left edge."]
+  expect List.filled_by(7, at => causes(tab, at + 1)) == [
+    ["Threads 2 and 3 are crossed", "Threads 2 and 3 are on each other’s frames"],
+    ["Threads 3 and 4 are crossed", "Threads 3 and 4 are on each other’s frames"],
+    ["Thread 3 is on frame 1, not 3"],
+    ["Thread 3 is on frame 2, not 3"],
+    ["Thread 3 is on frame 4, not 3"],
+    ["Thread 3 missed its heddle", "The heddle of thread 3 has broken"],
+    ["Thread 3 has snapped, and left a gap"],
+  ]
+}
+
+test "a swatch shows the cloth that its mistake weaves" {
+  tab = open_tab("/")
+  compare(tab, "Along the cloth", "Just once")
+  tab.type("Thread", "3")
+  tab.type("Row", "1")
+  expect corner(cloth_in(tab, ".reference"), 6, 3) == ["..rr..", ".rr..r", "rr..rr"]
+
+  // These are threads 2 and 3 crossed, and thread 3 on frame 1.
+  expect corner(cloth_in(tab, ".swatches > :nth-child(1)"), 6, 3) == [".r.r..", ".rr..r", "r.r.rr"]
+  expect corner(cloth_in(tab, ".swatches > :nth-child(3)"), 6, 3) == ["...r..", ".r...r", "rrr.rr"]
+  expect tab.attribute(css(".swatches > :nth-child(3) .arrows"), "d")
+    == "M25 -1l-4 -7h8zM25 161l-4 7h8z"
+}
+
+test "a tap on the cloth points at the crossing under it" {
+  tab = open_tab("/")
+  compare(tab, "Across the cloth", "Just once")
+  tab.point_at(css("#cloth"), 205.0, 25.0)
+  tab.pointer_down()
+  tab.pointer_up()
+  expect tab.texts(css(".slider b")) == ["21", "26"]
+  expect tab.texts(css(".whereabouts")) == ["This is step 12 of 14, on pedal 4."]
+  expect causes(tab, 1)[0] == "Row 26 was woven with pedal 1, not 4"
+}
+
+test "the buttons move the pointer by one, and stop at the edge" {
+  tab = open_tab("/")
+  compare(tab, "Along the cloth", "Just once")
+  tab.type("Thread", "112")
+  tab.click("One thread right")
+  tab.click("One row earlier")
+  expect tab.texts(css(".slider b")) == ["113", "14"]
+  expect tab.is_disabled("One thread right") and tab.is_enabled("One thread left")
+}
+
+test "she can ask for more swatches until there are none left" {
+  tab = open_tab("/")
+  compare(tab, "Along the cloth", "Every 14 threads")
+  expect tab.count(css(".swatches .choice")) == 12
+  for _ in 0..3 { tab.click("Show more swatches") }
+
+  // Each of the 14 threads of the repeat could be on any of 3 other frames.
+  expect tab.count(css(".swatches .choice")) == 42
+  expect not tab.is_visible("Show more swatches")
+}
