@@ -46,3 +46,6 @@ pub fn compare(tab: BrowserTab, direction: Str, rhythm: Str) {
   tab.click(direction)
   tab.click(rhythm)
 }
+
+// Chooses the swatch that lists this cause.
+pub fn choose(tab: BrowserTab, cause: Str) { tab.click(css(".cause", text: cause)) }

@@ -10,7 +10,7 @@ import ../rules/symptom { Direction, Symptom, fitting, nearest_first }
 import ../words/causes { cause }
 import ./pointer { Pointer }
 import ./question { Question }
-import ./search
+import ./search { Visit }
 
 table Say           | text: Literal? {
   which_swatch      | `Which swatch matches your cloth?`
@@ -21,6 +21,7 @@ table Say           | text: Literal? {
   wide              | `Wide`
   light             | `Light up each flaw`
   alike(count: Int) | `{count} causes, one cloth`
+  rejected          | `Not found on the loom`
   more              | `Show more swatches`
   no_more           | `That is every flaw that fits your answers. If none matches, change an answer. There may also be more than one mistake.`
 }
@@ -47,7 +48,10 @@ pub view Comparison(symptom: Symptom) {
     <div class="stack">
       <div class="choices swatches" class.lit={@is_lit} class.far={@zoom == :wide}>
         for group in @groups.first_items(search.swatches_shown) key group[0] {
-          <Candidate group={group} on.choose={}/>
+          <Candidate
+            group={group}
+            on.choose={search.go_to(:at_loom(Visit { symptom, swatch: group[0] }))}
+          />
         }
       </div>
       if @groups.size > search.swatches_shown {
@@ -88,9 +92,12 @@ view Viewing() {
 view Candidate(group: List<Mistake>, on.choose) {
   live patch = patch_for(group[0], search.pattern, search.spot, @zoom)
 
-  <button class="choice plain" on.click={on.choose()}>
+  is_rejected = search.rejected.has(group[0])
+
+  <button class="choice plain" class.rejected={is_rejected} on.click={on.choose()}>
     <FlawedSwatch pattern={search.pattern} mistake={group[0]} patch={@patch}/>
     <span>
+      if is_rejected { <span class="badge">{say(:rejected)}</span> }
       if group.size > 1 { <span class="badge">{say(:alike(group.size))}</span> }
       for mistake in group key mistake {
         <span class="cause">{cause(search.pattern, mistake)}</span>

@@ -1,8 +1,10 @@
 // The screen that leads from a flaw to its fix.
+import ../rules/inquiry { advise, suspects }
+import ./checking { LoomCheck }
 import ./cloth { Cloth }
 import ./asking { DirectionQuestion, RhythmQuestion }
 import ./comparing { Comparison }
-import ./search
+import ./search { Visit }
 
 pub view Finder() {
   <Cloth/>
@@ -11,6 +13,18 @@ pub view Finder() {
       :asking_direction => <DirectionQuestion/>
       :asking_rhythm(direction) => <RhythmQuestion direction={direction}/>
       :comparing(symptom) => <Comparison symptom={symptom}/>
+      :at_loom(visit) => <AtLoom visit={visit}/>
     }
   </section>
+}
+
+view AtLoom(visit: Visit) {
+  live remaining = suspects(search.catalog, visit.swatch, visit.findings)
+
+  match advise(search.pattern, @remaining) {
+    :look(check) => <LoomCheck suspects={@remaining} check={check}/>
+    :mend(_) => {}
+    // She can only record a sight that one of the suspects gives, so there's always one left.
+    :nothing_fits => {}
+  }
 }

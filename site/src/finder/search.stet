@@ -1,18 +1,26 @@
 // How far the weaver has got in her search for one flaw.
 import ../rules/catalog { Catalog }
+import ../rules/inquiry { Finding }
+import ../rules/mistake { Mistake }
 import ../rules/pattern { Pattern }
 import ../rules/samples { samples }
 import ../rules/symptom { Direction, Spot, Symptom }
 
 const swatches_at_a_time = 12
 
-pub type Stage = asking_direction | asking_rhythm(Direction) | comparing(Symptom)
+pub type Stage = asking_direction | asking_rhythm(Direction) | comparing(Symptom) | at_loom(Visit)
+
+// The swatch that she took to the loom, and what she has found there so far.
+pub data Visit { symptom: Symptom, swatch: Mistake, findings: List<Finding> = [] }
 
 // A stage holds mistakes and checks for one pattern, so only `start` changes the pattern.
 pub var catalog = Catalog(samples[0])
 pub var stage = Stage.asking_direction
 pub var spot = middle_of(samples[0])
 pub var swatches_shown: Size = swatches_at_a_time
+
+// The swatches that turned out not to agree with the loom. They can still be chosen again.
+pub var rejected = List<Mistake>()
 
 pub live pattern = @catalog.pattern
 
@@ -31,3 +39,14 @@ pub fn point_at(next: Spot) {
 }
 
 pub fn show_more() { @swatches_shown += swatches_at_a_time }
+
+pub fn record(finding: Finding) {
+  :at_loom(visit) = @stage else return
+  go_to(:at_loom(Visit { ..visit, findings: visit.findings + [finding] }))
+}
+
+pub fn reject_swatch() {
+  :at_loom(visit) = @stage else return
+  @rejected.push_unique(visit.swatch)
+  go_to(:comparing(visit.symptom))
+}

@@ -1,0 +1,40 @@
+// Sends the weaver to the loom, to tell apart the mistakes that weave the swatch she chose.
+import messages
+import ../pictures/loom_part { LoomPart }
+import ../rules/check { Check }
+import ../rules/inquiry { Finding, expected_sights }
+import ../rules/mistake { Mistake }
+import ../words/causes { cause }
+import ../words/checks { describe, how_to_check, question_for }
+import ./question { Question }
+import ./search
+
+table Say         | text: Literal? {
+  why(count: Int) | `{count} mistakes weave exactly this cloth, so only the loom can tell them apart.`
+  something_else  | `I see something else`
+}
+
+Say is translated
+
+pub view LoomCheck(suspects: List<Mistake>, check: Check) {
+  pattern = search.pattern
+
+  <p class="lead">{say(:why(suspects.size))}</p>
+  <Question title={question_for(check)} hint={how_to_check(pattern, check)}/>
+  <div class="choices sights">
+    for sight in expected_sights(pattern, suspects, check) key sight {
+      finding = Finding { check, sight }
+      fitting = suspects.filter(mistake => finding.fits(mistake.loom(pattern)))
+      <button class="choice plain" aria-label={describe(sight)} on.click={search.record(finding)}>
+        <LoomPart pattern={pattern} loom={fitting[0].loom(pattern)} check={check}/>
+        <span>
+          <strong>{describe(sight)}</strong>
+          for mistake in fitting key mistake { <small>{cause(pattern, mistake)}</small> }
+        </span>
+      </button>
+    }
+  </div>
+  <footer class="row">
+    <button on.click={search.reject_swatch()}>{say(:something_else)}</button>
+  </footer>
+}

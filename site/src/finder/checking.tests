@@ -1,0 +1,44 @@
+import test_tabs { BrowserTab, css, open_tab }
+import ../helpers { choose, compare }
+
+with test_tabs
+
+fn at_loom(direction: Str, rhythm: Str, cause: Str) -> BrowserTab {
+  tab = open_tab("/")
+  compare(tab, direction, rhythm)
+  choose(tab, cause)
+  tab
+}
+
+test "crossed and swapped threads are told apart by following one" {
+  tab = at_loom("Along the cloth", "Just once", "Threads 56 and 57 are crossed")
+  expect tab.texts(css(".question > *")) == [
+    "Where does thread 56 go?",
+    "In the green stripe, count 6 threads from its left side. Follow that thread from the reed back through the frames.",
+  ]
+  expect tab.texts(css(".sights :is(strong, small)")) == [
+    "The green thread crosses its right neighbor, to a heddle on frame 1",
+    "Threads 56 and 57 are crossed",
+    "The green thread runs straight to a heddle on frame 1",
+    "Threads 56 and 57 are on each other’s frames",
+  ]
+}
+
+test "the picture of a thread shows its count, and its heddle on the right frame" {
+  tab = at_loom("Along the cloth", "Just once", "Threads 56 and 57 are crossed")
+  expect tab.texts(css(".sights > :first-child .count")) == ["1", "2", "3", "4", "5", "6"]
+
+  // The count ends at x = 224, the next thread is at 244, and frame 1 is the lowest, at y = 96.
+  expect tab.attribute(css(".sights > :first-child .count.reached"), "x") == "224"
+  for (choice, x) in [(1, "244"), (2, "224")] {
+    eye = css(".sights > :nth-child({choice}) .marked .eye")
+    expect tab.attribute(eye, "cx") == x and tab.attribute(eye, "cy") == "96"
+  }
+}
+
+test "what she can't find on the loom sends her back to the swatches, with that one marked" {
+  tab = at_loom("Along the cloth", "Just once", "Thread 57 missed its heddle")
+  tab.click("I see something else")
+  expect tab.texts(css(".rejected .cause"))
+    == ["Thread 57 missed its heddle", "The heddle of thread 57 has broken"]
+}
