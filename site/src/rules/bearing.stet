@@ -89,3 +89,10 @@ pub fn Stripe.among_its_color(self, warp: [Yarn]) -> Count? {
   if alike.size == 1 { return none }
   count_to(alike.find(self) else panic("the stripe is from another warp"), alike.size)
 }
+
+// Of a thread and the one to its right, the one that has the shorter count, and then the other.
+pub fn nearer_of_pair(warp: [Yarn], left: Size) -> (Size, Size) {
+  right = left + 1
+  is_right_nearer = bearing_of(warp, right).count.number < bearing_of(warp, left).count.number
+  if is_right_nearer { (right, left) } else { (left, right) }
+}

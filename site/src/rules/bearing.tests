@@ -27,3 +27,8 @@ test "a stripe is told from the others of its color, from the nearer edge" {
     Count { from: :right, number: 1 },
   ]
 }
+
+test "a pair is found by whichever of its threads has the shorter count" {
+  expect nearer_of_pair(warp(), 1) == (1, 2)
+  expect nearer_of_pair(warp(), 2) == (3, 2)
+}
