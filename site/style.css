@@ -121,3 +121,25 @@ figcaption { font-family: var(--font-heading); font-weight: 700; text-align: cen
 .lead { margin: 0 0 -0.75rem; color: var(--mark); font-size: 0.9rem; font-weight: 600 }
 .sights { grid-template-columns: repeat(auto-fill, minmax(min(100%, 19rem), 1fr)) }
 .rejected .swatch { opacity: 0.45 }
+
+/* The fix. */
+.mending { display: grid; grid-template-columns: minmax(0, 1.35fr) repeat(2, minmax(0, 1fr)); align-items: start; gap: 1rem }
+.mending > .stack { gap: 1rem; padding-inline-end: 1rem }
+.instructions { display: grid; gap: 0.625rem; margin: 0; padding-inline-start: 1.5rem }
+.instructions li:first-child { font-weight: 700 }
+.instructions li::marker { color: var(--mark); font-weight: 700 }
+.each-thread { margin: 0; padding: 0; font-size: 0.875rem; list-style: none }
+.each-thread li + li { margin-top: 0.375rem }
+.restored { display: flex; gap: 0.5rem; margin: 0; color: var(--success); font-size: 0.9rem }
+.restored svg { flex: none; margin-top: 0.2em }
+.scene { display: grid; gap: 0.5rem; padding: 0.75rem; border: 1px solid var(--line); border-radius: var(--radius); background: var(--paper) }
+.scene.after .arrows { fill: var(--success) }
+
+/* The steps of the search. */
+.trail { display: flex; align-items: center; justify-content: space-between; gap: 0.5rem; min-height: 2rem; margin-bottom: -0.25rem; font-size: 0.875rem }
+.trail ol { display: flex; flex-wrap: wrap; gap: 0.25rem 1.25rem; margin: 0; padding: 0; list-style: none; counter-reset: step }
+.trail li { display: flex; align-items: center; gap: 0.4rem; margin: 0; color: var(--muted-foreground); counter-increment: step }
+.trail li::before { content: counter(step); width: 1.4rem; border-radius: 50%; background: var(--secondary); font-size: 0.75rem; line-height: 1.4rem; text-align: center }
+.trail [aria-current] { color: var(--foreground); font-weight: 700 }
+.trail [aria-current]::before { background: var(--primary); color: var(--primary-foreground) }
+.trail .link { margin: 0; padding: 0; font-size: inherit }

@@ -3,7 +3,6 @@ import messages
 import ../pictures/framing { changes, patch_for }
 import ../pictures/swatch { FlawedSwatch }
 import ../rules/mistake { Mistake }
-import ../rules/pattern { Pattern }
 import ../rules/symptom { Direction, Rhythm, Symptom, fitting, nearest_first }
 import ./question { Question }
 import ./search
@@ -36,7 +35,7 @@ pub view DirectionQuestion() {
     for direction in Direction.all {
       <Answer
         symptom={Symptom { direction, rhythm: :once }}
-        title={say(if direction == :along { :along } else { :across })}
+        title={direction_name(direction)}
         hint={say(if direction == :along { :along_hint } else { :across_hint })}
         on.choose={search.go_to(:asking_rhythm(direction))}
       />
@@ -54,7 +53,7 @@ pub view RhythmQuestion(direction: Direction) {
       symptom = Symptom { direction, rhythm }
       <Answer
         symptom={symptom}
-        title={rhythm_name(direction, rhythm, search.pattern)}
+        title={rhythm_name(symptom)}
         hint={say(rhythm_hint(rhythm))}
         on.choose={search.go_to(:comparing(symptom))}
       />
@@ -89,13 +88,17 @@ fn plainest_example(symptom: Symptom) -> Mistake? {
   })
 }
 
-pub fn rhythm_name(direction: Direction, rhythm: Rhythm, pattern: Pattern) -> Text {
-  match rhythm {
-    :once => say(:once)
-    :each_repeat if direction == :along => say(:every_threads(pattern.threading.size))
-    :each_repeat => say(:every_rows(pattern.steps.size))
-    :more_often => say(:more_often)
-  }
+pub fn direction_name(direction: Direction) -> Text {
+  say(if direction == :along { :along } else { :across })
+}
+
+pub fn rhythm_name(symptom: Symptom) -> Text {
+  say(match (symptom.rhythm else return say(:cannot_tell)) {
+    :once => :once
+    :each_repeat if symptom.direction == :along => :every_threads(search.pattern.threading.size)
+    :each_repeat => :every_rows(search.pattern.steps.size)
+    :more_often => :more_often
+  })
 }
 
 table rhythm_hint(rhythm: Rhythm) -> Say {

@@ -13,20 +13,27 @@ const most_rows = 42
 
 table Say                                       | text: Literal? {
   intended(name: Text)                          | `{name}, as it should weave`
+  flawed(name: Text)                            | `{name}, with the flaw that you chose`
   sizes(threads: Int, frames: Int, pedals: Int) | `{threads} threads · {frames} frames · {pedals} pedals`
 }
 
 Say is translated
 
 pub view Cloth() {
-  live loom = Loom.intended(search.pattern)
+  live chosen = if search.stage is :at_loom(visit) { some(visit.swatch) } else { none }
+  live loom = if @chosen is some(swatch) {
+    swatch.loom(search.pattern)
+  } else {
+    Loom.intended(search.pattern)
+  }
+
   live patch = Patch {
     threads: page_with(search.spot.thread, most_threads, search.pattern.width()),
     rows: page_with(search.spot.row, most_rows, search.pattern.length()),
   }
 
   pattern = search.pattern
-  title = say(:intended(pattern.name))
+  title = say(if @chosen is none { :intended(pattern.name) } else { :flawed(pattern.name) })
 
   <section class="cloth">
     <header>

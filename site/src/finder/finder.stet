@@ -4,11 +4,14 @@ import ./checking { LoomCheck }
 import ./cloth { Cloth }
 import ./asking { DirectionQuestion, RhythmQuestion }
 import ./comparing { Comparison }
+import ./mending { Mending }
 import ./search { Visit }
+import ./trail { Trail }
 
 pub view Finder() {
   <Cloth/>
   <section class="stage">
+    <Trail/>
     match search.stage {
       :asking_direction => <DirectionQuestion/>
       :asking_rhythm(direction) => <RhythmQuestion direction={direction}/>
@@ -23,7 +26,7 @@ view AtLoom(visit: Visit) {
 
   match advise(search.pattern, @remaining) {
     :look(check) => <LoomCheck suspects={@remaining} check={check}/>
-    :mend(_) => {}
+    :mend(fix) => <Mending suspects={@remaining} fix={fix}/>
     // She can only record a sight that one of the suspects gives, so there's always one left.
     :nothing_fits => {}
   }

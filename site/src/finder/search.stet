@@ -13,6 +13,18 @@ pub type Stage = asking_direction | asking_rhythm(Direction) | comparing(Symptom
 // The swatch that she took to the loom, and what she has found there so far.
 pub data Visit { symptom: Symptom, swatch: Mistake, findings: List<Finding> = [] }
 
+// Where Back leads. At the loom, it takes back one finding at a time.
+pub fn Stage.before(self) -> Stage? {
+  match self {
+    :asking_direction => none
+    :asking_rhythm(_) => :asking_direction
+    :comparing(symptom) => :asking_rhythm(symptom.direction)
+    :at_loom(visit) if visit.findings.is_empty() => :comparing(visit.symptom)
+    :at_loom(visit) =>
+      :at_loom(Visit { ..visit, findings: visit.findings[..visit.findings.size - 1] })
+  }
+}
+
 // A stage holds mistakes and checks for one pattern, so only `start` changes the pattern.
 pub var catalog = Catalog(samples[0])
 pub var stage = Stage.asking_direction
@@ -31,6 +43,12 @@ pub fn middle_of(cloth: Pattern) -> Spot {
 pub fn go_to(next: Stage) {
   @stage = next
   Window.focus("question")
+}
+
+pub fn start_over() {
+  @rejected = []
+  point_at(middle_of(@pattern))
+  go_to(:asking_direction)
 }
 
 pub fn point_at(next: Spot) {

@@ -11,10 +11,14 @@ const margin = 9
 // Some threads or rows to draw attention to.
 pub data Marks { direction: Direction = :along, lines: List<Size> = [] }
 
+pub fn marks_of(mistake: Mistake, pattern: Pattern) -> Marks {
+  Marks { direction: direction_of(mistake), lines: lines_of(mistake, pattern) }
+}
+
 // A piece of the cloth that's woven with a mistake.
 pub view FlawedSwatch(pattern: Pattern, mistake: Mistake, patch: Patch) {
   live loom = mistake.loom(pattern)
-  live marks = Marks { direction: direction_of(mistake), lines: lines_of(mistake, pattern) }
+  live marks = marks_of(mistake, pattern)
 
   <Swatch pattern={pattern} loom={@loom} patch={patch} marks={@marks}/>
 }

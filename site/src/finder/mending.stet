@@ -1,0 +1,114 @@
+// The fix, with the loom and the cloth as they are now and as they will be.
+import icons { Icon }
+import messages
+import ../pictures/framing { patch_for }
+import ../pictures/loom_part { LoomPart }
+import ../pictures/swatch { Marks, Swatch, marks_of }
+import ../rules/bearing { nearer_of_pair }
+import ../rules/check { Check }
+import ../rules/fix { Fix, fix_for }
+import ../rules/loom { Loom }
+import ../rules/mistake { Mistake }
+import ../rules/symptom { spaced }
+import ../words/causes { cause }
+import ../words/fixes { find, instructions, title_of }
+import ./question { Question }
+import ./search
+
+table Say              | text: Literal? {
+  found                | `Here is the fix.`
+  same_fix(count: Int) | `{count} mistakes weave this cloth and leave no trace on the loom. One fix undoes any of them.`
+  now                  | `What you should find`
+  after                | `After the fix`
+  restored(count: Int) | `With this fix, the loom weaves all {count, number} crossings as intended.`
+  each_thread          | `The way to each thread`
+  thread(thread: Int)  | `Thread {thread}.`
+  done                 | `Look for another flaw`
+  not_found            | `That isn’t what I find`
+}
+
+Say is translated
+
+pub view Mending(suspects: List<Mistake>, fix: Fix) {
+  pattern = search.pattern
+  mistake = suspects.first_where(suspect => fix_for(suspect, pattern) == fix) else return
+  loom = mistake.loom(pattern)
+
+  <div class="mending">
+    <div class="stack">
+      <p class="lead">
+        {say(if suspects.size == 1 { :found } else { :same_fix(suspects.size) })}
+      </p>
+      <Question
+        title={title_of(pattern, fix)}
+        hint={suspects.map(suspect => "{cause(pattern, suspect)}.").join(" ")}
+      />
+      <Instructions fix={fix}/>
+      <p class="restored">
+        <Icon name={icons.circle_check}/>
+        {say(:restored(pattern.width() * pattern.length()))}
+      </p>
+      <footer class="row">
+        <button class="primary" on.click={search.start_over()}>{say(:done)}</button>
+        <button on.click={search.reject_swatch()}>{say(:not_found)}</button>
+      </footer>
+    </div>
+    <Scene class="before" caption={say(:now)} loom={loom} mistake={mistake} fix={fix}/>
+    <Scene
+      class="after"
+      caption={say(:after)}
+      loom={fix.made_on(loom)}
+      mistake={mistake}
+      fix={fix}
+    />
+  </div>
+}
+
+view Instructions(fix: Fix) {
+  <ol class="instructions">
+    for at, instruction in instructions(search.pattern, fix) key at { <li>{instruction}</li> }
+  </ol>
+  if fix is :rethread_each(place, repeat, _) {
+    <details>
+      <summary>{say(:each_thread)}</summary>
+      <ul class="each-thread">
+        for thread in spaced(place, repeat, search.pattern.width()) {
+          <li><b>{say(:thread(thread + 1))}</b> " {find(search.pattern, thread)}"</li>
+        }
+      </ul>
+    </details>
+  }
+}
+
+// The part of the loom that the fix changes, above the cloth that this loom weaves.
+view Scene(caption: Str, loom: Loom, mistake: Mistake, fix: Fix, ...figure) {
+  pattern = search.pattern
+  <figure class="scene" ...>
+    <figcaption>{caption}</figcaption>
+    if place_of(fix) is some((check, partner)) {
+      <LoomPart pattern={pattern} loom={loom} check={check} partner={partner}/>
+    }
+    <Swatch
+      pattern={pattern}
+      loom={loom}
+      patch={patch_for(mistake, pattern, search.spot, :close)}
+      marks={marks_of(mistake, pattern)}
+    />
+  </figure>
+}
+
+// Where on the loom a fix is made, with the second thread if it's for two.
+fn place_of(fix: Fix) -> (Check, Size?)? {
+  match fix {
+    :rethread(thread, _) | :new_heddle(thread, _) | :join(thread, _) => (:follow(thread), none)
+    :rethread_each(place, _, _) => (:follow(place), none)
+    :uncross(left) | :swap_heddles(left) => {
+      (counted, other) = nearer_of_pair(search.pattern.warp, left)
+      (:follow(counted), other)
+    }
+    :rehang(frame) => (:hanging(frame), none)
+    :tie(pedal, _) | :untie(pedal, _) | :move_tie(pedal, _, _) => (:cords(pedal), none)
+    :correct_step(step, _) => (:tread(step), none)
+    :reweave(_) => none
+  }
+}

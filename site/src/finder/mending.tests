@@ -1,0 +1,83 @@
+import test_tabs { BrowserTab, css, open_tab }
+import ../helpers { choose, cloth_in, compare, corner }
+
+with test_tabs
+
+const crossing = "The red thread crosses its right neighbor, to a heddle on frame 3"
+const straight = "The red thread runs straight to a heddle on frame 3"
+
+// She has chosen the swatch in which the second and third threads have changed places.
+fn at_the_check() -> BrowserTab {
+  tab = open_tab("/")
+  compare(tab, "Along the cloth", "Just once")
+  tab.type("Thread", "3")
+  tab.type("Row", "1")
+  choose(tab, "Threads 2 and 3 are crossed")
+  tab
+}
+
+fn heading(tab: BrowserTab) -> Text { tab.texts(css("#question")).join("") }
+
+test "no fix is given until the check is made, and then it follows what she saw" {
+  tab = at_the_check()
+  expect tab.count(css(".instructions")) == 0
+  tab.click(crossing)
+  expect heading(tab) == "Uncross threads 2 and 3"
+  expect tab.texts(css(".instructions li"))[0]
+    == "Count 2 threads in from the left edge. You need that thread and its right neighbor."
+
+  tab.click("Back")
+  tab.click(straight)
+  expect heading(tab) == "Swap the heddles of threads 2 and 3"
+}
+
+test "the fix is shown with the flawed cloth before it and the intended cloth after it" {
+  tab = at_the_check()
+  tab.click(crossing)
+  expect corner(cloth_in(tab, "#cloth"), 6, 3) == [".r.r..", ".rr..r", "r.r.rr"]
+  expect corner(cloth_in(tab, ".before"), 6, 3) == [".r.r..", ".rr..r", "r.r.rr"]
+  expect corner(cloth_in(tab, ".after"), 6, 3) == ["..rr..", ".rr..r", "rr..rr"]
+  expect tab.is_visible("With this fix, the loom weaves all 3,164 crossings as intended.")
+}
+
+test "a tie is drawn where it is now, and where it belongs" {
+  tab = open_tab("/")
+  compare(tab, "Across the cloth", "More often")
+  choose(tab, "Pedal 1 has lost its tie to frame 2")
+  expect heading(tab) == "Tie pedal 1 to frame 2"
+
+  // Frame 1 is drawn at y = 96, and frame 2 at y = 74.
+  expect tab.attribute(css(".before .pedal.marked .knot"), "cy") == "96"
+  expect tab.count(css(".after .pedal.marked .knot")) == 2
+  expect tab.attribute(css(".after .pedal.marked .knot:last-child"), "cy") == "74"
+}
+
+test "a slip in each repeat gives the way to every one of its threads" {
+  tab = open_tab("/")
+  compare(tab, "Along the cloth", "Every 14 threads")
+  choose(tab, "Thread 1 of each repeat is on frame 2, not 1")
+  expect heading(tab) == "Move 9 threads to frame 1"
+  tab.click("The way to each thread")
+  ways = tab.texts(css(".each-thread li"))
+  expect ways.size == 9
+  expect ways[2]
+    == "Thread 29. In the 1st turquoise stripe from the left, count 2 threads from its right side."
+  expect ways[8] == "Thread 113. Take the first thread at the right edge."
+}
+
+test "the trail leads back to any question, and a new search forgets the old one" {
+  tab = at_the_check()
+  expect tab.texts(css(".trail li")) == ["Along the cloth", "Just once", "Swatch", "At the loom"]
+  tab.click(crossing)
+  tab.click("That isn’t what I find")
+  expect tab.count(css(".rejected")) == 1
+  tab.click("Just once")
+  expect heading(tab) == "How does it repeat?"
+
+  tab.click("I can’t tell")
+  choose(tab, "Thread 3 has snapped, and left a gap")
+  tab.click("Look for another flaw")
+  compare(tab, "Along the cloth", "Just once")
+  tab.type("Thread", "3")
+  expect tab.count(css(".rejected")) == 0
+}
