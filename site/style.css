@@ -69,7 +69,7 @@ hgroup p { margin: 0; color: var(--muted-foreground) }
 .lit .veil { opacity: 0.55 }
 
 /* Pointing at the flaw. */
-.pointing { cursor: crosshair }
+#cloth { cursor: crosshair }
 .marker { fill: none; stroke: white; stroke-width: 1.5; filter: drop-shadow(0 0 1.5px black) drop-shadow(0 0 1px black) }
 .marker circle { stroke-width: 3 }
 .pointer { display: grid; gap: 0.375rem }
@@ -143,3 +143,18 @@ figcaption { font-family: var(--font-heading); font-weight: 700; text-align: cen
 .trail [aria-current] { color: var(--foreground); font-weight: 700 }
 .trail [aria-current]::before { background: var(--primary); color: var(--primary-foreground) }
 .trail .link { margin: 0; padding: 0; font-size: inherit }
+
+/* Practice. */
+.practice-loom { align-content: start; border: 2px dashed var(--wood); background: none }
+.mending .alert { order: 1; flex-basis: 100% }
+.solved { display: grid; justify-items: center; gap: 0.75rem; padding-block: 1.5rem; text-align: center }
+.solved > svg { width: 3rem; height: 3rem; color: var(--success) }
+
+@media (prefers-reduced-motion: no-preference) {
+  #cloth .weave { animation: weave-in 0.7s steps(28) }
+}
+
+@keyframes weave-in {
+  from { clip-path: inset(100% 0 0 0) }
+  to { clip-path: inset(0) }
+}

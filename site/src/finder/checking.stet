@@ -6,6 +6,7 @@ import ../rules/inquiry { Finding, expected_sights }
 import ../rules/mistake { Mistake }
 import ../words/causes { cause }
 import ../words/checks { describe, how_to_check, question_for }
+import ./practicing { PracticeSight }
 import ./question { Question }
 import ./search
 
@@ -22,6 +23,7 @@ pub view LoomCheck(suspects: List<Mistake>, check: Check) {
   <p class="lead">{say(:why(suspects.size))}</p>
   <Question title={question_for(check)} hint={how_to_check(pattern, check)}/>
   <div class="choices sights">
+    <PracticeSight check={check}/>
     for sight in expected_sights(pattern, suspects, check) key sight {
       finding = Finding { check, sight }
       fitting = suspects.filter(mistake => finding.fits(mistake.loom(pattern)))

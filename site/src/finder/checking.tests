@@ -26,12 +26,12 @@ test "crossed and swapped threads are told apart by following one" {
 
 test "the picture of a thread shows its count, and its heddle on the right frame" {
   tab = at_loom("Along the cloth", "Just once", "Threads 56 and 57 are crossed")
-  expect tab.texts(css(".sights > :first-child .count")) == ["1", "2", "3", "4", "5", "6"]
+  expect tab.texts(css(".sights > button:nth-of-type(1) .count")) == ["1", "2", "3", "4", "5", "6"]
 
   // The count ends at x = 224, the next thread is at 244, and frame 1 is the lowest, at y = 96.
-  expect tab.attribute(css(".sights > :first-child .count.reached"), "x") == "224"
+  expect tab.attribute(css(".sights > button:nth-of-type(1) .count.reached"), "x") == "224"
   for (choice, x) in [(1, "244"), (2, "224")] {
-    eye = css(".sights > :nth-child({choice}) .marked .eye")
+    eye = css(".sights > button:nth-of-type({choice}) .marked .eye")
     expect tab.attribute(eye, "cx") == x and tab.attribute(eye, "cy") == "96"
   }
 }

@@ -1,77 +1,90 @@
 // The large picture of the cloth, as it lies on the loom.
 import messages
 import ../pictures/floats { floats_of }
-import ../pictures/patch { Patch, Span, cell, page_with }
+import ../pictures/framing { page_at }
+import ../pictures/patch { Patch, Span, cell }
 import ../pictures/weave { Weave }
 import ../rules/loom { Loom }
-import ../rules/symptom { Direction }
+import ./practice
+import ./practicing { PracticeButtons }
 import ./search
-
-// A larger cloth is shown a page at a time.
-const most_threads = 144
-const most_rows = 42
 
 table Say                                       | text: Literal? {
   intended(name: Text)                          | `{name}, as it should weave`
   flawed(name: Text)                            | `{name}, with the flaw that you chose`
+  hiding(name: Text)                            | `{name}, with a mistake hidden in it`
   sizes(threads: Int, frames: Int, pedals: Int) | `{threads} threads · {frames} frames · {pedals} pedals`
+  part(first: Int, last: Int)                   | `showing threads {first} to {last}`
 }
 
 Say is translated
 
 pub view Cloth() {
   live chosen = if search.stage is :at_loom(visit) { some(visit.swatch) } else { none }
-  live loom = if @chosen is some(swatch) {
-    swatch.loom(search.pattern)
-  } else {
-    Loom.intended(search.pattern)
-  }
-
-  live patch = Patch {
-    threads: page_with(search.spot.thread, most_threads, search.pattern.width()),
-    rows: page_with(search.spot.row, most_rows, search.pattern.length()),
-  }
+  live patch = page_at(search.spot, search.pattern)
+  live loom = practice.loom else @chosen?.loom(search.pattern) else Loom.intended(search.pattern)
 
   pattern = search.pattern
-  title = say(if @chosen is none { :intended(pattern.name) } else { :flawed(pattern.name) })
+  title = title_for(pattern.name, @chosen is not none)
 
   <section class="cloth">
     <header>
-      <hgroup>
-        <h2>{title}</h2>
-        <p>{say(:sizes(pattern.width(), pattern.frames, pattern.pedals))}</p>
-      </hgroup>
+      <hgroup><h2>{title}</h2><Sizes shown={@patch.threads}/></hgroup>
+      <PracticeButtons/>
     </header>
-    <div class="on-loom" style.max-width="{@patch.width() * 3 / 2}px">
+    // The key makes a new practice cloth weave itself in.
+    <div
+      class="on-loom"
+      key={(practice.hidden, practice.is_solved)}
+      style.max-width="{@patch.width() * 3 / 2}px"
+    >
       <BareWarp loom={@loom} threads={@patch.threads}/>
       <svg
         id="cloth"
         viewBox="0 0 {@patch.width()} {@patch.height()}"
         role="img"
         aria-label={title}
-        class.pointing={search.stage is :comparing(_)}
         on.click={search.point_at(@patch.spot_at(event.x / event.width, event.y / event.height))}
       >
         <Weave loom={@loom} weft={pattern.weft} patch={@patch}/>
-        if search.stage is :comparing(symptom) {
-          <Marker patch={@patch} direction={symptom.direction}/>
-        }
+        if not practice.is_solved { <Marker patch={@patch}/> }
       </svg>
     </div>
   </section>
 }
 
-// Outlines the line that she's pointing at, and rings the spot on it.
-view Marker(patch: Patch, direction: Direction) {
+fn title_for(name: Str, is_chosen: Bool) -> Text {
+  if practice.hidden is none {
+    return say(if is_chosen { :flawed(name) } else { :intended(name) })
+  }
+
+  say(if practice.is_solved { :intended(name) } else { :hiding(name) })
+}
+
+view Sizes(shown: Span) {
+  pattern = search.pattern
+
+  <p>
+    {say(:sizes(pattern.width(), pattern.frames, pattern.pedals))}
+    if shown.size() < pattern.width() { " · {say(:part(shown.start + 1, shown.end))}" }
+  </p>
+}
+
+// Rings the spot that she has pointed at, and outlines its line while she compares swatches.
+view Marker(patch: Patch) {
   spot = search.spot
 
   <g class="marker">
-    <path d={patch.outline(direction, spot.line(direction))}/>
-    <circle
-      cx={patch.left_of(spot.thread) + cell / 2}
-      cy={patch.top_of(spot.row) + cell / 2}
-      r="34"
-    />
+    if search.stage is :comparing(symptom) {
+      <path d={patch.outline(symptom.direction, spot.line(symptom.direction))}/>
+    }
+    if search.stage is :comparing(_) or spot != search.middle_of(search.pattern) {
+      <circle
+        cx={patch.left_of(spot.thread) + cell / 2}
+        cy={patch.top_of(spot.row) + cell / 2}
+        r="34"
+      />
+    }
   </g>
 }
 

@@ -9,6 +9,7 @@ import ../rules/mistake { Mistake }
 import ../rules/symptom { Direction, Symptom, fitting, nearest_first }
 import ../words/causes { cause }
 import ./pointer { Pointer }
+import ./practice
 import ./question { Question }
 import ./search { Visit }
 
@@ -16,6 +17,7 @@ table Say           | text: Literal? {
   which_swatch      | `Which swatch matches your cloth?`
   point_first       | `Tap the cloth above where the flaw is. The nearest mistakes come first.`
   intended          | `As it should be`
+  practice          | `The practice cloth`
   zoom              | `Size of the swatches`
   close             | `Close up`
   wide              | `Wide`
@@ -65,16 +67,18 @@ pub view Comparison(symptom: Symptom) {
   </div>
 }
 
-// The same patch as the swatches show, with no mistake in it.
+// The same patch as the swatches show, from the practice cloth or else with no mistake in it.
 view Reference(direction: Direction) {
   <figure class="reference">
     <Swatch
       pattern={search.pattern}
-      loom={Loom.intended(search.pattern)}
+      loom={practice.loom else Loom.intended(search.pattern)}
       patch={@zoom.around(search.spot, search.pattern)}
       marks={Marks { direction, lines: [search.spot.line(direction)] }}
     />
-    <figcaption>{say(:intended)}</figcaption>
+    <figcaption>
+      {say(if practice.hidden is none { :intended } else { :practice })}
+    </figcaption>
   </figure>
 }
 

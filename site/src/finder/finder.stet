@@ -1,24 +1,34 @@
 // The screen that leads from a flaw to its fix.
 import ../rules/inquiry { advise, suspects }
+import ./asking { DirectionQuestion, RhythmQuestion }
 import ./checking { LoomCheck }
 import ./cloth { Cloth }
-import ./asking { DirectionQuestion, RhythmQuestion }
 import ./comparing { Comparison }
 import ./mending { Mending }
+import ./practice
+import ./practicing { Solved }
 import ./search { Visit }
 import ./trail { Trail }
 
 pub view Finder() {
   <Cloth/>
   <section class="stage">
-    <Trail/>
-    match search.stage {
-      :asking_direction => <DirectionQuestion/>
-      :asking_rhythm(direction) => <RhythmQuestion direction={direction}/>
-      :comparing(symptom) => <Comparison symptom={symptom}/>
-      :at_loom(visit) => <AtLoom visit={visit}/>
+    if practice.is_solved and practice.hidden is some(mistake) {
+      <Solved mistake={mistake}/>
+    } else {
+      <Trail/>
+      <CurrentStage/>
     }
   </section>
+}
+
+view CurrentStage() {
+  match search.stage {
+    :asking_direction => <DirectionQuestion/>
+    :asking_rhythm(direction) => <RhythmQuestion direction={direction}/>
+    :comparing(symptom) => <Comparison symptom={symptom}/>
+    :at_loom(visit) => <AtLoom visit={visit}/>
+  }
 }
 
 view AtLoom(visit: Visit) {

@@ -12,6 +12,8 @@ import ../rules/mistake { Mistake }
 import ../rules/symptom { spaced }
 import ../words/causes { cause }
 import ../words/fixes { find, instructions, title_of }
+import ./practice
+import ./practicing { TryFix }
 import ./question { Question }
 import ./search
 
@@ -49,7 +51,11 @@ pub view Mending(suspects: List<Mistake>, fix: Fix) {
         {say(:restored(pattern.width() * pattern.length()))}
       </p>
       <footer class="row">
-        <button class="primary" on.click={search.start_over()}>{say(:done)}</button>
+        if practice.hidden is none {
+          <button class="primary" on.click={search.start_over()}>{say(:done)}</button>
+        } else {
+          <TryFix fix={fix}/>
+        }
         <button on.click={search.reject_swatch()}>{say(:not_found)}</button>
       </footer>
     </div>

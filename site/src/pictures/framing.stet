@@ -1,9 +1,20 @@
-// Chooses the patch of cloth that a mistake's swatch shows.
+// Chooses the patch of cloth that each picture shows.
 import ../rules/loom { Loom }
 import ../rules/mistake { Mistake }
 import ../rules/pattern { Pattern }
 import ../rules/symptom { Spot, direction_of, nearest_line }
-import ./patch { Patch }
+import ./patch { Patch, page_with }
+
+// The large picture shows this much, and a larger cloth a page at a time.
+const most_threads = 144
+const most_rows = 42
+
+pub fn page_at(spot: Spot, pattern: Pattern) -> Patch {
+  Patch {
+    threads: page_with(spot.thread, most_threads, pattern.width()),
+    rows: page_with(spot.row, most_rows, pattern.length()),
+  }
+}
 
 pub table Zoom | threads: Size | rows: Size {
   close        | 17            | 16
@@ -32,15 +43,15 @@ pub fn patch_for(mistake: Mistake, pattern: Pattern, spot: Spot, zoom: Zoom) -> 
   zoom.around(nearest else middle, pattern)
 }
 
-// The crossings of a patch that a mistake changes.
+// The crossings of a patch that a mistake changes, on the side of the cloth that faces up.
 pub fn changes(mistake: Mistake, pattern: Pattern, patch: Patch) -> List<Spot> {
   (loom, intended) = (mistake.loom(pattern), Loom.intended(pattern))
   var found = List<Spot>()
   for thread in patch.threads.start..patch.threads.end {
     for row in patch.rows.start..patch.rows.end {
-      if loom.crossing(thread, row) != intended.crossing(thread, row) {
-        found.push(Spot { thread, row })
-      }
+      (woven, meant) = (loom.crossing(thread, row), intended.crossing(thread, row))
+      is_covered = woven is :weft_on_top(_) and meant is :weft_on_top(_)
+      if woven != meant and not is_covered { found.push(Spot { thread, row }) }
     }
   }
 

@@ -1,3 +1,5 @@
+import ../rules/helpers { twill }
+import ../rules/pattern { ties_of }
 import ../rules/samples { samples }
 import ./patch { Span }
 
@@ -16,4 +18,9 @@ test "the patch moves along a thread to the rows where its flaw shows" {
   // Frames 0 and 1 rise together under the first pedal, which is pressed for 60 rows.
   blocks = Pattern { ..samples[0], steps: List.filled(60, 0) + [1] }
   expect patch_for(:wrong_frame(56, 1), blocks, spot, :close).rows == Span { start: 52, end: 68 }
+}
+
+test "crossing two threads that never rise changes nothing on the face of the cloth" {
+  untied = Pattern { ..twill(), ties: ties_of([]) }
+  expect changes(:crossed(3), untied, Patch.whole(untied)).is_empty()
 }

@@ -60,6 +60,10 @@ pub fn rhythm_of(mistake: Mistake, pattern: Pattern) -> Rhythm {
   }
 }
 
+pub fn symptom_of(mistake: Mistake, pattern: Pattern) -> Symptom {
+  Symptom { direction: direction_of(mistake), rhythm: rhythm_of(mistake, pattern) }
+}
+
 fn rhythm_for(lines_in_a_repeat: Int) -> Rhythm {
   if lines_in_a_repeat > 1 { :more_often } else { :each_repeat }
 }
