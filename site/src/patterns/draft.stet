@@ -1,0 +1,140 @@
+// A pattern as it's being typed in, which may be unfinished or wrong.
+import unicode
+import ../rules/bearing { stripes }
+import ../rules/pattern { Pattern, Ties, max_frames, max_pedals, max_steps, max_threads, ties_of }
+import ../rules/yarn { Yarn }
+
+pub type FrameCount = Int where 2 <= it <= max_frames
+pub type PedalCount = Int where 2 <= it <= max_pedals
+
+// `threads` is none while its field doesn't hold a number.
+pub data DraftStripe { key id: Int, yarn: Yarn, threads: Int? }
+
+pub data Draft {
+  name: Text,
+  frames: FrameCount,
+  pedals: PedalCount,
+  stripes: List<DraftStripe>,
+  threading: Text,
+  ties: Ties,
+  steps: Text,
+  weft: Yarn,
+}
+
+pub type Sequence = threading | steps
+
+pub type Problem =
+  | no_name
+  | bad_stripe(index: Size)
+  | bad_width(threads: Int)
+  | empty(Sequence)
+  | not_a_number(Sequence, word: Text)
+  | out_of_range(Sequence, number: Int)
+  | too_long(Sequence)
+
+pub fn Draft.of(pattern: Pattern) -> Draft {
+  Draft {
+    name: pattern.name,
+    frames: pattern.frames,
+    pedals: pattern.pedals,
+    stripes: stripes(pattern.warp).map(stripe => {
+      DraftStripe { id: stripe.start, yarn: stripe.yarn, threads: stripe.end - stripe.start }
+    }),
+    threading: written(pattern.threading.map(frame => Int(frame))),
+    ties: pattern.ties,
+    steps: written(pattern.steps.map(pedal => Int(pedal))),
+    weft: pattern.weft,
+  }
+}
+
+fn written(indexes: [Int]) -> Text { indexes.map(index => "{index + 1}").join(" ") }
+
+// Fails with the first problem, in the order of the form.
+pub fn Draft.pattern(self) -> Pattern {
+  name = unicode.trim(@name)
+  if name.is_empty() { fail Problem.no_name }
+  warp = @warp()
+  threading = @read(:threading)
+  steps = @read(:steps)
+  Pattern {
+    name,
+    frames: @frames,
+    pedals: @pedals,
+    warp,
+    threading: threading.map(frame => frame),
+    ties: @ties_in_use(),
+    steps: steps.map(pedal => pedal),
+    weft: @weft,
+  }
+}
+
+fn Draft.warp(self) -> List<Yarn> {
+  var counted = List<(Int, Yarn)>()
+  for index, stripe in @stripes {
+    threads = stripe.threads else fail Problem.bad_stripe(index)
+    if not (1 <= threads <= max_threads) { fail Problem.bad_stripe(index) }
+    counted.push((threads, stripe.yarn))
+  }
+
+  width = counted.sum(pair => pair.0)
+  if not (2 <= width <= max_threads) { fail Problem.bad_width(width) }
+  counted.flat_map(((threads, yarn)) => List.filled(threads, yarn))
+}
+
+// A draft remembers the ties of frames and pedals that were taken away, in case they come back.
+fn Draft.ties_in_use(self) -> Ties {
+  var ties = ties_of([])
+  for pedal in 0..@pedals {
+    for frame in 0..@frames { ties[pedal][frame] = @ties[pedal][frame] }
+  }
+
+  ties
+}
+
+// Reads the frames or the pedals that she typed, and counts them from 0.
+pub fn Draft.read(self, sequence: Sequence) -> List<Int> {
+  (text, highest, longest) = match sequence {
+    :threading => (@threading, Int(@frames), max_threads)
+    :steps => (@steps, Int(@pedals), max_steps)
+  }
+
+  var numbers = List<Int>()
+  for word in text.replace(",", " ").replace("-", " ").words() {
+    numbers += numbers_in(word) else fail Problem.not_a_number(sequence, word)
+  }
+
+  if numbers.is_empty() { fail Problem.empty(sequence) }
+  if numbers.size > longest { fail Problem.too_long(sequence) }
+  if numbers.first_where(number => not (1 <= number <= highest)) is some(number) {
+    fail Problem.out_of_range(sequence, number)
+  }
+
+  numbers.map(number => number - 1)
+}
+
+// Digits can be run together, as in "1234". No frame or pedal is 0, so "10" can only mean ten.
+fn numbers_in(word: Str) -> List<Int>? {
+  var numbers = List<Int>()
+  for byte in word.bytes {
+    digit = Int(try byte.to_digit(10))
+    if digit == 0 and numbers.last() == 1 {
+      numbers[numbers.size - 1] = 10
+    } else {
+      numbers.push(digit)
+    }
+  }
+
+  numbers
+}
+
+pub fn Draft.add_stripe(edit self, yarn: Yarn, threads: Int?) {
+  id = (@stripes.map(stripe => stripe.id).max() else 0) + 1
+  @stripes.push(DraftStripe { id, yarn, threads })
+}
+
+// Takes the last stripe as the middle of the cloth, and adds the others again in reverse.
+pub fn Draft.mirror(edit self) {
+  var side = copy @stripes
+  side.pop()
+  for stripe in side.reversed() { @add_stripe(stripe.yarn, stripe.threads) }
+}
