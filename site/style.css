@@ -158,3 +158,14 @@ figcaption { font-family: var(--font-heading); font-weight: 700; text-align: cen
   from { clip-path: inset(100% 0 0 0) }
   to { clip-path: inset(0) }
 }
+
+/* The patterns to choose from. */
+.screen-header { display: flex; flex-wrap: wrap; align-items: end; justify-content: space-between; gap: 0.75rem; margin-block: 1.5rem 1rem }
+.gallery { display: grid; grid-template-columns: repeat(auto-fill, minmax(min(100%, 19rem), 1fr)); gap: 1rem; margin: 0; padding: 0; list-style: none }
+.gallery li { grid-template-rows: 1fr auto auto; margin: 0 }
+.gallery li[aria-current] { border-color: var(--success) }
+.gallery .swatch { aspect-ratio: 468 / 298 }
+.gallery hgroup, .gallery .row { padding-inline: 0.375rem }
+.gallery h3 { font-size: 1.25rem; overflow-wrap: anywhere }
+.gallery hgroup p { font-size: 0.875rem }
+.gallery .row > :first-child { margin-inline-end: auto }

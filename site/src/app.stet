@@ -1,22 +1,64 @@
 // A troubleshooter for a foot loom, which works back from a flaw in the cloth to its cause.
 import messages
 import site
+import widgets/tabs
 import ./finder/finder { Finder }
+import ./finder/practice
+import ./finder/search
+import ./patterns/gallery { Gallery }
+import ./patterns/shelf
+import ./rules/pattern { Pattern }
 
 const config = site.Config { base: "./" }
 
-table Say | text: Literal? {
-  title   | `Finding the Crossed Thread`
-  tagline | `From a line in your cloth to the thread, pedal or tie that made it.`
+table Say  | text: Literal? {
+  title    | `Finding the Crossed Thread`
+  tagline  | `From a line in your cloth to the thread, pedal or tie that made it.`
+  screens  | `Screens`
+  finder   | `Find a flaw`
+  patterns | `Patterns`
 }
 
 Say is translated
+
+type Screen = finder | patterns
+
+var screen = Screen.finder
+
+fn put_on_loom(pattern: Pattern) {
+  shelf.remember_use(pattern.name)
+  search.change_pattern(pattern)
+  practice.stop()
+}
 
 view Page() {
   <div class="page">
     <header class="masthead">
       <hgroup><h1>{say(:title)}</h1><p>{say(:tagline)}</p></hgroup>
+      <tabs.Tabs
+        id="screens"
+        aria-label={say(:screens)}
+        items={Screen.all}
+        selected={@screen}
+        on.select={@screen = value}
+      >
+        view label(tab) {
+          {say(if tab == :finder { :finder } else { :patterns })}
+        }
+      </tabs.Tabs>
     </header>
-    <main><Finder/></main>
+    <main>
+      <tabs.Panel id="screens">
+        match @screen {
+          :finder => <Finder/>
+          :patterns => <Gallery
+            on.use={
+              put_on_loom(value)
+              @screen = :finder
+            }
+          />
+        }
+      </tabs.Panel>
+    </main>
   </div>
 }

@@ -5,16 +5,16 @@ import ../pictures/framing { page_at }
 import ../pictures/patch { Patch, Span, cell }
 import ../pictures/weave { Weave }
 import ../rules/loom { Loom }
+import ../words/places { sizes_of }
 import ./practice
 import ./practicing { PracticeButtons }
 import ./search
 
-table Say                                       | text: Literal? {
-  intended(name: Text)                          | `{name}, as it should weave`
-  flawed(name: Text)                            | `{name}, with the flaw that you chose`
-  hiding(name: Text)                            | `{name}, with a mistake hidden in it`
-  sizes(threads: Int, frames: Int, pedals: Int) | `{threads} threads · {frames} frames · {pedals} pedals`
-  part(first: Int, last: Int)                   | `showing threads {first} to {last}`
+table Say                     | text: Literal? {
+  intended(name: Text)        | `{name}, as it should weave`
+  flawed(name: Text)          | `{name}, with the flaw that you chose`
+  hiding(name: Text)          | `{name}, with a mistake hidden in it`
+  part(first: Int, last: Int) | `showing threads {first} to {last}`
 }
 
 Say is translated
@@ -65,7 +65,7 @@ view Sizes(shown: Span) {
   pattern = search.pattern
 
   <p>
-    {say(:sizes(pattern.width(), pattern.frames, pattern.pedals))}
+    {sizes_of(pattern)}
     if shown.size() < pattern.width() { " · {say(:part(shown.start + 1, shown.end))}" }
   </p>
 }

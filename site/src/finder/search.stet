@@ -1,9 +1,9 @@
 // How far the weaver has got in her search for one flaw.
+import ../patterns/shelf
 import ../rules/catalog { Catalog }
 import ../rules/inquiry { Finding }
 import ../rules/mistake { Mistake }
 import ../rules/pattern { Pattern }
-import ../rules/samples { samples }
 import ../rules/symptom { Direction, Spot, Symptom }
 
 const swatches_at_a_time = 12
@@ -25,10 +25,11 @@ pub fn Stage.before(self) -> Stage? {
   }
 }
 
-// A stage holds mistakes and checks for one pattern, so only `start` changes the pattern.
-pub var catalog = Catalog(samples[0])
+// A stage only makes sense for its own pattern. So the search keeps a copy, which another tab can't
+// change halfway through.
+pub var catalog = Catalog(shelf.last_used())
 pub var stage = Stage.asking_direction
-pub var spot = middle_of(samples[0])
+pub var spot = middle_of(shelf.last_used())
 pub var swatches_shown: Size = swatches_at_a_time
 
 // The swatches that turned out not to agree with the loom. They can still be chosen again.
@@ -43,6 +44,11 @@ pub fn middle_of(cloth: Pattern) -> Spot {
 pub fn go_to(next: Stage) {
   @stage = next
   Window.focus("question")
+}
+
+pub fn change_pattern(next: Pattern) {
+  @catalog = Catalog(next)
+  start_over()
 }
 
 pub fn start_over() {

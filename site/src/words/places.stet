@@ -1,4 +1,4 @@
-// Words for colors, and for the way to a thread, a pedal or a frame.
+// Words for a pattern's colors and sizes, and for the way to a thread, a pedal or a frame.
 import messages
 import ../rules/bearing { Bearing, Stripe, count_to }
 import ../rules/pattern { Frame, Pattern, Pedal }
@@ -14,11 +14,16 @@ table Say                                       | text: Literal? {
   from_stripe(count: Int, side: Text, stripe: Text) | `In {stripe}, {count, plural, one {take the first thread on} other {count # threads from}} its {side} side.`
   to_pedal(pedal: Int, number: Int, side: Text) | `Pedal {pedal} is the {number, selectordinal, one {#st} two {#nd} few {#rd} other {#th}} from the {side}.`
   to_frame(frame: Int, number: Int, end: Text)  | `Frame {frame} is the {number, selectordinal, one {#st} two {#nd} few {#rd} other {#th}} from the {end}.`
+  sizes(threads: Int, frames: Int, pedals: Int) | `{threads} threads · {frames} frames · {pedals} pedals`
 }
 
 Say is translated
 
 pub fn color_name(yarn: Yarn) -> Text { say(:color(yarn)) }
+
+pub fn sizes_of(pattern: Pattern) -> Text {
+  say(:sizes(pattern.width(), pattern.frames, pattern.pedals))
+}
 
 pub fn stripe_name(pattern: Pattern, stripe: Stripe) -> Text {
   color = color_name(stripe.yarn)

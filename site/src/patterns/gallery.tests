@@ -1,0 +1,53 @@
+import test_tabs { css, open_tab }
+import ../helpers { choose, cloth_in, compare, corner }
+
+with test_tabs
+
+test "the chosen pattern goes on the loom, and is still there after a reload" {
+  tab = open_tab("/")
+  tab.click("Patterns")
+  expect tab.texts(css(".gallery h3")) == ["Ojo de pájaro", "Manta rayada", "Espiga", "Rombos"]
+  expect tab.texts(css(".gallery [aria-current] h3")) == ["Ojo de pájaro"]
+  tab.click("Use Manta rayada")
+  for _ in 0..2 {
+    expect tab.texts(css(".cloth hgroup > *"))
+      == ["Manta rayada, as it should weave", "104 threads · 4 frames · 2 pedals"]
+    expect corner(cloth_in(tab, "#cloth"), 20, 2)
+      == [".i.i.i.i.i.i.i.i.t.t", "i.i.i.i.i.i.i.i.t.t."]
+    tab.reload()
+  }
+}
+
+test "a look at the patterns keeps the search, but a change of pattern ends it and the practice" {
+  tab = open_tab("/")
+  tab.click("Practice on a hidden mistake")
+  compare(tab, "Along the cloth", "Just once")
+  tab.type("Thread", "113")
+  choose(tab, "Thread 113 has snapped, and left a gap")
+  tab.click("Patterns")
+  tab.click("Find a flaw")
+  expect tab.texts(css("#question")) == ["Join thread 113"]
+
+  // This pattern has no thread 113.
+  tab.click("Patterns")
+  tab.click("Use Manta rayada")
+  expect tab.texts(css("#question")) == ["Which way does the flaw run?"]
+  expect tab.is_visible("Practice on a hidden mistake")
+}
+
+test "in plain weave, the loom tells a slack frame from a loose tie" {
+  tab = open_tab("/")
+  tab.click("Patterns")
+  tab.click("Use Manta rayada")
+  tab.click("Along the cloth")
+  expect tab.texts(css(".choice strong")) == ["Just once", "Every 4 threads"]
+  tab.click("Every 4 threads")
+  choose(tab, "Frame 1 hangs slack, and never rises")
+  expect tab.texts(css("#question")) == ["Which frames is pedal 1 tied to?"]
+  tab.click("It is tied to frames 1 and 3")
+  expect tab.texts(css("#question")) == ["Hang frame 1 again"]
+  expect tab.count(css(".before .slack")) == 1 and tab.count(css(".after .slack")) == 0
+  tab.click("Back")
+  tab.click("It is tied to frame 3")
+  expect tab.texts(css("#question")) == ["Tie pedal 1 to frame 1"]
+}
