@@ -3,11 +3,7 @@ import messages
 import site
 import widgets/tabs
 import ./finder/finder { Finder }
-import ./finder/practice
-import ./finder/search
-import ./patterns/gallery { Gallery }
-import ./patterns/shelf
-import ./rules/pattern { Pattern }
+import ./patterns/patterns { Patterns }
 
 const config = site.Config { base: "./" }
 
@@ -24,12 +20,6 @@ Say is translated
 type Screen = finder | patterns
 
 var screen = Screen.finder
-
-fn put_on_loom(pattern: Pattern) {
-  shelf.remember_use(pattern.name)
-  search.change_pattern(pattern)
-  practice.stop()
-}
 
 view Page() {
   <div class="page">
@@ -51,12 +41,7 @@ view Page() {
       <tabs.Panel id="screens">
         match @screen {
           :finder => <Finder/>
-          :patterns => <Gallery
-            on.use={
-              put_on_loom(value)
-              @screen = :finder
-            }
-          />
+          :patterns => <Patterns on.ready={@screen = :finder}/>
         }
       </tabs.Panel>
     </main>

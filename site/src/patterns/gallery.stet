@@ -1,4 +1,5 @@
 // The patterns to choose from.
+import icons { Icon }
 import messages
 import ../finder/search
 import ../pictures/framing { Zoom }
@@ -8,30 +9,40 @@ import ../rules/pattern { Pattern }
 import ../words/places { sizes_of }
 import ./shelf
 
-table Say               | text: Literal? {
-  title                 | `Which pattern is on your loom?`
-  hint                  | `Choose one, or enter your own. Yours are kept in this browser.`
-  use                   | `Use this`
-  use_named(name: Text) | `Use {name}`
-  in_use                | `On the loom`
+table Say                  | text: Literal? {
+  title                    | `Which pattern is on your loom?`
+  hint                     | `Choose one, or enter your own. Yours are kept in this browser.`
+  new                      | `Enter your own`
+  use                      | `Use this`
+  use_named(name: Text)    | `Use {name}`
+  in_use                   | `On the loom`
+  change                   | `Change`
+  change_named(name: Text) | `Change {name}`
+  delete_named(name: Text) | `Delete {name}`
 }
 
 Say is translated
 
-pub view Gallery(on.use: Pattern) {
+pub view Gallery(on.use: Pattern, on.new, on.change: Pattern, on.delete: Pattern) {
   <header class="screen-header">
     <hgroup class="question">
       <h2 id="patterns" tabindex="-1">{say(:title)}</h2><p>{say(:hint)}</p>
     </hgroup>
+    <button class="primary" on.click={on.new()}><Icon name={icons.plus}/>{say(:new)}</button>
   </header>
-  <ul class="gallery">
+  <ul class="gallery" tabindex="-1">
     for pattern in shelf.all key pattern.name {
-      <Card pattern={pattern} on.use={on.use(pattern)}/>
+      <Card
+        pattern={pattern}
+        on.use={on.use(pattern)}
+        on.change={on.change(pattern)}
+        on.delete={on.delete(pattern)}
+      />
     }
   </ul>
 }
 
-view Card(pattern: Pattern, on.use) {
+view Card(pattern: Pattern, on.use, on.change, on.delete) {
   is_in_use = pattern == search.pattern
 
   <li class="scene" aria-current={if is_in_use { "true" }}>
@@ -46,6 +57,18 @@ view Card(pattern: Pattern, on.use) {
         <span class="status success">{say(:in_use)}</span>
       } else {
         <button aria-label={say(:use_named(pattern.name))} on.click={on.use()}>{say(:use)}</button>
+      }
+      <button class="ghost" aria-label={say(:change_named(pattern.name))} on.click={on.change()}>
+        {say(:change)}
+      </button>
+      if shelf.is_own(pattern) {
+        <button
+          class="ghost icon"
+          aria-label={say(:delete_named(pattern.name))}
+          on.click={on.delete()}
+        >
+          <Icon name={icons.trash_2}/>
+        </button>
       }
     </div>
   </li>

@@ -11,8 +11,9 @@ Saved is Json
 
 live store = storage.slot("crossed-thread", Saved {})
 
-pub live own = @store.value.own
-pub live all = @own + samples
+pub live all = @store.value.own + samples
+
+pub fn is_own(pattern: Pattern) -> Bool { not samples.has(pattern) }
 
 pub fn last_used() -> Pattern {
   @all.first_where(pattern => pattern.name == @store.value.on_the_loom) else samples[0]

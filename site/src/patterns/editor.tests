@@ -1,0 +1,134 @@
+import test_tabs { BrowserTab, css, open_tab }
+import ../helpers { choose, cloth_in, compare, corner }
+
+with test_tabs
+
+fn new_pattern(name: Str) -> BrowserTab {
+  tab = open_tab("/")
+  tab.click("Patterns")
+  tab.click("Enter your own")
+  tab.type("Name", name)
+  tab
+}
+
+fn names(tab: BrowserTab) -> List<Text> {
+  tab.click("Patterns")
+  tab.texts(css(".gallery h3"))
+}
+
+fn problem(tab: BrowserTab) -> Text { tab.texts(css(".editor .alert")).join("") }
+
+test "every field of the form reaches the cloth, and the pattern outlasts a reload" {
+  tab = new_pattern(" Faja ")
+  tab.type("Frames", "3")
+  tab.type("Pedals", "2")
+  tab.type("The frame of each thread", "1 2 3")
+  tab.type("The order of the pedals", "1 2 2")
+  tab.click("Pedal 1 raises frame 2")
+  tab.type("Threads in stripe 1", "2")
+  tab.type("Color of stripe 2", "green")
+  tab.type("Threads in stripe 2", "3")
+  tab.type("Weft", "yellow")
+  tab.click("Mirror them")
+
+  // The warp is rrgggrr. Pedal 1 raises frame 1, and pedal 2 raises frames 2 and 3.
+  woven: List<Text> = ["r..g..r", ".rg.gr.", ".rg.gr.", "r..g..r"]
+  expect corner(cloth_in(tab, ".preview"), 7, 4) == woven
+  tab.click("Save and use")
+  tab.reload()
+  expect tab.texts(css(".cloth hgroup > *"))
+    == ["Faja, as it should weave", "7 threads · 3 frames · 2 pedals"]
+  expect corner(cloth_in(tab, "#cloth"), 7, 4) == woven
+  expect tab.attribute(css("#cloth .weft .body"), "data-yarn") == "yellow"
+}
+
+test "a form with a problem says what it is, and can't be saved" {
+  tab = new_pattern(" ")
+  expect problem(tab) == "Give the pattern a name."
+  tab.type("Name", "espiga")
+  expect problem(tab) == "Another pattern has this name."
+  tab.type("Name", "Faja")
+  tab.type("Frames", "3")
+  expect problem(tab) == "“4” isn’t a frame. This loom has frames 1 to 3."
+  tab.type("Frames", "4")
+  tab.type("The order of the pedals", "1 x")
+  expect problem(tab) == "“x” isn’t a pedal. This loom has pedals 1 to 4."
+  tab.type("Threads in stripe 2", "many")
+  expect problem(tab) == "Stripe 2 needs a number of threads, from 1 to 2,000."
+
+  tab.press_in("Name", "enter")
+  expect tab.is_disabled("Save and use")
+  tab.click("Cancel")
+  expect names(tab).size == 4
+}
+
+test "a half-filled form is still there after a look at the other screen" {
+  tab = new_pattern("Faja")
+  tab.type("The frame of each thread", "1 2 oops")
+  tab.click("Find a flaw")
+  tab.click("Patterns")
+  expect tab.value("The frame of each thread") == "1 2 oops"
+}
+
+test "stripes can be added, removed and put in order" {
+  tab = new_pattern("Faja")
+  tab.click("Add a stripe")
+  tab.type("Color of stripe 3", "pink")
+  tab.click("Remove stripe 1")
+  tab.focus(css(".stripes li:last-child > button"))
+  for key in ["space", "up", "space"] { tab.press(key) }
+  expect (tab.value("Color of stripe 1"), tab.value("Threads in stripe 1")) == ("pink", "8")
+  expect tab.texts(css(".preview figcaption")) == ["44 threads · 4 frames · 4 pedals"]
+}
+
+test "changing a sample makes a copy, and changing her own replaces it" {
+  tab = open_tab("/")
+  tab.click("Patterns")
+  tab.click("Change Espiga")
+  tab.double_click("Save and use")
+  expect names(tab) == ["My Espiga", "Ojo de pájaro", "Manta rayada", "Espiga", "Rombos"]
+  tab.click("Change My Espiga")
+  expect problem(tab) == ""
+  tab.type("Name", "Mantel")
+  tab.click("Save and use")
+  expect names(tab) == ["Mantel", "Ojo de pájaro", "Manta rayada", "Espiga", "Rombos"]
+}
+
+test "deleting asks first, and takes the pattern off the loom" {
+  tab = new_pattern("Faja")
+  tab.click("Save and use")
+  tab.click("Patterns")
+  tab.click("Delete Faja")
+  tab.click("Cancel")
+  expect names(tab).has("Faja")
+  tab.click("Delete Faja")
+  tab.click("Delete")
+  expect not names(tab).has("Faja")
+  expect tab.texts(css(".gallery [aria-current] h3")) == ["Ojo de pájaro"]
+}
+
+test "two tabs keep each other's patterns, and one doesn't change the other's search" {
+  first = new_pattern("Faja")
+  second = new_pattern("Mantel")
+  first.click("Save and use")
+  compare(first, "Along the cloth", "Just once")
+  first.type("Thread", "48")
+  choose(first, "Thread 48 has snapped, and left a gap")
+
+  second.click("Save and use")
+  expect names(second)[..2] == ["Mantel", "Faja"]
+  second.click("Change Faja")
+  second.click("Remove stripe 2")
+  second.click("Save and use")
+  expect first.texts(css("#question")) == ["Join thread 48"]
+}
+
+test "saved text that breaks a pattern's rules is set aside" {
+  tab = new_pattern("Faja")
+  tab.click("Save and use")
+  saved = tab.stored(:local, "crossed-thread") else ""
+  expect saved.contains(`"frames":4`)
+  tab.store(:local, "crossed-thread", saved.replace(`"frames":4`, `"frames":2`))
+  tab.reload()
+  expect tab.texts(css(".cloth h2")) == ["Ojo de pájaro, as it should weave"]
+}

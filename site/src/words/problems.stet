@@ -1,0 +1,34 @@
+// Words for what's wrong with a pattern that's being entered.
+import messages
+import ../patterns/draft { Draft, Problem }
+import ../rules/pattern { max_steps, max_threads }
+
+table Say                            | text: Literal? {
+  no_name                            | `Give the pattern a name.`
+  bad_stripe(stripe: Int, most: Int) | `Stripe {stripe} needs a number of threads, from 1 to {most, number}.`
+  bad_width(threads: Int, most: Int) | `The stripes have to add up to between 2 and {most, number} threads, and these make {threads, number}.`
+  no_threading                       | `Type the frame of each thread, such as 1 2 3 4.`
+  no_steps                           | `Type the pedal for each row, such as 1 2 3 4.`
+  bad_frame(word: Text, frames: Int) | `“{word}” isn’t a frame. This loom has frames 1 to {frames}.`
+  bad_pedal(word: Text, pedals: Int) | `“{word}” isn’t a pedal. This loom has pedals 1 to {pedals}.`
+  long_threading(most: Int)          | `The threading can have at most {most, number} threads.`
+  long_steps(most: Int)              | `The order of the pedals can have at most {most} steps.`
+}
+
+Say is translated
+
+pub fn explain(draft: Draft, problem: Problem) -> Text {
+  say(match problem {
+    :no_name => :no_name
+    :bad_stripe(index) => :bad_stripe(index + 1, max_threads)
+    :bad_width(threads) => :bad_width(threads, max_threads)
+    :empty(:threading) => :no_threading
+    :empty(:steps) => :no_steps
+    :not_a_number(:threading, word) => :bad_frame(word, draft.frames)
+    :not_a_number(:steps, word) => :bad_pedal(word, draft.pedals)
+    :out_of_range(:threading, number) => :bad_frame("{number}", draft.frames)
+    :out_of_range(:steps, number) => :bad_pedal("{number}", draft.pedals)
+    :too_long(:threading) => :long_threading(max_threads)
+    :too_long(:steps) => :long_steps(max_steps)
+  })
+}
