@@ -71,7 +71,8 @@ hgroup p { margin: 0; color: var(--muted-foreground) }
 /* Pointing at the flaw. */
 #cloth { cursor: crosshair }
 .marker { fill: none; stroke: white; stroke-width: 1.5; filter: drop-shadow(0 0 1.5px black) drop-shadow(0 0 1px black) }
-.marker circle { stroke-width: 3 }
+.marker > * { vector-effect: non-scaling-stroke }
+.marker circle { stroke-width: 2.5 }
 .pointer { display: grid; gap: 0.375rem }
 .slider { display: grid; grid-template-columns: 6rem auto minmax(0, 1fr) auto; align-items: center; gap: 0.375rem }
 .slider span { font-size: 0.875rem; white-space: nowrap }
@@ -80,6 +81,7 @@ hgroup p { margin: 0; color: var(--muted-foreground) }
 /* The swatches, beside the patch that they're compared with. */
 .comparison { display: grid; grid-template-columns: 17rem minmax(0, 1fr); align-items: start; gap: 1.5rem }
 .comparison aside { position: sticky; top: 0.75rem; display: grid; gap: 0.625rem }
+.loupe { display: grid; gap: 0.625rem }
 figure { margin: 0 }
 figcaption { font-family: var(--font-heading); font-weight: 700; text-align: center }
 .viewing { display: grid; justify-items: start; gap: 0.625rem; font-size: 0.875rem }
@@ -139,7 +141,7 @@ figcaption { font-family: var(--font-heading); font-weight: 700; text-align: cen
 .trail { display: flex; align-items: center; justify-content: space-between; gap: 0.5rem; min-height: 2rem; margin-bottom: -0.25rem; font-size: 0.875rem }
 .trail ol { display: flex; flex-wrap: wrap; gap: 0.25rem 1.25rem; margin: 0; padding: 0; list-style: none; counter-reset: step }
 .trail li { display: flex; align-items: center; gap: 0.4rem; margin: 0; color: var(--muted-foreground); counter-increment: step }
-.trail li::before { content: counter(step); width: 1.4rem; border-radius: 50%; background: var(--secondary); font-size: 0.75rem; line-height: 1.4rem; text-align: center }
+.trail li::before { content: counter(step); width: 1.4rem; margin: 0; border-radius: 50%; background: var(--secondary); font-size: 0.75rem; line-height: 1.4rem; text-align: center }
 .trail [aria-current] { color: var(--foreground); font-weight: 700 }
 .trail [aria-current]::before { background: var(--primary); color: var(--primary-foreground) }
 .trail .link { margin: 0; padding: 0; font-size: inherit }
@@ -161,7 +163,7 @@ figcaption { font-family: var(--font-heading); font-weight: 700; text-align: cen
 
 /* The patterns to choose from. */
 .screen-header { display: flex; flex-wrap: wrap; align-items: end; justify-content: space-between; gap: 0.75rem; margin-block: 1.5rem 1rem }
-.gallery { display: grid; grid-template-columns: repeat(auto-fill, minmax(min(100%, 19rem), 1fr)); gap: 1rem; margin: 0; padding: 0; list-style: none }
+.gallery { display: grid; grid-template-columns: repeat(auto-fill, minmax(min(100%, 15.5rem), 1fr)); gap: 1rem; margin: 0; padding: 0; list-style: none }
 .gallery li { grid-template-rows: 1fr auto auto; margin: 0 }
 .gallery li[aria-current] { border-color: var(--success) }
 .gallery .swatch { aspect-ratio: 468 / 298 }
@@ -180,6 +182,7 @@ figcaption { font-family: var(--font-heading); font-weight: 700; text-align: cen
 .preview figcaption { color: var(--muted-foreground); font: inherit; font-size: 0.875rem }
 .band { width: 96%; height: 1.25rem; margin-inline: auto; border-radius: 4px; shape-rendering: crispEdges }
 .loom-fields { display: grid; grid-template-columns: 1fr 1fr 2fr; gap: 0.75rem }
+.loom-fields label { display: flex; flex-direction: column; align-items: stretch }
 .yarn-picker { display: flex; align-items: center; gap: 0.5rem }
 .yarn-picker i { flex: none; width: 1.5rem; height: 1.5rem; border: 1px solid var(--line); border-radius: 50% }
 .yarn-picker select { flex: 1; min-width: 0 }
@@ -190,3 +193,25 @@ figcaption { font-family: var(--font-heading); font-weight: 700; text-align: cen
 .tie-up :is(input, b) { flex: 0 1 1.75rem; width: auto; min-width: 0; height: 1.75rem; margin: 0; text-align: center }
 .stripe-row { display: grid; flex: 1; grid-template-columns: minmax(0, 1fr) 4.25rem auto auto; align-items: center; gap: 0.5rem }
 .stripe-row input { width: 100%; text-align: end }
+
+/* On a narrow screen, everything is in one column, and the loupe stays above the swatches. */
+@media (max-width: 52rem) {
+  .masthead hgroup p { font-size: 0.875rem }
+  .question h2 { font-size: 1.35rem }
+  .trail ol { gap: 0.25rem 0.625rem }
+  .trail [aria-current] ~ li { gap: 0; font-size: 0 }
+  .answers .choice { grid-template-columns: minmax(0, 1fr) minmax(0, 1fr) }
+  .comparison { display: block }
+  .comparison aside { display: contents }
+  .loupe { position: sticky; top: 0; z-index: 1; grid-template-columns: min(42%, 11rem) minmax(0, 1fr); align-items: center; padding-block: 0.25rem; border-bottom: 1px solid var(--line); background: var(--cotton) }
+  .loupe figcaption, .whereabouts { font-size: 0.75rem; line-height: 1.25 }
+  .pointer, .slider { row-gap: 0.125rem }
+  .slider { grid-template-columns: auto minmax(0, 1fr) auto }
+  .slider span { grid-column: 1 / -1; font-size: 0.8rem; line-height: 1.1 }
+  .viewing { display: flex; flex-wrap: wrap; align-items: center; justify-content: space-between; margin-block: 0.75rem }
+  .swatches { gap: 0.5rem }
+  .swatches .choice { padding: 0.25rem }
+  .mending { grid-template-columns: repeat(auto-fit, minmax(min(100%, 16rem), 1fr)) }
+  .mending > .stack { grid-column: 1 / -1; padding: 0 }
+  .editor { grid-template-columns: minmax(0, 1fr) }
+}

@@ -23,3 +23,26 @@ test "a double click answers only one question" {
   tab.double_click("Along the cloth")
   expect tab.texts(css("#question")) == ["How does it repeat?"]
 }
+
+test "every screen fits a phone" {
+  set_time_limit(120s)
+  tab = open_tab("/")
+  tab.resize(360, 740)
+  steps: List<Text> = [
+    "Along the cloth",
+    "Just once",
+    css(".cause", text: "Threads 56 and 57 are crossed"),
+    css(".sights > :first-child"),
+    "Patterns",
+    "Change Rombos",
+  ]
+  for step in steps {
+    tab.click(step)
+    expect not tab.overflows_horizontally(css("html"))
+  }
+}
+
+test "random steps never break the page" {
+  set_time_limit(120s)
+  open_tab("/").run_random_steps(150)
+}

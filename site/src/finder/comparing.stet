@@ -43,8 +43,10 @@ pub view Comparison(symptom: Symptom) {
   <Question title={say(:which_swatch)} hint={say(:point_first)}/>
   <div class="comparison">
     <aside>
-      <Reference direction={symptom.direction}/>
-      <Pointer direction={symptom.direction}/>
+      <div class="loupe">
+        <Reference direction={symptom.direction}/>
+        <Pointer direction={symptom.direction}/>
+      </div>
       <Viewing/>
     </aside>
     <div class="stack">
