@@ -1,5 +1,5 @@
-import test_tabs { css, open_tab }
-import ./helpers { cloth_in, corner }
+import test_tabs { BrowserTab, css, open_tab }
+import ./helpers { choose, cloth_in, compare, corner }
 
 with test_tabs
 
@@ -45,4 +45,27 @@ test "every screen fits a phone" {
 test "random steps never break the page" {
   set_time_limit(120s)
   open_tab("/").run_random_steps(150)
+}
+
+// The pattern has as many threads, frames, pedals and steps as the form allows.
+fn with_largest_pattern() -> BrowserTab {
+  tab = open_tab("/")
+  tab.click("Patterns")
+  tab.click("Change Rombos")
+  tab.type("Pedals", "10")
+  tab.type("The order of the pedals", "1 2 3 4 5 6 7 8 9 10 ".repeat(12))
+  tab.type("Threads in stripe 4", "1916")
+  tab.click("Save and use")
+  tab
+}
+
+test "the widest cloth is shown a page at a time, and a flaw at its far edge is found" {
+  set_time_limit(120s)
+  tab = with_largest_pattern()
+  compare(tab, "Along the cloth", "Just once")
+  tab.type("Thread", "1995")
+  expect tab.texts(css(".cloth hgroup p"))
+    == ["2000 threads · 8 frames · 10 pedals · showing threads 1860 to 2000"]
+  choose(tab, "Thread 1995 is on frame 1, not 7")
+  expect tab.texts(css(".instructions li"))[0] == "Count 6 threads in from the right edge."
 }

@@ -99,8 +99,15 @@ fn weaves_flaw(mistake: Mistake, pattern: Pattern, flawed: Loom, thread: Size, r
   proved require flawed.crossing(thread, row) != Loom.intended(pattern).crossing(thread, row)
   claim result == is_same_cloth(pattern, mistake.loom(pattern), flawed)
 
-  may_reach(mistake, pattern, thread, row)
-    and first_difference(pattern, mistake.loom(pattern), flawed) is none
+  if not may_reach(mistake, pattern, thread, row) { return false }
+  loom = mistake.loom(pattern)
+
+  // Most mistakes that get this far differ somewhere on the flaw's own thread.
+  for other_row in 0..pattern.length() {
+    if loom.crossing(thread, other_row) != flawed.crossing(thread, other_row) { return false }
+  }
+
+  loom == flawed or first_difference(pattern, loom, flawed) is none
 }
 
 // A quick test, which is only false if the mistake leaves this crossing as it should be.
