@@ -12,8 +12,8 @@
   --line: light-dark(#e2d6c0, #433a34);
   --wood: light-dark(#c9a06a, #8d6b41);
   --wood-edge: light-dark(#8f6a3a, #5c4426);
-  --secondary: light-dark(#ece1cc, #38302b);
-  --accent: light-dark(#e2d3b6, #463c35);
+  --secondary: light-dark(#f2e9d6, #38302b);
+  --accent: light-dark(#eee3cc, #403731);
   --mark: light-dark(#b3242f, #ff8f86);
 }
 
@@ -25,6 +25,7 @@ h2, h3 { font-family: var(--font-heading) }
 .masthead { display: flex; flex-wrap: wrap; align-items: center; gap: 0.5rem 1.5rem; margin-bottom: 1rem }
 .masthead hgroup { flex: 1 1 20rem }
 .masthead h1 { font-size: clamp(1.5rem, 4vw, 2rem); letter-spacing: -0.01em }
+button:not(.primary, .ghost, .link, .plain, [role="tab"], [aria-pressed], [class*="handle"]) { border: 1px solid var(--line) }
 hgroup p { margin: 0; color: var(--muted-foreground) }
 
 .cloth > header { display: flex; flex-wrap: wrap; align-items: end; gap: 0.5rem 1rem; margin-bottom: 0.25rem }

@@ -35,15 +35,17 @@ pub view Cloth() {
     // The key makes a new practice cloth weave itself in.
     <div
       class="on-loom"
+      role="img"
+      aria-label={title}
       key={(practice.hidden, practice.is_solved)}
       style.max-width="{@patch.width() * 3 / 2}px"
     >
       <BareWarp loom={@loom} threads={@patch.threads}/>
+      // A tap is a shortcut for the sliders beside the swatches, which the keyboard can reach.
       <svg
         id="cloth"
         viewBox="0 0 {@patch.width()} {@patch.height()}"
-        role="img"
-        aria-label={title}
+        role="presentation"
         on.click={search.point_at(@patch.spot_at(event.x / event.width, event.y / event.height))}
       >
         <Weave loom={@loom} weft={pattern.weft} patch={@patch}/>

@@ -19,12 +19,17 @@ pub fn Check.sight(self, loom: Loom) -> Sight {
   }
 }
 
+// The looms are alike in everything that a check can look at.
+pub spec fn is_same_setup(a: Loom, b: Loom) -> Bool {
+  a.threads == b.threads and a.ties == b.ties and a.is_hung == b.is_hung and a.steps == b.steps
+}
+
 // Finds a check that comes out differently on two looms, trying the quick ones first. A stumble
 // leaves no trace on the loom, so there's none if that's all that differs.
 pub fn check_between(a: Loom, b: Loom) -> Check? {
   require a.threads.size == b.threads.size and a.steps.size == b.steps.size
   claim if result is some(check) { check.sight(a) != check.sight(b) }
-  claim if result is none { Loom { ..a, stumble: b.stumble } == b }
+  claim (result is none) == is_same_setup(a, b)
 
   for pedal in 0..max_pedals {
     if a.ties[pedal] != b.ties[pedal] { return :cords(pedal) }

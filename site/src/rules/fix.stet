@@ -41,6 +41,9 @@ pub fn fix_for(mistake: Mistake, pattern: Pattern) -> Fix {
 // The loom after the fix has been made. It doesn't look at the pattern, so a fix for some other
 // mistake leaves the flaw in place, and may add one.
 pub fn Fix.made_on(self, before: Loom) -> Loom {
+  require @is_within(before)
+  claim never panics
+
   var loom = before
   match self {
     :rethread(thread, frame) | :new_heddle(thread, frame) => {
@@ -74,4 +77,15 @@ pub fn Fix.made_on(self, before: Loom) -> Loom {
   }
 
   loom
+}
+
+// Whether the loom has the threads or the step that the fix names.
+fn Fix.is_within(self, loom: Loom) -> Bool {
+  match self {
+    :rethread(thread, _) | :new_heddle(thread, _) | :join(thread, _) => thread < loom.threads.size
+    :uncross(thread) | :swap_heddles(thread) => thread + 1 < loom.threads.size
+    :rethread_each(_, repeat, _) => repeat > 0
+    :correct_step(step, _) => step < loom.steps.size
+    else => true
+  }
 }

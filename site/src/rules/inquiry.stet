@@ -1,6 +1,6 @@
 // Works back from the swatch that the weaver chose, through checks on the loom, to one fix.
 import ./catalog { Catalog }
-import ./check { Check, Sight, check_between }
+import ./check { Check, Sight, check_between, is_same_setup }
 import ./fix { Fix, fix_for }
 import ./lookalikes { is_flaw, looks_like, lookalikes }
 import ./loom { Loom }
@@ -37,6 +37,13 @@ pub fn advise(pattern: Pattern, suspects: [Mistake]) -> Advice {
   // The fix restores the loom, whichever suspect is the true one.
   claim if result is :mend(fix) {
     every mistake in suspects { fix.made_on(mistake.loom(pattern)) == Loom.intended(pattern) }
+  }
+
+  // It isn't advised while any check could still tell two suspects apart.
+  claim if result is :mend(_) {
+    every a in suspects {
+      every b in suspects { is_same_setup(a.loom(pattern), b.loom(pattern)) }
+    }
   }
 
   // She's never sent to the loom for nothing, since any sight clears at least one suspect.

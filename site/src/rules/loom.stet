@@ -73,6 +73,9 @@ pub fn Loom.raises(self, pedal: Pedal, frame: Frame) -> Bool {
 
 // Every picture of cloth, and every comparison of two cloths, comes from this one function.
 pub fn Loom.crossing(self, thread: Size, row: Size) -> Crossing {
+  require thread < @threads.size
+  claim never panics
+
   Thread { yarn, path, .. } = @threads[thread]
   match path {
     :through(frame) if @raises(@pedal_of(row), frame) => :thread_on_top(yarn)
