@@ -195,6 +195,12 @@ figcaption { font-family: var(--font-heading); font-weight: 700; text-align: cen
 .stripe-row { display: grid; flex: 1; grid-template-columns: minmax(0, 1fr) 4.25rem auto auto; align-items: center; gap: 0.5rem }
 .stripe-row input { width: 100%; text-align: end }
 
+.glossary { margin-top: 2.5rem; padding-top: 0.75rem; border-top: 1px solid var(--line); font-size: 0.9rem }
+.glossary dl { display: grid; grid-template-columns: repeat(auto-fill, minmax(min(100%, 18rem), 1fr)); gap: 0.75rem 1.5rem }
+.glossary dl > div { display: block }
+.glossary dt { color: inherit; font-weight: 700 }
+.glossary dd { margin: 0; color: var(--muted-foreground) }
+
 /* On a narrow screen, everything is in one column, and the loupe stays above the swatches. */
 @media (max-width: 52rem) {
   .masthead hgroup p { font-size: 0.875rem }

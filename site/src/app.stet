@@ -3,6 +3,7 @@ import messages
 import site
 import widgets/tabs
 import ./finder/finder { Finder }
+import ./glossary { Glossary }
 import ./patterns/patterns { Patterns }
 
 const config = site.Config { base: "./" }
@@ -45,5 +46,6 @@ view Page() {
         }
       </tabs.Panel>
     </main>
+    <footer><Glossary/></footer>
   </div>
 }

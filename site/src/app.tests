@@ -69,3 +69,10 @@ test "the widest cloth is shown a page at a time, and a flaw at its far edge is 
   choose(tab, "Thread 1995 is on frame 1, not 7")
   expect tab.texts(css(".instructions li"))[0] == "Count 6 threads in from the right edge."
 }
+
+test "the glossary opens when it's asked for" {
+  tab = open_tab("/")
+  expect not tab.is_visible("Heddle")
+  tab.click("New to the loom?")
+  expect tab.is_visible("Heddle")
+}
