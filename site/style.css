@@ -12,7 +12,7 @@
   --line: light-dark(#e2d6c0, #433a34);
   --wood: light-dark(#c9a06a, #8d6b41);
   --wood-edge: light-dark(#8f6a3a, #5c4426);
-  --secondary: light-dark(#f2e9d6, #38302b);
+  --secondary: light-dark(#f2e9d6, #342c28);
   --accent: light-dark(#eee3cc, #403731);
   --mark: light-dark(#b3242f, #ff8f86);
 }

@@ -1,4 +1,5 @@
 // A troubleshooter for a foot loom, which works back from a flaw in the cloth to its cause.
+import locale
 import messages
 import site
 import widgets/tabs
@@ -37,6 +38,7 @@ view Page() {
           {say(if tab == :finder { :finder } else { :patterns })}
         }
       </tabs.Tabs>
+      <OtherLanguage/>
     </header>
     <main>
       <tabs.Panel id="screens">
@@ -48,4 +50,13 @@ view Page() {
     </main>
     <footer><Glossary/></footer>
   </div>
+}
+
+// A plain file host goes by the document's name, and Stet's own server by `lang`.
+view OtherLanguage() {
+  if locale.language() == "es" {
+    <a href="index.html?lang=en" lang="en">"English"</a>
+  } else {
+    <a href="index.es.html?lang=es" lang="es">"Español"</a>
+  }
 }

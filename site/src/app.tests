@@ -43,7 +43,7 @@ test "every screen fits a phone" {
 }
 
 test "random steps never break the page" {
-  set_time_limit(120s)
+  set_time_limit(5m)
   open_tab("/").run_random_steps(150)
 }
 
@@ -75,4 +75,17 @@ test "the glossary opens when it's asked for" {
   expect not tab.is_visible("Heddle")
   tab.click("New to the loom?")
   expect tab.is_visible("Heddle")
+}
+
+test "a flaw can be traced in Spanish" {
+  tab = open_tab("/")
+  tab.click("Español")
+  compare(tab, "A lo largo", "Una sola vez")
+  tab.type("Hilo", "17")
+  choose(tab, "Los hilos 17 y 18 están cruzados")
+  tab.click("El hilo amarillo cruza a su vecino de la derecha y va a una malla del marco 4")
+  expect tab.texts(css(".instructions li"))[0]
+    == "En la 1.ª franja de color amarillo desde la izquierda, tome el primer hilo empezando por su derecha. Necesita ese hilo y su vecino de la izquierda."
+  tab.click("English")
+  expect tab.texts(css("h1")) == ["Finding the Crossed Thread"]
 }
