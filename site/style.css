@@ -25,7 +25,10 @@ h2, h3 { font-family: var(--font-heading) }
 .masthead { display: flex; flex-wrap: wrap; align-items: center; gap: 0.5rem 1.5rem; margin-bottom: 1rem }
 .masthead hgroup { flex: 1 1 20rem }
 .masthead h1 { font-size: clamp(1.5rem, 4vw, 2rem); letter-spacing: -0.01em }
+
+/* A plain button is nearly the color of the page, so it needs an edge. */
 button:not(.primary, .ghost, .link, .plain, [role="tab"], [aria-pressed], [class*="handle"]) { border: 1px solid var(--line) }
+
 hgroup p { margin: 0; color: var(--muted-foreground) }
 
 .cloth > header { display: flex; flex-wrap: wrap; align-items: end; gap: 0.5rem 1rem; margin-bottom: 0.25rem }
@@ -66,7 +69,7 @@ hgroup p { margin: 0; color: var(--muted-foreground) }
 
 .swatch { display: block; width: 100%; height: auto; max-height: 22rem }
 .swatch .arrows { fill: var(--mark) }
-.swatch .veil { fill: var(--paper); opacity: 0; transition: opacity 0.2s }
+.swatch .veil { fill: #fffdf8; opacity: 0; transition: opacity 0.2s }
 .lit .veil { opacity: 0.55 }
 
 /* Pointing at the flaw. */
@@ -87,7 +90,7 @@ figure { margin: 0 }
 figcaption { font-family: var(--font-heading); font-weight: 700; text-align: center }
 .viewing { display: grid; justify-items: start; gap: 0.625rem; font-size: 0.875rem }
 .swatches { grid-template-columns: repeat(auto-fill, minmax(min(45%, 13rem), 1fr)) }
-.swatches.far { grid-template-columns: repeat(auto-fill, minmax(min(100%, 20rem), 1fr)) }
+.swatches.far { grid-template-columns: repeat(auto-fill, minmax(min(100%, 17rem), 1fr)) }
 .swatches .badge { justify-self: start; margin-bottom: 0.125rem; background: var(--secondary); font-size: 0.75rem }
 .reference .arrows { fill: var(--muted-foreground) }
 .cause { font-size: 0.875rem; font-weight: 400; line-height: 1.3 }

@@ -68,3 +68,17 @@ test "she can ask for more swatches until there are none left" {
   expect tab.count(css(".swatches .choice")) == 42
   expect not tab.is_visible("Show more swatches")
 }
+
+test "the swatches can be widened, and their flaws lit up" {
+  tab = open_tab("/")
+  compare(tab, "Along the cloth", "Just once")
+  first = ".swatches > :first-child"
+  expect cloth_in(tab, first)[0].size == 17
+  tab.click("Wide")
+  expect cloth_in(tab, first)[0].size == 45 and cloth_in(tab, ".reference")[0].size == 45
+  tab.click("Light up each flaw")
+
+  // The patch starts at thread 35, so the crossed threads 56 and 57 start at x = 210 and 220.
+  expect tab.attribute(css(".lit{first} .veil"), "d")
+    == "M0 0h450v280H0zM210 0h10v280h-10zM220 0h10v280h-10z"
+}

@@ -81,3 +81,29 @@ test "the trail leads back to any question, and a new search forgets the old one
   tab.type("Thread", "3")
   expect tab.count(css(".rejected")) == 0
 }
+
+test "a habit is told from a moved tie at the pedals, and shown in the order of the steps" {
+  tab = open_tab("/")
+  tab.click("Patterns")
+  tab.click("Use Espiga")
+  compare(tab, "Across the cloth", "Every 4 rows")
+  choose(tab, "Step 3 is always woven with pedal 2, not 3")
+  tab.click("It is tied to frames 3 and 4")
+  expect heading(tab) == "Press pedal 3 at step 3"
+  expect tab.texts(css(".before .steps b")) == ["1", "2", "2", "4"]
+  expect tab.texts(css(".after .steps b")) == ["1", "2", "3", "4"]
+  expect tab.texts(css(".after .steps .marked small")) == ["3"]
+}
+
+test "mistakes that no check can tell apart are named together, with the one fix for them" {
+  tab = open_tab("/")
+  tab.click("Patterns")
+  tab.click("Use Manta rayada")
+  compare(tab, "Across the cloth", "Just once")
+  choose(tab, "A step was skipped at row 15")
+  expect tab.texts(css(".mending :is(.lead, .question > *)")) == [
+    "2 mistakes weave this cloth and leave no trace on the loom. One fix undoes any of them.",
+    "Weave again from row 15",
+    "A step was skipped at row 15. A step was woven twice at row 15.",
+  ]
+}

@@ -20,7 +20,7 @@ pub view Heddles(pattern: Pattern, loom: Loom, marked: [Size], counted: Size) {
   width = left_margin + @span.size() * spacing + 10
   reed = frame_y(pattern, 0) + crossing_room
 
-  <svg class="loom-picture" viewBox="0 0 {width} {reed + 46}" aria-hidden="true">
+  <svg class="loom-picture" viewBox="0 0 {width} {reed + 50}" aria-hidden="true">
     for frame in 0..pattern.frames {
       y = frame_y(pattern, frame)
       <rect class="wood" x="22" y={y - 5} width={width - 24} height="10" rx="4"/>
@@ -41,7 +41,7 @@ pub view Heddles(pattern: Pattern, loom: Loom, marked: [Size], counted: Size) {
         class.reached={number == @bearing.count.number}
         class.long={number > 99}
         x={x_of(@span, @bearing.thread_at(number))}
-        y={reed + 37}
+        y={reed + 41}
       >
         "{number}"
       </text>

@@ -20,7 +20,7 @@ pub view Pedals(pattern: Pattern, loom: Loom, pedal: Pedal? = none, frame: Frame
       <g
         class="pedal"
         class.marked={pedal == each}
-        class.faint={pedal is not none and pedal != each}
+        class.faint={pedal != each}
       >
         <rect class="wood" x={x - 10} y={floor} width="20" height="42" rx="5"/>
         <text class="on-wood" x={x} y={floor + 27}>"{each + 1}"</text>

@@ -1,5 +1,6 @@
 import ./helpers { SmallPattern, picture, twill }
 import ./loom { Stumble, Thread }
+import ./samples { samples }
 
 fn advice(pattern: Pattern, swatch: Mistake, findings: [Finding]) -> Advice {
   advise(pattern, suspects(Catalog(pattern), swatch, findings))
@@ -35,10 +36,9 @@ test "stumbles that weave alike share the fix for the earliest" {
   expect advice(pattern, later, []) == :mend(:reweave(1))
 }
 
-test "honest answers always end in a fix that restores the cloth" (small: SmallPattern, pick: u16) {
-  pattern = small.pattern()
-  catalog = Catalog(pattern)
-  truth = catalog.mistakes[Int(pick) % catalog.mistakes.size]
+// Makes a mistake, answers each check truthfully, and expects the fix to restore the cloth.
+fn trace_back(catalog: Catalog, truth: Mistake) {
+  pattern = catalog.pattern
   loom = truth.loom(pattern)
   intended = picture(Loom.intended(pattern), rows: pattern.length())
 
@@ -49,11 +49,25 @@ test "honest answers always end in a fix that restores the cloth" (small: SmallP
   }
 
   var findings = List<Finding>()
-  while advice(pattern, swatch, findings) is :look(check) {
+  while advise(pattern, suspects(catalog, swatch, findings)) is :look(check) {
     expect findings.size < 10
     findings.push(Finding { check, sight: check.sight(loom) })
   }
 
-  :mend(fix) = advice(pattern, swatch, findings) else panic("the true mistake was cleared")
+  :mend(fix) =
+    advise(pattern, suspects(catalog, swatch, findings)) else panic("the true mistake was cleared")
   expect picture(fix.made_on(loom), rows: pattern.length()) == intended
+}
+
+test "honest answers always end in a fix that restores the cloth" (small: SmallPattern, pick: u16) {
+  catalog = Catalog(small.pattern())
+  trace_back(catalog, catalog.mistakes[Int(pick) % catalog.mistakes.size])
+}
+
+test "every mistake in every sample pattern is traced back and fixed" {
+  set_time_limit(120s)
+  for pattern in samples {
+    catalog = Catalog(pattern)
+    for mistake in catalog.mistakes { trace_back(catalog, mistake) }
+  }
 }
