@@ -17,7 +17,7 @@
   --wood: light-dark(#c9a06a, #8d6b41);
   --wood-edge: light-dark(#8f6a3a, #5c4426);
   --secondary: light-dark(#f2e9d6, #342c28);
-  --accent: light-dark(#f1e7d3, #38302b);
+  --accent: light-dark(#f1e7d3, #352d29);
   --mark: light-dark(#b3242f, #ff8f86);
 }
 
@@ -40,6 +40,8 @@ h2, h3 { font-family: var(--font-heading) }
 /* A plain button is nearly the color of the page, so it needs an edge. */
 button:not(.primary, .ghost, .link, .plain, [role="tab"], [aria-pressed], [class*="handle"]) {
   border: 1px solid var(--line);
+
+  &:hover { border-color: var(--wood-edge) }
 }
 
 hgroup p { margin: 0; color: var(--muted-foreground) }

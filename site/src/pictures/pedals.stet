@@ -17,11 +17,7 @@ pub view Pedals(pattern: Pattern, loom: Loom, pedal: Pedal? = none, frame: Frame
     }
     for each in 0..pattern.pedals {
       x = 40 + (2 * each + 1) * (width - 58) / (2 * pattern.pedals)
-      <g
-        class="pedal"
-        class.marked={pedal == each}
-        class.faint={pedal != each}
-      >
+      <g class="pedal" class.marked={pedal == each} class.faint={pedal != each}>
         <rect class="wood" x={x - 10} y={floor} width="20" height="42" rx="5"/>
         <text class="on-wood" x={x} y={floor + 27}>"{each + 1}"</text>
         <Cords pattern={pattern} loom={loom} pedal={each} x={x} floor={floor}/>

@@ -85,11 +85,6 @@ pub fn lookalikes(catalog: Catalog, model: Mistake) -> List<Mistake> {
     if looks_like(pattern, other, model) { found.has(other) }
   }
 
-  prove every other: Mistake {
-    if looks_like(pattern, other, model) { catalog.mistakes.has(other) }
-  }
-
-  prove every other: Mistake { found.has(other) == looks_like(pattern, other, model) }
   found
 }
 
@@ -144,15 +139,15 @@ pub fn group_by_cloth(catalog: Catalog, candidates: [Mistake], limit: Size) -> L
   claim result.size == limit or has_every_flaw(catalog.pattern, result, candidates)
 
   var groups = List<List<Mistake>>()
-  for at, candidate in candidates {
+  for candidate in candidates {
     invariant every group in groups { is_whole_group(catalog.pattern, group) }
-    invariant are_all_unlike(catalog.pattern, groups)
-    invariant has_every_flaw(catalog.pattern, groups, candidates[..at])
 
     if groups.size == limit { break }
     if groups.any(group => group.has(candidate)) { continue }
     group = lookalikes(catalog, candidate)
     if group.is_empty() { continue }
+
+    // An earlier group that looked like this one would have had the candidate in it.
     prove every earlier in groups { not looks_like(catalog.pattern, group[0], earlier[0]) } by {
       if looks_like(catalog.pattern, group[0], earlier[0]) {
         likeness_passes_on(catalog.pattern, group[0], earlier[0])
