@@ -89,3 +89,14 @@ test "a flaw can be traced in Spanish" {
   tab.click("English")
   expect tab.texts(css("h1")) == ["Finding the Crossed Thread"]
 }
+
+test "the longest round of pedals is paged too, and a flaw near its end is found" {
+  set_time_limit(120s)
+  tab = with_largest_pattern()
+  tab.click("Practice on a hidden mistake")
+  compare(tab, "Across the cloth", "Just once")
+  tab.type("Row", "238")
+  expect cloth_in(tab, "#cloth").size == 40
+  choose(tab, "Row 238 was woven with pedal 1, not 8")
+  expect tab.texts(css(".instructions li"))[1] == "Start again at step 118, with pedal 8."
+}
