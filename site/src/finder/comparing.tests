@@ -82,3 +82,25 @@ test "the swatches can be widened, and their flaws lit up" {
   expect tab.attribute(css(".lit{first} .veil"), "d")
     == "M0 0h450v280H0zM210 0h10v280h-10zM220 0h10v280h-10z"
 }
+
+test "the marker and a swatch's arrows are on the row that she points at" {
+  tab = open_tab("/")
+  compare(tab, "Across the cloth", "Just once")
+  tab.type("Thread", "21")
+  tab.type("Row", "3")
+
+  // The third row from the bottom starts at y = 250 of the cloth's 280, and 130 of a swatch's 160.
+  expect tab.attribute(css(".marker path"), "d") == "M0 250h1130v10H0z"
+  expect tab.attribute(css(".marker circle"), "cx") == "205"
+  expect tab.attribute(css(".marker circle"), "cy") == "255"
+  expect tab.attribute(css(".swatches > :first-child .arrows"), "d")
+    == "M-1 135l-7 -4v8zM171 135l7 -4v8z"
+}
+
+test "only the swatch of a snapped thread has a gap" {
+  tab = open_tab("/")
+  compare(tab, "Along the cloth", "Just once")
+  tab.type("Thread", "3")
+  expect tab.attribute(css(".swatches > :nth-child(6) .gaps"), "d") == ""
+  expect tab.attribute(css(".swatches > :nth-child(7) .gaps"), "d") == "M25 0v160"
+}

@@ -107,3 +107,19 @@ test "mistakes that no check can tell apart are named together, with the one fix
     "A step was skipped at row 15. A step was woven twice at row 15.",
   ]
 }
+
+// The place of the heddle of the `number`th thread from the left. Threads are drawn 20 apart from
+// x = 44, and frames 22 apart upward from y = 96.
+fn heddle(tab: BrowserTab, scene: Str, number: Int) -> Text {
+  eye = css("{scene} .strand:nth-of-type({number}) .eye")
+  "{tab.attribute(eye, "cx") else ""},{tab.attribute(eye, "cy") else ""}"
+}
+
+test "crossed threads are drawn from each other's heddles, and the count matches the words" {
+  tab = at_the_check()
+  tab.click(crossing)
+  expect [2, 3].map(number => heddle(tab, ".before", number)) == ["84,52", "64,74"]
+  expect [2, 3].map(number => heddle(tab, ".after", number)) == ["64,74", "84,52"]
+  expect tab.texts(css(".before .count")) == ["1", "2"]
+  expect tab.count(css(".before .strand.marked")) == 2
+}
