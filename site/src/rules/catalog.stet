@@ -1,5 +1,5 @@
 // Lists every mistake that can be made with a pattern.
-import ./loom { Stumble }
+import ./loom { Loom, Stumble }
 import ./mistake { Mistake }
 import ./pattern { Frame, Pattern, Pedal, max_frames, max_pedals }
 
@@ -19,6 +19,87 @@ pub fn Catalog.new(pattern: Pattern) -> Catalog {
   }
 
   Catalog { pattern, mistakes: found }
+}
+
+// The next three proofs don't take `is_possible` on trust. They go by the parts that the loom has.
+pub proof fn lists_every_thread_mistake(catalog: Catalog, thread: Size, frame: Frame) {
+  spec (pattern, mistakes) = (catalog.pattern, catalog.mistakes)
+
+  require thread < pattern.width() and frame < pattern.frames
+
+  spec repeat = pattern.threading.size
+  spec its_frame = pattern.threading[thread % repeat]
+  spec has_neighbor = thread + 1 < pattern.width()
+
+  claim mistakes.has(:no_heddle(thread)) and mistakes.has(:broken_heddle(thread))
+  claim mistakes.has(:snapped(thread))
+  claim mistakes.has(:wrong_frame(thread, frame)) == (frame != its_frame)
+  claim mistakes.has(:crossed(thread)) == has_neighbor
+  claim mistakes.has(:swapped(thread))
+    == (has_neighbor and pattern.threading[(thread + 1) % repeat] != its_frame)
+
+  // A place in the repeat that only one thread has is listed as that thread's own mistake.
+  claim mistakes.has(:wrong_in_each_repeat(thread, frame))
+    == (frame != its_frame and thread < repeat and thread + repeat < pattern.width())
+}
+
+pub proof fn lists_every_cord_mistake(catalog: Catalog, pedal: Pedal, frame: Frame, other: Frame) {
+  spec (pattern, mistakes) = (catalog.pattern, catalog.mistakes)
+
+  require pedal < pattern.pedals and frame < pattern.frames and other < pattern.frames
+
+  spec cords = pattern.ties[pedal]
+
+  claim mistakes.has(:slack_frame(frame))
+  claim mistakes.has(:loose_tie(pedal, frame)) == cords[frame]
+  claim mistakes.has(:extra_tie(pedal, frame)) == not cords[frame]
+  claim mistakes.has(:moved_tie(pedal, frame, other)) == (cords[frame] and not cords[other])
+}
+
+pub proof fn lists_every_foot_mistake(catalog: Catalog, row: Size, pedal: Pedal) {
+  spec (pattern, mistakes) = (catalog.pattern, catalog.mistakes)
+
+  require row < pattern.length() and pedal < pattern.pedals
+
+  spec round = pattern.steps.size
+  spec is_wrong = pedal != pattern.steps[row % round]
+
+  claim pattern.length() >= 2 * round
+  claim mistakes.has(:wrong_step(row, pedal)) == (is_wrong and row < round)
+  claim mistakes.has(:stumble(Stumble { row, misstep: :pressed(pedal) })) == is_wrong
+
+  // To start at another step isn't a mistake, since it leaves no break in the cloth.
+  claim mistakes.has(:stumble(Stumble { row, misstep: :skipped })) == (row > 0)
+  claim mistakes.has(:stumble(Stumble { row, misstep: :doubled })) == (row > 0)
+}
+
+// She's never asked about a thread, a frame or a pedal that her loom hasn't got, or told to mend a
+// loom that's right.
+pub proof fn lists_only_real_mistakes(catalog: Catalog, mistake: Mistake) {
+  spec (pattern, mistakes) = (catalog.pattern, catalog.mistakes)
+
+  require mistakes.has(mistake)
+
+  spec (frames, pedals) = (pattern.frames, pattern.pedals)
+
+  claim mistake.loom(pattern) != Loom.intended(pattern) by {
+    if mistake is :wrong_in_each_repeat(place, frame) {
+      prove mistake.loom(pattern).threads[place].path == :through(frame)
+    }
+  }
+
+  claim match mistake {
+    :wrong_frame(thread, frame) | :wrong_in_each_repeat(thread, frame) =>
+      thread < pattern.width() and frame < frames
+    :no_heddle(thread) | :broken_heddle(thread) | :snapped(thread) => thread < pattern.width()
+    :crossed(left) | :swapped(left) => left + 1 < pattern.width()
+    :slack_frame(frame) => frame < frames
+    :loose_tie(pedal, frame) | :extra_tie(pedal, frame) => pedal < pedals and frame < frames
+    :moved_tie(pedal, from, to) => pedal < pedals and from < frames and to < frames
+    :wrong_step(step, pedal) => step < pattern.steps.size and pedal < pedals
+    :stumble(Stumble { row, misstep }) => row < pattern.length()
+      and if misstep is :pressed(pedal) { pedal < pedals }
+  }
 }
 
 // The number of the thread, frame, pedal or row that a mistake is listed under.

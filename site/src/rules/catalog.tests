@@ -1,4 +1,5 @@
-import ./helpers { twill }
+import ./helpers { drawn_pattern, twill }
+import ./samples { samples }
 
 test "each mistake is listed once" {
   threads = 8 * 3 + 8 * 3 + 7 + 7
@@ -11,4 +12,18 @@ test "each mistake is listed once" {
 test "a threading that doesn't repeat has no mistake in each repeat" {
   pattern = Pattern { ..twill(), threading: [0, 1, 2, 3, 2, 1, 0, 1] }
   expect not Catalog(pattern).mistakes.any(mistake => mistake is :wrong_in_each_repeat(_, _))
+}
+
+// Rombos has 113 threads in a repeat of 14, and 8 pedals that each raise 4 of its 8 frames.
+test "the mistakes of a loom with eight frames are all listed" {
+  threads = 113 * 7 + 113 * 3 + 112 + 112
+  repeats_and_frames = 14 * 7 + 8
+  ties = 8 * (4 + 4 + 4 * 4)
+  rows = 14 * 7 + 28 * 7 + 27 * 2
+  expect Catalog(samples[3]).mistakes.size == threads + repeats_and_frames + ties + rows
+}
+
+test "no mistake is listed twice, on a loom of any size" (seed: u64) {
+  mistakes = Catalog(drawn_pattern(seed)).mistakes
+  expect Set.of(mistakes).size == mistakes.size
 }

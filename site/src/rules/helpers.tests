@@ -1,4 +1,5 @@
 // Small patterns and plain pictures of cloth, which the rules' tests share.
+import random
 import ./loom { Loom }
 import ./pattern { Pattern, ties_of }
 import ./yarn { Yarn }
@@ -62,6 +63,33 @@ pub fn SmallPattern.pattern(self) -> Pattern {
     threading: List.filled_by(@repeat, at => @threading[at]),
     ties,
     steps: List.filled_by(@round, at => @steps[at]),
+    weft: :white,
+  }
+}
+
+// A narrow pattern for a loom of any size, up to 8 frames and 10 pedals. Its stripes are from one
+// to six threads wide, in three colors, and its threading may be longer than its warp.
+pub fn drawn_pattern(seed: u64) -> Pattern {
+  var rng = random.new(seed), warp = List<Yarn>(), ties = ties_of([])
+  (frames, pedals) = (2 + rng.below(7), 2 + rng.below(9))
+  yarns = List.filled_by(3, _ => Yarn.all[rng.below(Yarn.all.size)])
+  widest = 1 + rng.below(6)
+  for _ in 0..2 + rng.below(9) {
+    warp += List.filled(1 + rng.below(widest), yarns[rng.below(3)])
+  }
+
+  for pedal in 0..pedals {
+    for frame in 0..frames { ties[pedal][frame] = rng.below(2) == 0 }
+  }
+
+  Pattern {
+    name: "Drawn",
+    frames,
+    pedals,
+    warp,
+    threading: List.filled_by(1 + rng.below(14), _ => rng.below(frames)),
+    ties,
+    steps: List.filled_by(1 + rng.below(16), _ => rng.below(pedals)),
     weft: :white,
   }
 }
