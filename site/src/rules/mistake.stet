@@ -1,5 +1,5 @@
 // The single mistakes that the page knows, and what each one does to the loom.
-import ./loom { Loom, Stumble }
+import ./loom { Crossing, Loom, Stumble }
 import ./pattern { Frame, Pattern, Pedal }
 
 pub type Mistake =
@@ -77,4 +77,56 @@ pub fn Mistake.loom(self, pattern: Pattern) -> Loom {
   }
 
   loom
+}
+
+// Every crossing of a mistake's cloth is the one that the pattern and that mistake call for.
+pub proof fn weaves_the_mistake(pattern: Pattern, mistake: Mistake, thread: Size, row: Size) {
+  require mistake.is_possible(pattern) and thread < pattern.width()
+  claim mistake.loom(pattern).crossing(thread, row) == woven_with(mistake, pattern, thread, row)
+}
+
+// This works a crossing out from the pattern alone. It must stay apart from Loom, which it checks.
+spec fn woven_with(mistake: Mistake, pattern: Pattern, thread: Int, row: Int) -> Crossing {
+  if mistake is :snapped(at) and at == thread { return :gap }
+  yarn = pattern.warp[if mistake is :crossed(left) { exchanged(thread, left) } else { thread }]
+  frame = lifted_by(mistake, pattern, thread) else return :weft_on_top(yarn)
+  is_up = rises(mistake, pattern, pressed_at(mistake, pattern, row), frame)
+  if is_up { :thread_on_top(yarn) } else { :weft_on_top(yarn) }
+}
+
+spec fn exchanged(thread: Int, left: Int) -> Int {
+  if thread == left { left + 1 } else if thread == left + 1 { left } else { thread }
+}
+
+spec fn lifted_by(mistake: Mistake, pattern: Pattern, thread: Int) -> Frame? {
+  repeat = pattern.threading.size
+  match mistake {
+    :no_heddle(at) | :broken_heddle(at) if at == thread => none
+    :wrong_frame(at, frame) if at == thread => frame
+    :wrong_in_each_repeat(place, frame) if place == thread % repeat => frame
+    :crossed(left) | :swapped(left) => pattern.threading[exchanged(thread, left) % repeat]
+    else => pattern.threading[thread % repeat]
+  }
+}
+
+spec fn pressed_at(mistake: Mistake, pattern: Pattern, row: Int) -> Pedal {
+  round = pattern.steps.size
+  match mistake {
+    :wrong_step(step, pedal) if step == row % round => pedal
+    :stumble(Stumble { row: at, misstep: :pressed(pedal) }) if at == row => pedal
+    :stumble(Stumble { row: at, misstep: :skipped }) if at <= row =>
+      pattern.steps[(row + 1) % round]
+    :stumble(Stumble { row: at, misstep: :doubled }) if at <= row =>
+      pattern.steps[(row - 1) % round]
+    else => pattern.steps[row % round]
+  }
+}
+
+spec fn rises(mistake: Mistake, pattern: Pattern, pedal: Pedal, frame: Frame) -> Bool {
+  match mistake {
+    :slack_frame(slack) if slack == frame => false
+    :loose_tie(at, lost) | :moved_tie(at, lost, _) if at == pedal and lost == frame => false
+    :extra_tie(at, gained) | :moved_tie(at, _, gained) if at == pedal and gained == frame => true
+    else => pattern.ties[pedal][frame]
+  }
 }
