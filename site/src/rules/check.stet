@@ -1,6 +1,6 @@
 // What the weaver can look at on the loom, and what she'd see there.
 import ./loom { Loom, Thread }
-import ./pattern { Cords, Frame, Pedal, max_frames, max_pedals }
+import ./pattern { Cords, Frame, Pattern, Pedal, max_frames, max_pedals }
 
 pub type Check =
   | cords(pedal: Pedal)    // Which frames is this pedal tied to?
@@ -19,6 +19,16 @@ pub fn Check.sight(self, loom: Loom) -> Sight {
   }
 }
 
+// Whether a loom that's set up for this pattern has the part that the check looks at.
+pub fn Check.is_possible(self, pattern: Pattern) -> Bool {
+  match self {
+    :cords(pedal) => pedal < pattern.pedals
+    :hanging(frame) => frame < pattern.frames
+    :tread(step) => step < pattern.steps.size
+    :follow(thread) => thread < pattern.width()
+  }
+}
+
 // The looms are alike in everything that a check can look at.
 pub spec fn is_same_setup(a: Loom, b: Loom) -> Bool {
   a.threads == b.threads and a.ties == b.ties and a.is_hung == b.is_hung and a.steps == b.steps
@@ -29,6 +39,8 @@ pub spec fn is_same_setup(a: Loom, b: Loom) -> Bool {
 pub fn check_between(a: Loom, b: Loom) -> Check? {
   require a.threads.size == b.threads.size and a.steps.size == b.steps.size
   claim if result is some(check) { check.sight(a) != check.sight(b) }
+  claim if result is some(:tread(step)) { step < a.steps.size }
+  claim if result is some(:follow(thread)) { thread < a.threads.size }
   claim (result is none) == is_same_setup(a, b)
 
   for pedal in 0..max_pedals {

@@ -80,7 +80,7 @@ pub fn Fix.made_on(self, before: Loom) -> Loom {
 }
 
 // Whether the loom has the threads or the step that the fix names.
-fn Fix.is_within(self, loom: Loom) -> Bool {
+pub fn Fix.is_within(self, loom: Loom) -> Bool {
   match self {
     :rethread(thread, _) | :new_heddle(thread, _) | :join(thread, _) => thread < loom.threads.size
     :uncross(thread) | :swap_heddles(thread) => thread + 1 < loom.threads.size

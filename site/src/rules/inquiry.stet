@@ -17,6 +17,9 @@ pub fn Finding.fits(self, loom: Loom) -> Bool { @check.sight(loom) == @sight }
 // The mistakes that are still suspected. Only a finding can clear one that weaves the swatch.
 pub fn suspects(catalog: Catalog, swatch: Mistake, findings: [Finding]) -> List<Mistake> {
   require swatch.is_possible(catalog.pattern)
+  require findings.all(finding => finding.check.is_possible(catalog.pattern))
+  claim never panics
+  claim result.all(mistake => mistake.is_possible(catalog.pattern))
   claim every mistake: Mistake {
     result.has(mistake)
       == (is_flaw(catalog.pattern, swatch)
@@ -33,10 +36,15 @@ pub fn suspects(catalog: Catalog, swatch: Mistake, findings: [Finding]) -> List<
 pub fn advise(pattern: Pattern, suspects: [Mistake]) -> Advice {
   require suspects.all(mistake => mistake.is_possible(pattern))
   claim (result is :nothing_fits) == suspects.is_empty()
+  claim if result is :look(check) { check.is_possible(pattern) }
 
   // The fix restores the loom, whichever suspect is the true one.
   claim if result is :mend(fix) {
     every mistake in suspects { fix.made_on(mistake.loom(pattern)) == Loom.intended(pattern) }
+  }
+
+  claim if result is :mend(fix) {
+    every mistake in suspects { fix.is_within(mistake.loom(pattern)) }
   }
 
   // It isn't advised while any check could still tell two suspects apart.
@@ -71,6 +79,7 @@ fn unwoven_from(mistake: Mistake) -> Int {
 // The different sights that a check would give, if one of the suspects is the true mistake.
 pub fn expected_sights(pattern: Pattern, suspects: [Mistake], check: Check) -> List<Sight> {
   require suspects.all(mistake => mistake.is_possible(pattern))
+  require check.is_possible(pattern)
   claim every mistake in suspects { result.has(check.sight(mistake.loom(pattern))) }
 
   var sights = List<Sight>()

@@ -45,6 +45,8 @@ pub fn lines_of(mistake: Mistake, pattern: Pattern) -> List<Size> {
 }
 
 pub fn spaced(first: Size, gap: Size, end: Size) -> List<Size> {
+  require gap > 0
+
   var lines = List<Size>()
   for line in first..end by gap { lines.push(line) }
   lines
@@ -77,16 +79,28 @@ pub fn nearest_line(mistake: Mistake, pattern: Pattern, spot: Spot) -> Size? {
 
 // The mistakes that fit her answers.
 pub fn fitting(catalog: Catalog, symptom: Symptom) -> List<Mistake> {
-  Symptom { direction, rhythm } = symptom
-  catalog.mistakes.filter(mistake => {
-    direction_of(mistake) == direction
-      and (rhythm is none or rhythm == rhythm_of(mistake, catalog.pattern))
-  })
+  claim every mistake: Mistake {
+    result.has(mistake)
+      == (mistake.is_possible(catalog.pattern) and symptom.describes(mistake, catalog.pattern))
+  }
+
+  catalog.mistakes.filter(mistake => symptom.describes(mistake, catalog.pattern))
+}
+
+pub fn Symptom.describes(self, mistake: Mistake, pattern: Pattern) -> Bool {
+  // Every mistake has answers that lead to it, and it isn't lost if she can't tell the rhythm.
+  claim if self == symptom_of(mistake, pattern) { result }
+  claim if @direction == direction_of(mistake) and @rhythm is none { result }
+
+  direction_of(mistake) == @direction
+    and (@rhythm is none or @rhythm == rhythm_of(mistake, pattern))
 }
 
 // Pointing is never exact, so the spot only orders the mistakes, and doesn't rule any out.
 pub fn nearest_first(mistakes: [Mistake], pattern: Pattern, spot: Spot) -> List<Mistake> {
+  require mistakes.all(mistake => mistake.is_possible(pattern))
   claim every mistake: Mistake { result.has(mistake) == mistakes.has(mistake) }
+  claim never panics
 
   distances = mistakes.map(mistake => (distance(mistake, pattern, spot), mistake))
   distances.sorted_by(pair => pair.0).map(pair => pair.1)

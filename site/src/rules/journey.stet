@@ -1,0 +1,47 @@
+// Proves that the steps of a search fit together, in the order that the finder's screens take them.
+import ./catalog { Catalog }
+import ./inquiry { Finding, advise, expected_sights, suspects }
+import ./lookalikes { group_by_cloth, is_flaw, is_whole_group }
+import ./loom { Loom }
+import ./mistake { Mistake }
+import ./symptom { Spot, Symptom, fitting, nearest_first }
+
+// Wherever she points, her flaw has a swatch, unless there are more swatches still to be shown.
+pub proof fn answers_lead_to_her_swatch(
+  catalog: Catalog,
+  truth: Mistake,
+  symptom: Symptom,
+  spot: Spot,
+  limit: Size,
+) {
+  require is_flaw(catalog.pattern, truth) and symptom.describes(truth, catalog.pattern)
+
+  spec candidates = nearest_first(fitting(catalog, symptom), catalog.pattern, spot)
+  spec groups = group_by_cloth(catalog, candidates, limit)
+
+  claim groups.size == limit or groups.any(group => group.has(truth))
+}
+
+// If she takes that swatch to the loom and says what she sees, her mistake stays a suspect. So what
+// she sees at the next check is one of the choices, and a fix that's advised restores her loom.
+pub proof fn truth_leads_to_her_fix(
+  catalog: Catalog,
+  truth: Mistake,
+  group: [Mistake],
+  findings: [Finding],
+) {
+  require is_whole_group(catalog.pattern, group) and group.has(truth)
+  require truth.is_possible(catalog.pattern)
+  require findings.all(finding => finding.check.is_possible(catalog.pattern))
+  require findings.all(finding => finding.fits(truth.loom(catalog.pattern)))
+
+  spec (pattern, loom) = (catalog.pattern, truth.loom(catalog.pattern))
+  spec remaining = suspects(catalog, group[0], findings)
+
+  claim remaining.has(truth)
+  claim match advise(pattern, remaining) {
+    :look(check) => expected_sights(pattern, remaining, check).has(check.sight(loom))
+    :mend(fix) => fix.made_on(loom) == Loom.intended(pattern)
+    :nothing_fits => false
+  }
+}
