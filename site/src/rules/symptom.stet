@@ -1,7 +1,7 @@
 // What the weaver can say about a flaw by looking at it, and the mistakes that fit what she says.
 import ./catalog { Catalog }
 import ./mistake { Mistake }
-import ./pattern { Pattern, Pedal }
+import ./pattern { Frame, Pattern, Pedal }
 
 pub type Direction = along | across
 pub type Rhythm = once | each_repeat | more_often
@@ -92,8 +92,37 @@ pub fn Symptom.describes(self, mistake: Mistake, pattern: Pattern) -> Bool {
   claim if self == symptom_of(mistake, pattern) { result }
   claim if @direction == direction_of(mistake) and @rhythm is none { result }
 
-  direction_of(mistake) == @direction
-    and (@rhythm is none or @rhythm == rhythm_of(mistake, pattern))
+  if @allows(direction_of(mistake), rhythm_of(mistake, pattern)) { return true }
+  @allows(:along, :once) and is_one_line_along(mistake, pattern)
+}
+
+fn Symptom.allows(self, direction: Direction, rhythm: Rhythm) -> Bool {
+  @direction == direction and (@rhythm is none or @rhythm == rhythm)
+}
+
+// If the frames that a mistake upsets lift just one thread, or two neighbors, then she sees a
+// single line along the cloth, though the cause may be a tie or a habit.
+fn is_one_line_along(mistake: Mistake, pattern: Pattern) -> Bool {
+  match mistake {
+    :wrong_in_each_repeat(_, _) => pattern.width() == 2
+    :slack_frame(upset) | :loose_tie(_, upset) | :extra_tie(_, upset) =>
+      lift_one_line(pattern, frame => frame == upset)
+    :moved_tie(_, from, to) => lift_one_line(pattern, frame => frame == from or frame == to)
+    :wrong_step(step, pedal) => lift_one_line(pattern, frame => {
+      pattern.ties[pedal][frame] != pattern.ties[pattern.pedal_of(step)][frame]
+    })
+    else => false
+  }
+}
+
+fn lift_one_line(pattern: Pattern, is_upset: fn(Frame) -> Bool) -> Bool {
+  // The first repeat tells whether any thread is upset, which spares a pass over a wide warp.
+  first = pattern.threading.find_where(is_upset) else return false
+  for thread in first + 2..pattern.width() {
+    if is_upset(pattern.frame_of(thread)) { return false }
+  }
+
+  first < pattern.width()
 }
 
 // Pointing is never exact, so the spot only orders the mistakes, and doesn't rule any out.

@@ -1,0 +1,73 @@
+import ./helpers { drawn_pattern, twill }
+import ./pattern { Pattern }
+import ./samples { samples }
+import ./symptom { Rhythm }
+
+// What she'd answer from looking at the cloth. It's none if the cloth has no flaw.
+fn honest_answers(pattern: Pattern, loom: Loom) -> Symptom? {
+  intended = Loom.intended(pattern)
+  var threads = List<Int>(), rows = List<Int>()
+  for thread in 0..pattern.width() {
+    for row in 0..pattern.length() {
+      if loom.crossing(thread, row) == intended.crossing(thread, row) { continue }
+      threads.push_unique(thread)
+      rows.push_unique(row)
+    }
+  }
+
+  (first, last) = (try threads.first(), try threads.last())
+
+  // The rows after a skipped or doubled step are sound in themselves, so she sees just one break.
+  if loom.stumble is not none { return Symptom { direction: :across, rhythm: :once } }
+  if last - first <= 1 { return Symptom { direction: :along, rhythm: :once } }
+
+  // A flaw that repeats is a grid of crossings, and the README says which way each kind is filed.
+  if loom.threads == intended.threads and loom.is_hung == intended.is_hung {
+    return Symptom { direction: :across, rhythm: seen_rhythm(rows, pattern.steps.size) }
+  }
+
+  Symptom { direction: :along, rhythm: seen_rhythm(threads, pattern.threading.size) }
+}
+
+fn seen_rhythm(lines: [Int], repeat: Int) -> Rhythm {
+  if lines.all(line => line % repeat == lines[0] % repeat) { :each_repeat } else { :more_often }
+}
+
+// The mistakes that she's shown if she asks for every swatch.
+fn shown(catalog: Catalog, symptom: Symptom) -> Set<Mistake> {
+  candidates = nearest_first(fitting(catalog, symptom), catalog.pattern, Spot { thread: 0, row: 0 })
+  Set.of(group_by_cloth(catalog, candidates, 100_000).flat_map(group => group))
+}
+
+fn expect_every_flaw_shown(pattern: Pattern) {
+  catalog = Catalog(pattern)
+  var swatches = Map<Symptom, Set<Mistake>>()
+  for truth in catalog.mistakes {
+    honest = honest_answers(pattern, truth.loom(pattern)) else continue
+    for symptom in [honest, Symptom { ..honest, rhythm: none }] {
+      if not swatches.has(symptom) { swatches[symptom] = shown(catalog, symptom) }
+      expect swatches[symptom].has(truth)
+    }
+  }
+}
+
+test "answers that are read off the cloth lead to the true mistake's swatch" (seed: u64) {
+  set_time_limit(120s)
+  expect_every_flaw_shown(drawn_pattern(seed))
+}
+
+test "they do so for every mistake in every sample" {
+  set_time_limit(120s)
+  for pattern in samples { expect_every_flaw_shown(pattern) }
+}
+
+test "a tie to a frame that lifts one thread, or two neighbors, is also one line along the cloth" {
+  one_line = Symptom { direction: :along, rhythm: :once }
+  catalog = Catalog(Pattern { ..twill(), threading: [0, 1, 2, 2, 0, 3, 1, 0] })
+  expect fitting(catalog, one_line).filter(mistake => mistake is :loose_tie(_, _))
+    == [:loose_tie(1, 2), :loose_tie(2, 2), :loose_tie(2, 3), :loose_tie(3, 3)]
+  expect fitting(catalog, Symptom { direction: :across, rhythm: :each_repeat })
+    .has(:loose_tie(2, 3))
+  expect_every_flaw_shown(catalog.pattern)
+  expect_every_flaw_shown(Pattern { ..twill(), warp: [:red, :red], threading: [0] })
+}
