@@ -108,9 +108,16 @@ fn find_pair(pattern: Pattern, left: Size) -> Text {
 // Threads of two colors blur the border between their stripes, so there's nothing to count from.
 fn find_crossed(pattern: Pattern, left: Size) -> Text {
   (yarn, other) = (pattern.warp[left], pattern.warp[left + 1])
-  if yarn == other { return find_pair(pattern, left) }
-  stripe = stripe_name(pattern, stripe_at(pattern.warp, left))
-  say(:at_border(stripe, color_name(yarn), color_name(other)))
+  stripe = stripe_at(pattern.warp, left)
+  if yarn != other and stripe.start < left {
+    return say(:at_border(stripe_name(pattern, stripe), color_name(yarn), color_name(other)))
+  }
+
+  // A stripe of one thread has moved, and may have merged with the next of its color. So she counts
+  // by the stripes as they lie now.
+  var crossed = copy pattern
+  crossed.warp.swap(left, left + 1)
+  find_pair(crossed, left)
 }
 
 fn tying(pattern: Pattern, pedal: Pedal, frame: Frame) -> Text {

@@ -1,4 +1,5 @@
 import ../rules/helpers { twill }
+import ../rules/yarn { Yarn }
 
 with Intl = messages.English {}
 
@@ -39,6 +40,13 @@ test "a fix for two threads counts to the nearer one" {
 test "crossed threads of two colors are found by their colors" {
   expect told(:uncross(3))[1]
     == "At the right side of the red stripe, take the red thread and the green one that have changed places."
+}
+
+test "crossed pinstripes are counted as they lie, since the crossing merges them" {
+  // With threads 5 and 6 crossed, rgrgrgrg has become rgrggrrg.
+  pinstripes = Pattern { ..twill(), warp: List.filled_by(8, at => [Yarn.red, :green][at % 2]) }
+  expect instructions(pinstripes, :uncross(4))[0]
+    == "In the 2nd green stripe from the left, take the first thread on its right side. You need that thread and its right neighbor."
 }
 
 test "a fix for each repeat says how many threads there are, and how far apart" {

@@ -1,0 +1,229 @@
+// A weaver who knows only the page's words and the loom in front of her, flaw and all. She does just
+// what she's told, and a test fails if that can't be done, as when a cord to take off isn't there.
+// She calls none of the code that she checks.
+import ../rules/loom { Loom, Thread }
+import ../rules/pattern { Pattern }
+import ../rules/yarn { Yarn }
+import ./phrasebook { Said, read }
+
+// Some threads of one color that lie side by side. A snapped thread's ends still show its color.
+data Run { yarn: Yarn, start: Int, end: Int }
+
+pub data Weaver {
+  loom: Loom,
+  frames: Int,
+  pedals: Int,
+
+  // What the words have led her to so far.
+  stripes: List<Run> = [],
+  threads: List<Int> = [],
+  pedal: Int? = none,
+  frame: Int? = none,
+  does_count_gaps: Bool = false,
+
+  // Work that she has begun, and has still to finish.
+  has_loose_threads: Bool = false,
+  unwoven_from: Int? = none,
+}
+
+pub fn Weaver.at(loom: Loom, pattern: Pattern) -> Weaver {
+  Weaver { loom, frames: pattern.frames, pedals: pattern.pedals }
+}
+
+// Follows the instructions, and gives the loom as she leaves it. `marked_rows` have the arrows.
+pub fn Weaver.follow(edit self, instructions: [Text], marked_rows: [Size]) -> Loom {
+  for said in read(instructions.join(" ")) {
+    if not @find_way(said) { @work(said, marked_rows) }
+  }
+
+  expect not @has_loose_threads and @unwoven_from is none
+  @loom
+}
+
+// It's false if the phrase isn't about the way to something.
+pub fn Weaver.find_way(edit self, said: Said) -> Bool {
+  match said.phrase {
+    :first_at_edge | :count_from_edge => {
+      runs = @runs()
+      @stripes = [runs[if said.is_left { 0 } else { runs.size - 1 }]]
+      @count_threads(said)
+    }
+    :in_stripe => {}
+    :beside_stripe => expect not said.is_left
+    :only_stripe => @stripes = @runs().filter(run => run.yarn == said.yarns[0])
+    :nth_stripe => {
+      alike = @runs().filter(run => run.yarn == said.yarns[0])
+      @stripes = [alike[counted(said.number("nth"), said.is_left, alike.size)]]
+    }
+    :first_in_stripe | :count_in_stripe => @count_threads(said)
+    :count_the_gap => @does_count_gaps = true
+    :take_neighbor => @threads = [@thread(), @thread() + if said.is_left { -1 } else { 1 }].sorted()
+    :take_changed => @take_changed_pair(said.yarns[0], said.yarns[1])
+    :find_pedal => {
+      @pedal = shortest_count(said.number("nth"), said.is_left, @pedals)
+      expect @pedal == said.index("pedal")
+    }
+    :find_frame => {
+      @frame = shortest_count(said.number("nth"), said.is_left, @frames)
+      expect @frame == said.index("frame")
+    }
+    else => return false
+  }
+
+  true
+}
+
+fn Weaver.runs(self) -> List<Run> {
+  var runs = List<Run>()
+  for at, thread in @loom.threads {
+    if runs.last()?.yarn != thread.yarn { runs.push(Run { yarn: thread.yarn, start: at, end: at }) }
+    runs[runs.size - 1].end += 1
+  }
+
+  runs
+}
+
+fn counted(number: Int, is_from_left: Bool, total: Int) -> Int {
+  expect 1 <= number <= total
+  if is_from_left { number - 1 } else { total - number }
+}
+
+fn shortest_count(number: Int, is_from_left: Bool, total: Int) -> Int {
+  expect number <= total + 1 - number
+  counted(number, is_from_left, total)
+}
+
+fn Weaver.count_threads(edit self, said: Said) {
+  [stripe] = @stripes else panic("the words fit {@stripes.size} stripes")
+  number = said.numbers.get("count") else 1
+  @threads = [stripe.start + shortest_count(number, said.is_left, stripe.end - stripe.start)]
+}
+
+// The thread that has strayed from the stripe looks like a stripe itself, and may be the one that
+// she counted to. So she looks just past the stripe's right side, and then just inside it.
+fn Weaver.take_changed_pair(edit self, stray: Yarn, other: Yarn) {
+  stripe = @stripes[0]
+  left = [stripe.end, stripe.end - 2].first_where(at => @loom.threads.get(at)?.lean == :from_right)
+    else panic("no threads have changed places there")
+  expect @loom.threads[left].yarn == other and @loom.threads[left + 1].yarn == stray
+  @threads = [left, left + 1]
+}
+
+pub fn Weaver.thread(self) -> Int {
+  [thread] = @threads else panic("she's holding {@threads.size} threads")
+  thread
+}
+
+fn Weaver.pair(self) -> (Int, Int) {
+  [left, right] = @threads else panic("she's holding {@threads.size} threads")
+  (left, right)
+}
+
+fn Weaver.work(edit self, said: Said, marked_rows: [Size]) {
+  match said.phrase {
+    :rethread => {
+      @rethread(@thread(), said.index("frame"))
+      @has_loose_threads = true
+    }
+    :rethread_both => {
+      @rethread(@pair().0, said.index("left"))
+      @rethread(@pair().1, said.index("right"))
+      @has_loose_threads = true
+    }
+    :repeat_rightward => {
+      :through(frame) = @loom.threads[@thread()].path else panic("she has rethreaded nothing")
+      gap = said.number("count")
+      for thread in @thread() + gap..@loom.threads.size by gap { @rethread(thread, frame) }
+    }
+    :replace_heddle => {
+      expect @loom.threads[@thread()].path == :broken_heddle(said.index("frame"))
+      @loom.threads[@thread()].path = :through(said.index("frame"))
+    }
+    :knot_on => {
+      expect @does_count_gaps
+      expect @loom.threads[@thread()] == Thread { yarn: said.yarns[0], path: :snapped }
+      @loom.threads[@thread()].path = :through(said.index("frame"))
+      @has_loose_threads = true
+    }
+    :out_of_reed => @has_loose_threads = true
+    :straighten => {
+      (left, right) = @pair()
+      (first, second) = (@loom.threads[left], @loom.threads[right])
+      expect first.lean == :from_right and second.lean == :from_left
+      @loom.threads[right] = Thread { ..first, lean: :straight }
+      @loom.threads[left] = Thread { ..second, lean: :straight }
+      @pin(2)
+    }
+    :pin_one => @pin(1)
+    :pin_both => @pin(2)
+    :tighten => {
+      frame = @frame else panic("she wasn't led to a frame")
+      expect not @loom.is_hung[frame]
+      @loom.is_hung[frame] = true
+    }
+    :add_cord | :remove_cord => {
+      (pedal, frame) = (said.index("pedal"), said.index("frame"))
+      expect @pedal == pedal and @loom.ties[pedal][frame] == (said.phrase == :remove_cord)
+      @loom.ties[pedal][frame] = said.phrase == :add_cord
+    }
+    :change_habit => {
+      expect said.number("count") == @loom.steps.size
+      @loom.steps[said.index("step")] = @pedal else panic("she wasn't led to a pedal")
+    }
+    :unweave => {
+      [row] = marked_rows else panic("the arrows mark {marked_rows.size} rows")
+      if @loom.stumble is some(stumble) and row <= stumble.row { @loom.stumble = none }
+      @unwoven_from = row
+    }
+    :start_again => {
+      row = @unwoven_from.take() else panic("she has taken nothing out")
+      expect said.index("step") == row % @loom.steps.size
+      expect said.index("pedal") == @loom.steps[said.index("step")]
+    }
+    else => panic("{said.phrase.name} isn't an instruction")
+  }
+}
+
+fn Weaver.rethread(edit self, thread: Int, frame: Int) {
+  path = @loom.threads[thread].path
+  expect path is :through(_) | :no_heddle and path != :through(frame)
+  @loom.threads[thread].path = :through(frame)
+}
+
+fn Weaver.pin(edit self, count: Int) {
+  expect @has_loose_threads and @threads.size == count
+  @has_loose_threads = false
+}
+
+// Whether a fix's title names the change from one loom to the other.
+pub fn is_true_title(title: Str, before: Loom, after: Loom, marked_rows: [Size]) -> Bool {
+  [said] = read(title) else return false
+  moved = List.filled_by(before.threads.size, at => at)
+    .filter(at => before.threads[at] != after.threads[at])
+  match said.phrase {
+    :move_thread => moved == [said.index("thread")] and are_on(after, moved, said.index("frame"))
+    :move_threads => moved.size == said.number("count") and are_on(after, moved, said.index("frame"))
+    :new_heddle =>
+      moved == [said.index("thread")] and before.threads[moved[0]].path is :broken_heddle(_)
+    :join => moved == [said.index("thread")] and before.threads[moved[0]].path == :snapped
+    :uncross | :swap_heddles => moved == [said.index("left"), said.index("right")]
+      and (before.threads[moved[0]].lean == :straight) == (said.phrase == :swap_heddles)
+    :rehang => not before.is_hung[said.index("frame")]
+    :tie => gains_cord(before, after, said, "frame")
+    :untie => gains_cord(after, before, said, "frame")
+    :move_tie => gains_cord(after, before, said, "from") and gains_cord(before, after, said, "to")
+    :press => before.steps[said.index("step")] != said.index("pedal")
+      and after.steps[said.index("step")] == said.index("pedal")
+    :reweave => marked_rows == [said.index("row")]
+    else => false
+  }
+}
+
+fn are_on(loom: Loom, threads: [Int], frame: Int) -> Bool {
+  threads.all(thread => loom.threads[thread].path == :through(frame))
+}
+
+fn gains_cord(before: Loom, after: Loom, said: Said, hole: Str) -> Bool {
+  (pedal, frame) = (said.index("pedal"), said.index(hole))
+  not before.ties[pedal][frame] and after.ties[pedal][frame]
+}
