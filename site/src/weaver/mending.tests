@@ -8,27 +8,34 @@ import ../rules/pattern { Pattern }
 import ../rules/samples { samples }
 import ../rules/symptom { lines_of }
 import ../words/fixes { instructions, title_of }
-import ./weaver { Weaver, is_true_title }
+import ./phrasebook { Language }
+import ./speaking { Speaking }
+import ./weaver { Weaver }
 
 with Intl = messages.English {}
 
-fn mend_every_mistake(pattern: Pattern) {
+fn mend_every_mistake(pattern: Pattern, language: Language) {
   intended = Loom.intended(pattern)
   for mistake in Catalog(pattern).mistakes {
     (flawed, fix) = (mistake.loom(pattern), fix_for(mistake, pattern))
     marked_rows = if mistake is :stumble(_) { lines_of(mistake, pattern) } else { [] }
-    var weaver = Weaver.at(flawed, pattern)
+    var weaver = Weaver.at(flawed, pattern, language)
     expect weaver.follow(instructions(pattern, fix), marked_rows) == intended
-    expect is_true_title(title_of(pattern, fix), flawed, intended, marked_rows)
+    expect weaver.has_done(title_of(pattern, fix), flawed, marked_rows)
   }
 }
 
 test "doing what the words say mends every mistake in every sample" {
   set_time_limit(120s)
-  for pattern in samples { mend_every_mistake(pattern) }
+  language = each(Language.english, :spanish)
+  with Intl = Speaking(language) {
+    for pattern in samples { mend_every_mistake(pattern, language) }
+  }
 }
 
 test "doing what the words say mends every mistake on a loom of any size" (seed: u64) {
   set_time_limit(120s)
-  mend_every_mistake(drawn_pattern(seed))
+  for language in Language.all {
+    with Intl = Speaking(language) { mend_every_mistake(drawn_pattern(seed), language) }
+  }
 }

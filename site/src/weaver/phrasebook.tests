@@ -2,53 +2,86 @@
 // words, so a sentence that's reworded has to be given its meaning here again.
 import ../rules/yarn { Yarn }
 
+pub type Language = english | spanish
+
 // A hole in braces is a number, unless it's a `side`, an `end`, a `color` or an `other_color`.
-pub table Phrase | english: Str {
+pub table Phrase | english: Str | spanish: Str {
   // The way to a thread, a pedal or a frame.
-  first_at_edge | `Take the first thread at the {side} edge.`
-  count_from_edge | `Count {count} threads in from the {side} edge.`
-  in_stripe | `In`
-  only_stripe | `the {color} stripe`
-  nth_stripe | `the {nth} {color} stripe from the {side}`
-  first_in_stripe | `, take the first thread on its {side} side.`
-  count_in_stripe | `, count {count} threads from its {side} side.`
-  count_the_gap | `Count the empty place as a thread.`
-  take_neighbor | `You need that thread and its {side} neighbor.`
-  beside_stripe | `At the {side} side of`
-  take_changed | `, take the {color} thread and the {other_color} one that have changed places.`
-  find_pedal | `Pedal {pedal} is the {nth} from the {side}.`
-  find_frame | `Frame {frame} is the {nth} from the {end}.`
+  first_at_edge | `Take the first thread at the {side} edge.` | `Tome el primer hilo de la orilla {side}.`
+  count_from_edge | `Count {count} threads in from the {side} edge.` | `Cuente {count} hilos desde la orilla {side}.`
+  in_stripe | `In` | `En`
+  only_stripe | `the {color} stripe` | `la franja de color {color}`
+  nth_stripe | `the {nth} {color} stripe from the {side}` | `la {nth} franja de color {color} desde la {side}`
+  first_in_stripe | `, take the first thread on its {side} side.` | `, tome el primer hilo empezando por su {side}.`
+  count_in_stripe | `, count {count} threads from its {side} side.` | `, cuente {count} hilos empezando por su {side}.`
+  count_the_gap | `Count the empty place as a thread.` | `Cuente el hueco como un hilo.`
+  take_neighbor | `You need that thread and its {side} neighbor.` | `Necesita ese hilo y su vecino de la {side}.`
+  beside_stripe | `At the {side} side of` | `Al lado {side} de`
+  take_changed | `, take the {color} thread and the {other_color} one that have changed places.` | `, tome el hilo {color} y el {other_color} que cambiaron de lugar.`
+  find_pedal | `Pedal {pedal} is the {nth} from the {side}.` | `El pedal {pedal} es el {nth} desde la {side}.`
+  find_frame | `Frame {frame} is the {nth} from the {end}.` | `El marco {frame} es el {nth} desde {end}.`
 
   // The steps of a fix.
-  rethread | `Draw the thread out, and pass it through a heddle on frame {frame}. If none is free there, tie one from string.`
-  replace_heddle | `Cut away the broken heddle, and tie a new one round the thread on frame {frame}.`
-  knot_on | `Knot on a length of {color} yarn, and pass it through its heddle on frame {frame}.`
-  pin_one | `Bring it back through its own place in the reed, and pin it to the cloth.`
-  pin_both | `Bring each back through its own place in the reed, and pin both to the cloth.`
-  out_of_reed | `Draw both out of the reed, but leave them in their heddles.`
-  straighten | `Pass each through the reed straight in front of its heddle, and pin both to the cloth.`
-  rethread_both | `Draw both out. Pass the left one through a heddle on frame {left}, and the right one through a heddle on frame {right}.`
-  repeat_rightward | `Do the same every {count} threads to the right, as far as the edge.`
-  tighten | `Tighten the cords that it hangs by, until it is level with the others.`
-  add_cord | `Tie a cord from pedal {pedal} to frame {frame}, as long as the others.`
-  remove_cord | `Take off the cord that joins pedal {pedal} to frame {frame}.`
-  change_habit | `Press it at step {step} of the {count} in every round. Nothing on the loom has to change.`
-  unweave | `Take the weft out, back to and including the row that the arrows mark.`
-  start_again | `Start again at step {step}, with pedal {pedal}.`
+  rethread | `Draw the thread out, and pass it through a heddle on frame {frame}. If none is free there, tie one from string.` | `Saque el hilo y páselo por una malla del marco {frame}. Si ahí no hay una libre, haga una con pita.`
+  replace_heddle | `Cut away the broken heddle, and tie a new one round the thread on frame {frame}.` | `Corte la malla rota y amarre una nueva alrededor del hilo, en el marco {frame}.`
+  knot_on | `Knot on a length of {color} yarn, and pass it through its heddle on frame {frame}.` | `Anude un tramo de hilo {color} y páselo por su malla del marco {frame}.`
+  pin_one | `Bring it back through its own place in the reed, and pin it to the cloth.` | `Regréselo por su mismo lugar del peine y préndalo a la tela con un alfiler.`
+  pin_both | `Bring each back through its own place in the reed, and pin both to the cloth.` | `Regrese cada uno por su mismo lugar del peine y préndalos a la tela con alfileres.`
+  out_of_reed | `Draw both out of the reed, but leave them in their heddles.` | `Saque los dos del peine, pero déjelos en sus mallas.`
+  straighten | `Pass each through the reed straight in front of its heddle, and pin both to the cloth.` | `Pase cada uno por el peine justo delante de su malla y préndalos a la tela con alfileres.`
+  rethread_both | `Draw both out. Pass the left one through a heddle on frame {left}, and the right one through a heddle on frame {right}.` | `Saque los dos. Pase el de la izquierda por una malla del marco {left} y el de la derecha por una del marco {right}.`
+  repeat_rightward | `Do the same every {count} threads to the right, as far as the edge.` | `Haga lo mismo cada {count} hilos hacia la derecha, hasta la orilla.`
+  tighten | `Tighten the cords that it hangs by, until it is level with the others.` | `Tense las cuerdas de las que cuelga hasta que quede parejo con los demás.`
+  add_cord | `Tie a cord from pedal {pedal} to frame {frame}, as long as the others.` | `Amarre una cuerda del pedal {pedal} al marco {frame}, del mismo largo que las otras.`
+  remove_cord | `Take off the cord that joins pedal {pedal} to frame {frame}.` | `Quite la cuerda que une el pedal {pedal} con el marco {frame}.`
+  change_habit | `Press it at step {step} of the {count} in every round. Nothing on the loom has to change.` | `Píselo en el paso {step} de los {count} de cada vuelta. No hay que cambiar nada en el telar.`
+  unweave | `Take the weft out, back to and including the row that the arrows mark.` | `Desteja la trama hasta quitar la pasada que marcan las flechas.`
+  start_again | `Start again at step {step}, with pedal {pedal}.` | `Empiece otra vez en el paso {step}, con el pedal {pedal}.`
 
   // The titles of fixes.
-  move_thread | `Move thread {thread} to frame {frame}`
-  move_threads | `Move {count} threads to frame {frame}`
-  new_heddle | `Give thread {thread} a new heddle`
-  join | `Join thread {thread}`
-  uncross | `Uncross threads {left} and {right}`
-  swap_heddles | `Swap the heddles of threads {left} and {right}`
-  rehang | `Hang frame {frame} again`
-  tie | `Tie pedal {pedal} to frame {frame}`
-  untie | `Untie pedal {pedal} from frame {frame}`
-  move_tie | `Move pedal {pedal}’s tie from frame {from} to frame {to}`
-  press | `Press pedal {pedal} at step {step}`
-  reweave | `Weave again from row {row}`
+  move_thread | `Move thread {thread} to frame {frame}` | `Pase el hilo {thread} al marco {frame}`
+  move_threads | `Move {count} threads to frame {frame}` | `Pase {count} hilos al marco {frame}`
+  new_heddle | `Give thread {thread} a new heddle` | `Póngale una malla nueva al hilo {thread}`
+  join | `Join thread {thread}` | `Empalme el hilo {thread}`
+  uncross | `Uncross threads {left} and {right}` | `Descruce los hilos {left} y {right}`
+  swap_heddles | `Swap the heddles of threads {left} and {right}` | `Intercambie las mallas de los hilos {left} y {right}`
+  rehang | `Hang frame {frame} again` | `Vuelva a colgar el marco {frame}`
+  tie | `Tie pedal {pedal} to frame {frame}` | `Amarre el pedal {pedal} al marco {frame}`
+  untie | `Untie pedal {pedal} from frame {frame}` | `Desamarre el pedal {pedal} del marco {frame}`
+  move_tie | `Move pedal {pedal}’s tie from frame {from} to frame {to}` | `Pase el amarre del pedal {pedal} del marco {from} al marco {to}`
+  press | `Press pedal {pedal} at step {step}` | `Pise el pedal {pedal} en el paso {step}`
+  reweave | `Weave again from row {row}` | `Vuelva a tejer desde la pasada {row}`
+}
+
+table spanish_color(yarn: Yarn) -> Str {
+  :white => "blanco"
+  :yellow => "amarillo"
+  :orange => "anaranjado"
+  :red => "rojo"
+  :pink => "rosado"
+  :purple => "morado"
+  :indigo => "añil"
+  :turquoise => "turquesa"
+  :green => "verde"
+  :brown => "café"
+  :black => "negro"
+}
+
+fn Language.color(self, yarn: Yarn) -> Text {
+  if self == :english { yarn.name } else { spanish_color(yarn) }
+}
+
+// Each word for a side or an end, and whether it's the left or the front.
+table directions(language: Language, is_side: Bool) -> List<(Text, Bool)> {
+  :english | true => [("left", true), ("right", false)]
+  :english | false => [("front", true), ("back", false)]
+  :spanish | true => [("izquierda", true), ("izquierdo", true), ("derecha", false), ("derecho", false)]
+  :spanish | false => [("adelante", true), ("atrás", false)]
+}
+
+table ordinal_endings(language: Language) -> List<Text> {
+  :english => ["st", "nd", "rd", "th"]
+  :spanish => [".º", ".ª"]
 }
 
 // One phrase, with what stood in its holes. The front of the loom counts as its left.
@@ -65,10 +98,10 @@ pub fn Said.number(self, hole: Str) -> Int { @numbers[hole] }
 pub fn Said.index(self, hole: Str) -> Int { @numbers[hole] - 1 }
 
 // Reads a whole text, taking the longest phrase that fits at each point.
-pub fn read(text: Str) -> List<Said> {
+pub fn Language.read(self, text: Str) -> List<Said> {
   var found = List<Said>(), rest = text
   while not rest.is_empty() {
-    readings = Phrase.all.filter_map(phrase => read_start(rest, phrase))
+    readings = Phrase.all.filter_map(phrase => @read_start(rest, phrase))
     (said, size) = readings.max_by(reading => reading.1) else panic("she can't read: {rest}")
     found.push(said)
     rest = rest[size..].trim_start()
@@ -78,13 +111,14 @@ pub fn read(text: Str) -> List<Said> {
 }
 
 // Also gives the number of bytes that the phrase takes up.
-fn read_start(text: Str, phrase: Phrase) -> (Said, Int)? {
-  var said = Said { phrase }, rest = text, wording = phrase.english
+fn Language.read_start(self, text: Str, phrase: Phrase) -> (Said, Int)? {
+  var said = Said { phrase }, rest = text
+  var wording = if self == :english { phrase.english } else { phrase.spanish }
   loop {
     (words, after) = wording.cut('{')
     rest = try rest.strip_prefix(words)
     (hole, more) = (after else return (said, text.size - rest.size)).cut('}')
-    rest = rest[try said.fill(hole, rest)..]
+    rest = rest[try said.fill(hole, rest, self)..]
     wording = more else panic("a hole isn't closed")
   }
 }
@@ -92,25 +126,22 @@ fn read_start(text: Str, phrase: Phrase) -> (Said, Int)? {
 const digits = ascii_set("0123456789")
 
 // Fills a hole from the start of the text, and gives the number of bytes that it took.
-fn Said.fill(edit self, hole: Str, text: Str) -> Int? {
+fn Said.fill(edit self, hole: Str, text: Str, language: Language) -> Int? {
   if hole is "side" | "end" {
-    (word, is_left) = try directions(hole).first_where(entry => text.starts_with(entry.0))
+    words = directions(language, hole == "side")
+    (word, is_left) = try words.first_where(entry => text.starts_with(entry.0))
     @is_left = is_left
     return word.size
   }
 
   if hole is "color" | "other_color" {
-    yarn = try Yarn.all.first_where(yarn => text.starts_with(yarn.name))
+    yarn = try Yarn.all.first_where(yarn => text.starts_with(language.color(yarn)))
     @yarns.push(yarn)
-    return yarn.name.size
+    return language.color(yarn).size
   }
 
   size = text.bytes.skip(0, digits)
   @numbers[hole] = try text[..size].to_int()
   if hole != "nth" { return size }
-  size + (try ["st", "nd", "rd", "th"].first_where(ending => text[size..].starts_with(ending))).size
-}
-
-fn directions(hole: Str) -> List<(Text, Bool)> {
-  if hole == "side" { [("left", true), ("right", false)] } else { [("front", true), ("back", false)] }
+  size + (try ordinal_endings(language).first_where(ending => text[size..].starts_with(ending))).size
 }

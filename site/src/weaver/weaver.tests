@@ -4,12 +4,13 @@
 import ../rules/loom { Loom, Thread }
 import ../rules/pattern { Pattern }
 import ../rules/yarn { Yarn }
-import ./phrasebook { Said, read }
+import ./phrasebook { Language, Said }
 
 // Some threads of one color that lie side by side. A snapped thread's ends still show its color.
 data Run { yarn: Yarn, start: Int, end: Int }
 
 pub data Weaver {
+  language: Language,
   loom: Loom,
   frames: Int,
   pedals: Int,
@@ -26,13 +27,13 @@ pub data Weaver {
   unwoven_from: Int? = none,
 }
 
-pub fn Weaver.at(loom: Loom, pattern: Pattern) -> Weaver {
-  Weaver { loom, frames: pattern.frames, pedals: pattern.pedals }
+pub fn Weaver.at(loom: Loom, pattern: Pattern, language: Language) -> Weaver {
+  Weaver { language, loom, frames: pattern.frames, pedals: pattern.pedals }
 }
 
 // Follows the instructions, and gives the loom as she leaves it. `marked_rows` have the arrows.
 pub fn Weaver.follow(edit self, instructions: [Text], marked_rows: [Size]) -> Loom {
-  for said in read(instructions.join(" ")) {
+  for said in @language.read(instructions.join(" ")) {
     if not @find_way(said) { @work(said, marked_rows) }
   }
 
@@ -195,9 +196,10 @@ fn Weaver.pin(edit self, count: Int) {
   @has_loose_threads = false
 }
 
-// Whether a fix's title names the change from one loom to the other.
-pub fn is_true_title(title: Str, before: Loom, after: Loom, marked_rows: [Size]) -> Bool {
-  [said] = read(title) else return false
+// Whether a fix's title names the change that she has made to the loom.
+pub fn Weaver.has_done(self, title: Str, before: Loom, marked_rows: [Size]) -> Bool {
+  [said] = @language.read(title) else return false
+  after = @loom
   moved = List.filled_by(before.threads.size, at => at)
     .filter(at => before.threads[at] != after.threads[at])
   match said.phrase {
