@@ -51,6 +51,49 @@ pub table Phrase | english: Str | spanish: Str {
   move_tie | `Move pedal {pedal}’s tie from frame {from} to frame {to}` | `Pase el amarre del pedal {pedal} del marco {from} al marco {to}`
   press | `Press pedal {pedal} at step {step}` | `Pise el pedal {pedal} en el paso {step}`
   reweave | `Weave again from row {row}` | `Vuelva a tejer desde la pasada {row}`
+
+  // The checks on the loom.
+  ask_thread | `Where does thread {thread} go?` | `¿Por dónde va el hilo {thread}?`
+  ask_cords | `Which frames is pedal {pedal} tied to?` | `¿A qué marcos está amarrado el pedal {pedal}?`
+  ask_hanging | `How does frame {frame} hang?` | `¿Cómo cuelga el marco {frame}?`
+  ask_habit | `Which pedal do you press at step {step}?` | `¿Qué pedal pisa en el paso {step}?`
+  look_at_thread | `Follow that thread from the reed back through the frames.` | `Siga ese hilo desde el peine hacia atrás, por los marcos.`
+  look_at_cords | `Follow each of its cords up to a frame.` | `Siga cada una de sus cuerdas hasta un marco.`
+  look_at_hanging | `Look at the cords that it hangs by.` | `Mire las cuerdas de las que cuelga.`
+  look_at_habit | `Weave one round of the pattern as you always do, and count the steps aloud.` | `Teja una vuelta del diseño como siempre y cuente los pasos en voz alta.`
+
+  // What a check can show.
+  runs_straight | `The {color} thread runs straight to a heddle on frame {frame}` | `El hilo {color} va recto a una malla del marco {frame}`
+  crosses | `The {color} thread crosses its {side} neighbor, to a heddle on frame {frame}` | `El hilo {color} cruza a su vecino de la {side} y va a una malla del marco {frame}`
+  in_broken_heddle | `The {color} thread lies in a broken heddle on frame {frame}` | `El hilo {color} está en una malla rota del marco {frame}`
+  in_no_heddle | `The {color} thread passes between the heddles, and through none` | `El hilo {color} pasa entre las mallas, sin entrar en ninguna`
+  has_snapped | `The {color} thread has snapped` | `El hilo {color} está reventado`
+  no_cords | `It has no cords` | `No tiene cuerdas`
+  one_cord | `It is tied to frame {frame}` | `Está amarrado al marco {frame}`
+  first_cord | `It is tied to frames {frame}` | `Está amarrado a los marcos {frame}`
+  next_cord | `, {frame}` | `, {frame}`
+  comma | `,` | `,`
+  last_cord | `and {frame}` | `y {frame}`
+  is_tight | `Its cords are tight, and it hangs level` | `Sus cuerdas están tensas y cuelga parejo`
+  is_slack | `Its cords are slack, and it sags` | `Sus cuerdas están flojas y está caído`
+  i_press | `I press pedal {pedal}` | `Piso el pedal {pedal}`
+
+  // The mistakes, as they're named under a swatch. `meant` is what the pattern asks for.
+  wrong_frame | `Thread {thread} is on frame {frame}, not {meant}` | `El hilo {thread} está en el marco {frame}, no en el {meant}`
+  no_heddle | `Thread {thread} missed its heddle` | `El hilo {thread} quedó fuera de su malla`
+  broken_heddle | `The heddle of thread {thread} has broken` | `Se rompió la malla del hilo {thread}`
+  snapped | `Thread {thread} has snapped, and left a gap` | `El hilo {thread} se reventó y dejó un hueco`
+  crossed | `Threads {left} and {right} are crossed` | `Los hilos {left} y {right} están cruzados`
+  swapped | `Threads {left} and {right} are on each other’s frames` | `Los hilos {left} y {right} tienen los marcos cambiados`
+  wrong_in_each_repeat | `Thread {thread} of each repeat is on frame {frame}, not {meant}` | `El hilo {thread} de cada repetición está en el marco {frame}, no en el {meant}`
+  slack_frame | `Frame {frame} hangs slack, and never rises` | `El marco {frame} cuelga flojo y nunca sube`
+  loose_tie | `Pedal {pedal} has lost its tie to frame {frame}` | `El pedal {pedal} perdió su amarre al marco {frame}`
+  extra_tie | `Pedal {pedal} has an extra tie, to frame {frame}` | `El pedal {pedal} tiene un amarre de más, al marco {frame}`
+  moved_tie | `Pedal {pedal} is tied to frame {frame}, not {meant}` | `El pedal {pedal} está amarrado al marco {frame}, no al {meant}`
+  wrong_step | `Step {step} is always woven with pedal {pedal}, not {meant}` | `El paso {step} siempre se teje con el pedal {pedal}, no con el {meant}`
+  wrong_pedal | `Row {row} was woven with pedal {pedal}, not {meant}` | `La pasada {row} se tejió con el pedal {pedal}, no con el {meant}`
+  skipped | `A step was skipped at row {row}` | `Se saltó un paso en la pasada {row}`
+  doubled | `A step was woven twice at row {row}` | `Se tejió un paso dos veces en la pasada {row}`
 }
 
 table spanish_color(yarn: Yarn) -> Str {

@@ -1,6 +1,7 @@
 // A weaver who knows only the page's words and the loom in front of her, flaw and all. She does just
 // what she's told, and a test fails if that can't be done, as when a cord to take off isn't there.
 // She calls none of the code that she checks.
+import ../rules/check { Sight }
 import ../rules/loom { Loom, Thread }
 import ../rules/pattern { Pattern }
 import ../rules/yarn { Yarn }
@@ -41,8 +42,27 @@ pub fn Weaver.follow(edit self, instructions: [Text], marked_rows: [Size]) -> Lo
   @loom
 }
 
+// Makes a check, and gives what she sees. Its directions have to lead to what its question names.
+pub fn Weaver.look(edit self, question: Str, directions: Str) -> Sight {
+  [asked] = @language.read(question) else panic("that isn't one question: {question}")
+  var way = @language.read(directions)
+  told = way.pop() else panic("there are no directions")
+  for said in way { expect @find_way(said) }
+
+  match (asked.phrase, told.phrase) {
+    (:ask_thread, :look_at_thread) if @thread() == asked.index("thread") =>
+      :thread(@loom.threads[@thread()])
+    (:ask_cords, :look_at_cords) if @pedal == asked.index("pedal") =>
+      :tied_to(@loom.ties[asked.index("pedal")])
+    (:ask_hanging, :look_at_hanging) if @frame == asked.index("frame") =>
+      :hung(@loom.is_hung[asked.index("frame")])
+    (:ask_habit, :look_at_habit) => :presses(@loom.steps[asked.index("step")])
+    else => panic("“{directions}” doesn't answer “{question}”")
+  }
+}
+
 // It's false if the phrase isn't about the way to something.
-pub fn Weaver.find_way(edit self, said: Said) -> Bool {
+fn Weaver.find_way(edit self, said: Said) -> Bool {
   match said.phrase {
     :first_at_edge | :count_from_edge => {
       runs = @runs()
@@ -110,7 +130,7 @@ fn Weaver.take_changed_pair(edit self, stray: Yarn, other: Yarn) {
   @threads = [left, left + 1]
 }
 
-pub fn Weaver.thread(self) -> Int {
+fn Weaver.thread(self) -> Int {
   [thread] = @threads else panic("she's holding {@threads.size} threads")
   thread
 }
