@@ -1,7 +1,7 @@
 // The fix, with the loom and the cloth as they are now and as they will be.
 import icons { Icon }
 import messages
-import ../pictures/framing { patch_for }
+import ../pictures/framing { patch_for_fix }
 import ../pictures/loom_part { LoomPart }
 import ../pictures/swatch { Marks, Swatch, marks_of }
 import ../rules/bearing { nearer_of_pair }
@@ -97,7 +97,7 @@ view Scene(caption: Str, loom: Loom, mistake: Mistake, fix: Fix, ...figure) {
     <Swatch
       pattern={pattern}
       loom={loom}
-      patch={patch_for(mistake, pattern, search.spot, :close)}
+      patch={patch_for_fix(mistake, pattern, search.spot)}
       marks={marks_of(mistake, pattern)}
     />
   </figure>

@@ -123,3 +123,18 @@ test "crossed threads are drawn from each other's heddles, and the count matches
   expect tab.texts(css(".before .count")) == ["1", "2"]
   expect tab.count(css(".before .strand.marked")) == 2
 }
+
+test "the arrows mark the row to unweave, even if the flaw only shows far beyond it" {
+  tab = open_tab("/")
+  tab.click("Patterns")
+  tab.click("Enter your own")
+  tab.type("The order of the pedals", "1 ".repeat(20) + "3 ".repeat(20))
+  tab.click("Save and use")
+  compare(tab, "Across the cloth", "Just once")
+  tab.type("Row", "2")
+  choose(tab, "A step was skipped at row 2")
+  expect heading(tab) == "Weave again from row 2"
+
+  // The second row from the bottom has its middle at y = 145 of a swatch's 160.
+  expect tab.attribute(css(".before .arrows"), "d") == "M-1 145l-7 -4v8zM171 145l7 -4v8z"
+}

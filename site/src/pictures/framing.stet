@@ -3,7 +3,7 @@ import ../rules/loom { Loom }
 import ../rules/mistake { Mistake }
 import ../rules/pattern { Pattern }
 import ../rules/symptom { Spot, direction_of, nearest_line }
-import ./patch { Patch, page_with }
+import ./patch { Patch, page_with, span_around }
 
 // The large picture shows this much, and a larger cloth a page at a time.
 const most_threads = 144
@@ -41,6 +41,18 @@ pub fn patch_for(mistake: Mistake, pattern: Pattern, spot: Spot, zoom: Zoom) -> 
   })
 
   zoom.around(nearest else middle, pattern)
+}
+
+// The fix for a misstep goes by the arrows on its row. So its picture keeps that row, even if the
+// flaw only shows further on.
+pub fn patch_for_fix(mistake: Mistake, pattern: Pattern, spot: Spot) -> Patch {
+  require mistake.is_possible(pattern)
+  claim if mistake is :stumble(stumble) { result.rows.has(stumble.row) }
+
+  patch = patch_for(mistake, pattern, spot, :close)
+  :stumble(stumble) = mistake else return patch
+  if patch.rows.has(stumble.row) { return patch }
+  Patch { ..patch, rows: span_around(stumble.row, Zoom.close.rows, pattern.length()) }
 }
 
 // The crossings of a patch that a mistake changes, on the side of the cloth that faces up.

@@ -1,4 +1,5 @@
-import ../rules/helpers { twill }
+import ../rules/catalog { Catalog }
+import ../rules/helpers { drawn_pattern, twill }
 import ../rules/pattern { ties_of }
 import ../rules/samples { samples }
 import ./patch { Span }
@@ -23,4 +24,14 @@ test "the patch moves along a thread to the rows where its flaw shows" {
 test "crossing two threads that never rise changes nothing on the face of the cloth" {
   untied = Pattern { ..twill(), ties: ties_of([]) }
   expect changes(:crossed(3), untied, Patch.whole(untied)).is_empty()
+}
+
+test "wherever she points, a swatch shows some of its flaw" (seed: u64, at: u16, zoom: Zoom) {
+  pattern = drawn_pattern(seed)
+  pointed = Spot { thread: Int(at) % pattern.width(), row: Int(at) % pattern.length() }
+  for mistake in Catalog(pattern).mistakes {
+    if changes(mistake, pattern, patch_for(mistake, pattern, pointed, zoom)).is_empty() {
+      expect changes(mistake, pattern, Patch.whole(pattern)).is_empty()
+    }
+  }
 }
