@@ -1,0 +1,148 @@
+// The test weaver at the real page, from her two answers to the mended loom, in both languages.
+import json
+import test_tabs { BrowserTab, css, open_tab }
+import ../helpers { cloth_in, compare }
+import ../rules/check { Sight }
+import ../rules/helpers as rule_helpers { picture }
+import ../rules/loom { Loom, Stumble }
+import ../rules/mistake { Mistake }
+import ../rules/pattern { Pattern }
+import ../rules/samples { samples }
+import ./meanings { mistake_in, sight_in }
+import ./phrasebook { Language }
+import ./weaver { Weaver }
+
+with test_tabs
+
+// Rombos, with two spare pedals that make lookalikes. Pedal 9 is like pedal 1 with a cord moved
+// from frame 6 to frame 7, and pedal 10 is just like pedal 4.
+fn rombos_with_spares() -> Pattern {
+  var ties = samples[3].ties
+  for frame in [0, 1, 2, 6] { ties[8][frame] = true }
+  ties[9] = ties[3]
+  Pattern { ..samples[3], name: "Rombos 10", pedals: 10, ties }
+}
+
+table Answer       | english: Str         | spanish: Str {
+  along            | "Along the cloth"    | "A lo largo"
+  across           | "Across the cloth"   | "A lo ancho"
+  once             | "Just once"          | "Una sola vez"
+  every_14_threads | "Every 14 threads"   | "Cada 14 hilos"
+  every_14_rows    | "Every 14 rows"      | "Cada 14 pasadas"
+  more_often       | "More often"         | "Más seguido"
+  thread           | "Thread"             | "Hilo"
+  row              | "Row"                | "Pasada"
+  more             | "Show more swatches" | "Ver más muestras"
+}
+
+fn Answer.label(self, language: Language) -> Str {
+  if language == :english { @english } else { @spanish }
+}
+
+// A mistake, what she'd answer, the thread that she points at, and how many checks it takes. She
+// always points at row 15, so the swatches show rows 7 to 22.
+const flaws: List<(Mistake, Answer, Answer, Int, Int)> = [
+  (:wrong_frame(30, 6), :along, :once, 30, 0),
+  (:no_heddle(20), :along, :once, 20, 1),
+  (:broken_heddle(21), :along, :once, 21, 1),
+  (:snapped(90), :along, :once, 90, 0),
+  (:crossed(19), :along, :once, 19, 1),
+  (:crossed(84), :along, :once, 84, 0),
+  (:swapped(76), :along, :once, 76, 1),
+  (:wrong_in_each_repeat(5, 7), :along, :every_14_threads, 33, 0),
+  (:slack_frame(5), :along, :more_often, 33, 0),
+  (:loose_tie(5, 6), :across, :more_often, 33, 0),
+  (:extra_tie(0, 7), :across, :every_14_rows, 33, 0),
+  (:moved_tie(0, 5, 6), :across, :every_14_rows, 33, 1),
+  (:wrong_step(0, 9), :across, :every_14_rows, 33, 1),
+  (:stumble(Stumble { row: 15, misstep: :pressed(6) }), :across, :once, 33, 0),
+  (:stumble(Stumble { row: 13, misstep: :skipped }), :across, :once, 33, 0),
+  (:stumble(Stumble { row: 14, misstep: :doubled }), :across, :once, 33, 0),
+]
+
+fn opened_with(pattern: Pattern, language: Language) -> BrowserTab {
+  tab = open_tab("/")
+  saved = "\{\"own\":[{json.encode(pattern)}],\"on_the_loom\":\"{pattern.name}\"}"
+  tab.store(:local, "crossed-thread", saved)
+  tab.reload()
+  if language == :spanish { tab.click("Español") }
+  tab
+}
+
+// The close-up round a thread, as `cloth_in` reads it. The weft shows where a thread has snapped.
+fn close_up(loom: Loom, thread: Int) -> List<Text> {
+  picture(loom, rows: 22)[6..].reversed().map(row => row[thread - 8..thread + 9].replace("_", "."))
+}
+
+fn swatch_naming(tab: BrowserTab, truth: Mistake, pattern: Pattern, language: Language) -> Text {
+  for number in 1..=200 {
+    swatch = ".swatches > :nth-child({number})"
+    if tab.count(css(swatch)) == 0 { tab.click(Answer.more.label(language)) }
+    causes = tab.texts(css("{swatch} .cause"))
+    if causes.any(cause => mistake_in(cause, pattern, language) == truth) { return swatch }
+  }
+
+  panic("no swatch names her mistake")
+}
+
+fn answer_check(tab: BrowserTab, loom: Loom, pattern: Pattern, language: Language) {
+  [question, directions] = tab.texts(css(".question > *")) else panic("there's no question")
+  var weaver = Weaver.at(loom, pattern, language)
+  seen = weaver.look(question, directions)
+  at = tab.texts(css(".sights strong")).find_where(answer => sight_in(answer, language) == seen)
+    else panic("no answer says what she sees")
+  choice = ".sights > button:nth-of-type({at + 1})"
+  expect_picture_of(seen, tab, choice)
+  tab.click(css(choice))
+}
+
+fn expect_picture_of(seen: Sight, tab: BrowserTab, choice: Str) {
+  match seen {
+    :tied_to(cords) => {
+      for frame, is_tied in cords {
+        knot = "{choice} .pedal.marked .knot[cy=\"{height_of(frame)}\"]"
+        expect tab.count(css(knot)) == if is_tied { 1 } else { 0 }
+      }
+    }
+    :thread(thread) => {
+      eye = css("{choice} .marked .eye")
+      expect tab.count(eye) == if thread.path is :no_heddle | :snapped { 0 } else { 1 }
+      if thread.path is :through(frame) { expect tab.attribute(eye, "cy") == height_of(frame) }
+    }
+    :presses(pedal) => expect tab.texts(css("{choice} .marked b")) == ["{pedal + 1}"]
+    :hung(_) => panic("in this pattern, a slack frame has no lookalike")
+  }
+}
+
+// The front one of eight frames is drawn at y = 184, and each of the others 22 above the last.
+fn height_of(frame: Int) -> Text { "{184 - 22 * frame}" }
+
+// The arrows on a row start "M-1 Y", and the rows are 10 high, with row 22 at the top.
+fn rows_with_arrows(tab: BrowserTab) -> List<Size> {
+  path = tab.attribute(css(".before .arrows"), "d") else ""
+  path.split_text("M-1 ")[1..]
+    .map(arrow => 21 - (arrow.cut('l').0.to_int() else panic("that isn't an arrow")) / 10)
+}
+
+test "she finds and mends a mistake of every kind, by what the page shows and says" {
+  set_time_limit(5m)
+  language = each(Language.english, :spanish)
+  (truth, direction, rhythm, thread, checks) = flaws[each(0..flaws.size)]
+  pattern = rombos_with_spares()
+  (flawed, intended) = (truth.loom(pattern), Loom.intended(pattern))
+
+  tab = opened_with(pattern, language)
+  compare(tab, direction.label(language), rhythm.label(language))
+  tab.type(Answer.thread.label(language), "{thread + 1}")
+  tab.type(Answer.row.label(language), "15")
+  swatch = swatch_naming(tab, truth, pattern, language)
+  expect cloth_in(tab, swatch) == close_up(flawed, thread)
+  tab.click(css(swatch))
+  for _ in 0..checks { answer_check(tab, flawed, pattern, language) }
+
+  var weaver = Weaver.at(flawed, pattern, language)
+  expect weaver.follow(tab.texts(css(".instructions li")), rows_with_arrows(tab)) == intended
+  expect weaver.has_done(tab.texts(css("#question"))[0], flawed, rows_with_arrows(tab))
+  expect cloth_in(tab, ".before") == close_up(flawed, thread)
+  expect cloth_in(tab, ".after") == close_up(intended, thread)
+}
