@@ -1,6 +1,6 @@
-// A weaver who knows only the page's words and the loom in front of her, flaw and all. She does just
-// what she's told, and a test fails if that can't be done, as when a cord to take off isn't there.
-// She calls none of the code that she checks.
+// A weaver who knows only the page's words and the loom in front of her, flaw and all. She does
+// just what she's told, and a test fails if that can't be done, as when a cord to take off isn't
+// there. She calls none of the code that she checks.
 import ../rules/check { Sight }
 import ../rules/loom { Loom, Thread }
 import ../rules/pattern { Pattern }
@@ -220,11 +220,13 @@ fn Weaver.pin(edit self, count: Int) {
 pub fn Weaver.has_done(self, title: Str, before: Loom, marked_rows: [Size]) -> Bool {
   [said] = @language.read(title) else return false
   after = @loom
-  moved = List.filled_by(before.threads.size, at => at)
+  moved = List
+    .filled_by(before.threads.size, at => at)
     .filter(at => before.threads[at] != after.threads[at])
   match said.phrase {
     :move_thread => moved == [said.index("thread")] and are_on(after, moved, said.index("frame"))
-    :move_threads => moved.size == said.number("count") and are_on(after, moved, said.index("frame"))
+    :move_threads =>
+      moved.size == said.number("count") and are_on(after, moved, said.index("frame"))
     :new_heddle =>
       moved == [said.index("thread")] and before.threads[moved[0]].path is :broken_heddle(_)
     :join => moved == [said.index("thread")] and before.threads[moved[0]].path == :snapped
