@@ -1,4 +1,4 @@
-import ../rules/helpers { SmallPattern, twill }
+import ../rules/helpers { SmallPattern, drawn_pattern, twill }
 import ../rules/samples { samples }
 
 fn threaded(text: Str) -> Pattern { Draft { ..Draft.of(twill()), threading: text }.pattern() }
@@ -11,6 +11,10 @@ fn striped(counts: [Int?]) -> Draft {
 
 test "a pattern comes back from its draft unchanged" (small: SmallPattern) {
   for pattern in samples + [small.pattern()] { expect Draft.of(pattern).pattern() == pattern }
+}
+
+test "so does a pattern for a loom of any size" (seed: u64) {
+  expect Draft.of(drawn_pattern(seed)).pattern() == drawn_pattern(seed)
 }
 
 test "numbers can be parted by spaces, commas or dashes, or run together" {

@@ -92,6 +92,17 @@ pub fn Stripe.among_its_color(self, warp: [Yarn]) -> Count? {
 
 // Of a thread and the one to its right, the one that has the shorter count, and then the other.
 pub fn nearer_of_pair(warp: [Yarn], left: Size) -> (Size, Size) {
+  require left + 1 < warp.size
+  claim result == (left, left + 1) or result == (left + 1, left)
+
+  // No edge or change of color is nearer to either thread.
+  claim every gap in 0..=warp.size {
+    if is_landmark(warp, gap) {
+      bearing_of(warp, result.0).count.number
+        <= min(threads_between(gap, left), threads_between(gap, left + 1))
+    }
+  }
+
   right = left + 1
   is_right_nearer = bearing_of(warp, right).count.number < bearing_of(warp, left).count.number
   if is_right_nearer { (right, left) } else { (left, right) }

@@ -1,10 +1,18 @@
-import ./helpers { SmallPattern, twill }
+import ./helpers { SmallPattern, drawn_pattern, twill }
 import ./loom { Loom, Stumble }
 
 test "each mistake only changes crossings on its own lines" (small: SmallPattern, pick: u16) {
   pattern = small.pattern()
   mistakes = Catalog(pattern).mistakes
-  mistake = mistakes[Int(pick) % mistakes.size]
+  expect_changes_on_its_lines(mistakes[Int(pick) % mistakes.size], pattern)
+}
+
+test "that holds for every mistake on a loom of any size" (seed: u64) {
+  pattern = drawn_pattern(seed)
+  for mistake in Catalog(pattern).mistakes { expect_changes_on_its_lines(mistake, pattern) }
+}
+
+fn expect_changes_on_its_lines(mistake: Mistake, pattern: Pattern) {
   (loom, intended) = (mistake.loom(pattern), Loom.intended(pattern))
   lines = lines_of(mistake, pattern)
 
