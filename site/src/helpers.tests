@@ -1,5 +1,7 @@
 // Reads the page's pictures back, for the page tests.
-import test_tabs { BrowserTab, css }
+import json
+import test_tabs { BrowserTab, css, open_tab }
+import ./rules/pattern { Pattern }
 import ./rules/yarn { Yarn }
 
 // Reads the cloth in an <svg> from its strokes, with the top row first. A thread on top is its
@@ -39,6 +41,15 @@ fn number(text: Str) -> Int { text.to_int() else panic("{text} isn't a number") 
 // The bottom left corner of a cloth, which has its first threads and its first rows.
 pub fn corner(cloth: [Text], threads: Int, rows: Int) -> List<Text> {
   cloth.last_items(rows).map(row => Text(row.first_bytes(threads)))
+}
+
+// Opens the page with a pattern of her own on the loom.
+pub fn open_with(pattern: Pattern) -> BrowserTab {
+  tab = open_tab("/")
+  saved = "\{\"own\":[{json.encode(pattern)}],\"on_the_loom\":\"{pattern.name}\"}"
+  tab.store(:local, "crossed-thread", saved)
+  tab.reload()
+  tab
 }
 
 // Answers the two questions, which brings up the swatches.

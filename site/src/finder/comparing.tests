@@ -1,5 +1,6 @@
 import test_tabs { BrowserTab, css, open_tab }
-import ../helpers { cloth_in, compare, corner }
+import ../helpers { cloth_in, compare, corner, open_with }
+import ../rules/helpers as rule_helpers { with_selvedges }
 
 with test_tabs
 
@@ -103,4 +104,17 @@ test "only the swatch of a snapped thread has a gap" {
   tab.type("Thread", "3")
   expect tab.attribute(css(".swatches > :nth-child(6) .gaps"), "d") == ""
   expect tab.attribute(css(".swatches > :nth-child(7) .gaps"), "d") == "M25 0v160"
+}
+
+test "a tie's flaw on the thread that she points at is among the first, with arrows on that thread" {
+  tab = open_with(with_selvedges([0]))
+  compare(tab, "Along the cloth", "Just once")
+  tab.type("Thread", "1")
+  tab.type("Row", "17")
+  cause = "Pedal 5 has lost its tie to frame 5"
+  if not tab.texts(css(".cause")).has(cause) { tab.click("Show more swatches") }
+  at = List.filled_by(24, at => causes(tab, at + 1)).find_where(listed => listed.has(cause))
+  expect at is not none
+  expect tab.attribute(css(".swatches > :nth-child({(at else 0) + 1}) .arrows"), "d")
+    == "M5 -1l-4 -7h8zM5 161l-4 7h8z"
 }

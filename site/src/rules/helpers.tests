@@ -18,6 +18,20 @@ pub fn twill() -> Pattern {
   }
 }
 
+// A twill of 48 threads, in which a fifth frame lifts just the threads that are given. A fifth
+// pedal starts each round of 33 rows.
+pub fn with_selvedges(threads: [Int]) -> Pattern {
+  Pattern {
+    ..twill(),
+    frames: 5,
+    pedals: 5,
+    warp: List.filled(48, Yarn.red),
+    threading: List.filled_by(48, thread => if threads.has(thread) { 4 } else { thread % 4 }),
+    ties: ties_of([[0, 1, 4], [1, 2], [2, 3, 4], [3, 0], [0, 2, 4]]),
+    steps: [4] + List.filled_by(32, step => step % 4),
+  }
+}
+
 // Draws the first rows. A thread on top is its color's initial, the weft is a dot, and the place of
 // a missing thread is an underscore.
 pub fn picture(loom: Loom, rows: Int = 4) -> List<Text> {

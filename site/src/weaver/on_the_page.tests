@@ -1,7 +1,6 @@
 // The test weaver at the real page, from her two answers to the mended loom, in both languages.
-import json
-import test_tabs { BrowserTab, css, open_tab }
-import ../helpers { cloth_in, compare }
+import test_tabs { BrowserTab, css }
+import ../helpers { cloth_in, compare, open_with }
 import ../rules/check { Sight }
 import ../rules/helpers as rule_helpers { picture }
 import ../rules/loom { Loom, Stumble }
@@ -61,10 +60,7 @@ const flaws: List<(Mistake, Answer, Answer, Int, Int)> = [
 ]
 
 fn opened_with(pattern: Pattern, language: Language) -> BrowserTab {
-  tab = open_tab("/")
-  saved = "\{\"own\":[{json.encode(pattern)}],\"on_the_loom\":\"{pattern.name}\"}"
-  tab.store(:local, "crossed-thread", saved)
-  tab.reload()
+  tab = open_with(pattern)
   if language == :spanish { tab.click("Español") }
   tab
 }
