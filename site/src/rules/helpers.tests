@@ -2,6 +2,7 @@
 import random
 import ./loom { Loom }
 import ./pattern { Pattern, ties_of }
+import ./symptom { Direction }
 import ./yarn { Yarn }
 
 // A twill of four red threads and then four green, in which each pedal raises two frames.
@@ -47,6 +48,22 @@ pub fn picture(loom: Loom, rows: Int = 4) -> List<Text> {
 
     line
   })
+}
+
+// The threads, or the rows, in which a loom's cloth isn't as the pattern has it.
+pub fn spoiled(pattern: Pattern, loom: Loom, direction: Direction) -> List<Int> {
+  intended = Loom.intended(pattern)
+  var lines = Set<Int>()
+  for thread in 0..pattern.width() {
+    for row in 0..pattern.length() {
+      if loom.crossing(thread, row) == intended.crossing(thread, row) { continue }
+      lines.add(if direction == :along { thread } else { row })
+    }
+  }
+
+  var found = List<Int>()
+  for line in lines { found.push(line) }
+  found.sorted()
 }
 
 // A generated test draws one of these, since a Pattern that's drawn at random is seldom valid. It

@@ -1,4 +1,4 @@
-import ./helpers { SmallPattern, drawn_pattern, twill }
+import ./helpers { SmallPattern, drawn_pattern, spoiled, twill }
 import ./loom { Loom, Stumble }
 
 test "each mistake only changes crossings on its own lines" (small: SmallPattern, pick: u16) {
@@ -55,4 +55,21 @@ test "a flaw that repeats is as near as its nearest line" {
   mistakes: List<Mistake> = [:snapped(1), :snapped(7), :slack_frame(1), :crossed(2)]
   expect nearest_first(mistakes, twill(), Spot { thread: 5, row: 0 })
     == [:slack_frame(1), :snapped(7), :crossed(2), :snapped(1)]
+}
+
+test "a flaw on the line that she points at comes before those that are well away" (seed: u64) {
+  pattern = drawn_pattern(seed)
+  spot = Spot { thread: Int(seed % 61) % pattern.width(), row: Int(seed % 59) % pattern.length() }
+  for direction in Direction.all {
+    var has_left_the_spot = false
+    candidates = fitting(Catalog(pattern), Symptom { direction, rhythm: none })
+    for mistake in nearest_first(candidates, pattern, spot) {
+      // The rows after these are all out of step, so the cloth doesn't say where their line is.
+      if mistake is :stumble(Stumble { misstep: :skipped | :doubled, .. }) { continue }
+      lines = spoiled(pattern, mistake.loom(pattern), direction)
+      away = lines.map(line => (line - spot.line(direction)).abs()).min() else continue
+      expect away > 0 or not has_left_the_spot
+      if away >= 3 { has_left_the_spot = true }
+    }
+  }
 }
