@@ -74,7 +74,12 @@ view Answer(symptom: Symptom, title: Str, hint: Str, on.choose) {
   patch = patch_for(mistake, search.pattern, search.middle_of(search.pattern), :wide)
 
   <button class="choice plain lit" aria-label={title} on.click={on.choose()}>
-    <FlawedSwatch pattern={search.pattern} mistake={mistake} patch={patch}/>
+    <FlawedSwatch
+      pattern={search.pattern}
+      mistake={mistake}
+      direction={symptom.direction}
+      patch={patch}
+    />
     <span><strong>{title}</strong><small>{hint}</small></span>
   </button>
 }
@@ -82,7 +87,8 @@ view Answer(symptom: Symptom, title: Str, hint: Str, on.choose) {
 // Of the mistakes near the middle of the cloth, the one that changes most of its own lines.
 fn plainest_example(symptom: Symptom) -> Mistake? {
   middle = search.middle_of(search.pattern)
-  nearby = nearest_first(fitting(search.catalog, symptom), search.pattern, middle)
+  nearby =
+    nearest_first(fitting(search.catalog, symptom), search.pattern, middle, symptom.direction)
   nearby.first_items(8).max_by(mistake => {
     changes(mistake, search.pattern, patch_for(mistake, search.pattern, middle, :close)).size
   })

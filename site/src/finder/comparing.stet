@@ -35,7 +35,7 @@ var is_lit = false
 
 pub view Comparison(symptom: Symptom) {
   live candidates = fitting(search.catalog, symptom)
-  live in_order = nearest_first(@candidates, search.pattern, search.spot)
+  live in_order = nearest_first(@candidates, search.pattern, search.spot, symptom.direction)
 
   // One group more than is shown tells whether there are any more.
   live groups = group_by_cloth(search.catalog, @in_order, search.swatches_shown + 1)
@@ -54,6 +54,7 @@ pub view Comparison(symptom: Symptom) {
         for group in @groups.first_items(search.swatches_shown) key group[0] {
           <Candidate
             group={group}
+            direction={symptom.direction}
             on.choose={search.go_to(:at_loom(Visit { symptom, swatch: group[0] }))}
           />
         }
@@ -95,13 +96,13 @@ view Viewing() {
 }
 
 // One swatch, with all the mistakes that weave it.
-view Candidate(group: List<Mistake>, on.choose) {
+view Candidate(group: List<Mistake>, direction: Direction, on.choose) {
   live patch = patch_for(group[0], search.pattern, search.spot, @zoom)
 
   is_rejected = search.rejected.has(group[0])
 
   <button class="choice plain" class.rejected={is_rejected} on.click={on.choose()}>
-    <FlawedSwatch pattern={search.pattern} mistake={group[0]} patch={@patch}/>
+    <FlawedSwatch pattern={search.pattern} mistake={group[0]} direction={direction} patch={@patch}/>
     <span>
       if is_rejected { <span class="badge">{say(:rejected)}</span> }
       if group.size > 1 { <span class="badge">{say(:alike(group.size))}</span> }

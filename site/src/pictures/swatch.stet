@@ -1,7 +1,7 @@
 import ../rules/loom { Loom }
 import ../rules/mistake { Mistake }
 import ../rules/pattern { Pattern }
-import ../rules/symptom { Direction, direction_of, lines_of }
+import ../rules/symptom { Direction, direction_of, lines_of, lines_running }
 import ./patch { Patch, cell }
 import ./weave { Weave }
 
@@ -15,10 +15,16 @@ pub fn marks_of(mistake: Mistake, pattern: Pattern) -> Marks {
   Marks { direction: direction_of(mistake), lines: lines_of(mistake, pattern) }
 }
 
-// A piece of the cloth that's woven with a mistake.
-pub view FlawedSwatch(pattern: Pattern, mistake: Mistake, patch: Patch) {
+// A piece of the cloth that's woven with a mistake. Its arrows go in the direction that she gave,
+// if the flaw has lines that way.
+pub view FlawedSwatch(pattern: Pattern, mistake: Mistake, direction: Direction, patch: Patch) {
   live loom = mistake.loom(pattern)
-  live marks = marks_of(mistake, pattern)
+  live lines = lines_running(direction, mistake, pattern)
+  live marks = if @lines.is_empty() {
+    marks_of(mistake, pattern)
+  } else {
+    Marks { direction, lines: @lines }
+  }
 
   <Swatch pattern={pattern} loom={@loom} patch={patch} marks={@marks}/>
 }

@@ -16,7 +16,8 @@ pub proof fn answers_lead_to_her_swatch(
 ) {
   require is_flaw(catalog.pattern, truth) and symptom.describes(truth, catalog.pattern)
 
-  spec candidates = nearest_first(fitting(catalog, symptom), catalog.pattern, spot)
+  spec candidates =
+    nearest_first(fitting(catalog, symptom), catalog.pattern, spot, symptom.direction)
   spec groups = group_by_cloth(catalog, candidates, limit)
 
   claim groups.size == limit or groups.any(group => group.has(truth))

@@ -35,7 +35,8 @@ fn seen_rhythm(lines: [Int], repeat: Int) -> Rhythm {
 
 // The mistakes that she's shown if she asks for every swatch.
 fn shown(catalog: Catalog, symptom: Symptom) -> Set<Mistake> {
-  candidates = nearest_first(fitting(catalog, symptom), catalog.pattern, Spot { thread: 0, row: 0 })
+  corner = Spot { thread: 0, row: 0 }
+  candidates = nearest_first(fitting(catalog, symptom), catalog.pattern, corner, symptom.direction)
   Set.of(group_by_cloth(catalog, candidates, 100_000).flat_map(group => group))
 }
 

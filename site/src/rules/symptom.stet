@@ -35,13 +35,37 @@ pub fn lines_of(mistake: Mistake, pattern: Pattern) -> List<Size> {
     :wrong_frame(at, _) | :no_heddle(at) | :broken_heddle(at) | :snapped(at) => [at]
     :crossed(at) | :swapped(at) => [at, at + 1]
     :wrong_in_each_repeat(place, _) => spaced(place, pattern.threading.size, pattern.width())
-    :slack_frame(frame) =>
-      spaced(0, 1, pattern.width()).filter(thread => pattern.frame_of(thread) == frame)
-    :loose_tie(pedal, _) | :extra_tie(pedal, _) | :moved_tie(pedal, _, _) =>
-      spaced(0, 1, pattern.length()).filter(row => pattern.pedal_of(row) == pedal)
+    :slack_frame(slack) => threads_on(pattern, frame => frame == slack)
+    :loose_tie(tied, _) | :extra_tie(tied, _) | :moved_tie(tied, _, _) =>
+      rows_on(pattern, pedal => pedal == tied)
     :wrong_step(step, _) => spaced(step, pattern.steps.size, pattern.length())
     :stumble(stumble) => [stumble.row]
   }
+}
+
+// A flaw that repeats is a grid of crossings, so it has lines in the other direction too. A flaw
+// in one place has none there.
+pub fn lines_running(direction: Direction, mistake: Mistake, pattern: Pattern) -> List<Size> {
+  if direction == direction_of(mistake) { return lines_of(mistake, pattern) }
+  ties = pattern.ties
+  match mistake {
+    :wrong_in_each_repeat(place, frame) =>
+      rows_on(pattern, pedal => ties[pedal][frame] != ties[pedal][pattern.frame_of(place)])
+    :slack_frame(frame) => rows_on(pattern, pedal => ties[pedal][frame])
+    :loose_tie(_, tied) | :extra_tie(_, tied) => threads_on(pattern, frame => frame == tied)
+    :moved_tie(_, from, to) => threads_on(pattern, frame => frame == from or frame == to)
+    :wrong_step(step, pedal) =>
+      threads_on(pattern, frame => ties[pedal][frame] != ties[pattern.pedal_of(step)][frame])
+    else => []
+  }
+}
+
+fn threads_on(pattern: Pattern, is_upset: fn(Frame) -> Bool) -> List<Size> {
+  spaced(0, 1, pattern.width()).filter(thread => is_upset(pattern.frame_of(thread)))
+}
+
+fn rows_on(pattern: Pattern, is_upset: fn(Pedal) -> Bool) -> List<Size> {
+  spaced(0, 1, pattern.length()).filter(row => is_upset(pattern.pedal_of(row)))
 }
 
 pub fn spaced(first: Size, gap: Size, end: Size) -> List<Size> {
@@ -126,16 +150,21 @@ fn lift_one_line(pattern: Pattern, is_upset: fn(Frame) -> Bool) -> Bool {
 }
 
 // Pointing is never exact, so the spot only orders the mistakes, and doesn't rule any out.
-pub fn nearest_first(mistakes: [Mistake], pattern: Pattern, spot: Spot) -> List<Mistake> {
+pub fn nearest_first(
+  mistakes: [Mistake],
+  pattern: Pattern,
+  spot: Spot,
+  direction: Direction,
+) -> List<Mistake> {
   require mistakes.all(mistake => mistake.is_possible(pattern))
   claim every mistake: Mistake { result.has(mistake) == mistakes.has(mistake) }
   claim never panics
 
-  distances = mistakes.map(mistake => (distance(mistake, pattern, spot), mistake))
+  distances = mistakes.map(mistake => (distance(mistake, pattern, spot, direction), mistake))
   distances.sorted_by(pair => pair.0).map(pair => pair.1)
 }
 
-fn distance(mistake: Mistake, pattern: Pattern, spot: Spot) -> Int {
-  line = nearest_line(mistake, pattern, spot) else return Int.max_value()
-  (line - spot.line(direction_of(mistake))).abs()
+fn distance(mistake: Mistake, pattern: Pattern, spot: Spot, direction: Direction) -> Int {
+  lines = lines_running(direction, mistake, pattern)
+  lines.map(line => (line - spot.line(direction)).abs()).min() else Int.max_value()
 }

@@ -53,7 +53,7 @@ test "the answers choose the mistakes, and not knowing the rhythm keeps them all
 
 test "a flaw that repeats is as near as its nearest line" {
   mistakes: List<Mistake> = [:snapped(1), :snapped(7), :slack_frame(1), :crossed(2)]
-  expect nearest_first(mistakes, twill(), Spot { thread: 5, row: 0 })
+  expect nearest_first(mistakes, twill(), Spot { thread: 5, row: 0 }, :along)
     == [:slack_frame(1), :snapped(7), :crossed(2), :snapped(1)]
 }
 
@@ -63,7 +63,7 @@ test "a flaw on the line that she points at comes before those that are well awa
   for direction in Direction.all {
     var has_left_the_spot = false
     candidates = fitting(Catalog(pattern), Symptom { direction, rhythm: none })
-    for mistake in nearest_first(candidates, pattern, spot) {
+    for mistake in nearest_first(candidates, pattern, spot, direction) {
       // The rows after these are all out of step, so the cloth doesn't say where their line is.
       if mistake is :stumble(Stumble { misstep: :skipped | :doubled, .. }) { continue }
       lines = spoiled(pattern, mistake.loom(pattern), direction)
