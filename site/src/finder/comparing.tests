@@ -118,3 +118,19 @@ test "a tie's flaw on the thread that she points at is among the first, with arr
   expect tab.attribute(css(".swatches > :nth-child({(at else 0) + 1}) .arrows"), "d")
     == "M5 -1l-4 -7h8zM5 161l-4 7h8z"
 }
+
+test "in plain weave an extra tie floats threads along the cloth, and is found that way" {
+  tab = open_tab("/")
+  tab.click("Patterns")
+  tab.click("Use Manta rayada")
+  compare(tab, "Along the cloth", "Every 4 threads")
+  while tab.is_visible("Show more swatches") { tab.click("Show more swatches") }
+  expect tab.texts(css(".cause")).has("Pedal 1 has an extra tie, to frame 2")
+}
+
+test "a tie that spoils both selvedges is found along the cloth" {
+  tab = open_with(with_selvedges([0, 47]))
+  compare(tab, "Along the cloth", "More often")
+  tab.type("Thread", "1")
+  expect tab.texts(css(".cause")).has("Pedal 1 has lost its tie to frame 5")
+}
