@@ -4,7 +4,8 @@ import ./inquiry { Finding, advise, expected_sights, suspects }
 import ./lookalikes { group_by_cloth, is_flaw, is_whole_group }
 import ./loom { Loom }
 import ./mistake { Mistake }
-import ./symptom { Spot, Symptom, fitting, nearest_first }
+import ./symptom { Direction, Spot, Symptom, fitting, nearest_first }
+import ./pattern
 
 // Wherever she points, her flaw has a swatch, unless there are more swatches still to be shown.
 pub proof fn answers_lead_to_her_swatch(
@@ -21,6 +22,25 @@ pub proof fn answers_lead_to_her_swatch(
   spec groups = group_by_cloth(catalog, candidates, limit)
 
   claim groups.size == limit or groups.any(group => group.has(truth))
+}
+
+// A flaw that isn't in one place is never lost by the direction that she sees in it.
+pub proof fn either_direction_describes_a_grid(
+  pattern: pattern.Pattern,
+  truth: Mistake,
+  direction: Direction,
+  spot: Spot,
+  other: Spot,
+) {
+  require truth.is_possible(pattern) and truth is not :stumble(_)
+  require spot.thread + 1 < other.thread < pattern.width() and spot.row < pattern.length()
+
+  spec (loom, intended) = (truth.loom(pattern), Loom.intended(pattern))
+
+  require loom.crossing(spot.thread, spot.row) != intended.crossing(spot.thread, spot.row)
+  require loom.crossing(other.thread, other.row) != intended.crossing(other.thread, other.row)
+
+  claim Symptom { direction, rhythm: none }.describes(truth, pattern)
 }
 
 // If she takes that swatch to the loom and says what she sees, her mistake stays a suspect. So what

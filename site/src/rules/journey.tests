@@ -1,32 +1,24 @@
-import ./helpers { drawn_pattern, twill }
+import ./helpers { drawn_pattern, spoiled, twill }
 import ./pattern { Pattern }
 import ./samples { samples }
 import ./symptom { Rhythm }
 
-// What she'd answer from looking at the cloth. It's none if the cloth has no flaw.
-fn honest_answers(pattern: Pattern, loom: Loom) -> Symptom? {
-  intended = Loom.intended(pattern)
-  var threads = List<Int>(), rows = List<Int>()
-  for thread in 0..pattern.width() {
-    for row in 0..pattern.length() {
-      if loom.crossing(thread, row) == intended.crossing(thread, row) { continue }
-      threads.push_unique(thread)
-      rows.push_unique(row)
-    }
-  }
-
-  (first, last) = (try threads.first(), try threads.last())
+// Every answer that she could honestly give from looking at the cloth.
+fn honest_answers(pattern: Pattern, loom: Loom) -> List<Symptom> {
+  (threads, rows) = (spoiled(pattern, loom, :along), spoiled(pattern, loom, :across))
+  if threads.is_empty() { return [] }
 
   // The rows after a skipped or doubled step are sound in themselves, so she sees just one break.
-  if loom.stumble is not none { return Symptom { direction: :across, rhythm: :once } }
-  if last - first <= 1 { return Symptom { direction: :along, rhythm: :once } }
-
-  // A flaw that repeats is a grid of crossings, and the README says which way each kind is filed.
-  if loom.threads == intended.threads and loom.is_hung == intended.is_hung {
-    return Symptom { direction: :across, rhythm: seen_rhythm(rows, pattern.steps.size) }
+  if loom.stumble is not none { return [Symptom { direction: :across, rhythm: :once }] }
+  if threads[threads.size - 1] - threads[0] <= 1 {
+    return [Symptom { direction: :along, rhythm: :once }]
   }
 
-  Symptom { direction: :along, rhythm: seen_rhythm(threads, pattern.threading.size) }
+  // A flaw that repeats is a grid of crossings, and she can't know which way its cause lies.
+  [
+    Symptom { direction: :along, rhythm: seen_rhythm(threads, pattern.threading.size) },
+    Symptom { direction: :across, rhythm: seen_rhythm(rows, pattern.steps.size) },
+  ]
 }
 
 fn seen_rhythm(lines: [Int], repeat: Int) -> Rhythm {
@@ -44,8 +36,8 @@ fn expect_every_flaw_shown(pattern: Pattern) {
   catalog = Catalog(pattern)
   var swatches = Map<Symptom, Set<Mistake>>()
   for truth in catalog.mistakes {
-    honest = honest_answers(pattern, truth.loom(pattern)) else continue
-    for symptom in [honest, Symptom { ..honest, rhythm: none }] {
+    honest = honest_answers(pattern, truth.loom(pattern))
+    for symptom in honest + honest.map(answer => Symptom { ..answer, rhythm: none }) {
       if not swatches.has(symptom) { swatches[symptom] = shown(catalog, symptom) }
       expect swatches[symptom].has(truth)
     }
