@@ -40,7 +40,7 @@ test "in plain weave, the loom tells a slack frame from a loose tie" {
   tab.click("Patterns")
   tab.click("Use Manta rayada")
   tab.click("Along the cloth")
-  expect tab.texts(css(".choice strong")) == ["Just once", "Every 4 threads"]
+  expect tab.texts(css(".choice strong")) == ["Just once", "Every 4 threads", "More often"]
   tab.click("Every 4 threads")
   choose(tab, "Frame 1 hangs slack, and never rises")
   expect tab.texts(css("#question")) == ["Which frames is pedal 1 tied to?"]

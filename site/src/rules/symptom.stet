@@ -61,11 +61,27 @@ pub fn lines_running(direction: Direction, mistake: Mistake, pattern: Pattern) -
 }
 
 fn threads_on(pattern: Pattern, is_upset: fn(Frame) -> Bool) -> List<Size> {
-  spaced(0, 1, pattern.width()).filter(thread => is_upset(pattern.frame_of(thread)))
+  claim every thread in 0..pattern.width() {
+    result.has(thread) == is_upset(pattern.frame_of(thread))
+  }
+
+  var threads = List<Size>()
+  for thread in 0..pattern.width() {
+    if is_upset(pattern.frame_of(thread)) { threads.push(thread) }
+  }
+
+  threads
 }
 
 fn rows_on(pattern: Pattern, is_upset: fn(Pedal) -> Bool) -> List<Size> {
-  spaced(0, 1, pattern.length()).filter(row => is_upset(pattern.pedal_of(row)))
+  claim every row in 0..pattern.length() { result.has(row) == is_upset(pattern.pedal_of(row)) }
+
+  var rows = List<Size>()
+  for row in 0..pattern.length() {
+    if is_upset(pattern.pedal_of(row)) { rows.push(row) }
+  }
+
+  rows
 }
 
 pub fn spaced(first: Size, gap: Size, end: Size) -> List<Size> {
@@ -116,38 +132,24 @@ pub fn Symptom.describes(self, mistake: Mistake, pattern: Pattern) -> Bool {
   claim if self == symptom_of(mistake, pattern) { result }
   claim if @direction == direction_of(mistake) and @rhythm is none { result }
 
-  if @allows(direction_of(mistake), rhythm_of(mistake, pattern)) { return true }
-  @allows(:along, :once) and is_one_line_along(mistake, pattern)
-}
+  usual = symptom_of(mistake, pattern)
+  if @direction == usual.direction and (@rhythm is none or @rhythm == usual.rhythm) { return true }
+  if usual.rhythm == :once { return false }
 
-fn Symptom.allows(self, direction: Direction, rhythm: Rhythm) -> Bool {
-  @direction == direction and (@rhythm is none or @rhythm == rhythm)
-}
-
-// If the frames that a mistake upsets lift just one thread, or two neighbors, then she sees a
-// single line along the cloth, though the cause may be a tie or a habit.
-fn is_one_line_along(mistake: Mistake, pattern: Pattern) -> Bool {
-  match mistake {
-    :wrong_in_each_repeat(_, _) => pattern.width() == 2
-    :slack_frame(upset) | :loose_tie(_, upset) | :extra_tie(_, upset) =>
-      lift_one_line(pattern, frame => frame == upset)
-    :moved_tie(_, from, to) => lift_one_line(pattern, frame => frame == from or frame == to)
-    :wrong_step(step, pedal) => lift_one_line(pattern, frame => {
-      pattern.ties[pedal][frame] != pattern.ties[pattern.pedal_of(step)][frame]
-    })
-    else => false
+  // She can't know which way the cause of a grid lies, so it also fits whatever its lines show.
+  lines = lines_running(@direction, mistake, pattern)
+  first = lines.first() else return false
+  repeat = if @direction == :along { pattern.threading.size } else { pattern.steps.size }
+  is_one_in_each = lines.all(line => line % repeat == first % repeat)
+  match (@rhythm else return true) {
+    :once => @direction == :along and is_one_line(lines)
+    :each_repeat => is_one_in_each
+    :more_often => not is_one_in_each
   }
 }
 
-fn lift_one_line(pattern: Pattern, is_upset: fn(Frame) -> Bool) -> Bool {
-  // The first repeat tells whether any thread is upset, which spares a pass over a wide warp.
-  first = pattern.threading.find_where(is_upset) else return false
-  for thread in first + 2..pattern.width() {
-    if is_upset(pattern.frame_of(thread)) { return false }
-  }
-
-  first < pattern.width()
-}
+// One thread or row, or two neighbors.
+fn is_one_line(lines: [Size]) -> Bool { lines.all(line => line <= lines[0] + 1) }
 
 // Pointing is never exact, so the spot only orders the mistakes, and doesn't rule any out.
 pub fn nearest_first(
@@ -160,11 +162,15 @@ pub fn nearest_first(
   claim every mistake: Mistake { result.has(mistake) == mistakes.has(mistake) }
   claim never panics
 
-  distances = mistakes.map(mistake => (distance(mistake, pattern, spot, direction), mistake))
-  distances.sorted_by(pair => pair.0).map(pair => pair.1)
+  ranked = mistakes.map(mistake => (rank(mistake, pattern, spot, direction), mistake))
+  ranked.sorted_by(pair => pair.0).map(pair => pair.1)
 }
 
-fn distance(mistake: Mistake, pattern: Pattern, spot: Spot, direction: Direction) -> Int {
+// A grid has a line near any spot, so those that usually run the other way would crowd out the
+// likelier causes. They come after them, and each lot goes by its distance.
+fn rank(mistake: Mistake, pattern: Pattern, spot: Spot, direction: Direction) -> (Bool, Int) {
   lines = lines_running(direction, mistake, pattern)
-  lines.map(line => (line - spot.line(direction)).abs()).min() else Int.max_value()
+  distance =
+    lines.map(line => (line - spot.line(direction)).abs()).min() else return (true, Int.max_value())
+  (direction != direction_of(mistake) and not is_one_line(lines), distance)
 }

@@ -46,9 +46,13 @@ test "a slack frame's flaw comes back as often as the frame is threaded" {
 test "the answers choose the mistakes, and not knowing the rhythm keeps them all" {
   catalog = Catalog(twill())
   expect fitting(catalog, Symptom { direction: :along, rhythm: :once }).size == 62
-  expect fitting(catalog, Symptom { direction: :along, rhythm: :each_repeat }).size == 16
-  expect fitting(catalog, Symptom { direction: :along, rhythm: :more_often }).is_empty()
-  expect fitting(catalog, Symptom { direction: :along, rhythm: none }).size == 78
+
+  // There are 12 slips in each repeat, 4 slack frames, and 16 ties that are lost or extra.
+  expect fitting(catalog, Symptom { direction: :along, rhythm: :each_repeat }).size == 32
+
+  // Each of the 16 moved ties and the 12 habits upsets two frames or more.
+  expect fitting(catalog, Symptom { direction: :along, rhythm: :more_often }).size == 28
+  expect fitting(catalog, Symptom { direction: :along, rhythm: none }).size == 122
 }
 
 test "a flaw that repeats is as near as its nearest line" {
@@ -61,13 +65,18 @@ test "a flaw on the line that she points at comes before those that are well awa
   pattern = drawn_pattern(seed)
   spot = Spot { thread: Int(seed % 61) % pattern.width(), row: Int(seed % 59) % pattern.length() }
   for direction in Direction.all {
-    var has_left_the_spot = false
+    var has_left_the_spot = false, are_unlikely = false
     candidates = fitting(Catalog(pattern), Symptom { direction, rhythm: none })
     for mistake in nearest_first(candidates, pattern, spot, direction) {
       // The rows after these are all out of step, so the cloth doesn't say where their line is.
       if mistake is :stumble(Stumble { misstep: :skipped | :doubled, .. }) { continue }
       lines = spoiled(pattern, mistake.loom(pattern), direction)
       away = lines.map(line => (line - spot.line(direction)).abs()).min() else continue
+
+      // Grids that usually run the other way all come last, and start again from the spot.
+      is_unlikely = direction != direction_of(mistake) and lines[lines.size - 1] - lines[0] > 1
+      expect is_unlikely or not are_unlikely
+      if is_unlikely and not are_unlikely { (are_unlikely, has_left_the_spot) = (true, false) }
       expect away > 0 or not has_left_the_spot
       if away >= 3 { has_left_the_spot = true }
     }
