@@ -1,5 +1,6 @@
-import ./helpers { SmallPattern, drawn_pattern, spoiled, twill }
+import ./helpers { SmallPattern, drawn_pattern, spoiled, twill, with_selvedges }
 import ./loom { Loom, Stumble }
+import ./yarn { Yarn }
 
 test "each mistake only changes crossings on its own lines" (small: SmallPattern, pick: u16) {
   pattern = small.pattern()
@@ -81,4 +82,19 @@ test "a flaw on the line that she points at comes before those that are well awa
       if away >= 3 { has_left_the_spot = true }
     }
   }
+}
+
+test "threads or rows that lie side by side are one line, which may come once in each repeat" {
+  doubled = Pattern {
+    ..twill(),
+    warp: List.filled(32, Yarn.red),
+    threading: [0, 0, 1, 1, 2, 2, 3, 3],
+    steps: [0, 1, 1, 2, 2, 3, 3, 0],
+  }
+
+  expect Symptom { direction: :along, rhythm: :each_repeat }.describes(:slack_frame(1), doubled)
+  expect Symptom { direction: :across, rhythm: :each_repeat }.describes(:loose_tie(0, 1), doubled)
+
+  corded = with_selvedges([0, 1, 2])
+  expect Symptom { direction: :along, rhythm: :once }.describes(:slack_frame(4), corded)
 }
