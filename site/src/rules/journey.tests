@@ -15,14 +15,29 @@ fn honest_answers(pattern: Pattern, loom: Loom) -> List<Symptom> {
   }
 
   // A flaw that repeats is a grid of crossings, and she can't know which way its cause lies.
-  [
-    Symptom { direction: :along, rhythm: seen_rhythm(threads, pattern.threading.size) },
-    Symptom { direction: :across, rhythm: seen_rhythm(rows, pattern.steps.size) },
-  ]
+  along = seen_rhythms(threads, pattern.threading.size, pattern.width())
+  across = seen_rhythms(rows, pattern.steps.size, pattern.length())
+  along.map(rhythm => Symptom { direction: :along, rhythm })
+    + across.map(rhythm => Symptom { direction: :across, rhythm })
 }
 
-fn seen_rhythm(lines: [Int], repeat: Int) -> Rhythm {
-  if lines.all(line => line % repeat == lines[0] % repeat) { :each_repeat } else { :more_often }
+// She may count each thread or row that's spoiled, or take those that touch as one band.
+fn seen_rhythms(lines: [Int], repeat: Int, total: Int) -> List<Rhythm> {
+  is_one_in_each = lines.all(line => line % repeat == lines[0] % repeat)
+  var seen: List<Rhythm> = [if is_one_in_each { :each_repeat } else { :more_often }]
+
+  // A band ends where sound cloth begins, so there's none if it's all spoiled.
+  if lines.size == total { return seen }
+  ends = lines.filter(line => not lines.has(line + 1))
+  if ends.size == 1 { return seen + [:once] }
+
+  // The edge may cut the last band short.
+  whole = ends.filter(end => end + 1 < total or not lines.has(total % repeat))
+  if List.filled_by(whole.size - 1, at => whole[at + 1] - whole[at]).all(gap => gap == repeat) {
+    seen.push(:each_repeat)
+  }
+
+  seen
 }
 
 // The mistakes that she's shown if she asks for every swatch.
