@@ -138,18 +138,40 @@ pub fn Symptom.describes(self, mistake: Mistake, pattern: Pattern) -> Bool {
 
   // She can't know which way the cause of a grid lies, so it also fits whatever its lines show.
   lines = lines_running(@direction, mistake, pattern)
-  first = lines.first() else return false
+  if lines.is_empty() { return false }
   repeat = if @direction == :along { pattern.threading.size } else { pattern.steps.size }
-  is_one_in_each = lines.all(line => line % repeat == first % repeat)
   match (@rhythm else return true) {
-    :once => @direction == :along and is_one_line(lines)
-    :each_repeat => is_one_in_each
-    :more_often => not is_one_in_each
+    :once => @direction == :along and is_one_band(lines, pattern)
+    :each_repeat => are_at_one_place(lines, repeat) or has_one_band_in_each(lines, repeat)
+    :more_often => not are_at_one_place(lines, repeat)
   }
 }
 
-// One thread or row, or two neighbors.
-fn is_one_line(lines: [Size]) -> Bool { lines.all(line => line <= lines[0] + 1) }
+fn are_at_one_place(lines: [Size], repeat: Size) -> Bool {
+  lines.all(line => line % repeat == lines[0] % repeat)
+}
+
+// Threads that lie side by side look like one line, unless they fill a warp of more than two.
+fn is_one_band(threads: [Size], pattern: Pattern) -> Bool {
+  band_starts(threads).size == 1 and threads.size < max(pattern.width(), 3)
+}
+
+fn has_one_band_in_each(lines: [Size], repeat: Size) -> Bool {
+  require repeat > 0
+
+  // A band at the very start is the tail of another, if a repeat's last line is spoiled too.
+  starts = band_starts(lines).filter(start => start > 0 or not lines.has(repeat - 1))
+  not starts.is_empty() and are_at_one_place(starts, repeat)
+}
+
+fn band_starts(lines: [Size]) -> List<Size> {
+  var starts = List<Size>()
+  for at, line in lines {
+    if at == 0 or lines[at - 1] + 1 < line { starts.push(line) }
+  }
+
+  starts
+}
 
 // Pointing is never exact, so the spot only orders the mistakes, and doesn't rule any out.
 pub fn nearest_first(
@@ -172,5 +194,7 @@ fn rank(mistake: Mistake, pattern: Pattern, spot: Spot, direction: Direction) ->
   lines = lines_running(direction, mistake, pattern)
   distance =
     lines.map(line => (line - spot.line(direction)).abs()).min() else return (true, Int.max_value())
-  (direction != direction_of(mistake) and not is_one_line(lines), distance)
+  is_narrow = lines.size <= max(pattern.width() / 2, 2)
+  is_one_line = direction == :along and is_narrow and is_one_band(lines, pattern)
+  (direction != direction_of(mistake) and not is_one_line, distance)
 }

@@ -48,8 +48,9 @@ test "the answers choose the mistakes, and not knowing the rhythm keeps them all
   catalog = Catalog(twill())
   expect fitting(catalog, Symptom { direction: :along, rhythm: :once }).size == 62
 
-  // There are 12 slips in each repeat, 4 slack frames, and 16 ties that are lost or extra.
-  expect fitting(catalog, Symptom { direction: :along, rhythm: :each_repeat }).size == 32
+  // There are 12 slips in each repeat, 4 slack frames, 16 ties that are lost or extra, and 8 that
+  // have moved to a neighboring frame.
+  expect fitting(catalog, Symptom { direction: :along, rhythm: :each_repeat }).size == 40
 
   // Each of the 16 moved ties and the 12 habits upsets two frames or more.
   expect fitting(catalog, Symptom { direction: :along, rhythm: :more_often }).size == 28
@@ -75,7 +76,9 @@ test "a flaw on the line that she points at comes before those that are well awa
       away = lines.map(line => (line - spot.line(direction)).abs()).min() else continue
 
       // Grids that usually run the other way all come last, and start again from the spot.
-      is_unlikely = direction != direction_of(mistake) and lines[lines.size - 1] - lines[0] > 1
+      span = lines[lines.size - 1] - lines[0] + 1
+      is_one_line = span <= 2 or (span == lines.size and 2 * span <= pattern.width())
+      is_unlikely = direction != direction_of(mistake) and not (direction == :along and is_one_line)
       expect is_unlikely or not are_unlikely
       if is_unlikely and not are_unlikely { (are_unlikely, has_left_the_spot) = (true, false) }
       expect away > 0 or not has_left_the_spot
