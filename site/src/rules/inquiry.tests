@@ -36,6 +36,14 @@ test "stumbles that weave alike share the fix for the earliest" {
   expect advice(pattern, later, []) == :mend(:reweave(1))
 }
 
+test "she isn't told to take out the sound rows of a block" {
+  blocks = Pattern { ..twill(), steps: List.filled(20, 0) + List.filled(20, 2) }
+
+  // The first block has come out a row short, and its 19 rows are all as they should be.
+  short_block = Mistake.stumble(Stumble { row: 19, misstep: :skipped })
+  expect advice(blocks, short_block, []) == :mend(:reweave(19))
+}
+
 // Makes a mistake, answers each check truthfully, and expects the fix to restore the cloth.
 fn trace_back(catalog: Catalog, truth: Mistake) {
   pattern = catalog.pattern
