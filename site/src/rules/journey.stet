@@ -1,11 +1,11 @@
 // Proves that the steps of a search fit together, in the order that the finder's screens take them.
 import ./catalog { Catalog }
 import ./inquiry { Finding, advise, expected_sights, suspects }
-import ./lookalikes { group_by_cloth, is_flaw, is_whole_group }
+import ./lookalikes { group_by_cloth, is_flaw, is_whole_group, looks_like }
 import ./loom { Loom }
 import ./mistake { Mistake }
+import ./pattern { Pattern }
 import ./symptom { Direction, Spot, Symptom, fitting, nearest_first }
-import ./pattern
 
 // Wherever she points, her flaw has a swatch, unless there are more swatches still to be shown.
 pub proof fn answers_lead_to_her_swatch(
@@ -26,7 +26,7 @@ pub proof fn answers_lead_to_her_swatch(
 
 // A flaw that isn't in one place is never lost by the direction that she sees in it.
 pub proof fn either_direction_describes_a_grid(
-  pattern: pattern.Pattern,
+  pattern: Pattern,
   truth: Mistake,
   direction: Direction,
   spot: Spot,
@@ -64,5 +64,24 @@ pub proof fn truth_leads_to_her_fix(
     :look(check) => expected_sights(pattern, remaining, check).has(check.sight(loom))
     :mend(fix) => fix.made_on(loom) == Loom.intended(pattern)
     :nothing_fits => false
+  }
+}
+
+// She takes the weft out as far as the first row that's wrong in her own cloth, and no further.
+pub proof fn unweaves_to_the_first_flaw(pattern: Pattern, truth: Mistake, remaining: [Mistake]) {
+  require is_flaw(pattern, truth) and remaining.has(truth)
+  require remaining.all(mistake => looks_like(pattern, mistake, truth))
+
+  spec (loom, intended) = (truth.loom(pattern), Loom.intended(pattern))
+
+  claim if advise(pattern, remaining) is :mend(:reweave(row)) {
+    (any thread in 0..pattern.width() {
+      loom.crossing(thread, row) != intended.crossing(thread, row)
+    })
+      and every earlier in 0..row {
+        every thread in 0..pattern.width() {
+          loom.crossing(thread, earlier) == intended.crossing(thread, earlier)
+        }
+      }
   }
 }
