@@ -89,6 +89,12 @@ view Instructions(fix: Fix) {
 // The part of the loom that the fix changes, above the cloth that this loom weaves.
 view Scene(caption: Str, loom: Loom, mistake: Mistake, fix: Fix, ...figure) {
   pattern = search.pattern
+  marks = if fix is :reweave(row) {
+    Marks { direction: :across, lines: [row] }
+  } else {
+    marks_of(mistake, pattern)
+  }
+
   <figure class="scene" ...>
     <figcaption>{caption}</figcaption>
     if place_of(fix) is some((check, partner)) {
@@ -97,8 +103,8 @@ view Scene(caption: Str, loom: Loom, mistake: Mistake, fix: Fix, ...figure) {
     <Swatch
       pattern={pattern}
       loom={loom}
-      patch={patch_for_fix(mistake, pattern, search.spot)}
-      marks={marks_of(mistake, pattern)}
+      patch={patch_for_fix(fix, mistake, pattern, search.spot)}
+      marks={marks}
     />
   </figure>
 }

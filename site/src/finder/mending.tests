@@ -124,7 +124,7 @@ test "crossed threads are drawn from each other's heddles, and the count matches
   expect tab.count(css(".before .strand.marked")) == 2
 }
 
-test "the arrows mark the row to unweave, even if the flaw only shows far beyond it" {
+test "the arrows mark the row to unweave, which is where the flaw shows, far beyond the skip" {
   tab = open_tab("/")
   tab.click("Patterns")
   tab.click("Enter your own")
@@ -133,8 +133,11 @@ test "the arrows mark the row to unweave, even if the flaw only shows far beyond
   compare(tab, "Across the cloth", "Just once")
   tab.type("Row", "2")
   choose(tab, "A step was skipped at row 2")
-  expect heading(tab) == "Weave again from row 2"
+  expect heading(tab) == "Weave again from row 20"
+  expect tab.texts(css(".instructions li"))[1] == "Start again at step 20, with pedal 1."
 
-  // The second row from the bottom has its middle at y = 145 of a swatch's 160.
-  expect tab.attribute(css(".before .arrows"), "d") == "M-1 145l-7 -4v8zM171 145l7 -4v8z"
+  // The swatch has rows 12 to 27, so row 20 has its middle at y = 75. It's the 8th from the top.
+  expect tab.attribute(css(".before .arrows"), "d") == "M-1 75l-7 -4v8zM171 75l7 -4v8z"
+  (before, after) = (cloth_in(tab, ".before"), cloth_in(tab, ".after"))
+  expect before[7] != after[7] and before[8..] == after[8..]
 }

@@ -1,4 +1,5 @@
 // Chooses the patch of cloth that each picture shows.
+import ../rules/fix { Fix, fix_for }
 import ../rules/loom { Loom }
 import ../rules/mistake { Mistake }
 import ../rules/pattern { Pattern }
@@ -43,16 +44,16 @@ pub fn patch_for(mistake: Mistake, pattern: Pattern, spot: Spot, zoom: Zoom) -> 
   zoom.around(nearest else middle, pattern)
 }
 
-// The fix for a misstep goes by the arrows on its row. So its picture keeps that row, even if the
-// flaw only shows further on.
-pub fn patch_for_fix(mistake: Mistake, pattern: Pattern, spot: Spot) -> Patch {
-  require mistake.is_possible(pattern)
-  claim if mistake is :stumble(stumble) { result.rows.has(stumble.row) }
+// The fix for a misstep goes by the arrows on the row to unweave, so its picture has to have that
+// row.
+pub fn patch_for_fix(fix: Fix, mistake: Mistake, pattern: Pattern, spot: Spot) -> Patch {
+  require mistake.is_possible(pattern) and fix == fix_for(mistake, pattern)
+  claim if fix is :reweave(row) { result.rows.has(row) }
 
   patch = patch_for(mistake, pattern, spot, :close)
-  :stumble(stumble) = mistake else return patch
-  if patch.rows.has(stumble.row) { return patch }
-  Patch { ..patch, rows: span_around(stumble.row, Zoom.close.rows, pattern.length()) }
+  :reweave(row) = fix else return patch
+  if patch.rows.has(row) { return patch }
+  Patch { ..patch, rows: span_around(row, Zoom.close.rows, pattern.length()) }
 }
 
 // The crossings of a patch that a mistake changes, on the side of the cloth that faces up.

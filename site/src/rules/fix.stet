@@ -34,7 +34,8 @@ pub fn fix_for(mistake: Mistake, pattern: Pattern) -> Fix {
     :extra_tie(pedal, frame) => :untie(pedal, frame)
     :moved_tie(pedal, from, to) => :move_tie(pedal, to, from)
     :wrong_step(step, _) => :correct_step(step, pattern.steps[step])
-    :stumble(stumble) => :reweave(stumble.row)
+    :stumble(stumble) =>
+      :reweave(mistake.loom(pattern).first_miswoven_row(pattern.length()) else stumble.row)
   }
 }
 
@@ -72,8 +73,8 @@ pub fn Fix.made_on(self, before: Loom) -> Loom {
       loom.ties[pedal][to] = true
     }
     :correct_step(step, pedal) => loom.steps[step] = pedal
-    // Taking the cloth back to a row undoes a stumble in that row or in any later one.
-    :reweave(row) => if loom.stumble is some(stumble) and stumble.row >= row { loom.stumble = none }
+    // Taking the cloth back to a row undoes a stumble, if all that's left of the cloth is sound.
+    :reweave(row) => if loom.first_miswoven_row(row) is none { loom.stumble = none }
   }
 
   loom

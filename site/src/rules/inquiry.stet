@@ -47,6 +47,11 @@ pub fn advise(pattern: Pattern, suspects: [Mistake]) -> Advice {
     every mistake in suspects { fix.is_within(mistake.loom(pattern)) }
   }
 
+  // It's the fix for one of them, and not just any that would do.
+  claim if result is :mend(fix) {
+    any mistake in suspects { fix == fix_for(mistake, pattern) }
+  }
+
   // It isn't advised while any check could still tell two suspects apart.
   claim if result is :mend(_) {
     every a in suspects {
@@ -61,7 +66,7 @@ pub fn advise(pattern: Pattern, suspects: [Mistake]) -> Advice {
     }
   }
 
-  first = suspects.min_by(unwoven_from) else return :nothing_fits
+  first = suspects.min_by(mistake => unwoven_from(mistake, pattern)) else return :nothing_fits
   for other in suspects {
     if check_between(first.loom(pattern), other.loom(pattern)) is some(check) {
       return :look(check)
@@ -71,9 +76,11 @@ pub fn advise(pattern: Pattern, suspects: [Mistake]) -> Advice {
   :mend(fix_for(first, pattern))
 }
 
-// Stumbles can't be told apart at the loom, but weaving again from the earliest undoes any of them.
-fn unwoven_from(mistake: Mistake) -> Int {
-  if mistake is :stumble(stumble) { stumble.row } else { Int.max_value() }
+// Stumbles can't be told apart at the loom, but the fix that goes furthest back undoes any of them.
+fn unwoven_from(mistake: Mistake, pattern: Pattern) -> Int {
+  require mistake.is_possible(pattern)
+
+  if fix_for(mistake, pattern) is :reweave(row) { row } else { Int.max_value() }
 }
 
 // The different sights that a check would give, if one of the suspects is the true mistake.

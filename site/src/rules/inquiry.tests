@@ -29,11 +29,11 @@ test "nothing is advised if the loom agrees with no suspect" {
   expect advice(twill(), :crossed(1), [followed(1, as_intended)]) == :nothing_fits
 }
 
-test "stumbles that weave alike share the fix for the earliest" {
+test "stumbles that weave alike share one fix, from the row where the flaw shows" {
   pattern = Pattern { ..twill(), steps: [0, 1, 1, 2] }
   later = Mistake.stumble(Stumble { row: 2, misstep: :skipped })
   expect suspects(Catalog(pattern), later, []).size == 2
-  expect advice(pattern, later, []) == :mend(:reweave(1))
+  expect advice(pattern, later, []) == :mend(:reweave(2))
 }
 
 test "she isn't told to take out the sound rows of a block" {

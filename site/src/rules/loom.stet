@@ -84,6 +84,30 @@ pub fn Loom.crossing(self, thread: Size, row: Size) -> Crossing {
   }
 }
 
+// The first row before `end` that's woven differently because of the stumble. If the same pedal is
+// pressed several times running, that can be well after the stumble itself.
+pub fn Loom.first_miswoven_row(self, end: Size) -> Size? {
+  claim if result is some(row) { row < end and @is_miswoven(row) }
+  claim every row in 0..(result else end) { not @is_miswoven(row) }
+  claim never panics
+
+  stumble = try @stumble
+  steady = Loom { ..self, stumble: none }
+  for row in stumble.row..end {
+    for thread in 0..@threads.size {
+      if @crossing(thread, row) != steady.crossing(thread, row) { return row }
+    }
+  }
+
+  none
+}
+
+pub spec fn Loom.is_miswoven(self, row: Size) -> Bool {
+  any thread in 0..@threads.size {
+    @crossing(thread, row) != Loom { ..self, stumble: none }.crossing(thread, row)
+  }
+}
+
 // With no mistake, a thread is on top just where the row's pedal is tied to the thread's frame.
 pub proof fn weaves_the_pattern(pattern: Pattern, thread: Size, row: Size) {
   require thread < pattern.width()

@@ -6,7 +6,6 @@ import ../rules/helpers { drawn_pattern }
 import ../rules/loom { Loom }
 import ../rules/pattern { Pattern }
 import ../rules/samples { samples }
-import ../rules/symptom { lines_of }
 import ../words/fixes { instructions, title_of }
 import ./phrasebook { Language }
 import ./speaking { Speaking }
@@ -18,7 +17,7 @@ fn mend_every_mistake(pattern: Pattern, language: Language) {
   intended = Loom.intended(pattern)
   for mistake in Catalog(pattern).mistakes {
     (flawed, fix) = (mistake.loom(pattern), fix_for(mistake, pattern))
-    marked_rows = if mistake is :stumble(_) { lines_of(mistake, pattern) } else { [] }
+    marked_rows: List<Size> = if fix is :reweave(row) { [row] } else { [] }
     var weaver = Weaver.at(flawed, pattern, language)
     expect weaver.follow(instructions(pattern, fix), marked_rows) == intended
     expect weaver.has_done(title_of(pattern, fix), flawed, marked_rows)

@@ -2,6 +2,7 @@
 // just what she's told, and a test fails if that can't be done, as when a cord to take off isn't
 // there. She calls none of the code that she checks.
 import ../rules/check { Sight }
+import ../rules/helpers { picture }
 import ../rules/loom { Loom, Thread }
 import ../rules/pattern { Pattern }
 import ../rules/yarn { Yarn }
@@ -193,7 +194,8 @@ fn Weaver.work(edit self, said: Said, marked_rows: [Size]) {
     }
     :unweave => {
       [row] = marked_rows else panic("the arrows mark {marked_rows.size} rows")
-      if @loom.stumble is some(stumble) and row <= stumble.row { @loom.stumble = none }
+      steady = Loom { ..@loom, stumble: none }
+      if picture(@loom, rows: row) == picture(steady, rows: row) { @loom = steady }
       @unwoven_from = row
     }
     :start_again => {
