@@ -1,5 +1,5 @@
 import test_tabs { css }
-import ../helpers { choose, compare, open_with }
+import ../helpers { choose, cloth_in, compare, open_with }
 import ../rules/helpers as rule_helpers { with_selvedges }
 import ../rules/pattern { Pattern }
 import ../rules/yarn { Yarn }
@@ -19,4 +19,30 @@ test "the large picture turns to the page that has the flaw that she chose" {
   choose(tab, "Thread 76 has snapped, and left a gap")
   expect tab.texts(css(".cloth h2")) == ["Twill, with the flaw that you chose"]
   expect tab.attribute(css("#cloth .gaps"), "d") == "M5 0v330"
+}
+
+test "whichever swatch she chooses where the pages meet, the large picture has a flaw in it" {
+  set_time_limit(120s)
+  (direction, rhythm) = each(
+    ("Along the cloth", "Just once"),
+    ("Along the cloth", "Every 48 threads"),
+    ("Across the cloth", "Just once"),
+    ("Across the cloth", "Every 33 rows"),
+  )
+  tab = open_with(large())
+  compare(tab, direction, rhythm)
+
+  var sound_pages = List<List<Text>>()
+  for (thread, row) in [(76, 34), (76, 33), (75, 34), (75, 33)] {
+    tab.type("Thread", "{thread}")
+    tab.type("Row", "{row}")
+    sound_pages.push(cloth_in(tab, "#cloth"))
+  }
+
+  tab.click("Show more swatches")
+  for number in 1..=24 {
+    tab.click(css(".swatches > :nth-child({number})"))
+    expect not sound_pages.has(cloth_in(tab, "#cloth"))
+    tab.click("Back")
+  }
 }
