@@ -1,7 +1,7 @@
 // The large picture of the cloth, as it lies on the loom.
 import messages
 import ../pictures/floats { floats_of }
-import ../pictures/framing { page_at }
+import ../pictures/framing { page_at, page_for }
 import ../pictures/patch { Patch, Span, cell }
 import ../pictures/weave { Weave }
 import ../rules/loom { Loom }
@@ -21,7 +21,11 @@ Say is translated
 
 pub view Cloth() {
   live chosen = if search.stage is :at_loom(visit) { some(visit.swatch) } else { none }
-  live patch = page_at(search.spot, search.pattern)
+  live patch = match @chosen {
+    some(mistake) if practice.hidden is none => page_for(mistake, search.pattern, search.spot)
+    else => page_at(search.spot, search.pattern)
+  }
+
   live loom = practice.loom else @chosen?.loom(search.pattern) else Loom.intended(search.pattern)
 
   pattern = search.pattern

@@ -26,14 +26,22 @@ pub fn Zoom.around(self, spot: Spot, pattern: Pattern) -> Patch {
   Patch.around(spot, @threads, @rows, pattern)
 }
 
-// Swatches are easiest to compare if they all show the same patch, so this is the one round the
-// spot, unless the flaw can't be seen there.
 pub fn patch_for(mistake: Mistake, pattern: Pattern, spot: Spot, zoom: Zoom) -> Patch {
-  usual = zoom.around(spot, pattern)
+  showing(mistake, pattern, spot, middle => zoom.around(middle, pattern))
+}
+
+pub fn page_for(mistake: Mistake, pattern: Pattern, spot: Spot) -> Patch {
+  showing(mistake, pattern, spot, middle => page_at(middle, pattern))
+}
+
+// Pictures are easiest to compare if they all show the same patch, so this is the one at the spot,
+// unless the flaw can't be seen there.
+fn showing(mistake: Mistake, pattern: Pattern, spot: Spot, patch_at: fn(Spot) -> Patch) -> Patch {
+  usual = patch_at(spot)
   direction = direction_of(mistake)
   line = nearest_line(mistake, pattern, spot) else return usual
   middle = if usual.lines(direction).has(line) { spot } else { spot.on_line(direction, line) }
-  patch = zoom.around(middle, pattern)
+  patch = patch_at(middle)
   if not changes(mistake, pattern, patch).is_empty() { return patch }
 
   // A pattern that's woven in blocks can hide a flaw for many rows or threads.
@@ -41,7 +49,7 @@ pub fn patch_for(mistake: Mistake, pattern: Pattern, spot: Spot, zoom: Zoom) -> 
     (change.thread - middle.thread).abs() + (change.row - middle.row).abs()
   })
 
-  zoom.around(nearest else middle, pattern)
+  patch_at(nearest else middle)
 }
 
 // The fix for a misstep goes by the arrows on the row to unweave, so its picture has to have that
