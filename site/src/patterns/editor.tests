@@ -123,6 +123,29 @@ test "two tabs keep each other's patterns, and one doesn't change the other's se
   expect first.texts(css("#question")) == ["Join thread 48"]
 }
 
+// The name and the sizes on each card of her own.
+fn own_cards(tab: BrowserTab) -> List<Text> {
+  tab.click("Patterns")
+  cards = tab.texts(css(".gallery hgroup > *")).chunks(2).map(card => card.join(": "))
+  cards[..cards.size - 4]
+}
+
+test "a form that was left open doesn't wipe out what another tab has saved since" {
+  first = new_pattern("Faja")
+  first.click("Save and use")
+  first.click("Patterns")
+  first.click("Change Faja")
+
+  second = open_tab("/")
+  second.click("Patterns")
+  second.click("Change Faja")
+  second.type("Threads in stripe 2", "88")
+  second.click("Save and use")
+
+  first.press_in("Name", "enter")
+  expect own_cards(second) == ["Faja: 100 threads · 4 frames · 4 pedals"]
+}
+
 test "saved text that breaks a pattern's rules is set aside" {
   tab = new_pattern("Faja")
   tab.click("Save and use")
