@@ -146,6 +146,44 @@ test "a form that was left open doesn't wipe out what another tab has saved sinc
   expect own_cards(second) == ["Faja: 100 threads · 4 frames · 4 pedals"]
 }
 
+type Deed = widen | rename | delete | add_faja
+
+// Does the deed if the gallery allows it. A pattern that it widens or adds gets this many threads.
+fn do_in(tab: BrowserTab, deed: Deed, threads: Int) {
+  if names(tab).has("Faja") == (deed == :add_faja) { return }
+  if deed == :delete {
+    tab.click("Delete Faja")
+    return tab.click("Delete")
+  }
+
+  tab.click(if deed == :add_faja { "Enter your own" } else { "Change Faja" })
+  tab.type("Name", if deed == :rename { "Faja {threads}" } else { "Faja" })
+  if deed != :rename { tab.type("Threads in stripe 2", "{threads - 12}") }
+  tab.click("Save and use")
+}
+
+test "whatever another tab does meanwhile, saving replaces only the pattern that she opened" {
+  set_time_limit(120s)
+  deeds = [Deed.all[each(0..4)], Deed.all[each(0..4)]]
+  first = new_pattern("Faja")
+  first.click("Save and use")
+  [opened] = own_cards(first) else panic("it wasn't saved")
+  first.click("Change Faja")
+  first.type("Threads in stripe 2", "1")
+
+  second = open_tab("/")
+  for at, deed in deeds { do_in(second, deed, 100 + at) }
+  theirs = own_cards(second).filter(card => card != opened)
+
+  if first.is_disabled("Save and use") { first.type("Name", "Mine") }
+  first.click("Save and use")
+  (mine, others) = (
+    own_cards(first).filter(card => card.contains(": 13 threads")),
+    own_cards(first).filter(card => not card.contains(": 13 threads")),
+  )
+  expect mine.size == 1 and others == theirs
+}
+
 test "saved text that breaks a pattern's rules is set aside" {
   tab = new_pattern("Faja")
   tab.click("Save and use")
