@@ -92,6 +92,7 @@
   "site/src/glossary.Say.weft: Weft": "Trama",
   "site/src/glossary.Say.weft_means: The yarn that goes across, one row at a time.": "El hilo que va a lo ancho, una pasada a la vez.",
   "site/src/patterns/editor.Say.cancel: Cancel": "Cancelar",
+  "site/src/patterns/editor.Say.changed: This pattern has been changed in another tab. Give yours a new name, to keep both.": "Este diseño se cambió en otra pestaña. Póngale un nombre nuevo al suyo, para guardar los dos.",
   "site/src/patterns/editor.Say.frames: Frames": "Marcos",
   "site/src/patterns/editor.Say.hint: Count threads and pedals from your left, and frames from the front.": "Cuente los hilos y los pedales desde su izquierda, y los marcos desde adelante.",
   "site/src/patterns/editor.Say.name: Name": "Nombre",

@@ -24,6 +24,7 @@ table Say        | text: Literal? {
   steps          | `The order of the pedals`
   steps_hint     | `One round, with a pedal for each row.`
   name_taken     | `Another pattern has this name.`
+  changed        | `This pattern has been changed in another tab. Give yours a new name, to keep both.`
   save           | `Save and use`
   cancel         | `Cancel`
 }
@@ -32,13 +33,13 @@ Say is translated
 
 type Reading = ready(Pattern) | unfinished(problem: Text)
 
-fn read(draft: Draft, replaces: Text?) -> Reading {
+fn read(draft: Draft, replaces: Pattern?) -> Reading {
   pattern = draft.pattern() catch problem { return :unfinished(explain(draft, problem)) }
-  if shelf.is_taken(pattern.name, replaces) { return :unfinished(say(:name_taken)) }
-  :ready(pattern)
+  if not shelf.is_taken(pattern.name, replaces) { return :ready(pattern) }
+  :unfinished(say(if replaces?.name == pattern.name { :changed } else { :name_taken }))
 }
 
-pub view Editor(edit draft: Draft, replaces: Text?, on.save: Pattern, on.cancel) {
+pub view Editor(edit draft: Draft, replaces: Pattern?, on.save: Pattern, on.cancel) {
   live reading = read(@draft, replaces)
 
   <header class="screen-header">

@@ -143,6 +143,7 @@ test "a form that was left open doesn't wipe out what another tab has saved sinc
   second.click("Save and use")
 
   first.press_in("Name", "enter")
+  expect problem(first).starts_with("This pattern has been changed in another tab.")
   expect own_cards(second) == ["Faja: 100 threads · 4 frames · 4 pedals"]
 }
 

@@ -38,17 +38,17 @@ const blank = Draft {
 var is_editing = false
 var draft = blank
 
-// The name of the saved pattern that's being changed. It's none for a new one.
-var replaces: Text? = none
+// The saved pattern that's being changed, as it was when she opened it. It's none for a new one.
+var replaces: Pattern? = none
 
-fn open_editor(start: Draft, saved_as: Text?) {
+fn open_editor(start: Draft, saved_as: Pattern?) {
   (@is_editing, @draft, @replaces) = (true, start, saved_as)
   Window.focus("pattern-name")
 }
 
 // The page's own patterns stay as they are, so changing one makes a copy.
 fn change(pattern: Pattern) {
-  if shelf.is_own(pattern) { return open_editor(Draft.of(pattern), pattern.name) }
+  if shelf.is_own(pattern) { return open_editor(Draft.of(pattern), pattern) }
   open_editor(Draft { ..Draft.of(pattern), name: say(:copy_of(pattern.name)) }, none)
 }
 

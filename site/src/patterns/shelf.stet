@@ -21,15 +21,15 @@ pub fn last_used() -> Pattern {
 
 pub fn remember_use(name: Str) { @store.change(saved => saved.on_the_loom = name) }
 
-// `except` is the name of the pattern that's being changed, which may keep it.
-pub fn is_taken(name: Str, except: Text?) -> Bool {
-  @all.any(other => other.name != except and unicode.name_key(other.name) == unicode.name_key(name))
+// `except` is the pattern that's being changed, which may keep its name.
+pub fn is_taken(name: Str, except: Pattern?) -> Bool {
+  @all.any(other => other != except and unicode.name_key(other.name) == unicode.name_key(name))
 }
 
-// If another tab has deleted the pattern that this one replaces, it's added as a new one.
-pub fn keep(pattern: Pattern, replaces: Text?) {
+// If another tab has changed or deleted the pattern that this one replaces, it's added as a new one.
+pub fn keep(pattern: Pattern, replaces: Pattern?) {
   @store.change(saved => {
-    match saved.own.find_where(other => other.name == replaces) {
+    match saved.own.find_where(other => other == replaces) {
       some(at) => saved.own[at] = pattern
       none => saved.own.insert(0, pattern)
     }
