@@ -70,6 +70,15 @@ test "a half-filled form is still there after a look at the other screen" {
   expect tab.value("The frame of each thread") == "1 2 oops"
 }
 
+test "a half-filled form is still there after a change of language" {
+  tab = new_pattern("Faja")
+  tab.type("The frame of each thread", "1 2 3 4 3 2")
+  tab.click("Español")
+  tab.click("Diseños")
+  expect tab.count(css(".editor")) == 1
+  expect tab.value("El marco de cada hilo") == "1 2 3 4 3 2"
+}
+
 test "stripes can be added, removed and put in order" {
   tab = new_pattern("Faja")
   tab.click("Add a stripe")
