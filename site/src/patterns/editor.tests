@@ -79,6 +79,50 @@ test "a half-filled form is still there after a change of language" {
   expect tab.value("El marco de cada hilo") == "1 2 3 4 3 2"
 }
 
+type Edit = name | frames | pedals | weft | threading | steps | tie | color | threads | add_stripe
+
+fn make(tab: BrowserTab, change: Edit) {
+  match change {
+    :name => tab.type("Name", "Mantel")
+    :frames => tab.type("Frames", "6")
+    :pedals => tab.type("Pedals", "3")
+    :weft => tab.type("Weft", "pink")
+    :threading => tab.type("The frame of each thread", "1 2 oops")
+    :steps => tab.type("The order of the pedals", "3 2 1")
+    :tie => tab.click("Pedal 1 raises frame 3")
+    :color => tab.type("Color of stripe 1", "green")
+    :threads => tab.type("Threads in stripe 2", "")
+    :add_stripe => tab.click("Add a stripe")
+  }
+}
+
+// The screen has every field's value, and what the form says of them.
+test "whatever she has done to a form, it's the same when the page has loaded again" (
+  edits: [Edit; 4],
+  is_new: Bool,
+) {
+  set_time_limit(120s)
+  tab = new_pattern("Faja")
+  if not is_new {
+    tab.click("Save and use")
+    tab.click("Patterns")
+    tab.click("Change Faja")
+  }
+
+  for change in edits { make(tab, change) }
+  form = tab.screen()
+  tab.reload()
+  tab.click("Patterns")
+  expect tab.screen() == form
+}
+
+test "a form that she has saved or canceled doesn't come back" {
+  tab = new_pattern("Faja")
+  tab.click(each("Save and use", "Cancel"))
+  tab.reload()
+  expect names(tab).has("Espiga")
+}
+
 test "stripes can be added, removed and put in order" {
   tab = new_pattern("Faja")
   tab.click("Add a stripe")
