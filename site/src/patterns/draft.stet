@@ -1,4 +1,5 @@
 // A pattern as it's being typed in, which may be unfinished or wrong.
+import json { Json }
 import unicode
 import ../rules/bearing { stripes }
 import ../rules/pattern { Pattern, Ties, max_frames, max_pedals, max_steps, max_threads, ties_of }
@@ -20,6 +21,9 @@ pub data Draft {
   steps: Text,
   weft: Yarn,
 }
+
+pub DraftStripe is Json
+pub Draft is Json
 
 pub type Sequence = threading | steps
 

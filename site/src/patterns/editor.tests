@@ -97,11 +97,9 @@ fn make(tab: BrowserTab, change: Edit) {
 }
 
 // The screen has every field's value, and what the form says of them.
-test "whatever she has done to a form, it's the same when the page has loaded again" (
-  edits: [Edit; 4],
-  is_new: Bool,
-) {
+test "whatever she has done to a form, it's the same when the page has loaded again" {
   set_time_limit(120s)
+  (edits, is_new) = (Edit.all[..each(0..=Edit.all.size)], each(true, false))
   tab = new_pattern("Faja")
   if not is_new {
     tab.click("Save and use")

@@ -1,5 +1,7 @@
 // The screen for choosing, entering and deleting patterns.
+import json { Json }
 import messages
+import storage
 import widgets/dialog
 import ../finder/practice
 import ../finder/search
@@ -34,12 +36,25 @@ const blank = Draft {
   weft: :white,
 }
 
+// The open form is kept for as long as its tab, since a change of language loads the page again.
+data Form { draft: Draft, replaces: Pattern? }
+Form is Json
+
+live kept = storage.slot<Form?>("crossed-thread-form", none, area: :session)
+
 // These aren't the view's own vars, so that a half-filled form outlasts a look at the other screen.
-var is_editing = false
-var draft = blank
+var is_editing = @kept.value is not none
+var draft = @kept.value?.draft else blank
 
 // The saved pattern that's being changed, as it was when she opened it. It's none for a new one.
-var replaces: Pattern? = none
+var replaces = @kept.value?.replaces
+
+task keep_form {
+  restart on @is_editing, @draft, @replaces
+
+  form = if @is_editing { some(Form { draft: @draft, replaces: @replaces }) } else { none }
+  if form != @kept.value { @kept.set(form) }
+}
 
 fn open_editor(start: Draft, saved_as: Pattern?) {
   (@is_editing, @draft, @replaces) = (true, start, saved_as)

@@ -26,7 +26,8 @@ pub fn is_taken(name: Str, except: Pattern?) -> Bool {
   @all.any(other => other != except and unicode.name_key(other.name) == unicode.name_key(name))
 }
 
-// If another tab has changed or deleted the pattern that this one replaces, it's added as a new one.
+// If another tab has changed or deleted the pattern that this one replaces, it's added as a new
+// one.
 pub fn keep(pattern: Pattern, replaces: Pattern?) {
   @store.change(saved => {
     match saved.own.find_where(other => other == replaces) {
