@@ -55,6 +55,11 @@ test "a fix for each repeat says how many threads there are, and how far apart" 
   expect words[4] == "Do the same every 4 threads to the right, as far as the edge."
 }
 
+test "with a threading of one thread, the fix is for every thread" {
+  expect instructions(Pattern { ..twill(), threading: [1] }, :rethread_each(0, 1, 1))[3]
+    == "Do the same with every thread to the right, as far as the edge."
+}
+
 test "a fix for a tie counts to its pedal and its frames" {
   expect told(:move_tie(2, 0, 3)) == [
     "Move pedal 3’s tie from frame 1 to frame 4",
