@@ -185,6 +185,10 @@ fn Said.fill(edit self, hole: Str, text: Str, language: Language) -> Int? {
 
   size = text.bytes.skip(0, digits)
   @numbers[hole] = try text[..size].to_int()
+
+  // Nobody says "1 threads".
+  plurals: List<Text> = [" threads", " hilos"]
+  if @numbers[hole] == 1 and plurals.any(plural => text[size..].starts_with(plural)) { return none }
   if hole != "nth" { return size }
   size
     + (try ordinal_endings(language).first_where(ending => text[size..].starts_with(ending))).size
