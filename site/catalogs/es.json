@@ -165,7 +165,7 @@
   "site/src/words/fixes.Say.correct_step: Press pedal {pedal} at step {step}": "Pise el pedal {pedal} en el paso {step}",
   "site/src/words/fixes.Say.count_the_gap: Count the empty place as a thread.": "Cuente el hueco como un hilo.",
   "site/src/words/fixes.Say.do_correct_step: Press it at step {step} of the {steps} in every round. Nothing on the loom has to change.": "Píselo en el paso {step} de los {steps} de cada vuelta. No hay que cambiar nada en el telar.",
-  "site/src/words/fixes.Say.do_each: Do the same every {repeat} threads to the right, as far as the edge.": "Haga lo mismo cada {repeat} hilos hacia la derecha, hasta la orilla.",
+  "site/src/words/fixes.Say.do_each: Do the same {repeat, plural, one {with every thread} other {every # threads}} to the right, as far as the edge.": "Haga lo mismo {repeat, plural, one {con cada hilo} other {cada # hilos}} hacia la derecha, hasta la orilla.",
   "site/src/words/fixes.Say.do_join: Knot on a length of {color} yarn, and pass it through its heddle on frame {frame}.": "Anude un tramo de hilo {color} y páselo por su malla del marco {frame}.",
   "site/src/words/fixes.Say.do_new_heddle: Cut away the broken heddle, and tie a new one round the thread on frame {frame}.": "Corte la malla rota y amarre una nueva alrededor del hilo, en el marco {frame}.",
   "site/src/words/fixes.Say.do_reed: Bring it back through its own place in the reed, and pin it to the cloth.": "Regréselo por su mismo lugar del peine y préndalo a la tela con un alfiler.",

@@ -31,6 +31,7 @@ pub table Phrase       | english: Str                                | spanish: 
   straighten           | `Pass each through the reed straight in front of its heddle, and pin both to the cloth.` | `Pase cada uno por el peine justo delante de su malla y préndalos a la tela con alfileres.`
   rethread_both        | `Draw both out. Pass the left one through a heddle on frame {left}, and the right one through a heddle on frame {right}.` | `Saque los dos. Pase el de la izquierda por una malla del marco {left} y el de la derecha por una del marco {right}.`
   repeat_rightward     | `Do the same every {count} threads to the right, as far as the edge.` | `Haga lo mismo cada {count} hilos hacia la derecha, hasta la orilla.`
+  repeat_with_each     | `Do the same with every thread to the right, as far as the edge.` | `Haga lo mismo con cada hilo hacia la derecha, hasta la orilla.`
   tighten              | `Tighten the cords that it hangs by, until it is level with the others.` | `Tense las cuerdas de las que cuelga hasta que quede parejo con los demás.`
   add_cord             | `Tie a cord from pedal {pedal} to frame {frame}, as long as the others.` | `Amarre una cuerda del pedal {pedal} al marco {frame}, del mismo largo que las otras.`
   remove_cord          | `Take off the cord that joins pedal {pedal} to frame {frame}.` | `Quite la cuerda que une el pedal {pedal} con el marco {frame}.`

@@ -152,9 +152,9 @@ fn Weaver.work(edit self, said: Said, marked_rows: [Size]) {
       @rethread(@pair().1, said.index("right"))
       @has_loose_threads = true
     }
-    :repeat_rightward => {
+    :repeat_rightward | :repeat_with_each => {
       :through(frame) = @loom.threads[@thread()].path else panic("she has rethreaded nothing")
-      gap = said.number("count")
+      gap = said.numbers.get("count") else 1
       for thread in @thread() + gap..@loom.threads.size by gap { @rethread(thread, frame) }
     }
     :replace_heddle => {

@@ -30,7 +30,7 @@ table Say                                  | text: Literal? {
   do_straighten                            | `Pass each through the reed straight in front of its heddle, and pin both to the cloth.`
   do_swap(left: Int, right: Int)           | `Draw both out. Pass the left one through a heddle on frame {left}, and the right one through a heddle on frame {right}.`
   do_reed_both                             | `Bring each back through its own place in the reed, and pin both to the cloth.`
-  do_each(repeat: Int)                     | `Do the same every {repeat} threads to the right, as far as the edge.`
+  do_each(repeat: Int)                     | `Do the same {repeat, plural, one {with every thread} other {every # threads}} to the right, as far as the edge.`
   do_rehang                                | `Tighten the cords that it hangs by, until it is level with the others.`
   do_tie(pedal: Int, frame: Int)           | `Tie a cord from pedal {pedal} to frame {frame}, as long as the others.`
   do_untie(pedal: Int, frame: Int)         | `Take off the cord that joins pedal {pedal} to frame {frame}.`
