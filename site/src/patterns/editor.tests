@@ -62,6 +62,10 @@ test "a form with a problem says what it is, and can't be saved" {
   expect names(tab).size == 4
 }
 
+test "the ties in the form say that they're not for a loom whose pedals pull frames down" {
+  expect new_pattern("Faja").has_text(css(".tie-up"), "pull frames down")
+}
+
 test "a half-filled form is still there after a look at the other screen" {
   tab = new_pattern("Faja")
   tab.type("The frame of each thread", "1 2 oops")
