@@ -144,6 +144,7 @@
   "site/src/words/causes.Say.swapped: Threads {left} and {right} are on each other’s frames": "Los hilos {left} y {right} tienen los marcos cambiados",
   "site/src/words/causes.Say.wrong_frame: Thread {thread} is on frame {frame}, not {right}": "El hilo {thread} está en el marco {frame}, no en el {right}",
   "site/src/words/causes.Say.wrong_step: Step {step} is always woven with pedal {pedal}, not {right}": "El paso {step} siempre se teje con el pedal {pedal}, no con el {right}",
+  "site/src/words/cautions.Say.raising_only: This is only for a loom whose pedals raise the frames that they are tied to. If your pedals pull frames down, what this page says about ties is backward.": "Esto solo sirve para un telar cuyos pedales levantan los marcos a los que están amarrados. Si sus pedales bajan los marcos, lo que esta página dice de los amarres está al revés.",
   "site/src/words/checks.Say.ask_cords: Which frames is pedal {pedal} tied to?": "¿A qué marcos está amarrado el pedal {pedal}?",
   "site/src/words/checks.Say.ask_follow: Where does thread {thread} go?": "¿Por dónde va el hilo {thread}?",
   "site/src/words/checks.Say.ask_hanging: How does frame {frame} hang?": "¿Cómo cuelga el marco {frame}?",

@@ -187,7 +187,7 @@ figcaption { font-family: var(--font-heading); font-weight: 700; text-align: cen
 
 /* Practice. */
 .practice-loom { align-content: start; border: 2px dashed var(--wood); background: none }
-.mending .alert { order: 1; flex-basis: 100% }
+.mending footer .alert { order: 1; flex-basis: 100% }
 
 .solved {
   display: grid;

@@ -11,6 +11,7 @@ import ../rules/loom { Loom }
 import ../rules/mistake { Mistake }
 import ../rules/symptom { spaced }
 import ../words/causes { cause }
+import ../words/cautions { raising_only }
 import ../words/fixes { find, instructions, title_of }
 import ./practice
 import ./practicing { TryFix }
@@ -71,6 +72,7 @@ pub view Mending(suspects: List<Mistake>, fix: Fix) {
 }
 
 view Instructions(fix: Fix) {
+  if place_of(fix) is some((:cords(_), _)) { <p class="alert warning">{raising_only()}</p> }
   <ol class="instructions">
     for at, instruction in instructions(search.pattern, fix) key at { <li>{instruction}</li> }
   </ol>

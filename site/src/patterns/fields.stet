@@ -3,6 +3,7 @@ import icons { Icon }
 import messages
 import extra/sortable { Sortable }
 import ../rules/yarn { Yarn }
+import ../words/cautions { raising_only }
 import ../words/places { color_name }
 import ./draft { Draft, DraftStripe }
 
@@ -108,5 +109,6 @@ pub view TieUp(edit draft: Draft) {
       <span>{say(:pedal)}</span>
       for pedal in 0..@draft.pedals { <b>"{pedal + 1}"</b> }
     </div>
+    <small class="muted">{raising_only()}</small>
   </fieldset>
 }
