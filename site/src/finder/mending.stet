@@ -34,7 +34,8 @@ Say is translated
 
 pub view Mending(suspects: List<Mistake>, fix: Fix) {
   pattern = search.pattern
-  mistake = suspects.first_where(suspect => fix_for(suspect, pattern) == fix) else return
+  mistake = suspects.first_where(suspect => fix_for(suspect, pattern) == fix)
+    else panic("the fix is for no suspect")
   loom = mistake.loom(pattern)
 
   <div class="mending">

@@ -56,7 +56,7 @@ task keep_form {
   if form != @kept.value { @kept.set(form) }
 }
 
-fn open_editor(start: Draft, saved_as: Pattern?) {
+fn open_editor(start: Draft, take saved_as: Pattern?) {
   (@is_editing, @draft, @replaces) = (true, start, saved_as)
   Window.focus("pattern-name")
 }
