@@ -15,6 +15,12 @@ test "the patch moves to a flaw that's further away" {
   expect patch_for(:snapped(90), samples[0], spot, :close).threads == Span { start: 82, end: 99 }
 }
 
+test "two crossed threads aren't cut apart by the edge of the patch" {
+  // The patch round the spot has threads 42 to 58.
+  expect patch_for(:crossed(58), samples[0], spot, :close).threads.has(59)
+  expect patch_for(:crossed(41), samples[0], spot, :close).threads.has(41)
+}
+
 test "the patch moves along a thread to the rows where its flaw shows" {
   // Frames 0 and 1 rise together under the first pedal, which is pressed for 60 rows.
   blocks = Pattern { ..samples[0], steps: List.filled(60, 0) + [1] }
