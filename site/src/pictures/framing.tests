@@ -1,7 +1,9 @@
 import ../rules/catalog { Catalog }
-import ../rules/helpers { drawn_pattern, twill }
+import ../rules/helpers { drawn_pattern, picture, spoiled, twill }
+import ../rules/lookalikes { group_by_cloth }
 import ../rules/pattern { ties_of }
 import ../rules/samples { samples }
+import ../rules/symptom { symptom_of }
 import ./patch { Span }
 
 const spot = Spot { thread: 50, row: 14 }
@@ -40,4 +42,43 @@ test "wherever she points, a swatch shows some of its flaw" (seed: u64, at: u16,
       expect changes(mistake, pattern, Patch.whole(pattern)).is_empty()
     }
   }
+}
+
+test "a swatch shows every thread that a slip in one place spoils" (
+  seed: u64,
+  at: u16,
+  zoom: Zoom,
+) {
+  pattern = drawn_pattern(seed)
+  pointed = Spot { thread: Int(at) % pattern.width(), row: Int(at) % pattern.length() }
+  for thread in 0..pattern.width() {
+    slips: List<Mistake> = [
+      :crossed(thread),
+      :swapped(thread),
+      :snapped(thread),
+      :no_heddle(thread),
+    ]
+    for slip in slips.filter(slip => slip.is_possible(pattern)) {
+      patch = patch_for(slip, pattern, pointed, zoom)
+      expect spoiled(pattern, slip.loom(pattern), :along).all(line => patch.threads.has(line))
+    }
+  }
+}
+
+test "in the samples, no two flaws of one direction and rhythm have the same picture" {
+  set_time_limit(120s)
+  (pattern, zoom) = (samples[each(0..samples.size)], Zoom.all[each(0, 1)])
+  catalog = Catalog(pattern)
+  groups = group_by_cloth(catalog, catalog.mistakes, 100_000)
+  pictures = groups.map(group => {
+    patch = patch_for(group[0], pattern, spot, zoom)
+    rows = picture(group[0].loom(pattern), rows: patch.rows.end)[patch.rows.start..]
+    (
+      symptom_of(group[0], pattern),
+      patch,
+      rows.map(row => Text(row[patch.threads.start..patch.threads.end])),
+    )
+  })
+
+  expect Set.of(pictures).size == groups.size
 }
