@@ -3,7 +3,7 @@ import ../rules/fix { Fix, fix_for }
 import ../rules/loom { Loom }
 import ../rules/mistake { Mistake }
 import ../rules/pattern { Pattern }
-import ../rules/symptom { Spot, direction_of, nearest_line }
+import ../rules/symptom { Spot, direction_of, lines_of, nearest_line, rhythm_of }
 import ./patch { Patch, page_with, span_around }
 
 // The large picture shows this much, and a larger cloth a page at a time.
@@ -40,7 +40,16 @@ fn showing(mistake: Mistake, pattern: Pattern, spot: Spot, patch_at: fn(Spot) ->
   usual = patch_at(spot)
   direction = direction_of(mistake)
   line = nearest_line(mistake, pattern, spot) else return usual
-  middle = if usual.lines(direction).has(line) { spot } else { spot.on_line(direction, line) }
+
+  // Half of a crossed pair looks like one thread on the wrong frame.
+  needed: List<Size> = if rhythm_of(mistake, pattern) == :once {
+    lines_of(mistake, pattern)
+  } else {
+    [line]
+  }
+
+  is_in_view = needed.all(each => usual.lines(direction).has(each))
+  middle = if is_in_view { spot } else { spot.on_line(direction, line) }
   patch = patch_at(middle)
   if not changes(mistake, pattern, patch).is_empty() { return patch }
 

@@ -3,7 +3,7 @@ import ../rules/helpers { drawn_pattern, picture, spoiled, twill }
 import ../rules/lookalikes { group_by_cloth }
 import ../rules/pattern { ties_of }
 import ../rules/samples { samples }
-import ../rules/symptom { symptom_of }
+import ../rules/symptom { Symptom, symptom_of }
 import ./patch { Span }
 
 const spot = Spot { thread: 50, row: 14 }
@@ -65,20 +65,16 @@ test "a swatch shows every thread that a slip in one place spoils" (
   }
 }
 
-test "in the samples, no two flaws of one direction and rhythm have the same picture" {
+// A skipped step and a wrong pedal are alike in a swatch's last row, but they have the same fix.
+test "in the samples, flaws of one direction and rhythm with the same picture have the same fix" {
   set_time_limit(120s)
   (pattern, zoom) = (samples[each(0..samples.size)], Zoom.all[each(0, 1)])
   catalog = Catalog(pattern)
-  groups = group_by_cloth(catalog, catalog.mistakes, 100_000)
-  pictures = groups.map(group => {
-    patch = patch_for(group[0], pattern, spot, zoom)
+  var fixes = Map<(Symptom, Patch, List<Text>), Fix>()
+  for group in group_by_cloth(catalog, catalog.mistakes, 100_000) {
+    (patch, fix) = (patch_for(group[0], pattern, spot, zoom), fix_for(group[0], pattern))
     rows = picture(group[0].loom(pattern), rows: patch.rows.end)[patch.rows.start..]
-    (
-      symptom_of(group[0], pattern),
-      patch,
-      rows.map(row => Text(row[patch.threads.start..patch.threads.end])),
-    )
-  })
-
-  expect Set.of(pictures).size == groups.size
+    shown = rows.map(row => Text(row[patch.threads.start..patch.threads.end]))
+    expect fixes.get_or_insert((symptom_of(group[0], pattern), patch, shown), fix) == fix
+  }
 }
