@@ -62,6 +62,27 @@ test "a form with a problem says what it is, and can't be saved" {
   expect names(tab).size == 4
 }
 
+test "a dash that could be a range is refused, with a way to write each meaning" {
+  tab = new_pattern("Faja")
+  tab.type("The frame of each thread", "1-4")
+  expect problem(tab)
+    == "“1-4” could mean two things. For every frame from 1 to 4, type “1 2 3 4”. For just those two, type “1 4”."
+  expect tab.is_disabled("Save and use")
+
+  tab.type("The frame of each thread", "1 2 3 4")
+  tab.type("The order of the pedals", "1 2 4 - 1")
+  expect problem(tab)
+    == "“4 - 1” could mean two things. For every pedal from 4 to 1, type “4 3 2 1”. For just those two, type “4 1”."
+
+  tab.click("Español")
+  tab.click("Diseños")
+  expect problem(tab)
+    == "“4 - 1” puede significar dos cosas. Para todos los pedales del 4 al 1, escriba “4 3 2 1”. Para solo esos dos, escriba “4 1”."
+  tab.type("El marco de cada hilo", "1-4")
+  expect problem(tab)
+    == "“1-4” puede significar dos cosas. Para todos los marcos del 1 al 4, escriba “1 2 3 4”. Para solo esos dos, escriba “1 4”."
+}
+
 test "the ties in the form say that they're not for a loom whose pedals pull frames down" {
   expect new_pattern("Faja").has_text(css(".tie-up"), "pull frames down")
 }
