@@ -1,4 +1,5 @@
 import ../rules/helpers { SmallPattern, drawn_pattern, twill }
+import ../rules/pattern { Pedal }
 import ../rules/samples { samples }
 
 fn threaded(text: Str) -> Pattern { Draft { ..Draft.of(twill()), threading: text }.pattern() }
@@ -21,6 +22,48 @@ test "numbers can be parted by spaces, commas or dashes, or run together" {
   expect threaded(" 1,2 - 3\n432 ").threading == [0, 1, 2, 3, 2, 1]
   expect Draft { ..Draft.of(twill()), pedals: 10, steps: "10 1 2109" }.pattern().steps
     == [9, 0, 1, 9, 8]
+}
+
+test "dashes that can only part numbers are read that way" {
+  expect threaded("1-2").threading == [0, 1]
+  expect threaded("1-3-2-4").threading == [0, 2, 1, 3]
+  expect threaded("12-43").threading == [0, 1, 3, 2]
+  expect threaded("13 24").threading == [0, 2, 1, 3]
+  expect threaded("-1 4-").threading == [0, 3]
+}
+
+// What she types between one number and the next. All but a break keep them in one group.
+table Joint   | typed: Str | is_dash: Bool | is_break: Bool {
+  nothing     | ""         | false         | false
+  space       | " "        | false         | true
+  comma       | ", "       | false         | true
+  dash        | "-"        | true          | false
+  spaced_dash | " - "      | true          | false
+  broken_dash | "-\n"      | true          | false
+  long_dash   | "--"       | true          | false
+}
+
+test "it's read as the numbers that she typed, unless a dash could stand for those between two" (
+  first: Pedal,
+  more: List<(Joint, Pedal)>,
+) {
+  var text = "{first + 1}", groups: List<List<(Joint, Pedal)>> = [[(:space, first)]]
+  for (joint, pedal) in more {
+    text.add("{joint.typed}{pedal + 1}")
+    if joint.is_break { groups.push([]) }
+    groups[groups.size - 1].push((joint, pedal))
+  }
+
+  is_in_doubt = groups.any(group => {
+    group.size == 2 and group[1].0.is_dash and (group[0].1 - group[1].1).abs() >= 2
+  })
+
+  draft = Draft { ..Draft.of(twill()), pedals: 10, steps: text }
+  read = some(draft.read(:steps)) catch _ { none }
+  expect (read is none) == (is_in_doubt or more.size >= max_steps)
+  if read is some(pedals) {
+    expect pedals == [Int(first)] + more.map(pair => Int(pair.1))
+  }
 }
 
 test "a sequence that the loom can't follow is refused" {
