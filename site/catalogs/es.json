@@ -206,11 +206,13 @@
   "site/src/words/problems.Say.bad_pedal: “{word}” isn’t a pedal. This loom has pedals 1 to {pedals}.": "“{word}” no es un pedal. Este telar tiene los pedales 1 a {pedals}.",
   "site/src/words/problems.Say.bad_stripe: Stripe {stripe} needs a number of threads, from 1 to {most, number}.": "La franja {stripe} necesita un número de hilos, de 1 a {most, number}.",
   "site/src/words/problems.Say.bad_width: The stripes have to add up to between 2 and {most, number} threads, and these make {threads, number}.": "Las franjas deben sumar entre 2 y {most, number} hilos, y estas suman {threads, number}.",
+  "site/src/words/problems.Say.frames_dash: “{typed}” could mean two things. For every frame from {from} to {to}, type “{all}”. For just those two, type “{from} {to}”.": "“{typed}” puede significar dos cosas. Para todos los marcos del {from} al {to}, escriba “{all}”. Para solo esos dos, escriba “{from} {to}”.",
   "site/src/words/problems.Say.long_steps: The order of the pedals can have at most {most} steps.": "El orden de los pedales puede tener {most} pasos como máximo.",
   "site/src/words/problems.Say.long_threading: The threading can have at most {most, number} threads.": "Puede escribir el marco de {most, number} hilos como máximo.",
   "site/src/words/problems.Say.no_name: Give the pattern a name.": "Póngale un nombre al diseño.",
   "site/src/words/problems.Say.no_steps: Type the pedal for each row, such as 1 2 3 4.": "Escriba el pedal de cada pasada, por ejemplo 1 2 3 4.",
   "site/src/words/problems.Say.no_threading: Type the frame of each thread, such as 1 2 3 4.": "Escriba el marco de cada hilo, por ejemplo 1 2 3 4.",
+  "site/src/words/problems.Say.pedals_dash: “{typed}” could mean two things. For every pedal from {from} to {to}, type “{all}”. For just those two, type “{from} {to}”.": "“{typed}” puede significar dos cosas. Para todos los pedales del {from} al {to}, escriba “{all}”. Para solo esos dos, escriba “{from} {to}”.",
   "text: (what you haven't saved will be lost)": "(se perderá lo que no haya guardado)",
   "text: A change wasn't kept, because its item has been closed, replaced or removed.": "No se guardó un cambio, porque su elemento se cerró, se reemplazó o se quitó.",
   "text: Cancel": "Cancelar",

@@ -35,6 +35,7 @@ pub type Problem =
   | not_a_number(Sequence, word: Text)
   | out_of_range(Sequence, number: Int)
   | too_long(Sequence)
+  | unclear_dash(Sequence, typed: Text, from: Int, to: Int)
 
 pub fn Draft.of(pattern: Pattern) -> Draft {
   Draft {
@@ -113,13 +114,36 @@ pub fn Draft.read(self, sequence: Sequence) -> List<Int> {
     fail Problem.out_of_range(sequence, number)
   }
 
+  if unclear_dash(text) is some((typed, from, to)) {
+    fail Problem.unclear_dash(sequence, typed, from, to)
+  }
+
   numbers.map(number => number - 1)
 }
 
+// Finds a dash like that of "1-4", which may or may not stand for the numbers between. One in a
+// chain such as "1-3-2", or beside a run such as "12-4", only parts the numbers.
+fn unclear_dash(text: Str) -> (Text, Int, Int)? {
+  // These are digits and the marks between them, by turns.
+  runs = text.bytes.chunks_by(byte => byte.is_digit())
+  for at in 1..runs.size - 1 {
+    if not is_link(runs, at) or is_link(runs, at - 2) or is_link(runs, at + 2) { continue }
+    (some([from]), some([to])) = (numbers_in(runs[at - 1]), numbers_in(runs[at + 1])) else continue
+    if (from - to).abs() >= 2 { return ("{from}{runs[at].utf8_lossy()}{to}", from, to) }
+  }
+
+  none
+}
+
+// Whether this run is a dash with digits on each side of it.
+fn is_link(runs: [[u8]], at: Int) -> Bool {
+  0 < at < runs.size - 1 and runs[at].has('-') and not runs[at].has(',')
+}
+
 // Digits can be run together, as in "1234". No frame or pedal is 0, so "10" can only mean ten.
-fn numbers_in(word: Str) -> List<Int>? {
+fn numbers_in(word: [u8]) -> List<Int>? {
   var numbers = List<Int>()
-  for byte in word.bytes {
+  for byte in word {
     digit = Int(try byte.to_digit(10))
     if digit == 0 and numbers.last() == 1 {
       numbers[numbers.size - 1] = 10

@@ -13,6 +13,8 @@ table Say                            | text: Literal? {
   bad_pedal(word: Text, pedals: Int) | `“{word}” isn’t a pedal. This loom has pedals 1 to {pedals}.`
   long_threading(most: Int)          | `The threading can have at most {most, number} threads.`
   long_steps(most: Int)              | `The order of the pedals can have at most {most} steps.`
+  frames_dash(typed: Text, from: Int, to: Int, all: Text) | `“{typed}” could mean two things. For every frame from {from} to {to}, type “{all}”. For just those two, type “{from} {to}”.`
+  pedals_dash(typed: Text, from: Int, to: Int, all: Text) | `“{typed}” could mean two things. For every pedal from {from} to {to}, type “{all}”. For just those two, type “{from} {to}”.`
 }
 
 Say is translated
@@ -30,5 +32,13 @@ pub fn explain(draft: Draft, problem: Problem) -> Text {
     :out_of_range(:steps, number) => :bad_pedal("{number}", draft.pedals)
     :too_long(:threading) => :long_threading(max_threads)
     :too_long(:steps) => :long_steps(max_steps)
+    :unclear_dash(:threading, typed, from, to) => :frames_dash(typed, from, to, counting(from, to))
+    :unclear_dash(:steps, typed, from, to) => :pedals_dash(typed, from, to, counting(from, to))
   })
+}
+
+// Counts up or down, as in "4 3 2 1".
+fn counting(from: Int, to: Int) -> Text {
+  step = if from < to { 1 } else { -1 }
+  List.filled_by((to - from).abs() + 1, at => "{from + at * step}").join(" ")
 }
