@@ -134,3 +134,21 @@ test "a tie that spoils both selvedges is found along the cloth" {
   tab.type("Thread", "1")
   expect tab.texts(css(".cause")).has("Pedal 1 has lost its tie to frame 5")
 }
+
+test "a flaw that's beside her finger comes before those that are three threads away" {
+  tab = open_tab("/")
+  tab.click("Patterns")
+  tab.click("Use Manta rayada")
+  compare(tab, "Along the cloth", "I can’t tell")
+  tab.type("Thread", "53")
+  for _ in 0..3 { tab.click("Show more swatches") }
+  expect tab.count(css(".swatches .choice")) == 48
+  in_order: List<Text> = [
+    "Thread 55 has snapped, and left a gap",
+    "Pedal 1 has an extra tie, to frame 2",
+    "Thread 56 has snapped, and left a gap",
+  ]
+  expect tab.texts(css(".cause")).has(in_order[1])
+  while not tab.texts(css(".cause")).has(in_order[2]) { tab.click("Show more swatches") }
+  expect tab.texts(css(".cause")).filter(cause => in_order.has(cause)) == in_order
+}
