@@ -63,11 +63,11 @@ test "a flaw that repeats is as near as its nearest line" {
     == [:slack_frame(1), :snapped(7), :crossed(2), :snapped(1)]
 }
 
-test "a flaw on the line that she points at comes before those that are well away" (seed: u64) {
+test "flaws within two lines of where she points come first, and each lot is in order" (seed: u64) {
   pattern = drawn_pattern(seed)
   spot = Spot { thread: Int(seed % 61) % pattern.width(), row: Int(seed % 59) % pattern.length() }
   for direction in Direction.all {
-    var has_left_the_spot = false, are_unlikely = false
+    var latest = (false, false, 0)
     candidates = fitting(Catalog(pattern), Symptom { direction, rhythm: none })
     for mistake in nearest_first(candidates, pattern, spot, direction) {
       // The rows after these are all out of step, so the cloth doesn't say where their line is.
@@ -75,14 +75,12 @@ test "a flaw on the line that she points at comes before those that are well awa
       lines = spoiled(pattern, mistake.loom(pattern), direction)
       away = lines.map(line => (line - spot.line(direction)).abs()).min() else continue
 
-      // Grids that usually run the other way all come last, and start again from the spot.
+      // In each lot, grids that usually run the other way come last, and start again from the spot.
       span = lines[lines.size - 1] - lines[0] + 1
       is_one_line = span <= 2 or (span == lines.size and 2 * span <= pattern.width())
       is_unlikely = direction != direction_of(mistake) and not (direction == :along and is_one_line)
-      expect is_unlikely or not are_unlikely
-      if is_unlikely and not are_unlikely { (are_unlikely, has_left_the_spot) = (true, false) }
-      expect away > 0 or not has_left_the_spot
-      if away >= 3 { has_left_the_spot = true }
+      expect latest <= (away > 2, is_unlikely, away)
+      latest = (away > 2, is_unlikely, away)
     }
   }
 }
