@@ -84,11 +84,12 @@ view Answer(symptom: Symptom, title: Str, hint: Str, on.choose) {
   </button>
 }
 
-// Of the mistakes near the middle of the cloth, the one that changes most of its own lines.
+// Of the mistakes near the middle of the cloth, the one that changes most of its own lines. She
+// hasn't pointed yet, so they're all within reach, and the likelier causes come first.
 fn plainest_example(symptom: Symptom) -> Mistake? {
   middle = search.middle_of(search.pattern)
-  nearby =
-    nearest_first(fitting(search.catalog, symptom), search.pattern, middle, symptom.direction)
+  mistakes = fitting(search.catalog, symptom)
+  nearby = nearest_first(mistakes, search.pattern, middle, symptom.direction, reach: Int.max_value())
   nearby.first_items(8).max_by(mistake => {
     changes(mistake, search.pattern, patch_for(mistake, search.pattern, middle, :close)).size
   })

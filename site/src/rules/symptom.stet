@@ -173,19 +173,21 @@ fn band_starts(lines: [Size]) -> List<Size> {
   starts
 }
 
-// Pointing is never exact, so the spot only orders the mistakes, and doesn't rule any out.
+// Pointing is never exact, so the spot only orders the mistakes, and doesn't rule any out. Those
+// with a line within `reach` of it come before all the others.
 pub fn nearest_first(
   mistakes: [Mistake],
   pattern: Pattern,
   spot: Spot,
   direction: Direction,
+  reach: Int = 2,
 ) -> List<Mistake> {
   require mistakes.all(mistake => mistake.is_possible(pattern))
   claim every mistake: Mistake { result.has(mistake) == mistakes.has(mistake) }
   claim never panics
 
   ranked = mistakes.map(mistake => (rank(mistake, pattern, spot, direction), mistake))
-  ranked.sorted_by(pair => pair.0).map(pair => pair.1)
+  ranked.sorted_by(((order, _)) => (order.1 > reach, order)).map(pair => pair.1)
 }
 
 // A grid has a line near any spot, so those that usually run the other way would crowd out the
