@@ -1,5 +1,6 @@
 import json
 import test_tabs { BrowserTab, css, open_tab }
+import ../rules/helpers { twill }
 
 with test_tabs
 
@@ -59,4 +60,72 @@ test "if nothing can be read she's told so, and the text outlasts a save" {
   tab.reload()
   expect listed(tab) == (["Mantel"], [])
   expect tab.stored(:local, "{key}.unread") == damaged
+}
+
+type Damage = sound | too_many_frames | unknown_color | missing_field | not_a_record
+
+fn entry(name: Str, damage: Damage) -> Text {
+  text = json.encode(Pattern { ..twill(), name })
+  match damage {
+    :sound => text
+    :too_many_frames => text.replace(`"frames":4`, `"frames":9`)
+    :unknown_color => text.replace("white", "mauve")
+    :missing_field => text.replace("threading", "threadin")
+    :not_a_record => "null"
+  }
+}
+
+type Deed = add | rename | delete | use
+
+test "whatever is damaged and whatever she does, only the pattern that she names is touched" {
+  set_time_limit(120s)
+  (damage, deed) = (Damage.all[each(1..Damage.all.size)], Deed.all[each(0..Deed.all.size)])
+
+  // The damaged ones have the names of a pattern that she has, and of one that she may enter.
+  damaged = [entry("Faja", damage), entry("Mantel", damage)]
+  own = [damaged[0], entry("Faja", :sound), damaged[1], entry("Tzute", :sound)]
+  tab = open_tab("/")
+  tab.store(:local, key, "\{\"own\":[{own.join(",")}],\"on_the_loom\":\"Tzute\"}")
+  tab.reload()
+  warning = "2 saved patterns couldn’t be read. Their text is still kept in this browser."
+  expect listed(tab) == (["Faja", "Tzute"], [warning])
+
+  names: List<Text> = match deed {
+    :add => {
+      save_new(tab, "Mantel")
+      ["Mantel", "Faja", "Tzute"]
+    }
+    :rename => {
+      tab.click("Change Faja")
+      tab.type("Name", "Mantel")
+      tab.click("Save and use")
+      ["Mantel", "Tzute"]
+    }
+    :delete => {
+      tab.click("Delete Faja")
+      tab.click("Delete")
+      ["Tzute"]
+    }
+    :use => {
+      tab.click("Use Faja")
+      ["Faja", "Tzute"]
+    }
+  }
+
+  tab.reload()
+  expect listed(tab) == (names, [warning])
+  kept = json.parse(stored(tab)).at("own").items().map(item => item.json())
+  expect kept.filter(text => json.try_decode<Pattern>(text) is none) == damaged
+}
+
+test "a store that's damaged a second time doesn't cost her the text from the first" {
+  tab = open_tab("/")
+  for text in ["first", "second"] {
+    tab.store(:local, key, text)
+    tab.reload()
+    save_new(tab, "Faja")
+  }
+
+  kept = tab.stored_keys(:local).filter_map(name => tab.stored(:local, name))
+  expect kept.has("first") and kept.has("second")
 }
