@@ -115,12 +115,14 @@
   "site/src/patterns/fields.Say.threads_in: Threads in stripe {number}": "Hilos de la franja {number}",
   "site/src/patterns/fields.Say.tie: Pedal {pedal} raises frame {frame}": "El pedal {pedal} levanta el marco {frame}",
   "site/src/patterns/fields.Say.ties: Which frames does each pedal raise?": "¿Qué marcos levanta cada pedal?",
+  "site/src/patterns/gallery.Say.all_unread: Your saved patterns couldn’t be read. Their text is still kept in this browser.": "No se pudieron leer sus diseños guardados. Su texto sigue en este navegador.",
   "site/src/patterns/gallery.Say.change: Change": "Cambiar",
   "site/src/patterns/gallery.Say.change_named: Change {name}": "Cambiar {name}",
   "site/src/patterns/gallery.Say.delete_named: Delete {name}": "Borrar {name}",
   "site/src/patterns/gallery.Say.hint: Choose one, or enter your own. Yours are kept in this browser.": "Elija uno o escriba el suyo. Los suyos se guardan en este navegador.",
   "site/src/patterns/gallery.Say.in_use: On the loom": "En el telar",
   "site/src/patterns/gallery.Say.new: Enter your own": "Escribir el suyo",
+  "site/src/patterns/gallery.Say.some_unread: {count, plural, one {# saved pattern couldn’t be read. Its text is} other {# saved patterns couldn’t be read. Their text is}} still kept in this browser.": "{count, plural, one {No se pudo leer # diseño guardado.} other {No se pudieron leer # diseños guardados.}} Su texto sigue en este navegador.",
   "site/src/patterns/gallery.Say.title: Which pattern is on your loom?": "¿Qué diseño tiene en el telar?",
   "site/src/patterns/gallery.Say.use: Use this": "Usar este",
   "site/src/patterns/gallery.Say.use_named: Use {name}": "Usar {name}",

@@ -8,6 +8,8 @@
   margin-block: 1.5rem 1rem;
 }
 
+.unread { margin-block: 0 1rem }
+
 .gallery {
   display: grid;
   grid-template-columns: repeat(auto-fill, minmax(min(100%, 15.5rem), 1fr));

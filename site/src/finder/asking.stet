@@ -89,7 +89,8 @@ view Answer(symptom: Symptom, title: Str, hint: Str, on.choose) {
 fn plainest_example(symptom: Symptom) -> Mistake? {
   middle = search.middle_of(search.pattern)
   mistakes = fitting(search.catalog, symptom)
-  nearby = nearest_first(mistakes, search.pattern, middle, symptom.direction, reach: Int.max_value())
+  nearby =
+    nearest_first(mistakes, search.pattern, middle, symptom.direction, reach: Int.max_value())
   nearby.first_items(8).max_by(mistake => {
     changes(mistake, search.pattern, patch_for(mistake, search.pattern, middle, :close)).size
   })

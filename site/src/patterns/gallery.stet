@@ -19,6 +19,8 @@ table Say                  | text: Literal? {
   change                   | `Change`
   change_named(name: Text) | `Change {name}`
   delete_named(name: Text) | `Delete {name}`
+  some_unread(count: Int)  | `{count, plural, one {# saved pattern couldn’t be read. Its text is} other {# saved patterns couldn’t be read. Their text is}} still kept in this browser.`
+  all_unread               | `Your saved patterns couldn’t be read. Their text is still kept in this browser.`
 }
 
 Say is translated
@@ -30,6 +32,11 @@ pub view Gallery(on.use: Pattern, on.new, on.change: Pattern, on.delete: Pattern
     </hgroup>
     <button class="primary" on.click={on.new()}><Icon name={icons.plus}/>{say(:new)}</button>
   </header>
+  if shelf.is_unreadable {
+    <p class="alert warning unread">{say(:all_unread)}</p>
+  } else if shelf.unreadable_count > 0 {
+    <p class="alert warning unread">{say(:some_unread(shelf.unreadable_count))}</p>
+  }
   <ul class="gallery" tabindex="-1">
     for pattern in shelf.all key pattern.name {
       <Card

@@ -1,17 +1,49 @@
 // The patterns that this browser keeps, and which one is on the loom.
-import json { Json }
+import json { Json, RawJson }
 import storage
 import unicode
 import ../rules/pattern { Pattern }
 import ../rules/samples { samples }
 
-// A pattern is known by its name.
-data Saved { own: List<Pattern> = [], on_the_loom: Text = "" }
-Saved is Json
+// A pattern is known by its name. `unread` has the text of those that couldn't be read.
+data Saved { own: List<Pattern> = [], on_the_loom: Text = "", unread: List<RawJson> = [] }
 
-live store = storage.slot("crossed-thread", Saved {})
+Saved is Json { skip unread }
+
+// In the browser they're all in one list, so a pattern that's mended there comes back.
+data Stored { own: List<RawJson> = [], on_the_loom: Text = "" }
+Stored is Json
+
+fn read_saved(text: Str) -> Saved? {
+  some(json.decode_saved<Saved>(text)) catch _ { read_one_by_one(text) }
+}
+
+// A pattern that can't be read hides no other.
+fn read_one_by_one(text: Str) -> Saved? {
+  stored = try json.try_decode<Stored>(text)
+  var saved = Saved { on_the_loom: stored.on_the_loom }
+  for entry in stored.own {
+    match json.try_decode<Pattern>(entry.text()) {
+      some(pattern) => saved.own.push(pattern)
+      none => saved.unread.push(entry)
+    }
+  }
+
+  saved
+}
+
+fn write_saved(saved: Saved) -> Text {
+  own = saved.own.map(pattern => json.encode_raw(pattern)) + saved.unread
+  json.encode(Stored { own, on_the_loom: saved.on_the_loom })
+}
+
+live store = storage.slot("crossed-thread", Saved {}, from_text: read_saved, to_text: write_saved)
 
 pub live all = @store.value.own + samples
+pub live unreadable_count = @store.value.unread.size
+
+// At the next save, the slot sets such a store's text aside under another key.
+pub live is_unreadable = @store.is_unreadable
 
 pub fn is_own(pattern: Pattern) -> Bool { not samples.has(pattern) }
 
