@@ -1,6 +1,6 @@
 import test_tabs { css }
 import ../helpers { choose, cloth_in, compare, open_with }
-import ../rules/helpers as rule_helpers { with_selvedges }
+import ../rules/helpers as rule_helpers { twill, with_selvedges }
 import ../rules/pattern { Pattern }
 import ../rules/yarn { Yarn }
 
@@ -45,4 +45,22 @@ test "whichever swatch she chooses where the pages meet, the large picture has a
     expect not sound_pages.has(cloth_in(tab, "#cloth"))
     tab.click("Back")
   }
+}
+
+// She points at a thread of a twill that takes seven pages, and takes a flaw that's on all of them.
+fn threads_shown_after_choosing(thread: Int) -> List<Text> {
+  tab = open_with(Pattern { ..twill(), warp: List.filled(900, Yarn.red) })
+  compare(tab, "Along the cloth", "Every 4 threads")
+  tab.type("Thread", "{thread}")
+  choose(tab, "Thread 2 of each repeat is on frame 1, not 2")
+  tab.texts(css(".cloth hgroup > *"))
+}
+
+const first_page: List<Text> = [
+  "Twill, with the flaw that you chose",
+  "900 threads · 4 frames · 4 pedals · showing threads 1 to 129",
+]
+
+test "the large picture stays where she pointed, if the flaw shows there" {
+  expect threads_shown_after_choosing(10) == first_page
 }
