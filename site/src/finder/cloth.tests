@@ -64,3 +64,7 @@ const first_page: List<Text> = [
 test "the large picture stays where she pointed, if the flaw shows there" {
   expect threads_shown_after_choosing(10) == first_page
 }
+
+test "it stays even if the flaw's nearest line is on the next page" {
+  expect threads_shown_after_choosing(129) == first_page
+}
