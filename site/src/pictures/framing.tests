@@ -1,6 +1,7 @@
 import ../rules/catalog { Catalog }
 import ../rules/helpers { drawn_pattern, picture, spoiled, twill }
 import ../rules/lookalikes { group_by_cloth }
+import ../rules/loom { Stumble }
 import ../rules/pattern { ties_of }
 import ../rules/samples { samples }
 import ../rules/symptom { Symptom, symptom_of }
@@ -62,6 +63,29 @@ test "a swatch shows every thread that a slip in one place spoils" (
       patch = patch_for(slip, pattern, pointed, zoom)
       expect spoiled(pattern, slip.loom(pattern), :along).all(line => patch.threads.has(line))
     }
+  }
+}
+
+test "the large picture never leaves a page on which the flaw shows" {
+  set_time_limit(120s)
+
+  // Its cloth takes four pages, which meet after thread 75 and row 22.
+  pattern = Pattern {
+    ..samples[0],
+    warp: samples[0].warp + samples[0].warp[..37],
+    steps: samples[0].steps + samples[0].steps[..8],
+  }
+
+  pointed = Spot { thread: each(74, 75), row: each(21, 22) }
+  page = page_at(pointed, pattern)
+  for mistake in Catalog(pattern).mistakes {
+    // The rows after these are sound in themselves, so the flaw only shows where they break.
+    if mistake is :stumble(Stumble { row, misstep: :skipped | :doubled })
+        and not page.rows.has(row) {
+      continue
+    }
+
+    expect changes(mistake, pattern, page).is_empty() or page_for(mistake, pattern, pointed) == page
   }
 }
 
