@@ -30,7 +30,12 @@ pub fn patch_for(mistake: Mistake, pattern: Pattern, spot: Spot, zoom: Zoom) -> 
   showing(mistake, pattern, spot, middle => zoom.around(middle, pattern))
 }
 
+// The large picture stays on her page if a flaw that repeats shows there, even if it has a nearer
+// line on the next.
 pub fn page_for(mistake: Mistake, pattern: Pattern, spot: Spot) -> Patch {
+  page = page_at(spot, pattern)
+  does_repeat = rhythm_of(mistake, pattern) != :once
+  if does_repeat and not changes(mistake, pattern, page).is_empty() { return page }
   showing(mistake, pattern, spot, middle => page_at(middle, pattern))
 }
 
