@@ -33,6 +33,29 @@ pub fn with_selvedges(threads: [Int]) -> Pattern {
   }
 }
 
+// Two twills in blocks of 24 threads and 24 rows, so that a close-up shows only one of them.
+pub fn blocks() -> Pattern {
+  Pattern {
+    name: "Blocks",
+    frames: 8,
+    pedals: 8,
+    warp: List.filled(96, Yarn.white),
+    threading: List.filled_by(48, at => at / 24 * 4 + at % 4),
+    ties: ties_of([
+      [0, 5, 6, 7],
+      [1, 4, 6, 7],
+      [2, 4, 5, 7],
+      [3, 4, 5, 6],
+      [1, 2, 3, 4],
+      [0, 2, 3, 5],
+      [0, 1, 3, 6],
+      [0, 1, 2, 7],
+    ]),
+    steps: List.filled_by(48, at => at / 24 * 4 + at % 4),
+    weft: :indigo,
+  }
+}
+
 // Draws the first rows. A thread on top is its color's initial, the weft is a dot, and the place of
 // a missing thread is an underscore.
 pub fn picture(loom: Loom, rows: Int = 4) -> List<Text> {

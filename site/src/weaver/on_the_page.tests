@@ -1,12 +1,16 @@
 // The test weaver at the real page, from her two answers to the mended loom, in both languages.
 import test_tabs { BrowserTab, css }
 import ../helpers { cloth_in, compare, open_with }
+import ../pictures/framing { Zoom, patch_for }
+import ../pictures/patch { Patch }
+import ../rules/catalog { Catalog }
 import ../rules/check { Sight }
-import ../rules/helpers as rule_helpers { picture }
+import ../rules/helpers as rule_helpers { blocks, picture }
 import ../rules/loom { Loom, Stumble }
 import ../rules/mistake { Mistake }
 import ../rules/pattern { Pattern }
 import ../rules/samples { samples }
+import ../rules/symptom { Direction, Spot, Symptom, fitting }
 import ./meanings { mistake_in, sight_in }
 import ./phrasebook { Language }
 import ./weaver { Weaver }
@@ -29,6 +33,9 @@ table Answer       | english: Str         | spanish: Str {
   every_14_threads | "Every 14 threads"   | "Cada 14 hilos"
   every_14_rows    | "Every 14 rows"      | "Cada 14 pasadas"
   more_often       | "More often"         | "Más seguido"
+  cannot_tell      | "I can’t tell"       | "No lo sé"
+  wide             | "Wide"               | "De lejos"
+  back             | "Back"               | "Atrás"
   thread           | "Thread"             | "Hilo"
   row              | "Row"                | "Pasada"
   more             | "Show more swatches" | "Ver más muestras"
@@ -81,13 +88,18 @@ fn swatch_naming(tab: BrowserTab, truth: Mistake, pattern: Pattern, language: La
   panic("no swatch names her mistake")
 }
 
-fn answer_check(tab: BrowserTab, loom: Loom, pattern: Pattern, language: Language) {
+// Makes the check, and gives what she sees with the choice that says so.
+fn make_check(tab: BrowserTab, loom: Loom, pattern: Pattern, language: Language) -> (Sight, Text) {
   [question, directions] = tab.texts(css(".question > *")) else panic("there's no question")
   var weaver = Weaver.at(loom, pattern, language)
   seen = weaver.look(question, directions)
   at = tab.texts(css(".sights strong")).find_where(answer => sight_in(answer, language) == seen)
     else panic("no answer says what she sees")
-  choice = ".sights > button:nth-of-type({at + 1})"
+  (seen, ".sights > button:nth-of-type({at + 1})")
+}
+
+fn answer_check(tab: BrowserTab, loom: Loom, pattern: Pattern, language: Language) {
+  (seen, choice) = make_check(tab, loom, pattern, language)
   expect_picture_of(seen, tab, choice)
   tab.click(css(choice))
 }
@@ -146,4 +158,92 @@ test "she finds and mends a mistake of every kind, by what the page shows and sa
   expect tab.has_text(css(".mending"), caution) == (flawed.ties != intended.ties)
   expect cloth_in(tab, ".before") == close_up(flawed, thread)
   expect cloth_in(tab, ".after") == close_up(intended, thread)
+}
+
+// A patch of her cloth, with the top row first.
+fn cloth_at(loom: Loom, patch: Patch) -> List<Text> {
+  rows = picture(loom, rows: patch.rows.end)[patch.rows.start..].reversed()
+  rows.map(row => Text(row[patch.threads.start..patch.threads.end]))
+}
+
+// The crossing that a picture's arrows point at, counted from its left and from its top. The arrows
+// start "MX -1" on a thread, and "M-1 Y" on a row.
+fn arrows_in(tab: BrowserTab, svg: Str) -> (Int, Int) {
+  path = tab.attribute(css("{svg} .arrows"), "d") else ""
+  (x, y) = (path[1..].cut(' ').0, path.split_text("M-1 ")[1].cut('l').0)
+  (some(right), some(down)) = (x.to_int(), y.to_int()) else panic("those aren't arrows: {path}")
+  (right / 10, down / 10)
+}
+
+// She counts to the place, holds each picture's arrows on it, and takes the one that's like her
+// cloth. `patch` is where her cloth was like the swatch.
+fn take_look(tab: BrowserTab, loom: Loom, patch: Patch, pattern: Pattern, language: Language) {
+  intended = Loom.intended(pattern)
+  (column, down) = arrows_in(tab, ".her-flaw")
+  expect cloth_at(loom, patch)[down][column] != cloth_at(intended, patch)[down][column]
+
+  var weaver = Weaver.at(loom, pattern, language)
+  (thread, row) = weaver.find_place(tab.texts(css(".question p"))[0], patch.rows.end - 1 - down)
+  choices = List.filled_by(tab.count(css(".looks > button")), at => {
+    ".looks > button:nth-of-type({at + 1})"
+  })
+
+  matching = choices.filter(choice => {
+    (drawn, (to_left, above)) = (cloth_in(tab, choice), arrows_in(tab, choice))
+    hers = picture(loom, rows: row + above + 1).reversed()[..drawn.size]
+    drawn == hers.map(line => line[thread - to_left..][..drawn[0].size].replace("_", "."))
+  })
+
+  expect choices.size >= 2 and matching.size == 1
+  tab.click(css(matching[0]))
+}
+
+// Goes from a swatch to its fix, and gives her loom once she has made that. She then presses Back
+// once for each step that she took.
+fn mended(tab: BrowserTab, loom: Loom, patch: Patch, pattern: Pattern, language: Language) -> Loom {
+  var steps = 1
+  while tab.count(css(".looks")) == 1 {
+    take_look(tab, loom, patch, pattern, language)
+    steps += 1
+  }
+
+  while tab.count(css(".sights")) == 1 {
+    tab.click(css(make_check(tab, loom, pattern, language).1))
+    steps += 1
+  }
+
+  // The title of a fix for a misstep names the row that has the arrows.
+  [title] = language.read(tab.texts(css("#question"))[0]) else panic("that isn't one fix")
+  marked_rows: List<Size> = if title.phrase == :reweave { [title.index("row")] } else { [] }
+  var weaver = Weaver.at(loom, pattern, language)
+  result = weaver.follow(tab.texts(css(".instructions li")), marked_rows)
+  for _ in 0..steps { tab.click(Answer.back.label(language)) }
+  result
+}
+
+test "whichever swatch she takes that's like her cloth, the fix that she ends with mends her loom" {
+  set_time_limit(5m)
+  (pattern, spot) =
+    each((samples[0], Spot { thread: 56, row: 14 }), (blocks(), Spot { thread: 12, row: 11 }))
+  direction = each(Direction.along, :across)
+  (zoom, language) = each((Zoom.close, Language.english), (:wide, :spanish))
+
+  tab = opened_with(Pattern { ..pattern, name: "Hers" }, language)
+  answer: Answer = if direction == :along { :along } else { :across }
+  compare(tab, answer.label(language), Answer.cannot_tell.label(language))
+  tab.type(Answer.thread.label(language), "{spot.thread + 1}")
+  tab.type(Answer.row.label(language), "{spot.row + 1}")
+  if zoom == :wide { tab.click(Answer.wide.label(language)) }
+
+  truths = fitting(Catalog(pattern), Symptom { direction, rhythm: none })
+  for number in 1..=12 {
+    swatch = ".swatches > :nth-child({number})"
+    named = mistake_in(tab.texts(css("{swatch} .cause"))[0], pattern, language)
+    patch = patch_for(named, pattern, spot, zoom)
+    shown = cloth_at(named.loom(pattern), patch)
+    for truth in truths.filter(truth => cloth_at(truth.loom(pattern), patch) == shown) {
+      tab.click(css(swatch))
+      expect mended(tab, truth.loom(pattern), patch, pattern, language) == Loom.intended(pattern)
+    }
+  }
 }

@@ -62,6 +62,22 @@ pub fn Weaver.look(edit self, question: Str, directions: Str) -> Sight {
   }
 }
 
+// Finds the thread and the row for a second look, given the row of her flaw.
+pub fn Weaver.find_place(edit self, directions: Str, flaw_row: Int) -> (Int, Int) {
+  phrases = @language.read(directions)
+  for said in phrases[1..] { expect @find_way(said) }
+  told = phrases[0]
+  expect @thread() == told.index("thread")
+  rows = match told.phrase {
+    :look_level => 0
+    :look_row_before | :look_before => -(told.numbers.get("count") else 1)
+    :look_row_after | :look_after => told.numbers.get("count") else 1
+    else => panic("“{directions}” doesn't say where to look")
+  }
+
+  (@thread(), flaw_row + rows)
+}
+
 // It's false if the phrase isn't about the way to something.
 fn Weaver.find_way(edit self, said: Said) -> Bool {
   match said.phrase {
