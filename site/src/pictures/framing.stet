@@ -59,10 +59,7 @@ fn showing(mistake: Mistake, pattern: Pattern, spot: Spot, patch_at: fn(Spot) ->
   if not changes(mistake, pattern, patch).is_empty() { return patch }
 
   // A pattern that's woven in blocks can hide a flaw for many rows or threads.
-  nearest = changes(mistake, pattern, Patch.whole(pattern)).min_by(change => {
-    (change.thread - middle.thread).abs() + (change.row - middle.row).abs()
-  })
-
+  nearest = changes(mistake, pattern, Patch.whole(pattern)).min_by(at => at.distance_to(middle))
   patch_at(nearest else middle)
 }
 

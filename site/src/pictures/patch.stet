@@ -44,6 +44,12 @@ pub fn Patch.whole(pattern: Pattern) -> Patch {
   }
 }
 
+pub fn Patch.has(self, spot: Spot) -> Bool { @threads.has(spot.thread) and @rows.has(spot.row) }
+
+pub fn Patch.is_within(self, pattern: Pattern) -> Bool {
+  @threads.end <= pattern.width() and @rows.end <= pattern.length()
+}
+
 // The lines that a flaw in this direction could follow.
 pub fn Patch.lines(self, direction: Direction) -> Span {
   if direction == :along { @threads } else { @rows }

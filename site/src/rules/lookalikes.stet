@@ -106,7 +106,7 @@ fn weaves_flaw(mistake: Mistake, pattern: Pattern, flawed: Loom, thread: Size, r
 }
 
 // A quick test, which is only false if the mistake leaves this crossing as it should be.
-fn may_reach(mistake: Mistake, pattern: Pattern, thread: Size, row: Size) -> Bool {
+pub fn may_reach(mistake: Mistake, pattern: Pattern, thread: Size, row: Size) -> Bool {
   require mistake.is_possible(pattern) and thread < pattern.width()
   claim result
     or mistake.loom(pattern).crossing(thread, row) == Loom.intended(pattern).crossing(thread, row)

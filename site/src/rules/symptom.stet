@@ -21,6 +21,11 @@ pub fn Spot.on_line(self, direction: Direction, line: Size) -> Spot {
   if direction == :along { Spot { ..self, thread: line } } else { Spot { ..self, row: line } }
 }
 
+// The threads and the rows that she counts to get from one spot to the other.
+pub fn Spot.distance_to(self, other: Spot) -> Int {
+  (@thread - other.thread).abs() + (@row - other.row).abs()
+}
+
 pub table direction_of(mistake: Mistake) -> Direction {
   :wrong_frame(_, _) or :no_heddle(_) or :broken_heddle(_) or :snapped(_) => :along
   :crossed(_) or :swapped(_)                                  => :along

@@ -1,0 +1,81 @@
+// What the weaver can make out when she holds one picture against her cloth.
+import ../rules/loom { Crossing, Loom }
+import ../rules/mistake { Mistake }
+import ../rules/pattern { Pattern }
+import ../rules/symptom { Spot }
+import ./framing { Zoom, changes, patch_for }
+import ./patch { Patch }
+
+// A thread that's under the weft hardly shows, so its color only counts if nothing else differs.
+pub type Depth = face | beneath
+
+pub fn Depth.seen(self, loom: Loom, spot: Spot) -> Crossing? {
+  require spot.thread < loom.threads.size
+
+  crossing = loom.crossing(spot.thread, spot.row)
+  if self == :face and crossing is :weft_on_top(_) { none } else { crossing }
+}
+
+// A patch of cloth, and the crossing in it that she's to look at.
+pub data Look { patch: Patch, spot: Spot, depth: Depth } where patch.has(spot)
+
+pub fn Look.picture(self, loom: Loom) -> List<List<Crossing?>> {
+  Patch { threads, rows } = @patch
+  List.filled_by(threads.size(), right => {
+    List.filled_by(rows.size(), up => {
+      @depth.seen(loom, Spot { thread: threads.start + right, row: rows.start + up })
+    })
+  })
+}
+
+// The patch that a swatch shows. Its spot is her flaw, from which a second look is counted.
+pub fn look_at_swatch(swatch: Mistake, pattern: Pattern, pointed: Spot, zoom: Zoom) -> Look {
+  patch = patch_for(swatch, pattern, pointed, zoom)
+
+  // After a misstep all the later rows may be out of step, but she sees a flaw in the first.
+  flaw = changes(swatch, pattern, patch).min_by(change => {
+    (if swatch is :stumble(_) { change.row } else { 0 }, change.distance_to(pointed))
+  })
+
+  if flaw is some(spot) { return Look { patch, spot, depth: :face } }
+  looms = [swatch.loom(pattern), Loom.intended(pattern)]
+  spot = nearest_difference(pattern, looms, :beneath, patch, pointed)
+    else panic("a swatch has no flaw in it")
+  Look { patch, spot, depth: :beneath }
+}
+
+pub fn differ_at(looms: [Loom], depth: Depth, spot: Spot) -> Bool {
+  first = depth.seen(looms[0], spot)
+  looms[1..].any(loom => depth.seen(loom, spot) != first)
+}
+
+// The nearest crossing of the patch that isn't the same on all the looms. Of several, it's one in
+// the earliest row, since she may not have woven a later one yet.
+pub fn nearest_difference(
+  pattern: Pattern,
+  looms: [Loom],
+  depth: Depth,
+  patch: Patch,
+  from: Spot,
+) -> Spot? {
+  require patch.is_within(pattern) and Patch.whole(pattern).has(from)
+  claim if result is some(found) { patch.has(found) and differ_at(looms, depth, found) }
+  claim every spot: Spot {
+    if patch.has(spot) and differ_at(looms, depth, spot) {
+      result is some(found) and found.distance_to(from) <= spot.distance_to(from)
+    }
+  }
+
+  for distance in 0..pattern.width() + pattern.length() {
+    for row in patch.rows.start..patch.rows.end {
+      aside = distance - (row - from.row).abs()
+      if aside < 0 { continue }
+      for thread in [from.thread - aside, from.thread + aside] {
+        if not patch.threads.has(thread) { continue }
+        if differ_at(looms, depth, Spot { thread, row }) { return Spot { thread, row } }
+      }
+    }
+  }
+
+  none
+}
