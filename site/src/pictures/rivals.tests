@@ -1,0 +1,107 @@
+import ../rules/helpers { blocks, drawn_pattern, picture, spoiled, twill }
+import ../rules/loom { Misstep, Stumble }
+import ../rules/pattern { ties_of }
+import ../rules/samples { samples }
+import ../rules/symptom { Direction, fitting }
+import ./look { look_at_swatch }
+
+const middle = Spot { thread: 56, row: 14 }
+const along = Symptom { direction: :along, rhythm: none }
+const across = Symptom { direction: :across, rhythm: none }
+
+// A swatch's rivals, and the place of the second look.
+fn doubt(
+  pattern: Pattern,
+  symptom: Symptom,
+  swatch: Mistake,
+  pointed: Spot,
+  zoom: Zoom = :close,
+) -> (List<Mistake>, Spot?) {
+  seen = look_at_swatch(swatch, pattern, pointed, zoom)
+  rivals = rivals_of(Catalog(pattern), symptom, swatch, seen)
+  (rivals, next_look(pattern, rivals, seen.spot, zoom)?.spot)
+}
+
+test "a slip in one thread is a rival of one in each repeat, unless she can see that it isn't" {
+  (once, in_each) = (Mistake.wrong_frame(56, 1), Mistake.wrong_in_each_repeat(0, 1))
+  next_repeat = Spot { thread: 42, row: 13 }
+  expect doubt(samples[0], along, once, middle) == ([once, in_each], next_repeat)
+  expect doubt(samples[0], along, in_each, middle) == ([in_each, once], next_repeat)
+  expect doubt(samples[0], Symptom { ..along, rhythm: :once }, once, middle) == ([once], none)
+  expect doubt(samples[0], along, once, middle, zoom: :wide) == ([once], none)
+}
+
+test "in a pattern of blocks, the look is in the nearest other block" {
+  expect doubt(blocks(), across, :loose_tie(3, 3), Spot { thread: 12, row: 11 })
+    == ([:loose_tie(3, 3), :slack_frame(3), :moved_tie(3, 3, 7)], Spot { thread: 11, row: 24 })
+}
+
+test "there's no look between cloths that have the same fix" {
+  // Row 21 is the swatch's last, and the steps on both sides of it are on pedal 2.
+  missteps: List<Misstep> = [:skipped, :pressed(2), :doubled]
+  rivals = missteps.map(misstep => Mistake.stumble(Stumble { row: 21, misstep }))
+  expect doubt(samples[0], Symptom { ..across, rhythm: :once }, rivals[0], middle) == (rivals, none)
+}
+
+test "there's no look between mistakes that weave one cloth" {
+  expect doubt(samples[0], along, :no_heddle(56), middle, zoom: :wide)
+    == ([:no_heddle(56), :broken_heddle(56)], none)
+}
+
+test "cloths that only differ under the weft are told apart there" {
+  untied = Pattern { ..twill(), warp: [:red, :green, :pink], ties: ties_of([]) }
+  rivals: List<Mistake> = [:crossed(0), :crossed(1)]
+  look = next_look(untied, rivals, Spot { thread: 1, row: 0 }, :close) else panic("there's no look")
+  expect look.depth == :beneath and choices_at(look, rivals, untied).size == 2
+}
+
+fn face(mistake: Mistake, pattern: Pattern, patch: Patch) -> List<Text> {
+  rows = picture(mistake.loom(pattern), rows: patch.rows.end)[patch.rows.start..]
+  rows.map(row => Text(row[patch.threads.start..patch.threads.end]))
+}
+
+// Each thread and each step lasts several times as long, so that a swatch shows little of the
+// whole.
+fn in_blocks(pattern: Pattern, stretch: Int) -> Pattern {
+  Pattern {
+    ..pattern,
+    threading: pattern.threading.flat_map(frame => List.filled(stretch, frame)),
+    steps: pattern.steps.flat_map(pedal => List.filled(stretch, pedal)),
+  }
+}
+
+test "from any swatch whose face is like her cloth, her looks leave only her cloth or her fix" (
+  seed: u64,
+  at: u16,
+  direction: Direction,
+  zoom: Zoom,
+) {
+  set_time_limit(120s)
+  pattern = in_blocks(drawn_pattern(seed), 1 + Int(seed % 3))
+  pointed = Spot { thread: Int(at) % pattern.width(), row: Int(at) % pattern.length() }
+  (catalog, symptom, whole) =
+    (Catalog(pattern), Symptom { direction, rhythm: none }, Patch.whole(pattern))
+  candidates = fitting(catalog, symptom)
+  for pick in 0..min(3, candidates.size) {
+    swatch = candidates[(Int(at) + pick * 101) % candidates.size]
+    if spoiled(pattern, swatch.loom(pattern), :along).is_empty() { continue }
+    seen = look_at_swatch(swatch, pattern, pointed, zoom)
+    if seen.depth == :beneath { continue }
+    (shown, all) = (face(swatch, pattern, seen.patch), rivals_of(catalog, symptom, swatch, seen))
+    for truth in candidates.filter(truth => face(truth, pattern, seen.patch) == shown) {
+      var rivals = copy all
+      while next_look(pattern, rivals, seen.spot, zoom) is some(look) {
+        hers = face(truth, pattern, look.patch)
+        [choice] = choices_at(look, rivals, pattern)
+            .filter(choice => { face(choice[0], pattern, look.patch) == hers })
+          else panic("she can't choose")
+        expect choice.size < rivals.size
+        rivals = choice
+      }
+
+      expect rivals.has(truth)
+      expect rivals.all(rival => fix_for(rival, pattern) == fix_for(truth, pattern))
+        or rivals.all(rival => face(rival, pattern, whole) == face(truth, pattern, whole))
+    }
+  }
+}
