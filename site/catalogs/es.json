@@ -47,6 +47,14 @@
   "site/src/finder/comparing.Say.which_swatch: Which swatch matches your cloth?": "¿Qué muestra es igual a su tela?",
   "site/src/finder/comparing.Say.wide: Wide": "De lejos",
   "site/src/finder/comparing.Say.zoom: Size of the swatches": "Tamaño de las muestras",
+  "site/src/finder/looking.Say.flawed: A flaw here too": "Aquí también hay falla",
+  "site/src/finder/looking.Say.her_flaw: Your flaw": "Su falla",
+  "site/src/finder/looking.Say.more: and {count} more": "y {count} más",
+  "site/src/finder/looking.Say.none_matches: No picture matches": "Ninguna imagen es igual",
+  "site/src/finder/looking.Say.practice: The practice cloth at this place": "La tela de práctica en este lugar",
+  "site/src/finder/looking.Say.sound: No other flaw here": "Aquí no hay otra falla",
+  "site/src/finder/looking.Say.which: Which picture matches your cloth at this place?": "¿Qué imagen es igual a su tela en este lugar?",
+  "site/src/finder/looking.Say.why: Other mistakes look the same in that swatch, so take a second look.": "Otros errores se ven igual en esa muestra, así que mire otra parte de la tela.",
   "site/src/finder/mending.Say.after: After the fix": "Después del arreglo",
   "site/src/finder/mending.Say.done: Look for another flaw": "Buscar otra falla",
   "site/src/finder/mending.Say.each_thread: The way to each thread": "Cómo llegar a cada hilo",
@@ -194,10 +202,13 @@
   "site/src/words/fixes.Say.uncross: Uncross threads {left} and {right}": "Descruce los hilos {left} y {right}",
   "site/src/words/fixes.Say.untie: Untie pedal {pedal} from frame {frame}": "Desamarre el pedal {pedal} del marco {frame}",
   "site/src/words/fixes.Say.with_neighbor: You need that thread and its {is_left, select, true {left} other {right}} neighbor.": "Necesita ese hilo y su vecino de la {is_left, select, true {izquierda} other {derecha}}.",
+  "site/src/words/places.Say.after: Look at thread {thread}, {rows, plural, one {one row} other {# rows}} after your flaw, toward the reed.": "Mire el hilo {thread}, {rows, plural, one {una pasada} other {# pasadas}} después de su falla, hacia el peine.",
+  "site/src/words/places.Say.before: Look at thread {thread}, {rows, plural, one {one row} other {# rows}} before your flaw, toward your bench.": "Mire el hilo {thread}, {rows, plural, one {una pasada} other {# pasadas}} antes de su falla, hacia su banco.",
   "site/src/words/places.Say.color: {yarn, select, white {white} yellow {yellow} orange {orange} red {red} pink {pink} purple {purple} indigo {indigo} turquoise {turquoise} green {green} brown {brown} other {black}}": "{yarn, select, white {blanco} yellow {amarillo} orange {anaranjado} red {rojo} pink {rosado} purple {morado} indigo {añil} turquoise {turquesa} green {verde} brown {café} other {negro}}",
   "site/src/words/places.Say.end: {is_front, select, true {front} other {back}}": "{is_front, select, true {adelante} other {atrás}}",
   "site/src/words/places.Say.from_edge: {count, plural, one {Take the first thread at the {side} edge.} other {Count # threads in from the {side} edge.}}": "{count, plural, one {Tome el primer hilo de la orilla {side}.} other {Cuente # hilos desde la orilla {side}.}}",
   "site/src/words/places.Say.from_stripe: In {stripe}, {count, plural, one {take the first thread on} other {count # threads from}} its {side} side.": "En {stripe}, {count, plural, one {tome el primer hilo} other {cuente # hilos}} empezando por su {side}.",
+  "site/src/words/places.Say.level: Look at thread {thread}, level with your flaw.": "Mire el hilo {thread}, a la altura de su falla.",
   "site/src/words/places.Say.nth_stripe: the {number, selectordinal, one {#st} two {#nd} few {#rd} other {#th}} {color} stripe from the {side}": "la {number}.ª franja de color {color} desde la {side}",
   "site/src/words/places.Say.only_stripe: the {color} stripe": "la franja de color {color}",
   "site/src/words/places.Say.side: {is_left, select, true {left} other {right}}": "{is_left, select, true {izquierda} other {derecha}}",

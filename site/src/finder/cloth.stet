@@ -20,7 +20,11 @@ table Say                     | text: Literal? {
 Say is translated
 
 pub view Cloth() {
-  live chosen = if search.stage is :at_loom(visit) { some(visit.swatch) } else { none }
+  live chosen = match search.stage {
+    :looking(visit, _) | :at_loom(visit) => some(visit.chosen(search.pattern))
+    else => none
+  }
+
   live patch = match @chosen {
     some(mistake) if practice.hidden is none => page_for(mistake, search.pattern, search.spot)
     else => page_at(search.spot, search.pattern)

@@ -11,7 +11,7 @@ import ../words/causes { cause }
 import ./pointer { Pointer }
 import ./practice
 import ./question { Question }
-import ./search { Visit }
+import ./search
 
 table Say           | text: Literal? {
   which_swatch      | `Which swatch matches your cloth?`
@@ -55,7 +55,7 @@ pub view Comparison(symptom: Symptom) {
           <Candidate
             group={group}
             direction={symptom.direction}
-            on.choose={search.go_to(:at_loom(Visit { symptom, swatch: group[0] }))}
+            on.choose={search.choose_swatch(symptom, group[0], @zoom)}
           />
         }
       </div>
@@ -99,7 +99,7 @@ view Viewing() {
 view Candidate(group: List<Mistake>, direction: Direction, on.choose) {
   live patch = patch_for(group[0], search.pattern, search.spot, @zoom)
 
-  is_rejected = search.rejected.has(group[0])
+  is_rejected = group.any(mistake => search.rejected.has(mistake))
 
   <button class="choice plain" class.rejected={is_rejected} on.click={on.choose()}>
     <FlawedSwatch pattern={search.pattern} mistake={group[0]} direction={direction} patch={@patch}/>

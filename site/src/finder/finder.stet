@@ -4,6 +4,7 @@ import ./asking { DirectionQuestion, RhythmQuestion }
 import ./checking { LoomCheck }
 import ./cloth { Cloth }
 import ./comparing { Comparison }
+import ./looking { SecondLook }
 import ./mending { Mending }
 import ./practice
 import ./practicing { Solved }
@@ -27,12 +28,13 @@ view CurrentStage() {
     :asking_direction => <DirectionQuestion/>
     :asking_rhythm(direction) => <RhythmQuestion direction={direction}/>
     :comparing(symptom) => <Comparison symptom={symptom}/>
+    :looking(visit, look) => <SecondLook visit={visit} look={look}/>
     :at_loom(visit) => <AtLoom visit={visit}/>
   }
 }
 
 view AtLoom(visit: Visit) {
-  live remaining = suspects(search.catalog, visit.swatch, visit.findings)
+  live remaining = suspects(search.catalog, visit.chosen(search.pattern), visit.findings)
 
   match advise(search.pattern, @remaining) {
     :look(check) => <LoomCheck suspects={@remaining} check={check}/>

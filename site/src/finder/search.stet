@@ -1,27 +1,50 @@
 // How far the weaver has got in her search for one flaw.
 import ../patterns/shelf
+import ../pictures/framing { Zoom }
+import ../pictures/look { Look, look_at_swatch }
+import ../pictures/rivals { next_look, rivals_of }
 import ../rules/catalog { Catalog }
-import ../rules/inquiry { Finding }
+import ../rules/inquiry { Finding, still_standing }
 import ../rules/mistake { Mistake }
 import ../rules/pattern { Pattern }
 import ../rules/symptom { Direction, Spot, Symptom }
 
 const swatches_at_a_time = 12
 
-pub type Stage = asking_direction | asking_rhythm(Direction) | comparing(Symptom) | at_loom(Visit)
+pub type Stage =
+  | asking_direction
+  | asking_rhythm(Direction)
+  | comparing(Symptom)
+  | looking(Visit, Look)
+  | at_loom(Visit)
 
-// The swatch that she took to the loom, and what she has found there so far.
-pub data Visit { symptom: Symptom, swatch: Mistake, findings: List<Finding> = [] }
+// The swatch that she took, and what she has seen since, in her cloth and then on the loom.
+pub data Visit {
+  symptom: Symptom,
+  zoom: Zoom,
+  swatch: Look,
+  rivals: List<Mistake>,                    // These have every picture that she has chosen.
+  looks: List<(Look, List<Mistake>)> = [],  // Each has the rivals that there were before it.
+  findings: List<Finding> = [],
+}
 
-// Where Back leads. At the loom, it takes back one finding at a time.
+// A mistake that weaves the cloth that the search is going on with.
+pub fn Visit.chosen(self, pattern: Pattern) -> Mistake {
+  still_standing(pattern, @rivals, @findings)[0]
+}
+
+// Where Back leads. It takes back one finding or one look at a time.
 pub fn Stage.before(self) -> Stage? {
   match self {
     :asking_direction => none
     :asking_rhythm(_) => :asking_direction
     :comparing(symptom) => :asking_rhythm(symptom.direction)
-    :at_loom(visit) if visit.findings.is_empty() => :comparing(visit.symptom)
-    :at_loom(visit) =>
+    :at_loom(visit) if not visit.findings.is_empty() =>
       :at_loom(Visit { ..visit, findings: visit.findings[..visit.findings.size - 1] })
+    :looking(visit, _) | :at_loom(visit) => {
+      (look, rivals) = visit.looks.last() else return :comparing(visit.symptom)
+      :looking(Visit { ..visit, rivals, looks: visit.looks[..visit.looks.size - 1] }, look)
+    }
   }
 }
 
@@ -32,7 +55,8 @@ pub var stage = Stage.asking_direction
 pub var spot = middle_of(shelf.last_used())
 pub var swatches_shown: Size = swatches_at_a_time
 
-// The swatches that turned out not to agree with the loom. They can still be chosen again.
+// A mistake from each cloth that turned out not to agree with the loom. It can still be chosen
+// again.
 pub var rejected = List<Mistake>()
 
 pub live pattern = @catalog.pattern
@@ -64,6 +88,23 @@ pub fn point_at(next: Spot) {
 
 pub fn show_more() { @swatches_shown += swatches_at_a_time }
 
+pub fn choose_swatch(symptom: Symptom, mistake: Mistake, zoom: Zoom) {
+  swatch = look_at_swatch(mistake, @pattern, @spot, zoom)
+  go_on(Visit { symptom, zoom, swatch, rivals: rivals_of(@catalog, symptom, mistake, swatch) })
+}
+
+pub fn choose_picture(rivals: List<Mistake>) {
+  :looking(visit, look) = @stage else return
+  go_on(Visit { ..visit, rivals, looks: visit.looks + [(look, visit.rivals)] })
+}
+
+fn go_on(visit: Visit) {
+  match next_look(@pattern, visit.rivals, visit.swatch.spot, visit.zoom) {
+    some(look) => go_to(:looking(visit, look))
+    none => go_to(:at_loom(visit))
+  }
+}
+
 pub fn record(finding: Finding) {
   :at_loom(visit) = @stage else return
   go_to(:at_loom(Visit { ..visit, findings: visit.findings + [finding] }))
@@ -71,6 +112,6 @@ pub fn record(finding: Finding) {
 
 pub fn reject_swatch() {
   :at_loom(visit) = @stage else return
-  @rejected.push_unique(visit.swatch)
+  @rejected.push_unique(visit.chosen(@pattern))
   go_to(:comparing(visit.symptom))
 }

@@ -48,6 +48,7 @@ fn steps_before(stage: Stage) -> List<Done> {
     :asking_direction => return []
     :asking_rhythm(direction) => (direction_name(direction), :asking_direction)
     :comparing(symptom) => (rhythm_name(symptom), :asking_rhythm(symptom.direction))
+    :looking(visit, _) => return steps_before(:comparing(visit.symptom))
     :at_loom(visit) => (say(:swatch), :comparing(visit.symptom))
   }
 

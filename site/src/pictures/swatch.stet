@@ -1,7 +1,7 @@
 import ../rules/loom { Loom }
 import ../rules/mistake { Mistake }
 import ../rules/pattern { Pattern }
-import ../rules/symptom { Direction, direction_of, lines_of, lines_running }
+import ../rules/symptom { Direction, Spot, direction_of, lines_of, lines_running }
 import ./patch { Patch, cell }
 import ./weave { Weave }
 
@@ -29,11 +29,22 @@ pub view FlawedSwatch(pattern: Pattern, mistake: Mistake, direction: Direction, 
   <Swatch pattern={pattern} loom={@loom} patch={patch} marks={@marks}/>
 }
 
-// A piece of any loom's cloth. The styles decide when the veil dims all but the marked lines.
-pub view Swatch(pattern: Pattern, loom: Loom, patch: Patch, marks: Marks = Marks {}) {
+// A piece of any loom's cloth. The styles decide when the veil dims all but the marked lines. A
+// spot gets arrows on both its thread and its row.
+pub view Swatch(
+  pattern: Pattern,
+  loom: Loom,
+  patch: Patch,
+  marks: Marks = Marks {},
+  spot: Spot? = none,
+) {
   live lines = marks.lines.filter(line => patch.lines(marks.direction).has(line))
 
   (width, height) = (patch.width(), patch.height())
+  pointers = match spot {
+    some(at) => arrows(patch, :along, at.thread) + arrows(patch, :across, at.row)
+    none => @lines.map(line => arrows(patch, marks.direction, line)).join("")
+  }
 
   <svg
     class="swatch"
@@ -46,7 +57,7 @@ pub view Swatch(pattern: Pattern, loom: Loom, patch: Patch, marks: Marks = Marks
         <path class="veil" fill-rule="evenodd" d={veil(patch, marks.direction, @lines)}/>
       }
     </svg>
-    <path class="arrows" d={@lines.map(line => arrows(patch, marks.direction, line)).join("")}/>
+    <path class="arrows" d={pointers}/>
   </svg>
 }
 

@@ -14,6 +14,11 @@ pub type Advice = look(Check) | mend(Fix) | nothing_fits
 
 pub fn Finding.fits(self, loom: Loom) -> Bool { @check.sight(loom) == @sight }
 
+// Those of the mistakes that fit all that she has found.
+pub fn still_standing(pattern: Pattern, mistakes: [Mistake], findings: [Finding]) -> List<Mistake> {
+  mistakes.filter(mistake => findings.all(finding => finding.fits(mistake.loom(pattern))))
+}
+
 // The mistakes that are still suspected. Only a finding can clear one that weaves the swatch.
 pub fn suspects(catalog: Catalog, swatch: Mistake, findings: [Finding]) -> List<Mistake> {
   require swatch.is_possible(catalog.pattern)
@@ -27,9 +32,7 @@ pub fn suspects(catalog: Catalog, swatch: Mistake, findings: [Finding]) -> List<
         and findings.all(finding => finding.fits(mistake.loom(catalog.pattern))))
   }
 
-  lookalikes(catalog, swatch).filter(mistake => {
-    findings.all(finding => finding.fits(mistake.loom(catalog.pattern)))
-  })
+  still_standing(catalog.pattern, lookalikes(catalog, swatch), findings)
 }
 
 // Says what to do next. A fix is only advised once no check can tell the suspects apart.

@@ -54,11 +54,11 @@ pub table Phrase       | english: Str                                | spanish: 
   reweave              | `Weave again from row {row}`                | `Vuelva a tejer desde la pasada {row}`
 
   // The place for a second look.
-  look_level | `Look at thread {thread}, level with your flaw.` | `Mire el hilo {thread}, a la altura de su falla.`
-  look_row_before | `Look at thread {thread}, one row before your flaw, toward your bench.` | `Mire el hilo {thread}, una pasada antes de su falla, hacia su banco.`
-  look_before | `Look at thread {thread}, {count} rows before your flaw, toward your bench.` | `Mire el hilo {thread}, {count} pasadas antes de su falla, hacia su banco.`
-  look_row_after | `Look at thread {thread}, one row after your flaw, toward the reed.` | `Mire el hilo {thread}, una pasada después de su falla, hacia el peine.`
-  look_after | `Look at thread {thread}, {count} rows after your flaw, toward the reed.` | `Mire el hilo {thread}, {count} pasadas después de su falla, hacia el peine.`
+  look_level           | `Look at thread {thread}, level with your flaw.` | `Mire el hilo {thread}, a la altura de su falla.`
+  look_row_before      | `Look at thread {thread}, one row before your flaw, toward your bench.` | `Mire el hilo {thread}, una pasada antes de su falla, hacia su banco.`
+  look_before          | `Look at thread {thread}, {count} rows before your flaw, toward your bench.` | `Mire el hilo {thread}, {count} pasadas antes de su falla, hacia su banco.`
+  look_row_after       | `Look at thread {thread}, one row after your flaw, toward the reed.` | `Mire el hilo {thread}, una pasada después de su falla, hacia el peine.`
+  look_after           | `Look at thread {thread}, {count} rows after your flaw, toward the reed.` | `Mire el hilo {thread}, {count} pasadas después de su falla, hacia el peine.`
 
   // The checks on the loom.
   ask_thread           | `Where does thread {thread} go?`            | `¿Por dónde va el hilo {thread}?`

@@ -1,7 +1,8 @@
 // Words for a pattern's colors and sizes, and for the way to a thread, a pedal or a frame.
 import messages
-import ../rules/bearing { Bearing, Stripe, count_to }
+import ../rules/bearing { Bearing, Stripe, bearing_of, count_to }
 import ../rules/pattern { Frame, Pattern, Pedal }
+import ../rules/symptom { Spot }
 import ../rules/yarn { Yarn }
 
 table Say                                       | text: Literal? {
@@ -14,6 +15,9 @@ table Say                                       | text: Literal? {
   from_stripe(count: Int, side: Text, stripe: Text) | `In {stripe}, {count, plural, one {take the first thread on} other {count # threads from}} its {side} side.`
   to_pedal(pedal: Int, number: Int, side: Text) | `Pedal {pedal} is the {number, selectordinal, one {#st} two {#nd} few {#rd} other {#th}} from the {side}.`
   to_frame(frame: Int, number: Int, end: Text)  | `Frame {frame} is the {number, selectordinal, one {#st} two {#nd} few {#rd} other {#th}} from the {end}.`
+  level(thread: Int)                            | `Look at thread {thread}, level with your flaw.`
+  before(thread: Int, rows: Int)                | `Look at thread {thread}, {rows, plural, one {one row} other {# rows}} before your flaw, toward your bench.`
+  after(thread: Int, rows: Int)                 | `Look at thread {thread}, {rows, plural, one {one row} other {# rows}} after your flaw, toward the reed.`
   sizes(threads: Int, frames: Int, pedals: Int) | `{threads} threads · {frames} frames · {pedals} pedals`
 }
 
@@ -38,6 +42,21 @@ pub fn way_to_thread(pattern: Pattern, bearing: Bearing) -> Text {
   }
 
   say(:from_stripe(bearing.count.number, side, stripe_name(pattern, bearing.stripe)))
+}
+
+// Her cloth has no row numbers, so the row is counted from her flaw.
+pub fn way_to_spot(pattern: Pattern, flaw: Spot, spot: Spot) -> Text {
+  (thread, rows) = (spot.thread + 1, spot.row - flaw.row)
+  place = say(
+    if rows == 0 {
+      :level(thread)
+    } else if rows < 0 {
+      :before(thread, -rows)
+    } else {
+      :after(thread, rows)
+    }
+  )
+  "{place} {way_to_thread(pattern, bearing_of(pattern.warp, spot.thread))}"
 }
 
 pub fn way_to_pedal(pattern: Pattern, pedal: Pedal) -> Text {
