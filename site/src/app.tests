@@ -33,6 +33,9 @@ test "every screen fits a phone" {
     "Just once",
     css(".cause", text: "Threads 56 and 57 are crossed"),
     css(".sights > :first-child"),
+    "Just once",
+    "I can’t tell",
+    css(".cause", text: "Thread 57 is on frame 2, not 1"),
     "Patterns",
     "Change Rombos",
   ]

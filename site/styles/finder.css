@@ -103,15 +103,14 @@ figcaption { font-family: var(--font-heading); font-weight: 700; text-align: cen
   font-size: 0.75rem;
 }
 
-.reference .arrows { fill: var(--muted-foreground) }
+.reference .arrows, .her-flaw .arrows { fill: var(--muted-foreground) }
 .cause { font-size: 0.875rem; font-weight: 400; line-height: 1.3 }
 .cause + .cause { margin-top: 0.125rem; padding-top: 0.25rem; border-top: 1px dashed var(--line) }
 
 /* A second look at her cloth. */
 .looks { grid-template-columns: repeat(auto-fill, minmax(min(45%, 15rem), 1fr)) }
 .looks.far { grid-template-columns: repeat(auto-fill, minmax(min(100%, 19rem), 1fr)) }
-.looks .scene { align-content: start; padding: 0.5rem }
-.her-flaw { border-color: transparent; background: none }
+.looks > figure { padding: 0.5rem }
 
 /* Checking on the loom. */
 .lead { margin: 0 0 -0.75rem; color: var(--mark); font-size: 0.9rem; font-weight: 600 }

@@ -37,7 +37,7 @@ pub view SecondLook(visit: Visit, look: Look) {
 
   // The key keeps a double press from answering the next look too.
   <div class="choices looks" class.far={visit.zoom == :wide} key={look.spot}>
-    <figure class="scene her-flaw">
+    <figure class="her-flaw">
       <Picture loom={visit.rivals[0].loom(pattern)} look={visit.swatch}/>
       <figcaption>{say(:her_flaw)}</figcaption>
     </figure>

@@ -1,5 +1,6 @@
 import test_tabs { BrowserTab, css, open_tab }
-import ../helpers { choose, cloth_in, compare }
+import ../helpers { choose, cloth_in, compare, open_with }
+import ../rules/helpers as rule_helpers { blocks }
 
 with test_tabs
 
@@ -46,4 +47,113 @@ test "a swatch that's the same picture as another leads to a second look, and th
   expect tab.texts(css(".question > *")) == second_look
   tab.click("Back")
   expect heading(tab) == "Which swatch matches your cloth?"
+}
+
+// Chooses the picture that has this under it.
+fn pick(tab: BrowserTab, words: Str) { tab.click(css(".looks :is(strong, small)", text: words)) }
+
+test "there's no second look if her answer or a wide swatch has ruled the other out" {
+  tab = comparing("Along the cloth", each("Just once", "I can’t tell"))
+  if tab.is_visible("I can’t tell") { tab.click("Wide") }
+  choose(tab, once)
+  expect heading(tab) == "Move thread 57 to frame 1"
+}
+
+test "a row is counted from her flaw" {
+  tab = comparing("Across the cloth", "I can’t tell")
+  choose(tab, "Row 15 was woven with pedal 2, not 1")
+  expect tab.texts(css(".question p")) == [
+    "Look at thread 57, 14 rows before your flaw, toward your bench. In the green stripe, count 7 threads from its left side.",
+  ]
+  expect tab.texts(css(".looks :is(strong, small)")) == [
+    "No other flaw here",
+    "Row 15 was woven with pedal 2, not 1",
+    "A flaw here too",
+    "Step 1 is always woven with pedal 2, not 1",
+  ]
+  pick(tab, "No other flaw here")
+  expect heading(tab) == "Weave again from row 15"
+  tab.click("Back")
+  pick(tab, "A flaw here too")
+  expect heading(tab) == "Press pedal 1 at step 1"
+}
+
+const lost_tie = "Pedal 4 has lost its tie to frame 4"
+
+fn in_blocks() -> BrowserTab {
+  tab = open_with(blocks())
+  compare(tab, "Across the cloth", "I can’t tell")
+  tab.type("Thread", "13")
+  tab.type("Row", "12")
+  choose(tab, lost_tie)
+  tab
+}
+
+test "she looks again while her choice stands for several cloths, and Back undoes one look" {
+  tab = in_blocks()
+  first_look = tab.screen()
+  expect tab.has_text(css(".question"), "Look at thread 12, 13 rows after your flaw")
+  pick(tab, "Frame 4 hangs slack, and never rises")
+  expect heading(tab) == "Hang frame 4 again"
+  tab.click("Back")
+
+  pick(tab, lost_tie)
+  expect tab.has_text(css(".question"), "Look at thread 28, level with your flaw.")
+  pick(tab, lost_tie)
+  expect heading(tab) == "Tie pedal 4 to frame 4"
+  tab.click("Back")
+  pick(tab, "Pedal 4 is tied to frame 8, not 4")
+  expect heading(tab) == "Move pedal 4’s tie from frame 8 to frame 4"
+
+  for _ in 0..2 { tab.click("Back") }
+  expect tab.screen() == first_look
+}
+
+test "a double click answers only one look" {
+  tab = in_blocks()
+  tab.double_click(css(".looks > button:nth-of-type(1)"))
+  expect tab.has_text(css(".question"), "Look at thread 28, level with your flaw.")
+}
+
+test "if no picture matches, she's back at the swatches, with none marked" {
+  tab = in_blocks()
+  expect tab.texts(css(".trail [aria-current]")) == ["Swatch"]
+  pick(tab, lost_tie)
+  tab.click("No picture matches")
+  expect heading(tab) == "Which swatch matches your cloth?"
+  expect tab.texts(css(".slider b")) == ["13", "12"] and tab.count(css(".rejected")) == 0
+}
+
+test "the large picture, and the mark for what she can't find, follow the cloth that she chose" {
+  tab = comparing("Along the cloth", "I can’t tell")
+  choose(tab, once)
+  one_thread = cloth_in(tab, "#cloth")
+  tab.click("Back")
+  choose(tab, in_each_repeat)
+  expect cloth_in(tab, "#cloth") != one_thread
+  pick(tab, once)
+  expect cloth_in(tab, "#cloth") == one_thread
+  tab.click("That isn’t what I find")
+  expect tab.texts(css(".rejected .cause")) == [once]
+}
+
+test "in practice she's shown the practice cloth at the place of the look" {
+  set_time_limit(120s)
+  tab = open_tab("/")
+  var seen = Set<List<Text>>()
+  for _ in 0..8 {
+    tab.click("Practice on a hidden mistake")
+    compare(tab, "Along the cloth", "I can’t tell")
+    tab.type("Thread", "43")
+    tab.type("Row", "14")
+    hers = cloth_in(tab, ".reference")
+    tab.type("Thread", "57")
+    choose(tab, once)
+    expect cloth_in(tab, ".practice-cloth") == hers
+    seen.add(hers)
+    tab.click("Stop practicing")
+  }
+
+  // Some of the hidden mistakes have to show there, or sound cloth would do.
+  expect seen.size > 1
 }

@@ -7,6 +7,20 @@ with test_tabs
 // shows. It's false if that swatch only looked right in the patch that was shown.
 fn try_swatch(tab: BrowserTab, swatch: Str) -> Bool {
   tab.click(css(swatch))
+  while tab.count(css(".practice-cloth")) == 1 {
+    pictures = List.filled_by(tab.count(css(".looks > button")), at => {
+      ".looks > button:nth-of-type({at + 1})"
+    })
+
+    hers = cloth_in(tab, ".practice-cloth")
+    picture = pictures.first_where(picture => cloth_in(tab, picture) == hers) else {
+      tab.click("No picture matches")
+      return false
+    }
+
+    tab.click(css(picture))
+  }
+
   while tab.count(css(".practice-loom")) == 1 {
     seen = tab.texts(css(".practice-loom p")).join("")
     if tab.count(role(:button, seen)) == 0 {
