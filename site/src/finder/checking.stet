@@ -17,16 +17,17 @@ table Say         | text: Literal? {
 
 Say is translated
 
-pub view LoomCheck(suspects: List<Mistake>, check: Check) {
-  pattern = search.pattern
+// She may also see what one of the `others` would show.
+pub view LoomCheck(suspects: List<Mistake>, others: List<Mistake>, check: Check) {
+  (pattern, possible) = (search.pattern, suspects + others)
 
   <p class="lead">{say(:why(suspects.size))}</p>
   <Question title={question_for(check)} hint={how_to_check(pattern, check)}/>
   <div class="choices sights">
     <PracticeSight check={check}/>
-    for sight in expected_sights(pattern, suspects, check) key sight {
+    for sight in expected_sights(pattern, possible, check) key sight {
       finding = Finding { check, sight }
-      fitting = suspects.filter(mistake => finding.fits(mistake.loom(pattern)))
+      fitting = possible.filter(mistake => finding.fits(mistake.loom(pattern)))
       <button class="choice plain" aria-label={describe(sight)} on.click={search.record(finding)}>
         <LoomPart pattern={pattern} loom={fitting[0].loom(pattern)} check={check}/>
         <span>

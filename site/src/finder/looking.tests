@@ -1,6 +1,7 @@
 import test_tabs { BrowserTab, css, open_tab }
 import ../helpers { choose, cloth_in, compare, open_with }
-import ../rules/helpers as rule_helpers { blocks }
+import ../rules/helpers as rule_helpers { blocks, twill }
+import ../rules/pattern { Pattern, ties_of }
 
 with test_tabs
 
@@ -107,6 +108,41 @@ test "she looks again while her choice stands for several cloths, and Back undoe
 
   for _ in 0..2 { tab.click("Back") }
   expect tab.screen() == first_look
+}
+
+// Frames 2 and 3 always rise together, and so does frame 4 in the first block of rows.
+fn with_twin_frames() -> BrowserTab {
+  tab = open_with(Pattern {
+    ..twill(),
+    threading: [0, 1],
+    ties: ties_of([[0], [1, 2, 3], [0, 3], [1, 2]]),
+    steps: List.filled_by(48, at => at / 24 * 2 + at % 2),
+  })
+
+  compare(tab, "Along the cloth", "Just once")
+  tab.type("Thread", "3")
+  tab.type("Row", "9")
+  tab
+}
+
+test "she isn't asked to look if all the mistakes have one fix, and the fix names them all" {
+  tab = with_twin_frames()
+  choose(tab, "Thread 3 is on frame 4, not 1")
+  expect heading(tab) == "Move thread 3 to frame 1"
+  expect tab.texts(css(".others")) == [
+    "The same fix also undoes these, which look just like it: Thread 3 is on frame 2, not 1. Thread 3 is on frame 3, not 1.",
+  ]
+}
+
+test "if such a swatch still needs a check, what she sees is offered whichever mistake is hers" {
+  frame = each(2, 3, 4)
+  tab = with_twin_frames()
+  choose(tab, "Thread 3 is on frame 2, not 1")
+  expect heading(tab) == "Where does thread 3 go?"
+  tab.click("The red thread runs straight to a heddle on frame {frame}")
+  expect tab.texts(css(".question > *"))
+    == ["Move thread 3 to frame 1", "Thread 3 is on frame {frame}, not 1."]
+  expect tab.count(css(".others")) == 0
 }
 
 test "a double click answers only one look" {

@@ -21,6 +21,7 @@ import ./search
 table Say              | text: Literal? {
   found                | `Here is the fix.`
   same_fix(count: Int) | `{count} mistakes weave this cloth and leave no trace on the loom. One fix undoes any of them.`
+  others(causes: Text) | `The same fix also undoes these, which look just like it: {causes}`
   now                  | `What you should find`
   after                | `After the fix`
   restored(count: Int) | `With this fix, the loom weaves all {count, number} crossings as intended.`
@@ -32,7 +33,7 @@ table Say              | text: Literal? {
 
 Say is translated
 
-pub view Mending(suspects: List<Mistake>, fix: Fix) {
+pub view Mending(suspects: List<Mistake>, others: List<Mistake>, fix: Fix) {
   pattern = search.pattern
   mistake = suspects.first_where(suspect => fix_for(suspect, pattern) == fix)
     else panic("the fix is for no suspect")
@@ -43,10 +44,10 @@ pub view Mending(suspects: List<Mistake>, fix: Fix) {
       <p class="lead">
         {say(if suspects.size == 1 { :found } else { :same_fix(suspects.size) })}
       </p>
-      <Question
-        title={title_of(pattern, fix)}
-        hint={suspects.map(suspect => "{cause(pattern, suspect)}.").join(" ")}
-      />
+      <Question title={title_of(pattern, fix)} hint={causes_of(suspects)}/>
+      if not others.is_empty() {
+        <p class="muted others">{say(:others(causes_of(others)))}</p>
+      }
       <Instructions fix={fix}/>
       <p class="restored">
         <Icon name={icons.circle_check}/>
@@ -70,6 +71,10 @@ pub view Mending(suspects: List<Mistake>, fix: Fix) {
       fix={fix}
     />
   </div>
+}
+
+fn causes_of(mistakes: [Mistake]) -> Text {
+  mistakes.map(mistake => "{cause(search.pattern, mistake)}.").join(" ")
 }
 
 view Instructions(fix: Fix) {
