@@ -11,6 +11,7 @@ pub type Depth = face | beneath
 
 pub fn Depth.seen(self, loom: Loom, spot: Spot) -> Crossing? {
   require spot.thread < loom.threads.size
+  claim never panics
 
   crossing = loom.crossing(spot.thread, spot.row)
   if self == :face and crossing is :weft_on_top(_) { none } else { crossing }
@@ -19,13 +20,22 @@ pub fn Depth.seen(self, loom: Loom, spot: Spot) -> Crossing? {
 // A patch of cloth, and the crossing in it that she's to look at.
 pub data Look { patch: Patch, spot: Spot, depth: Depth } where patch.has(spot)
 
-pub fn Look.picture(self, loom: Loom) -> List<List<Crossing?>> {
-  Patch { threads, rows } = @patch
-  List.filled_by(threads.size(), right => {
-    List.filled_by(rows.size(), up => {
-      @depth.seen(loom, Spot { thread: threads.start + right, row: rows.start + up })
-    })
-  })
+// Whether two looms give the same picture.
+pub fn Look.is_alike(self, a: Loom, b: Loom) -> Bool {
+  require @patch.threads.end <= min(a.threads.size, b.threads.size)
+  claim never panics
+  claim result == every spot: Spot {
+    if @patch.has(spot) { @depth.seen(a, spot) == @depth.seen(b, spot) }
+  }
+
+  for thread in @patch.threads.start..@patch.threads.end {
+    for row in @patch.rows.start..@patch.rows.end {
+      spot = Spot { thread, row }
+      if @depth.seen(a, spot) != @depth.seen(b, spot) { return false }
+    }
+  }
+
+  true
 }
 
 // The patch that a swatch shows. Its spot is her flaw, from which a second look is counted.
@@ -45,6 +55,11 @@ pub fn look_at_swatch(swatch: Mistake, pattern: Pattern, pointed: Spot, zoom: Zo
 }
 
 pub fn differ_at(looms: [Loom], depth: Depth, spot: Spot) -> Bool {
+  require looms.size > 0 and looms.all(loom => spot.thread < loom.threads.size)
+  claim never panics
+  claim result
+    == any at in 0..looms.size { depth.seen(looms[at], spot) != depth.seen(looms[0], spot) }
+
   first = depth.seen(looms[0], spot)
   looms[1..].any(loom => depth.seen(loom, spot) != first)
 }
@@ -58,6 +73,7 @@ pub fn nearest_difference(
   patch: Patch,
   from: Spot,
 ) -> Spot? {
+  require looms.size > 0 and looms.all(loom => loom.threads.size == pattern.width())
   require patch.is_within(pattern) and Patch.whole(pattern).has(from)
   claim if result is some(found) { patch.has(found) and differ_at(looms, depth, found) }
   claim every spot: Spot {
@@ -67,7 +83,17 @@ pub fn nearest_difference(
   }
 
   for distance in 0..pattern.width() + pattern.length() {
+    invariant every spot: Spot {
+      if patch.has(spot) and spot.distance_to(from) < distance { not differ_at(looms, depth, spot) }
+    }
+
     for row in patch.rows.start..patch.rows.end {
+      invariant every spot: Spot {
+        if patch.has(spot) and spot.distance_to(from) == distance and spot.row < row {
+          not differ_at(looms, depth, spot)
+        }
+      }
+
       aside = distance - (row - from.row).abs()
       if aside < 0 { continue }
       for thread in [from.thread - aside, from.thread + aside] {

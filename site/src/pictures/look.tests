@@ -25,11 +25,11 @@ test "the color of a thread under the weft only counts if the swatch has no othe
   (crossed, intended) = (Mistake.crossed(3).loom(untied), Loom.intended(untied))
   corner = Spot { thread: 0, row: 0 }
   on_the_face = look_at_swatch(:snapped(1), untied, corner, :close)
-  expect on_the_face.picture(crossed) == on_the_face.picture(intended)
+  expect on_the_face.is_alike(crossed, intended)
 
   beneath = look_at_swatch(:crossed(3), untied, corner, :close)
   expect beneath.spot == Spot { thread: 3, row: 0 }
-  expect beneath.picture(crossed) != beneath.picture(intended)
+  expect not beneath.is_alike(crossed, intended)
 }
 
 test "wherever she points, every flaw's swatch has a spoiled crossing to count from" (

@@ -16,6 +16,14 @@ pub fn Finding.fits(self, loom: Loom) -> Bool { @check.sight(loom) == @sight }
 
 // Those of the mistakes that fit all that she has found.
 pub fn still_standing(pattern: Pattern, mistakes: [Mistake], findings: [Finding]) -> List<Mistake> {
+  require mistakes.all(mistake => mistake.is_possible(pattern))
+  require findings.all(finding => finding.check.is_possible(pattern))
+  claim never panics
+  claim every mistake: Mistake {
+    result.has(mistake)
+      == (mistakes.has(mistake) and findings.all(finding => finding.fits(mistake.loom(pattern))))
+  }
+
   mistakes.filter(mistake => findings.all(finding => finding.fits(mistake.loom(pattern))))
 }
 

@@ -32,7 +32,7 @@ pub spec fn is_whole_group(pattern: Pattern, group: [Mistake]) -> Bool {
     and every other: Mistake { group.has(other) == looks_like(pattern, other, group[0]) }
 }
 
-proof fn likeness_passes_on(pattern: Pattern, a: Mistake, b: Mistake) {
+pub proof fn likeness_passes_on(pattern: Pattern, a: Mistake, b: Mistake) {
   require looks_like(pattern, a, b)
   claim is_flaw(pattern, a) == is_flaw(pattern, b)
   claim every other: Mistake {

@@ -48,6 +48,7 @@ pub fn Mistake.is_possible(self, pattern: Pattern) -> Bool {
 pub fn Mistake.loom(self, pattern: Pattern) -> Loom {
   require @is_possible(pattern)
   claim result.threads.size == pattern.width() and result.steps.size == pattern.steps.size
+  claim never panics
 
   var loom = Loom.intended(pattern)
   match self {

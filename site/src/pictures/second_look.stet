@@ -1,0 +1,82 @@
+// Proves that the looks fit in between the swatch and the fix, as the finder's screens take them.
+import ../rules/catalog { Catalog }
+import ../rules/fix { fix_for }
+import ../rules/inquiry { Finding, advise, expected_sights, still_standing, suspects }
+import ../rules/lookalikes { likeness_passes_on, looks_like }
+import ../rules/loom { Loom }
+import ../rules/mistake { Mistake }
+import ../rules/pattern { Pattern }
+import ../rules/symptom { Spot }
+import ./framing { Zoom }
+import ./look { Look }
+import ./patch { Patch }
+import ./rivals {
+  are_whole_cloths, choices_at, has_same_picture, next_look, one_cloth_has_one_picture,
+}
+
+// One of the pictures is like her cloth. Whichever she takes that is, her mistake is kept, and no
+// mistake is parted from one that weaves the same cloth.
+pub proof fn a_look_keeps_her_mistake(
+  pattern: Pattern,
+  truth: Mistake,
+  rivals: [Mistake],
+  look: Look,
+) {
+  require are_whole_cloths(pattern, rivals) and rivals.has(truth) and look.patch.is_within(pattern)
+
+  spec choices = choices_at(look, rivals, pattern)
+
+  claim any choice in choices { has_same_picture(look, pattern, truth, choice[0]) }
+  claim every choice in choices {
+    choice.has(truth) == has_same_picture(look, pattern, truth, choice[0])
+  }
+
+  claim every choice in choices { are_whole_cloths(pattern, choice) } by {
+    prove every rival in choice {
+      every other: Mistake {
+        if looks_like(pattern, other, rival) { choice.has(other) }
+      }
+    } by {
+      if looks_like(pattern, other, rival) {
+        one_cloth_has_one_picture(look, pattern, other, rival)
+      }
+    }
+  }
+}
+
+// Once there's no look left, what she sees at a check is one of the choices, and a fix that's
+// advised restores her loom, even if the search has gone on with another cloth.
+pub proof fn the_last_look_leads_to_her_fix(
+  catalog: Catalog,
+  truth: Mistake,
+  rivals: [Mistake],
+  flaw: Spot,
+  zoom: Zoom,
+  findings: [Finding],
+) {
+  spec pattern = catalog.pattern
+
+  require are_whole_cloths(pattern, rivals) and rivals.has(truth) and truth.is_possible(pattern)
+  require Patch.whole(pattern).has(flaw) and next_look(pattern, rivals, flaw, zoom) is none
+  require findings.all(finding => finding.check.is_possible(pattern))
+  require findings.all(finding => finding.fits(truth.loom(pattern)))
+
+  spec standing = still_standing(pattern, rivals, findings)
+  spec remaining = suspects(catalog, standing[0], findings)
+
+  claim standing.has(truth)
+  claim match advise(pattern, remaining) {
+    :look(check) => expected_sights(pattern, standing, check).has(check.sight(truth.loom(pattern)))
+    :mend(fix) => fix.made_on(truth.loom(pattern)) == Loom.intended(pattern)
+    :nothing_fits => false
+  }
+
+  prove every suspect in remaining { rivals.has(suspect) }
+  if every rival in rivals { looks_like(pattern, rival, rivals[0]) } {
+    likeness_passes_on(pattern, standing[0], rivals[0])
+    prove remaining.has(truth)
+  } else {
+    prove every suspect in remaining { fix_for(suspect, pattern) == fix_for(truth, pattern) }
+    prove if advise(pattern, remaining) is :mend(fix) { fix == fix_for(truth, pattern) }
+  }
+}
