@@ -88,12 +88,6 @@ pub fn nearest_difference(
     }
 
     for row in patch.rows.start..patch.rows.end {
-      invariant every spot: Spot {
-        if patch.has(spot) and spot.distance_to(from) == distance and spot.row < row {
-          not differ_at(looms, depth, spot)
-        }
-      }
-
       aside = distance - (row - from.row).abs()
       if aside < 0 { continue }
       for thread in [from.thread - aside, from.thread + aside] {

@@ -162,13 +162,6 @@ proof fn rivals_are_whole(
   claim are_whole_cloths(pattern, rivals)
 
   prove every rival in rivals {
-    rival.is_possible(pattern)
-      and rival.loom(pattern).crossing(look.spot.thread, look.spot.row)
-        != Loom.intended(pattern).crossing(look.spot.thread, look.spot.row)
-  }
-
-  prove every rival in rivals { is_flaw(pattern, rival) }
-  prove every rival in rivals {
     every other: Mistake {
       if looks_like(pattern, other, rival) { rivals.has(other) }
     }
@@ -178,8 +171,6 @@ proof fn rivals_are_whole(
       prove every third: Mistake {
         if looks_like(pattern, rival, third) { looks_like(pattern, other, third) }
       }
-
-      prove is_rival(look, symptom, pattern, other, swatch)
     }
   }
 }
@@ -222,7 +213,6 @@ pub fn next_look(pattern: Pattern, rivals: [Mistake], flaw: Spot, zoom: Zoom) ->
 
   (looms, whole) =
     (List.filled_by(rivals.size, at => rivals[at].loom(pattern)), Patch.whole(pattern))
-  prove every at in 0..rivals.size { identical(looms[at], rivals[at].loom(pattern)) }
   prove every depth: Depth {
     every spot: Spot {
       if whole.has(spot) {
@@ -253,8 +243,6 @@ proof fn differences_show(pattern: Pattern, rivals: [Mistake]) {
           rival.loom(pattern).crossing(thread, row) == rivals[0].loom(pattern).crossing(thread, row)
         }
       }
-    } by {
-      prove not are_unlike_at(pattern, rivals, :beneath, Spot { thread, row })
     }
   }
 }

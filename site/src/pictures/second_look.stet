@@ -76,7 +76,6 @@ pub proof fn the_last_look_leads_to_her_fix(
     likeness_passes_on(pattern, standing[0], rivals[0])
     prove remaining.has(truth)
   } else {
-    prove every suspect in remaining { fix_for(suspect, pattern) == fix_for(truth, pattern) }
     prove if advise(pattern, remaining) is :mend(fix) { fix == fix_for(truth, pattern) }
   }
 }
