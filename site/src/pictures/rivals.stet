@@ -1,7 +1,7 @@
 // Tells apart the mistakes that look the same in a swatch, and yet may weave other cloth.
 import ../rules/catalog { Catalog }
 import ../rules/fix { fix_for }
-import ../rules/lookalikes { first_difference, is_flaw, likeness_passes_on, looks_like, may_reach }
+import ../rules/lookalikes { first_difference, is_flaw, looks_like, may_reach }
 import ../rules/loom { Loom }
 import ../rules/mistake { Mistake }
 import ../rules/pattern { Pattern }
@@ -67,25 +67,7 @@ pub fn rivals_of(catalog: Catalog, symptom: Symptom, swatch: Mistake, look: Look
   }
 
   pattern = catalog.pattern
-  shown = swatch.loom(pattern)
-  alike =
-    catalog.mistakes.filter(other => other != swatch and gives_picture(other, pattern, shown, look))
-  prove every other in catalog.mistakes {
-    look.is_alike(other.loom(pattern), shown) == has_same_picture(look, pattern, other, swatch)
-  }
-
-  prove every other in catalog.mistakes {
-    if other != swatch and has_same_picture(look, pattern, other, swatch) { alike.has(other) }
-  }
-
-  prove every other: Mistake {
-    if has_same_picture(look, pattern, other, swatch) { catalog.mistakes.has(other) }
-  }
-
-  prove every other: Mistake {
-    alike.has(other) == (other != swatch and has_same_picture(look, pattern, other, swatch))
-  }
-
+  alike = others_with_its_picture(catalog, swatch, look)
   fitting = [swatch] + alike.filter(other => symptom.describes(other, pattern))
   prove every other: Mistake {
     fitting.has(other)
@@ -93,29 +75,42 @@ pub fn rivals_of(catalog: Catalog, symptom: Symptom, swatch: Mistake, look: Look
   }
 
   rivals = [swatch] + alike.filter(other => weaves_like_any(other, fitting, pattern))
-  prove every other: Mistake {
-    rivals.has(other)
-      == (other == swatch
-        or (alike.has(other) and fitting.any(fit => looks_like(pattern, other, fit))))
-  }
-
   prove has_same_picture(look, pattern, swatch, swatch) and looks_like(pattern, swatch, swatch)
-  prove every other: Mistake {
+  prove every other in alike {
     every fit: Mistake {
-      if has_same_picture(look, pattern, other, swatch) and looks_like(pattern, other, fit) {
-        has_same_picture(look, pattern, fit, swatch)
-      }
+      if looks_like(pattern, other, fit) { fit == swatch or alike.has(fit) }
     }
   } by {
     if looks_like(pattern, other, fit) { one_cloth_has_one_picture(look, pattern, other, fit) }
   }
 
+  prove every other in alike {
+    fitting.any(fit => looks_like(pattern, other, fit))
+      == is_rival(look, symptom, pattern, other, swatch)
+  }
+
   prove every other: Mistake {
-    rivals.has(other) == is_rival(look, symptom, pattern, other, swatch)
+    rivals.has(other)
+      == (other == swatch or (alike.has(other) and is_rival(look, symptom, pattern, other, swatch)))
   }
 
   proof rivals_are_whole(look, symptom, pattern, swatch, rivals)
   rivals
+}
+
+fn others_with_its_picture(catalog: Catalog, swatch: Mistake, look: Look) -> List<Mistake> {
+  proved require shows_flaw(look, catalog.pattern, swatch)
+  claim every other: Mistake {
+    result.has(other)
+      == (other != swatch and has_same_picture(look, catalog.pattern, other, swatch))
+  }
+
+  (pattern, shown) = (catalog.pattern, swatch.loom(catalog.pattern))
+  prove every other in catalog.mistakes {
+    look.is_alike(other.loom(pattern), shown) == has_same_picture(look, pattern, other, swatch)
+  }
+
+  catalog.mistakes.filter(other => other != swatch and gives_picture(other, pattern, shown, look))
 }
 
 // A wide warp has thousands of mistakes, so only those that reach her flaw are woven.
