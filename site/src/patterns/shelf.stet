@@ -8,14 +8,17 @@ import ../rules/samples { samples }
 // A pattern is known by its name. `unread` has the text of those that couldn't be read.
 data Saved { own: List<Pattern> = [], on_the_loom: Text = "", unread: List<RawJson> = [] }
 
-Saved is Json { skip unread }
+Saved is Json {
+  is_saved = true
+  skip unread
+}
 
 // In the browser they're all in one list, so a pattern that's mended there comes back.
 data Stored { own: List<RawJson> = [], on_the_loom: Text = "" }
 Stored is Json
 
 fn read_saved(text: Str) -> Saved? {
-  some(json.decode_saved<Saved>(text)) catch _ { read_one_by_one(text) }
+  if json.try_decode<Saved>(text) is some(saved) { saved } else { read_one_by_one(text) }
 }
 
 // A pattern that can't be read hides no other.
