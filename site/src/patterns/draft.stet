@@ -2,7 +2,9 @@
 import json { Json }
 import unicode
 import ../rules/bearing { stripes }
-import ../rules/pattern { Pattern, Ties, max_frames, max_pedals, max_steps, max_threads, ties_of }
+import ../rules/pattern {
+  Kind, Pattern, Ties, max_frames, max_pedals, max_steps, max_threads, ties_of,
+}
 import ../rules/yarn { Yarn }
 
 pub type FrameCount = Int where 2 <= it <= max_frames
@@ -20,6 +22,7 @@ pub data Draft {
   ties: Ties,
   steps: Text,
   weft: Yarn,
+  kind: Kind = :raising,
 }
 
 pub DraftStripe is Json
@@ -49,6 +52,7 @@ pub fn Draft.of(pattern: Pattern) -> Draft {
     ties: pattern.ties,
     steps: written(pattern.steps.map(pedal => Int(pedal))),
     weft: pattern.weft,
+    kind: pattern.kind,
   }
 }
 
@@ -70,6 +74,7 @@ pub fn Draft.pattern(self) -> Pattern {
     ties: @ties_in_use(),
     steps: steps.map(pedal => pedal),
     weft: @weft,
+    kind: @kind,
   }
 }
 

@@ -1,7 +1,7 @@
 // Small patterns and plain pictures of cloth, which the rules' tests share.
 import random
 import ./loom { Loom }
-import ./pattern { Pattern, ties_of }
+import ./pattern { Kind, Pattern, ties_of }
 import ./symptom { Direction }
 import ./yarn { Yarn }
 
@@ -98,6 +98,7 @@ pub data SmallPattern {
   ties: [[Bool; 3]; 3],
   steps: [Digit; 7],
   round: Count,
+  kind: Kind,
 }
 
 pub type Digit = Int where 0 <= it <= 2
@@ -118,11 +119,12 @@ pub fn SmallPattern.pattern(self) -> Pattern {
     ties,
     steps: List.filled_by(@round, at => @steps[at]),
     weft: :white,
+    kind: @kind,
   }
 }
 
-// A narrow pattern for a loom of any size, up to 8 frames and 10 pedals. Its stripes are from one
-// to six threads wide, in three colors, and its threading may be longer than its warp.
+// A narrow pattern for a loom of either kind, up to 8 frames and 10 pedals. Its stripes are from
+// one to six threads wide, in three colors, and its threading may be longer than its warp.
 pub fn drawn_pattern(seed: u64) -> Pattern {
   var rng = random.new(seed), warp = List<Yarn>(), ties = ties_of([])
   (frames, pedals) = (2 + rng.below(7), 2 + rng.below(9))
@@ -145,5 +147,6 @@ pub fn drawn_pattern(seed: u64) -> Pattern {
     ties,
     steps: List.filled_by(1 + rng.below(16), _ => rng.below(pedals)),
     weft: :white,
+    kind: Kind.all[rng.below(2)],
   }
 }

@@ -1,5 +1,5 @@
 // A loom as it really stands, which may not be as the pattern says, and the cloth that it weaves.
-import ./pattern { Frame, Pattern, Pedal, Ties, max_frames }
+import ./pattern { Frame, Kind, Pattern, Pedal, Ties, max_frames }
 import ./yarn { Yarn }
 
 // What has become of a thread on its way through the frames.
@@ -15,6 +15,7 @@ pub type Misstep = pressed(Pedal) | skipped | doubled
 pub data Stumble { row: Size, misstep: Misstep }
 
 pub data Loom {
+  kind: Kind,
   threads: List<Thread>,  // These are in the order that they pass through the reed.
   ties: Ties,
   is_hung: [Bool; max_frames],  // A frame whose hanging cord is slack never rises.
@@ -32,6 +33,7 @@ pub fn intended_thread(pattern: Pattern, thread: Size) -> Thread {
 // The loom that's set up just as the pattern says.
 pub fn Loom.intended(pattern: Pattern) -> Loom {
   Loom {
+    kind: pattern.kind,
     threads: List.filled_by(pattern.width(), thread => intended_thread(pattern, thread)),
     ties: pattern.ties,
     is_hung: [true; max_frames],
@@ -68,7 +70,7 @@ pub fn Loom.pedal_of(self, row: Size) -> Pedal {
 }
 
 pub fn Loom.raises(self, pedal: Pedal, frame: Frame) -> Bool {
-  @ties[pedal][frame] and @is_hung[frame]
+  @ties[pedal][frame] == (@kind == :raising) and @is_hung[frame]
 }
 
 // Every picture of cloth, and every comparison of two cloths, comes from this one function.
@@ -108,14 +110,18 @@ pub spec fn Loom.is_miswoven(self, row: Size) -> Bool {
   }
 }
 
-// With no mistake, a thread is on top just where the row's pedal is tied to the thread's frame.
+// With no mistake, a raising loom has a thread on top just where the row's pedal is tied to the
+// thread's frame, and a pulling loom just where it isn't.
 pub proof fn weaves_the_pattern(pattern: Pattern, thread: Size, row: Size) {
   require thread < pattern.width()
 
   spec yarn = pattern.warp[thread]
   spec frame = pattern.threading[thread % pattern.threading.size]
   spec pedal = pattern.steps[row % pattern.steps.size]
+  spec (over, under) = (Crossing.thread_on_top(yarn), Crossing.weft_on_top(yarn))
 
-  claim Loom.intended(pattern).crossing(thread, row)
-    == if pattern.ties[pedal][frame] { Crossing.thread_on_top(yarn) } else { :weft_on_top(yarn) }
+  claim Loom.intended(pattern).crossing(thread, row) == match pattern.kind {
+    :raising => if pattern.ties[pedal][frame] { over } else { under }
+    :pulling => if pattern.ties[pedal][frame] { under } else { over }
+  }
 }

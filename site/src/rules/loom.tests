@@ -26,3 +26,8 @@ test "the cloth is two or more whole rounds of the pedals" {
   expect Pattern { ..twill(), steps: [0, 1, 2] }.length() == 30
   expect Pattern { ..twill(), steps: List.filled(50, 0) }.length() == 100
 }
+
+test "a pulling loom has on top the threads whose frames the pedal isn't tied to" {
+  expect picture(Loom.intended(Pattern { ..twill(), kind: :pulling }))
+    == ["..rr..gg", "r..rg..g", "rr..gg..", ".rr..gg."]
+}

@@ -124,8 +124,13 @@ spec fn pressed_at(mistake: Mistake, pattern: Pattern, row: Int) -> Pedal {
 }
 
 spec fn rises(mistake: Mistake, pattern: Pattern, pedal: Pedal, frame: Frame) -> Bool {
+  if mistake == :slack_frame(frame) { return false }
+  is_moved = has_cord(mistake, pattern, pedal, frame)
+  if pattern.kind == :pulling { not is_moved } else { is_moved }
+}
+
+spec fn has_cord(mistake: Mistake, pattern: Pattern, pedal: Pedal, frame: Frame) -> Bool {
   match mistake {
-    :slack_frame(slack) if slack == frame => false
     :loose_tie(at, lost) | :moved_tie(at, lost, _) if at == pedal and lost == frame => false
     :extra_tie(at, gained) | :moved_tie(at, _, gained) if at == pedal and gained == frame => true
     else => pattern.ties[pedal][frame]

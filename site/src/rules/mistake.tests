@@ -30,3 +30,20 @@ test "a wrong tie or a wrong step changes the rows of one pedal" {
   expect woven(:moved_tie(1, 2, 3)) == ["rr..gg..", ".r.r.g.g", "..rr..gg", "r..rg..g"]
   expect woven(:wrong_step(1, 0)) == ["rr..gg..", "rr..gg..", "..rr..gg", "r..rg..g"]
 }
+
+// With no mistake, the first rows are ..rr..gg, r..rg..g, rr..gg.. and .rr..gg.
+fn pulled(mistake: Mistake) -> List<Text> {
+  picture(mistake.loom(Pattern { ..twill(), kind: :pulling }))
+}
+
+test "on a pulling loom, a lost tie leaves threads on top, and an extra one takes them under" {
+  expect pulled(:loose_tie(1, 2)) == ["..rr..gg", "r.rrg.gg", "rr..gg..", ".rr..gg."]
+  expect pulled(:extra_tie(1, 0)) == ["..rr..gg", "...r...g", "rr..gg..", ".rr..gg."]
+}
+
+test "on a pulling loom too, a slack frame and a thread that no heddle holds stay under" {
+  expect pulled(:slack_frame(0)) == ["..rr..gg", "...r...g", ".r...g..", ".rr..gg."]
+  stays_under: List<Text> = ["..rr..gg", "r..rg..g", "r...gg..", "..r..gg."]
+  expect pulled(:no_heddle(1)) == stays_under
+  expect pulled(:broken_heddle(1)) == stays_under
+}

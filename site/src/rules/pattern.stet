@@ -18,6 +18,10 @@ pub type Pedal = Int where 0 <= it < max_pedals
 pub type Cords = [Bool; max_frames]
 pub type Ties = [Cords; max_pedals]
 
+// What a pedal does to the frames that it's tied to. On a pulling loom, all the others rise.
+pub type Kind = raising | pulling
+pub Kind is Json
+
 pub data Pattern {
   name: Text,
   frames: Int,
@@ -27,6 +31,7 @@ pub data Pattern {
   ties: Ties,
   steps: List<Pedal>,  // The pedal for each row. It repeats along the cloth.
   weft: Yarn,
+  kind: Kind = :raising,
 }
   where 2 <= frames <= max_frames
     and 2 <= pedals <= max_pedals
@@ -49,12 +54,17 @@ pub fn Pattern.step_of(self, row: Size) -> Size { row % @steps.size }
 
 pub fn Pattern.pedal_of(self, row: Size) -> Pedal { @steps[@step_of(row)] }
 
-// Makes the ties from a list of the frames that each pedal raises.
-pub fn ties_of(raised: [List<Frame>]) -> Ties {
-  require raised.size <= max_pedals
+// Whether a frame rises, on a loom that has no mistake in it.
+pub fn Pattern.raises(self, pedal: Pedal, frame: Frame) -> Bool {
+  @ties[pedal][frame] == (@kind == :raising)
+}
+
+// Makes the ties from a list of the frames that each pedal is tied to.
+pub fn ties_of(tied: [List<Frame>]) -> Ties {
+  require tied.size <= max_pedals
 
   var ties = [[false; max_frames]; max_pedals]
-  for pedal, frames in raised {
+  for pedal, frames in tied {
     for frame in frames { ties[pedal][frame] = true }
   }
 

@@ -56,7 +56,7 @@ pub fn lines_running(direction: Direction, mistake: Mistake, pattern: Pattern) -
   match mistake {
     :wrong_in_each_repeat(place, frame) =>
       rows_on(pattern, pedal => ties[pedal][frame] != ties[pedal][pattern.frame_of(place)])
-    :slack_frame(frame) => rows_on(pattern, pedal => ties[pedal][frame])
+    :slack_frame(frame) => rows_on(pattern, pedal => pattern.raises(pedal, frame))
     :loose_tie(_, tied) | :extra_tie(_, tied) => threads_on(pattern, frame => frame == tied)
     :moved_tie(_, from, to) => threads_on(pattern, frame => frame == from or frame == to)
     :wrong_step(step, pedal) =>
