@@ -45,6 +45,7 @@ button:not(.primary, .ghost, .link, .plain, [role="tab"], [aria-pressed], [class
 }
 
 hgroup p { margin: 0; color: var(--muted-foreground) }
+.kind { font-weight: 600 }
 
 .glossary { margin-top: 2.5rem; font-size: 0.9rem }
 

@@ -89,12 +89,14 @@
   "site/src/finder/trail.Say.swatch: Swatch": "Muestra",
   "site/src/glossary.Say.frame: Frame": "Marco",
   "site/src/glossary.Say.frame_means: It lifts a set of threads, so that the weft passes under them.": "Levanta un grupo de hilos para que la trama pase por debajo.",
+  "site/src/glossary.Say.frame_pulled: It carries a set of threads. The weft passes over them when a pedal pulls it down. Otherwise it rises, and the weft passes under them.": "Lleva un grupo de hilos. Cuando un pedal lo baja, la trama pasa por encima de ellos. Si no, sube y la trama pasa por debajo.",
   "site/src/glossary.Say.heddle: Heddle": "Malla",
   "site/src/glossary.Say.heddle_means: An eye on a frame, which holds one thread.": "Un ojal del marco, que sostiene un solo hilo.",
   "site/src/glossary.Say.reed: Reed": "Peine",
   "site/src/glossary.Say.reed_means: The comb in front of the frames, which keeps the threads in order.": "Va delante de los marcos y mantiene los hilos en orden.",
   "site/src/glossary.Say.tie: Tie": "Amarre",
   "site/src/glossary.Say.tie_means: A cord that makes a pedal raise a frame.": "Una cuerda con la que un pedal levanta un marco.",
+  "site/src/glossary.Say.tie_pulls: A cord that makes a pedal pull a frame down.": "Una cuerda con la que un pedal baja un marco.",
   "site/src/glossary.Say.title: New to the loom?": "¿Primera vez en el telar?",
   "site/src/glossary.Say.warp: Warp": "Urdimbre",
   "site/src/glossary.Say.warp_means: The lengthwise threads, which carry the stripes.": "Los hilos que van a lo largo y llevan las franjas.",
@@ -116,14 +118,15 @@
   "site/src/patterns/fields.Say.add: Add a stripe": "Agregar una franja",
   "site/src/patterns/fields.Say.color_of: Color of stripe {number}": "Color de la franja {number}",
   "site/src/patterns/fields.Say.frame: Frame {number}": "Marco {number}",
+  "site/src/patterns/fields.Say.kind: Do your pedals raise frames, or pull them down?": "¿Sus pedales levantan los marcos o los bajan?",
   "site/src/patterns/fields.Say.mirror: Mirror them": "Repetir en espejo",
   "site/src/patterns/fields.Say.pedal: Pedal": "Pedal",
   "site/src/patterns/fields.Say.remove: Remove stripe {number}": "Quitar la franja {number}",
   "site/src/patterns/fields.Say.stripes: Stripes, from the left": "Franjas, desde la izquierda",
   "site/src/patterns/fields.Say.threads: threads": "hilos",
   "site/src/patterns/fields.Say.threads_in: Threads in stripe {number}": "Hilos de la franja {number}",
-  "site/src/patterns/fields.Say.tie: Pedal {pedal} raises frame {frame}": "El pedal {pedal} levanta el marco {frame}",
-  "site/src/patterns/fields.Say.ties: Which frames does each pedal raise?": "¿Qué marcos levanta cada pedal?",
+  "site/src/patterns/fields.Say.tie: Pedal {pedal} {kind, select, pulling {pulls down} other {raises}} frame {frame}": "El pedal {pedal} {kind, select, pulling {baja} other {levanta}} el marco {frame}",
+  "site/src/patterns/fields.Say.ties: Which frames does each pedal {kind, select, pulling {pull down} other {raise}}?": "¿Qué marcos {kind, select, pulling {baja} other {levanta}} cada pedal?",
   "site/src/patterns/gallery.Say.all_unread: Your saved patterns couldn’t be read. Their text is still kept in this browser.": "No se pudieron leer sus diseños guardados. Su texto sigue en este navegador.",
   "site/src/patterns/gallery.Say.change: Change": "Cambiar",
   "site/src/patterns/gallery.Say.change_named: Change {name}": "Cambiar {name}",
@@ -155,7 +158,6 @@
   "site/src/words/causes.Say.swapped: Threads {left} and {right} are on each other’s frames": "Los hilos {left} y {right} tienen los marcos cambiados",
   "site/src/words/causes.Say.wrong_frame: Thread {thread} is on frame {frame}, not {right}": "El hilo {thread} está en el marco {frame}, no en el {right}",
   "site/src/words/causes.Say.wrong_step: Step {step} is always woven with pedal {pedal}, not {right}": "El paso {step} siempre se teje con el pedal {pedal}, no con el {right}",
-  "site/src/words/cautions.Say.raising_only: This is only for a loom whose pedals raise the frames that they are tied to. If your pedals pull frames down, what this page says about ties is backward.": "Esto solo sirve para un telar cuyos pedales levantan los marcos a los que están amarrados. Si sus pedales bajan los marcos, lo que esta página dice de los amarres está al revés.",
   "site/src/words/checks.Say.ask_cords: Which frames is pedal {pedal} tied to?": "¿A qué marcos está amarrado el pedal {pedal}?",
   "site/src/words/checks.Say.ask_follow: Where does thread {thread} go?": "¿Por dónde va el hilo {thread}?",
   "site/src/words/checks.Say.ask_hanging: How does frame {frame} hang?": "¿Cómo cuelga el marco {frame}?",
@@ -209,6 +211,7 @@
   "site/src/words/places.Say.end: {is_front, select, true {front} other {back}}": "{is_front, select, true {adelante} other {atrás}}",
   "site/src/words/places.Say.from_edge: {count, plural, one {Take the first thread at the {side} edge.} other {Count # threads in from the {side} edge.}}": "{count, plural, one {Tome el primer hilo de la orilla {side}.} other {Cuente # hilos desde la orilla {side}.}}",
   "site/src/words/places.Say.from_stripe: In {stripe}, {count, plural, one {take the first thread on} other {count # threads from}} its {side} side.": "En {stripe}, {count, plural, one {tome el primer hilo} other {cuente # hilos}} empezando por su {side}.",
+  "site/src/words/places.Say.kind: {kind, select, pulling {Pedals pull frames down} other {Pedals raise frames}}": "{kind, select, pulling {Los pedales bajan los marcos} other {Los pedales levantan los marcos}}",
   "site/src/words/places.Say.level: Look at thread {thread}, level with your flaw.": "Mire el hilo {thread}, a la altura de su falla.",
   "site/src/words/places.Say.nth_stripe: the {number, selectordinal, one {#st} two {#nd} few {#rd} other {#th}} {color} stripe from the {side}": "la {number}.ª franja de color {color} desde la {side}",
   "site/src/words/places.Say.only_stripe: the {color} stripe": "la franja de color {color}",

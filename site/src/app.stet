@@ -4,6 +4,7 @@ import messages
 import site
 import widgets/tabs
 import ./finder/finder { Finder }
+import ./finder/search
 import ./glossary { Glossary }
 import ./patterns/patterns { Patterns }
 
@@ -22,6 +23,12 @@ Say is translated
 type Screen = finder | patterns
 
 var screen = Screen.finder
+
+// The glossary explains the loom in the form while she's looking at that, and else the one in use.
+live kind = match patterns.kind_in_form {
+  some(entered) if @screen == :patterns => entered
+  else => search.pattern.kind
+}
 
 view Page() {
   <div class="page">
@@ -48,7 +55,7 @@ view Page() {
         }
       </tabs.Panel>
     </main>
-    <footer><Glossary/></footer>
+    <footer><Glossary kind={@kind}/></footer>
   </div>
 }
 

@@ -68,7 +68,7 @@ test "the widest cloth is shown a page at a time, and a flaw at its far edge is 
   compare(tab, "Along the cloth", "Just once")
   tab.type("Thread", "1995")
   expect tab.texts(css(".cloth hgroup p"))
-    == ["2000 threads · 8 frames · 10 pedals · showing threads 1860 to 2000"]
+    == ["2000 threads · 8 frames · 10 pedals · showing threads 1860 to 2000", "Pedals raise frames"]
   choose(tab, "Thread 1995 is on frame 1, not 7")
   expect tab.texts(css(".instructions li"))[0] == "Count 6 threads in from the right edge."
 }

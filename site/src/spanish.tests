@@ -85,3 +85,19 @@ test "in Spanish, the form counts from the left and the front, and a pedal raise
   expect corner(cloth_in(tab, ".preview"), 6, 2) == [".rr.rr", "r..r.."]
   expect tab.texts(css(".preview figcaption")) == ["48 hilos · 3 marcos · 2 pedales"]
 }
+
+test "in Spanish, the form, the glossary and the large picture say that her pedals pull frames down" {
+  tab = in_spanish()
+  expect tab.texts(css(".cloth .kind")) == ["Los pedales levantan los marcos"]
+  tab.click("¿Primera vez en el telar?")
+  tab.click("Diseños")
+  tab.click("Escribir el suyo")
+  tab.type("¿Sus pedales levantan los marcos o los bajan?", "Los pedales bajan los marcos")
+  expect tab.texts(css(".tie-up legend")) == ["¿Qué marcos baja cada pedal?"]
+  tab.click("El pedal 1 baja el marco 2")
+  expect corner(cloth_in(tab, ".preview"), 4, 1) == [".rrr"]
+  tab.click("Guardar y usar")
+  expect tab.texts(css(".cloth .kind")) == ["Los pedales bajan los marcos"]
+  expect tab.is_visible("Una cuerda con la que un pedal baja un marco.")
+  expect tab.has_text(css(".glossary"), "Cuando un pedal lo baja, la trama pasa por encima")
+}

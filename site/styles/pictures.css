@@ -29,6 +29,7 @@
 .marked > .wood { fill: #ffd84d }
 .marked > .cord { stroke: var(--mark); stroke-width: 2.2 }
 .marked > .knot { fill: var(--mark) }
+.marked > .way { fill: var(--mark) }
 .slack { translate: 0 4px; rotate: 1.5deg; transform-box: fill-box; transform-origin: center }
 .faint > .cord, .faint > .knot { opacity: 0.25 }
 

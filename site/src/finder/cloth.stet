@@ -5,7 +5,7 @@ import ../pictures/framing { page_at, page_for }
 import ../pictures/patch { Patch, Span, cell }
 import ../pictures/weave { Weave }
 import ../rules/loom { Loom }
-import ../words/places { sizes_of }
+import ../words/places { kind_name, sizes_of }
 import ./practice
 import ./practicing { PracticeButtons }
 import ./search
@@ -37,7 +37,11 @@ pub view Cloth() {
 
   <section class="cloth">
     <header>
-      <hgroup><h2>{title}</h2><Sizes shown={@patch.threads}/></hgroup>
+      <hgroup>
+        <h2>{title}</h2>
+        <Sizes shown={@patch.threads}/>
+        <p class="kind">{kind_name(pattern.kind)}</p>
+      </hgroup>
       <PracticeButtons/>
     </header>
     // The key makes a new practice cloth weave itself in.

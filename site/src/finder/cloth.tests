@@ -59,6 +59,7 @@ fn threads_shown_after_choosing(thread: Int) -> List<Text> {
 const first_page: List<Text> = [
   "Twill, with the flaw that you chose",
   "900 threads · 4 frames · 4 pedals · showing threads 1 to 129",
+  "Pedals raise frames",
 ]
 
 test "the large picture stays where she pointed, if the flaw shows there" {

@@ -11,7 +11,6 @@ import ../rules/loom { Loom }
 import ../rules/mistake { Mistake }
 import ../rules/symptom { spaced }
 import ../words/causes { cause }
-import ../words/cautions { raising_only }
 import ../words/fixes { find, instructions, title_of }
 import ./practice
 import ./practicing { TryFix }
@@ -78,7 +77,6 @@ fn causes_of(mistakes: [Mistake]) -> Text {
 }
 
 view Instructions(fix: Fix) {
-  if place_of(fix) is some((:cords(_), _)) { <p class="alert warning">{raising_only()}</p> }
   <ol class="instructions">
     for at, instruction in instructions(search.pattern, fix) key at { <li>{instruction}</li> }
   </ol>

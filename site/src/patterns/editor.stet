@@ -9,7 +9,7 @@ import ../rules/symptom { Spot }
 import ../words/places { sizes_of }
 import ../words/problems { explain }
 import ./draft { Draft }
-import ./fields { Stripes, TieUp, YarnPicker }
+import ./fields { KindPicker, Stripes, TieUp, YarnPicker }
 import ./shelf
 
 table Say        | text: Literal? {
@@ -54,6 +54,7 @@ pub view Editor(edit draft: Draft, replaces: Pattern?, on.save: Pattern, on.canc
         <textarea rows="1" aria-label={say(:threading)} value={edit @draft.threading}></textarea>
         <small>{say(:threading_hint)}</small>
       </label>
+      <KindPicker kind={edit @draft.kind}/>
       <TieUp draft={edit @draft}/>
       <label>
         {say(:steps)}

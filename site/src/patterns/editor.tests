@@ -37,7 +37,7 @@ test "every field of the form reaches the cloth, and the pattern outlasts a relo
   tab.click("Save and use")
   tab.reload()
   expect tab.texts(css(".cloth hgroup > *"))
-    == ["Faja, as it should weave", "7 threads · 3 frames · 2 pedals"]
+    == ["Faja, as it should weave", "7 threads · 3 frames · 2 pedals", "Pedals raise frames"]
   expect corner(cloth_in(tab, "#cloth"), 7, 4) == woven
   expect tab.attribute(css("#cloth .weft .body"), "data-yarn") == "yellow"
 }
@@ -83,8 +83,42 @@ test "a dash that could be a range is refused, with a way to write each meaning"
     == "“1-4” puede significar dos cosas. Para todos los marcos del 1 al 4, escriba “1 2 3 4”. Para solo esos dos, escriba “1 4”."
 }
 
-test "the ties in the form say that they're not for a loom whose pedals pull frames down" {
-  expect new_pattern("Faja").has_text(css(".tie-up"), "pull frames down")
+const kind_question = "Do your pedals raise frames, or pull them down?"
+
+test "changing the kind of loom keeps the ticks, and changes the cloth and the words" {
+  tab = new_pattern("Faja")
+  expect tab.value(kind_question) == "raising"
+  expect corner(cloth_in(tab, ".preview"), 4, 2) == [".rr.", "rr.."]
+  tab.type(kind_question, "pulling")
+  expect tab.texts(css(".tie-up :is(legend, small)")) == ["Which frames does each pedal pull down?"]
+  expect [1, 2, 3, 4].map(frame => tab.is_checked("Pedal 1 pulls down frame {frame}"))
+    == [true, true, false, false]
+  expect corner(cloth_in(tab, ".preview"), 4, 2) == ["r..r", "..rr"]
+
+  tab.click("Save and use")
+  tab.reload()
+  expect tab.texts(css(".cloth .kind")) == ["Pedals pull frames down"]
+  expect corner(cloth_in(tab, "#cloth"), 4, 2) == ["r..r", "..rr"]
+  tab.click("Patterns")
+  expect tab.texts(css(".gallery .kind"))
+    == ["Pedals pull frames down"] + List.filled(4, Text("Pedals raise frames"))
+  tab.click("Enter your own")
+  expect tab.value(kind_question) == "raising"
+}
+
+test "the glossary is for the loom in the form while that shows, and else for the one in use" {
+  raising = "A cord that makes a pedal raise a frame."
+  pulling = "A cord that makes a pedal pull a frame down."
+  tab = new_pattern("Faja")
+  tab.click("New to the loom?")
+  expect tab.is_visible(raising) and tab.has_text(css(".glossary"), "It lifts a set of threads")
+  tab.type(kind_question, "pulling")
+  expect tab.is_visible(pulling) and tab.has_text(css(".glossary"), "when a pedal pulls it down")
+  tab.click("Find a flaw")
+  expect tab.is_visible(raising)
+  tab.click("Patterns")
+  tab.click("Save and use")
+  expect tab.is_visible(pulling)
 }
 
 test "a half-filled form is still there after a look at the other screen" {
@@ -104,7 +138,18 @@ test "a half-filled form is still there after a change of language" {
   expect tab.value("El marco de cada hilo") == "1 2 3 4 3 2"
 }
 
-type Edit = name | frames | pedals | weft | threading | steps | tie | color | threads | add_stripe
+type Edit =
+  | name
+  | frames
+  | pedals
+  | weft
+  | threading
+  | steps
+  | tie
+  | color
+  | threads
+  | add_stripe
+  | kind
 
 fn make(tab: BrowserTab, change: Edit) {
   match change {
@@ -118,6 +163,7 @@ fn make(tab: BrowserTab, change: Edit) {
     :color => tab.type("Color of stripe 1", "green")
     :threads => tab.type("Threads in stripe 2", "")
     :add_stripe => tab.click("Add a stripe")
+    :kind => tab.type(kind_question, "pulling")
   }
 }
 
@@ -202,7 +248,7 @@ test "two tabs keep each other's patterns, and one doesn't change the other's se
 // The name and the sizes on each card of her own.
 fn own_cards(tab: BrowserTab) -> List<Text> {
   tab.click("Patterns")
-  cards = tab.texts(css(".gallery hgroup > *")).chunks(2).map(card => card.join(": "))
+  cards = tab.texts(css(".gallery hgroup > :not(.kind)")).chunks(2).map(card => card.join(": "))
   cards[..cards.size - 4]
 }
 

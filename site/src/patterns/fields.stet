@@ -2,23 +2,24 @@
 import icons { Icon }
 import messages
 import extra/sortable { Sortable }
+import ../rules/pattern { Kind }
 import ../rules/yarn { Yarn }
-import ../words/cautions { raising_only }
-import ../words/places { color_name }
+import ../words/places { color_name, kind_name }
 import ./draft { Draft, DraftStripe }
 
-table Say                     | text: Literal? {
-  stripes                     | `Stripes, from the left`
-  color_of(number: Int)       | `Color of stripe {number}`
-  threads_in(number: Int)     | `Threads in stripe {number}`
-  remove(number: Int)         | `Remove stripe {number}`
-  threads                     | `threads`
-  add                         | `Add a stripe`
-  mirror                      | `Mirror them`
-  ties                        | `Which frames does each pedal raise?`
-  pedal                       | `Pedal`
-  frame(number: Int)          | `Frame {number}`
-  tie(pedal: Int, frame: Int) | `Pedal {pedal} raises frame {frame}`
+table Say                                 | text: Literal? {
+  stripes                                 | `Stripes, from the left`
+  color_of(number: Int)                   | `Color of stripe {number}`
+  threads_in(number: Int)                 | `Threads in stripe {number}`
+  remove(number: Int)                     | `Remove stripe {number}`
+  threads                                 | `threads`
+  add                                     | `Add a stripe`
+  mirror                                  | `Mirror them`
+  kind                                    | `Do your pedals raise frames, or pull them down?`
+  ties(kind: Kind)                        | `Which frames does each pedal {kind, select, pulling {pull down} other {raise}}?`
+  pedal                                   | `Pedal`
+  frame(number: Int)                      | `Frame {number}`
+  tie(pedal: Int, kind: Kind, frame: Int) | `Pedal {pedal} {kind, select, pulling {pulls down} other {raises}} frame {frame}`
 }
 
 Say is translated
@@ -89,17 +90,28 @@ pub view YarnPicker(edit yarn: Yarn, label: Str) {
   </span>
 }
 
+pub view KindPicker(edit kind: Kind) {
+  <label>
+    {say(:kind)}
+    <select value={edit @kind}>
+      for choice in Kind.all {
+        <option value={choice.name}>{kind_name(choice)}</option>
+      }
+    </select>
+  </label>
+}
+
 // The back frame is at the top, as in the pictures of the loom.
 pub view TieUp(edit draft: Draft) {
   <fieldset class="tie-up">
-    <legend>{say(:ties)}</legend>
+    <legend>{say(:ties(@draft.kind))}</legend>
     for frame in reverse 0..@draft.frames {
       <div>
         <span>{say(:frame(frame + 1))}</span>
         for pedal in 0..@draft.pedals {
           <input
             type="checkbox"
-            aria-label={say(:tie(pedal + 1, frame + 1))}
+            aria-label={say(:tie(pedal + 1, @draft.kind, frame + 1))}
             checked={edit @draft.ties[pedal][frame]}
           />
         }
@@ -109,6 +121,5 @@ pub view TieUp(edit draft: Draft) {
       <span>{say(:pedal)}</span>
       for pedal in 0..@draft.pedals { <b>"{pedal + 1}"</b> }
     </div>
-    <small class="muted">{raising_only()}</small>
   </fieldset>
 }

@@ -6,7 +6,7 @@ import ../pictures/framing { Zoom }
 import ../pictures/swatch { Swatch }
 import ../rules/loom { Loom }
 import ../rules/pattern { Pattern }
-import ../words/places { sizes_of }
+import ../words/places { kind_name, sizes_of }
 import ./shelf
 
 table Say                  | text: Literal? {
@@ -58,7 +58,11 @@ view Card(pattern: Pattern, on.use, on.change, on.delete) {
       loom={Loom.intended(pattern)}
       patch={Zoom.wide.around(search.middle_of(pattern), pattern)}
     />
-    <hgroup><h3>{pattern.name}</h3><p>{sizes_of(pattern)}</p></hgroup>
+    <hgroup>
+      <h3>{pattern.name}</h3>
+      <p>{sizes_of(pattern)}</p>
+      <p class="kind">{kind_name(pattern.kind)}</p>
+    </hgroup>
     <div class="row">
       if is_in_use {
         <span class="status success">{say(:in_use)}</span>

@@ -10,8 +10,11 @@ test "the chosen pattern goes on the loom, and is still there after a reload" {
   expect tab.texts(css(".gallery [aria-current] h3")) == ["Ojo de pájaro"]
   tab.click("Use Manta rayada")
   for _ in 0..2 {
-    expect tab.texts(css(".cloth hgroup > *"))
-      == ["Manta rayada, as it should weave", "104 threads · 4 frames · 2 pedals"]
+    expect tab.texts(css(".cloth hgroup > *")) == [
+      "Manta rayada, as it should weave",
+      "104 threads · 4 frames · 2 pedals",
+      "Pedals raise frames",
+    ]
     expect corner(cloth_in(tab, "#cloth"), 20, 2)
       == [".i.i.i.i.i.i.i.i.t.t", "i.i.i.i.i.i.i.i.t.t."]
     tab.reload()

@@ -49,6 +49,8 @@ var draft = @kept.value?.draft else blank
 // The saved pattern that's being changed, as it was when she opened it. It's none for a new one.
 var replaces = @kept.value?.replaces
 
+pub live kind_in_form = if @is_editing { some(@draft.kind) } else { none }
+
 task keep_form {
   restart on @is_editing, @draft, @replaces
 

@@ -1,6 +1,8 @@
 import json
 import test_tabs { BrowserTab, css, open_tab }
-import ../rules/helpers { twill }
+import ../helpers { choose, compare }
+import ../rules/helpers as rule_helpers { twill }
+import ../rules/samples { samples }
 
 with test_tabs
 
@@ -128,4 +130,41 @@ test "a store that's damaged a second time doesn't cost her the text from the fi
 
   kept = tab.stored_keys(:local).filter_map(name => tab.stored(:local, name))
   expect kept.has("first") and kept.has("second")
+}
+
+// The text that the page wrote before it knew pulling looms or pairs, for a copy of Manta rayada.
+const old_manta: Str = embed "old_manta.json"
+
+const slack_frame = "Frame 1 hangs slack, and never rises"
+
+fn causes_with_the_slack_frame(tab: BrowserTab) -> List<Text> {
+  compare(tab, "Along the cloth", "Every 4 threads")
+  swatches = List.filled_by(12, at => tab.texts(css(".swatches > :nth-child({at + 1}) .cause")))
+  swatches.first_where(causes => causes.has(slack_frame)) else []
+}
+
+test "a pattern that was saved earlier raises its frames, until she says that it pulls them down" {
+  expect read_saved(old_manta)?.own == [Pattern { ..samples[1], name: "My Manta rayada" }]
+  tab = open_tab("/")
+  tab.store(:local, key, old_manta)
+  tab.reload()
+  expect tab.texts(css(".cloth :is(h2, .kind)"))
+    == ["My Manta rayada, as it should weave", "Pedals raise frames"]
+  expect causes_with_the_slack_frame(tab) == [slack_frame, "Pedal 1 has lost its tie to frame 1"]
+  choose(tab, slack_frame)
+
+  // The arrow on the cord to frame 3, which is drawn at y = 52, points up.
+  expect tab.count(css(".sights > :last-child .marked .way[d=\"M101 38l-4 8h8z\"]")) == 1
+  expect listed(tab) == (["My Manta rayada"], [])
+
+  tab.click("Change My Manta rayada")
+  tab.type("Do your pedals raise frames, or pull them down?", "pulling")
+  tab.click("Save and use")
+  expect causes_with_the_slack_frame(tab) == [slack_frame, "Pedal 2 has an extra tie, to frame 1"]
+  choose(tab, slack_frame)
+  tab.click("It is tied to frames 1, 2, and 4")
+  expect tab.texts(css("#question")) == ["Untie pedal 2 from frame 1"]
+
+  // Now the arrow on the cord to frame 2, at y = 74, points down.
+  expect tab.count(css(".after .marked .way[d=\"M219 88l-4 -8h8z\"]")) == 1
 }

@@ -1,6 +1,6 @@
 // The frames and the pedals under them, with a cord for each tie.
 import ../rules/loom { Loom }
-import ../rules/pattern { Frame, Pattern, Pedal }
+import ../rules/pattern { Frame, Kind, Pattern, Pedal }
 
 const width = 304
 const frame_gap = 22
@@ -47,6 +47,12 @@ view Cords(pattern: Pattern, loom: Loom, pedal: Pedal, x: Int, floor: Int) {
   for at, frame in frames key frame {
     knot_x = x + (2 * at - frames.size + 1) * cord_gap
     <path class="cord" d="M{x} {floor + 8}L{knot_x} {frame_y(pattern, frame)}"/>
+    <path class="way" d={arrowhead(loom.kind, knot_x, frame_y(pattern, frame))}/>
     <circle class="knot" cx={knot_x} cy={frame_y(pattern, frame)} r="4"/>
   }
+}
+
+// Points from a knot in the way that its cord moves the frame.
+fn arrowhead(kind: Kind, x: Int, y: Int) -> Text {
+  if kind == :pulling { "M{x} {y + 14}l-4 -8h8z" } else { "M{x} {y - 14}l-4 8h8z" }
 }

@@ -151,11 +151,7 @@ test "she finds and mends a mistake of every kind, by what the page shows and sa
   var weaver = Weaver.at(flawed, pattern, language)
   expect weaver.follow(tab.texts(css(".instructions li")), rows_with_arrows(tab)) == intended
   expect weaver.has_done(tab.texts(css("#question"))[0], flawed, rows_with_arrows(tab))
-
-  // She may never have seen the form. Advice about a cord would be backward on the other kind of
-  // loom.
-  caution = if language == :english { "pull frames down" } else { "bajan los marcos" }
-  expect tab.has_text(css(".mending"), caution) == (flawed.ties != intended.ties)
+  expect tab.count(css(".mending .alert")) == 0
   expect cloth_in(tab, ".before") == close_up(flawed, thread)
   expect cloth_in(tab, ".after") == close_up(intended, thread)
 }

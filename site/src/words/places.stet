@@ -1,7 +1,7 @@
-// Words for a pattern's colors and sizes, and for the way to a thread, a pedal or a frame.
+// Words for a pattern's colors, sizes and loom, and for the way to a thread, a pedal or a frame.
 import messages
 import ../rules/bearing { Bearing, Stripe, bearing_of, count_to }
-import ../rules/pattern { Frame, Pattern, Pedal }
+import ../rules/pattern { Frame, Kind, Pattern, Pedal }
 import ../rules/symptom { Spot }
 import ../rules/yarn { Yarn }
 
@@ -19,6 +19,7 @@ table Say                                       | text: Literal? {
   before(thread: Int, rows: Int)                | `Look at thread {thread}, {rows, plural, one {one row} other {# rows}} before your flaw, toward your bench.`
   after(thread: Int, rows: Int)                 | `Look at thread {thread}, {rows, plural, one {one row} other {# rows}} after your flaw, toward the reed.`
   sizes(threads: Int, frames: Int, pedals: Int) | `{threads} threads · {frames} frames · {pedals} pedals`
+  kind(kind: Kind)                              | `{kind, select, pulling {Pedals pull frames down} other {Pedals raise frames}}`
 }
 
 Say is translated
@@ -28,6 +29,8 @@ pub fn color_name(yarn: Yarn) -> Text { say(:color(yarn)) }
 pub fn sizes_of(pattern: Pattern) -> Text {
   say(:sizes(pattern.width(), pattern.frames, pattern.pedals))
 }
+
+pub fn kind_name(kind: Kind) -> Text { say(:kind(kind)) }
 
 pub fn stripe_name(pattern: Pattern, stripe: Stripe) -> Text {
   color = color_name(stripe.yarn)
