@@ -68,7 +68,7 @@
   "site/src/finder/pointer.Say.row: Row": "Pasada",
   "site/src/finder/pointer.Say.row_earlier: One row earlier": "Una pasada antes",
   "site/src/finder/pointer.Say.row_later: One row later": "Una pasada después",
-  "site/src/finder/pointer.Say.step: This is step {step} of {steps}, on pedal {pedal}.": "Es el paso {step} de {steps}, con el pedal {pedal}.",
+  "site/src/finder/pointer.Say.step: This is step {step} of {steps}, on {pedals}.": "Es el paso {step} de {steps}, con {pedals}.",
   "site/src/finder/pointer.Say.thread: Thread": "Hilo",
   "site/src/finder/pointer.Say.thread_left: One thread left": "Un hilo a la izquierda",
   "site/src/finder/pointer.Say.thread_right: One thread right": "Un hilo a la derecha",
@@ -143,6 +143,7 @@
   "site/src/patterns/patterns.Say.delete_detail: This can’t be undone.": "Esto no se puede deshacer.",
   "site/src/patterns/patterns.Say.delete_question: Delete {name}?": "¿Borrar {name}?",
   "site/src/patterns/patterns.Say.my_pattern: My pattern": "Mi diseño",
+  "site/src/words/causes.Say.alone: pedal {pedal} alone": "el pedal {pedal} solo",
   "site/src/words/causes.Say.broken_heddle: The heddle of thread {thread} has broken": "Se rompió la malla del hilo {thread}",
   "site/src/words/causes.Say.crossed: Threads {left} and {right} are crossed": "Los hilos {left} y {right} están cruzados",
   "site/src/words/causes.Say.doubled: A step was woven twice at row {row}": "Se tejió un paso dos veces en la pasada {row}",
@@ -152,9 +153,11 @@
   "site/src/words/causes.Say.moved_tie: Pedal {pedal} is tied to frame {frame}, not {right}": "El pedal {pedal} está amarrado al marco {frame}, no al {right}",
   "site/src/words/causes.Say.no_heddle: Thread {thread} missed its heddle": "El hilo {thread} quedó fuera de su malla",
   "site/src/words/causes.Say.pressed: Row {row} was woven with pedal {pedal}, not {right}": "La pasada {row} se tejió con el pedal {pedal}, no con el {right}",
+  "site/src/words/causes.Say.row_with_pair: Row {row} was woven with {pressed}, not {right}": "La pasada {row} se tejió con {pressed}, no con {right}",
   "site/src/words/causes.Say.skipped: A step was skipped at row {row}": "Se saltó un paso en la pasada {row}",
   "site/src/words/causes.Say.slack_frame: Frame {frame} hangs slack, and never rises": "El marco {frame} cuelga flojo y nunca sube",
   "site/src/words/causes.Say.snapped: Thread {thread} has snapped, and left a gap": "El hilo {thread} se reventó y dejó un hueco",
+  "site/src/words/causes.Say.step_with_pair: Step {step} is always woven with {pressed}, not {right}": "El paso {step} siempre se teje con {pressed}, no con {right}",
   "site/src/words/causes.Say.swapped: Threads {left} and {right} are on each other’s frames": "Los hilos {left} y {right} tienen los marcos cambiados",
   "site/src/words/causes.Say.wrong_frame: Thread {thread} is on frame {frame}, not {right}": "El hilo {thread} está en el marco {frame}, no en el {right}",
   "site/src/words/causes.Say.wrong_step: Step {step} is always woven with pedal {pedal}, not {right}": "El paso {step} siempre se teje con el pedal {pedal}, no con el {right}",
@@ -162,6 +165,7 @@
   "site/src/words/checks.Say.ask_follow: Where does thread {thread} go?": "¿Por dónde va el hilo {thread}?",
   "site/src/words/checks.Say.ask_hanging: How does frame {frame} hang?": "¿Cómo cuelga el marco {frame}?",
   "site/src/words/checks.Say.ask_tread: Which pedal do you press at step {step}?": "¿Qué pedal pisa en el paso {step}?",
+  "site/src/words/checks.Say.ask_treads: Which pedal or pedals do you press at step {step}?": "¿Qué pedal o pedales pisa en el paso {step}?",
   "site/src/words/checks.Say.broken_heddle: The {color} thread lies in a broken heddle on frame {frame}": "El hilo {color} está en una malla rota del marco {frame}",
   "site/src/words/checks.Say.crossing: The {color} thread crosses its {is_left, select, true {left} other {right}} neighbor, to a heddle on frame {frame}": "El hilo {color} cruza a su vecino de la {is_left, select, true {izquierda} other {derecha}} y va a una malla del marco {frame}",
   "site/src/words/checks.Say.do_cords: Follow each of its cords up to a frame.": "Siga cada una de sus cuerdas hasta un marco.",
@@ -169,24 +173,26 @@
   "site/src/words/checks.Say.do_hanging: Look at the cords that it hangs by.": "Mire las cuerdas de las que cuelga.",
   "site/src/words/checks.Say.do_tread: Weave one round of the pattern as you always do, and count the steps aloud.": "Teja una vuelta del diseño como siempre y cuente los pasos en voz alta.",
   "site/src/words/checks.Say.no_heddle: The {color} thread passes between the heddles, and through none": "El hilo {color} pasa entre las mallas, sin entrar en ninguna",
-  "site/src/words/checks.Say.presses: I press pedal {pedal}": "Piso el pedal {pedal}",
+  "site/src/words/checks.Say.presses: I press {pedals}": "Piso {pedals}",
   "site/src/words/checks.Say.slack: Its cords are slack, and it sags": "Sus cuerdas están flojas y está caído",
   "site/src/words/checks.Say.snapped: The {color} thread has snapped": "El hilo {color} está reventado",
   "site/src/words/checks.Say.through: The {color} thread runs straight to a heddle on frame {frame}": "El hilo {color} va recto a una malla del marco {frame}",
   "site/src/words/checks.Say.tied_to: {count, plural, =0 {It has no cords} one {It is tied to frame {frames}} other {It is tied to frames {frames}}}": "{count, plural, =0 {No tiene cuerdas} one {Está amarrado al marco {frames}} other {Está amarrado a los marcos {frames}}}",
   "site/src/words/checks.Say.tight: Its cords are tight, and it hangs level": "Sus cuerdas están tensas y cuelga parejo",
   "site/src/words/fixes.Say.at_border: At the right side of {stripe}, take the {color} thread and the {other} one that have changed places.": "Al lado derecho de {stripe}, tome el hilo {color} y el {other} que cambiaron de lugar.",
-  "site/src/words/fixes.Say.correct_step: Press pedal {pedal} at step {step}": "Pise el pedal {pedal} en el paso {step}",
+  "site/src/words/fixes.Say.correct_step: Press {pedals} at step {step}": "Pise {pedals} en el paso {step}",
   "site/src/words/fixes.Say.count_the_gap: Count the empty place as a thread.": "Cuente el hueco como un hilo.",
   "site/src/words/fixes.Say.do_correct_step: Press it at step {step} of the {steps} in every round. Nothing on the loom has to change.": "Píselo en el paso {step} de los {steps} de cada vuelta. No hay que cambiar nada en el telar.",
   "site/src/words/fixes.Say.do_each: Do the same {repeat, plural, one {with every thread} other {every # threads}} to the right, as far as the edge.": "Haga lo mismo {repeat, plural, one {con cada hilo} other {cada # hilos}} hacia la derecha, hasta la orilla.",
   "site/src/words/fixes.Say.do_join: Knot on a length of {color} yarn, and pass it through its heddle on frame {frame}.": "Anude un tramo de hilo {color} y páselo por su malla del marco {frame}.",
   "site/src/words/fixes.Say.do_new_heddle: Cut away the broken heddle, and tie a new one round the thread on frame {frame}.": "Corte la malla rota y amarre una nueva alrededor del hilo, en el marco {frame}.",
+  "site/src/words/fixes.Say.do_press_alone: Press it by itself at step {step} of the {steps} in every round. Nothing on the loom has to change.": "Píselo sin ningún otro en el paso {step} de los {steps} de cada vuelta. No hay que cambiar nada en el telar.",
+  "site/src/words/fixes.Say.do_press_both: Press just those two together at step {step} of the {steps} in every round. Nothing on the loom has to change.": "Pise solo esos dos, a la vez, en el paso {step} de los {steps} de cada vuelta. No hay que cambiar nada en el telar.",
   "site/src/words/fixes.Say.do_reed: Bring it back through its own place in the reed, and pin it to the cloth.": "Regréselo por su mismo lugar del peine y préndalo a la tela con un alfiler.",
   "site/src/words/fixes.Say.do_reed_both: Bring each back through its own place in the reed, and pin both to the cloth.": "Regrese cada uno por su mismo lugar del peine y préndalos a la tela con alfileres.",
   "site/src/words/fixes.Say.do_rehang: Tighten the cords that it hangs by, until it is level with the others.": "Tense las cuerdas de las que cuelga hasta que quede parejo con los demás.",
   "site/src/words/fixes.Say.do_rethread: Draw the thread out, and pass it through a heddle on frame {frame}. If none is free there, tie one from string.": "Saque el hilo y páselo por una malla del marco {frame}. Si ahí no hay una libre, haga una con pita.",
-  "site/src/words/fixes.Say.do_reweave: Start again at step {step}, with pedal {pedal}.": "Empiece otra vez en el paso {step}, con el pedal {pedal}.",
+  "site/src/words/fixes.Say.do_reweave: Start again at step {step}, with {pedals}.": "Empiece otra vez en el paso {step}, con {pedals}.",
   "site/src/words/fixes.Say.do_straighten: Pass each through the reed straight in front of its heddle, and pin both to the cloth.": "Pase cada uno por el peine justo delante de su malla y préndalos a la tela con alfileres.",
   "site/src/words/fixes.Say.do_swap: Draw both out. Pass the left one through a heddle on frame {left}, and the right one through a heddle on frame {right}.": "Saque los dos. Pase el de la izquierda por una malla del marco {left} y el de la derecha por una del marco {right}.",
   "site/src/words/fixes.Say.do_tie: Tie a cord from pedal {pedal} to frame {frame}, as long as the others.": "Amarre una cuerda del pedal {pedal} al marco {frame}, del mismo largo que las otras.",
@@ -215,6 +221,8 @@
   "site/src/words/places.Say.level: Look at thread {thread}, level with your flaw.": "Mire el hilo {thread}, a la altura de su falla.",
   "site/src/words/places.Say.nth_stripe: the {number, selectordinal, one {#st} two {#nd} few {#rd} other {#th}} {color} stripe from the {side}": "la {number}.ª franja de color {color} desde la {side}",
   "site/src/words/places.Say.only_stripe: the {color} stripe": "la franja de color {color}",
+  "site/src/words/places.Say.pedal: pedal {pedal}": "el pedal {pedal}",
+  "site/src/words/places.Say.pedals: pedals {low} and {high}": "los pedales {low} y {high}",
   "site/src/words/places.Say.side: {is_left, select, true {left} other {right}}": "{is_left, select, true {izquierda} other {derecha}}",
   "site/src/words/places.Say.sizes: {threads} threads · {frames} frames · {pedals} pedals": "{threads} hilos · {frames} marcos · {pedals} pedales",
   "site/src/words/places.Say.to_frame: Frame {frame} is the {number, selectordinal, one {#st} two {#nd} few {#rd} other {#th}} from the {end}.": "El marco {frame} es el {number}.º desde {end}.",

@@ -41,7 +41,9 @@
   padding: 0.75rem 0.25rem;
 }
 
-.steps span { display: grid; justify-items: center }
+.step { display: grid; justify-items: center }
+.step > div { display: flex; align-items: center; gap: 0.125rem }
+.steps:has(b + b) { column-gap: 0.875rem }
 
 .steps b {
   width: 1.75rem;

@@ -22,7 +22,7 @@ pub view LoomCheck(suspects: List<Mistake>, others: List<Mistake>, check: Check)
   (pattern, possible) = (search.pattern, suspects + others)
 
   <p class="lead">{say(:why(suspects.size))}</p>
-  <Question title={question_for(check)} hint={how_to_check(pattern, check)}/>
+  <Question title={question_for(pattern, check)} hint={how_to_check(pattern, check)}/>
   <div class="choices sights">
     <PracticeSight check={check}/>
     for sight in expected_sights(pattern, possible, check) key sight {

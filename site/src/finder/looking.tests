@@ -1,7 +1,7 @@
 import test_tabs { BrowserTab, css, open_tab }
 import ../helpers { choose, cloth_in, compare, open_with }
 import ../rules/helpers as rule_helpers { blocks, twill }
-import ../rules/pattern { Pattern, ties_of }
+import ../rules/pattern { Pattern, Press, ties_of }
 
 with test_tabs
 
@@ -116,7 +116,7 @@ fn with_twin_frames() -> BrowserTab {
     ..twill(),
     threading: [0, 1],
     ties: ties_of([[0], [1, 2, 3], [0, 3], [1, 2]]),
-    steps: List.filled_by(48, at => at / 24 * 2 + at % 2),
+    steps: List.filled_by(48, at => Press.one(at / 24 * 2 + at % 2)),
   })
 
   compare(tab, "Along the cloth", "Just once")

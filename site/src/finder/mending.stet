@@ -115,7 +115,8 @@ view Scene(caption: Str, loom: Loom, mistake: Mistake, fix: Fix, ...figure) {
   </figure>
 }
 
-// Where on the loom a fix is made, with the second thread if it's for two.
+// Where on the loom a fix is made, with the second thread if it's for two. Weaving again has a
+// place only if she starts on a pair, whose pedals are marked.
 fn place_of(fix: Fix) -> (Check, Size?)? {
   match fix {
     :rethread(thread, _) | :new_heddle(thread, _) | :join(thread, _) => (:follow(thread), none)
@@ -127,6 +128,8 @@ fn place_of(fix: Fix) -> (Check, Size?)? {
     :rehang(frame) => (:hanging(frame), none)
     :tie(pedal, _) | :untie(pedal, _) | :move_tie(pedal, _, _) => (:cords(pedal), none)
     :correct_step(step, _) => (:tread(step), none)
+    :reweave(row) if search.pattern.press_of(row) is :two(_) =>
+      (:tread(search.pattern.step_of(row)), none)
     :reweave(_) => none
   }
 }

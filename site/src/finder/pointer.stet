@@ -3,17 +3,17 @@ import icons { Icon }
 import messages
 import ../rules/bearing { bearing_of }
 import ../rules/symptom { Direction }
-import ../words/places { way_to_thread }
+import ../words/places { press_name, way_to_thread }
 import ./search
 
-table Say                                 | text: Literal? {
-  thread                                  | `Thread`
-  thread_left                             | `One thread left`
-  thread_right                            | `One thread right`
-  row                                     | `Row`
-  row_earlier                             | `One row earlier`
-  row_later                               | `One row later`
-  step(step: Int, steps: Int, pedal: Int) | `This is step {step} of {steps}, on pedal {pedal}.`
+table Say                                   | text: Literal? {
+  thread                                    | `Thread`
+  thread_left                               | `One thread left`
+  thread_right                              | `One thread right`
+  row                                       | `Row`
+  row_earlier                               | `One row earlier`
+  row_later                                 | `One row later`
+  step(step: Int, steps: Int, pedals: Text) | `This is step {step} of {steps}, on {pedals}.`
 }
 
 Say is translated
@@ -42,11 +42,8 @@ pub view Pointer(direction: Direction) {
       if direction == :along {
         {way_to_thread(pattern, bearing_of(pattern.warp, spot.thread))}
       } else {
-        {
-          say(
-            :step(pattern.step_of(spot.row) + 1, pattern.steps.size, pattern.pedal_of(spot.row) + 1)
-          )
-        }
+        step = pattern.step_of(spot.row)
+        {say(:step(step + 1, pattern.steps.size, press_name(pattern.steps[step])))}
       }
     </p>
   </div>

@@ -3,7 +3,7 @@ import json { Json }
 import unicode
 import ../rules/bearing { stripes }
 import ../rules/pattern {
-  Kind, Pattern, Ties, max_frames, max_pedals, max_steps, max_threads, ties_of,
+  Kind, Pattern, Press, Ties, max_frames, max_pedals, max_steps, max_threads, ties_of,
 }
 import ../rules/yarn { Yarn }
 
@@ -48,15 +48,15 @@ pub fn Draft.of(pattern: Pattern) -> Draft {
     stripes: stripes(pattern.warp).map(stripe => {
       DraftStripe { id: stripe.start, yarn: stripe.yarn, threads: stripe.end - stripe.start }
     }),
-    threading: written(pattern.threading.map(frame => Int(frame))),
+    threading: pattern.threading.map(frame => "{frame + 1}").join(" "),
     ties: pattern.ties,
-    steps: written(pattern.steps.map(pedal => Int(pedal))),
+    steps: pattern.steps.map(written).join(" "),
     weft: pattern.weft,
     kind: pattern.kind,
   }
 }
 
-fn written(indexes: [Int]) -> Text { indexes.map(index => "{index + 1}").join(" ") }
+fn written(press: Press) -> Text { press.pedals().map(pedal => "{pedal + 1}").join("+") }
 
 // Fails with the first problem, in the order of the form.
 pub fn Draft.pattern(self) -> Pattern {
@@ -72,7 +72,7 @@ pub fn Draft.pattern(self) -> Pattern {
     warp,
     threading: threading.map(frame => frame),
     ties: @ties_in_use(),
-    steps: steps.map(pedal => pedal),
+    steps: steps.map(pedal => Press.one(pedal)),
     weft: @weft,
     kind: @kind,
   }

@@ -1,5 +1,5 @@
 import ../rules/helpers { SmallPattern, drawn_pattern, twill }
-import ../rules/pattern { Pedal }
+import ../rules/pattern { Pedal, singly }
 import ../rules/samples { samples }
 
 fn threaded(text: Str) -> Pattern { Draft { ..Draft.of(twill()), threading: text }.pattern() }
@@ -21,7 +21,7 @@ test "so does a pattern for a loom of any size" (seed: u64) {
 test "numbers can be parted by spaces, commas or dashes, or run together" {
   expect threaded(" 1,2 - 3\n432 ").threading == [0, 1, 2, 3, 2, 1]
   expect Draft { ..Draft.of(twill()), pedals: 10, steps: "10 1 2109" }.pattern().steps
-    == [9, 0, 1, 9, 8]
+    == singly([9, 0, 1, 9, 8])
 }
 
 test "dashes that can only part numbers are read that way" {

@@ -38,7 +38,7 @@ const blank = Draft {
 
 // The open form is kept for as long as its tab, since a change of language loads the page again.
 data Form { draft: Draft, replaces: Pattern? }
-Form is Json
+Form is Json { is_saved = true }
 
 live kept = storage.slot<Form?>("crossed-thread-form", none, area: :session)
 

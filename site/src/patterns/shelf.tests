@@ -1,7 +1,7 @@
 import json
 import test_tabs { BrowserTab, css, open_tab }
-import ../helpers { choose, compare }
-import ../rules/helpers as rule_helpers { twill }
+import ../helpers { choose, cloth_in, compare, corner, open_with }
+import ../rules/helpers as rule_helpers { sarga, twill }
 import ../rules/samples { samples }
 
 with test_tabs
@@ -31,7 +31,7 @@ test "a pattern that can't be read doesn't hide the others, and its text outlast
   save_new(tab, "Faja")
   damaged = stored(tab).replace(`"frames":5`, `"frames":9`)
   servilleta = json.parse(damaged).at("own").item(1).json()
-  expect servilleta.starts_with(`{"name":"Servilleta","frames":9,`)
+  expect servilleta.starts_with(`{"stet_version":2,"name":"Servilleta","frames":9,`)
   tab.store(:local, key, damaged)
   tab.reload()
   expect tab.texts(css(".cloth h2")) == ["Faja, as it should weave"]
@@ -167,4 +167,50 @@ test "a pattern that was saved earlier raises its frames, until she says that it
 
   // Now the arrow on the cord to frame 2, at y = 74, points down.
   expect tab.count(css(".after .marked .way[d=\"M219 88l-4 -8h8z\"]")) == 1
+}
+
+fn old_entry() -> Text {
+  json.parse(old_manta).at("own").item(0).json() catch e { panic("{e}") }
+}
+
+test "old patterns and new ones are read side by side, even if another is damaged" {
+  own = [old_entry(), json.encode(sarga())] + List.filled(each(0, 1), Text("null"))
+  saved = read_saved("\{\"own\":[{own.join(",")}]}") else panic("it can't be read")
+  expect saved.own == [Pattern { ..samples[1], name: "My Manta rayada" }, sarga()]
+  expect read_saved(write_saved(saved))?.own == saved.own
+}
+
+test "a pair that's saved out of order, or on a pedal that the loom hasn't got, can't be read" {
+  text = json.encode(sarga())
+  expect text.contains(`{"low":0,"high":1}`)
+  for pair in [`{"low":1,"high":0}`, `{"low":1,"high":1}`, `{"low":0,"high":4}`] {
+    expect json.try_decode<Pattern>(text.replace(`{"low":0,"high":1}`, pair)) is none
+  }
+}
+
+test "a form that the earlier page left open raises, and still replaces the pattern that it changes" {
+  ties = json.parse(old_entry()).at("ties").json()
+  draft = `{"name":"Manta","frames":4,"pedals":2,"stripes":[{"id":0,"yarn":"red","threads":8}],`
+    + `"threading":"1 2 3 4","steps":"1 2","weft":"white","ties":`
+  tab = open_tab("/")
+  tab.store(:local, key, old_manta)
+  tab.store(
+    :session,
+    "crossed-thread-form",
+    "\{\"draft\":{draft}{ties}},\"replaces\":{old_entry()}}",
+  )
+  tab.reload()
+  tab.click("Patterns")
+  tab.click("Save and use")
+  expect tab.texts(css(".cloth .kind")) == ["Pedals raise frames"]
+  expect listed(tab) == (["Manta"], [])
+}
+
+test "a pulling loom with pairs outlasts a save and a reload" {
+  tab = open_with(sarga())
+  save_new(tab, "Faja")
+  tab.reload()
+  tab.click("Patterns")
+  tab.click("Use Sarga")
+  expect corner(cloth_in(tab, "#cloth"), 4, 4) == [".rr.", "rr..", "r..r", "..rr"]
 }

@@ -2,7 +2,7 @@ import ../rules/catalog { Catalog }
 import ../rules/helpers { drawn_pattern, picture, spoiled, twill }
 import ../rules/lookalikes { group_by_cloth }
 import ../rules/loom { Stumble }
-import ../rules/pattern { ties_of }
+import ../rules/pattern { Press, ties_of }
 import ../rules/samples { samples }
 import ../rules/symptom { Symptom, symptom_of }
 import ./patch { Span }
@@ -26,7 +26,7 @@ test "two crossed threads aren't cut apart by the edge of the patch" {
 
 test "the patch moves along a thread to the rows where its flaw shows" {
   // Frames 0 and 1 rise together under the first pedal, which is pressed for 60 rows.
-  blocks = Pattern { ..samples[0], steps: List.filled(60, 0) + [1] }
+  blocks = Pattern { ..samples[0], steps: List.filled(60, Press.one(0)) + [:one(1)] }
   expect patch_for(:wrong_frame(56, 1), blocks, spot, :close).rows == Span { start: 52, end: 68 }
 }
 

@@ -48,7 +48,7 @@ test "wherever she points, every flaw's swatch has a spoiled crossing to count f
 }
 
 test "of two differences that are equally near, the one in the earlier row is taken" {
-  looms = [Mistake.wrong_step(0, 1).loom(twill()), Loom.intended(twill())]
+  looms = [Mistake.wrong_step(0, :one(1)).loom(twill()), Loom.intended(twill())]
   from = Spot { thread: 0, row: 6 }
   expect nearest_difference(twill(), looms, :face, Patch.whole(twill()), from)
     == Spot { thread: 0, row: 4 }

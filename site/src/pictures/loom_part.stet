@@ -22,15 +22,21 @@ pub view LoomPart(pattern: Pattern, loom: Loom, check: Check, partner: Size? = n
   }
 }
 
-// The order of the pedals, with the number of each step under its pedal.
+// The order of the pedals, with the number of each step under its pedal or its pair.
 view Steps(loom: Loom, marked: Size) {
   span = span_around(marked, steps_shown, loom.steps.size)
 
   <div class="steps" aria-hidden="true">
     for step in span.start..span.end {
-      <span class.marked={step == marked}>
-        <b>"{loom.steps[step] + 1}"</b><small>"{step + 1}"</small>
-      </span>
+      <div class="step" class.marked={step == marked}>
+        <div>
+          for at, pedal in loom.steps[step].pedals() key at {
+            if at > 0 { "+" }
+            <b>"{pedal + 1}"</b>
+          }
+        </div>
+        <small>"{step + 1}"</small>
+      </div>
     }
   </div>
 }

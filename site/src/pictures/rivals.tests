@@ -38,7 +38,7 @@ test "in a pattern of blocks, the look is in the nearest other block" {
 
 test "there's no look between cloths that have the same fix" {
   // Row 21 is the swatch's last, and the steps on both sides of it are on pedal 2.
-  missteps: List<Misstep> = [:skipped, :pressed(2), :doubled]
+  missteps: List<Misstep> = [:skipped, :pressed(:one(2)), :doubled]
   rivals = missteps.map(misstep => Mistake.stumble(Stumble { row: 21, misstep }))
   expect doubt(samples[0], Symptom { ..across, rhythm: :once }, rivals[0], middle) == (rivals, none)
 }
@@ -66,7 +66,7 @@ fn in_blocks(pattern: Pattern, stretch: Int) -> Pattern {
   Pattern {
     ..pattern,
     threading: pattern.threading.flat_map(frame => List.filled(stretch, frame)),
-    steps: pattern.steps.flat_map(pedal => List.filled(stretch, pedal)),
+    steps: pattern.steps.flat_map(press => List.filled(stretch, press)),
   }
 }
 

@@ -1,7 +1,7 @@
 // Lists every mistake that can be made with a pattern.
 import ./loom { Loom, Stumble }
 import ./mistake { Mistake }
-import ./pattern { Frame, Pattern, Pedal, max_frames, max_pedals }
+import ./pattern { Frame, Pattern, Pedal, Press, max_frames, max_pedals }
 
 pub type Catalog { pub readonly pattern: Pattern, pub readonly mistakes: List<Mistake> }
   claim every mistake: Mistake { @mistakes.has(mistake) == mistake.is_possible(@pattern) }
@@ -62,11 +62,12 @@ pub proof fn lists_every_foot_mistake(catalog: Catalog, row: Size, pedal: Pedal)
   require row < pattern.length() and pedal < pattern.pedals
 
   spec round = pattern.steps.size
-  spec is_wrong = pedal != pattern.steps[row % round]
+  spec press = Press.one(pedal)
+  spec is_wrong = press != pattern.steps[row % round]
 
   claim pattern.length() >= 2 * round
-  claim mistakes.has(:wrong_step(row, pedal)) == (is_wrong and row < round)
-  claim mistakes.has(:stumble(Stumble { row, misstep: :pressed(pedal) })) == is_wrong
+  claim mistakes.has(:wrong_step(row, press)) == (is_wrong and row < round)
+  claim mistakes.has(:stumble(Stumble { row, misstep: :pressed(press) })) == is_wrong
 
   // To start at another step isn't a mistake, since it leaves no break in the cloth.
   claim mistakes.has(:stumble(Stumble { row, misstep: :skipped })) == (row > 0)
@@ -96,9 +97,9 @@ pub proof fn lists_only_real_mistakes(catalog: Catalog, mistake: Mistake) {
     :slack_frame(frame) => frame < frames
     :loose_tie(pedal, frame) | :extra_tie(pedal, frame) => pedal < pedals and frame < frames
     :moved_tie(pedal, from, to) => pedal < pedals and from < frames and to < frames
-    :wrong_step(step, pedal) => step < pattern.steps.size and pedal < pedals
+    :wrong_step(step, press) => step < pattern.steps.size and press.highest() < pedals
     :stumble(Stumble { row, misstep }) => row < pattern.length()
-      and if misstep is :pressed(pedal) { pedal < pedals }
+      and if misstep is :pressed(press) { press.highest() < pedals }
   }
 }
 
@@ -142,9 +143,9 @@ fn at_pedal(pedal: Pedal) -> List<Mistake> {
 }
 
 fn at_row(row: Size) -> List<Mistake> {
-  var found = List.filled_by(max_pedals, pedal => Mistake.wrong_step(row, pedal))
+  var found = List.filled_by(max_pedals, pedal => Mistake.wrong_step(row, :one(pedal)))
   found += List.filled_by(max_pedals, pedal => {
-    Mistake.stumble(Stumble { row, misstep: :pressed(pedal) })
+    Mistake.stumble(Stumble { row, misstep: :pressed(:one(pedal)) })
   })
 
   found.push(:stumble(Stumble { row, misstep: :skipped }))

@@ -1,14 +1,14 @@
 // What the weaver can look at on the loom, and what she'd see there.
 import ./loom { Loom, Thread }
-import ./pattern { Cords, Frame, Pattern, Pedal, max_frames, max_pedals }
+import ./pattern { Cords, Frame, Pattern, Pedal, Press, max_frames, max_pedals }
 
 pub type Check =
   | cords(pedal: Pedal)    // Which frames is this pedal tied to?
   | hanging(frame: Frame)  // Is this frame's hanging cord tight?
-  | tread(step: Size)      // Which pedal does she press at this step?
+  | tread(step: Size)      // What does she press at this step?
   | follow(thread: Size)   // Where does this thread go, from the reed back?
 
-pub type Sight = tied_to(Cords) | hung(Bool) | presses(Pedal) | thread(Thread)
+pub type Sight = tied_to(Cords) | hung(Bool) | presses(Press) | thread(Thread)
 
 pub fn Check.sight(self, loom: Loom) -> Sight {
   match self {

@@ -1,7 +1,7 @@
 // What the weaver does at the loom to undo a mistake.
 import ./loom { Loom }
 import ./mistake { Mistake }
-import ./pattern { Frame, Pattern, Pedal }
+import ./pattern { Frame, Pattern, Pedal, Press }
 
 pub type Fix =
   | rethread(thread: Size, frame: Frame)
@@ -14,7 +14,7 @@ pub type Fix =
   | tie(pedal: Pedal, frame: Frame)
   | untie(pedal: Pedal, frame: Frame)
   | move_tie(pedal: Pedal, from: Frame, to: Frame)
-  | correct_step(step: Size, pedal: Pedal)
+  | correct_step(step: Size, press: Press)
   | reweave(row: Size)
 
 pub fn fix_for(mistake: Mistake, pattern: Pattern) -> Fix {
@@ -72,7 +72,7 @@ pub fn Fix.made_on(self, before: Loom) -> Loom {
       loom.ties[pedal][from] = false
       loom.ties[pedal][to] = true
     }
-    :correct_step(step, pedal) => loom.steps[step] = pedal
+    :correct_step(step, press) => loom.steps[step] = press
     // Taking the cloth back to a row undoes a stumble, if all that's left of the cloth is sound.
     :reweave(row) => if loom.first_miswoven_row(row) is none { loom.stumble = none }
   }

@@ -8,7 +8,7 @@ fn is_mended(mistake: Mistake, fix: Fix) -> Bool {
 test "a fix names the frame or the pedal that the pattern asks for" {
   expect fix_for(:wrong_frame(6, 0), twill()) == :rethread(6, 2)
   expect fix_for(:moved_tie(1, 2, 3), twill()) == :move_tie(1, 3, 2)
-  expect fix_for(:wrong_step(2, 0), twill()) == :correct_step(2, 2)
+  expect fix_for(:wrong_step(2, :one(0)), twill()) == :correct_step(2, :one(2))
   expect fix_for(:wrong_in_each_repeat(1, 3), twill()) == :rethread_each(1, 4, 1)
 }
 

@@ -1,7 +1,7 @@
 // Small patterns and plain pictures of cloth, which the rules' tests share.
 import random
 import ./loom { Loom }
-import ./pattern { Kind, Pattern, ties_of }
+import ./pattern { Kind, Pattern, Press, singly, ties_of }
 import ./symptom { Direction }
 import ./yarn { Yarn }
 
@@ -14,9 +14,30 @@ pub fn twill() -> Pattern {
     warp: List.filled(4, Yarn.red) + List.filled(4, Yarn.green),
     threading: [0, 1, 2, 3],
     ties: ties_of([[0, 1], [1, 2], [2, 3], [3, 0]]),
-    steps: [0, 1, 2, 3],
+    steps: singly([0, 1, 2, 3]),
     weft: :white,
   }
+}
+
+// The ticket's twill, on a pulling loom that has one frame to each pedal.
+pub fn sarga() -> Pattern {
+  Pattern {
+    ..twill(),
+    name: "Sarga",
+    warp: List.filled(16, Yarn.red) + List.filled(16, Yarn.white) + List.filled(16, Yarn.red),
+    ties: ties_of([[0], [1], [2], [3]]),
+    steps: order("1+2 2+3 3+4 1+4"),
+    weft: :black,
+    kind: :pulling,
+  }
+}
+
+// Reads an order such as "1+2 3", whose pedals are counted from 1.
+pub fn order(text: Str) -> List<Press> {
+  text.words().list().map(step => {
+    pedals = step.split_text("+").map(number => (number.to_int() else panic("no pedal")) - 1)
+    Press.of(pedals[0], pedals[pedals.size - 1])
+  })
 }
 
 // A twill of 48 threads, in which a fifth frame lifts just the threads that are given. A fifth
@@ -29,7 +50,7 @@ pub fn with_selvedges(threads: [Int]) -> Pattern {
     warp: List.filled(48, Yarn.red),
     threading: List.filled_by(48, thread => if threads.has(thread) { 4 } else { thread % 4 }),
     ties: ties_of([[0, 1, 4], [1, 2], [2, 3, 4], [3, 0], [0, 2, 4]]),
-    steps: [4] + List.filled_by(32, step => step % 4),
+    steps: singly([4]) + List.filled_by(32, step => Press.one(step % 4)),
   }
 }
 
@@ -51,7 +72,7 @@ pub fn blocks() -> Pattern {
       [0, 1, 3, 6],
       [0, 1, 2, 7],
     ]),
-    steps: List.filled_by(48, at => at / 24 * 4 + at % 4),
+    steps: List.filled_by(48, at => Press.one(at / 24 * 4 + at % 4)),
     weft: :indigo,
   }
 }
@@ -117,7 +138,7 @@ pub fn SmallPattern.pattern(self) -> Pattern {
     warp: @is_red.map(is_red => if is_red { Yarn.red } else { :green }),
     threading: List.filled_by(@repeat, at => @threading[at]),
     ties,
-    steps: List.filled_by(@round, at => @steps[at]),
+    steps: List.filled_by(@round, at => Press.one(@steps[at])),
     weft: :white,
     kind: @kind,
   }
@@ -145,7 +166,7 @@ pub fn drawn_pattern(seed: u64) -> Pattern {
     warp,
     threading: List.filled_by(1 + rng.below(14), _ => rng.below(frames)),
     ties,
-    steps: List.filled_by(1 + rng.below(16), _ => rng.below(pedals)),
+    steps: List.filled_by(1 + rng.below(16), _ => Press.one(rng.below(pedals))),
     weft: :white,
     kind: Kind.all[rng.below(2)],
   }

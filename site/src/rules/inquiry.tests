@@ -1,5 +1,6 @@
 import ./helpers { SmallPattern, picture, twill }
 import ./loom { Stumble, Thread }
+import ./pattern { Press, singly }
 import ./samples { samples }
 
 fn advice(pattern: Pattern, swatch: Mistake, findings: [Finding]) -> Advice {
@@ -30,14 +31,17 @@ test "nothing is advised if the loom agrees with no suspect" {
 }
 
 test "stumbles that weave alike share one fix, from the row where the flaw shows" {
-  pattern = Pattern { ..twill(), steps: [0, 1, 1, 2] }
+  pattern = Pattern { ..twill(), steps: singly([0, 1, 1, 2]) }
   later = Mistake.stumble(Stumble { row: 2, misstep: :skipped })
   expect suspects(Catalog(pattern), later, []).size == 2
   expect advice(pattern, later, []) == :mend(:reweave(2))
 }
 
 test "she isn't told to take out the sound rows of a block" {
-  blocks = Pattern { ..twill(), steps: List.filled(20, 0) + List.filled(20, 2) }
+  blocks = Pattern {
+    ..twill(),
+    steps: List.filled(20, Press.one(0)) + List.filled(20, Press.one(2)),
+  }
 
   // The first block has come out a row short, and its 19 rows are all as they should be.
   short_block = Mistake.stumble(Stumble { row: 19, misstep: :skipped })

@@ -111,14 +111,14 @@ pub fn may_reach(mistake: Mistake, pattern: Pattern, thread: Size, row: Size) ->
   claim result
     or mistake.loom(pattern).crossing(thread, row) == Loom.intended(pattern).crossing(thread, row)
 
-  (its_frame, its_pedal) = (pattern.frame_of(thread), pattern.pedal_of(row))
+  (its_frame, press) = (pattern.frame_of(thread), pattern.press_of(row))
   match mistake {
     :wrong_frame(at, _) | :no_heddle(at) | :broken_heddle(at) | :snapped(at) => at == thread
     :crossed(at) | :swapped(at) => at == thread or at + 1 == thread
     :wrong_in_each_repeat(place, _) => place == thread % pattern.threading.size
     :slack_frame(frame) => frame == its_frame
-    :loose_tie(pedal, frame) | :extra_tie(pedal, frame) => pedal == its_pedal and frame == its_frame
-    :moved_tie(pedal, from, to) => pedal == its_pedal and (from == its_frame or to == its_frame)
+    :loose_tie(pedal, frame) | :extra_tie(pedal, frame) => press.has(pedal) and frame == its_frame
+    :moved_tie(pedal, from, to) => press.has(pedal) and (from == its_frame or to == its_frame)
     :wrong_step(step, _) => step == pattern.step_of(row)
     :stumble(stumble) => if stumble.misstep is :pressed(_) {
       stumble.row == row

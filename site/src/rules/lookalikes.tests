@@ -1,5 +1,5 @@
 import ./helpers { SmallPattern, picture, twill }
-import ./pattern { ties_of }
+import ./pattern { singly, ties_of }
 
 fn in_twill(mistake: Mistake) -> List<Mistake> { lookalikes(Catalog(twill()), mistake) }
 
@@ -13,11 +13,11 @@ test "a thread with no heddle looks like one with a broken heddle, but not like 
 }
 
 test "a moved tie can look like the habit of pressing another pedal" {
-  expect in_twill(:moved_tie(1, 2, 0)) == [:wrong_step(1, 0), :moved_tie(1, 2, 0)]
+  expect in_twill(:moved_tie(1, 2, 0)) == [:wrong_step(1, :one(0)), :moved_tie(1, 2, 0)]
 }
 
 test "a slack frame looks like a loose tie, if only one pedal raises it" {
-  plain = Pattern { ..twill(), ties: ties_of([[0, 2], [1, 3]]), steps: [0, 1] }
+  plain = Pattern { ..twill(), ties: ties_of([[0, 2], [1, 3]]), steps: singly([0, 1]) }
   expect lookalikes(Catalog(plain), :slack_frame(2)) == [:loose_tie(0, 2), :slack_frame(2)]
 }
 

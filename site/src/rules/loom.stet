@@ -1,5 +1,5 @@
 // A loom as it really stands, which may not be as the pattern says, and the cloth that it weaves.
-import ./pattern { Frame, Kind, Pattern, Pedal, Ties, max_frames }
+import ./pattern { Frame, Kind, Pattern, Pedal, Press, Ties, max_frames }
 import ./yarn { Yarn }
 
 // What has become of a thread on its way through the frames.
@@ -11,7 +11,7 @@ pub type Lean = straight | from_left | from_right
 pub data Thread { yarn: Yarn, path: Path, lean: Lean = :straight }
 
 // What the weaver's feet did at one row, in place of the step that was due.
-pub type Misstep = pressed(Pedal) | skipped | doubled
+pub type Misstep = pressed(Press) | skipped | doubled
 pub data Stumble { row: Size, misstep: Misstep }
 
 pub data Loom {
@@ -19,7 +19,7 @@ pub data Loom {
   threads: List<Thread>,  // These are in the order that they pass through the reed.
   ties: Ties,
   is_hung: [Bool; max_frames],  // A frame whose hanging cord is slack never rises.
-  steps: List<Pedal>,
+  steps: List<Press>,
   stumble: Stumble?,
 } where steps.size > 0
 
@@ -55,22 +55,22 @@ pub fn Loom.thread_each(edit self, place: Size, repeat: Size, frame: Frame) {
   })
 }
 
-// The pedal that's pressed for a row. After a skipped or a doubled step, every later row is one
+// What's pressed for a row. After a skipped or a doubled step, every later row is one
 // step ahead or behind.
-pub fn Loom.pedal_of(self, row: Size) -> Pedal {
+pub fn Loom.press_of(self, row: Size) -> Press {
   count = @steps.size
   step = row % count
   stumble = @stumble else return @steps[step]
   match stumble.misstep {
-    :pressed(pedal) if row == stumble.row => pedal
+    :pressed(press) if row == stumble.row => press
     :skipped if row >= stumble.row => @steps[(step + 1) % count]
     :doubled if row >= stumble.row => @steps[(step + count - 1) % count]
     else => @steps[step]
   }
 }
 
-pub fn Loom.raises(self, pedal: Pedal, frame: Frame) -> Bool {
-  @ties[pedal][frame] == (@kind == :raising) and @is_hung[frame]
+pub fn Loom.raises(self, press: Press, frame: Frame) -> Bool {
+  press.moves(@ties, frame) == (@kind == :raising) and @is_hung[frame]
 }
 
 // Every picture of cloth, and every comparison of two cloths, comes from this one function.
@@ -80,7 +80,7 @@ pub fn Loom.crossing(self, thread: Size, row: Size) -> Crossing {
 
   Thread { yarn, path, .. } = @threads[thread]
   match path {
-    :through(frame) if @raises(@pedal_of(row), frame) => :thread_on_top(yarn)
+    :through(frame) if @raises(@press_of(row), frame) => :thread_on_top(yarn)
     :snapped => :gap
     else => :weft_on_top(yarn)
   }
@@ -110,18 +110,19 @@ pub spec fn Loom.is_miswoven(self, row: Size) -> Bool {
   }
 }
 
-// With no mistake, a raising loom has a thread on top just where the row's pedal is tied to the
-// thread's frame, and a pulling loom just where it isn't.
+// With no mistake, a raising loom has a thread on top just where one of the row's pedals is tied to
+// the thread's frame, and a pulling loom just where none is.
 pub proof fn weaves_the_pattern(pattern: Pattern, thread: Size, row: Size) {
   require thread < pattern.width()
 
   spec yarn = pattern.warp[thread]
   spec frame = pattern.threading[thread % pattern.threading.size]
-  spec pedal = pattern.steps[row % pattern.steps.size]
+  spec press = pattern.steps[row % pattern.steps.size]
+  spec is_tied = any pedal: Pedal { press.has(pedal) and pattern.ties[pedal][frame] }
   spec (over, under) = (Crossing.thread_on_top(yarn), Crossing.weft_on_top(yarn))
 
   claim Loom.intended(pattern).crossing(thread, row) == match pattern.kind {
-    :raising => if pattern.ties[pedal][frame] { over } else { under }
-    :pulling => if pattern.ties[pedal][frame] { under } else { over }
+    :raising => if is_tied { over } else { under }
+    :pulling => if is_tied { under } else { over }
   }
 }

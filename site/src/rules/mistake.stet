@@ -1,6 +1,6 @@
 // The single mistakes that the page knows, and what each one does to the loom.
 import ./loom { Crossing, Loom, Stumble }
-import ./pattern { Frame, Pattern, Pedal }
+import ./pattern { Frame, Pattern, Pedal, Press }
 
 pub type Mistake =
   | wrong_frame(thread: Size, frame: Frame)
@@ -14,7 +14,7 @@ pub type Mistake =
   | loose_tie(pedal: Pedal, frame: Frame)
   | extra_tie(pedal: Pedal, frame: Frame)
   | moved_tie(pedal: Pedal, from: Frame, to: Frame)
-  | wrong_step(step: Size, pedal: Pedal)  // She presses this pedal in every round.
+  | wrong_step(step: Size, press: Press)  // She presses this in every round.
   | stumble(Stumble)
 
 // Whether someone who's following the pattern could make this mistake.
@@ -36,12 +36,17 @@ pub fn Mistake.is_possible(self, pattern: Pattern) -> Bool {
     :extra_tie(pedal, frame) => pedal < pedals and frame < frames and not ties[pedal][frame]
     :moved_tie(pedal, from, to) =>
       pedal < pedals and from < frames and to < frames and ties[pedal][from] and not ties[pedal][to]
-    :wrong_step(step, pedal) => step < steps.size and pedal < pedals and pedal != steps[step]
+    :wrong_step(step, press) => step < steps.size and is_slip(pattern, steps[step], press)
     :stumble(Stumble { row, misstep }) => row < pattern.length() and match misstep {
-      :pressed(pedal) => pedal < pedals and pedal != pattern.pedal_of(row)
+      :pressed(press) => is_slip(pattern, pattern.press_of(row), press)
       :skipped | :doubled => row > 0
     }
   }
+}
+
+// Whether she could press this by mistake, in place of what's due.
+fn is_slip(pattern: Pattern, due: Press, press: Press) -> Bool {
+  press is :one(pedal) and pedal < pattern.pedals and press != due
 }
 
 // The loom that's set up by the pattern, but for this mistake.
@@ -73,7 +78,7 @@ pub fn Mistake.loom(self, pattern: Pattern) -> Loom {
       loom.ties[pedal][from] = false
       loom.ties[pedal][to] = true
     }
-    :wrong_step(step, pedal) => loom.steps[step] = pedal
+    :wrong_step(step, press) => loom.steps[step] = press
     :stumble(stumble) => loom.stumble = stumble
   }
 
@@ -110,11 +115,11 @@ spec fn lifted_by(mistake: Mistake, pattern: Pattern, thread: Int) -> Frame? {
   }
 }
 
-spec fn pressed_at(mistake: Mistake, pattern: Pattern, row: Int) -> Pedal {
+spec fn pressed_at(mistake: Mistake, pattern: Pattern, row: Int) -> Press {
   round = pattern.steps.size
   match mistake {
-    :wrong_step(step, pedal) if step == row % round => pedal
-    :stumble(Stumble { row: at, misstep: :pressed(pedal) }) if at == row => pedal
+    :wrong_step(step, press) if step == row % round => press
+    :stumble(Stumble { row: at, misstep: :pressed(press) }) if at == row => press
     :stumble(Stumble { row: at, misstep: :skipped }) if at <= row =>
       pattern.steps[(row + 1) % round]
     :stumble(Stumble { row: at, misstep: :doubled }) if at <= row =>
@@ -123,9 +128,10 @@ spec fn pressed_at(mistake: Mistake, pattern: Pattern, row: Int) -> Pedal {
   }
 }
 
-spec fn rises(mistake: Mistake, pattern: Pattern, pedal: Pedal, frame: Frame) -> Bool {
+spec fn rises(mistake: Mistake, pattern: Pattern, press: Press, frame: Frame) -> Bool {
   if mistake == :slack_frame(frame) { return false }
-  is_moved = has_cord(mistake, pattern, pedal, frame)
+  is_moved = has_cord(mistake, pattern, press.lowest(), frame)
+    or has_cord(mistake, pattern, press.highest(), frame)
   if pattern.kind == :pulling { not is_moved } else { is_moved }
 }
 

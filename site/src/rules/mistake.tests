@@ -28,7 +28,7 @@ test "a wrong tie or a wrong step changes the rows of one pedal" {
   expect woven(:loose_tie(1, 2)) == ["rr..gg..", ".r...g..", "..rr..gg", "r..rg..g"]
   expect woven(:extra_tie(1, 0)) == ["rr..gg..", "rrr.ggg.", "..rr..gg", "r..rg..g"]
   expect woven(:moved_tie(1, 2, 3)) == ["rr..gg..", ".r.r.g.g", "..rr..gg", "r..rg..g"]
-  expect woven(:wrong_step(1, 0)) == ["rr..gg..", "rr..gg..", "..rr..gg", "r..rg..g"]
+  expect woven(:wrong_step(1, :one(0))) == ["rr..gg..", "rr..gg..", "..rr..gg", "r..rg..g"]
 }
 
 // With no mistake, the first rows are ..rr..gg, r..rg..g, rr..gg.. and .rr..gg.

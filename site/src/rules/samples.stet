@@ -1,5 +1,5 @@
 // The patterns that the page comes with. Here frames and pedals are counted from 0.
-import ./pattern { Pattern, ties_of }
+import ./pattern { Pattern, singly, ties_of }
 import ./yarn { Yarn }
 
 const twill_ties = ties_of([[0, 1], [1, 2], [2, 3], [0, 3]])
@@ -15,7 +15,7 @@ pub const samples: List<Pattern> = [
     ),
     threading: [0, 1, 2, 3, 0, 1, 2, 3, 2, 1, 0, 3, 2, 1],
     ties: twill_ties,
-    steps: [0, 1, 2, 3, 0, 1, 2, 3, 2, 1, 0, 3, 2, 1],
+    steps: singly([0, 1, 2, 3, 0, 1, 2, 3, 2, 1, 0, 3, 2, 1]),
     weft: :black,
   },
   Pattern {
@@ -28,7 +28,7 @@ pub const samples: List<Pattern> = [
     ),
     threading: [0, 1, 2, 3],
     ties: ties_of([[0, 2], [1, 3]]),
-    steps: [0, 1],
+    steps: singly([0, 1]),
     weft: :white,
   },
   Pattern {
@@ -38,7 +38,7 @@ pub const samples: List<Pattern> = [
     warp: mirrored([(16, :brown), (8, :orange), (16, :green), (8, :red)], (16, :brown)),
     threading: [0, 1, 2, 3, 0, 1, 2, 3, 1, 0, 3, 2, 1, 0, 3, 2],
     ties: ties_of([[0, 1], [1, 2], [2, 3], [0, 3], [0, 2], [1, 3]]),
-    steps: [0, 1, 2, 3],
+    steps: singly([0, 1, 2, 3]),
     weft: :white,
   },
   Pattern {
@@ -48,7 +48,7 @@ pub const samples: List<Pattern> = [
     warp: mirrored([(14, :yellow), (14, :orange), (14, :pink)], (29, :turquoise)),
     threading: [0, 1, 2, 3, 4, 5, 6, 7, 6, 5, 4, 3, 2, 1],
     ties: ties_of(List.filled_by(8, pedal => [0, 1, 2, 5].map(frame => (pedal + frame) % 8))),
-    steps: [0, 1, 2, 3, 4, 5, 6, 7, 6, 5, 4, 3, 2, 1],
+    steps: singly([0, 1, 2, 3, 4, 5, 6, 7, 6, 5, 4, 3, 2, 1]),
     weft: :indigo,
   },
 ]

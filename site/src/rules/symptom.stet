@@ -1,7 +1,7 @@
 // What the weaver can say about a flaw by looking at it, and the mistakes that fit what she says.
 import ./catalog { Catalog }
 import ./mistake { Mistake }
-import ./pattern { Frame, Pattern, Pedal }
+import ./pattern { Frame, Pattern, Press }
 
 pub type Direction = along | across
 pub type Rhythm = once | each_repeat | more_often
@@ -42,7 +42,7 @@ pub fn lines_of(mistake: Mistake, pattern: Pattern) -> List<Size> {
     :wrong_in_each_repeat(place, _) => spaced(place, pattern.threading.size, pattern.width())
     :slack_frame(slack) => threads_on(pattern, frame => frame == slack)
     :loose_tie(tied, _) | :extra_tie(tied, _) | :moved_tie(tied, _, _) =>
-      rows_on(pattern, pedal => pedal == tied)
+      rows_on(pattern, press => press.has(tied))
     :wrong_step(step, _) => spaced(step, pattern.steps.size, pattern.length())
     :stumble(stumble) => [stumble.row]
   }
@@ -52,15 +52,16 @@ pub fn lines_of(mistake: Mistake, pattern: Pattern) -> List<Size> {
 // in one place has none there.
 pub fn lines_running(direction: Direction, mistake: Mistake, pattern: Pattern) -> List<Size> {
   if direction == direction_of(mistake) { return lines_of(mistake, pattern) }
-  ties = pattern.ties
   match mistake {
-    :wrong_in_each_repeat(place, frame) =>
-      rows_on(pattern, pedal => ties[pedal][frame] != ties[pedal][pattern.frame_of(place)])
-    :slack_frame(frame) => rows_on(pattern, pedal => pattern.raises(pedal, frame))
+    :wrong_in_each_repeat(place, frame) => rows_on(pattern, press => {
+      pattern.raises(press, frame) != pattern.raises(press, pattern.frame_of(place))
+    })
+    :slack_frame(frame) => rows_on(pattern, press => pattern.raises(press, frame))
     :loose_tie(_, tied) | :extra_tie(_, tied) => threads_on(pattern, frame => frame == tied)
     :moved_tie(_, from, to) => threads_on(pattern, frame => frame == from or frame == to)
-    :wrong_step(step, pedal) =>
-      threads_on(pattern, frame => ties[pedal][frame] != ties[pattern.pedal_of(step)][frame])
+    :wrong_step(step, press) => threads_on(pattern, frame => {
+      pattern.raises(press, frame) != pattern.raises(pattern.press_of(step), frame)
+    })
     else => []
   }
 }
@@ -78,12 +79,12 @@ fn threads_on(pattern: Pattern, is_upset: fn(Frame) -> Bool) -> List<Size> {
   threads
 }
 
-fn rows_on(pattern: Pattern, is_upset: fn(Pedal) -> Bool) -> List<Size> {
-  claim every row in 0..pattern.length() { result.has(row) == is_upset(pattern.pedal_of(row)) }
+fn rows_on(pattern: Pattern, is_upset: fn(Press) -> Bool) -> List<Size> {
+  claim every row in 0..pattern.length() { result.has(row) == is_upset(pattern.press_of(row)) }
 
   var rows = List<Size>()
   for row in 0..pattern.length() {
-    if is_upset(pattern.pedal_of(row)) { rows.push(row) }
+    if is_upset(pattern.press_of(row)) { rows.push(row) }
   }
 
   rows
@@ -102,7 +103,7 @@ pub fn rhythm_of(mistake: Mistake, pattern: Pattern) -> Rhythm {
     :wrong_in_each_repeat(_, _) | :wrong_step(_, _) => :each_repeat
     :slack_frame(frame) => rhythm_for(pattern.threading.count(other => other == frame))
     :loose_tie(pedal, _) | :extra_tie(pedal, _) | :moved_tie(pedal, _, _) =>
-      rhythm_for(pattern.steps.count(other => other == pedal))
+      rhythm_for(pattern.steps.count(press => press.has(pedal)))
     else => :once
   }
 }

@@ -1,5 +1,6 @@
 import ./helpers { SmallPattern, drawn_pattern, spoiled, twill, with_selvedges }
 import ./loom { Loom, Stumble }
+import ./pattern { singly }
 import ./yarn { Yarn }
 
 test "each mistake only changes crossings on its own lines" (small: SmallPattern, pick: u16) {
@@ -30,7 +31,7 @@ fn expect_changes_on_its_lines(mistake: Mistake, pattern: Pattern) {
 }
 
 test "a tie's flaw comes back as often as its pedal is pressed" {
-  pattern = Pattern { ..twill(), steps: [0, 1, 2, 3, 2, 1] }
+  pattern = Pattern { ..twill(), steps: singly([0, 1, 2, 3, 2, 1]) }
   expect rhythm_of(:loose_tie(0, 0), pattern) == :each_repeat
   expect lines_of(:loose_tie(0, 0), pattern) == [0, 6, 12, 18, 24]
   expect rhythm_of(:loose_tie(2, 2), pattern) == :more_often
@@ -90,7 +91,7 @@ test "threads or rows that lie side by side are one line, which may come once in
     ..twill(),
     warp: List.filled(32, Yarn.red),
     threading: [0, 0, 1, 1, 2, 2, 3, 3],
-    steps: [0, 1, 1, 2, 2, 3, 3, 0],
+    steps: singly([0, 1, 1, 2, 2, 3, 3, 0]),
   }
 
   expect Symptom { direction: :along, rhythm: :each_repeat }.describes(:slack_frame(1), doubled)

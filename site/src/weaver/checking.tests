@@ -22,7 +22,7 @@ with Intl = messages.English {}
 
 fn every_sight() -> List<Sight> {
   var sights: List<Sight> = [:hung(true), :hung(false)]
-  for pedal in 0..10 { sights.push(:presses(pedal)) }
+  for pedal in 0..10 { sights.push(:presses(:one(pedal))) }
   for bits in 0..256 {
     var cords = ties_of([])[0]
     for frame in 0..8 { cords[frame] = (bits >> frame) % 2 == 1 }
@@ -62,7 +62,7 @@ test "every mistake is named as what it is" (seed: u64) {
 
 fn seen_at(check: Check, loom: Loom, pattern: Pattern, language: Language) -> Sight {
   var weaver = Weaver.at(loom, pattern, language)
-  weaver.look(question_for(check), how_to_check(pattern, check))
+  weaver.look(question_for(pattern, check), how_to_check(pattern, check))
 }
 
 test "the directions for every check lead to the part that it asks about" (seed: u64) {

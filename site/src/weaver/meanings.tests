@@ -2,7 +2,7 @@
 import ../rules/check { Sight }
 import ../rules/loom { Lean, Path, Stumble, Thread }
 import ../rules/mistake { Mistake }
-import ../rules/pattern { Cords, Pattern }
+import ../rules/pattern { Cords, Pattern, Press }
 import ./phrasebook { Language, Said }
 
 pub fn sight_in(text: Str, language: Language) -> Sight {
@@ -21,7 +21,7 @@ pub fn sight_in(text: Str, language: Language) -> Sight {
     :no_cords | :one_cord => :tied_to(cords_in(phrases))
     :is_tight => :hung(true)
     :is_slack => :hung(false)
-    :i_press => :presses(said.index("pedal"))
+    :i_press => :presses(:one(said.index("pedal")))
     else => panic("that isn't a sight: {text}")
   }
 }
@@ -47,8 +47,8 @@ pub fn mistake_in(text: Str, pattern: Pattern, language: Language) -> Mistake {
     :wrong_frame | :wrong_in_each_repeat =>
       expect said.index("meant") == threading[said.index("thread") % threading.size]
     :crossed | :swapped => expect said.index("right") == said.index("left") + 1
-    :wrong_step => expect said.index("meant") == steps[said.index("step")]
-    :wrong_pedal => expect said.index("meant") == steps[said.index("row") % steps.size]
+    :wrong_step => expect Press.one(said.index("meant")) == steps[said.index("step")]
+    :wrong_pedal => expect Press.one(said.index("meant")) == steps[said.index("row") % steps.size]
     else => {}
   }
 
@@ -64,9 +64,9 @@ pub fn mistake_in(text: Str, pattern: Pattern, language: Language) -> Mistake {
     :loose_tie => :loose_tie(said.index("pedal"), said.index("frame"))
     :extra_tie => :extra_tie(said.index("pedal"), said.index("frame"))
     :moved_tie => :moved_tie(said.index("pedal"), said.index("meant"), said.index("frame"))
-    :wrong_step => :wrong_step(said.index("step"), said.index("pedal"))
+    :wrong_step => :wrong_step(said.index("step"), :one(said.index("pedal")))
     :wrong_pedal =>
-      :stumble(Stumble { row: said.index("row"), misstep: :pressed(said.index("pedal")) })
+      :stumble(Stumble { row: said.index("row"), misstep: :pressed(:one(said.index("pedal"))) })
     :skipped => :stumble(Stumble { row: said.index("row"), misstep: :skipped })
     :doubled => :stumble(Stumble { row: said.index("row"), misstep: :doubled })
     else => panic("that isn't a mistake: {text}")

@@ -60,8 +60,8 @@ const flaws: List<(Mistake, Answer, Answer, Int, Int)> = [
   (:loose_tie(5, 6), :across, :more_often, 33, 0),
   (:extra_tie(0, 7), :across, :every_14_rows, 33, 0),
   (:moved_tie(0, 5, 6), :across, :every_14_rows, 33, 1),
-  (:wrong_step(0, 9), :across, :every_14_rows, 33, 1),
-  (:stumble(Stumble { row: 15, misstep: :pressed(6) }), :across, :once, 33, 0),
+  (:wrong_step(0, :one(9)), :across, :every_14_rows, 33, 1),
+  (:stumble(Stumble { row: 15, misstep: :pressed(:one(6)) }), :across, :once, 33, 0),
   (:stumble(Stumble { row: 13, misstep: :skipped }), :across, :once, 33, 0),
   (:stumble(Stumble { row: 14, misstep: :doubled }), :across, :once, 33, 0),
 ]
@@ -117,7 +117,8 @@ fn expect_picture_of(seen: Sight, tab: BrowserTab, choice: Str) {
       expect tab.count(eye) == if thread.path is :no_heddle | :snapped { 0 } else { 1 }
       if thread.path is :through(frame) { expect tab.attribute(eye, "cy") == height_of(frame) }
     }
-    :presses(pedal) => expect tab.texts(css("{choice} .marked b")) == ["{pedal + 1}"]
+    :presses(press) =>
+      expect tab.texts(css("{choice} .marked b")) == press.pedals().map(pedal => "{pedal + 1}")
     :hung(_) => panic("in this pattern, a slack frame has no lookalike")
   }
 }

@@ -206,7 +206,7 @@ fn Weaver.work(edit self, said: Said, marked_rows: [Size]) {
     }
     :change_habit => {
       expect said.number("count") == @loom.steps.size
-      @loom.steps[said.index("step")] = @pedal else panic("she wasn't led to a pedal")
+      @loom.steps[said.index("step")] = :one(@pedal else panic("she wasn't led to a pedal"))
     }
     :unweave => {
       [row] = marked_rows else panic("the arrows mark {marked_rows.size} rows")
@@ -217,7 +217,7 @@ fn Weaver.work(edit self, said: Said, marked_rows: [Size]) {
     :start_again => {
       row = @unwoven_from.take() else panic("she has taken nothing out")
       expect said.index("step") == row % @loom.steps.size
-      expect said.index("pedal") == @loom.steps[said.index("step")]
+      expect @loom.steps[said.index("step")] == :one(said.index("pedal"))
     }
     else => panic("{said.phrase.name} isn't an instruction")
   }
@@ -254,8 +254,8 @@ pub fn Weaver.has_done(self, title: Str, before: Loom, marked_rows: [Size]) -> B
     :tie => gains_cord(before, after, said, "frame")
     :untie => gains_cord(after, before, said, "frame")
     :move_tie => gains_cord(after, before, said, "from") and gains_cord(before, after, said, "to")
-    :press => before.steps[said.index("step")] != said.index("pedal")
-      and after.steps[said.index("step")] == said.index("pedal")
+    :press => before.steps[said.index("step")] != :one(said.index("pedal"))
+      and after.steps[said.index("step")] == :one(said.index("pedal"))
     :reweave => marked_rows == [said.index("row")]
     else => false
   }

@@ -2,7 +2,8 @@
 import messages
 import ../rules/loom { Stumble }
 import ../rules/mistake { Mistake }
-import ../rules/pattern { Pattern }
+import ../rules/pattern { Pattern, Press }
+import ./places { press_name }
 
 table Say                                         | text: Literal? {
   wrong_frame(thread: Int, frame: Int, right: Int) | `Thread {thread} is on frame {frame}, not {right}`
@@ -18,6 +19,9 @@ table Say                                         | text: Literal? {
   moved_tie(pedal: Int, frame: Int, right: Int)   | `Pedal {pedal} is tied to frame {frame}, not {right}`
   wrong_step(step: Int, pedal: Int, right: Int)   | `Step {step} is always woven with pedal {pedal}, not {right}`
   pressed(row: Int, pedal: Int, right: Int)       | `Row {row} was woven with pedal {pedal}, not {right}`
+  step_with_pair(step: Int, pressed: Text, right: Text) | `Step {step} is always woven with {pressed}, not {right}`
+  row_with_pair(row: Int, pressed: Text, right: Text) | `Row {row} was woven with {pressed}, not {right}`
+  alone(pedal: Int)                               | `pedal {pedal} alone`
   skipped(row: Int)                               | `A step was skipped at row {row}`
   doubled(row: Int)                               | `A step was woven twice at row {row}`
 }
@@ -38,11 +42,21 @@ pub fn cause(pattern: Pattern, mistake: Mistake) -> Text {
     :loose_tie(pedal, frame) => :loose_tie(pedal + 1, frame + 1)
     :extra_tie(pedal, frame) => :extra_tie(pedal + 1, frame + 1)
     :moved_tie(pedal, from, to) => :moved_tie(pedal + 1, to + 1, from + 1)
-    :wrong_step(step, pedal) => :wrong_step(step + 1, pedal + 1, pattern.steps[step] + 1)
+    :wrong_step(step, press) => match (press, pattern.steps[step]) {
+      (:one(pedal), :one(right)) => :wrong_step(step + 1, pedal + 1, right + 1)
+      (_, right) => :step_with_pair(step + 1, beside_a_pair(press), beside_a_pair(right))
+    }
     :stumble(Stumble { row, misstep }) => match misstep {
-      :pressed(pedal) => :pressed(row + 1, pedal + 1, pattern.pedal_of(row) + 1)
+      :pressed(press) => match (press, pattern.press_of(row)) {
+        (:one(pedal), :one(right)) => :pressed(row + 1, pedal + 1, right + 1)
+        (_, right) => :row_with_pair(row + 1, beside_a_pair(press), beside_a_pair(right))
+      }
       :skipped => :skipped(row + 1)
       :doubled => :doubled(row + 1)
     }
   })
+}
+
+fn beside_a_pair(press: Press) -> Text {
+  if press is :one(pedal) { say(:alone(pedal + 1)) } else { press_name(press) }
 }

@@ -5,13 +5,14 @@ import ../rules/bearing { bearing_of }
 import ../rules/check { Check, Sight }
 import ../rules/loom { Thread }
 import ../rules/pattern { Cords, Pattern }
-import ./places { color_name, way_to_frame, way_to_pedal, way_to_thread }
+import ./places { color_name, press_name, way_to_frame, way_to_pedal, way_to_thread }
 
 table Say                                | text: Literal? {
   ask_follow(thread: Int)                | `Where does thread {thread} go?`
   ask_cords(pedal: Int)                  | `Which frames is pedal {pedal} tied to?`
   ask_hanging(frame: Int)                | `How does frame {frame} hang?`
   ask_tread(step: Int)                   | `Which pedal do you press at step {step}?`
+  ask_treads(step: Int)                  | `Which pedal or pedals do you press at step {step}?`
   do_follow                              | `Follow that thread from the reed back through the frames.`
   do_cords                               | `Follow each of its cords up to a frame.`
   do_hanging                             | `Look at the cords that it hangs by.`
@@ -24,16 +25,17 @@ table Say                                | text: Literal? {
   tied_to(count: Int, frames: Text)      | `{count, plural, =0 {It has no cords} one {It is tied to frame {frames}} other {It is tied to frames {frames}}}`
   tight                                  | `Its cords are tight, and it hangs level`
   slack                                  | `Its cords are slack, and it sags`
-  presses(pedal: Int)                    | `I press pedal {pedal}`
+  presses(pedals: Text)                  | `I press {pedals}`
 }
 
 Say is translated
 
-pub fn question_for(check: Check) -> Text {
+pub fn question_for(pattern: Pattern, check: Check) -> Text {
   say(match check {
     :follow(thread) => :ask_follow(thread + 1)
     :cords(pedal) => :ask_cords(pedal + 1)
     :hanging(frame) => :ask_hanging(frame + 1)
+    :tread(step) if pattern.has_pair() => :ask_treads(step + 1)
     :tread(step) => :ask_tread(step + 1)
   })
 }
@@ -53,7 +55,7 @@ pub fn describe(sight: Sight) -> Text {
     :thread(thread) => describe_thread(thread)
     :tied_to(cords) => describe_cords(cords)
     :hung(is_hung) => say(if is_hung { :tight } else { :slack })
-    :presses(pedal) => say(:presses(pedal + 1))
+    :presses(press) => say(:presses(press_name(press)))
   }
 }
 

@@ -2,9 +2,11 @@
 import messages
 import ../rules/bearing { bearing_of, nearer_of_pair, stripe_at }
 import ../rules/fix { Fix }
-import ../rules/pattern { Frame, Pattern, Pedal }
+import ../rules/pattern { Frame, Pattern, Pedal, Press }
 import ../rules/symptom { spaced }
-import ./places { color_name, stripe_name, way_to_frame, way_to_pedal, way_to_thread }
+import ./places {
+  color_name, press_name, stripe_name, way_to_frame, way_to_pedal, way_to_press, way_to_thread,
+}
 
 table Say                                  | text: Literal? {
   rethread(thread: Int, frame: Int)        | `Move thread {thread} to frame {frame}`
@@ -17,7 +19,7 @@ table Say                                  | text: Literal? {
   tie(pedal: Int, frame: Int)              | `Tie pedal {pedal} to frame {frame}`
   untie(pedal: Int, frame: Int)            | `Untie pedal {pedal} from frame {frame}`
   move_tie(pedal: Int, from: Int, to: Int) | `Move pedal {pedal}’s tie from frame {from} to frame {to}`
-  correct_step(step: Int, pedal: Int)      | `Press pedal {pedal} at step {step}`
+  correct_step(step: Int, pedals: Text)    | `Press {pedals} at step {step}`
   reweave(row: Int)                        | `Weave again from row {row}`
   with_neighbor(is_left: Bool)             | `You need that thread and its {is_left, select, true {left} other {right}} neighbor.`
   at_border(stripe: Text, color: Text, other: Text) | `At the right side of {stripe}, take the {color} thread and the {other} one that have changed places.`
@@ -35,8 +37,10 @@ table Say                                  | text: Literal? {
   do_tie(pedal: Int, frame: Int)           | `Tie a cord from pedal {pedal} to frame {frame}, as long as the others.`
   do_untie(pedal: Int, frame: Int)         | `Take off the cord that joins pedal {pedal} to frame {frame}.`
   do_correct_step(step: Int, steps: Int)   | `Press it at step {step} of the {steps} in every round. Nothing on the loom has to change.`
+  do_press_alone(step: Int, steps: Int)    | `Press it by itself at step {step} of the {steps} in every round. Nothing on the loom has to change.`
+  do_press_both(step: Int, steps: Int)     | `Press just those two together at step {step} of the {steps} in every round. Nothing on the loom has to change.`
   do_unweave                               | `Take the weft out, back to and including the row that the arrows mark.`
-  do_reweave(step: Int, pedal: Int)        | `Start again at step {step}, with pedal {pedal}.`
+  do_reweave(step: Int, pedals: Text)      | `Start again at step {step}, with {pedals}.`
 }
 
 Say is translated
@@ -54,7 +58,7 @@ pub fn title_of(pattern: Pattern, fix: Fix) -> Text {
     :tie(pedal, frame) => :tie(pedal + 1, frame + 1)
     :untie(pedal, frame) => :untie(pedal + 1, frame + 1)
     :move_tie(pedal, from, to) => :move_tie(pedal + 1, from + 1, to + 1)
-    :correct_step(step, pedal) => :correct_step(step + 1, pedal + 1)
+    :correct_step(step, press) => :correct_step(step + 1, press_name(press))
     :reweave(row) => :reweave(row + 1)
   })
 }
@@ -85,14 +89,8 @@ pub fn instructions(pattern: Pattern, fix: Fix) -> List<Text> {
       untying(pattern, pedal, from),
       tying(pattern, pedal, to),
     ]
-    :correct_step(step, pedal) => [
-      way_to_pedal(pattern, pedal),
-      say(:do_correct_step(step + 1, pattern.steps.size)),
-    ]
-    :reweave(row) => [
-      say(:do_unweave),
-      say(:do_reweave(pattern.step_of(row) + 1, pattern.pedal_of(row) + 1)),
-    ]
+    :correct_step(step, press) => [way_to_press(pattern, press), pressing(pattern, step, press)]
+    :reweave(row) => [say(:do_unweave), starting_again(pattern, row)]
   }
 }
 
@@ -126,4 +124,20 @@ fn tying(pattern: Pattern, pedal: Pedal, frame: Frame) -> Text {
 
 fn untying(pattern: Pattern, pedal: Pedal, frame: Frame) -> Text {
   "{say(:do_untie(pedal + 1, frame + 1))} {way_to_frame(pattern, frame)}"
+}
+
+// If the order has pairs, she may be pressing the right pedal already, along with a wrong one.
+fn pressing(pattern: Pattern, step: Size, press: Press) -> Text {
+  steps = pattern.steps.size
+  say(match press {
+    :two(_) => :do_press_both(step + 1, steps)
+    :one(_) if pattern.has_pair() => :do_press_alone(step + 1, steps)
+    :one(_) => :do_correct_step(step + 1, steps)
+  })
+}
+
+fn starting_again(pattern: Pattern, row: Size) -> Text {
+  press = pattern.press_of(row)
+  start = say(:do_reweave(pattern.step_of(row) + 1, press_name(press)))
+  if press is :two(_) { "{start} {way_to_press(pattern, press)}" } else { start }
 }

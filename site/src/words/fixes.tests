@@ -1,4 +1,5 @@
-import ../rules/helpers { twill }
+import ../rules/helpers { order, twill }
+import ../rules/pattern { singly }
 import ../rules/yarn { Yarn }
 
 with Intl = messages.English {}
@@ -73,10 +74,24 @@ test "a fix for a tie counts to its pedal and its frames" {
 }
 
 test "a fix for the weaver's feet names the step and its pedal" {
-  pattern = Pattern { ..twill(), steps: [3, 2, 0] }
-  expect title_of(pattern, :correct_step(1, 2)) == "Press pedal 3 at step 2"
-  expect instructions(pattern, :correct_step(1, 2))[1]
+  pattern = Pattern { ..twill(), steps: singly([3, 2, 0]) }
+  expect title_of(pattern, :correct_step(1, :one(2))) == "Press pedal 3 at step 2"
+  expect instructions(pattern, :correct_step(1, :one(2)))[1]
     == "Press it at step 2 of the 3 in every round. Nothing on the loom has to change."
   expect title_of(pattern, :reweave(7)) == "Weave again from row 8"
   expect instructions(pattern, :reweave(7))[1] == "Start again at step 2, with pedal 3."
+}
+
+test "in an order with a pair, a fix counts to both pedals, or says that one is pressed alone" {
+  pattern = Pattern { ..twill(), steps: order("1+3 2") }
+  expect title_of(pattern, :correct_step(0, pattern.steps[0])) == "Press pedals 1 and 3 at step 1"
+  counts = "Pedal 1 is the 1st from the left. Pedal 3 is the 2nd from the right."
+  expect instructions(pattern, :correct_step(0, pattern.steps[0])) == [
+    counts,
+    "Press just those two together at step 1 of the 2 in every round. Nothing on the loom has to change.",
+  ]
+  expect instructions(pattern, :correct_step(1, :one(1)))[1]
+    == "Press it by itself at step 2 of the 2 in every round. Nothing on the loom has to change."
+  expect instructions(pattern, :reweave(6))[1]
+    == "Start again at step 1, with pedals 1 and 3. {counts}"
 }

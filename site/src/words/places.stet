@@ -1,7 +1,7 @@
 // Words for a pattern's colors, sizes and loom, and for the way to a thread, a pedal or a frame.
 import messages
 import ../rules/bearing { Bearing, Stripe, bearing_of, count_to }
-import ../rules/pattern { Frame, Kind, Pattern, Pedal }
+import ../rules/pattern { Frame, Kind, Pattern, Pedal, Press }
 import ../rules/symptom { Spot }
 import ../rules/yarn { Yarn }
 
@@ -15,6 +15,8 @@ table Say                                       | text: Literal? {
   from_stripe(count: Int, side: Text, stripe: Text) | `In {stripe}, {count, plural, one {take the first thread on} other {count # threads from}} its {side} side.`
   to_pedal(pedal: Int, number: Int, side: Text) | `Pedal {pedal} is the {number, selectordinal, one {#st} two {#nd} few {#rd} other {#th}} from the {side}.`
   to_frame(frame: Int, number: Int, end: Text)  | `Frame {frame} is the {number, selectordinal, one {#st} two {#nd} few {#rd} other {#th}} from the {end}.`
+  pedal(pedal: Int)                             | `pedal {pedal}`
+  pedals(low: Int, high: Int)                   | `pedals {low} and {high}`
   level(thread: Int)                            | `Look at thread {thread}, level with your flaw.`
   before(thread: Int, rows: Int)                | `Look at thread {thread}, {rows, plural, one {one row} other {# rows}} before your flaw, toward your bench.`
   after(thread: Int, rows: Int)                 | `Look at thread {thread}, {rows, plural, one {one row} other {# rows}} after your flaw, toward the reed.`
@@ -60,6 +62,17 @@ pub fn way_to_spot(pattern: Pattern, flaw: Spot, spot: Spot) -> Text {
     }
   )
   "{place} {way_to_thread(pattern, bearing_of(pattern.warp, spot.thread))}"
+}
+
+pub fn press_name(press: Press) -> Text {
+  say(match press {
+    :one(pedal) => :pedal(pedal + 1)
+    :two(pair) => :pedals(pair.low + 1, pair.high + 1)
+  })
+}
+
+pub fn way_to_press(pattern: Pattern, press: Press) -> Text {
+  press.pedals().map(pedal => way_to_pedal(pattern, pedal)).join(" ")
 }
 
 pub fn way_to_pedal(pattern: Pattern, pedal: Pedal) -> Text {
