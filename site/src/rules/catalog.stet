@@ -1,7 +1,7 @@
 // Lists every mistake that can be made with a pattern.
 import ./loom { Loom, Stumble }
 import ./mistake { Mistake }
-import ./pattern { Frame, Pattern, Pedal, Press, max_frames, max_pedals }
+import ./pattern { Frame, Pair, Pattern, Pedal, Press, max_frames, max_pedals }
 
 pub type Catalog { pub readonly pattern: Pattern, pub readonly mistakes: List<Mistake> }
   claim every mistake: Mistake { @mistakes.has(mistake) == mistake.is_possible(@pattern) }
@@ -15,7 +15,7 @@ pub fn Catalog.new(pattern: Pattern) -> Catalog {
       found.has(mistake) == (mistake.is_possible(pattern) and number_of(mistake) < number)
     }
 
-    found += numbered(number).filter(mistake => mistake.is_possible(pattern))
+    found += numbered(number, pattern.length()).filter(mistake => mistake.is_possible(pattern))
   }
 
   Catalog { pattern, mistakes: found }
@@ -56,14 +56,14 @@ pub proof fn lists_every_cord_mistake(catalog: Catalog, pedal: Pedal, frame: Fra
   claim mistakes.has(:moved_tie(pedal, frame, other)) == (cords[frame] and not cords[other])
 }
 
-pub proof fn lists_every_foot_mistake(catalog: Catalog, row: Size, pedal: Pedal) {
+pub proof fn lists_every_foot_mistake(catalog: Catalog, row: Size, press: Press) {
   spec (pattern, mistakes) = (catalog.pattern, catalog.mistakes)
 
-  require row < pattern.length() and pedal < pattern.pedals
+  require row < pattern.length() and press.highest() < pattern.pedals
 
   spec round = pattern.steps.size
-  spec press = Press.one(pedal)
-  spec is_wrong = press != pattern.steps[row % round]
+  spec due = pattern.steps[row % round]
+  spec is_wrong = press != due and can_come_out_as(pattern.steps, due, press)
 
   claim pattern.length() >= 2 * round
   claim mistakes.has(:wrong_step(row, press)) == (is_wrong and row < round)
@@ -72,6 +72,20 @@ pub proof fn lists_every_foot_mistake(catalog: Catalog, row: Size, pedal: Pedal)
   // To start at another step isn't a mistake, since it leaves no break in the cloth.
   claim mistakes.has(:stumble(Stumble { row, misstep: :skipped })) == (row > 0)
   claim mistakes.has(:stumble(Stumble { row, misstep: :doubled })) == (row > 0)
+}
+
+// The ways in which her feet can miss a step. This must stay apart from `is_slip`, which it checks.
+spec fn can_come_out_as(steps: [Press], due: Press, press: Press) -> Bool {
+  if every step in steps { step is :one(_) } { return press is :one(_) }
+  if steps.has(press) { return true }
+  match (due, press) {
+    (:one(_), :one(_)) => true
+    (:one(kept), :two(pair)) | (:two(pair), :one(kept)) => kept == pair.low or kept == pair.high
+    (:two(meant), :two(pair)) => meant.low == pair.low
+      or meant.low == pair.high
+      or meant.high == pair.low
+      or meant.high == pair.high
+  }
 }
 
 // She's never asked about a thread, a frame or a pedal that her loom hasn't got, or told to mend a
@@ -116,10 +130,17 @@ spec fn number_of(mistake: Mistake) -> Int {
   }
 }
 
-fn numbered(number: Size) -> List<Mistake> {
-  claim every mistake: Mistake { result.has(mistake) == (number_of(mistake) == number) }
+spec fn is_of_the_feet(mistake: Mistake) -> Bool { mistake is :wrong_step(_, _) | :stumble(_) }
 
-  var found = at_thread(number) + at_row(number)
+// A wide warp has many more threads than the cloth has `rows`.
+fn numbered(number: Size, rows: Int) -> List<Mistake> {
+  claim every mistake: Mistake {
+    result.has(mistake)
+      == (number_of(mistake) == number and (number < rows or not is_of_the_feet(mistake)))
+  }
+
+  var found = at_thread(number)
+  if number < rows { found += at_row(number) }
   if number < max_frames { found.push(:slack_frame(number)) }
   if number < max_pedals { found += at_pedal(number) }
   found
@@ -143,12 +164,26 @@ fn at_pedal(pedal: Pedal) -> List<Mistake> {
 }
 
 fn at_row(row: Size) -> List<Mistake> {
-  var found = List.filled_by(max_pedals, pedal => Mistake.wrong_step(row, :one(pedal)))
-  found += List.filled_by(max_pedals, pedal => {
-    Mistake.stumble(Stumble { row, misstep: :pressed(:one(pedal)) })
-  })
+  claim every mistake: Mistake {
+    result.has(mistake) == (is_of_the_feet(mistake) and number_of(mistake) == row)
+  }
 
+  presses = every_press()
+  var found = presses.map(press => Mistake.wrong_step(row, press))
+  found += presses.map(press => Mistake.stumble(Stumble { row, misstep: :pressed(press) }))
   found.push(:stumble(Stumble { row, misstep: :skipped }))
   found.push(:stumble(Stumble { row, misstep: :doubled }))
+  found
+}
+
+// The single pedals come first, and then the pairs.
+fn every_press() -> List<Press> {
+  claim every press: Press { result.has(press) }
+
+  var found = List.filled_by(max_pedals, pedal => Press.one(pedal))
+  for low in 0..max_pedals {
+    for high in low + 1..max_pedals { found.push(:two(Pair { low, high })) }
+  }
+
   found
 }

@@ -46,7 +46,12 @@ pub fn Mistake.is_possible(self, pattern: Pattern) -> Bool {
 
 // Whether she could press this by mistake, in place of what's due.
 fn is_slip(pattern: Pattern, due: Press, press: Press) -> Bool {
-  press is :one(pedal) and pedal < pattern.pedals and press != due
+  if press == due or press.highest() >= pattern.pedals { return false }
+  if press is :one(_) and due is :one(_) { return true }
+
+  // One pedal is right, and the other has been replaced, left out or added.
+  is_half_right = due.has(press.lowest()) or due.has(press.highest())
+  (is_half_right and pattern.has_pair()) or pattern.steps.has(press)
 }
 
 // The loom that's set up by the pattern, but for this mistake.
