@@ -111,7 +111,7 @@
   "site/src/patterns/editor.Say.pedals: Pedals": "Pedales",
   "site/src/patterns/editor.Say.save: Save and use": "Guardar y usar",
   "site/src/patterns/editor.Say.steps: The order of the pedals": "El orden de los pedales",
-  "site/src/patterns/editor.Say.steps_hint: One round, with a pedal for each row.": "Una vuelta, con un pedal por cada pasada.",
+  "site/src/patterns/editor.Say.steps_hint: One round, with a pedal for each row. For two pedals at once, type 1+2.": "Una vuelta, con un pedal por cada pasada. Para dos pedales a la vez, escriba 1+2.",
   "site/src/patterns/editor.Say.threading: The frame of each thread": "El marco de cada hilo",
   "site/src/patterns/editor.Say.threading_hint: One repeat, from the left edge. If the borders differ, type the whole warp.": "Una repetición, desde la orilla izquierda. Si las orillas son distintas, escriba toda la urdimbre.",
   "site/src/patterns/editor.Say.title: Your pattern": "Su diseño",
@@ -232,12 +232,16 @@
   "site/src/words/problems.Say.bad_stripe: Stripe {stripe} needs a number of threads, from 1 to {most, number}.": "La franja {stripe} necesita un número de hilos, de 1 a {most, number}.",
   "site/src/words/problems.Say.bad_width: The stripes have to add up to between 2 and {most, number} threads, and these make {threads, number}.": "Las franjas deben sumar entre 2 y {most, number} hilos, y estas suman {threads, number}.",
   "site/src/words/problems.Say.frames_dash: “{typed}” could mean two things. For every frame from {from} to {to}, type “{all}”. For just those two, type “{from} {to}”.": "“{typed}” puede significar dos cosas. Para todos los marcos del {from} al {to}, escriba “{all}”. Para solo esos dos, escriba “{from} {to}”.",
+  "site/src/words/problems.Say.lone_plus: “{typed}” needs exactly one pedal on each side of a plus, as in “1+2”.": "“{typed}” necesita exactamente un pedal a cada lado del signo más, como en “1+2”.",
   "site/src/words/problems.Say.long_steps: The order of the pedals can have at most {most} steps.": "El orden de los pedales puede tener {most} pasos como máximo.",
   "site/src/words/problems.Say.long_threading: The threading can have at most {most, number} threads.": "Puede escribir el marco de {most, number} hilos como máximo.",
   "site/src/words/problems.Say.no_name: Give the pattern a name.": "Póngale un nombre al diseño.",
   "site/src/words/problems.Say.no_steps: Type the pedal for each row, such as 1 2 3 4.": "Escriba el pedal de cada pasada, por ejemplo 1 2 3 4.",
   "site/src/words/problems.Say.no_threading: Type the frame of each thread, such as 1 2 3 4.": "Escriba el marco de cada hilo, por ejemplo 1 2 3 4.",
   "site/src/words/problems.Say.pedals_dash: “{typed}” could mean two things. For every pedal from {from} to {to}, type “{all}”. For just those two, type “{from} {to}”.": "“{typed}” puede significar dos cosas. Para todos los pedales del {from} al {to}, escriba “{all}”. Para solo esos dos, escriba “{from} {to}”.",
+  "site/src/words/problems.Say.plus_in_threading: “{typed}” has a plus, but a thread is on just one frame. A plus is only for the order of the pedals.": "“{typed}” lleva un signo más, pero cada hilo va en un solo marco. El signo más es solo para el orden de los pedales.",
+  "site/src/words/problems.Say.three_at_once: “{typed}” has more than two pedals at once. A step can have one pedal, or two.": "“{typed}” tiene más de dos pedales a la vez. Un paso puede tener un pedal o dos.",
+  "site/src/words/problems.Say.with_itself: “{typed}” pairs a pedal with itself. A pair needs two different pedals.": "“{typed}” junta un pedal consigo mismo. Un par necesita dos pedales distintos.",
   "text: (what you haven't saved will be lost)": "(se perderá lo que no haya guardado)",
   "text: A change wasn't kept, because its item has been closed, replaced or removed.": "No se guardó un cambio, porque su elemento se cerró, se reemplazó o se quitó.",
   "text: Cancel": "Cancelar",

@@ -74,7 +74,7 @@ test "in Spanish, the form counts from the left and the front, and a pedal raise
     "Cuente los hilos y los pedales desde su izquierda, y los marcos desde adelante.",
     "Una repetición, desde la orilla izquierda. Si las orillas son distintas, escriba toda la urdimbre.",
     "¿Qué marcos levanta cada pedal?",
-    "Una vuelta, con un pedal por cada pasada.",
+    "Una vuelta, con un pedal por cada pasada. Para dos pedales a la vez, escriba 1+2.",
     "Franjas, desde la izquierda",
   ]
   tab.type("Marcos", "3")

@@ -39,6 +39,9 @@ pub type Problem =
   | out_of_range(Sequence, number: Int)
   | too_long(Sequence)
   | unclear_dash(Sequence, typed: Text, from: Int, to: Int)
+  | bad_plus(BadPlus, typed: Text)
+
+pub type BadPlus = in_threading | not_between_two | three_at_once | with_itself
 
 pub fn Draft.of(pattern: Pattern) -> Draft {
   Draft {
@@ -70,9 +73,9 @@ pub fn Draft.pattern(self) -> Pattern {
     frames: @frames,
     pedals: @pedals,
     warp,
-    threading: threading.map(frame => frame),
+    threading: threading.map(place => place.0),
     ties: @ties_in_use(),
-    steps: steps.map(pedal => Press.one(pedal)),
+    steps: steps.map(((first, second)) => Press.of(first, second)),
     weft: @weft,
     kind: @kind,
   }
@@ -101,20 +104,28 @@ fn Draft.ties_in_use(self) -> Ties {
   ties
 }
 
-// Reads the frames or the pedals that she typed, and counts them from 0.
-pub fn Draft.read(self, sequence: Sequence) -> List<Int> {
+// Reads the frames or the pedals that she typed, and counts them from 0. Each place has the two
+// numbers of a pair, or else its one number twice.
+pub fn Draft.read(self, sequence: Sequence) -> List<(Int, Int)> {
   (text, highest, longest) = match sequence {
     :threading => (@threading, Int(@frames), max_threads)
     :steps => (@steps, Int(@pedals), max_steps)
   }
 
-  var numbers = List<Int>()
-  for word in text.replace(",", " ").replace("-", " ").words() {
-    numbers += numbers_in(word) else fail Problem.not_a_number(sequence, word)
+  var places = List<(Int, Int)>()
+  for word in words_in(text) {
+    if word.has('+') {
+      if sequence == :threading { fail Problem.bad_plus(:in_threading, word) }
+      places.push(pair_in(word))
+    } else {
+      singles = numbers_in(word) else fail Problem.not_a_number(sequence, word)
+      places += singles.map(number => (number, number))
+    }
   }
 
-  if numbers.is_empty() { fail Problem.empty(sequence) }
-  if numbers.size > longest { fail Problem.too_long(sequence) }
+  if places.is_empty() { fail Problem.empty(sequence) }
+  if places.size > longest { fail Problem.too_long(sequence) }
+  numbers = places.flat_map(((first, second)) => [first, second])
   if numbers.first_where(number => not (1 <= number <= highest)) is some(number) {
     fail Problem.out_of_range(sequence, number)
   }
@@ -123,16 +134,47 @@ pub fn Draft.read(self, sequence: Sequence) -> List<Int> {
     fail Problem.unclear_dash(sequence, typed, from, to)
   }
 
-  numbers.map(number => number - 1)
+  places.map(((first, second)) => (first - 1, second - 1))
+}
+
+// Spaces, commas and dashes part the words, but the spaces round a plus stay in its word.
+fn words_in(text: Str) -> List<Text> {
+  var words = List<Text>()
+  for part in text.replace("-", ",").split(',') {
+    // These are words and spaces, by turns.
+    runs = part.trim().bytes.chunks_by(byte => byte.is_space()).map(run => run.utf8_lossy())
+    for at in 0..runs.size by 2 {
+      if at > 0 and (runs[at - 2].ends_with("+") or runs[at].starts_with("+")) {
+        words[words.size - 1].add(runs[at - 1] + runs[at])
+      } else {
+        words.push(runs[at])
+      }
+    }
+  }
+
+  words
+}
+
+fn pair_in(word: Str) -> (Int, Int) {
+  var pedals = List<Int>()
+  for side in word.split('+') {
+    some([pedal]) = numbers_in(side.trim()) else fail Problem.bad_plus(:not_between_two, word)
+    pedals.push(pedal)
+  }
+
+  [first, second] = pedals else fail Problem.bad_plus(:three_at_once, word)
+  if first == second { fail Problem.bad_plus(:with_itself, word) }
+  (first, second)
 }
 
 // Finds a dash like that of "1-4", which may or may not stand for the numbers between. One in a
-// chain such as "1-3-2", or beside a run such as "12-4", only parts the numbers.
+// chain such as "1-3-2", or beside a run such as "12-4" or a pair, only parts the numbers.
 fn unclear_dash(text: Str) -> (Text, Int, Int)? {
   // These are digits and the marks between them, by turns.
   runs = text.bytes.chunks_by(byte => byte.is_digit())
   for at in 1..runs.size - 1 {
     if not is_link(runs, at) or is_link(runs, at - 2) or is_link(runs, at + 2) { continue }
+    if is_plus(runs, at - 2) or is_plus(runs, at + 2) { continue }
     (some([from]), some([to])) = (numbers_in(runs[at - 1]), numbers_in(runs[at + 1])) else continue
     if (from - to).abs() >= 2 { return ("{from}{runs[at].utf8_lossy()}{to}", from, to) }
   }
@@ -144,6 +186,8 @@ fn unclear_dash(text: Str) -> (Text, Int, Int)? {
 fn is_link(runs: [[u8]], at: Int) -> Bool {
   0 < at < runs.size - 1 and runs[at].has('-') and not runs[at].has(',')
 }
+
+fn is_plus(runs: [[u8]], at: Int) -> Bool { 0 <= at < runs.size and runs[at].has('+') }
 
 // Digits can be run together, as in "1234". No frame or pedal is 0, so "10" can only mean ten.
 fn numbers_in(word: [u8]) -> List<Int>? {

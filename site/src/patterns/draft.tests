@@ -1,4 +1,4 @@
-import ../rules/helpers { SmallPattern, drawn_pattern, twill }
+import ../rules/helpers { SmallPattern, drawn_pattern, order, twill }
 import ../rules/pattern { Pedal, singly }
 import ../rules/samples { samples }
 
@@ -59,11 +59,65 @@ test "it's read as the numbers that she typed, unless a dash could stand for tho
   })
 
   draft = Draft { ..Draft.of(twill()), pedals: 10, steps: text }
-  read = some(draft.read(:steps)) catch _ { none }
+  read = some(draft.pattern().steps) catch _ { none }
   expect (read is none) == (is_in_doubt or more.size >= max_steps)
-  if read is some(pedals) {
-    expect pedals == [Int(first)] + more.map(pair => Int(pair.1))
+  if read is some(steps) {
+    expect steps == singly([first]) + more.map(pair => Press.one(pair.1))
   }
+}
+
+fn stepped(text: Str, pedals: PedalCount = 10) -> List<Press> {
+  Draft { ..Draft.of(twill()), pedals, steps: text }.pattern().steps
+}
+
+test "a plus makes one step of two pedals, and a dash beside it only parts steps" {
+  expect stepped("2 + 1, 3 10+4") == order("1+2 3 4+10")
+  expect stepped("1+3-2+4") == order("1+3 2+4")
+  expect stepped("1+2-4 1 - 3+4") == order("1+2 4 1 3+4")
+  expect stepped("1 2+ 3 4 +\n1") == order("1 2+3 1+4")
+  expect stepped("13 24") == order("1 3 2 4")
+  expect stepped("1+2 1-4") fails Problem.unclear_dash(:steps, "1-4", 1, 4)
+  expect stepped("1+2 ".repeat(120)).size == 120
+  expect stepped("1+2 ".repeat(120) + "3") fails Problem.too_long(:steps)
+}
+
+test "a plus that isn't between two different pedals of her loom is refused" {
+  expect stepped("3 1 + 1") fails Problem.bad_plus(:with_itself, "1 + 1")
+  expect stepped("1+2+3") fails Problem.bad_plus(:three_at_once, "1+2+3")
+  expect stepped("1+2 +3") fails Problem.bad_plus(:three_at_once, "1+2 +3")
+  for typed in ["2+", "+2", "+", "12+3", "1+23", "110+2", "1++2", "1 + + 2", "1+2+", "1+x", "ñ+1"] {
+    expect stepped("4, {typed}") fails Problem.bad_plus(:not_between_two, typed)
+  }
+
+  for typed in ["1+,2", "1+-2"] {
+    expect stepped(typed) fails Problem.bad_plus(:not_between_two, "1+")
+  }
+
+  expect stepped("1+5", pedals: 4) fails Problem.out_of_range(:steps, 5)
+  expect stepped("0+1") fails Problem.out_of_range(:steps, 0)
+  expect threaded("3 1+2") fails Problem.bad_plus(:in_threading, "1+2")
+}
+
+table Plus | typed: Str {
+  tight    | "+"
+  spaced   | " + "
+  before   | "  +"
+  after    | "+\n"
+}
+
+test "pairs and single pedals are read as she typed them, however they're parted" (
+  steps: List<(Pedal, Plus, Pedal, Joint)>,
+) {
+  var text = "1+2 ", meant = order("1+2")
+  for (first, plus, second, joint) in steps.first_items(40) {
+    // Every step is followed by a pair, so no dash can stand for a range.
+    step = if first == second { "{first + 1}" } else { "{first + 1}{plus.typed}{second + 1}" }
+    parting = if joint == :nothing { "," } else { joint.typed }
+    text.add("{step}{parting}9+3{parting}")
+    meant += [Press.of(first, second), Press.of(2, 8)]
+  }
+
+  expect stepped(text) == meant
 }
 
 test "a sequence that the loom can't follow is refused" {

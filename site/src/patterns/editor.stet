@@ -22,7 +22,7 @@ table Say        | text: Literal? {
   threading      | `The frame of each thread`
   threading_hint | `One repeat, from the left edge. If the borders differ, type the whole warp.`
   steps          | `The order of the pedals`
-  steps_hint     | `One round, with a pedal for each row.`
+  steps_hint     | `One round, with a pedal for each row. For two pedals at once, type 1+2.`
   name_taken     | `Another pattern has this name.`
   changed        | `This pattern has been changed in another tab. Give yours a new name, to keep both.`
   save           | `Save and use`

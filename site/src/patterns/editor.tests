@@ -83,6 +83,62 @@ test "a dash that could be a range is refused, with a way to write each meaning"
     == "“1-4” puede significar dos cosas. Para todos los marcos del 1 al 4, escriba “1 2 3 4”. Para solo esos dos, escriba “1 4”."
 }
 
+test "an order with pairs is shown with the lower pedal first when it's opened again" {
+  tab = new_pattern("Faja")
+  tab.type("Pedals", "10")
+  tab.type("The order of the pedals", "2 + 1, 3 10+4")
+  tab.click("Save and use")
+  tab.reload()
+  tab.click("Patterns")
+  tab.click("Change Faja")
+  expect tab.value("The order of the pedals") == "1+2 3 4+10"
+}
+
+// What she types as the order, and the message in English and in Spanish.
+const bad_orders: List<(Text, Text, Text)> = [
+  (
+    "1+1",
+    "“1+1” pairs a pedal with itself. A pair needs two different pedals.",
+    "“1+1” junta un pedal consigo mismo. Un par necesita dos pedales distintos.",
+  ),
+  (
+    "1+2+3",
+    "“1+2+3” has more than two pedals at once. A step can have one pedal, or two.",
+    "“1+2+3” tiene más de dos pedales a la vez. Un paso puede tener un pedal o dos.",
+  ),
+  (
+    "1 2+",
+    "“2+” needs exactly one pedal on each side of a plus, as in “1+2”.",
+    "“2+” necesita exactamente un pedal a cada lado del signo más, como en “1+2”.",
+  ),
+  (
+    "1+5",
+    "“5” isn’t a pedal. This loom has pedals 1 to 4.",
+    "“5” no es un pedal. Este telar tiene los pedales 1 a 4.",
+  ),
+]
+
+test "a plus that's refused is quoted, with what's wrong" {
+  tab = new_pattern("Faja")
+  for (typed, english, _) in bad_orders {
+    tab.type("The order of the pedals", typed)
+    expect problem(tab) == english and tab.is_disabled("Save and use")
+  }
+
+  tab.click("Español")
+  tab.click("Diseños")
+  for (typed, _, spanish) in bad_orders {
+    tab.type("El orden de los pedales", typed)
+    expect problem(tab) == spanish
+  }
+
+  tab.type("El marco de cada hilo", "1+2")
+  expect problem(tab).starts_with("“1+2” lleva un signo más, pero cada hilo va en un solo marco.")
+  tab.click("English")
+  tab.click("Patterns")
+  expect problem(tab).starts_with("“1+2” has a plus, but a thread is on just one frame.")
+}
+
 const kind_question = "Do your pedals raise frames, or pull them down?"
 
 test "changing the kind of loom keeps the ticks, and changes the cloth and the words" {
