@@ -1,7 +1,7 @@
 // What the weaver can say about a flaw by looking at it, and the mistakes that fit what she says.
 import ./catalog { Catalog }
 import ./mistake { Mistake }
-import ./pattern { Frame, Pattern, Press }
+import ./pattern { Frame, Pattern, Pedal, Press }
 
 pub type Direction = along | across
 pub type Rhythm = once | each_repeat | more_often
@@ -41,8 +41,10 @@ pub fn lines_of(mistake: Mistake, pattern: Pattern) -> List<Size> {
     :crossed(at) | :swapped(at) => [at, at + 1]
     :wrong_in_each_repeat(place, _) => spaced(place, pattern.threading.size, pattern.width())
     :slack_frame(slack) => threads_on(pattern, frame => frame == slack)
-    :loose_tie(tied, _) | :extra_tie(tied, _) | :moved_tie(tied, _, _) =>
-      rows_on(pattern, press => press.has(tied))
+    :loose_tie(pedal, _) | :extra_tie(pedal, _) | :moved_tie(pedal, _, _) => {
+      frames = mistied_frames(mistake, pattern)
+      rows_on(pattern, press => frames.any(frame => shows_tie(pattern, press, pedal, frame)))
+    }
     :wrong_step(step, _) => spaced(step, pattern.steps.size, pattern.length())
     :stumble(stumble) => [stumble.row]
   }
@@ -57,13 +59,34 @@ pub fn lines_running(direction: Direction, mistake: Mistake, pattern: Pattern) -
       pattern.raises(press, frame) != pattern.raises(press, pattern.frame_of(place))
     })
     :slack_frame(frame) => rows_on(pattern, press => pattern.raises(press, frame))
-    :loose_tie(_, tied) | :extra_tie(_, tied) => threads_on(pattern, frame => frame == tied)
-    :moved_tie(_, from, to) => threads_on(pattern, frame => frame == from or frame == to)
+    :loose_tie(pedal, _) | :extra_tie(pedal, _) | :moved_tie(pedal, _, _) => {
+      frames = mistied_frames(mistake, pattern)
+        .filter(frame => pattern.steps.any(press => shows_tie(pattern, press, pedal, frame)))
+      threads_on(pattern, frame => frames.has(frame))
+    }
     :wrong_step(step, press) => threads_on(pattern, frame => {
       pattern.raises(press, frame) != pattern.raises(pattern.press_of(step), frame)
     })
     else => []
   }
+}
+
+// The frames that a mistake in the ties has left with a cord too many or too few. If one end of a
+// moved tie is on a frame with no threads, only the other end can show.
+fn mistied_frames(mistake: Mistake, pattern: Pattern) -> List<Frame> {
+  match mistake {
+    :loose_tie(_, frame) | :extra_tie(_, frame) => [frame]
+    :moved_tie(_, from, to) =>
+      [from, to].filter(frame => pattern.threading.first_items(pattern.width()).has(frame))
+    else => []
+  }
+}
+
+// Whether it matters at this press if the pedal is tied to the frame. It doesn't if the other pedal
+// of a pair moves that frame anyway.
+fn shows_tie(pattern: Pattern, press: Press, pedal: Pedal, frame: Frame) -> Bool {
+  other = if pedal == press.lowest() { press.highest() } else { press.lowest() }
+  press.has(pedal) and (other == pedal or not pattern.ties[other][frame])
 }
 
 fn threads_on(pattern: Pattern, is_upset: fn(Frame) -> Bool) -> List<Size> {
@@ -102,8 +125,8 @@ pub fn rhythm_of(mistake: Mistake, pattern: Pattern) -> Rhythm {
   match mistake {
     :wrong_in_each_repeat(_, _) | :wrong_step(_, _) => :each_repeat
     :slack_frame(frame) => rhythm_for(pattern.threading.count(other => other == frame))
-    :loose_tie(pedal, _) | :extra_tie(pedal, _) | :moved_tie(pedal, _, _) =>
-      rhythm_for(pattern.steps.count(press => press.has(pedal)))
+    :loose_tie(_, _) | :extra_tie(_, _) | :moved_tie(_, _, _) =>
+      rhythm_for(lines_of(mistake, pattern).count(row => row < pattern.steps.size))
     else => :once
   }
 }
@@ -117,7 +140,7 @@ fn rhythm_for(lines_in_a_repeat: Int) -> Rhythm {
 }
 
 // The line of a mistake that's nearest to the spot. It's none if the mistake is in a pedal or a
-// frame that the pattern never uses.
+// frame that the pattern never uses, or in a tie that another pedal always covers.
 pub fn nearest_line(mistake: Mistake, pattern: Pattern, spot: Spot) -> Size? {
   target = spot.line(direction_of(mistake))
   lines_of(mistake, pattern).min_by(line => (line - target).abs())

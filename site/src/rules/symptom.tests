@@ -1,6 +1,6 @@
-import ./helpers { SmallPattern, drawn_pattern, spoiled, twill, with_selvedges }
+import ./helpers { SmallPattern, drawn_pattern, order, sarga, spoiled, twill, with_selvedges }
 import ./loom { Loom, Stumble }
-import ./pattern { singly }
+import ./pattern { singly, ties_of }
 import ./yarn { Yarn }
 
 test "each mistake only changes crossings on its own lines" (small: SmallPattern, pick: u16) {
@@ -36,6 +36,30 @@ test "a tie's flaw comes back as often as its pedal is pressed" {
   expect lines_of(:loose_tie(0, 0), pattern) == [0, 6, 12, 18, 24]
   expect rhythm_of(:loose_tie(2, 2), pattern) == :more_often
   expect lines_of(:loose_tie(2, 2), pattern) == [2, 4, 8, 10, 14, 16, 20, 22, 26, 28]
+}
+
+test "a tie's flaw isn't in the rows or on the threads where the other pedal of a pair covers it" {
+  pattern = Pattern { ..sarga(), ties: ties_of([[0, 1], [1], [2], [3]]) }
+  expect lines_of(:loose_tie(0, 0), pattern)[..4] == [0, 3, 4, 7]
+  expect rhythm_of(:loose_tie(0, 0), pattern) == :more_often
+  expect lines_of(:loose_tie(0, 1), pattern)[..2] == [3, 7]
+  expect rhythm_of(:loose_tie(0, 1), pattern) == :each_repeat
+
+  covered = Pattern { ..pattern, steps: order("1+2 3+4") }
+  expect lines_of(:loose_tie(0, 1), covered).is_empty()
+  expect lines_running(:along, :moved_tie(0, 1, 2), covered)[..2] == [2, 6]
+}
+
+test "a tie's lines are just those that it spoils, in both directions" (seed: u64) {
+  pattern = drawn_pattern(seed)
+  for mistake in Catalog(pattern).mistakes {
+    if mistake is not :loose_tie(_, _) | :extra_tie(_, _) | :moved_tie(_, _, _) { continue }
+    for direction in Direction.all {
+      lines = spoiled(pattern, mistake.loom(pattern), direction)
+      expect lines.is_empty()
+        or lines == lines_running(direction, mistake, pattern).map(line => Int(line))
+    }
+  }
 }
 
 test "a slack frame's flaw comes back as often as the frame is threaded" {
