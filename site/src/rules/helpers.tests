@@ -118,6 +118,7 @@ pub data SmallPattern {
   repeat: Count,
   ties: [[Bool; 3]; 3],
   steps: [Digit; 7],
+  second_pedals: [Digit; 7]?,
   round: Count,
   kind: Kind,
 }
@@ -138,7 +139,7 @@ pub fn SmallPattern.pattern(self) -> Pattern {
     warp: @is_red.map(is_red => if is_red { Yarn.red } else { :green }),
     threading: List.filled_by(@repeat, at => @threading[at]),
     ties,
-    steps: List.filled_by(@round, at => Press.one(@steps[at])),
+    steps: List.filled_by(@round, at => Press.of(@steps[at], (@second_pedals else @steps)[at])),
     weft: :white,
     kind: @kind,
   }
@@ -159,6 +160,13 @@ pub fn drawn_pattern(seed: u64) -> Pattern {
     for frame in 0..frames { ties[pedal][frame] = rng.below(2) == 0 }
   }
 
+  // Half of the orders have no pair, and the rest have some pairs or nearly all.
+  pairs_in_ten = [0, 0, 4, 10][rng.below(4)]
+  steps = List.filled_by(1 + rng.below(16), _ => {
+    pedal = rng.below(pedals)
+    Press.of(pedal, if rng.below(10) < pairs_in_ten { rng.below(pedals) } else { pedal })
+  })
+
   Pattern {
     name: "Drawn",
     frames,
@@ -166,7 +174,7 @@ pub fn drawn_pattern(seed: u64) -> Pattern {
     warp,
     threading: List.filled_by(1 + rng.below(14), _ => rng.below(frames)),
     ties,
-    steps: List.filled_by(1 + rng.below(16), _ => Press.one(rng.below(pedals))),
+    steps,
     weft: :white,
     kind: Kind.all[rng.below(2)],
   }

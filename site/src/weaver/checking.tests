@@ -7,7 +7,7 @@ import ../rules/inquiry { Finding, advise, expected_sights, suspects }
 import ../rules/lookalikes { group_by_cloth }
 import ../rules/loom { Lean, Loom, Thread }
 import ../rules/mistake { Mistake }
-import ../rules/pattern { Pattern, ties_of }
+import ../rules/pattern { Pattern, Press, ties_of }
 import ../rules/samples { samples }
 import ../rules/yarn { Yarn }
 import ../words/causes { cause }
@@ -22,7 +22,10 @@ with Intl = messages.English {}
 
 fn every_sight() -> List<Sight> {
   var sights: List<Sight> = [:hung(true), :hung(false)]
-  for pedal in 0..10 { sights.push(:presses(:one(pedal))) }
+  for pedal in 0..10 {
+    for other in pedal..10 { sights.push(:presses(Press.of(pedal, other))) }
+  }
+
   for bits in 0..256 {
     var cords = ties_of([])[0]
     for frame in 0..8 { cords[frame] = (bits >> frame) % 2 == 1 }

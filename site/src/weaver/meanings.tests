@@ -21,7 +21,7 @@ pub fn sight_in(text: Str, language: Language) -> Sight {
     :no_cords | :one_cord => :tied_to(cords_in(phrases))
     :is_tight => :hung(true)
     :is_slack => :hung(false)
-    :i_press => :presses(:one(said.index("pedal")))
+    :i_press => :presses(said.presses[0])
     else => panic("that isn't a sight: {text}")
   }
 }
@@ -49,6 +49,8 @@ pub fn mistake_in(text: Str, pattern: Pattern, language: Language) -> Mistake {
     :crossed | :swapped => expect said.index("right") == said.index("left") + 1
     :wrong_step => expect Press.one(said.index("meant")) == steps[said.index("step")]
     :wrong_pedal => expect Press.one(said.index("meant")) == steps[said.index("row") % steps.size]
+    :step_with_pair => expect said.presses[1] == steps[said.index("step")]
+    :row_with_pair => expect said.presses[1] == steps[said.index("row") % steps.size]
     else => {}
   }
 
@@ -67,6 +69,9 @@ pub fn mistake_in(text: Str, pattern: Pattern, language: Language) -> Mistake {
     :wrong_step => :wrong_step(said.index("step"), :one(said.index("pedal")))
     :wrong_pedal =>
       :stumble(Stumble { row: said.index("row"), misstep: :pressed(:one(said.index("pedal"))) })
+    :step_with_pair => :wrong_step(said.index("step"), said.presses[0])
+    :row_with_pair =>
+      :stumble(Stumble { row: said.index("row"), misstep: :pressed(said.presses[0]) })
     :skipped => :stumble(Stumble { row: said.index("row"), misstep: :skipped })
     :doubled => :stumble(Stumble { row: said.index("row"), misstep: :doubled })
     else => panic("that isn't a mistake: {text}")

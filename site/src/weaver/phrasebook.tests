@@ -1,10 +1,12 @@
 // What the page's sentences mean to a weaver. This is written by hand, apart from the page's own
 // words, so a sentence that's reworded has to be given its meaning here again.
+import ../rules/pattern { Pair, Press }
 import ../rules/yarn { Yarn }
 
 pub type Language = english | spanish
 
-// A hole in braces is a number, unless it's a `side`, an `end`, a `color` or an `other_color`.
+// A hole in braces is a number, unless it's a `side`, an `end`, a `color`, an `other_color`
+// or some `pedals`.
 pub table Phrase       | english: Str                                | spanish: Str {
   // The way to a thread, a pedal or a frame.
   first_at_edge        | `Take the first thread at the {side} edge.` | `Tome el primer hilo de la orilla {side}.`
@@ -36,8 +38,10 @@ pub table Phrase       | english: Str                                | spanish: 
   add_cord             | `Tie a cord from pedal {pedal} to frame {frame}, as long as the others.` | `Amarre una cuerda del pedal {pedal} al marco {frame}, del mismo largo que las otras.`
   remove_cord          | `Take off the cord that joins pedal {pedal} to frame {frame}.` | `Quite la cuerda que une el pedal {pedal} con el marco {frame}.`
   change_habit         | `Press it at step {step} of the {count} in every round. Nothing on the loom has to change.` | `Píselo en el paso {step} de los {count} de cada vuelta. No hay que cambiar nada en el telar.`
+  press_alone          | `Press it by itself at step {step} of the {count} in every round. Nothing on the loom has to change.` | `Píselo sin ningún otro en el paso {step} de los {count} de cada vuelta. No hay que cambiar nada en el telar.`
+  press_both           | `Press just those two together at step {step} of the {count} in every round. Nothing on the loom has to change.` | `Pise solo esos dos, a la vez, en el paso {step} de los {count} de cada vuelta. No hay que cambiar nada en el telar.`
   unweave              | `Take the weft out, back to and including the row that the arrows mark.` | `Desteja la trama hasta quitar la pasada que marcan las flechas.`
-  start_again          | `Start again at step {step}, with pedal {pedal}.` | `Empiece otra vez en el paso {step}, con el pedal {pedal}.`
+  start_again          | `Start again at step {step}, with {pedals}.` | `Empiece otra vez en el paso {step}, con {pedals}.`
 
   // The titles of fixes.
   move_thread          | `Move thread {thread} to frame {frame}`     | `Pase el hilo {thread} al marco {frame}`
@@ -50,7 +54,7 @@ pub table Phrase       | english: Str                                | spanish: 
   tie                  | `Tie pedal {pedal} to frame {frame}`        | `Amarre el pedal {pedal} al marco {frame}`
   untie                | `Untie pedal {pedal} from frame {frame}`    | `Desamarre el pedal {pedal} del marco {frame}`
   move_tie             | `Move pedal {pedal}’s tie from frame {from} to frame {to}` | `Pase el amarre del pedal {pedal} del marco {from} al marco {to}`
-  press                | `Press pedal {pedal} at step {step}`        | `Pise el pedal {pedal} en el paso {step}`
+  press                | `Press {pedals} at step {step}`             | `Pise {pedals} en el paso {step}`
   reweave              | `Weave again from row {row}`                | `Vuelva a tejer desde la pasada {row}`
 
   // The place for a second look.
@@ -65,6 +69,7 @@ pub table Phrase       | english: Str                                | spanish: 
   ask_cords            | `Which frames is pedal {pedal} tied to?`    | `¿A qué marcos está amarrado el pedal {pedal}?`
   ask_hanging          | `How does frame {frame} hang?`              | `¿Cómo cuelga el marco {frame}?`
   ask_habit            | `Which pedal do you press at step {step}?`  | `¿Qué pedal pisa en el paso {step}?`
+  ask_habits           | `Which pedal or pedals do you press at step {step}?` | `¿Qué pedal o pedales pisa en el paso {step}?`
   look_at_thread       | `Follow that thread from the reed back through the frames.` | `Siga ese hilo desde el peine hacia atrás, por los marcos.`
   look_at_cords        | `Follow each of its cords up to a frame.`   | `Siga cada una de sus cuerdas hasta un marco.`
   look_at_hanging      | `Look at the cords that it hangs by.`       | `Mire las cuerdas de las que cuelga.`
@@ -84,7 +89,7 @@ pub table Phrase       | english: Str                                | spanish: 
   last_cord            | `and {frame}`                               | `y {frame}`
   is_tight             | `Its cords are tight, and it hangs level`   | `Sus cuerdas están tensas y cuelga parejo`
   is_slack             | `Its cords are slack, and it sags`          | `Sus cuerdas están flojas y está caído`
-  i_press              | `I press pedal {pedal}`                     | `Piso el pedal {pedal}`
+  i_press              | `I press {pedals}`                          | `Piso {pedals}`
 
   // The mistakes, as they're named under a swatch. `meant` is what the pattern asks for.
   wrong_frame          | `Thread {thread} is on frame {frame}, not {meant}` | `El hilo {thread} está en el marco {frame}, no en el {meant}`
@@ -100,8 +105,15 @@ pub table Phrase       | english: Str                                | spanish: 
   moved_tie            | `Pedal {pedal} is tied to frame {frame}, not {meant}` | `El pedal {pedal} está amarrado al marco {frame}, no al {meant}`
   wrong_step           | `Step {step} is always woven with pedal {pedal}, not {meant}` | `El paso {step} siempre se teje con el pedal {pedal}, no con el {meant}`
   wrong_pedal          | `Row {row} was woven with pedal {pedal}, not {meant}` | `La pasada {row} se tejió con el pedal {pedal}, no con el {meant}`
+  step_with_pair       | `Step {step} is always woven with {pedals}, not {pedals}` | `El paso {step} siempre se teje con {pedals}, no con {pedals}`
+  row_with_pair        | `Row {row} was woven with {pedals}, not {pedals}` | `La pasada {row} se tejió con {pedals}, no con {pedals}`
   skipped              | `A step was skipped at row {row}`           | `Se saltó un paso en la pasada {row}`
   doubled              | `A step was woven twice at row {row}`       | `Se tejió un paso dos veces en la pasada {row}`
+
+  // What can stand in a hole for some `pedals`.
+  one_pedal            | `pedal {pedal}`                             | `el pedal {pedal}`
+  pedal_alone          | `pedal {pedal} alone`                       | `el pedal {pedal} solo`
+  two_pedals           | `pedals {low} and {high}`                   | `los pedales {low} y {high}`
 }
 
 table spanish_color(yarn: Yarn) -> Str {
@@ -140,6 +152,7 @@ pub data Said {
   phrase: Phrase,
   numbers: Map<Text, Int> = Map(),
   yarns: List<Yarn> = [],
+  presses: List<Press> = [],
   is_left: Bool = false,
 }
 
@@ -189,6 +202,21 @@ fn Said.fill(edit self, hole: Str, text: Str, language: Language) -> Int? {
     yarn = try Yarn.all.first_where(yarn => text.starts_with(language.color(yarn)))
     @yarns.push(yarn)
     return language.color(yarn).size
+  }
+
+  if hole == "pedals" {
+    wordings: List<Phrase> = [:two_pedals, :pedal_alone, :one_pedal]
+    (said, length) = try wordings.filter_map(phrase => language.read_start(text, phrase)).first()
+
+    // A Pair can't be made unless the lower pedal is named first.
+    @presses.push(
+      if said.phrase == :two_pedals {
+        :two(Pair { low: said.index("low"), high: said.index("high") })
+      } else {
+        :one(said.index("pedal"))
+      }
+    )
+    return length
   }
 
   size = text.bytes.skip(0, digits)

@@ -4,7 +4,7 @@
 import ../rules/check { Sight }
 import ../rules/helpers { picture }
 import ../rules/loom { Loom, Thread }
-import ../rules/pattern { Pattern }
+import ../rules/pattern { Pair, Pattern }
 import ../rules/yarn { Yarn }
 import ./phrasebook { Language, Said }
 
@@ -20,7 +20,7 @@ pub data Weaver {
   // What the words have led her to so far.
   stripes: List<Run> = [],
   threads: List<Int> = [],
-  pedal: Int? = none,
+  found_pedals: List<Int> = [],
   frame: Int? = none,
   does_count_gaps: Bool = false,
 
@@ -53,11 +53,13 @@ pub fn Weaver.look(edit self, question: Str, directions: Str) -> Sight {
   match (asked.phrase, told.phrase) {
     (:ask_thread, :look_at_thread) if @thread() == asked.index("thread") =>
       :thread(@loom.threads[@thread()])
-    (:ask_cords, :look_at_cords) if @pedal == asked.index("pedal") =>
+    (:ask_cords, :look_at_cords) if @found_pedals == [asked.index("pedal")] =>
       :tied_to(@loom.ties[asked.index("pedal")])
     (:ask_hanging, :look_at_hanging) if @frame == asked.index("frame") =>
       :hung(@loom.is_hung[asked.index("frame")])
-    (:ask_habit, :look_at_habit) => :presses(@loom.steps[asked.index("step")])
+    (:ask_habit, :look_at_habit) if @loom.steps[asked.index("step")] is :one(_) =>
+      :presses(@loom.steps[asked.index("step")])
+    (:ask_habits, :look_at_habit) => :presses(@loom.steps[asked.index("step")])
     else => panic("“{directions}” doesn't answer “{question}”")
   }
 }
@@ -98,8 +100,8 @@ fn Weaver.find_way(edit self, said: Said) -> Bool {
     :take_neighbor => @threads = [@thread(), @thread() + if said.is_left { -1 } else { 1 }].sorted()
     :take_changed => @take_changed_pair(said.yarns[0], said.yarns[1])
     :find_pedal => {
-      @pedal = shortest_count(said.number("nth"), said.is_left, @pedals)
-      expect @pedal == said.index("pedal")
+      @found_pedals.push(shortest_count(said.number("nth"), said.is_left, @pedals))
+      expect @found_pedals.last() == said.index("pedal")
     }
     :find_frame => {
       @frame = shortest_count(said.number("nth"), said.is_left, @frames)
@@ -201,12 +203,20 @@ fn Weaver.work(edit self, said: Said, marked_rows: [Size]) {
     }
     :add_cord | :remove_cord => {
       (pedal, frame) = (said.index("pedal"), said.index("frame"))
-      expect @pedal == pedal and @loom.ties[pedal][frame] == (said.phrase == :remove_cord)
+      expect @found_pedals == [pedal] and @loom.ties[pedal][frame] == (said.phrase == :remove_cord)
       @loom.ties[pedal][frame] = said.phrase == :add_cord
     }
-    :change_habit => {
+    :change_habit | :press_alone | :press_both => {
+      step = said.index("step")
       expect said.number("count") == @loom.steps.size
-      @loom.steps[said.index("step")] = :one(@pedal else panic("she wasn't led to a pedal"))
+
+      // If she has two feet down, she has to be told to lift one.
+      expect said.phrase != :change_habit or @loom.steps[step] is :one(_)
+      @loom.steps[step] = match @found_pedals {
+        [pedal] if said.phrase != :press_both => :one(pedal)
+        [low, high] if said.phrase == :press_both => :two(Pair { low, high })
+        else => panic("she was led to {@found_pedals.size} pedals")
+      }
     }
     :unweave => {
       [row] = marked_rows else panic("the arrows mark {marked_rows.size} rows")
@@ -217,7 +227,7 @@ fn Weaver.work(edit self, said: Said, marked_rows: [Size]) {
     :start_again => {
       row = @unwoven_from.take() else panic("she has taken nothing out")
       expect said.index("step") == row % @loom.steps.size
-      expect @loom.steps[said.index("step")] == :one(said.index("pedal"))
+      expect @loom.steps[said.index("step")] == said.presses[0]
     }
     else => panic("{said.phrase.name} isn't an instruction")
   }
@@ -254,8 +264,8 @@ pub fn Weaver.has_done(self, title: Str, before: Loom, marked_rows: [Size]) -> B
     :tie => gains_cord(before, after, said, "frame")
     :untie => gains_cord(after, before, said, "frame")
     :move_tie => gains_cord(after, before, said, "from") and gains_cord(before, after, said, "to")
-    :press => before.steps[said.index("step")] != :one(said.index("pedal"))
-      and after.steps[said.index("step")] == :one(said.index("pedal"))
+    :press => before.steps[said.index("step")] != said.presses[0]
+      and after.steps[said.index("step")] == said.presses[0]
     :reweave => marked_rows == [said.index("row")]
     else => false
   }

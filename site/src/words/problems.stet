@@ -15,10 +15,10 @@ table Say                            | text: Literal? {
   long_steps(most: Int)              | `The order of the pedals can have at most {most} steps.`
   frames_dash(typed: Text, from: Int, to: Int, all: Text) | `“{typed}” could mean two things. For every frame from {from} to {to}, type “{all}”. For just those two, type “{from} {to}”.`
   pedals_dash(typed: Text, from: Int, to: Int, all: Text) | `“{typed}” could mean two things. For every pedal from {from} to {to}, type “{all}”. For just those two, type “{from} {to}”.`
-  plus_in_threading(typed: Text) | `“{typed}” has a plus, but a thread is on just one frame. A plus is only for the order of the pedals.`
-  lone_plus(typed: Text) | `“{typed}” needs exactly one pedal on each side of a plus, as in “1+2”.`
-  three_at_once(typed: Text) | `“{typed}” has more than two pedals at once. A step can have one pedal, or two.`
-  with_itself(typed: Text) | `“{typed}” pairs a pedal with itself. A pair needs two different pedals.`
+  plus_in_threading(typed: Text)     | `“{typed}” has a plus, but a thread is on just one frame. A plus is only for the order of the pedals.`
+  lone_plus(typed: Text)             | `“{typed}” needs exactly one pedal on each side of a plus, as in “1+2”.`
+  three_at_once(typed: Text)         | `“{typed}” has more than two pedals at once. A step can have one pedal, or two.`
+  with_itself(typed: Text)           | `“{typed}” pairs a pedal with itself. A pair needs two different pedals.`
 }
 
 Say is translated
