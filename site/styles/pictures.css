@@ -42,10 +42,11 @@
 }
 
 .step { display: grid; justify-items: center }
-.step > div { display: flex; align-items: center; gap: 0.125rem }
+.step > div { white-space: nowrap }
 .steps:has(b + b) { column-gap: 0.875rem }
 
 .steps b {
+  display: inline-block;
   width: 1.75rem;
   padding-block: 0.625rem;
   border: 1px solid var(--wood-edge);

@@ -5,7 +5,7 @@ import ../pictures/framing { Zoom, patch_for }
 import ../pictures/patch { Patch }
 import ../rules/catalog { Catalog }
 import ../rules/check { Sight }
-import ../rules/helpers as rule_helpers { blocks, picture }
+import ../rules/helpers as rule_helpers { blocks, order, picture, sarga }
 import ../rules/loom { Loom, Stumble }
 import ../rules/mistake { Mistake }
 import ../rules/pattern { Pattern }
@@ -220,8 +220,17 @@ fn mended(tab: BrowserTab, loom: Loom, patch: Patch, pattern: Pattern, language:
 
 test "whichever swatch she takes that's like her cloth, the fix that she ends with mends her loom" {
   set_time_limit(5m)
-  (pattern, spot) =
-    each((samples[0], Spot { thread: 56, row: 14 }), (blocks(), Spot { thread: 12, row: 11 }))
+  (pattern, spot) = each(
+    (samples[0], Spot { thread: 56, row: 14 }),
+    (blocks(), Spot { thread: 12, row: 11 }),
+    (
+      Pattern {
+        ..sarga(),
+        steps: order("1+2 2+3 3 3+4 1+4 1 2+4 1+3 2 2+3 1+2 4 3+4 2+3 1+2 1+4 3+4"),
+      },
+      Spot { thread: 24, row: 14 },
+    ),
+  )
   direction = each(Direction.along, :across)
   (zoom, language) = each((Zoom.close, Language.english), (:wide, :spanish))
 

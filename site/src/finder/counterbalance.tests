@@ -1,0 +1,166 @@
+// The search on a loom whose pedals pull frames down, and are pressed two at once.
+import test_tabs { BrowserTab, css, open_tab }
+import ../helpers { choose, cloth_in, compare, corner, open_with }
+import ../rules/helpers as rule_helpers { order, sarga }
+import ../rules/pattern { Pattern, ties_of }
+
+with test_tabs
+
+const kind_question = "Do your pedals raise frames, or pull them down?"
+
+fn heading(tab: BrowserTab) -> Text { tab.texts(css("#question")).join("") }
+
+fn with_every_swatch(pattern: Pattern, direction: Str, rhythm: Str) -> BrowserTab {
+  tab = open_with(pattern)
+  compare(tab, direction, rhythm)
+  while tab.is_visible("Show more swatches") { tab.click("Show more swatches") }
+  tab
+}
+
+// The causes under the swatch that has this one, and the first threads of its first rows.
+fn swatch_with(tab: BrowserTab, cause: Str) -> (List<Text>, List<Text>) {
+  for number in 1..=tab.count(css(".swatches .choice")) {
+    swatch = ".swatches > :nth-child({number})"
+    causes = tab.texts(css("{swatch} .cause"))
+
+    // A close-up of the middle starts at thread 17, row 7, and each of these starts a repeat.
+    if causes.has(cause) {
+      return (causes, corner(cloth_in(tab, swatch)[..14], 4, 4).reversed())
+    }
+  }
+
+  panic("no swatch has {cause}")
+}
+
+// Takes the swatch, and at each second look the picture that has her cause under it.
+fn go_on_with(tab: BrowserTab, cause: Str) {
+  choose(tab, cause)
+  while tab.count(css(".looks")) == 1 { tab.click(css(".looks small", text: cause)) }
+}
+
+fn first_rows(tab: BrowserTab, svg: Str) -> List<Text> {
+  corner(cloth_in(tab, svg), 4, 4).reversed()
+}
+
+test "Sarga is entered, outlasts a reload, and weaves the other face as a raising loom" {
+  tab = open_tab("/")
+  tab.click("Patterns")
+  tab.click("Enter your own")
+  tab.type("Name", "Sarga")
+  tab.type(kind_question, "pulling")
+  for (pedal, frame) in [(1, 2), (2, 3), (3, 4), (4, 1)] {
+    tab.click("Pedal {pedal} pulls down frame {frame}")
+  }
+
+  tab.type("The order of the pedals", "1+2 2+3 3+4 1+4")
+  tab.click("Save and use")
+  for _ in 0..2 {
+    expect first_rows(tab, "#cloth") == ["..rr", "r..r", "rr..", ".rr."]
+    tab.reload()
+  }
+
+  tab.click("Patterns")
+  tab.click("Change Sarga")
+  tab.type(kind_question, "raising")
+  for pedal in 1..=4 {
+    for frame in 1..=4 {
+      expect tab.is_checked("Pedal {pedal} raises frame {frame}") == (pedal == frame)
+    }
+  }
+
+  expect first_rows(tab, ".preview") == ["rr..", ".rr.", "..rr", "r..r"]
+}
+
+const lost_tie = "Pedal 1 has lost its tie to frame 1"
+const slack_frame = "Frame 1 hangs slack, and never rises"
+const extra_tie = "Pedal 3 has an extra tie, to frame 1"
+
+test "a lost tie leaves its threads on top, and has a swatch to itself" {
+  tab = with_every_swatch(sarga(), "Along the cloth", "Every 4 threads")
+  expect swatch_with(tab, lost_tie) == ([lost_tie], ["w.ww", "w..w", "ww..", "www."])
+  go_on_with(tab, lost_tie)
+  expect heading(tab) == "Tie pedal 1 to frame 1"
+}
+
+test "a slack frame looks like an extra tie, and on a raising loom like a lost one" {
+  tab = with_every_swatch(sarga(), "Along the cloth", "Every 4 threads")
+  expect swatch_with(tab, slack_frame)
+    == ([slack_frame, extra_tie], ["..ww", "...w", ".w..", ".ww."])
+  go_on_with(tab, slack_frame)
+  expect heading(tab) == "Which frames is pedal 3 tied to?"
+  tab.click("It is tied to frame 3")
+  expect heading(tab) == "Hang frame 1 again"
+  tab.click("Back")
+  tab.click("It is tied to frames 1 and 3")
+  expect heading(tab) == "Untie pedal 3 from frame 1"
+
+  raising =
+    with_every_swatch(Pattern { ..sarga(), kind: :raising }, "Along the cloth", "Every 4 threads")
+  expect swatch_with(raising, slack_frame).0 == [slack_frame, lost_tie]
+}
+
+test "a pedal that's left out of a pair looks like two faults in its ties, until she checks them" {
+  habit = "Step 1 is always woven with pedal 1 alone, not pedals 1 and 3"
+  pattern = Pattern { ..sarga(), steps: order("1+3 2+4") }
+  tab = with_every_swatch(pattern, "Along the cloth", "Every 4 threads")
+  expect swatch_with(tab, habit)
+    == (
+      [habit, "Pedal 3 has lost its tie to frame 3", "Pedal 3 is tied to frame 1, not 3"],
+      [".www", "w.w.", ".www", "w.w."],
+    )
+  go_on_with(tab, habit)
+  for (sight, fix) in [
+    ("It has no cords", "Tie pedal 3 to frame 3"),
+    ("It is tied to frame 1", "Move pedal 3’s tie from frame 1 to frame 3"),
+  ] {
+    tab.click(sight)
+    expect heading(tab) == fix
+    tab.click("Back")
+  }
+
+  tab.click("It is tied to frame 3")
+  expect heading(tab) == "Press pedals 1 and 3 at step 1"
+  expect tab.texts(css(".instructions li"))[0]
+    == "Pedal 1 is the 1st from the left. Pedal 3 is the 2nd from the right."
+  expect tab.texts(css(".before .step > div")) == ["1", "2+4"]
+  expect tab.texts(css(".after .step > div")) == ["1+3", "2+4"]
+  expect tab.texts(css(".after .marked b")) == ["1", "3"]
+}
+
+test "the check of what she presses offers pairs" {
+  // Pedal 5 has no cords, so it makes no difference beside pedal 1.
+  pattern = Pattern {
+    ..sarga(),
+    pedals: 5,
+    ties: ties_of([[0], [1, 2], [3], [0, 3]]),
+    steps: order("1+2 3 2"),
+  }
+
+  tab = with_every_swatch(pattern, "Across the cloth", "Every 3 rows")
+  go_on_with(tab, "Step 1 is always woven with pedals 1 and 5, not pedals 1 and 2")
+  expect heading(tab) == "Which pedal or pedals do you press at step 1?"
+  expect tab.texts(css(".sights strong")) == ["I press pedal 1", "I press pedals 1 and 5"]
+  expect tab.texts(css(".sights .marked > div")) == ["1", "1+5"]
+  tab.click("I press pedals 1 and 5")
+  expect heading(tab) == "Press pedals 1 and 2 at step 1"
+}
+
+test "after one row with the wrong pair, she starts again with both of its pedals" {
+  tab = open_with(sarga())
+  compare(tab, "Across the cloth", "Just once")
+  expect tab.texts(css(".whereabouts")) == ["This is step 3 of 4, on pedals 3 and 4."]
+  expect tab.texts(css(".cause")).count(cause => cause.starts_with("Row 15 was woven")) == 7
+  go_on_with(tab, "Row 15 was woven with pedals 1 and 2, not pedals 3 and 4")
+  expect tab.texts(css(".instructions li"))[1]
+    == "Start again at step 3, with pedals 3 and 4. Pedal 3 is the 2nd from the right. Pedal 4 is the 1st from the right."
+  expect tab.texts(css(".after .marked b")) == ["3", "4"]
+}
+
+test "a lost tie that the other pedal always covers has no swatch" {
+  pattern = Pattern { ..sarga(), ties: ties_of([[0, 1], [1], [2], [3]]), steps: order("1+2 3+4") }
+  direction = each("Along the cloth", "Across the cloth")
+  rhythm = if direction == "Along the cloth" { "I can’t tell" } else { "Every 2 rows" }
+  tab = with_every_swatch(Pattern { ..pattern, warp: pattern.warp[..8] }, direction, rhythm)
+  expect tab.texts(css(".cause")).filter(cause => cause.contains("has lost its tie")).sorted()
+    == [lost_tie, "Pedal 3 has lost its tie to frame 3", "Pedal 4 has lost its tie to frame 4"]
+}
