@@ -198,14 +198,14 @@
   "site/src/words/fixes.Say.do_tie: Tie a cord from pedal {pedal} to frame {frame}, as long as the others.": "Amarre una cuerda del pedal {pedal} al marco {frame}, del mismo largo que las otras.",
   "site/src/words/fixes.Say.do_uncross: Draw both out of the reed, but leave them in their heddles.": "Saque los dos del peine, pero déjelos en sus mallas.",
   "site/src/words/fixes.Say.do_untie: Take off the cord that joins pedal {pedal} to frame {frame}.": "Quite la cuerda que une el pedal {pedal} con el marco {frame}.",
-  "site/src/words/fixes.Say.do_unweave: Take the weft out, back to and including the row that the arrows mark.": "Desteja la trama hasta quitar la pasada que marcan las flechas.",
+  "site/src/words/fixes.Say.do_unweave: Take the weft out, back to and including the row that the arrows mark. That is row {row} of the large picture.": "Desteja la trama hasta quitar la pasada que marcan las flechas. Es la pasada {row} de la imagen grande.",
   "site/src/words/fixes.Say.join: Join thread {thread}": "Empalme el hilo {thread}",
   "site/src/words/fixes.Say.move_tie: Move pedal {pedal}’s tie from frame {from} to frame {to}": "Pase el amarre del pedal {pedal} del marco {from} al marco {to}",
   "site/src/words/fixes.Say.new_heddle: Give thread {thread} a new heddle": "Póngale una malla nueva al hilo {thread}",
   "site/src/words/fixes.Say.rehang: Hang frame {frame} again": "Vuelva a colgar el marco {frame}",
   "site/src/words/fixes.Say.rethread: Move thread {thread} to frame {frame}": "Pase el hilo {thread} al marco {frame}",
   "site/src/words/fixes.Say.rethread_each: Move {count} threads to frame {frame}": "Pase {count} hilos al marco {frame}",
-  "site/src/words/fixes.Say.reweave: Weave again from row {row}": "Vuelva a tejer desde la pasada {row}",
+  "site/src/words/fixes.Say.reweave: Weave again from the marked row": "Vuelva a tejer desde la pasada marcada",
   "site/src/words/fixes.Say.swap_heddles: Swap the heddles of threads {left} and {right}": "Intercambie las mallas de los hilos {left} y {right}",
   "site/src/words/fixes.Say.tie: Tie pedal {pedal} to frame {frame}": "Amarre el pedal {pedal} al marco {frame}",
   "site/src/words/fixes.Say.uncross: Uncross threads {left} and {right}": "Descruce los hilos {left} y {right}",

@@ -1,7 +1,7 @@
 // The large picture of the cloth, as it lies on the loom.
 import messages
 import ../pictures/floats { floats_of }
-import ../pictures/framing { page_at, page_for }
+import ../pictures/framing { page_at, page_for, page_with_row }
 import ../pictures/patch { Patch, Span, cell }
 import ../pictures/weave { Weave }
 import ../rules/loom { Loom }
@@ -25,9 +25,19 @@ pub view Cloth() {
     else => none
   }
 
-  live patch = match @chosen {
+  live marked_row = match search.stage {
+    :at_loom(visit) => visit.row_to_unweave(search.pattern)
+    else => none
+  }
+
+  live page = match @chosen {
     some(mistake) if practice.hidden is none => page_for(mistake, search.pattern, search.spot)
     else => page_at(search.spot, search.pattern)
+  }
+
+  live patch = match (@marked_row, @chosen) {
+    (some(row), some(mistake)) => page_with_row(@page, row, mistake, search.pattern, search.spot)
+    else => @page
   }
 
   live loom = practice.loom else @chosen?.loom(search.pattern) else Loom.intended(search.pattern)
@@ -61,7 +71,7 @@ pub view Cloth() {
         on.click={search.point_at(@patch.spot_at(event.x / event.width, event.y / event.height))}
       >
         <Weave loom={@loom} weft={pattern.weft} patch={@patch}/>
-        if not practice.is_solved { <Marker patch={@patch}/> }
+        if not practice.is_solved { <Marker patch={@patch} row={@marked_row}/> }
       </svg>
     </div>
   </section>
@@ -84,15 +94,18 @@ view Sizes(shown: Span) {
   </p>
 }
 
-// Rings the spot that she has pointed at, and outlines its line while she compares swatches.
-view Marker(patch: Patch) {
+// Rings the spot that she has pointed at, and outlines its line while she compares swatches. A
+// `row` to unweave is outlined in the ring's place, so that only one row is marked.
+view Marker(patch: Patch, row: Size?) {
   spot = search.spot
 
   <g class="marker">
     if search.stage is :comparing(symptom) {
       <path d={patch.outline(symptom.direction, spot.line(symptom.direction))}/>
     }
-    if search.stage is :comparing(_) or spot != search.middle_of(search.pattern) {
+    if row is some(marked) {
+      <path d={patch.outline(:across, marked)}/>
+    } else if search.stage is :comparing(_) or spot != search.middle_of(search.pattern) {
       <circle
         cx={patch.left_of(spot.thread) + cell / 2}
         cy={patch.top_of(spot.row) + cell / 2}

@@ -1,6 +1,6 @@
 import test_tabs { css }
 import ../helpers { choose, cloth_in, compare, open_with }
-import ../rules/helpers as rule_helpers { twill, with_selvedges }
+import ../rules/helpers as rule_helpers { order, twill, with_selvedges }
 import ../rules/pattern { Pattern }
 import ../rules/yarn { Yarn }
 
@@ -68,4 +68,17 @@ test "the large picture stays where she pointed, if the flaw shows there" {
 
 test "it stays even if the flaw's nearest line is on the next page" {
   expect threads_shown_after_choosing(129) == first_page
+}
+
+test "the large picture turns to the row to unweave and outlines it, even in practice" {
+  tab = open_with(Pattern { ..twill(), steps: order("1 ".repeat(50) + "3 ".repeat(10)) })
+  if each(false, true) { tab.click("Practice on a hidden mistake") }
+  compare(tab, "Across the cloth", "Just once")
+  tab.type("Row", "2")
+  choose(tab, "A step was skipped at row 2")
+  expect tab.has_text(css(".instructions"), "That is row 50 of the large picture.")
+
+  // The second of three pages has rows 41 to 80.
+  expect tab.attribute(css(".marker path"), "d") == "M0 300h80v10H0z"
+  expect tab.count(css(".marker circle")) == 0
 }

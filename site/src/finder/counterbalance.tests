@@ -151,6 +151,11 @@ test "after one row with the wrong pair, she starts again with both of its pedal
   expect tab.texts(css(".whereabouts")) == ["This is step 3 of 4, on pedals 3 and 4."]
   expect tab.texts(css(".cause")).count(cause => cause.starts_with("Row 15 was woven")) == 7
   go_on_with(tab, "Row 15 was woven with pedals 1 and 2, not pedals 3 and 4")
+  expect heading(tab) == "Weave again from the marked row"
+  expect tab.has_text(css(".instructions"), "That is row 15 of the large picture.")
+
+  // The cloth has 28 rows, so 13 of them are above the one that's outlined.
+  expect tab.attribute(css(".marker path"), "d") == "M0 130h480v10H0z"
   expect tab.texts(css(".instructions li"))[1]
     == "Start again at step 3, with pedals 3 and 4. Pedal 3 is the 2nd from the right. Pedal 4 is the 1st from the right."
   expect tab.texts(css(".after .marked b")) == ["3", "4"]

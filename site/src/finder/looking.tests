@@ -73,7 +73,8 @@ test "a row is counted from her flaw" {
     "Step 1 is always woven with pedal 2, not 1",
   ]
   pick(tab, "No other flaw here")
-  expect heading(tab) == "Weave again from row 15"
+  expect heading(tab) == "Weave again from the marked row"
+  expect tab.has_text(css(".instructions"), "That is row 15 of the large picture.")
   tab.click("Back")
   pick(tab, "A flaw here too")
   expect heading(tab) == "Press pedal 1 at step 1"

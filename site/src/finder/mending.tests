@@ -103,9 +103,10 @@ test "mistakes that no check can tell apart are named together, with the one fix
   choose(tab, "A step was skipped at row 15")
   expect tab.texts(css(".mending :is(.lead, .question > *)")) == [
     "2 mistakes weave this cloth and leave no trace on the loom. One fix undoes any of them.",
-    "Weave again from row 15",
+    "Weave again from the marked row",
     "A step was skipped at row 15. A step was woven twice at row 15.",
   ]
+  expect tab.has_text(css(".instructions"), "That is row 15 of the large picture.")
 }
 
 // The place of the heddle of the `number`th thread from the left. Threads are drawn 20 apart from
@@ -133,7 +134,8 @@ test "the arrows mark the row to unweave, which is where the flaw shows, far bey
   compare(tab, "Across the cloth", "Just once")
   tab.type("Row", "2")
   choose(tab, "A step was skipped at row 2")
-  expect heading(tab) == "Weave again from row 20"
+  expect heading(tab) == "Weave again from the marked row"
+  expect tab.has_text(css(".instructions"), "That is row 20 of the large picture.")
   expect tab.texts(css(".instructions li"))[1] == "Start again at step 20, with pedal 1."
 
   // The swatch has rows 12 to 27, so row 20 has its middle at y = 75. It's the 8th from the top.

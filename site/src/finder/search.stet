@@ -4,6 +4,7 @@ import ../pictures/framing { Zoom }
 import ../pictures/look { Look, look_at_swatch }
 import ../pictures/rivals { next_look, rivals_of }
 import ../rules/catalog { Catalog }
+import ../rules/fix { fix_for }
 import ../rules/inquiry { Finding, still_standing }
 import ../rules/mistake { Mistake }
 import ../rules/pattern { Pattern }
@@ -31,6 +32,13 @@ pub data Visit {
 // A mistake that weaves the cloth that the search is going on with.
 pub fn Visit.chosen(self, pattern: Pattern) -> Mistake {
   still_standing(pattern, @rivals, @findings)[0]
+}
+
+// The row that she's told to unweave, once only missteps are left. They all have the same fix.
+pub fn Visit.row_to_unweave(self, pattern: Pattern) -> Size? {
+  standing = still_standing(pattern, @rivals, @findings)
+  if standing.any(mistake => mistake is not :stumble(_)) { return none }
+  if fix_for(standing[0], pattern) is :reweave(row) { row } else { none }
 }
 
 // Where Back leads. It takes back one finding or one look at a time.

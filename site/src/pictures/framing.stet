@@ -4,7 +4,7 @@ import ../rules/loom { Loom }
 import ../rules/mistake { Mistake }
 import ../rules/pattern { Pattern }
 import ../rules/symptom { Spot, direction_of, lines_of, nearest_line, rhythm_of }
-import ./patch { Patch, page_with, span_around }
+import ./patch { Patch, Span, page_with, span_around }
 
 // The large picture shows this much, and a larger cloth a page at a time.
 const most_threads = 144
@@ -37,6 +37,17 @@ pub fn page_for(mistake: Mistake, pattern: Pattern, spot: Spot) -> Patch {
   does_repeat = rhythm_of(mistake, pattern) != :once
   if does_repeat and not changes(mistake, pattern, page).is_empty() { return page }
   showing(mistake, pattern, spot, middle => page_at(middle, pattern))
+}
+
+// The fix for a misstep names a row of the large picture, so that turns to the row's flaw if the
+// row isn't on its page.
+pub fn page_with_row(page: Patch, row: Size, mistake: Mistake, pattern: Pattern, spot: Spot) -> Patch {
+  claim result.rows.has(row)
+
+  if page.rows.has(row) { return page }
+  whole_row = Patch { ..Patch.whole(pattern), rows: Span { start: row, end: row + 1 } }
+  nearest = changes(mistake, pattern, whole_row).min_by(at => at.distance_to(spot)) else spot
+  page_at(nearest.on_line(:across, row), pattern)
 }
 
 // Pictures are easiest to compare if they all show the same patch, so this is the one at the spot,

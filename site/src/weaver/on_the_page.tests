@@ -209,9 +209,10 @@ fn mended(tab: BrowserTab, loom: Loom, patch: Patch, pattern: Pattern, language:
     steps += 1
   }
 
-  // The title of a fix for a misstep names the row that has the arrows.
-  [title] = language.read(tab.texts(css("#question"))[0]) else panic("that isn't one fix")
-  marked_rows: List<Size> = if title.phrase == :reweave { [title.index("row")] } else { [] }
+  // The fix for a misstep starts by naming the row that has the arrows.
+  first = language.read(tab.texts(css(".instructions li"))[0])[0]
+  marked_rows: List<Size> = if first.phrase == :unweave { [first.index("row")] } else { [] }
+  expect tab.count(css(".marker path")) == marked_rows.size
   var weaver = Weaver.at(loom, pattern, language)
   result = weaver.follow(tab.texts(css(".instructions li")), marked_rows)
   for _ in 0..steps { tab.click(Answer.back.label(language)) }

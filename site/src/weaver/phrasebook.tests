@@ -40,7 +40,7 @@ pub table Phrase       | english: Str                                | spanish: 
   change_habit         | `Press it at step {step} of the {count} in every round. Nothing on the loom has to change.` | `Píselo en el paso {step} de los {count} de cada vuelta. No hay que cambiar nada en el telar.`
   press_alone          | `Press it by itself at step {step} of the {count} in every round. Nothing on the loom has to change.` | `Píselo sin ningún otro en el paso {step} de los {count} de cada vuelta. No hay que cambiar nada en el telar.`
   press_both           | `Press just those two together at step {step} of the {count} in every round. Nothing on the loom has to change.` | `Pise solo esos dos, a la vez, en el paso {step} de los {count} de cada vuelta. No hay que cambiar nada en el telar.`
-  unweave              | `Take the weft out, back to and including the row that the arrows mark.` | `Desteja la trama hasta quitar la pasada que marcan las flechas.`
+  unweave              | `Take the weft out, back to and including the row that the arrows mark. That is row {row} of the large picture.` | `Desteja la trama hasta quitar la pasada que marcan las flechas. Es la pasada {row} de la imagen grande.`
   start_again          | `Start again at step {step}, with {pedals}.` | `Empiece otra vez en el paso {step}, con {pedals}.`
 
   // The titles of fixes.
@@ -55,7 +55,7 @@ pub table Phrase       | english: Str                                | spanish: 
   untie                | `Untie pedal {pedal} from frame {frame}`    | `Desamarre el pedal {pedal} del marco {frame}`
   move_tie             | `Move pedal {pedal}’s tie from frame {from} to frame {to}` | `Pase el amarre del pedal {pedal} del marco {from} al marco {to}`
   press                | `Press {pedals} at step {step}`             | `Pise {pedals} en el paso {step}`
-  reweave              | `Weave again from row {row}`                | `Vuelva a tejer desde la pasada {row}`
+  reweave              | `Weave again from the marked row`           | `Vuelva a tejer desde la pasada marcada`
 
   // The place for a second look.
   look_level           | `Look at thread {thread}, level with your flaw.` | `Mire el hilo {thread}, a la altura de su falla.`

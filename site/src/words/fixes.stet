@@ -20,7 +20,7 @@ table Say                                  | text: Literal? {
   untie(pedal: Int, frame: Int)            | `Untie pedal {pedal} from frame {frame}`
   move_tie(pedal: Int, from: Int, to: Int) | `Move pedal {pedal}’s tie from frame {from} to frame {to}`
   correct_step(step: Int, pedals: Text)    | `Press {pedals} at step {step}`
-  reweave(row: Int)                        | `Weave again from row {row}`
+  reweave                                  | `Weave again from the marked row`
   with_neighbor(is_left: Bool)             | `You need that thread and its {is_left, select, true {left} other {right}} neighbor.`
   at_border(stripe: Text, color: Text, other: Text) | `At the right side of {stripe}, take the {color} thread and the {other} one that have changed places.`
   count_the_gap                            | `Count the empty place as a thread.`
@@ -39,7 +39,7 @@ table Say                                  | text: Literal? {
   do_correct_step(step: Int, steps: Int)   | `Press it at step {step} of the {steps} in every round. Nothing on the loom has to change.`
   do_press_alone(step: Int, steps: Int)    | `Press it by itself at step {step} of the {steps} in every round. Nothing on the loom has to change.`
   do_press_both(step: Int, steps: Int)     | `Press just those two together at step {step} of the {steps} in every round. Nothing on the loom has to change.`
-  do_unweave                               | `Take the weft out, back to and including the row that the arrows mark.`
+  do_unweave(row: Int)                     | `Take the weft out, back to and including the row that the arrows mark. That is row {row} of the large picture.`
   do_reweave(step: Int, pedals: Text)      | `Start again at step {step}, with {pedals}.`
 }
 
@@ -59,7 +59,7 @@ pub fn title_of(pattern: Pattern, fix: Fix) -> Text {
     :untie(pedal, frame) => :untie(pedal + 1, frame + 1)
     :move_tie(pedal, from, to) => :move_tie(pedal + 1, from + 1, to + 1)
     :correct_step(step, press) => :correct_step(step + 1, press_name(press))
-    :reweave(row) => :reweave(row + 1)
+    :reweave(_) => :reweave
   })
 }
 
@@ -90,7 +90,7 @@ pub fn instructions(pattern: Pattern, fix: Fix) -> List<Text> {
       tying(pattern, pedal, to),
     ]
     :correct_step(step, press) => [way_to_press(pattern, press), pressing(pattern, step, press)]
-    :reweave(row) => [say(:do_unweave), starting_again(pattern, row)]
+    :reweave(row) => [say(:do_unweave(row + 1)), starting_again(pattern, row)]
   }
 }
 

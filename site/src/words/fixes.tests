@@ -78,8 +78,11 @@ test "a fix for the weaver's feet names the step and its pedal" {
   expect title_of(pattern, :correct_step(1, :one(2))) == "Press pedal 3 at step 2"
   expect instructions(pattern, :correct_step(1, :one(2)))[1]
     == "Press it at step 2 of the 3 in every round. Nothing on the loom has to change."
-  expect title_of(pattern, :reweave(7)) == "Weave again from row 8"
-  expect instructions(pattern, :reweave(7))[1] == "Start again at step 2, with pedal 3."
+  expect title_of(pattern, :reweave(7)) == "Weave again from the marked row"
+  expect instructions(pattern, :reweave(7)) == [
+    "Take the weft out, back to and including the row that the arrows mark. That is row 8 of the large picture.",
+    "Start again at step 2, with pedal 3.",
+  ]
 }
 
 test "in an order with a pair, a fix counts to both pedals, or says that one is pressed alone" {
