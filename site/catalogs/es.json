@@ -115,6 +115,7 @@
   "site/src/patterns/editor.Say.threading: The frame of each thread": "El marco de cada hilo",
   "site/src/patterns/editor.Say.threading_hint: One repeat, from the left edge. If the borders differ, type the whole warp.": "Una repetición, desde la orilla izquierda. Si las orillas son distintas, escriba toda la urdimbre.",
   "site/src/patterns/editor.Say.title: Your pattern": "Su diseño",
+  "site/src/patterns/editor.Say.unused: {count, plural, one {# place of the threading goes} other {# places of the threading go}} unused, since it is longer than the warp.": "{count, plural, one {Queda sin usar # lugar} other {Quedan sin usar # lugares}} de esta lista de marcos, porque es más larga que la urdimbre.",
   "site/src/patterns/fields.Say.add: Add a stripe": "Agregar una franja",
   "site/src/patterns/fields.Say.color_of: Color of stripe {number}": "Color de la franja {number}",
   "site/src/patterns/fields.Say.frame: Frame {number}": "Marco {number}",

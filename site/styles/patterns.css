@@ -37,6 +37,7 @@
 }
 
 .editor > .stack { gap: 1.25rem }
+.unused { margin: -0.5rem 0 0 }
 .editor aside { position: sticky; top: 0.75rem }
 .editor :is(input:not([type="checkbox"]), textarea, select) { background-color: var(--paper) }
 

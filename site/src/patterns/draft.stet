@@ -94,6 +94,11 @@ fn Draft.warp(self) -> List<Yarn> {
   counted.flat_map(((threads, yarn)) => List.filled(threads, yarn))
 }
 
+// How many places of the threading are past the last thread. It's none until both can be read.
+pub fn Draft.unused_places(self) -> Int? {
+  max(0, @read(:threading).size - @warp().size) catch _ { return none }
+}
+
 // A draft remembers the ties of frames and pedals that were taken away, in case they come back.
 fn Draft.ties_in_use(self) -> Ties {
   var ties = ties_of([])

@@ -12,21 +12,22 @@ import ./draft { Draft }
 import ./fields { KindPicker, Stripes, TieUp, YarnPicker }
 import ./shelf
 
-table Say        | text: Literal? {
-  title          | `Your pattern`
-  hint           | `Count threads and pedals from your left, and frames from the front.`
-  name           | `Name`
-  frames         | `Frames`
-  pedals         | `Pedals`
-  weft           | `Weft`
-  threading      | `The frame of each thread`
-  threading_hint | `One repeat, from the left edge. If the borders differ, type the whole warp.`
-  steps          | `The order of the pedals`
-  steps_hint     | `One round, with a pedal for each row. For two pedals at once, type 1+2.`
-  name_taken     | `Another pattern has this name.`
-  changed        | `This pattern has been changed in another tab. Give yours a new name, to keep both.`
-  save           | `Save and use`
-  cancel         | `Cancel`
+table Say            | text: Literal? {
+  title              | `Your pattern`
+  hint               | `Count threads and pedals from your left, and frames from the front.`
+  name               | `Name`
+  frames             | `Frames`
+  pedals             | `Pedals`
+  weft               | `Weft`
+  threading          | `The frame of each thread`
+  threading_hint     | `One repeat, from the left edge. If the borders differ, type the whole warp.`
+  unused(count: Int) | `{count, plural, one {# place of the threading goes} other {# places of the threading go}} unused, since it is longer than the warp.`
+  steps              | `The order of the pedals`
+  steps_hint         | `One round, with a pedal for each row. For two pedals at once, type 1+2.`
+  name_taken         | `Another pattern has this name.`
+  changed            | `This pattern has been changed in another tab. Give yours a new name, to keep both.`
+  save               | `Save and use`
+  cancel             | `Cancel`
 }
 
 Say is translated
@@ -54,6 +55,9 @@ pub view Editor(edit draft: Draft, replaces: Pattern?, on.save: Pattern, on.canc
         <textarea rows="1" aria-label={say(:threading)} value={edit @draft.threading}></textarea>
         <small>{say(:threading_hint)}</small>
       </label>
+      if @draft.unused_places() is some(count) and count > 0 {
+        <p class="alert unused" role="status">{say(:unused(count))}</p>
+      }
       <KindPicker kind={edit @draft.kind}/>
       <TieUp draft={edit @draft}/>
       <label>

@@ -139,6 +139,29 @@ test "a plus that's refused is quoted, with what's wrong" {
   expect problem(tab).starts_with("“1+2” has a plus, but a thread is on just one frame.")
 }
 
+test "a threading that's longer than the warp says how much of it goes unused, and can be saved" {
+  tab = new_pattern("Faja")
+  tab.click("Remove stripe 2")
+  tab.type("The frame of each thread", "1 2 3 4 1 2 3 4")
+  for (threads, places) in [
+    (7, "1 place of the threading goes"),
+    (6, "2 places of the threading go"),
+  ] {
+    tab.type("Threads in stripe 1", "8")
+    expect problem(tab) == ""
+    tab.type("Threads in stripe 1", "{threads}")
+    expect problem(tab) == "{places} unused, since it is longer than the warp."
+  }
+
+  tab.click("Save and use")
+  tab.click("Español")
+  tab.click("Diseños")
+  tab.click("Cambiar Faja")
+  expect tab.value("El marco de cada hilo") == "1 2 3 4 1 2 3 4"
+  expect problem(tab)
+    == "Quedan sin usar 2 lugares de esta lista de marcos, porque es más larga que la urdimbre."
+}
+
 const kind_question = "Do your pedals raise frames, or pull them down?"
 
 test "changing the kind of loom keeps the ticks, and changes the cloth and the words" {
