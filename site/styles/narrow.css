@@ -34,7 +34,13 @@
 
   .swatches { gap: 0.5rem }
   .swatches .choice { padding: 0.25rem }
+  .looks, .looks.far { grid-template-columns: repeat(2, minmax(0, 1fr)) }
   .mending { grid-template-columns: repeat(auto-fit, minmax(min(100%, 16rem), 1fr)) }
   .mending > .stack { grid-column: 1 / -1; padding: 0 }
   .editor { grid-template-columns: minmax(0, 1fr) }
+}
+
+/* Even on a phone that's turned on its side, a second look's pictures start a row of their own. */
+@media (max-width: 64rem) {
+  .looks > button:first-of-type { grid-column-start: 1 }
 }

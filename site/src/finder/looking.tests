@@ -1,7 +1,8 @@
 import test_tabs { BrowserTab, css, open_tab }
 import ../helpers { choose, cloth_in, compare, open_with }
-import ../rules/helpers as rule_helpers { blocks, twill }
+import ../rules/helpers as rule_helpers { blocks, order, twill }
 import ../rules/pattern { Pattern, Press, ties_of }
+import ../rules/samples { samples }
 
 with test_tabs
 
@@ -193,4 +194,27 @@ test "in practice she's shown the practice cloth at the place of the look" {
 
   // Some of the hidden mistakes have to show there, or sound cloth would do.
   expect seen.size > 1
+}
+
+test "on a phone, the two pictures are side by side below her flaw" {
+  set_time_limit(120s)
+  (is_wide, is_practice) = each((false, false), (true, false), (false, true))
+  long_round = Pattern { ..samples[0], name: "Long", steps: order("1 2 3 4 ".repeat(8)) }
+  tab = if is_wide { open_with(long_round) } else { open_tab("/") }
+  tab.resize(360, 740)
+  if is_practice { tab.click("Practice on a hidden mistake") }
+  if is_wide {
+    compare(tab, "Across the cloth", "I can’t tell")
+    tab.click("Wide")
+  } else {
+    compare(tab, "Along the cloth", "I can’t tell")
+  }
+
+  choose(tab, if is_wide { "Row 33 was woven with pedal 2, not 1" } else { once })
+  expect tab.count(css(".looks > button")) == 2
+  flaw = tab.bounding_box(css(".her-flaw"))
+  left = tab.bounding_box(css(".looks > button:nth-of-type(1)"))
+  right = tab.bounding_box(css(".looks > button:nth-of-type(2)"))
+  expect left.y == right.y and left.y >= flaw.y + flaw.height
+  expect left.x + left.width <= right.x and right.x + right.width <= 360.0
 }
