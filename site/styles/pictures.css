@@ -43,7 +43,7 @@
 
 .step { display: grid; justify-items: center }
 .step > div { white-space: nowrap }
-.steps:has(b + b) { column-gap: 0.875rem }
+.steps:has(b + b) { column-gap: 1.25rem }
 
 .steps b {
   display: inline-block;
@@ -56,5 +56,7 @@
   text-align: center;
 }
 
+.steps b + b { margin-inline-start: 0.2rem }
+.steps b:has(+ b) { margin-inline-end: 0.2rem }
 .steps .marked b { background: #ffd84d; outline: 2px solid var(--mark) }
 .steps small { color: var(--muted-foreground); font-size: 0.7rem }

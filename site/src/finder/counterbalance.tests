@@ -158,6 +158,7 @@ test "after one row with the wrong pair, she starts again with both of its pedal
   expect tab.attribute(css(".marker path"), "d") == "M0 130h480v10H0z"
   expect tab.texts(css(".instructions li"))[1]
     == "Start again at step 3, with pedals 3 and 4. Pedal 3 is the 2nd from the right. Pedal 4 is the 1st from the right."
+  expect tab.texts(css(".before .marked b")) == ["1", "2"]
   expect tab.texts(css(".after .marked b")) == ["3", "4"]
 }
 

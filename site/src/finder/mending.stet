@@ -104,7 +104,7 @@ view Scene(caption: Str, loom: Loom, mistake: Mistake, fix: Fix, ...figure) {
   <figure class="scene" ...>
     <figcaption>{caption}</figcaption>
     if place_of(fix) is some((check, partner)) {
-      <LoomPart pattern={pattern} loom={loom} check={check} partner={partner}/>
+      <LoomPart pattern={pattern} loom={as_pictured(loom, fix)} check={check} partner={partner}/>
     }
     <Swatch
       pattern={pattern}
@@ -113,6 +113,14 @@ view Scene(caption: Str, loom: Loom, mistake: Mistake, fix: Fix, ...figure) {
       marks={marks}
     />
   </figure>
+}
+
+// A misstep leaves no trace in the order of the pedals, so that's drawn as the marked row had it.
+fn as_pictured(loom: Loom, fix: Fix) -> Loom {
+  :reweave(row) = fix else return loom
+  var pictured = loom
+  pictured.steps[row % loom.steps.size] = loom.press_of(row)
+  pictured
 }
 
 // Where on the loom a fix is made, with the second thread if it's for two. Weaving again has a
