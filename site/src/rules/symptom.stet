@@ -1,7 +1,7 @@
 // What the weaver can say about a flaw by looking at it, and the mistakes that fit what she says.
 import ./catalog { Catalog }
 import ./mistake { Mistake }
-import ./pattern { Frame, Pattern, Pedal, Press }
+import ./pattern { Frame, Pattern, Pedal, Press, max_frames }
 
 pub type Direction = along | across
 pub type Rhythm = once | each_repeat | more_often
@@ -94,9 +94,11 @@ fn threads_on(pattern: Pattern, is_upset: fn(Frame) -> Bool) -> List<Size> {
     result.has(thread) == is_upset(pattern.frame_of(thread))
   }
 
+  // There are far fewer frames than threads, so each is only asked about once.
+  upset = List.filled_by(max_frames, frame => is_upset(frame))
   var threads = List<Size>()
   for thread in 0..pattern.width() {
-    if is_upset(pattern.frame_of(thread)) { threads.push(thread) }
+    if upset[pattern.frame_of(thread)] { threads.push(thread) }
   }
 
   threads
