@@ -41,7 +41,13 @@ pub fn page_for(mistake: Mistake, pattern: Pattern, spot: Spot) -> Patch {
 
 // The fix for a misstep names a row of the large picture, so that turns to the row's flaw if the
 // row isn't on its page.
-pub fn page_with_row(page: Patch, row: Size, mistake: Mistake, pattern: Pattern, spot: Spot) -> Patch {
+pub fn page_with_row(
+  page: Patch,
+  row: Size,
+  mistake: Mistake,
+  pattern: Pattern,
+  spot: Spot,
+) -> Patch {
   claim result.rows.has(row)
 
   if page.rows.has(row) { return page }

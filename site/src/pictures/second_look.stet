@@ -68,6 +68,7 @@ pub proof fn the_last_look_leads_to_her_fix(
   claim match advise(pattern, remaining) {
     :look(check) => expected_sights(pattern, standing, check).has(check.sight(truth.loom(pattern)))
     :mend(fix) => fix.made_on(truth.loom(pattern)) == Loom.intended(pattern)
+      and fix.suits_the_cords(truth.loom(pattern))
     :nothing_fits => false
   }
 

@@ -20,6 +20,7 @@ pub type Fix =
 pub fn fix_for(mistake: Mistake, pattern: Pattern) -> Fix {
   require mistake.is_possible(pattern)
   claim result.made_on(mistake.loom(pattern)) == Loom.intended(pattern)
+  claim result.suits_the_cords(mistake.loom(pattern))
 
   match mistake {
     :wrong_frame(thread, _) | :no_heddle(thread) => :rethread(thread, pattern.frame_of(thread))
@@ -36,6 +37,16 @@ pub fn fix_for(mistake: Mistake, pattern: Pattern) -> Fix {
     :wrong_step(step, _) => :correct_step(step, pattern.steps[step])
     :stumble(stumble) =>
       :reweave(mistake.loom(pattern).first_miswoven_row(pattern.length()) else stumble.row)
+  }
+}
+
+// She isn't told to take off a cord that isn't there, or to tie one that is.
+pub spec fn Fix.suits_the_cords(self, loom: Loom) -> Bool {
+  match self {
+    :tie(pedal, frame) => not loom.ties[pedal][frame]
+    :untie(pedal, frame) => loom.ties[pedal][frame]
+    :move_tie(pedal, from, to) => loom.ties[pedal][from] and not loom.ties[pedal][to]
+    else => true
   }
 }
 

@@ -58,6 +58,10 @@ pub fn advise(pattern: Pattern, suspects: [Mistake]) -> Advice {
     every mistake in suspects { fix.is_within(mistake.loom(pattern)) }
   }
 
+  claim if result is :mend(fix) {
+    every mistake in suspects { fix.suits_the_cords(mistake.loom(pattern)) }
+  }
+
   // It's the fix for one of them, and not just any that would do.
   claim if result is :mend(fix) {
     any mistake in suspects { fix == fix_for(mistake, pattern) }

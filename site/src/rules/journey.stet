@@ -62,7 +62,7 @@ pub proof fn truth_leads_to_her_fix(
   claim remaining.has(truth)
   claim match advise(pattern, remaining) {
     :look(check) => expected_sights(pattern, remaining, check).has(check.sight(loom))
-    :mend(fix) => fix.made_on(loom) == Loom.intended(pattern)
+    :mend(fix) => fix.made_on(loom) == Loom.intended(pattern) and fix.suits_the_cords(loom)
     :nothing_fits => false
   }
 }

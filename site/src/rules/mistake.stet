@@ -96,6 +96,20 @@ pub proof fn weaves_the_mistake(pattern: Pattern, mistake: Mistake, thread: Size
   claim mistake.loom(pattern).crossing(thread, row) == woven_with(mistake, pattern, thread, row)
 }
 
+// On either kind of loom, a thread that nothing can lift is under the weft in every row.
+pub proof fn unlifted_threads_stay_under(
+  pattern: Pattern,
+  mistake: Mistake,
+  thread: Size,
+  row: Size,
+) {
+  require mistake.is_possible(pattern) and thread < pattern.width()
+  require mistake == :slack_frame(pattern.frame_of(thread))
+    or mistake == :no_heddle(thread)
+    or mistake == :broken_heddle(thread)
+  claim mistake.loom(pattern).crossing(thread, row) == :weft_on_top(pattern.warp[thread])
+}
+
 // This works a crossing out from the pattern alone. It must stay apart from Loom, which it checks.
 spec fn woven_with(mistake: Mistake, pattern: Pattern, thread: Int, row: Int) -> Crossing {
   if mistake is :snapped(at) and at == thread { return :gap }
