@@ -51,12 +51,12 @@ test "random steps never break the page" {
 }
 
 // The pattern has as many threads, frames, pedals and steps as the form allows.
-fn with_largest_pattern() -> BrowserTab {
+fn with_largest_pattern(ten_steps: Str = "1 2 3 4 5 6 7 8 9 10 ") -> BrowserTab {
   tab = open_tab("/")
   tab.click("Patterns")
   tab.click("Change Rombos")
   tab.type("Pedals", "10")
-  tab.type("The order of the pedals", "1 2 3 4 5 6 7 8 9 10 ".repeat(12))
+  tab.type("The order of the pedals", ten_steps.repeat(12))
   tab.type("Threads in stripe 4", "1916")
   tab.click("Save and use")
   tab
@@ -102,4 +102,13 @@ test "the longest round of pedals is paged too, and a flaw near its end is found
   expect cloth_in(tab, "#cloth").size == 40
   choose(tab, "Row 238 was woven with pedal 1, not 8")
   expect tab.texts(css(".instructions li"))[1] == "Start again at step 118, with pedal 8."
+}
+
+test "a round can be 120 pairs, and a pedal that's left out near its end is found" {
+  set_time_limit(120s)
+  tab = with_largest_pattern(ten_steps: "1+2 2+3 3+4 4+5 5+6 6+7 7+8 1+8 3+9 5+10 ")
+  compare(tab, "Across the cloth", "Just once")
+  tab.type("Row", "238")
+  choose(tab, "Row 238 was woven with pedal 1 alone, not pedals 1 and 8")
+  expect tab.has_text(css(".instructions"), "Start again at step 118, with pedals 1 and 8.")
 }
