@@ -253,18 +253,33 @@ pub fn choices_at(look: Look, rivals: [Mistake], pattern: Pattern) -> List<List<
     invariant every earlier in choices { is_one_picture(look, pattern, rivals, earlier) }
 
     if choices.any(earlier => earlier.has(rival)) { continue }
-    shown = rival.loom(pattern)
-    choice = rivals.filter(other => look.is_alike(other.loom(pattern), shown))
-    prove every other: Mistake {
-      choice.has(other) == (rivals.has(other) and has_same_picture(look, pattern, other, rival))
-    }
-
+    choice = with_picture_of(rival, look, rivals, pattern)
     prove choice.has(rival) and has_same_picture(look, pattern, choice[0], rival)
     prove is_one_picture(look, pattern, rivals, choice)
     choices.push(choice)
   }
 
   choices
+}
+
+fn with_picture_of(
+  rival: Mistake,
+  look: Look,
+  rivals: [Mistake],
+  pattern: Pattern,
+) -> List<Mistake> {
+  proved require look.patch.is_within(pattern) and rival.is_possible(pattern)
+  proved require rivals.all(other => other.is_possible(pattern))
+  claim every other: Mistake {
+    result.has(other) == (rivals.has(other) and has_same_picture(look, pattern, other, rival))
+  }
+
+  shown = rival.loom(pattern)
+  prove every other in rivals {
+    look.is_alike(other.loom(pattern), shown) == has_same_picture(look, pattern, other, rival)
+  }
+
+  rivals.filter(other => look.is_alike(other.loom(pattern), shown))
 }
 
 // The choice has just the rivals that give the picture of its first.

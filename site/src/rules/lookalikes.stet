@@ -81,6 +81,7 @@ pub fn lookalikes(catalog: Catalog, model: Mistake) -> List<Mistake> {
   // A wide warp has thousands of mistakes, so only those that reach one spot of the flaw are woven.
   found = catalog.mistakes.filter(other => weaves_flaw(other, pattern, flawed, thread, row))
   prove is_flaw(pattern, model)
+  prove every other in found { looks_like(pattern, other, model) }
   prove every other in catalog.mistakes {
     if looks_like(pattern, other, model) { found.has(other) }
   }
