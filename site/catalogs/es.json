@@ -37,6 +37,7 @@
   "site/src/finder/cloth.Say.part: showing threads {first} to {last}": "se ven los hilos {first} a {last}",
   "site/src/finder/comparing.Say.alike: {count} causes, one cloth": "{count} causas, una tela",
   "site/src/finder/comparing.Say.close: Close up": "De cerca",
+  "site/src/finder/comparing.Say.hidden: The switch “My cloth was fine until now” hides some swatches that fit your answers. If no swatch here matches, turn it off.": "El interruptor “Mi tela estaba bien hasta ahora” oculta algunas muestras que van con sus respuestas. Si aquí no hay ninguna igual a su tela, apáguelo.",
   "site/src/finder/comparing.Say.intended: As it should be": "Como debe quedar",
   "site/src/finder/comparing.Say.light: Light up each flaw": "Resaltar cada falla",
   "site/src/finder/comparing.Say.more: Show more swatches": "Ver más muestras",
@@ -44,6 +45,7 @@
   "site/src/finder/comparing.Say.point_first: Tap the cloth above where the flaw is. The nearest mistakes come first.": "Toque la tela de arriba donde está la falla. Los errores más cercanos salen primero.",
   "site/src/finder/comparing.Say.practice: The practice cloth": "La tela de práctica",
   "site/src/finder/comparing.Say.rejected: Not found on the loom": "No estaba en el telar",
+  "site/src/finder/comparing.Say.was_fine: My cloth was fine until now": "Mi tela estaba bien hasta ahora",
   "site/src/finder/comparing.Say.which_swatch: Which swatch matches your cloth?": "¿Qué muestra es igual a su tela?",
   "site/src/finder/comparing.Say.wide: Wide": "De lejos",
   "site/src/finder/comparing.Say.zoom: Size of the swatches": "Tamaño de las muestras",

@@ -6,6 +6,7 @@ import ../pictures/swatch { FlawedSwatch, Marks, Swatch }
 import ../rules/lookalikes { group_by_cloth }
 import ../rules/loom { Loom }
 import ../rules/mistake { Mistake }
+import ../rules/onset { sift }
 import ../rules/symptom { Direction, Symptom, fitting, nearest_first }
 import ../words/causes { cause }
 import ./pointer { Pointer }
@@ -22,6 +23,8 @@ table Say           | text: Literal? {
   close             | `Close up`
   wide              | `Wide`
   light             | `Light up each flaw`
+  was_fine          | `My cloth was fine until now`
+  hidden            | `The switch “My cloth was fine until now” hides some swatches that fit your answers. If no swatch here matches, turn it off.`
   alike(count: Int) | `{count} causes, one cloth`
   rejected          | `Not found on the loom`
   more              | `Show more swatches`
@@ -35,10 +38,12 @@ var is_lit = false
 
 pub view Comparison(symptom: Symptom) {
   live candidates = fitting(search.catalog, symptom)
-  live in_order = nearest_first(@candidates, search.pattern, search.spot, symptom.direction)
+  live sifted = sift(search.catalog, @candidates, search.was_fine)
+  live in_order = nearest_first(@sifted.shown, search.pattern, search.spot, symptom.direction)
 
   // One group more than is shown tells whether there are any more.
   live groups = group_by_cloth(search.catalog, @in_order, search.swatches_shown + 1)
+  live hides_some = @sifted.hides_a_swatch(search.catalog)
 
   <Question title={say(:which_swatch)} hint={say(:point_first)}/>
   <div class="comparison">
@@ -64,7 +69,7 @@ pub view Comparison(symptom: Symptom) {
           <Icon name={icons.chevrons_down}/>{say(:more)}
         </button>
       } else {
-        <p class="muted">{say(:no_more)}</p>
+        <p class="muted">{say(if @hides_some { :hidden } else { :no_more })}</p>
       }
     </div>
   </div>
@@ -92,6 +97,12 @@ view Viewing() {
       <button aria-pressed={@zoom == :wide} on.click={@zoom = :wide}>{say(:wide)}</button>
     </div>
     <label><input type="checkbox" role="switch" checked={edit @is_lit}/>{say(:light)}</label>
+    if practice.hidden is none {
+      <label>
+        <input type="checkbox" role="switch" checked={search.was_fine} on.change={search.set_was_fine(checked)}/>
+        {say(:was_fine)}
+      </label>
+    }
   </div>
 }
 

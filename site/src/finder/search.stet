@@ -63,6 +63,9 @@ pub var stage = Stage.asking_direction
 pub var spot = middle_of(shelf.last_used())
 pub var swatches_shown: Size = swatches_at_a_time
 
+// She has said that her cloth was fine until now.
+pub var was_fine = false
+
 // A mistake from each cloth that turned out not to agree with the loom. It can still be chosen
 // again.
 pub var rejected = List<Mistake>()
@@ -85,12 +88,18 @@ pub fn change_pattern(next: Pattern) {
 
 pub fn start_over() {
   @rejected = []
+  @was_fine = false
   point_at(middle_of(@pattern))
   go_to(:asking_direction)
 }
 
 pub fn point_at(next: Spot) {
   @spot = next
+  @swatches_shown = swatches_at_a_time
+}
+
+pub fn set_was_fine(is_on: Bool) {
+  @was_fine = is_on
   @swatches_shown = swatches_at_a_time
 }
 
