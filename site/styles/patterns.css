@@ -25,7 +25,9 @@
 .gallery hgroup, .gallery .row { padding-inline: 0.375rem }
 .gallery h3 { font-size: 1.25rem; overflow-wrap: anywhere }
 .gallery hgroup p { font-size: 0.875rem }
+.gallery .row { flex-wrap: nowrap; gap: 0 }
 .gallery .row > :first-child { margin-inline-end: auto }
+.gallery .ghost:not(.icon) { padding-inline: 0.5rem }
 
 /* The pattern's form. */
 .editor {

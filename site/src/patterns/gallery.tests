@@ -1,5 +1,6 @@
 import test_tabs { css, open_tab }
-import ../helpers { choose, cloth_in, compare, corner }
+import ../helpers { choose, cloth_in, compare, corner, open_with }
+import ../rules/helpers as rule_helpers { twill }
 
 with test_tabs
 
@@ -53,4 +54,32 @@ test "in plain weave, the loom tells a slack frame from a loose tie" {
   tab.click("Back")
   tab.click("It is tied to frame 3")
   expect tab.texts(css("#question")) == ["Tie pedal 1 to frame 1"]
+}
+
+test "her own card has its delete button on a line with Change, in both languages" {
+  set_time_limit(120s)
+  (is_spanish, is_on_loom) = (each(false, true), each(true, false))
+  tab = open_with(twill())
+  if is_spanish { tab.click("Español") }
+  (patterns, use, change, delete) = if is_spanish {
+    ("Diseños", "Usar Espiga", "Cambiar Twill", "Borrar Twill")
+  } else {
+    ("Patterns", "Use Espiga", "Change Twill", "Delete Twill")
+  }
+
+  tab.click(patterns)
+  if not is_on_loom {
+    tab.click(use)
+    tab.click(patterns)
+  }
+
+  // The cards are at their narrowest when two of them just fit, at 546 pixels.
+  for width in [360, 546, 1280] {
+    tab.resize(width, 740)
+    (left, right) = (tab.bounding_box(change), tab.bounding_box(delete))
+    card = tab.bounding_box(css(".gallery > :first-child"))
+    expect (left.y + left.height / 2.0 - right.y - right.height / 2.0).abs() < 1.0
+    expect left.x + left.width <= right.x and right.x + right.width <= card.x + card.width
+    expect not tab.overflows_horizontally(css(".gallery > :first-child"))
+  }
 }
