@@ -69,7 +69,9 @@ pub view Comparison(symptom: Symptom) {
           <Icon name={icons.chevrons_down}/>{say(:more)}
         </button>
       } else {
-        <p class="muted">{say(if @hides_some { :hidden } else { :no_more })}</p>
+        <p class="muted">
+          {say(if @hides_some { :hidden } else { :no_more })}
+        </p>
       }
     </div>
   </div>
@@ -99,7 +101,12 @@ view Viewing() {
     <label><input type="checkbox" role="switch" checked={edit @is_lit}/>{say(:light)}</label>
     if practice.hidden is none {
       <label>
-        <input type="checkbox" role="switch" checked={search.was_fine} on.change={search.set_was_fine(checked)}/>
+        <input
+          type="checkbox"
+          role="switch"
+          checked={search.was_fine}
+          on.change={search.set_was_fine(checked)}
+        />
         {say(:was_fine)}
       </label>
     }

@@ -1,7 +1,11 @@
 // The switch "My cloth was fine until now". The page opens on Ojo de pájaro, at thread 57 and
 // row 15.
 import test_tabs { BrowserTab, css, open_tab }
-import ../helpers { choose, cloth_in, compare }
+import ../helpers { choose, cloth_in, compare, open_with }
+import ../rules/helpers as rule_helpers { order }
+import ../rules/pattern { Pattern }
+import ../rules/samples { samples }
+import ../rules/yarn { Yarn }
 
 with test_tabs
 
@@ -174,5 +178,28 @@ test "in Spanish, the end of the list names the switch that hides swatches" {
   expect swatches(tab).is_empty()
   expect tab.texts(css(".swatches + p")) == [
     "El interruptor “Mi tela estaba bien hasta ahora” oculta algunas muestras que van con sus respuestas. Si aquí no hay ninguna igual a su tela, apáguelo.",
+  ]
+}
+
+test "on the widest warp it hides 7,000 slips in the repeat, and keeps a snapped thread" {
+  set_time_limit(120s)
+  tab = open_with(Pattern {
+    ..samples[3],
+    name: "Widest",
+    warp: List.filled(2000, Yarn.red),
+    threading: List.filled_by(1000, at => at % 8),
+    steps: order("1 2 3 4 5 6 7 8 ".repeat(15)),
+  })
+
+  compare(tab, "Along the cloth", "Every 1,000 threads")
+  tab.click(switch)
+  expect end_of_list(tab) == [some_hidden] and swatches(tab).is_empty()
+  tab.click("Back")
+  tab.click("I can’t tell")
+  tab.type("Thread", "1995")
+  expect swatches(tab)[..3].map(causes => causes[0]) == [
+    "Frame 3 hangs slack, and never rises",
+    "Thread 1995 missed its heddle",
+    "Thread 1995 has snapped, and left a gap",
   ]
 }

@@ -89,7 +89,7 @@ pub fn lookalikes(catalog: Catalog, model: Mistake) -> List<Mistake> {
   found
 }
 
-fn weaves_flaw(mistake: Mistake, pattern: Pattern, flawed: Loom, thread: Size, row: Size) -> Bool {
+pub fn weaves_flaw(mistake: Mistake, pattern: Pattern, flawed: Loom, thread: Size, row: Size) -> Bool {
   proved require mistake.is_possible(pattern) and flawed.threads.size == pattern.width()
   proved require thread < pattern.width() and row < pattern.length()
   proved require flawed.crossing(thread, row) != Loom.intended(pattern).crossing(thread, row)

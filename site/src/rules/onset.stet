@@ -1,7 +1,8 @@
 // Sets aside the flaws that would have been there from the first row, if her cloth was fine until
 // now.
 import ./catalog { Catalog }
-import ./lookalikes { group_by_cloth, is_flaw, lookalikes, looks_like }
+import ./lookalikes { first_difference, group_by_cloth, weaves_flaw }
+import ./loom { Loom }
 import ./mistake { Mistake }
 import ./pattern { Pattern }
 
@@ -48,9 +49,16 @@ pub fn Sifted.hides_a_swatch(self, catalog: Catalog) -> Bool {
 fn could_be_new(catalog: Catalog, mistake: Mistake) -> Bool {
   require mistake.is_possible(catalog.pattern)
 
-  if can_start_midway(mistake) or looks_like_broken_heddle(mistake, catalog.pattern) { return true }
-  if parts_twins(mistake, catalog.pattern) { return false }
-  lookalikes(catalog, mistake).any(can_start_midway)
+  pattern = catalog.pattern
+  if can_start_midway(mistake) or looks_like_broken_heddle(mistake, pattern) { return true }
+  if parts_twins(mistake, pattern) { return false }
+
+  // Listing all of its lookalikes would compare the slips with each other, which is far slower.
+  flawed = mistake.loom(pattern)
+  (thread, row) = first_difference(pattern, flawed, Loom.intended(pattern)) else return false
+  catalog.mistakes.any(
+    other => can_start_midway(other) and weaves_flaw(other, pattern, flawed, thread, row)
+  )
 }
 
 fn looks_like_broken_heddle(mistake: Mistake, pattern: Pattern) -> Bool {
