@@ -1,9 +1,10 @@
 // Proves that the steps of a search fit together, in the order that the finder's screens take them.
 import ./catalog { Catalog }
 import ./inquiry { Finding, advise, expected_sights, suspects }
-import ./lookalikes { group_by_cloth, is_flaw, is_whole_group, looks_like }
+import ./lookalikes { group_by_cloth, is_flaw, is_whole_group, likeness_passes_on, looks_like }
 import ./loom { Loom }
 import ./mistake { Mistake }
+import ./onset { may_be_new, sift }
 import ./pattern { Pattern }
 import ./symptom { Direction, Spot, Symptom, fitting, nearest_first }
 
@@ -22,6 +23,73 @@ pub proof fn answers_lead_to_her_swatch(
   spec groups = group_by_cloth(catalog, candidates, limit)
 
   claim groups.size == limit or groups.any(group => group.has(truth))
+}
+
+// The ticket's list. It must stay apart from `can_start_midway`, which it checks.
+spec fn can_befall_good_cloth(mistake: Mistake) -> Bool {
+  mistake is :broken_heddle(_) | :snapped(_) | :slack_frame(_) | :loose_tie(_, _)
+    or mistake is :wrong_step(_, _) | :stumble(_)
+}
+
+// If her cloth was fine until now, the switch never costs her the swatch of what has just happened.
+// If she's wrong about that, either she still gets her swatch, or she's told that some are hidden.
+pub proof fn the_switch_loses_no_flaw(
+  catalog: Catalog,
+  truth: Mistake,
+  symptom: Symptom,
+  spot: Spot,
+  was_fine: Bool,
+  limit: Size,
+) {
+  require is_flaw(catalog.pattern, truth) and symptom.describes(truth, catalog.pattern)
+
+  spec sifted = sift(catalog, fitting(catalog, symptom), was_fine)
+  spec candidates = nearest_first(sifted.shown, catalog.pattern, spot, symptom.direction)
+  spec groups = group_by_cloth(catalog, candidates, limit)
+  spec is_shown = groups.size == limit or groups.any(group => group.has(truth))
+
+  claim if can_befall_good_cloth(truth) or not was_fine { is_shown }
+  claim is_shown or sifted.hides_a_swatch(catalog)
+}
+
+// With the switch on, every swatch has a cause that can start midway. She's only told of hidden
+// swatches if there's a flaw that fits her answers and has none.
+pub proof fn the_switch_hides_the_rest(
+  catalog: Catalog,
+  symptom: Symptom,
+  spot: Spot,
+  limit: Size,
+) {
+  spec sifted = sift(catalog, fitting(catalog, symptom), true)
+  spec candidates = nearest_first(sifted.shown, catalog.pattern, spot, symptom.direction)
+  spec groups = group_by_cloth(catalog, candidates, limit)
+
+  claim every group in groups { group.any(mistake => can_befall_good_cloth(mistake)) }
+  claim if sifted.hides_a_swatch(catalog) {
+    any mistake in fitting(catalog, symptom) {
+      is_flaw(catalog.pattern, mistake) and not groups.any(group => group.has(mistake))
+    }
+  }
+
+  prove every group in groups {
+    every mistake in group {
+      is_flaw(catalog.pattern, mistake)
+        and may_be_new(catalog.pattern, mistake) == group.any(other => can_befall_good_cloth(other))
+    }
+  } by {
+    a_group_is_new_as_one(catalog.pattern, group, mistake)
+  }
+
+  prove every group in groups { group.any(mistake => can_befall_good_cloth(mistake)) }
+  prove every mistake in sifted.hidden { not groups.any(group => group.has(mistake)) }
+}
+
+proof fn a_group_is_new_as_one(pattern: Pattern, group: [Mistake], mistake: Mistake) {
+  require is_whole_group(pattern, group) and group.has(mistake)
+  claim is_flaw(pattern, mistake)
+  claim may_be_new(pattern, mistake) == group.any(other => can_befall_good_cloth(other))
+
+  likeness_passes_on(pattern, mistake, group[0])
 }
 
 // A flaw that isn't in one place is never lost by the direction that she sees in it.

@@ -89,7 +89,13 @@ pub fn lookalikes(catalog: Catalog, model: Mistake) -> List<Mistake> {
   found
 }
 
-pub fn weaves_flaw(mistake: Mistake, pattern: Pattern, flawed: Loom, thread: Size, row: Size) -> Bool {
+pub fn weaves_flaw(
+  mistake: Mistake,
+  pattern: Pattern,
+  flawed: Loom,
+  thread: Size,
+  row: Size,
+) -> Bool {
   proved require mistake.is_possible(pattern) and flawed.threads.size == pattern.width()
   proved require thread < pattern.width() and row < pattern.length()
   proved require flawed.crossing(thread, row) != Loom.intended(pattern).crossing(thread, row)
@@ -138,6 +144,9 @@ pub fn group_by_cloth(catalog: Catalog, candidates: [Mistake], limit: Size) -> L
   // No flaw is shown twice, and none is left out while there's room for it.
   claim are_all_unlike(catalog.pattern, result)
   claim result.size == limit or has_every_flaw(catalog.pattern, result, candidates)
+
+  // Each group is there for one of the candidates.
+  claim every group in result { candidates.any(candidate => group.has(candidate)) }
 
   var groups = List<List<Mistake>>()
   for candidate in candidates {

@@ -1,7 +1,7 @@
 // Sets aside the flaws that would have been there from the first row, if her cloth was fine until
 // now.
 import ./catalog { Catalog }
-import ./lookalikes { first_difference, group_by_cloth, weaves_flaw }
+import ./lookalikes { first_difference, group_by_cloth, is_flaw, looks_like, weaves_flaw }
 import ./loom { Loom }
 import ./mistake { Mistake }
 import ./pattern { Pattern }
@@ -16,6 +16,13 @@ pub table can_start_midway(mistake: Mistake) -> Bool {
   :extra_tie(_, _) or :moved_tie(_, _, _)           => false
 }
 
+// Something that can start midway weaves this mistake's cloth.
+pub spec fn may_be_new(pattern: Pattern, mistake: Mistake) -> Bool {
+  any other: Mistake {
+    can_start_midway(other) and looks_like(pattern, other, mistake)
+  }
+}
+
 // The candidates whose swatches she's shown, and the rest.
 pub data Sifted { shown: List<Mistake>, hidden: List<Mistake> = [] }
 
@@ -23,6 +30,18 @@ pub data Sifted { shown: List<Mistake>, hidden: List<Mistake> = [] }
 // its mistakes does, so it would move if a slip were taken from it.
 pub fn sift(catalog: Catalog, candidates: [Mistake], was_fine: Bool) -> Sifted {
   require candidates.all(mistake => mistake.is_possible(catalog.pattern))
+  claim if not was_fine { result.shown == candidates and result.hidden.is_empty() }
+  claim every mistake: Mistake {
+    candidates.has(mistake) == (result.shown.has(mistake) or result.hidden.has(mistake))
+  }
+
+  claim every mistake in result.shown {
+    if was_fine and is_flaw(catalog.pattern, mistake) { may_be_new(catalog.pattern, mistake) }
+  }
+
+  claim every mistake in result.hidden {
+    if is_flaw(catalog.pattern, mistake) { not may_be_new(catalog.pattern, mistake) }
+  }
 
   if not was_fine { return Sifted { shown: candidates } }
   var sifted = Sifted { shown: [] }
@@ -40,6 +59,7 @@ pub fn sift(catalog: Catalog, candidates: [Mistake], was_fine: Bool) -> Sifted {
 // A hidden mistake that changes no crossing never had a swatch.
 pub fn Sifted.hides_a_swatch(self, catalog: Catalog) -> Bool {
   require @hidden.all(mistake => mistake.is_possible(catalog.pattern))
+  claim result == any mistake in @hidden { is_flaw(catalog.pattern, mistake) }
 
   not group_by_cloth(catalog, @hidden, 1).is_empty()
 }
@@ -48,10 +68,23 @@ pub fn Sifted.hides_a_swatch(self, catalog: Catalog) -> Bool {
 // slips in its threading, so nearly all of those are settled without weaving them.
 fn could_be_new(catalog: Catalog, mistake: Mistake) -> Bool {
   require mistake.is_possible(catalog.pattern)
+  claim if is_flaw(catalog.pattern, mistake) { result == may_be_new(catalog.pattern, mistake) }
 
   pattern = catalog.pattern
   if can_start_midway(mistake) or looks_like_broken_heddle(mistake, pattern) { return true }
-  if parts_twins(mistake, pattern) { return false }
+  if parts_twins(mistake, pattern) {
+    prove every other: Mistake {
+      if is_flaw(pattern, mistake) and can_start_midway(other) {
+        not looks_like(pattern, other, mistake)
+      }
+    } by {
+      if is_flaw(pattern, mistake) and can_start_midway(other) {
+        parted_twins_are_never_new(pattern, mistake, other)
+      }
+    }
+
+    return false
+  }
 
   // Listing all of its lookalikes would compare the slips with each other, which is far slower.
   flawed = mistake.loom(pattern)
@@ -62,6 +95,12 @@ fn could_be_new(catalog: Catalog, mistake: Mistake) -> Bool {
 }
 
 fn looks_like_broken_heddle(mistake: Mistake, pattern: Pattern) -> Bool {
+  require mistake.is_possible(pattern)
+  claim if result {
+    mistake is :no_heddle(thread) | :wrong_frame(thread, _)
+      and looks_like(pattern, :broken_heddle(thread), mistake)
+  }
+
   match mistake {
     :no_heddle(_) => true
     :wrong_frame(_, frame) => not pattern.steps.any(press => pattern.raises(press, frame))
@@ -72,19 +111,67 @@ fn looks_like_broken_heddle(mistake: Mistake, pattern: Pattern) -> Bool {
 // Whether a slip moves a thread, and leaves another on that thread's frame. Frames, ties and feet
 // treat both alike, so they can't weave its flaw.
 fn parts_twins(mistake: Mistake, pattern: Pattern) -> Bool {
-  match mistake {
-    :wrong_frame(thread, _) | :crossed(thread) | :swapped(thread) =>
-      has_twin(thread, pattern.width(), pattern)
-    :wrong_in_each_repeat(place, _) => has_twin(place, pattern.threading.size, pattern)
-    else => false
-  }
+  twins_of(mistake, pattern) is not none
 }
 
-// Whether another thread before `end` is on the same frame.
-fn has_twin(thread: Size, end: Size, pattern: Pattern) -> Bool {
-  for other in 0..end {
-    if other != thread and pattern.frame_of(other) == pattern.frame_of(thread) { return true }
+// The first thread that a slip moves, and another on its frame.
+fn twins_of(mistake: Mistake, pattern: Pattern) -> (Size, Size)? {
+  (thread, end): (Size, Size) = match mistake {
+    :wrong_frame(at, _) | :crossed(at) | :swapped(at) => (at, pattern.width())
+    :wrong_in_each_repeat(place, _) => (place, pattern.threading.size)
+    else => return none
   }
 
-  false
+  for twin in 0..end {
+    if twin != thread and pattern.frame_of(twin) == pattern.frame_of(thread) {
+      return (thread, twin)
+    }
+  }
+
+  none
+}
+
+spec fn is_on_top(mistake: Mistake, pattern: Pattern, thread: Size, row: Size) -> Bool {
+  mistake.loom(pattern).crossing(thread, row) is :thread_on_top(_)
+}
+
+spec fn is_spoiled(mistake: Mistake, pattern: Pattern, thread: Size, row: Size) -> Bool {
+  mistake.loom(pattern).crossing(thread, row) != Loom.intended(pattern).crossing(thread, row)
+}
+
+proof fn parted_twins_are_never_new(pattern: Pattern, slip: Mistake, other: Mistake) {
+  require is_flaw(pattern, slip) and slip.is_possible(pattern) and parts_twins(slip, pattern)
+  require not looks_like_broken_heddle(slip, pattern) and can_start_midway(other)
+  claim not looks_like(pattern, other, slip)
+
+  if not looks_like(pattern, other, slip) { return }
+  (flawed, woven) = (slip.loom(pattern), other.loom(pattern))
+  (spoiled, row) = first_difference(pattern, flawed, Loom.intended(pattern)) else return
+  (thread, twin) = twins_of(slip, pattern) else return
+  prove thread < pattern.width() and twin < pattern.width()
+  prove is_spoiled(slip, pattern, thread, row)
+  prove woven.crossing(thread, row) == flawed.crossing(thread, row)
+  prove woven.crossing(twin, row) == flawed.crossing(twin, row)
+
+  if other is :broken_heddle(at) | :snapped(at) {
+    prove at == thread
+    match slip {
+      :wrong_frame(_, frame) => {
+        step = pattern.steps.find_where(press => pattern.raises(press, frame)) else return
+        prove is_on_top(slip, pattern, thread, step) and not is_on_top(other, pattern, thread, step)
+      }
+      :wrong_in_each_repeat(_, _) => {
+        next = thread + pattern.threading.size
+        prove is_spoiled(slip, pattern, next, row) and not is_spoiled(other, pattern, next, row)
+      }
+      else => {
+        prove is_spoiled(slip, pattern, thread + 1, row)
+          and not is_spoiled(other, pattern, thread + 1, row)
+      }
+    }
+  } else {
+    prove woven.threads == Loom.intended(pattern).threads
+    prove is_on_top(other, pattern, thread, row) == is_on_top(other, pattern, twin, row)
+    prove is_on_top(slip, pattern, thread, row) != is_on_top(slip, pattern, twin, row)
+  }
 }
