@@ -25,7 +25,8 @@ pub proof fn answers_lead_to_her_swatch(
   claim groups.size == limit or groups.any(group => group.has(truth))
 }
 
-// The ticket's list. It must stay apart from `can_start_midway`, which it checks.
+// What can start in the middle of weaving. This must stay apart from `can_start_midway`, which it
+// checks.
 spec fn can_befall_good_cloth(mistake: Mistake) -> Bool {
   mistake is :broken_heddle(_) | :snapped(_) | :slack_frame(_) | :loose_tie(_, _)
     or mistake is :wrong_step(_, _) | :stumble(_)
@@ -79,9 +80,6 @@ pub proof fn the_switch_hides_the_rest(
   } by {
     a_group_is_new_as_one(catalog.pattern, group, mistake)
   }
-
-  prove every group in groups { group.any(mistake => can_befall_good_cloth(mistake)) }
-  prove every mistake in sifted.hidden { not groups.any(group => group.has(mistake)) }
 }
 
 proof fn a_group_is_new_as_one(pattern: Pattern, group: [Mistake], mistake: Mistake) {

@@ -154,6 +154,7 @@ proof fn parted_twins_are_never_new(pattern: Pattern, slip: Mistake, other: Mist
   prove woven.crossing(twin, row) == flawed.crossing(twin, row)
 
   if other is :broken_heddle(at) | :snapped(at) {
+    // That takes just one thread out of the weave, but the slip lifts it, or spoils a second.
     prove at == thread
     match slip {
       :wrong_frame(_, frame) => {
@@ -170,6 +171,7 @@ proof fn parted_twins_are_never_new(pattern: Pattern, slip: Mistake, other: Mist
       }
     }
   } else {
+    // The twins still rise together, but in this row the slip lifts only one of them.
     prove woven.threads == Loom.intended(pattern).threads
     prove is_on_top(other, pattern, thread, row) == is_on_top(other, pattern, twin, row)
     prove is_on_top(slip, pattern, thread, row) != is_on_top(slip, pattern, twin, row)

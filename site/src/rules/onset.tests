@@ -13,7 +13,8 @@ fn swatches(
   group_by_cloth(catalog, nearest_first(candidates, catalog.pattern, spot, way), 100_000)
 }
 
-// The ticket's list. It must stay apart from `can_start_midway`, which it checks.
+// What can start in the middle of weaving. This must stay apart from `can_start_midway`, which it
+// checks.
 fn is_listed(mistake: Mistake) -> Bool {
   mistake is :broken_heddle(_) | :snapped(_) | :slack_frame(_) | :loose_tie(_, _)
     or mistake is :wrong_step(_, _) | :stumble(_)
