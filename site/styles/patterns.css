@@ -29,6 +29,9 @@
 .gallery .row > :first-child { margin-inline-end: auto }
 .gallery .ghost:not(.icon) { padding-inline: 0.5rem }
 
+/* On a touch screen the delete button is larger, and needs some of the card's padding. */
+.gallery .ghost.icon { margin-inline-end: -0.75rem }
+
 /* The pattern's form. */
 .editor {
   display: grid;
