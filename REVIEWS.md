@@ -73,3 +73,65 @@ before her flaw, where the cloth is sound. The page says "Row 15 was woven with 
 - Two tabs that add, change and delete patterns, the browser's Back after a change of language, and
   a store that was cut short.
 - The card's delete button in both languages, at 320, 360 and 1,280 pixels.
+
+## 2027-01-09, a second review, of 3cf2345
+
+One small bug was found, in practice. The bug above is still open, since the code hasn't changed.
+All of this was done in Chromium, on the site that `stet release` makes.
+
+### Bug: practice can show a cloth that has no flaw in it
+
+**Input.** Enter a diamond of 22 steps, with 88 white threads and a black weft. Keep the new form's
+loom and ties. The threading and the order of the pedals are both
+"1 2 3 4 1 2 3 4 1 2 3 4 3 2 1 4 3 2 1 4 3 2". Press "Practice on a hidden mistake", and if a flaw
+shows, stop and start again.
+
+**The right answer** is a cloth with a flaw to find, every time. README.md says that practice only
+hides a mistake that shows.
+
+**What the page did.** In 14 starts of 600, the picture titled "with a mistake hidden in it" was one
+whole, faultless round of the pattern, begun a step early or late. It showed rows 23 to 44, and
+"Show me where" led to rows such as 2, 8 and 10. Nothing says that there are other rows, and she
+can't turn to them until she has answered both questions, about a flaw that she can't see. The
+samples are too short for this to happen.
+
+### For the owner to decide
+
+1. **A step that she skips in every round is taken for one slip.** In Ojo de pájaro, she always
+   leaves out step 8. With "Across the cloth", "I can't tell", thread 57 and row 8, "A step was
+   skipped at row 8" is like her cloth at every crossing of the swatch. With no second look, she's
+   told to take the weft out back to that row, and nothing of her habit. README.md lists no such
+   habit, but it and TICKET.md both say "any mistake of the feet, once or in every round". Should
+   the page know it?
+2. **If she points at a row that only looks like hers, she starts again at the wrong step.** In the
+   block twill of the first review, she weaves row 14 with pedal 4, and points at thread 12, row 10.
+   The swatches for those two rows are the very same drawing. She's told "Start again at step 10",
+   which makes that block four rows too long. Her cloth has no row numbers, and no check follows a
+   misstep. Should the page warn her when another step gives the same picture?
+3. **A tab keeps an old pattern for new searches too.** She has her own pattern on the loom, with 48
+   threads and the threading "1 2 3 4", and corrects that to "4 3 2 1" in a second tab. In the
+   first, even after "Look for another flaw", she's told to join thread 25 on frame 1, where the
+   second says frame 4. Both show the same name, and there's no warning. Keeping it during one
+   search is deliberate, but README.md doesn't say so.
+4. **Practice says "You found the hidden mistake" when she hasn't.** In Ojo de pájaro, with a
+   misstep hidden at row 21, I took "Row 3 was woven with pedal 1, not 3" and was told that. So I
+   was with a broken heddle hidden at thread 90, when I took "Thread 90 is on frame 1, not 2". Those
+   fixes do mend the cloth, but she isn't told that she chose the wrong swatch.
+5. **Nothing tells her in time that her mistake may be one that the page doesn't know,** such as a
+   place left out of the threading, or two neighbors that snapped together. In Ojo de pájaro, under
+   "Along the cloth" and "Just once", the only words on what to do if none matches come after 689
+   swatches and 57 presses of "Show more swatches". This is point 3 above, with the switch off.
+
+### What else was tried, and held
+
+- About 38,000 random presses, taps and slides, in and out of practice, in 126 random patterns. Some
+  had one step, one place in the threading, no ties or every tie. None panicked or left her stuck.
+- A step skipped or doubled in a run of 20 rows on one pedal, the kind that the first review
+  couldn't finish. Both ended at the right row and step, after two looks. The true picture at the
+  first is headed "A flaw here too", though her cloth there is only out of step.
+- 2,000 threads and 120 steps in runs of six, with unused frames and pedals, under every answer and
+  with the switch on and off. No step took over 1.5 s.
+- The released site in a subfolder of a plain host, in both languages, and with storage blocked.
+- Counts such as "1.000", "1,000" and "12,5" in both languages. Moving stripes by the keyboard, and
+  then changing, removing and mirroring them.
+- Double taps on a phone's screen, and pictures of white on white and of 10 pedals in dark mode.
