@@ -58,5 +58,11 @@ pub fn compare(tab: BrowserTab, direction: Str, rhythm: Str) {
   tab.click(rhythm)
 }
 
+// The thread and the row are counted from 1, as the page counts them.
+pub fn point_at(tab: BrowserTab, thread: Int, row: Int) {
+  tab.type("Thread", "{thread}")
+  tab.type("Row", "{row}")
+}
+
 // Chooses the swatch that lists this cause.
 pub fn choose(tab: BrowserTab, cause: Str) { tab.click(css(".cause", text: cause)) }

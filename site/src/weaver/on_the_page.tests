@@ -157,9 +157,20 @@ test "she finds and mends a mistake of every kind, by what the page shows and sa
   expect cloth_in(tab, ".after") == close_up(intended, thread)
 }
 
+// Her loom as it stands now, and the rows that she has woven on it, with the first row first.
+pub data Hers { pattern: Pattern, loom: Loom, cloth: List<Text> }
+
+// Her cloth is sound before the row at `start`. She has woven all the rows that the page does,
+// unless `rows` says otherwise.
+pub fn Hers.new(pattern: Pattern, truth: Mistake, start: Size = 0, rows: Int? = none) -> Hers {
+  loom = truth.loom(pattern)
+  flawed = picture(loom, rows: rows else pattern.length())
+  Hers { pattern, loom, cloth: picture(Loom.intended(pattern), rows: start) + flawed[start..] }
+}
+
 // A patch of her cloth, with the top row first.
-fn cloth_at(loom: Loom, patch: Patch) -> List<Text> {
-  rows = picture(loom, rows: patch.rows.end)[patch.rows.start..].reversed()
+pub fn Hers.cloth_at(self, patch: Patch) -> List<Text> {
+  rows = @cloth[patch.rows.start..patch.rows.end].reversed()
   rows.map(row => Text(row[patch.threads.start..patch.threads.end]))
 }
 
@@ -174,46 +185,54 @@ fn arrows_in(tab: BrowserTab, svg: Str) -> (Int, Int) {
 
 // She counts to the place, holds each picture's arrows on it, and takes the one that's like her
 // cloth. `patch` is where her cloth was like the swatch.
-fn take_look(tab: BrowserTab, loom: Loom, patch: Patch, pattern: Pattern, language: Language) {
-  intended = Loom.intended(pattern)
+fn take_look(tab: BrowserTab, hers: Hers, patch: Patch, language: Language) {
   (column, down) = arrows_in(tab, ".her-flaw")
-  expect cloth_at(loom, patch)[down][column] != cloth_at(intended, patch)[down][column]
+  (flaw_thread, flaw_row) = (patch.threads.start + column, patch.rows.end - 1 - down)
+  sound = picture(Loom.intended(hers.pattern), rows: flaw_row + 1)
+  expect hers.cloth[flaw_row][flaw_thread] != sound[flaw_row][flaw_thread]
 
-  var weaver = Weaver.at(loom, pattern, language)
-  (thread, row) = weaver.find_place(tab.texts(css(".question p"))[0], patch.rows.end - 1 - down)
+  var weaver = Weaver.at(hers.loom, hers.pattern, language)
+  (thread, row) = weaver.find_place(tab.texts(css(".question p"))[0], flaw_row)
   choices = List.filled_by(tab.count(css(".looks > button")), at => {
     ".looks > button:nth-of-type({at + 1})"
   })
 
   matching = choices.filter(choice => {
     (drawn, (to_left, above)) = (cloth_in(tab, choice), arrows_in(tab, choice))
-    hers = picture(loom, rows: row + above + 1).reversed()[..drawn.size]
-    drawn == hers.map(line => line[thread - to_left..][..drawn[0].size].replace("_", "."))
+    there = hers.cloth[..row + above + 1].reversed()[..drawn.size]
+    drawn == there.map(line => line[thread - to_left..][..drawn[0].size].replace("_", "."))
   })
 
   expect choices.size >= 2 and matching.size == 1
   tab.click(css(matching[0]))
 }
 
-// Goes from a swatch to its fix, and gives her loom once she has made that. She then presses Back
-// once for each step that she took.
-fn mended(tab: BrowserTab, loom: Loom, patch: Patch, pattern: Pattern, language: Language) -> Loom {
-  var steps = 1
-  while tab.count(css(".looks")) == 1 {
-    take_look(tab, loom, patch, pattern, language)
+// Answers each look and check on the way from a swatch to its fix, and says how many there were.
+pub fn go_to_the_fix(tab: BrowserTab, hers: Hers, patch: Patch, language: Language) -> Int {
+  var steps = 0
+  while tab.count(css(".instructions")) == 0 {
+    if tab.count(css(".looks")) == 1 {
+      take_look(tab, hers, patch, language)
+    } else {
+      tab.click(css(make_check(tab, hers.loom, hers.pattern, language).1))
+    }
+
     steps += 1
   }
 
-  while tab.count(css(".sights")) == 1 {
-    tab.click(css(make_check(tab, loom, pattern, language).1))
-    steps += 1
-  }
+  steps
+}
+
+// Goes from a swatch to its fix, and gives her loom once she has made that. She then presses Back
+// once for each step that she took.
+pub fn mended(tab: BrowserTab, hers: Hers, patch: Patch, language: Language) -> Loom {
+  steps = 1 + go_to_the_fix(tab, hers, patch, language)
 
   // The fix for a misstep starts by naming the row that has the arrows.
   first = language.read(tab.texts(css(".instructions li"))[0])[0]
   marked_rows: List<Size> = if first.phrase == :unweave { [first.index("row")] } else { [] }
   expect tab.count(css(".marker path")) == marked_rows.size
-  var weaver = Weaver.at(loom, pattern, language)
+  var weaver = Weaver.at(hers.loom, hers.pattern, language)
   result = weaver.follow(tab.texts(css(".instructions li")), marked_rows)
   for _ in 0..steps { tab.click(Answer.back.label(language)) }
   result
@@ -243,14 +262,15 @@ test "whichever swatch she takes that's like her cloth, the fix that she ends wi
   if zoom == :wide { tab.click(Answer.wide.label(language)) }
 
   truths = fitting(Catalog(pattern), Symptom { direction, rhythm: none })
+  weavers = truths.map(truth => Hers(pattern, truth))
   for number in 1..=12 {
     swatch = ".swatches > :nth-child({number})"
     named = mistake_in(tab.texts(css("{swatch} .cause"))[0], pattern, language)
     patch = patch_for(named, pattern, spot, zoom)
-    shown = cloth_at(named.loom(pattern), patch)
-    for truth in truths.filter(truth => cloth_at(truth.loom(pattern), patch) == shown) {
+    shown = Hers(pattern, named).cloth_at(patch)
+    for hers in weavers.filter(hers => hers.cloth_at(patch) == shown) {
       tab.click(css(swatch))
-      expect mended(tab, truth.loom(pattern), patch, pattern, language) == Loom.intended(pattern)
+      expect mended(tab, hers, patch, language) == Loom.intended(pattern)
     }
   }
 }
