@@ -50,7 +50,7 @@ pub spec fn are_whole_cloths(pattern: Pattern, rivals: [Mistake]) -> Bool {
   }
 }
 
-fn shows_flaw(look: Look, pattern: Pattern, swatch: Mistake) -> Bool {
+pub fn shows_flaw(look: Look, pattern: Pattern, swatch: Mistake) -> Bool {
   swatch.is_possible(pattern)
     and look.patch.is_within(pattern)
     and look.depth.seen(swatch.loom(pattern), look.spot)

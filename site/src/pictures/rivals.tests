@@ -1,4 +1,4 @@
-import ../rules/helpers { blocks, drawn_pattern, picture, spoiled, twill }
+import ../rules/helpers { blocks, drawn_pattern, in_blocks, picture, spoiled, twill }
 import ../rules/loom { Misstep, Stumble }
 import ../rules/pattern { ties_of }
 import ../rules/samples { samples }
@@ -58,16 +58,6 @@ test "cloths that only differ under the weft are told apart there" {
 fn face(mistake: Mistake, pattern: Pattern, patch: Patch) -> List<Text> {
   rows = picture(mistake.loom(pattern), rows: patch.rows.end)[patch.rows.start..]
   rows.map(row => Text(row[patch.threads.start..patch.threads.end]))
-}
-
-// Each thread and each step lasts several times as long, so that a swatch shows little of the
-// whole.
-fn in_blocks(pattern: Pattern, stretch: Int) -> Pattern {
-  Pattern {
-    ..pattern,
-    threading: pattern.threading.flat_map(frame => List.filled(stretch, frame)),
-    steps: pattern.steps.flat_map(press => List.filled(stretch, press)),
-  }
 }
 
 test "from any swatch whose face is like her cloth, her looks leave only her cloth or her fix" (

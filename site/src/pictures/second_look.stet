@@ -6,12 +6,59 @@ import ../rules/lookalikes { likeness_passes_on, looks_like }
 import ../rules/loom { Loom }
 import ../rules/mistake { Mistake }
 import ../rules/pattern { Pattern }
-import ../rules/symptom { Spot }
+import ../rules/symptom { Spot, Symptom }
 import ./framing { Zoom }
 import ./look { Look }
 import ./patch { Patch }
 import ./rivals {
   are_whole_cloths, choices_at, has_same_picture, next_look, one_cloth_has_one_picture,
+  rivals_of, shows_flaw,
+}
+
+// Her cloth is sound before the row at `start`, and woven with her mistake from there on.
+spec data Hers { truth: Mistake, start: Size }
+
+// A misstep has a row of its own, and a slip in setting up is there from the first.
+spec fn Hers.is_possible(self, pattern: Pattern) -> Bool {
+  @truth.is_possible(pattern) and (@start == 0
+    or @truth is :broken_heddle(_) | :snapped(_) | :slack_frame(_) | :loose_tie(_, _)
+    or @truth is :wrong_step(_, _))
+}
+
+// Whether the picture that's drawn from a mistake is like her cloth.
+spec fn Hers.is_like(self, pictured: Mistake, look: Look, pattern: Pattern) -> Bool {
+  every spot: Spot {
+    if look.patch.has(spot) {
+      look.depth.seen(pictured.loom(pattern), spot) == look.depth.seen(
+        if spot.row < @start { Loom.intended(pattern) } else { @truth.loom(pattern) },
+        spot,
+      )
+    }
+  }
+}
+
+// Whatever row her flaw began in, a swatch that's like her cloth keeps her mistake, and any look
+// that follows draws her mistake just as her cloth has it.
+pub proof fn good_cloth_never_clears_her_mistake(
+  catalog: Catalog,
+  truth: Mistake,
+  start: Size,
+  symptom: Symptom,
+  swatch: Mistake,
+  seen: Look,
+  rivals: [Mistake],
+  zoom: Zoom,
+) {
+  spec (pattern, hers) = (catalog.pattern, Hers { truth, start })
+
+  require hers.is_possible(pattern) and symptom.describes(truth, pattern)
+  require shows_flaw(seen, pattern, swatch) and hers.is_like(swatch, seen, pattern)
+  require rivals.has(truth) and rivals.all(rival => rival.is_possible(pattern))
+
+  claim rivals_of(catalog, symptom, swatch, seen).has(truth)
+  claim if next_look(pattern, rivals, seen.spot, zoom) is some(look) {
+    hers.is_like(truth, look, pattern)
+  }
 }
 
 // One of the pictures is like her cloth. Whichever she takes that is, her mistake is kept, and no

@@ -179,3 +179,13 @@ pub fn drawn_pattern(seed: u64) -> Pattern {
     kind: Kind.all[rng.below(2)],
   }
 }
+
+// Each thread and each step lasts several times as long, so that a swatch shows little of the
+// whole.
+pub fn in_blocks(pattern: Pattern, stretch: Int) -> Pattern {
+  Pattern {
+    ..pattern,
+    threading: pattern.threading.flat_map(frame => List.filled(stretch, frame)),
+    steps: pattern.steps.flat_map(press => List.filled(stretch, press)),
+  }
+}

@@ -1,13 +1,15 @@
 // The test weaver at the real page, with a flaw that began after some rows of good cloth.
 import test_tabs { BrowserTab, css, open_tab }
 import ../helpers { choose, compare, open_with, point_at }
-import ../pictures/framing { Zoom }
-import ../rules/helpers as rule_helpers { blocks }
-import ../rules/loom { Stumble }
+import ../pictures/framing { Zoom, changes, patch_for }
+import ../rules/catalog { Catalog }
+import ../rules/helpers as rule_helpers { blocks, drawn_pattern, in_blocks }
+import ../rules/loom { Loom, Stumble }
 import ../rules/mistake { Mistake }
 import ../rules/samples { samples }
-import ../rules/symptom { Spot }
-import ./on_the_page { Hers, go_to_the_fix }
+import ../rules/symptom { Direction, Spot, Symptom, fitting }
+import ./meanings { mistake_in }
+import ./on_the_page { Hers, go_to_the_fix, mended }
 
 with test_tabs
 
@@ -55,4 +57,37 @@ test "it's found from the misstep's wide swatch too, which takes in the good rou
   hers = Hers(samples[0], habit, start: 14, rows: 56)
   expect fix_from(tab, hers, "Row 15 was woven with pedal 2, not 1", at_row_15, zoom: :wide)
     == "Press pedal 1 at step 1"
+}
+
+fn can_go_on_from_any_row(mistake: Mistake) -> Bool {
+  mistake is :broken_heddle(_) | :snapped(_) | :slack_frame(_) | :loose_tie(_, _)
+    or mistake is :wrong_step(_, _)
+}
+
+test "whatever row her flaw began in, any swatch that's like her cloth leads to its fix" {
+  set_time_limit(5m)
+  (seed, direction) = (each(0..6), each(Direction.along, :across))
+  pattern = in_blocks(drawn_pattern(u64(seed)), 1 + seed % 3 * 2)
+  spot = Spot { thread: pattern.width() / 2, row: pattern.length() * 3 / 4 }
+  tab = open_with(pattern)
+  compare(tab, "{if direction == :along { "Along" } else { "Across" }} the cloth", "I can’t tell")
+  point_at(tab, spot.thread + 1, spot.row + 1)
+
+  truths =
+    fitting(Catalog(pattern), Symptom { direction, rhythm: none }).filter(can_go_on_from_any_row)
+  for number in 1..=12 {
+    swatch = ".swatches > :nth-child({number})"
+    named = mistake_in(tab.texts(css("{swatch} .cause"))[0], pattern, :english)
+    patch = patch_for(named, pattern, spot, :close)
+    shown = Hers(pattern, named).cloth_at(patch)
+    flaw = changes(named, pattern, patch).min_by(change => change.row) else continue
+    for truth in truths.filter(truth => changes(truth, pattern, patch).has(flaw)) {
+      for start in [flaw.row, flaw.row * 2 / 3, flaw.row / 3] {
+        hers = Hers(pattern, truth, start: start)
+        if hers.cloth_at(patch) != shown { continue }
+        tab.click(css(swatch))
+        expect mended(tab, hers, patch, :english) == Loom.intended(pattern)
+      }
+    }
+  }
 }
