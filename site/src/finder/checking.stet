@@ -1,27 +1,31 @@
-// Sends the weaver to the loom, to tell apart the mistakes that weave the swatch she chose.
+// Sends the weaver to the loom, to tell apart the mistakes that her cloth can't.
 import messages
 import ../pictures/loom_part { LoomPart }
 import ../rules/check { Check }
-import ../rules/inquiry { Finding, expected_sights }
-import ../rules/mistake { Mistake }
+import ../rules/inquiry { Finding, Lineup, expected_sights }
 import ../words/causes { cause }
 import ../words/checks { describe, how_to_check, question_for }
 import ./practicing { PracticeSight }
 import ./question { Question }
 import ./search
 
-table Say         | text: Literal? {
-  why(count: Int) | `{count} mistakes weave exactly this cloth, so only the loom can tell them apart.`
-  something_else  | `I see something else`
+table Say                 | text: Literal? {
+  why(count: Int)         | `{count} mistakes weave exactly this cloth, so only the loom can tell them apart.`
+  why_partway(count: Int) | `{count} mistakes could weave your flaw. It may have begun partway, so good cloth before it can’t tell them apart.`
+  something_else          | `I see something else`
 }
 
 Say is translated
 
-// She may also see what one of the `others` would show.
-pub view LoomCheck(suspects: List<Mistake>, others: List<Mistake>, check: Check) {
-  (pattern, possible) = (search.pattern, suspects + others)
+// She may also see what one of the lineup's `others` would show.
+pub view LoomCheck(lineup: Lineup, check: Check) {
+  (pattern, possible) = (search.pattern, lineup.suspects + lineup.others)
+  why: Say = match lineup.doubt {
+    :one_cloth => :why(lineup.suspects.size)
+    :unknown_start => :why_partway(lineup.suspects.size)
+  }
 
-  <p class="lead">{say(:why(suspects.size))}</p>
+  <p class="lead">{say(why)}</p>
   <Question title={question_for(pattern, check)} hint={how_to_check(pattern, check)}/>
   <div class="choices sights">
     <PracticeSight check={check}/>

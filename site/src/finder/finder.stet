@@ -1,5 +1,5 @@
 // The screen that leads from a flaw to its fix.
-import ../rules/inquiry { advise, still_standing, suspects }
+import ../rules/inquiry { advise, line_up }
 import ./asking { DirectionQuestion, RhythmQuestion }
 import ./checking { LoomCheck }
 import ./cloth { Cloth }
@@ -34,15 +34,11 @@ view CurrentStage() {
 }
 
 view AtLoom(visit: Visit) {
-  live remaining = suspects(search.catalog, visit.chosen(search.pattern), visit.findings)
+  live lineup = line_up(search.catalog, visit.standing(search.pattern), visit.findings)
 
-  // These weave other cloth, but she wasn't asked to look at it, since they have the same fix.
-  live others = still_standing(search.pattern, visit.rivals, visit.findings)
-    .filter(rival => not @remaining.has(rival))
-
-  match advise(search.pattern, @remaining) {
-    :look(check) => <LoomCheck suspects={@remaining} others={@others} check={check}/>
-    :mend(fix) => <Mending suspects={@remaining} others={@others} fix={fix}/>
+  match advise(search.pattern, @lineup.suspects) {
+    :look(check) => <LoomCheck lineup={@lineup} check={check}/>
+    :mend(fix) => <Mending suspects={@lineup.suspects} others={@lineup.others} fix={fix}/>
     // She can only record a sight that one of the suspects gives, so there's always one left.
     :nothing_fits => {}
   }

@@ -38,7 +38,7 @@ pub view SecondLook(visit: Visit, look: Look) {
   // The key keeps a double press from answering the next look too.
   <div class="choices looks" class.far={visit.zoom == :wide} key={look.spot}>
     <figure class="her-flaw">
-      <Picture loom={visit.rivals[0].loom(pattern)} look={visit.swatch}/>
+      <Picture loom={visit.pictured.loom(pattern)} look={visit.swatch}/>
       <figcaption>{say(:her_flaw)}</figcaption>
     </figure>
     if practice.loom is some(loom) {
@@ -47,7 +47,7 @@ pub view SecondLook(visit: Visit, look: Look) {
         <figcaption>{say(:practice)}</figcaption>
       </figure>
     }
-    for rivals in choices_at(look, visit.rivals, pattern) key rivals[0] {
+    for rivals in choices_at(look, visit.standing(pattern), pattern) key rivals[0] {
       <Choice rivals={rivals} visit={visit} look={look}/>
     }
   </div>

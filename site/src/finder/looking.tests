@@ -63,22 +63,56 @@ test "there's no second look if her answer or a wide swatch has ruled the other 
 
 test "a row is counted from her flaw" {
   tab = comparing("Across the cloth", "I can’t tell")
-  choose(tab, "Row 15 was woven with pedal 2, not 1")
+  tab.type("Row", "5")
+  choose(tab, "Row 5 was woven with pedal 2, not 1")
   expect tab.texts(css(".question p")) == [
-    "Look at thread 57, 14 rows before your flaw, toward your bench. In the green stripe, count 7 threads from its left side.",
+    "Look at thread 57, 14 rows after your flaw, toward the reed. In the green stripe, count 7 threads from its left side.",
   ]
   expect tab.texts(css(".looks :is(strong, small)")) == [
     "No other flaw here",
-    "Row 15 was woven with pedal 2, not 1",
+    "Row 5 was woven with pedal 2, not 1",
     "A flaw here too",
-    "Step 1 is always woven with pedal 2, not 1",
+    "Step 5 is always woven with pedal 2, not 1",
   ]
   pick(tab, "No other flaw here")
   expect heading(tab) == "Weave again from the marked row"
-  expect tab.has_text(css(".instructions"), "That is row 15 of the large picture.")
+  expect tab.has_text(css(".instructions"), "That is row 5 of the large picture.")
   tab.click("Back")
   pick(tab, "A flaw here too")
-  expect heading(tab) == "Press pedal 1 at step 1"
+  expect heading(tab) == "Press pedal 1 at step 5"
+}
+
+test "where the look would be before a flaw that may have begun midway, she gets a check" {
+  tab = comparing("Across the cloth", "I can’t tell")
+  choose(tab, "Row 15 was woven with pedal 2, not 1")
+  expect tab.texts(css(".lead, #question, .sights :is(strong, span > small)")) == [
+    "2 mistakes could weave your flaw. It may have begun partway, so good cloth before it can’t tell them apart.",
+    "Which pedal do you press at step 1?",
+    "I press pedal 1",
+    "Row 15 was woven with pedal 2, not 1",
+    "I press pedal 2",
+    "Step 1 is always woven with pedal 2, not 1",
+  ]
+}
+
+test "once a check has cleared the habit, she looks back for a skipped step, and Back undoes each" {
+  tab = open_with(Pattern { ..twill(), steps: order("3 ".repeat(4) + "1 ".repeat(16)) })
+  compare(tab, "Across the cloth", "I can’t tell")
+  tab.type("Row", "40")
+  choose(tab, "Step 20 is always woven with pedal 3, not 1")
+  var screens: List<Text> = [tab.screen()]
+  tab.click("I press pedal 1")
+  for rows in [16, 36] {
+    expect tab.has_text(css(".question"), "{rows} rows before your flaw, toward your bench.")
+    screens.push(tab.screen())
+    pick(tab, "A step was skipped at row 2")
+  }
+
+  expect tab.has_text(css(".instructions"), "That is row 4 of the large picture.")
+  for screen in reverse screens {
+    tab.click("Back")
+    expect tab.screen() == screen
+  }
 }
 
 const lost_tie = "Pedal 4 has lost its tie to frame 4"
@@ -205,12 +239,13 @@ test "on a phone, the two pictures are side by side below her flaw" {
   if is_practice { tab.click("Practice on a hidden mistake") }
   if is_wide {
     compare(tab, "Across the cloth", "I can’t tell")
+    tab.type("Row", "9")
     tab.click("Wide")
   } else {
     compare(tab, "Along the cloth", "I can’t tell")
   }
 
-  choose(tab, if is_wide { "Row 33 was woven with pedal 2, not 1" } else { once })
+  choose(tab, if is_wide { "Row 9 was woven with pedal 2, not 1" } else { once })
   expect tab.count(css(".looks > button")) == 2
   flaw = tab.bounding_box(css(".her-flaw"))
   left = tab.bounding_box(css(".looks > button:nth-of-type(1)"))

@@ -2,7 +2,7 @@
 import ../patterns/shelf
 import ../pictures/framing { Zoom }
 import ../pictures/look { Look, look_at_swatch }
-import ../pictures/rivals { next_look, rivals_of }
+import ../pictures/rivals { first_flawed_row, next_look, rivals_from_any_row }
 import ../rules/catalog { Catalog }
 import ../rules/fix { fix_for }
 import ../rules/inquiry { Finding, still_standing }
@@ -19,24 +19,28 @@ pub type Stage =
   | looking(Visit, Look)
   | at_loom(Visit)
 
-// The swatch that she took, and what she has seen since, in her cloth and then on the loom.
+// The swatch that she took, and what she has seen since, in her cloth and on the loom.
 pub data Visit {
   symptom: Symptom,
   zoom: Zoom,
   swatch: Look,
-  rivals: List<Mistake>,                    // These have every picture that she has chosen.
-  looks: List<(Look, List<Mistake>)> = [],  // Each has the rivals that there were before it.
+  pictured: Mistake,  // The swatch was drawn from this one.
+  rivals: List<Mistake>,  // These have every picture that she has chosen.
   findings: List<Finding> = [],
+  before: Stage,
+}
+
+// The rivals that fit all that she has found on the loom.
+pub fn Visit.standing(self, pattern: Pattern) -> List<Mistake> {
+  still_standing(pattern, @rivals, @findings)
 }
 
 // A mistake that weaves the cloth that the search is going on with.
-pub fn Visit.chosen(self, pattern: Pattern) -> Mistake {
-  still_standing(pattern, @rivals, @findings)[0]
-}
+pub fn Visit.chosen(self, pattern: Pattern) -> Mistake { @standing(pattern)[0] }
 
 // The row that she's told to unweave, once only missteps are left. They all have the same fix.
 pub fn Visit.row_to_unweave(self, pattern: Pattern) -> Size? {
-  standing = still_standing(pattern, @rivals, @findings)
+  standing = @standing(pattern)
   if standing.any(mistake => mistake is not :stumble(_)) { return none }
   if fix_for(standing[0], pattern) is :reweave(row) { row } else { none }
 }
@@ -47,12 +51,7 @@ pub fn Stage.before(self) -> Stage? {
     :asking_direction => none
     :asking_rhythm(_) => :asking_direction
     :comparing(symptom) => :asking_rhythm(symptom.direction)
-    :at_loom(visit) if not visit.findings.is_empty() =>
-      :at_loom(Visit { ..visit, findings: visit.findings[..visit.findings.size - 1] })
-    :looking(visit, _) | :at_loom(visit) => {
-      (look, rivals) = visit.looks.last() else return :comparing(visit.symptom)
-      :looking(Visit { ..visit, rivals, looks: visit.looks[..visit.looks.size - 1] }, look)
-    }
+    :looking(visit, _) | :at_loom(visit) => visit.before
   }
 }
 
@@ -107,24 +106,27 @@ pub fn show_more() { @swatches_shown += swatches_at_a_time }
 
 pub fn choose_swatch(symptom: Symptom, mistake: Mistake, zoom: Zoom) {
   swatch = look_at_swatch(mistake, @pattern, @spot, zoom)
-  go_on(Visit { symptom, zoom, swatch, rivals: rivals_of(@catalog, symptom, mistake, swatch) })
+  rivals = rivals_from_any_row(@catalog, symptom, mistake, swatch)
+  go_on(Visit { symptom, zoom, swatch, pictured: mistake, rivals, before: :comparing(symptom) })
 }
 
 pub fn choose_picture(rivals: List<Mistake>) {
-  :looking(visit, look) = @stage else return
-  go_on(Visit { ..visit, rivals, looks: visit.looks + [(look, visit.rivals)] })
+  :looking(visit, _) = @stage else return
+  go_on(Visit { ..visit, rivals, before: @stage })
+}
+
+// Once a check has cleared what may have begun midway, her cloth can tell the rest apart.
+pub fn record(finding: Finding) {
+  :at_loom(visit) = @stage else return
+  go_on(Visit { ..visit, findings: visit.findings + [finding], before: @stage })
 }
 
 fn go_on(visit: Visit) {
-  match next_look(@pattern, visit.rivals, visit.swatch.spot, visit.zoom) {
+  since = first_flawed_row(visit.swatch, @pattern, visit.pictured)
+  match next_look(@pattern, visit.standing(@pattern), visit.swatch, since, visit.zoom) {
     some(look) => go_to(:looking(visit, look))
     none => go_to(:at_loom(visit))
   }
-}
-
-pub fn record(finding: Finding) {
-  :at_loom(visit) = @stage else return
-  go_to(:at_loom(Visit { ..visit, findings: visit.findings + [finding] }))
 }
 
 pub fn reject_swatch() {

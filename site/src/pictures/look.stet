@@ -38,6 +38,37 @@ pub fn Look.is_alike(self, a: Loom, b: Loom) -> Bool {
   true
 }
 
+// Holds a patch of one cloth against the rows of another from `start` on, over the same threads,
+// and counts the rows that are alike before the first that isn't.
+pub fn Look.rows_alike(self, held: Loom, cloth: Loom, start: Size) -> Size {
+  require @patch.threads.end <= min(held.threads.size, cloth.threads.size)
+  claim result <= @patch.rows.size()
+  claim every spot: Spot {
+    if @patch.has(spot) and spot.row < @patch.rows.start + result {
+      @is_alike_at(spot, held, cloth, start)
+    }
+  }
+
+  claim result == @patch.rows.size() or any thread in @patch.threads.start..@patch.threads.end {
+    not @is_alike_at(Spot { thread, row: @patch.rows.start + result }, held, cloth, start)
+  }
+
+  for row in @patch.rows.start..@patch.rows.end {
+    for thread in @patch.threads.start..@patch.threads.end {
+      if not @is_alike_at(Spot { thread, row }, held, cloth, start) {
+        return row - @patch.rows.start
+      }
+    }
+  }
+
+  @patch.rows.size()
+}
+
+fn Look.is_alike_at(self, spot: Spot, held: Loom, cloth: Loom, start: Size) -> Bool {
+  under_it = Spot { ..spot, row: spot.row - @patch.rows.start + start }
+  @depth.seen(held, spot) == @depth.seen(cloth, under_it)
+}
+
 // The patch that a swatch shows. Its spot is her flaw, from which a second look is counted.
 pub fn look_at_swatch(swatch: Mistake, pattern: Pattern, pointed: Spot, zoom: Zoom) -> Look {
   patch = patch_for(swatch, pattern, pointed, zoom)

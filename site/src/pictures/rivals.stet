@@ -1,14 +1,15 @@
 // Tells apart the mistakes that look the same in a swatch, and yet may weave other cloth.
 import ../rules/catalog { Catalog }
-import ../rules/fix { fix_for }
+import ../rules/fix { fix_for, has_one_fix }
 import ../rules/lookalikes { first_difference, is_flaw, looks_like, may_reach }
 import ../rules/loom { Loom }
 import ../rules/mistake { Mistake }
+import ../rules/onset { has_unknown_start }
 import ../rules/pattern { Pattern }
 import ../rules/symptom { Spot, Symptom }
 import ./framing { Zoom }
 import ./look { Depth, Look, differ_at, nearest_difference }
-import ./patch { Patch }
+import ./patch { Patch, Span }
 
 pub spec fn has_same_picture(look: Look, pattern: Pattern, a: Mistake, b: Mistake) -> Bool {
   opaque
@@ -53,8 +54,14 @@ pub spec fn are_whole_cloths(pattern: Pattern, rivals: [Mistake]) -> Bool {
 pub fn shows_flaw(look: Look, pattern: Pattern, swatch: Mistake) -> Bool {
   swatch.is_possible(pattern)
     and look.patch.is_within(pattern)
-    and look.depth.seen(swatch.loom(pattern), look.spot)
-      != look.depth.seen(Loom.intended(pattern), look.spot)
+    and shows_flaw_at(look.spot, look.depth, pattern, swatch)
+}
+
+pub fn shows_flaw_at(spot: Spot, depth: Depth, pattern: Pattern, mistake: Mistake) -> Bool {
+  require mistake.is_possible(pattern) and spot.thread < pattern.width()
+  claim never panics
+
+  depth.seen(mistake.loom(pattern), spot) != depth.seen(Loom.intended(pattern), spot)
 }
 
 // The swatch's own mistake comes first. The rest have its picture, and weave a cloth that fits her
@@ -96,6 +103,82 @@ pub fn rivals_of(catalog: Catalog, symptom: Symptom, swatch: Mistake, look: Look
 
   proof rivals_are_whole(look, symptom, pattern, swatch, rivals)
   rivals
+}
+
+// The first row of a swatch that shows its flaw. Her own flaw began no later, but how much earlier
+// isn't known.
+pub fn first_flawed_row(look: Look, pattern: Pattern, swatch: Mistake) -> Size {
+  require shows_flaw(look, pattern, swatch)
+  claim look.patch.rows.start <= result <= look.spot.row
+  claim any thread in look.patch.threads.start..look.patch.threads.end {
+    shows_flaw_at(Spot { thread, row: result }, look.depth, pattern, swatch)
+  }
+
+  claim every spot: Spot {
+    if look.patch.has(spot) and spot.row < result {
+      not shows_flaw_at(spot, look.depth, pattern, swatch)
+    }
+  }
+
+  start = look.patch.rows.start
+  start + look.rows_alike(swatch.loom(pattern), Loom.intended(pattern), start)
+}
+
+// The rivals, and then the mistakes that have the swatch's picture only if they began at its flaw.
+pub fn rivals_from_any_row(
+  catalog: Catalog,
+  symptom: Symptom,
+  swatch: Mistake,
+  look: Look,
+) -> List<Mistake> {
+  require shows_flaw(look, catalog.pattern, swatch)
+
+  spec flawed = flawed_part(look, catalog.pattern, swatch)
+
+  claim every rival in result { is_flaw(catalog.pattern, rival) }
+  claim every other: Mistake {
+    result.has(other)
+      == (is_rival(look, symptom, catalog.pattern, other, swatch)
+        or (has_unknown_start(other)
+          and has_same_picture(flawed, catalog.pattern, other, swatch)
+          and symptom.describes(other, catalog.pattern)))
+  }
+
+  pattern = catalog.pattern
+  rivals = rivals_of(catalog, symptom, swatch, look)
+  alike = lasting_with_its_picture(catalog, swatch, flawed_part(look, pattern, swatch))
+  fitting = alike.filter(other => symptom.describes(other, pattern))
+  prove every other: Mistake {
+    fitting.has(other) == (alike.has(other) and symptom.describes(other, pattern))
+  }
+
+  rivals + fitting.filter(other => not rivals.has(other))
+}
+
+fn lasting_with_its_picture(catalog: Catalog, swatch: Mistake, look: Look) -> List<Mistake> {
+  proved require shows_flaw(look, catalog.pattern, swatch)
+  claim every other in result { is_flaw(catalog.pattern, other) }
+  claim every other: Mistake {
+    result.has(other)
+      == (has_unknown_start(other) and has_same_picture(look, catalog.pattern, other, swatch))
+  }
+
+  (pattern, shown) = (catalog.pattern, swatch.loom(catalog.pattern))
+  prove every other in catalog.mistakes {
+    look.is_alike(other.loom(pattern), shown) == has_same_picture(look, pattern, other, swatch)
+  }
+
+  catalog.mistakes.filter(
+    other => has_unknown_start(other) and gives_picture(other, pattern, shown, look)
+  )
+}
+
+pub fn flawed_part(look: Look, pattern: Pattern, swatch: Mistake) -> Look {
+  require shows_flaw(look, pattern, swatch)
+  claim shows_flaw(result, pattern, swatch)
+
+  rows = Span { ..look.patch.rows, start: first_flawed_row(look, pattern, swatch) }
+  Look { ..look, patch: Patch { ..look.patch, rows } }
 }
 
 fn others_with_its_picture(catalog: Catalog, swatch: Mistake, look: Look) -> List<Mistake> {
@@ -181,18 +264,97 @@ spec fn are_unlike_at(pattern: Pattern, rivals: [Mistake], depth: Depth, spot: S
   }
 }
 
-// Where she should look next. It's none if the rivals all have one fix, or all weave one cloth.
-pub fn next_look(pattern: Pattern, rivals: [Mistake], flaw: Spot, zoom: Zoom) -> Look? {
+// She's never asked for nothing, since there are at least two pictures.
+spec fn tells_apart(look: Look, pattern: Pattern, rivals: [Mistake]) -> Bool {
+  look.patch.is_within(pattern)
+    and are_unlike_at(pattern, rivals, look.depth, look.spot)
+    and any rival in rivals { not has_same_picture(look, pattern, rival, rivals[0]) }
+}
+
+// Where she should look next, if her flaw has been there at least `since` a row of her swatch. It's
+// none if the rivals are settled, or if only the loom can settle them.
+pub fn next_look(
+  pattern: Pattern,
+  rivals: [Mistake],
+  swatch: Look,
+  since: Size,
+  zoom: Zoom,
+) -> Look? {
+  require rivals.size > 0 and rivals.all(rival => rival.is_possible(pattern))
+  require swatch.patch.is_within(pattern)
+
+  spec may_be_partway = rivals.any(rival => has_unknown_start(rival))
+
+  claim if is_settled(pattern, rivals) { result is none }
+  claim if result is none { is_settled(pattern, rivals) or may_be_partway }
+  claim if result is some(look) { tells_apart(look, pattern, rivals) }
+
+  // No picture has a flaw in rows where hers may not yet have begun.
+  claim if result is some(look) {
+    every rival in rivals {
+      every spot: Spot {
+        if has_unknown_start(rival) and look.patch.has(spot) and spot.row < since {
+          not shows_flaw_at(spot, look.depth, pattern, rival)
+        }
+      }
+    }
+  }
+
+  // If the cloths differ on their face, that's where she looks, and they differ nowhere nearer.
+  // Rows outside her swatch may be passed over, if a rival may have begun partway.
+  claim if result is some(look) {
+    every spot: Spot {
+      if are_unlike_at(pattern, rivals, :face, spot)
+          and (swatch.patch.rows.has(spot.row) or not may_be_partway) {
+        look.depth == :face and look.spot.distance_to(swatch.spot) <= spot.distance_to(swatch.spot)
+      }
+    }
+  }
+
+  nearest = try nearest_look(pattern, rivals, swatch.spot, zoom)
+  if is_sure(nearest, pattern, rivals, since) { return nearest }
+
+  // The swatch's own rows may still tell them apart, on other threads.
+  looms = looms_of(rivals, pattern)
+  rows = swatch.patch.rows
+  spot = try nearest_difference(
+    pattern,
+    looms,
+    :face,
+    Patch { ..Patch.whole(pattern), rows },
+    swatch.spot,
+  )
+  level = Look { patch: Patch { ..zoom.around(spot, pattern), rows }, spot, depth: :face }
+  if is_sure(level, pattern, rivals, since) { level } else { none }
+}
+
+// Whether each rival's picture is the same whichever row it began in, up to the row at `since`.
+fn is_sure(look: Look, pattern: Pattern, rivals: [Mistake], since: Size) -> Bool {
+  require look.patch.is_within(pattern) and rivals.all(rival => rival.is_possible(pattern))
+  claim result == every rival in rivals {
+    every spot: Spot {
+      if has_unknown_start(rival) and look.patch.has(spot) and spot.row < since {
+        not shows_flaw_at(spot, look.depth, pattern, rival)
+      }
+    }
+  }
+
+  (start, intended) = (look.patch.rows.start, Loom.intended(pattern))
+  unknown_rows = min(since - start, look.patch.rows.size())
+  rivals.all(rival => {
+    not has_unknown_start(rival)
+      or look.rows_alike(rival.loom(pattern), intended, start) >= unknown_rows
+  })
+}
+
+// Where the rivals' cloths differ, if they've all been so from the first row. It's none if they all
+// have one fix, or all weave one cloth.
+fn nearest_look(pattern: Pattern, rivals: [Mistake], flaw: Spot, zoom: Zoom) -> Look? {
   require rivals.size > 0 and rivals.all(rival => rival.is_possible(pattern))
   require Patch.whole(pattern).has(flaw)
   claim (result is none) == is_settled(pattern, rivals)
 
-  // She's never asked for nothing, since there are at least two pictures.
-  claim if result is some(look) {
-    look.patch.is_within(pattern)
-      and are_unlike_at(pattern, rivals, look.depth, look.spot)
-      and any rival in rivals { not has_same_picture(look, pattern, rival, rivals[0]) }
-  }
+  claim if result is some(look) { tells_apart(look, pattern, rivals) }
 
   // If the cloths differ on their face, that's where she looks, and they differ nowhere nearer.
   claim if result is some(look) {
@@ -203,19 +365,9 @@ pub fn next_look(pattern: Pattern, rivals: [Mistake], flaw: Spot, zoom: Zoom) ->
     }
   }
 
-  fix = fix_for(rivals[0], pattern)
-  if rivals[1..].all(other => fix_for(other, pattern) == fix) { return none }
+  if has_one_fix(rivals, pattern) { return none }
 
-  (looms, whole) =
-    (List.filled_by(rivals.size, at => rivals[at].loom(pattern)), Patch.whole(pattern))
-  prove every depth: Depth {
-    every spot: Spot {
-      if whole.has(spot) {
-        differ_at(looms, depth, spot) == are_unlike_at(pattern, rivals, depth, spot)
-      }
-    }
-  }
-
+  (looms, whole) = (looms_of(rivals, pattern), Patch.whole(pattern))
   proof differences_show(pattern, rivals)
   nearest = try nearest_difference(pattern, looms, :beneath, whole, flaw)
   (spot, depth) = match nearest_difference(pattern, looms, :face, whole, flaw) {
@@ -224,6 +376,20 @@ pub fn next_look(pattern: Pattern, rivals: [Mistake], flaw: Spot, zoom: Zoom) ->
   }
 
   Look { patch: zoom.around(spot, pattern), spot, depth }
+}
+
+fn looms_of(rivals: [Mistake], pattern: Pattern) -> List<Loom> {
+  require rivals.size > 0 and rivals.all(rival => rival.is_possible(pattern))
+  claim result.size > 0 and result.all(loom => loom.threads.size == pattern.width())
+  claim every depth: Depth {
+    every spot: Spot {
+      if Patch.whole(pattern).has(spot) {
+        differ_at(result, depth, spot) == are_unlike_at(pattern, rivals, depth, spot)
+      }
+    }
+  }
+
+  List.filled_by(rivals.size, at => rivals[at].loom(pattern))
 }
 
 proof fn differences_show(pattern: Pattern, rivals: [Mistake]) {

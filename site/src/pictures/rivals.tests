@@ -18,8 +18,8 @@ fn doubt(
   zoom: Zoom = :close,
 ) -> (List<Mistake>, Spot?) {
   seen = look_at_swatch(swatch, pattern, pointed, zoom)
-  rivals = rivals_of(Catalog(pattern), symptom, swatch, seen)
-  (rivals, next_look(pattern, rivals, seen.spot, zoom)?.spot)
+  rivals = rivals_from_any_row(Catalog(pattern), symptom, swatch, seen)
+  (rivals, next_look(pattern, rivals, seen, first_flawed_row(seen, pattern, swatch), zoom)?.spot)
 }
 
 test "a slip in one thread is a rival of one in each repeat, unless she can see that it isn't" {
@@ -51,7 +51,8 @@ test "there's no look between mistakes that weave one cloth" {
 test "cloths that only differ under the weft are told apart there" {
   untied = Pattern { ..twill(), warp: [:red, :green, :pink], ties: ties_of([]) }
   rivals: List<Mistake> = [:crossed(0), :crossed(1)]
-  look = next_look(untied, rivals, Spot { thread: 1, row: 0 }, :close) else panic("there's no look")
+  look =
+    nearest_look(untied, rivals, Spot { thread: 1, row: 0 }, :close) else panic("there's no look")
   expect look.depth == :beneath and choices_at(look, rivals, untied).size == 2
 }
 
@@ -80,7 +81,7 @@ test "from any swatch whose face is like her cloth, her looks leave only her clo
     (shown, all) = (face(swatch, pattern, seen.patch), rivals_of(catalog, symptom, swatch, seen))
     for truth in candidates.filter(truth => face(truth, pattern, seen.patch) == shown) {
       var rivals = copy all
-      while next_look(pattern, rivals, seen.spot, zoom) is some(look) {
+      while nearest_look(pattern, rivals, seen.spot, zoom) is some(look) {
         hers = face(truth, pattern, look.patch)
         [choice] = choices_at(look, rivals, pattern)
             .filter(choice => { face(choice[0], pattern, look.patch) == hers })

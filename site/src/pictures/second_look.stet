@@ -1,18 +1,20 @@
 // Proves that the looks fit in between the swatch and the fix, as the finder's screens take them.
 import ../rules/catalog { Catalog }
-import ../rules/fix { fix_for }
-import ../rules/inquiry { Finding, advise, expected_sights, still_standing, suspects }
-import ../rules/lookalikes { likeness_passes_on, looks_like }
+import ../rules/check { is_same_setup }
+import ../rules/fix { fix_for, one_setup_has_one_fix }
+import ../rules/inquiry { Finding, advise, expected_sights, line_up, still_standing }
+import ../rules/lookalikes { is_flaw, likeness_passes_on, looks_like }
 import ../rules/loom { Loom }
 import ../rules/mistake { Mistake }
+import ../rules/onset { has_unknown_start }
 import ../rules/pattern { Pattern }
 import ../rules/symptom { Spot, Symptom }
 import ./framing { Zoom }
 import ./look { Look }
 import ./patch { Patch }
 import ./rivals {
-  are_whole_cloths, choices_at, has_same_picture, next_look, one_cloth_has_one_picture,
-  rivals_of, shows_flaw,
+  are_whole_cloths, choices_at, has_same_picture, is_settled, next_look, one_cloth_has_one_picture,
+  first_flawed_row, flawed_part, rivals_from_any_row, shows_flaw, shows_flaw_at,
 }
 
 // Her cloth is sound before the row at `start`, and woven with her mistake from there on.
@@ -20,9 +22,10 @@ spec data Hers { truth: Mistake, start: Size }
 
 // A misstep has a row of its own, and a slip in setting up is there from the first.
 spec fn Hers.is_possible(self, pattern: Pattern) -> Bool {
-  @truth.is_possible(pattern) and (@start == 0
-    or @truth is :broken_heddle(_) | :snapped(_) | :slack_frame(_) | :loose_tie(_, _)
-    or @truth is :wrong_step(_, _))
+  @truth.is_possible(pattern)
+    and (@start == 0
+      or @truth is :broken_heddle(_) | :snapped(_) | :slack_frame(_) | :loose_tie(_, _)
+      or @truth is :wrong_step(_, _))
 }
 
 // Whether the picture that's drawn from a mistake is like her cloth.
@@ -37,39 +40,113 @@ spec fn Hers.is_like(self, pictured: Mistake, look: Look, pattern: Pattern) -> B
   }
 }
 
-// Whatever row her flaw began in, a swatch that's like her cloth keeps her mistake, and any look
-// that follows draws her mistake just as her cloth has it.
-pub proof fn good_cloth_never_clears_her_mistake(
+// Whatever row her flaw began in, a swatch that's like her cloth keeps her mistake. She needn't
+// have taken that mistake's own swatch, if it fits her answers.
+pub proof fn a_swatch_keeps_her_mistake(
   catalog: Catalog,
   truth: Mistake,
   start: Size,
   symptom: Symptom,
   swatch: Mistake,
   seen: Look,
-  rivals: [Mistake],
-  zoom: Zoom,
 ) {
   spec (pattern, hers) = (catalog.pattern, Hers { truth, start })
 
-  require hers.is_possible(pattern) and symptom.describes(truth, pattern)
-  require shows_flaw(seen, pattern, swatch) and hers.is_like(swatch, seen, pattern)
-  require rivals.has(truth) and rivals.all(rival => rival.is_possible(pattern))
+  require hers.is_possible(pattern) and shows_flaw(seen, pattern, swatch)
+  require hers.is_like(swatch, seen, pattern)
+  require looks_like(pattern, truth, swatch) or symptom.describes(truth, pattern)
 
-  claim rivals_of(catalog, symptom, swatch, seen).has(truth)
-  claim if next_look(pattern, rivals, seen.spot, zoom) is some(look) {
-    hers.is_like(truth, look, pattern)
+  claim if rivals_from_any_row(catalog, symptom, swatch, seen) returns rivals { rivals.has(truth) }
+
+  if looks_like(pattern, truth, swatch) {
+    one_cloth_has_one_picture(seen, pattern, truth, swatch)
+  } else if start == 0 {
+    has_her_picture(pattern, truth, start, swatch, seen, seen)
+    prove looks_like(pattern, truth, truth)
+  } else {
+    part = flawed_part(seen, pattern, swatch)
+    it_had_begun_by_then(pattern, truth, start, swatch, seen, part.patch.rows.start)
+    has_her_picture(pattern, truth, start, swatch, seen, part)
   }
 }
 
-// One of the pictures is like her cloth. Whichever she takes that is, her mistake is kept, and no
-// mistake is parted from one that weaves the same cloth.
+// Any look that follows draws her mistake just as her cloth has it, so the good cloth before her
+// flaw never clears it.
+pub proof fn a_look_is_true_of_her_cloth(
+  pattern: Pattern,
+  truth: Mistake,
+  start: Size,
+  swatch: Mistake,
+  seen: Look,
+  rivals: [Mistake],
+  zoom: Zoom,
+) {
+  spec hers = Hers { truth, start }
+
+  require hers.is_possible(pattern) and shows_flaw(seen, pattern, swatch)
+  require hers.is_like(swatch, seen, pattern)
+  require rivals.has(truth) and rivals.all(rival => rival.is_possible(pattern))
+
+  spec since = first_flawed_row(seen, pattern, swatch)
+
+  claim if next_look(pattern, rivals, seen, since, zoom) is some(look) {
+    hers.is_like(truth, look, pattern)
+  }
+
+  it_had_begun_by_then(pattern, truth, start, swatch, seen, since)
+  if next_look(pattern, rivals, seen, since, zoom) is some(look) {
+    prove every spot: Spot {
+      if look.patch.has(spot) and spot.row < start {
+        not shows_flaw_at(spot, look.depth, pattern, truth)
+      }
+    }
+  }
+}
+
+// The swatch's flaw is in her cloth too.
+proof fn it_had_begun_by_then(
+  pattern: Pattern,
+  truth: Mistake,
+  start: Size,
+  swatch: Mistake,
+  seen: Look,
+  row: Size,
+) {
+  require truth.is_possible(pattern) and shows_flaw(seen, pattern, swatch)
+  require Hers { truth, start }.is_like(swatch, seen, pattern) and seen.patch.rows.has(row)
+  require any thread in seen.patch.threads.start..seen.patch.threads.end {
+    shows_flaw_at(Spot { thread, row }, seen.depth, pattern, swatch)
+  }
+
+  claim start <= row
+}
+
+proof fn has_her_picture(
+  pattern: Pattern,
+  truth: Mistake,
+  start: Size,
+  swatch: Mistake,
+  seen: Look,
+  part: Look,
+) {
+  require truth.is_possible(pattern) and shows_flaw(seen, pattern, swatch)
+  require Hers { truth, start }.is_like(swatch, seen, pattern)
+  require part.depth == seen.depth and part.patch.threads == seen.patch.threads
+  require part.patch.rows.end == seen.patch.rows.end
+  require part.patch.rows.start >= max(start, seen.patch.rows.start)
+  claim has_same_picture(part, pattern, truth, swatch)
+}
+
+// One of the pictures is that of her mistake. Whichever she takes that is, her mistake is kept, and
+// no mistake is parted from one that weaves the same cloth.
 pub proof fn a_look_keeps_her_mistake(
   pattern: Pattern,
   truth: Mistake,
   rivals: [Mistake],
   look: Look,
 ) {
-  require are_whole_cloths(pattern, rivals) and rivals.has(truth) and look.patch.is_within(pattern)
+  require rivals.has(truth) and rivals.all(rival => rival.is_possible(pattern))
+  require look.patch.is_within(pattern)
 
   spec choices = choices_at(look, rivals, pattern)
 
@@ -78,52 +155,89 @@ pub proof fn a_look_keeps_her_mistake(
     choice.has(truth) == has_same_picture(look, pattern, truth, choice[0])
   }
 
-  claim every choice in choices { are_whole_cloths(pattern, choice) } by {
-    prove every rival in choice {
-      every other: Mistake {
+  claim every choice in choices {
+    every rival in choice {
+      every other in rivals {
         if looks_like(pattern, other, rival) { choice.has(other) }
       }
-    } by {
-      if looks_like(pattern, other, rival) {
-        one_cloth_has_one_picture(look, pattern, other, rival)
-      }
     }
+  } by {
+    if looks_like(pattern, other, rival) { one_cloth_has_one_picture(look, pattern, other, rival) }
   }
 }
 
 // Once there's no look left, what she sees at a check is one of the choices, and a fix that's
-// advised restores her loom, even if the search has gone on with another cloth.
+// advised is the one for her own mistake, even if the search has gone on with another cloth.
 pub proof fn the_last_look_leads_to_her_fix(
   catalog: Catalog,
   truth: Mistake,
   rivals: [Mistake],
-  flaw: Spot,
+  swatch: Look,
+  since: Size,
   zoom: Zoom,
   findings: [Finding],
 ) {
-  spec pattern = catalog.pattern
-
-  require are_whole_cloths(pattern, rivals) and rivals.has(truth) and truth.is_possible(pattern)
-  require Patch.whole(pattern).has(flaw) and next_look(pattern, rivals, flaw, zoom) is none
-  require findings.all(finding => finding.check.is_possible(pattern))
-  require findings.all(finding => finding.fits(truth.loom(pattern)))
-
+  spec (pattern, loom) = (catalog.pattern, truth.loom(catalog.pattern))
   spec standing = still_standing(pattern, rivals, findings)
-  spec remaining = suspects(catalog, standing[0], findings)
+
+  require rivals.has(truth) and truth.is_possible(pattern)
+  require rivals.all(rival => rival.is_possible(pattern) and is_flaw(pattern, rival))
+  require findings.all(finding => finding.check.is_possible(pattern))
+  require findings.all(finding => finding.fits(loom))
+  require swatch.patch.is_within(pattern)
+  require next_look(pattern, standing, swatch, since, zoom) is none
+
+  spec lineup = line_up(catalog, standing, findings)
 
   claim standing.has(truth)
-  claim match advise(pattern, remaining) {
-    :look(check) => expected_sights(pattern, standing, check).has(check.sight(truth.loom(pattern)))
-    :mend(fix) => fix.made_on(truth.loom(pattern)) == Loom.intended(pattern)
-      and fix.suits_the_cords(truth.loom(pattern))
+  claim match advise(pattern, lineup.suspects) {
+    :look(check) => expected_sights(pattern, standing, check).has(check.sight(loom))
+    :mend(fix) => fix == fix_for(truth, pattern)
+      and fix.made_on(loom) == Loom.intended(pattern)
+      and fix.suits_the_cords(loom)
     :nothing_fits => false
   }
 
-  prove every suspect in remaining { rivals.has(suspect) }
-  if every rival in rivals { looks_like(pattern, rival, rivals[0]) } {
-    likeness_passes_on(pattern, standing[0], rivals[0])
-    prove remaining.has(truth)
-  } else {
-    prove if advise(pattern, remaining) is :mend(fix) { fix == fix_for(truth, pattern) }
+  if advise(pattern, lineup.suspects) is :mend(_) and lineup.others.is_empty() {
+    prove every rival in standing { is_same_setup(rival.loom(pattern), loom) }
+
+    no_check_or_look_leaves_one_fix(pattern, truth, standing)
   }
+}
+
+proof fn no_check_or_look_leaves_one_fix(pattern: Pattern, truth: Mistake, rivals: [Mistake]) {
+  require rivals.has(truth) and truth.is_possible(pattern) and is_flaw(pattern, truth)
+  require rivals.all(rival => rival.is_possible(pattern))
+  require every rival in rivals { is_same_setup(rival.loom(pattern), truth.loom(pattern)) }
+  require is_settled(pattern, rivals) or rivals.any(rival => has_unknown_start(rival))
+  claim every rival in rivals { fix_for(rival, pattern) == fix_for(truth, pattern) } by {
+    one_setup_has_one_fix(pattern, rival, truth)
+    if truth is :stumble(_)
+        and rival is :stumble(_)
+        and looks_like(pattern, rival, rivals[0])
+        and looks_like(pattern, truth, rivals[0]) {
+      likeness_passes_on(pattern, truth, rivals[0])
+      one_cloth_is_unwoven_alike(pattern, rival, truth)
+    }
+  }
+
+  if rivals.first_where(rival => has_unknown_start(rival)) is some(lasting) {
+    one_setup_has_one_fix(pattern, lasting, truth)
+    prove truth is not :stumble(_)
+  }
+}
+
+proof fn one_cloth_is_unwoven_alike(pattern: Pattern, a: Mistake, b: Mistake) {
+  require a is :stumble(_)
+    and b is :stumble(_)
+    and looks_like(pattern, a, b)
+    and is_flaw(pattern, b)
+  require a.is_possible(pattern) and b.is_possible(pattern)
+  claim fix_for(a, pattern) == fix_for(b, pattern)
+
+  prove every row in 0..pattern.length() {
+    a.loom(pattern).is_miswoven(row) == b.loom(pattern).is_miswoven(row)
+  }
+
+  prove b.loom(pattern).first_miswoven_row(pattern.length()) is not none
 }

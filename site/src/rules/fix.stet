@@ -1,4 +1,5 @@
 // What the weaver does at the loom to undo a mistake.
+import ./check { is_same_setup }
 import ./loom { Loom }
 import ./mistake { Mistake }
 import ./pattern { Frame, Pattern, Pedal, Press }
@@ -38,6 +39,38 @@ pub fn fix_for(mistake: Mistake, pattern: Pattern) -> Fix {
     :stumble(stumble) =>
       :reweave(mistake.loom(pattern).first_miswoven_row(pattern.length()) else stumble.row)
   }
+}
+
+// If no check can tell two mistakes apart, they're the same one, or they're both missteps.
+pub proof fn one_setup_has_one_fix(pattern: Pattern, a: Mistake, b: Mistake) {
+  require a.is_possible(pattern) and b.is_possible(pattern)
+  require is_same_setup(a.loom(pattern), b.loom(pattern))
+  claim (a is :stumble(_) and b is :stumble(_)) or fix_for(a, pattern) == fix_for(b, pattern)
+
+  a_slip_shows_in_the_threads(pattern, a, b)
+  a_slip_shows_in_the_threads(pattern, b, a)
+}
+
+proof fn a_slip_shows_in_the_threads(pattern: Pattern, slip: Mistake, other: Mistake) {
+  require slip.is_possible(pattern) and other.is_possible(pattern)
+  require slip.loom(pattern).threads == other.loom(pattern).threads
+  claim if slip is :wrong_in_each_repeat(_, _) { other == slip }
+
+  if slip is :wrong_in_each_repeat(place, frame) {
+    (threads, next) = (other.loom(pattern).threads, place + pattern.threading.size)
+    prove place % pattern.threading.size == place and next % pattern.threading.size == place
+    prove threads[place].path == :through(frame) and threads[next].path == :through(frame)
+    prove pattern.frame_of(place) != frame and pattern.frame_of(next) != frame
+  }
+}
+
+pub fn has_one_fix(mistakes: [Mistake], pattern: Pattern) -> Bool {
+  require mistakes.size > 0 and mistakes.all(mistake => mistake.is_possible(pattern))
+  claim result
+    == every mistake in mistakes { fix_for(mistake, pattern) == fix_for(mistakes[0], pattern) }
+
+  fix = fix_for(mistakes[0], pattern)
+  mistakes[1..].all(other => fix_for(other, pattern) == fix)
 }
 
 // She isn't told to take off a cord that isn't there, or to tie one that is.

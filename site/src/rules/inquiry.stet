@@ -1,7 +1,7 @@
 // Works back from the swatch that the weaver chose, through checks on the loom, to one fix.
 import ./catalog { Catalog }
 import ./check { Check, Sight, check_between, is_same_setup }
-import ./fix { Fix, fix_for }
+import ./fix { Fix, fix_for, has_one_fix }
 import ./lookalikes { is_flaw, looks_like, lookalikes }
 import ./loom { Loom }
 import ./mistake { Mistake }
@@ -41,6 +41,37 @@ pub fn suspects(catalog: Catalog, swatch: Mistake, findings: [Finding]) -> List<
   }
 
   still_standing(catalog.pattern, lookalikes(catalog, swatch), findings)
+}
+
+// Why her cloth can't tell the suspects apart.
+pub type Doubt = one_cloth | unknown_start
+
+// The `others` weave other cloth, but they have the same fix as the suspects.
+pub data Lineup { suspects: List<Mistake>, others: List<Mistake> = [], doubt: Doubt }
+
+// What the checks are to tell apart, once there's no look left to take. The rivals that are
+// `standing` fit all that she has seen.
+pub fn line_up(catalog: Catalog, standing: [Mistake], findings: [Finding]) -> Lineup {
+  require standing.size > 0 and standing.all(rival => rival.is_possible(catalog.pattern))
+  require findings.all(finding => finding.check.is_possible(catalog.pattern))
+  claim every rival: Mistake {
+    standing.has(rival) == (result.suspects.has(rival) or result.others.has(rival))
+  }
+
+  claim result.others.is_empty() or has_one_fix(standing, catalog.pattern)
+
+  // Mistakes that weave the cloth that she goes on with are all suspects, if they fit her findings.
+  claim every rival in standing {
+    if suspects(catalog, standing[0], findings).has(rival) { result.suspects.has(rival) }
+  }
+
+  alike = suspects(catalog, standing[0], findings)
+  others = standing.filter(rival => not alike.has(rival))
+  if not others.is_empty() and not has_one_fix(standing, catalog.pattern) {
+    return Lineup { suspects: standing, doubt: :unknown_start }
+  }
+
+  Lineup { suspects: standing.filter(rival => alike.has(rival)), others, doubt: :one_cloth }
 }
 
 // Says what to do next. A fix is only advised once no check can tell the suspects apart.

@@ -16,6 +16,12 @@ pub table can_start_midway(mistake: Mistake) -> Bool {
   :extra_tie(_, _) or :moved_tie(_, _, _)           => false
 }
 
+// Its flaw goes on once it has begun, and the page can't know in which row that was. A misstep has
+// a row of its own.
+pub fn has_unknown_start(mistake: Mistake) -> Bool {
+  can_start_midway(mistake) and mistake is not :stumble(_)
+}
+
 // Something that can start midway weaves this mistake's cloth.
 pub spec fn may_be_new(pattern: Pattern, mistake: Mistake) -> Bool {
   any other: Mistake {

@@ -1,0 +1,75 @@
+// The way from a swatch to a fix without the page, which leaves time for many more patterns.
+import ../rules/fix { Fix }
+import ../rules/helpers { drawn_pattern, in_blocks, picture }
+import ../rules/symptom { Direction, fitting }
+import ./framing { changes }
+import ./look { look_at_swatch }
+
+// Her cloth is sound before the row at `start`.
+fn cloth_at(patch: Patch, pattern: Pattern, truth: Mistake, start: Size = 0) -> List<Text> {
+  sound = picture(Loom.intended(pattern), rows: min(start, patch.rows.end))
+  rows = sound + picture(truth.loom(pattern), rows: patch.rows.end)[sound.size..]
+  rows[patch.rows.start..].map(row => Text(row[patch.threads.start..patch.threads.end]))
+}
+
+data Search { catalog: Catalog, symptom: Symptom, swatch: Mistake, seen: Look, zoom: Zoom }
+
+// She answers each look from her cloth, and each check from her loom.
+fn Search.fix(self, truth: Mistake, start: Size) -> Fix {
+  pattern = @catalog.pattern
+  since = first_flawed_row(@seen, pattern, @swatch)
+  var rivals = rivals_from_any_row(@catalog, @symptom, @swatch, @seen), findings = List<Finding>()
+  loop {
+    standing = still_standing(pattern, rivals, findings)
+    if next_look(pattern, standing, @seen, since, @zoom) is some(look) {
+      hers = cloth_at(look.patch, pattern, truth, start: start)
+      [choice] = choices_at(look, standing, pattern)
+          .filter(choice => cloth_at(look.patch, pattern, choice[0]) == hers)
+        else panic("she can't choose")
+      expect choice.size < standing.size
+      rivals = choice
+      continue
+    }
+
+    match advise(pattern, line_up(@catalog, standing, findings).suspects) {
+      :look(check) => findings.push(Finding { check, sight: check.sight(truth.loom(pattern)) })
+      :mend(fix) => return fix
+      :nothing_fits => panic("her mistake was cleared")
+    }
+  }
+}
+
+test "from any swatch that's like her cloth she ends at her own fix, wherever her flaw began" (
+  seed: u64,
+  at: u16,
+  direction: Direction,
+  zoom: Zoom,
+) {
+  set_time_limit(120s)
+  pattern = in_blocks(drawn_pattern(seed), 1 + Int(seed % 5))
+  pointed = Spot { thread: Int(at) % pattern.width(), row: Int(seed % 997) % pattern.length() }
+  (catalog, symptom) = (Catalog(pattern), Symptom { direction, rhythm: none })
+  candidates = fitting(catalog, symptom)
+  lasting = candidates.filter(mistake => {
+    mistake is :broken_heddle(_) | :snapped(_) | :slack_frame(_) | :loose_tie(_, _)
+      or mistake is :wrong_step(_, _)
+  })
+
+  for pick, swatches in [candidates, lasting, lasting] {
+    swatch = swatches[(Int(at) + pick * 101) % swatches.size]
+    if changes(swatch, pattern, Patch.whole(pattern)).is_empty() { continue }
+    seen = look_at_swatch(swatch, pattern, pointed, zoom)
+    flaw = changes(swatch, pattern, seen.patch).min_by(change => change.row) else continue
+    shown = cloth_at(seen.patch, pattern, swatch)
+    search = Search { catalog, symptom, swatch, seen, zoom }
+    for truth in candidates {
+      woven = truth.loom(pattern).crossing(flaw.thread, flaw.row)
+      if woven != swatch.loom(pattern).crossing(flaw.thread, flaw.row) { continue }
+      for start in [0, flaw.row / 2, flaw.row] {
+        if start > 0 and not lasting.has(truth) { continue }
+        if cloth_at(seen.patch, pattern, truth, start: start) != shown { continue }
+        expect search.fix(truth, start) == fix_for(truth, pattern)
+      }
+    }
+  }
+}
