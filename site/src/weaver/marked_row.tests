@@ -1,0 +1,61 @@
+// The test weaver at the real page, with one bad row that looks like a misstep.
+import test_tabs { BrowserTab, css, open_tab }
+import ../helpers { choose, compare, open_with, point_at }
+import ../pictures/patch { Patch }
+import ../rules/helpers as rule_helpers { sarga }
+import ../rules/loom { Stumble }
+import ../rules/mistake { Mistake }
+import ../rules/pattern { Kind, Pattern }
+import ../rules/yarn { Yarn }
+import ./on_the_page { Hers, go_to_the_fix }
+
+with test_tabs
+
+const weave_again = "Weave again from the marked row"
+const pedal_left_out = "Row 13 was woven with pedal 2 alone, not pedals 1 and 2"
+
+fn pairs(kind: Kind) -> Pattern {
+  Pattern { ..sarga(), name: "Pairs", warp: List.filled(48, Yarn.white), kind }
+}
+
+fn heading(tab: BrowserTab) -> Text { tab.texts(css("#question")).join("") }
+
+fn after_taking(cause: Str, pattern: Pattern) -> BrowserTab {
+  tab = open_with(pattern)
+  compare(tab, "Across the cloth", "Just once")
+  point_at(tab, 24, 13)
+  choose(tab, cause)
+  tab
+}
+
+test "a tie that has just come off is told from a misstep by the pedal's cords" {
+  tab = after_taking(pedal_left_out, pairs(:pulling))
+  expect heading(tab) == "Which frames is pedal 1 tied to?"
+  tab.click("It has no cords")
+  expect heading(tab) == "Tie pedal 1 to frame 1"
+  tab.click("Back")
+  tab.click("It is tied to frame 1")
+  expect heading(tab) == weave_again
+}
+
+test "on a raising loom, a frame that has just gone slack is told from both" {
+  (truth, fix) = each(
+    (Mistake.slack_frame(0), "Hang frame 1 again"),
+    (:loose_tie(0, 0), "Tie pedal 1 to frame 1"),
+    (Mistake.stumble(Stumble { row: 12, misstep: :pressed(:one(1)) }), weave_again),
+  )
+  pattern = pairs(:raising)
+  tab = after_taking(pedal_left_out, pattern)
+  _ = go_to_the_fix(tab, Hers(pattern, truth, start: 12, rows: 13), Patch.whole(pattern), :english)
+  expect heading(tab) == fix
+}
+
+test "a row that neither would weave goes straight to its fix" {
+  other_pair = "Row 13 was woven with pedals 3 and 4, not pedals 1 and 2"
+  expect heading(after_taking(other_pair, pairs(:pulling))) == weave_again
+
+  tab = open_tab("/", browser: "another")
+  compare(tab, "Across the cloth", "Just once")
+  choose(tab, "Row 15 was woven with pedal 2, not 1")
+  expect heading(tab) == weave_again
+}
