@@ -205,6 +205,36 @@ pub proof fn the_last_look_leads_to_her_fix(
   }
 }
 
+// She's never told to weave again while a lost tie or a slack frame would weave that row just as
+// her misstep does, unless she has seen on the loom that it isn't there.
+pub proof fn a_row_is_only_rewoven_on_a_checked_loom(
+  catalog: Catalog,
+  misstep: Mistake,
+  fault: Mistake,
+  standing: [Mistake],
+  swatch: Look,
+  since: Size,
+  zoom: Zoom,
+  findings: [Finding],
+) {
+  spec pattern = catalog.pattern
+
+  require fault.is_possible(pattern) and fault is :loose_tie(_, _) | :slack_frame(_)
+  require standing.has(misstep) and misstep.is_possible(pattern)
+  require standing.all(rival => rival.is_possible(pattern) and is_flaw(pattern, rival))
+  require findings.all(finding => finding.check.is_possible(pattern))
+  require standing.all(rival => findings.all(finding => finding.fits(rival.loom(pattern))))
+  require swatch.patch.is_within(pattern)
+  require next_look(pattern, standing, swatch, since, zoom) is none
+
+  claim if advise(pattern, line_up(catalog, standing, findings).suspects) is :mend(:reweave(row)) {
+    findings.any(finding => not finding.fits(fault.loom(pattern)))
+      or any thread in 0..pattern.width() {
+        fault.loom(pattern).crossing(thread, row) != misstep.loom(pattern).crossing(thread, row)
+      }
+  }
+}
+
 proof fn no_check_or_look_leaves_one_fix(pattern: Pattern, truth: Mistake, rivals: [Mistake]) {
   require rivals.has(truth) and truth.is_possible(pattern) and is_flaw(pattern, truth)
   require rivals.all(rival => rival.is_possible(pattern))

@@ -1,9 +1,11 @@
 // The way from a swatch to a fix without the page, which leaves time for many more patterns.
 import ../rules/fix { Fix }
 import ../rules/helpers { drawn_pattern, in_blocks, picture }
+import ../rules/loom { Stumble }
 import ../rules/symptom { Direction, fitting }
 import ./framing { changes }
 import ./look { look_at_swatch }
+import ./patch { Span }
 
 // Her cloth is sound before the row at `start`.
 fn cloth_at(patch: Patch, pattern: Pattern, truth: Mistake, start: Size = 0) -> List<Text> {
@@ -14,15 +16,16 @@ fn cloth_at(patch: Patch, pattern: Pattern, truth: Mistake, start: Size = 0) -> 
 
 data Search { catalog: Catalog, symptom: Symptom, swatch: Mistake, seen: Look, zoom: Zoom }
 
-// She answers each look from her cloth, and each check from her loom.
-fn Search.fix(self, truth: Mistake, start: Size) -> Fix {
+// She answers each check from a loom with the `truth` in it, and each look from a cloth that's
+// `woven` as with that mistake or another.
+fn Search.fix(self, truth: Mistake, woven: Mistake, start: Size) -> Fix {
   pattern = @catalog.pattern
   since = first_flawed_row(@seen, pattern, @swatch)
   var rivals = rivals_from_any_row(@catalog, @symptom, @swatch, @seen), findings = List<Finding>()
   loop {
     standing = still_standing(pattern, rivals, findings)
     if next_look(pattern, standing, @seen, since, @zoom) is some(look) {
-      hers = cloth_at(look.patch, pattern, truth, start: start)
+      hers = cloth_at(look.patch, pattern, woven, start: start)
       [choice] = choices_at(look, standing, pattern)
           .filter(choice => cloth_at(look.patch, pattern, choice[0]) == hers)
         else panic("she can't choose")
@@ -68,8 +71,30 @@ test "from any swatch that's like her cloth she ends at her own fix, wherever he
       for start in [0, flaw.row / 2, flaw.row] {
         if start > 0 and not lasting.has(truth) { continue }
         if cloth_at(seen.patch, pattern, truth, start: start) != shown { continue }
-        expect search.fix(truth, start) == fix_for(truth, pattern)
+        expect search.fix(truth, truth, start) == fix_for(truth, pattern)
       }
+    }
+  }
+}
+
+test "if a lost tie or a slack frame has spoiled just one row, a misstep's swatch leads to its fix" (
+  seed: u64,
+  at: u16,
+) {
+  set_time_limit(120s)
+  pattern = drawn_pattern(seed)
+  pointed = Spot { thread: Int(at) % pattern.width(), row: Int(seed % 997) % pattern.length() }
+  (catalog, symptom) = (Catalog(pattern), Symptom { direction: :across, rhythm: :once })
+  row = Patch { ..Patch.whole(pattern), rows: Span { start: pointed.row, end: pointed.row + 1 } }
+  faults = catalog.mistakes.filter(fault => fault is :loose_tie(_, _) | :slack_frame(_))
+  for swatch in fitting(catalog, symptom) {
+    if swatch is not :stumble(Stumble { misstep: :pressed(_), .. }) { continue }
+    if changes(swatch, pattern, row).is_empty() { continue }
+    seen = look_at_swatch(swatch, pattern, pointed, :wide)
+    search = Search { catalog, symptom, swatch, seen, zoom: :wide }
+    for truth in faults {
+      if cloth_at(row, pattern, truth) != cloth_at(row, pattern, swatch) { continue }
+      expect search.fix(truth, swatch, 0) == fix_for(truth, pattern)
     }
   }
 }
