@@ -5,6 +5,7 @@ import ../rules/check { Check }
 import ../rules/inquiry { Finding, Lineup, expected_sights }
 import ../words/causes { cause }
 import ../words/checks { describe, how_to_check, question_for }
+import ./looking { FirstCauses }
 import ./practicing { PracticeSight }
 import ./question { Question }
 import ./search
@@ -12,22 +13,25 @@ import ./search
 table Say                 | text: Literal? {
   why(count: Int)         | `{count} mistakes weave exactly this cloth, so only the loom can tell them apart.`
   why_partway(count: Int) | `{count} mistakes could weave your flaw. It may have begun partway, so good cloth before it can’t tell them apart.`
+  why_one_row             | `A tie that has just come off, or a frame that has just gone slack, can weave a row like that too. Check before you weave it again.`
   something_else          | `I see something else`
 }
 
 Say is translated
 
-// She may also see what one of the lineup's `others` would show.
 pub view LoomCheck(lineup: Lineup, check: Check) {
-  (pattern, possible) = (search.pattern, lineup.suspects + lineup.others)
+  (pattern, possible) = (search.pattern, lineup.possible)
   why: Say = match lineup.doubt {
     :one_cloth => :why(lineup.suspects.size)
     :unknown_start => :why_partway(lineup.suspects.size)
+    :one_row => :why_one_row
   }
 
   <p class="lead">{say(why)}</p>
   <Question title={question_for(pattern, check)} hint={how_to_check(pattern, check)}/>
-  <div class="choices sights">
+
+  // The key keeps a double press from answering the next check too.
+  <div class="choices sights" key={check}>
     <PracticeSight check={check}/>
     for sight in expected_sights(pattern, possible, check) key sight {
       finding = Finding { check, sight }
@@ -36,7 +40,11 @@ pub view LoomCheck(lineup: Lineup, check: Check) {
         <LoomPart pattern={pattern} loom={fitting[0].loom(pattern)} check={check}/>
         <span>
           <strong>{describe(sight)}</strong>
-          for mistake in fitting key mistake { <small>{cause(pattern, mistake)}</small> }
+          if lineup.doubt == :one_cloth {
+            for mistake in fitting key mistake { <small>{cause(pattern, mistake)}</small> }
+          } else {
+            <FirstCauses mistakes={fitting}/>
+          }
         </span>
       </button>
     }

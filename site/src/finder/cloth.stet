@@ -4,6 +4,7 @@ import ../pictures/floats { floats_of }
 import ../pictures/framing { page_at, page_for, page_with_row }
 import ../pictures/patch { Patch, Span, cell }
 import ../pictures/weave { Weave }
+import ../rules/inquiry { row_to_unweave }
 import ../rules/loom { Loom }
 import ../words/places { kind_name, sizes_of }
 import ./practice
@@ -21,12 +22,12 @@ Say is translated
 
 pub view Cloth() {
   live chosen = match search.stage {
-    :looking(visit, _) | :at_loom(visit) => some(visit.chosen(search.pattern))
+    :looking(visit, _) | :at_loom(visit) => some(visit.chosen())
     else => none
   }
 
   live marked_row = match search.stage {
-    :at_loom(visit) => visit.row_to_unweave(search.pattern)
+    :at_loom(visit) => row_to_unweave(search.pattern, visit.rivals)
     else => none
   }
 

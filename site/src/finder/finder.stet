@@ -34,11 +34,14 @@ view CurrentStage() {
 }
 
 view AtLoom(visit: Visit) {
-  live lineup = line_up(search.catalog, visit.standing(search.pattern), visit.findings)
+  live lineup = line_up(search.catalog, visit.rivals, visit.findings)
+
+  // These weave other cloth, but she wasn't asked to look at it, since they have the same fix.
+  live others = @lineup.possible.filter(rival => not @lineup.suspects.has(rival))
 
   match advise(search.pattern, @lineup.suspects) {
     :look(check) => <LoomCheck lineup={@lineup} check={check}/>
-    :mend(fix) => <Mending suspects={@lineup.suspects} others={@lineup.others} fix={fix}/>
+    :mend(fix) => <Mending suspects={@lineup.suspects} others={@others} fix={fix}/>
     // She can only record a sight that one of the suspects gives, so there's always one left.
     :nothing_fits => {}
   }

@@ -47,7 +47,7 @@ pub view SecondLook(visit: Visit, look: Look) {
         <figcaption>{say(:practice)}</figcaption>
       </figure>
     }
-    for rivals in choices_at(look, visit.standing(pattern), pattern) key rivals[0] {
+    for rivals in choices_at(look, visit.rivals, pattern) key rivals[0] {
       <Choice rivals={rivals} visit={visit} look={look}/>
     }
   </div>
@@ -67,12 +67,16 @@ view Choice(rivals: List<Mistake>, visit: Visit, look: Look) {
       <strong>
         {say(if is_sound { :sound } else { :flawed })}
       </strong>
-      for mistake in rivals.first_items(causes_listed) key mistake {
-        <small>{cause(pattern, mistake)}</small>
-      }
-      if rivals.size > causes_listed { <small>{say(:more(rivals.size - causes_listed))}</small> }
+      <FirstCauses mistakes={rivals}/>
     </span>
   </button>
+}
+
+pub view FirstCauses(mistakes: List<Mistake>) {
+  for mistake in mistakes.first_items(causes_listed) key mistake {
+    <small>{cause(search.pattern, mistake)}</small>
+  }
+  if mistakes.size > causes_listed { <small>{say(:more(mistakes.size - causes_listed))}</small> }
 }
 
 view Picture(loom: Loom, look: Look) {

@@ -100,6 +100,7 @@ test "once a check has cleared the habit, she looks back for a skipped step, and
   compare(tab, "Across the cloth", "I can’t tell")
   tab.type("Row", "40")
   choose(tab, "Step 20 is always woven with pedal 3, not 1")
+  expect tab.texts(css(".sights span > small:last-child")).has("and 36 more")
   var screens: List<Text> = [tab.screen()]
   tab.click("I press pedal 1")
   for rows in [16, 36] {

@@ -4,8 +4,7 @@ import ../pictures/framing { Zoom }
 import ../pictures/look { Look, look_at_swatch }
 import ../pictures/rivals { first_flawed_row, next_look, rivals_from_any_row }
 import ../rules/catalog { Catalog }
-import ../rules/fix { fix_for }
-import ../rules/inquiry { Finding, still_standing }
+import ../rules/inquiry { Finding, left_standing }
 import ../rules/mistake { Mistake }
 import ../rules/pattern { Pattern }
 import ../rules/symptom { Direction, Spot, Symptom }
@@ -24,26 +23,14 @@ pub data Visit {
   symptom: Symptom,
   zoom: Zoom,
   swatch: Look,
-  pictured: Mistake,  // The swatch was drawn from this one.
-  rivals: List<Mistake>,  // These have every picture that she has chosen.
+  pictured: Mistake,      // The swatch was drawn from this one.
+  rivals: List<Mistake>,  // These fit every picture that she has chosen, and her findings.
   findings: List<Finding> = [],
   before: Stage,
 }
 
-// The rivals that fit all that she has found on the loom.
-pub fn Visit.standing(self, pattern: Pattern) -> List<Mistake> {
-  still_standing(pattern, @rivals, @findings)
-}
-
 // A mistake that weaves the cloth that the search is going on with.
-pub fn Visit.chosen(self, pattern: Pattern) -> Mistake { @standing(pattern)[0] }
-
-// The row that she's told to unweave, once only missteps are left. They all have the same fix.
-pub fn Visit.row_to_unweave(self, pattern: Pattern) -> Size? {
-  standing = @standing(pattern)
-  if standing.any(mistake => mistake is not :stumble(_)) { return none }
-  if fix_for(standing[0], pattern) is :reweave(row) { row } else { none }
-}
+pub fn Visit.chosen(self) -> Mistake { @rivals[0] }
 
 // Where Back leads. It takes back one finding or one look at a time.
 pub fn Stage.before(self) -> Stage? {
@@ -118,12 +105,14 @@ pub fn choose_picture(rivals: List<Mistake>) {
 // Once a check has cleared what may have begun midway, her cloth can tell the rest apart.
 pub fn record(finding: Finding) {
   :at_loom(visit) = @stage else return
-  go_on(Visit { ..visit, findings: visit.findings + [finding], before: @stage })
+  findings = visit.findings + [finding]
+  rivals = left_standing(@catalog, visit.rivals, findings)
+  go_on(Visit { ..visit, rivals, findings, before: @stage })
 }
 
 fn go_on(visit: Visit) {
   since = first_flawed_row(visit.swatch, @pattern, visit.pictured)
-  match next_look(@pattern, visit.standing(@pattern), visit.swatch, since, visit.zoom) {
+  match next_look(@pattern, visit.rivals, visit.swatch, since, visit.zoom) {
     some(look) => go_to(:looking(visit, look))
     none => go_to(:at_loom(visit))
   }
@@ -131,6 +120,6 @@ fn go_on(visit: Visit) {
 
 pub fn reject_swatch() {
   :at_loom(visit) = @stage else return
-  @rejected.push_unique(visit.chosen(@pattern))
+  @rejected.push_unique(visit.chosen())
   go_to(:comparing(visit.symptom))
 }

@@ -2,7 +2,10 @@
 import ../rules/catalog { Catalog }
 import ../rules/check { is_same_setup }
 import ../rules/fix { fix_for, one_setup_has_one_fix }
-import ../rules/inquiry { Finding, advise, expected_sights, line_up, still_standing }
+import ../rules/inquiry {
+  Finding, advise, expected_sights, faults_like, left_standing, line_up, row_to_unweave,
+  would_weave_row,
+}
 import ../rules/lookalikes { is_flaw, likeness_passes_on, looks_like }
 import ../rules/loom { Loom }
 import ../rules/mistake { Mistake }
@@ -166,42 +169,74 @@ pub proof fn a_look_keeps_her_mistake(
   }
 }
 
+// The rivals are flaws that fit all that she has found on the loom.
+spec fn are_standing(pattern: Pattern, rivals: [Mistake], findings: [Finding]) -> Bool {
+  rivals.size > 0
+    and findings.all(finding => finding.check.is_possible(pattern))
+    and every rival in rivals {
+      rival.is_possible(pattern)
+        and is_flaw(pattern, rival)
+        and findings.all(finding => finding.fits(rival.loom(pattern)))
+    }
+}
+
+// No look is left only if this is so.
+spec fn is_for_the_loom(pattern: Pattern, rivals: [Mistake]) -> Bool {
+  is_settled(pattern, rivals) or rivals.any(rival => has_unknown_start(rival))
+}
+
 // Once there's no look left, what she sees at a check is one of the choices, and a fix that's
 // advised is the one for her own mistake, even if the search has gone on with another cloth.
 pub proof fn the_last_look_leads_to_her_fix(
   catalog: Catalog,
   truth: Mistake,
-  rivals: [Mistake],
-  swatch: Look,
-  since: Size,
-  zoom: Zoom,
+  standing: [Mistake],
   findings: [Finding],
 ) {
   spec (pattern, loom) = (catalog.pattern, truth.loom(catalog.pattern))
-  spec standing = still_standing(pattern, rivals, findings)
 
-  require rivals.has(truth) and truth.is_possible(pattern)
-  require rivals.all(rival => rival.is_possible(pattern) and is_flaw(pattern, rival))
-  require findings.all(finding => finding.check.is_possible(pattern))
-  require findings.all(finding => finding.fits(loom))
-  require swatch.patch.is_within(pattern)
-  require next_look(pattern, standing, swatch, since, zoom) is none
+  require are_standing(pattern, standing, findings) and is_for_the_loom(pattern, standing)
+  require standing.has(truth) and truth.is_possible(pattern)
 
-  spec lineup = line_up(catalog, standing, findings)
-
-  claim standing.has(truth)
-  claim match advise(pattern, lineup.suspects) {
-    :look(check) => expected_sights(pattern, standing, check).has(check.sight(loom))
-    :mend(fix) => fix == fix_for(truth, pattern)
-      and fix.made_on(loom) == Loom.intended(pattern)
-      and fix.suits_the_cords(loom)
-    :nothing_fits => false
+  claim if line_up(catalog, standing, findings) returns lineup {
+    match advise(pattern, lineup.suspects) {
+      :look(check) => expected_sights(pattern, lineup.possible, check).has(check.sight(loom))
+      :mend(fix) => fix == fix_for(truth, pattern)
+        and fix.made_on(loom) == Loom.intended(pattern)
+        and fix.suits_the_cords(loom)
+      :nothing_fits => false
+    }
   }
 
-  if advise(pattern, lineup.suspects) is :mend(_) and lineup.others.is_empty() {
-    prove every rival in standing { is_same_setup(rival.loom(pattern), loom) }
+  if line_up(catalog, standing, findings) returns lineup {
+    prove lineup.possible.has(truth) and lineup.suspects.has(standing[0])
+    is_everyone_suspected = every rival in lineup.possible { lineup.suspects.has(rival) }
+    if advise(pattern, lineup.suspects) is :mend(_) and is_everyone_suspected {
+      no_check_or_look_leaves_one_fix(pattern, truth, lineup.suspects, standing)
+    }
+  }
+}
 
-    no_check_or_look_leaves_one_fix(pattern, truth, standing)
+// If she says what she sees, her mistake is still a rival after the check. So is a lost tie or a
+// slack frame that would weave the marked row, as soon as she has seen it.
+pub proof fn a_check_keeps_her_mistake(
+  catalog: Catalog,
+  truth: Mistake,
+  standing: [Mistake],
+  findings: [Finding],
+) {
+  spec pattern = catalog.pattern
+
+  require standing.size > 0 and standing.all(rival => rival.is_possible(pattern))
+  require truth.is_possible(pattern)
+  require findings.all(finding => finding.check.is_possible(pattern))
+  require findings.all(finding => finding.fits(truth.loom(pattern)))
+
+  spec left = left_standing(catalog, standing, findings)
+
+  claim if standing.has(truth) { left.has(truth) }
+  claim if faults_like(catalog, standing).has(truth) {
+    left.has(truth) or every rival in left { standing.has(rival) }
   }
 }
 
@@ -212,45 +247,61 @@ pub proof fn a_row_is_only_rewoven_on_a_checked_loom(
   misstep: Mistake,
   fault: Mistake,
   standing: [Mistake],
-  swatch: Look,
-  since: Size,
-  zoom: Zoom,
   findings: [Finding],
 ) {
   spec pattern = catalog.pattern
 
   require fault.is_possible(pattern) and fault is :loose_tie(_, _) | :slack_frame(_)
+  require are_standing(pattern, standing, findings) and is_for_the_loom(pattern, standing)
   require standing.has(misstep) and misstep.is_possible(pattern)
-  require standing.all(rival => rival.is_possible(pattern) and is_flaw(pattern, rival))
-  require findings.all(finding => finding.check.is_possible(pattern))
-  require standing.all(rival => findings.all(finding => finding.fits(rival.loom(pattern))))
-  require swatch.patch.is_within(pattern)
-  require next_look(pattern, standing, swatch, since, zoom) is none
 
-  claim if advise(pattern, line_up(catalog, standing, findings).suspects) is :mend(:reweave(row)) {
+  spec lineup = line_up(catalog, standing, findings)
+
+  claim if advise(pattern, lineup.suspects) is :mend(:reweave(row)) {
     findings.any(finding => not finding.fits(fault.loom(pattern)))
       or any thread in 0..pattern.width() {
         fault.loom(pattern).crossing(thread, row) != misstep.loom(pattern).crossing(thread, row)
       }
   }
+
+  if advise(pattern, lineup.suspects) is :mend(:reweave(row)) {
+    prove every rival in standing { fix_for(rival, pattern) == :reweave(row) } by {
+      the_last_look_leads_to_her_fix(catalog, rival, standing, findings)
+    }
+
+    prove row_to_unweave(pattern, standing) == row
+    if would_weave_row(fault, misstep, row, pattern) {
+      prove faults_like(catalog, standing).has(fault)
+      prove not is_same_setup(fault.loom(pattern), misstep.loom(pattern))
+    }
+  }
 }
 
-proof fn no_check_or_look_leaves_one_fix(pattern: Pattern, truth: Mistake, rivals: [Mistake]) {
+proof fn no_check_or_look_leaves_one_fix(
+  pattern: Pattern,
+  truth: Mistake,
+  suspects: [Mistake],
+  rivals: [Mistake],
+) {
   require rivals.has(truth) and truth.is_possible(pattern) and is_flaw(pattern, truth)
-  require rivals.all(rival => rival.is_possible(pattern))
-  require every rival in rivals { is_same_setup(rival.loom(pattern), truth.loom(pattern)) }
-  require is_settled(pattern, rivals) or rivals.any(rival => has_unknown_start(rival))
-  claim every rival in rivals { fix_for(rival, pattern) == fix_for(truth, pattern) } by {
-    one_setup_has_one_fix(pattern, rival, truth)
-    if truth is :stumble(_)
-        and rival is :stumble(_)
-        and looks_like(pattern, rival, rivals[0])
-        and looks_like(pattern, truth, rivals[0]) {
-      likeness_passes_on(pattern, truth, rivals[0])
-      one_cloth_is_unwoven_alike(pattern, rival, truth)
+  require rivals.all(rival => suspects.has(rival)) and is_for_the_loom(pattern, rivals)
+  require every suspect in suspects {
+    suspect.is_possible(pattern)
+      and (rivals.has(suspect) or suspect is not :stumble(_))
+      and is_same_setup(suspect.loom(pattern), truth.loom(pattern))
+  }
+
+  claim every suspect in suspects { fix_for(suspect, pattern) == fix_for(truth, pattern) } by {
+    one_setup_has_one_fix(pattern, suspect, truth)
+    if truth is :stumble(_) and suspect is :stumble(_) {
+      if looks_like(pattern, suspect, rivals[0]) and looks_like(pattern, truth, rivals[0]) {
+        likeness_passes_on(pattern, truth, rivals[0])
+        one_cloth_is_unwoven_alike(pattern, suspect, truth)
+      }
     }
   }
 
+  // A flaw with an unknown start leaves a trace on the loom, which a misstep doesn't.
   if rivals.first_where(rival => has_unknown_start(rival)) is some(lasting) {
     one_setup_has_one_fix(pattern, lasting, truth)
     prove truth is not :stumble(_)

@@ -21,21 +21,23 @@ data Search { catalog: Catalog, symptom: Symptom, swatch: Mistake, seen: Look, z
 fn Search.fix(self, truth: Mistake, woven: Mistake, start: Size) -> Fix {
   pattern = @catalog.pattern
   since = first_flawed_row(@seen, pattern, @swatch)
-  var rivals = rivals_from_any_row(@catalog, @symptom, @swatch, @seen), findings = List<Finding>()
+  var standing = rivals_from_any_row(@catalog, @symptom, @swatch, @seen), findings = List<Finding>()
   loop {
-    standing = still_standing(pattern, rivals, findings)
     if next_look(pattern, standing, @seen, since, @zoom) is some(look) {
       hers = cloth_at(look.patch, pattern, woven, start: start)
       [choice] = choices_at(look, standing, pattern)
           .filter(choice => cloth_at(look.patch, pattern, choice[0]) == hers)
         else panic("she can't choose")
       expect choice.size < standing.size
-      rivals = choice
+      standing = choice
       continue
     }
 
     match advise(pattern, line_up(@catalog, standing, findings).suspects) {
-      :look(check) => findings.push(Finding { check, sight: check.sight(truth.loom(pattern)) })
+      :look(check) => {
+        findings.push(Finding { check, sight: check.sight(truth.loom(pattern)) })
+        standing = left_standing(@catalog, standing, findings)
+      }
       :mend(fix) => return fix
       :nothing_fits => panic("her mistake was cleared")
     }

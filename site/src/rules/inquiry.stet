@@ -43,35 +43,101 @@ pub fn suspects(catalog: Catalog, swatch: Mistake, findings: [Finding]) -> List<
   still_standing(catalog.pattern, lookalikes(catalog, swatch), findings)
 }
 
-// Why her cloth can't tell the suspects apart.
-pub type Doubt = one_cloth | unknown_start
+// The row that she'd be told to unweave, once only missteps with one fix are left.
+pub fn row_to_unweave(pattern: Pattern, standing: [Mistake]) -> Size? {
+  require standing.size > 0 and standing.all(rival => rival.is_possible(pattern))
 
-// The `others` weave other cloth, but they have the same fix as the suspects.
-pub data Lineup { suspects: List<Mistake>, others: List<Mistake> = [], doubt: Doubt }
+  if standing.any(rival => rival is not :stumble(_)) { return none }
+  if fix_for(standing[0], pattern) is :reweave(row) { row } else { none }
+}
+
+// A fault that has only just come about may have spoiled one row so far, as a misstep does.
+pub spec fn would_weave_row(fault: Mistake, misstep: Mistake, row: Size, pattern: Pattern) -> Bool {
+  fault is :loose_tie(_, _) | :slack_frame(_)
+    and fault.is_possible(pattern)
+    and every thread in 0..pattern.width() {
+      fault.loom(pattern).crossing(thread, row) == misstep.loom(pattern).crossing(thread, row)
+    }
+}
+
+// The lost ties and slack frames that would weave the marked row just as one of the missteps does.
+pub fn faults_like(catalog: Catalog, standing: [Mistake]) -> List<Mistake> {
+  require standing.size > 0 and standing.all(rival => rival.is_possible(catalog.pattern))
+
+  row = row_to_unweave(catalog.pattern, standing) else return []
+  faults_weaving(row, standing, catalog)
+}
+
+fn faults_weaving(row: Size, missteps: [Mistake], catalog: Catalog) -> List<Mistake> {
+  require missteps.size > 0 and missteps.all(misstep => misstep.is_possible(catalog.pattern))
+  claim every fault: Mistake {
+    result.has(fault)
+      == any misstep in missteps { would_weave_row(fault, misstep, row, catalog.pattern) }
+  }
+
+  pattern = catalog.pattern
+  looms = List.filled_by(missteps.size, at => missteps[at].loom(pattern))
+  catalog.mistakes.filter(fault => weaves_row_like_any(fault, looms, row, pattern))
+}
+
+fn weaves_row_like_any(fault: Mistake, looms: [Loom], row: Size, pattern: Pattern) -> Bool {
+  if fault is not :loose_tie(_, _) | :slack_frame(_) { return false }
+  loom = fault.loom(pattern)
+  looms.any(other => loom.is_alike_in_row(other, row))
+}
+
+// The rivals that are left after her latest finding. If it shows one of the faults that would weave
+// the marked row, that takes the place of the missteps.
+pub fn left_standing(catalog: Catalog, standing: [Mistake], findings: [Finding]) -> List<Mistake> {
+  require standing.size > 0 and standing.all(rival => rival.is_possible(catalog.pattern))
+  require findings.all(finding => finding.check.is_possible(catalog.pattern))
+
+  left = still_standing(catalog.pattern, standing, findings)
+  if not left.is_empty() { return left }
+  still_standing(catalog.pattern, faults_like(catalog, standing), findings)
+}
+
+// Why her cloth can't tell the suspects apart.
+pub type Doubt = one_cloth | unknown_start | one_row
+
+// Checks are asked for until they can't tell the `suspects` apart. At one she may see what any of
+// the `possible` mistakes would show. Those that aren't suspects have the same fix.
+pub data Lineup { suspects: List<Mistake>, possible: List<Mistake>, doubt: Doubt }
 
 // What the checks are to tell apart, once there's no look left to take. The rivals that are
 // `standing` fit all that she has seen.
 pub fn line_up(catalog: Catalog, standing: [Mistake], findings: [Finding]) -> Lineup {
   require standing.size > 0 and standing.all(rival => rival.is_possible(catalog.pattern))
   require findings.all(finding => finding.check.is_possible(catalog.pattern))
+
+  spec unchecked = still_standing(catalog.pattern, faults_like(catalog, standing), findings)
+
   claim every rival: Mistake {
-    standing.has(rival) == (result.suspects.has(rival) or result.others.has(rival))
+    result.possible.has(rival) == (standing.has(rival) or unchecked.has(rival))
   }
 
-  claim result.others.is_empty() or has_one_fix(standing, catalog.pattern)
+  claim every suspect in result.suspects { result.possible.has(suspect) }
+  claim (every rival in result.possible { result.suspects.has(rival) })
+    or (unchecked.is_empty() and has_one_fix(standing, catalog.pattern))
 
   // Mistakes that weave the cloth that she goes on with are all suspects, if they fit her findings.
   claim every rival in standing {
     if suspects(catalog, standing[0], findings).has(rival) { result.suspects.has(rival) }
   }
 
-  alike = suspects(catalog, standing[0], findings)
-  others = standing.filter(rival => not alike.has(rival))
-  if not others.is_empty() and not has_one_fix(standing, catalog.pattern) {
-    return Lineup { suspects: standing, doubt: :unknown_start }
+  faults = still_standing(catalog.pattern, faults_like(catalog, standing), findings)
+  possible = standing + faults
+  if not faults.is_empty() {
+    return Lineup { suspects: possible, possible, doubt: :one_row }
   }
 
-  Lineup { suspects: standing.filter(rival => alike.has(rival)), others, doubt: :one_cloth }
+  group = suspects(catalog, standing[0], findings)
+  alike = standing.filter(rival => group.has(rival))
+  if standing.all(rival => group.has(rival)) or has_one_fix(standing, catalog.pattern) {
+    return Lineup { suspects: alike, possible, doubt: :one_cloth }
+  }
+
+  Lineup { suspects: possible, possible, doubt: :unknown_start }
 }
 
 // Says what to do next. A fix is only advised once no check can tell the suspects apart.

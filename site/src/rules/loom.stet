@@ -86,6 +86,18 @@ pub fn Loom.crossing(self, thread: Size, row: Size) -> Crossing {
   }
 }
 
+pub fn Loom.is_alike_in_row(self, other: Loom, row: Size) -> Bool {
+  require @threads.size == other.threads.size
+  claim result
+    == every thread in 0..@threads.size { @crossing(thread, row) == other.crossing(thread, row) }
+
+  for thread in 0..@threads.size {
+    if @crossing(thread, row) != other.crossing(thread, row) { return false }
+  }
+
+  true
+}
+
 // The first row before `end` that's woven differently because of the stumble. If the same pedal is
 // pressed several times running, that can be well after the stumble itself.
 pub fn Loom.first_miswoven_row(self, end: Size) -> Size? {

@@ -2,7 +2,7 @@
 import test_tabs { BrowserTab, css, open_tab }
 import ../helpers { choose, compare, open_with, point_at }
 import ../pictures/patch { Patch }
-import ../rules/helpers as rule_helpers { sarga }
+import ../rules/helpers as rule_helpers { order, sarga }
 import ../rules/loom { Stumble }
 import ../rules/mistake { Mistake }
 import ../rules/pattern { Kind, Pattern }
@@ -30,7 +30,14 @@ fn after_taking(cause: Str, pattern: Pattern) -> BrowserTab {
 
 test "a tie that has just come off is told from a misstep by the pedal's cords" {
   tab = after_taking(pedal_left_out, pairs(:pulling))
-  expect heading(tab) == "Which frames is pedal 1 tied to?"
+  expect tab.texts(css(".lead, #question, .sights :is(strong, small)")) == [
+    "A tie that has just come off, or a frame that has just gone slack, can weave a row like that too. Check before you weave it again.",
+    "Which frames is pedal 1 tied to?",
+    "It is tied to frame 1",
+    pedal_left_out,
+    "It has no cords",
+    "Pedal 1 has lost its tie to frame 1",
+  ]
   tab.click("It has no cords")
   expect heading(tab) == "Tie pedal 1 to frame 1"
   tab.click("Back")
@@ -48,6 +55,18 @@ test "on a raising loom, a frame that has just gone slack is told from both" {
   tab = after_taking(pedal_left_out, pattern)
   _ = go_to_the_fix(tab, Hers(pattern, truth, start: 12, rows: 13), Patch.whole(pattern), :english)
   expect heading(tab) == fix
+}
+
+test "she's asked too if she couldn't tell how it repeats, and for a skipped step" {
+  (rhythm, cause) =
+    each(("I can’t tell", pedal_left_out), ("Just once", "A step was skipped at row 13"))
+  pattern = Pattern { ..pairs(:pulling), steps: order("1+2 2 3+4 1+4") }
+  tab = open_with(pattern)
+  compare(tab, "Across the cloth", rhythm)
+  point_at(tab, 24, 13)
+  while not tab.texts(css(".cause")).has(cause) { tab.click("Show more swatches") }
+  choose(tab, cause)
+  expect heading(tab) == "Which frames is pedal 1 tied to?"
 }
 
 test "a row that neither would weave goes straight to its fix" {
