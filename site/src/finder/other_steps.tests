@@ -1,7 +1,15 @@
 // The warning that a misstep at another step gives the same swatch.
 import test_tabs { BrowserTab, css, open_tab }
 import ../helpers { choose, compare, open_with, point_at }
-import ../rules/helpers as rule_helpers { blocks }
+import ../pictures/framing { patch_for }
+import ../pictures/patch { Patch }
+import ../rules/catalog { Catalog }
+import ../rules/helpers as rule_helpers { blocks, drawn_pattern, picture }
+import ../rules/loom { Loom, Stumble }
+import ../rules/pattern { Pattern }
+import ../rules/symptom { Spot }
+import ../weaver/meanings { mistake_in }
+import ../weaver/on_the_page { Hers, go_to_the_fix }
 
 with test_tabs
 
@@ -29,4 +37,66 @@ test "there's no warning if the swatch is like no other step's" {
   choose(tab, "Row 15 was woven with pedal 2, not 1")
   expect tab.texts(css("#question")) == ["Weave again from the marked row"]
   expect warning(tab).is_empty()
+}
+
+fn numbers_in(text: Str) -> List<Int> {
+  text.replace(",", " ").words().list().filter_map(word => word.to_int())
+}
+
+// The steps, counted from 1, at which a misstep can give her a cloth that has the swatch somewhere
+// else in it. The model makes each misstep far into a long cloth, and slides the swatch over it.
+fn steps_with(shown: [Text], patch: Patch, pattern: Pattern) -> List<Int> {
+  round = pattern.steps.size
+  far = shown.size.ceil_div(round) * round
+  sound = cut_out(Loom.intended(pattern), patch, far + 2 * round + shown.size)
+  var steps = List<Int>()
+  for mistake in Catalog(pattern).mistakes {
+    :stumble(stumble) = mistake else continue
+    if stumble.row / round != 1 { continue }
+    row = far + stumble.row
+    loom = Loom { ..Loom.intended(pattern), stumble: Stumble { ..stumble, row } }
+    cloth = cut_out(loom, patch, sound.size)
+    if cloth[row] == sound[row] { continue }
+    for start in row + 1 - shown.size..=row {
+      is_elsewhere = start % round != patch.rows.start % round
+      if is_elsewhere and cloth[start..][..shown.size] == shown {
+        steps.push_unique(row % round + 1)
+      }
+    }
+  }
+
+  steps.sorted()
+}
+
+fn cut_out(loom: Loom, patch: Patch, rows: Int) -> List<Text> {
+  picture(loom, rows: rows).map(row => Text(row[patch.threads.start..patch.threads.end]))
+}
+
+test "the fix names just the other steps at which a misstep gives her swatch" {
+  set_time_limit(5m)
+  seed = each(0..10)
+
+  // Each half of the order repeats a few steps, as a pattern of blocks does.
+  drawn = drawn_pattern(u64(seed))
+  (first, second) = (drawn.steps.first_items(1 + seed % 4), drawn.steps.last_items(2))
+  steps = List.filled_by(24, at => first[at % first.size])
+    + List.filled_by(seed % 3 * 6, at => second[at % second.size])
+  pattern = Pattern { ..drawn, steps }
+
+  spot = Spot { thread: pattern.width() / 2, row: seed * 5 }
+  tab = open_with(pattern)
+  compare(tab, "Across the cloth", "Just once")
+  point_at(tab, spot.thread + 1, spot.row + 1)
+  for number in 1..=min(4, tab.count(css(".swatches .choice"))) {
+    swatch = ".swatches > :nth-child({number})"
+    truth = mistake_in(tab.texts(css("{swatch} .cause"))[0], pattern, :english)
+    (hers, patch) = (Hers(pattern, truth), patch_for(truth, pattern, spot, :close))
+    tab.click(css(swatch))
+    _ = go_to_the_fix(tab, hers, patch, :english)
+
+    own = numbers_in(tab.texts(css(".instructions li"))[1])[0]
+    alike = steps_with(hers.cloth_at(patch).reversed(), patch, pattern)
+    expect numbers_in(warning(tab).join("")) == alike.filter(step => step != own)
+    tab.click("Swatch")
+  }
 }
