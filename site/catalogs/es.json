@@ -65,6 +65,7 @@
   "site/src/finder/mending.Say.found: Here is the fix.": "Este es el arreglo.",
   "site/src/finder/mending.Say.not_found: That isn’t what I find": "No es lo que encuentro",
   "site/src/finder/mending.Say.now: What you should find": "Lo que debe encontrar",
+  "site/src/finder/mending.Say.other_steps: {count, plural, one {A misstep at step {steps} looks} other {Missteps at steps {steps} look}} just the same on these threads. First make sure of your row against the large picture.": "{count, plural, one {Una mala pisada en el paso {steps} se ve} other {Una mala pisada en los pasos {steps} se ve}} igual en estos hilos. Primero compare con la imagen grande, para asegurarse de cuál es su pasada.",
   "site/src/finder/mending.Say.others: The same fix also undoes these, which look just like it: {causes}": "El mismo arreglo sirve para estos errores, que se ven igual: {causes}",
   "site/src/finder/mending.Say.restored: With this fix, the loom weaves all {count, number} crossings as intended.": "Con este arreglo, el telar teje los {count, number} cruces como manda el diseño.",
   "site/src/finder/mending.Say.same_fix: {count} mistakes weave this cloth and leave no trace on the loom. One fix undoes any of them.": "{count} errores tejen esta tela y no dejan rastro en el telar. Un mismo arreglo sirve para cualquiera.",

@@ -41,7 +41,7 @@ view AtLoom(visit: Visit) {
 
   match advise(search.pattern, @lineup.suspects) {
     :look(check) => <LoomCheck lineup={@lineup} check={check}/>
-    :mend(fix) => <Mending suspects={@lineup.suspects} others={@others} fix={fix}/>
+    :mend(fix) => <Mending visit={visit} suspects={@lineup.suspects} others={@others} fix={fix}/>
     // She can only record a sight that one of the suspects gives, so there's always one left.
     :nothing_fits => {}
   }

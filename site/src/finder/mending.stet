@@ -1,8 +1,10 @@
 // The fix, with the loom and the cloth as they are now and as they will be.
 import icons { Icon }
+import locale
 import messages
 import ../pictures/framing { patch_for_fix }
 import ../pictures/loom_part { LoomPart }
+import ../pictures/other_steps { steps_with_picture }
 import ../pictures/swatch { Marks, Swatch, marks_of }
 import ../rules/bearing { nearer_of_pair }
 import ../rules/check { Check }
@@ -15,24 +17,25 @@ import ../words/fixes { find, instructions, title_of }
 import ./practice
 import ./practicing { TryFix }
 import ./question { Question }
-import ./search
+import ./search { Visit }
 
-table Say              | text: Literal? {
-  found                | `Here is the fix.`
-  same_fix(count: Int) | `{count} mistakes weave this cloth and leave no trace on the loom. One fix undoes any of them.`
-  others(causes: Text) | `The same fix also undoes these, which look just like it: {causes}`
-  now                  | `What you should find`
-  after                | `After the fix`
-  restored(count: Int) | `With this fix, the loom weaves all {count, number} crossings as intended.`
-  each_thread          | `The way to each thread`
-  thread(thread: Int)  | `Thread {thread}.`
-  done                 | `Look for another flaw`
-  not_found            | `That isn’t what I find`
+table Say                              | text: Literal? {
+  found                                | `Here is the fix.`
+  same_fix(count: Int)                 | `{count} mistakes weave this cloth and leave no trace on the loom. One fix undoes any of them.`
+  others(causes: Text)                 | `The same fix also undoes these, which look just like it: {causes}`
+  other_steps(count: Int, steps: Text) | `{count, plural, one {A misstep at step {steps} looks} other {Missteps at steps {steps} look}} just the same on these threads. First make sure of your row against the large picture.`
+  now                                  | `What you should find`
+  after                                | `After the fix`
+  restored(count: Int)                 | `With this fix, the loom weaves all {count, number} crossings as intended.`
+  each_thread                          | `The way to each thread`
+  thread(thread: Int)                  | `Thread {thread}.`
+  done                                 | `Look for another flaw`
+  not_found                            | `That isn’t what I find`
 }
 
 Say is translated
 
-pub view Mending(suspects: List<Mistake>, others: List<Mistake>, fix: Fix) {
+pub view Mending(visit: Visit, suspects: List<Mistake>, others: List<Mistake>, fix: Fix) {
   pattern = search.pattern
   mistake = suspects.first_where(suspect => fix_for(suspect, pattern) == fix)
     else panic("the fix is for no suspect")
@@ -47,6 +50,7 @@ pub view Mending(suspects: List<Mistake>, others: List<Mistake>, fix: Fix) {
       if not others.is_empty() {
         <p class="muted others">{say(:others(causes_of(others)))}</p>
       }
+      if fix is :reweave(row) { <OtherSteps visit={visit} row={row}/> }
       <Instructions fix={fix}/>
       <p class="restored">
         <Icon name={icons.circle_check}/>
@@ -74,6 +78,17 @@ pub view Mending(suspects: List<Mistake>, others: List<Mistake>, fix: Fix) {
 
 fn causes_of(mistakes: [Mistake]) -> Text {
   mistakes.map(mistake => "{cause(search.pattern, mistake)}.").join(" ")
+}
+
+// Warns her if she may have pointed at the wrong row, and so would start again at the wrong step.
+view OtherSteps(visit: Visit, row: Size) {
+  live steps = steps_with_picture(search.catalog, visit.pictured.loom(search.pattern), visit.swatch)
+    .filter(step => step != search.pattern.step_of(row))
+
+  if @steps.is_empty() { return }
+  <p class="alert warning">
+    {say(:other_steps(@steps.size, locale.list(@steps.map(step => "{step + 1}"))))}
+  </p>
 }
 
 view Instructions(fix: Fix) {

@@ -31,6 +31,26 @@ test "in Blocks, the fix for row 10 warns that step 14 looks the same" {
   ]
 }
 
+test "it names every such step, in Spanish too" {
+  tab = open_with(blocks())
+  tab.click("Español")
+  compare(tab, "A lo ancho", "Una sola vez")
+  tab.type("Hilo", "12")
+  tab.type("Pasada", "6")
+  choose(tab, "La pasada 6 se tejió con el pedal 4, no con el 2")
+  expect warning(tab) == [
+    "Una mala pisada en los pasos 10 y 14 se ve igual en estos hilos. Primero compare con la imagen grande, para asegurarse de cuál es su pasada.",
+  ]
+}
+
+test "a wide swatch takes in the end of the block, so it needs no warning" {
+  tab = in_blocks_at(14)
+  tab.click("Wide")
+  choose(tab, "Row 14 was woven with pedal 4, not 2")
+  expect tab.texts(css("#question")) == ["Weave again from the marked row"]
+  expect warning(tab).is_empty()
+}
+
 test "there's no warning if the swatch is like no other step's" {
   tab = open_tab("/")
   compare(tab, "Across the cloth", "Just once")
