@@ -1,6 +1,7 @@
 // Which pattern a search uses, when another tab has changed what's saved.
+import random
 import test_tabs { BrowserTab, css, open_tab }
-import ../helpers { choose, compare, open_with }
+import ../helpers { choose, cloth_in, compare, open_with }
 import ../rules/helpers as rule_helpers { twill }
 import ../rules/pattern { Pattern }
 import ../rules/yarn { Yarn }
@@ -63,4 +64,74 @@ test "a tab keeps its pattern when another is put on the loom, until its own is 
   expect is_joined_on(first, 1) and first.is_visible(notice)
   first.click(next_search)
   expect first.texts(css(".cloth h2")) == ["Manta rayada, as it should weave"]
+}
+
+// The name of a tab's pattern, and its cloth.
+fn shown(tab: BrowserTab) -> (Text, List<Text>) {
+  (tab.texts(css(".cloth h2"))[0].cut(',').0, cloth_in(tab, "#cloth"))
+}
+
+// What a fresh tab shows for the pattern of this name, or else for the one that's on the loom. It's
+// in a browser of its own, so that it can put a pattern on the loom without any other tab hearing.
+fn as_saved(name: Str, saved: Str) -> (Text, List<Text>) {
+  fresh = open_tab("/", browser: "fresh")
+  fresh.store(:local, "crossed-thread", saved)
+  fresh.reload()
+  fresh.click("Patterns")
+  fresh.click(if fresh.is_visible("Use {name}") { "Use {name}" } else { "Find a flaw" })
+  seen = shown(fresh)
+  fresh.close()
+  seen
+}
+
+type Deed = begin | go_back | rethread | narrow | rename | use_sample | delete
+
+// A change is different at each turn. A sample that's changed is saved as a copy.
+fn do(deed: Deed, tab: BrowserTab, turn: Int) {
+  name = shown(tab).0
+  match deed {
+    :begin => if not tab.is_visible("Back") { tab.click("Along the cloth") }
+    :go_back => if tab.is_visible("Back") { tab.click("Back") }
+    :use_sample => {
+      tab.click("Patterns")
+      tab.click(if tab.is_visible("Use Espiga") { "Use Espiga" } else { "Use Manta rayada" })
+    }
+    else => {
+      tab.click("Patterns")
+      if deed == :delete and tab.is_visible("Delete {name}") {
+        tab.click("Delete {name}")
+        tab.click("Delete")
+      } else if deed != :delete and tab.is_visible("Change {name}") {
+        tab.click("Change {name}")
+        if deed == :rename or not name.starts_with("Twill") { tab.type("Name", "Twill {turn}") }
+        if deed == :narrow { tab.type("Threads in stripe 1", "{30 - turn}") }
+        if deed == :rethread {
+          tab.type("The frame of each thread", "{"1 ".repeat(turn)}4 3 2")
+        }
+
+        tab.click("Save and use")
+      }
+
+      tab.click("Find a flaw")
+    }
+  }
+}
+
+test "whatever three tabs do, each has its pattern as it's saved, or says that its search hasn't" {
+  set_time_limit(120s)
+  var rng = random.new(u64(each(0..4)))
+  tabs = [open_twill(), open_tab("/"), open_tab("/")]
+  for turn in 1..=20 {
+    (before, actor) = (tabs.map(tab => shown(tab)), rng.below(3))
+    do(Deed.all[rng.below(Deed.all.size)], tabs[actor], turn)
+    saved = tabs[0].stored(:local, "crossed-thread") else panic("nothing is saved")
+    for at, tab in tabs {
+      now = as_saved(if at == actor { shown(tab).0 } else { before[at].0 }, saved)
+      if tab.is_visible("Which way does the flaw run?") {
+        expect shown(tab) == now and not tab.is_visible(notice)
+      } else {
+        expect shown(tab) == before[at] and tab.is_visible(notice) == (shown(tab) != now)
+      }
+    }
+  }
 }
