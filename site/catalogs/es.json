@@ -51,6 +51,7 @@
   "site/src/finder/comparing.Say.which_swatch: Which swatch matches your cloth?": "¿Qué muestra es igual a su tela?",
   "site/src/finder/comparing.Say.wide: Wide": "De lejos",
   "site/src/finder/comparing.Say.zoom: Size of the swatches": "Tamaño de las muestras",
+  "site/src/finder/finder.Say.outdated: This pattern has since been changed or deleted. This search keeps the old one, and the next will use what is saved now.": "Este diseño se cambió o se borró después de empezar. Esta búsqueda sigue con el anterior, y la próxima usará lo que está guardado ahora.",
   "site/src/finder/looking.Say.flawed: A flaw here too": "Aquí también hay falla",
   "site/src/finder/looking.Say.her_flaw: Your flaw": "Su falla",
   "site/src/finder/looking.Say.more: and {count} more": "y {count} más",

@@ -1,4 +1,5 @@
 // The screen that leads from a flaw to its fix.
+import messages
 import ../rules/inquiry { advise, line_up }
 import ./asking { DirectionQuestion, RhythmQuestion }
 import ./checking { LoomCheck }
@@ -11,9 +12,27 @@ import ./practicing { Solved }
 import ./search { Visit }
 import ./trail { Trail }
 
+table Say | text: Literal? {
+  outdated | `This pattern has since been changed or deleted. This search keeps the old one, and the next will use what is saved now.`
+}
+
+Say is translated
+
+// Practice is under way from the start, since its mistake is hidden in the pattern that it began with.
+live is_under_way = search.stage is not :asking_direction or practice.hidden is not none
+
+task follow_the_shelf {
+  run while search.is_outdated and not @is_under_way
+
+  search.start_afresh()
+}
+
 pub view Finder() {
   <Cloth/>
   <section class="stage">
+    if search.is_outdated and @is_under_way {
+      <p class="alert warning" role="status">{say(:outdated)}</p>
+    }
     if practice.is_solved and practice.hidden is some(mistake) {
       <Solved mistake={mistake}/>
     } else {

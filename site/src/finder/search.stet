@@ -57,6 +57,7 @@ pub var was_fine = false
 pub var rejected = List<Mistake>()
 
 pub live pattern = @catalog.pattern
+pub live is_outdated = shelf.current(@pattern.name) != @pattern
 
 pub fn middle_of(cloth: Pattern) -> Spot {
   Spot { thread: cloth.width() / 2, row: cloth.length() / 2 }
@@ -73,10 +74,17 @@ pub fn change_pattern(next: Pattern) {
 }
 
 pub fn start_over() {
+  start_afresh()
+  Window.focus("question")
+}
+
+// Forgets the search, and takes its pattern as that's saved now.
+pub fn start_afresh() {
+  if @is_outdated { @catalog = Catalog(shelf.current(@pattern.name)) }
+  @stage = :asking_direction
   @rejected = []
   @was_fine = false
   point_at(middle_of(@pattern))
-  go_to(:asking_direction)
 }
 
 pub fn point_at(next: Spot) {

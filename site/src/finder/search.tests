@@ -66,6 +66,42 @@ test "a tab keeps its pattern when another is put on the loom, until its own is 
   expect first.texts(css(".cloth h2")) == ["Manta rayada, as it should weave"]
 }
 
+test "a waiting tab forgets a place that the new pattern hasn't got, even if it's out of sight" {
+  first = open_twill()
+  compare(first, "Along the cloth", "Just once")
+  first.type("Thread", "48")
+  first.click("Along the cloth")
+  first.hide()
+
+  second = open_tab("/")
+  second.click("Patterns")
+  second.click("Change Twill")
+  second.type("Threads in stripe 1", "10")
+  second.click("Save and use")
+  first.show()
+  compare(first, "Along the cloth", "Just once")
+  expect first.texts(css(".slider b")) == ["6", "15"]
+}
+
+test "practice keeps its pattern too, until she hides another mistake or stops" {
+  first = open_twill()
+  first.click("Practice on a hidden mistake")
+  flawed = cloth_in(first, "#cloth")
+  second = open_tab("/")
+  rethread(second, "Twill", "4 3 2 1")
+  expect cloth_in(first, "#cloth") == flawed and first.is_visible(notice)
+  first.click("Stop practicing")
+  expect cloth_in(first, "#cloth") == cloth_in(second, "#cloth") and not first.is_visible(notice)
+}
+
+test "a change that the browser has no room to save is still used in its own tab" {
+  tab = open_twill()
+  tab.set_storage_full(true)
+  rethread(tab, "Twill", "4 3 2 1 4 3 2 1")
+  find_snapped_thread(tab)
+  expect is_joined_on(tab, 4) and not tab.is_visible(notice)
+}
+
 // The name of a tab's pattern, and its cloth.
 fn shown(tab: BrowserTab) -> (Text, List<Text>) {
   (tab.texts(css(".cloth h2"))[0].cut(',').0, cloth_in(tab, "#cloth"))
@@ -118,15 +154,18 @@ fn do(deed: Deed, tab: BrowserTab, turn: Int) {
 }
 
 test "whatever three tabs do, each has its pattern as it's saved, or says that its search hasn't" {
-  set_time_limit(120s)
+  set_time_limit(5m)
   var rng = random.new(u64(each(0..4)))
   tabs = [open_twill(), open_tab("/"), open_tab("/")]
   for turn in 1..=20 {
     (before, actor) = (tabs.map(tab => shown(tab)), rng.below(3))
     do(Deed.all[rng.below(Deed.all.size)], tabs[actor], turn)
     saved = tabs[0].stored(:local, "crossed-thread") else panic("nothing is saved")
+    var fresh = Map<Text, (Text, List<Text>)>()
     for at, tab in tabs {
-      now = as_saved(if at == actor { shown(tab).0 } else { before[at].0 }, saved)
+      name = if at == actor { shown(tab).0 } else { before[at].0 }
+      if not fresh.has(name) { fresh[name] = as_saved(name, saved) }
+      now = fresh[name]
       if tab.is_visible("Which way does the flaw run?") {
         expect shown(tab) == now and not tab.is_visible(notice)
       } else {

@@ -54,6 +54,12 @@ pub fn last_used() -> Pattern {
   @all.first_where(pattern => pattern.name == @store.value.on_the_loom) else samples[0]
 }
 
+// The pattern of this name as it's saved now. If there's none, it's the one that a reload would
+// take.
+pub fn current(name: Str) -> Pattern {
+  @all.first_where(pattern => pattern.name == name) else last_used()
+}
+
 pub fn remember_use(name: Str) { @store.change(saved => saved.on_the_loom = name) }
 
 // `except` is the pattern that's being changed, which may keep its name.
