@@ -12,13 +12,14 @@ import ./practicing { Solved }
 import ./search { Visit }
 import ./trail { Trail }
 
-table Say | text: Literal? {
+table Say  | text: Literal? {
   outdated | `This pattern has since been changed or deleted. This search keeps the old one, and the next will use what is saved now.`
 }
 
 Say is translated
 
-// Practice is under way from the start, since its mistake is hidden in the pattern that it began with.
+// Practice is under way from the start, since its mistake is hidden in the pattern that it began
+// with.
 live is_under_way = search.stage is not :asking_direction or practice.hidden is not none
 
 task follow_the_shelf {

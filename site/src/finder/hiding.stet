@@ -1,7 +1,7 @@
 // Chooses a mistake to hide in the practice loom.
 import random
 import ../pictures/framing { changes }
-import ../pictures/look { Depth }
+import ../pictures/look { Depth, Look }
 import ../pictures/patch { Patch }
 import ../rules/catalog { Catalog }
 import ../rules/loom { Loom }
@@ -44,6 +44,22 @@ pub fn mistake_to_hide(catalog: Catalog, shown: Patch, seed: u64) -> Mistake {
   wanted = symptoms[rng.below(symptoms.size)]
   rng.shuffle(edit mistakes)
   mistakes.sort_by(mistake => symptom_of(mistake, catalog.pattern) != wanted)
-  mistakes.first_where(mistake => not changes(mistake, catalog.pattern, shown).is_empty())
+  mistakes.first_where(mistake => can_be_seen(mistake, shown, catalog.pattern))
     else panic("no mistake shows")
+}
+
+// After a skipped or a doubled step, the rows differ from the pattern's but are sound in
+// themselves.
+fn can_be_seen(mistake: Mistake, patch: Patch, pattern: Pattern) -> Bool {
+  require mistake.is_possible(pattern) and patch.is_within(pattern)
+  claim if result { not looks_sound(mistake.loom(pattern), patch, pattern) }
+
+  spot = changes(mistake, pattern, patch).first() else return false
+  look = Look { patch, spot, depth: :face }
+  (loom, intended) = (mistake.loom(pattern), Loom.intended(pattern))
+  for step in 0..pattern.steps.size {
+    if look.rows_alike(loom, intended, step) == patch.rows.size() { return false }
+  }
+
+  true
 }
