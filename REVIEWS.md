@@ -1,5 +1,8 @@
 # Reviews
 
+Both bugs below have since been fixed, and so have point 1 of the first review and points 2 and 3 of
+the second. README.md gives the rules for those, and the limit in the second's point 1.
+
 ## 2027-01-09, of 6d4a0fe
 
 One bug was found. All of this was done in Chromium, on the site that `stet build` makes.

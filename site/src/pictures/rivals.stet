@@ -43,7 +43,7 @@ spec fn is_rival(
 }
 
 // Each of these leaves a flaw, and has with it every mistake that weaves the same cloth.
-pub spec fn are_whole_cloths(pattern: Pattern, rivals: [Mistake]) -> Bool {
+spec fn are_whole_cloths(pattern: Pattern, rivals: [Mistake]) -> Bool {
   every rival in rivals {
     is_flaw(pattern, rival) and every other: Mistake {
       if looks_like(pattern, other, rival) { rivals.has(other) }
@@ -66,7 +66,7 @@ pub fn shows_flaw_at(spot: Spot, depth: Depth, pattern: Pattern, mistake: Mistak
 
 // The swatch's own mistake comes first. The rest have its picture, and weave a cloth that fits her
 // answers.
-pub fn rivals_of(catalog: Catalog, symptom: Symptom, swatch: Mistake, look: Look) -> List<Mistake> {
+fn rivals_of(catalog: Catalog, symptom: Symptom, swatch: Mistake, look: Look) -> List<Mistake> {
   require shows_flaw(look, catalog.pattern, swatch)
   claim result.first() == swatch and are_whole_cloths(catalog.pattern, result)
   claim every other: Mistake {
@@ -135,7 +135,7 @@ pub fn rivals_from_any_row(
 
   spec flawed = flawed_part(look, catalog.pattern, swatch)
 
-  claim every rival in result { is_flaw(catalog.pattern, rival) }
+  claim result.first() == swatch and every rival in result { is_flaw(catalog.pattern, rival) }
   claim every other: Mistake {
     result.has(other)
       == (is_rival(look, symptom, catalog.pattern, other, swatch)
@@ -173,6 +173,7 @@ fn lasting_with_its_picture(catalog: Catalog, swatch: Mistake, look: Look) -> Li
   )
 }
 
+// The rows of a swatch from the first that shows its flaw.
 pub fn flawed_part(look: Look, pattern: Pattern, swatch: Mistake) -> Look {
   require shows_flaw(look, pattern, swatch)
   claim shows_flaw(result, pattern, swatch)
@@ -353,7 +354,6 @@ fn nearest_look(pattern: Pattern, rivals: [Mistake], flaw: Spot, zoom: Zoom) -> 
   require rivals.size > 0 and rivals.all(rival => rival.is_possible(pattern))
   require Patch.whole(pattern).has(flaw)
   claim (result is none) == is_settled(pattern, rivals)
-
   claim if result is some(look) { tells_apart(look, pattern, rivals) }
 
   // If the cloths differ on their face, that's where she looks, and they differ nowhere nearer.

@@ -14,10 +14,9 @@ import ../rules/pattern { Pattern }
 import ../rules/symptom { Spot, Symptom }
 import ./framing { Zoom }
 import ./look { Look }
-import ./patch { Patch }
 import ./rivals {
-  are_whole_cloths, choices_at, has_same_picture, is_settled, next_look, one_cloth_has_one_picture,
-  first_flawed_row, flawed_part, rivals_from_any_row, shows_flaw, shows_flaw_at,
+  choices_at, first_flawed_row, flawed_part, has_same_picture, is_settled, next_look,
+  one_cloth_has_one_picture, rivals_from_any_row, shows_flaw, shows_flaw_at,
 }
 
 // Her cloth is sound before the row at `start`, and woven with her mistake from there on.
@@ -62,6 +61,7 @@ pub proof fn a_swatch_keeps_her_mistake(
   claim if rivals_from_any_row(catalog, symptom, swatch, seen) returns rivals { rivals.has(truth) }
 
   if looks_like(pattern, truth, swatch) {
+    // It's her own mistake's swatch.
     one_cloth_has_one_picture(seen, pattern, truth, swatch)
   } else if start == 0 {
     has_her_picture(pattern, truth, start, swatch, seen, seen)
@@ -180,7 +180,7 @@ spec fn are_standing(pattern: Pattern, rivals: [Mistake], findings: [Finding]) -
     }
 }
 
-// No look is left only if this is so.
+// This holds whenever `next_look` gives no look.
 spec fn is_for_the_loom(pattern: Pattern, rivals: [Mistake]) -> Bool {
   is_settled(pattern, rivals) or rivals.any(rival => has_unknown_start(rival))
 }
@@ -234,6 +234,7 @@ pub proof fn a_check_keeps_her_mistake(
 
   spec left = left_standing(catalog, standing, findings)
 
+  claim every rival in left { findings.all(finding => finding.fits(rival.loom(pattern))) }
   claim if standing.has(truth) { left.has(truth) }
   claim if faults_like(catalog, standing).has(truth) {
     left.has(truth) or every rival in left { standing.has(rival) }

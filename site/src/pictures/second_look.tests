@@ -5,7 +5,7 @@ import ../rules/loom { Stumble }
 import ../rules/symptom { Direction, fitting }
 import ./framing { changes }
 import ./look { look_at_swatch }
-import ./patch { Span }
+import ./patch { Patch, Span }
 
 // Her cloth is sound before the row at `start`.
 fn cloth_at(patch: Patch, pattern: Pattern, truth: Mistake, start: Size = 0) -> List<Text> {

@@ -56,11 +56,13 @@ proof fn a_slip_shows_in_the_threads(pattern: Pattern, slip: Mistake, other: Mis
   require slip.loom(pattern).threads == other.loom(pattern).threads
   claim if slip is :wrong_in_each_repeat(_, _) { other == slip }
 
+  // It moves two threads a repeat apart, which no other mistake does.
   if slip is :wrong_in_each_repeat(place, frame) {
     (threads, next) = (other.loom(pattern).threads, place + pattern.threading.size)
     prove place % pattern.threading.size == place and next % pattern.threading.size == place
+
+    // So the other has both of them on that frame.
     prove threads[place].path == :through(frame) and threads[next].path == :through(frame)
-    prove pattern.frame_of(place) != frame and pattern.frame_of(next) != frame
   }
 }
 
