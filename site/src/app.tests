@@ -1,5 +1,5 @@
 import test_tabs { BrowserTab, css, open_tab }
-import ./helpers { choose, cloth_in, compare, corner }
+import ./helpers { choose, cloth_in, compare, corner, heading, point_at }
 
 with test_tabs
 
@@ -21,7 +21,7 @@ test "the rhythms that are offered come from the pattern" {
 test "a double click answers only one question" {
   tab = open_tab("/")
   tab.double_click("Along the cloth")
-  expect tab.texts(css("#question")) == ["How does it repeat?"]
+  expect heading(tab) == "How does it repeat?"
 }
 
 test "every screen fits a phone" {
@@ -66,7 +66,7 @@ test "the widest cloth is shown a page at a time, and a flaw at its far edge is 
   set_time_limit(120s)
   tab = with_largest_pattern()
   compare(tab, "Along the cloth", "Just once")
-  tab.type("Thread", "1995")
+  point_at(tab, thread: 1995)
   expect tab.texts(css(".cloth hgroup p"))
     == ["2000 threads · 8 frames · 10 pedals · showing threads 1860 to 2000", "Pedals raise frames"]
   choose(tab, "Thread 1995 is on frame 1, not 7")
@@ -84,7 +84,7 @@ test "a flaw can be traced in Spanish" {
   tab = open_tab("/")
   tab.click("Español")
   compare(tab, "A lo largo", "Una sola vez")
-  tab.type("Hilo", "17")
+  point_at(tab, thread: 17)
   choose(tab, "Los hilos 17 y 18 están cruzados")
   tab.click("El hilo amarillo cruza a su vecino de la derecha y va a una malla del marco 4")
   expect tab.texts(css(".instructions li"))[0]
@@ -98,7 +98,7 @@ test "the longest round of pedals is paged too, and a flaw near its end is found
   tab = with_largest_pattern()
   tab.click("Practice on a hidden mistake")
   compare(tab, "Across the cloth", "Just once")
-  tab.type("Row", "238")
+  point_at(tab, row: 238)
   expect cloth_in(tab, "#cloth").size == 40
   choose(tab, "Row 238 was woven with pedal 1, not 8")
   expect tab.texts(css(".instructions li"))[1] == "Start again at step 118, with pedal 8."
@@ -108,7 +108,7 @@ test "a round can be 120 pairs, and a pedal that's left out near its end is foun
   set_time_limit(120s)
   tab = with_largest_pattern(ten_steps: "1+2 2+3 3+4 4+5 5+6 6+7 7+8 1+8 3+9 5+10 ")
   compare(tab, "Across the cloth", "Just once")
-  tab.type("Row", "238")
+  point_at(tab, row: 238)
   choose(tab, "Row 238 was woven with pedal 1 alone, not pedals 1 and 8")
   expect tab.has_text(css(".instructions"), "Start again at step 118, with pedals 1 and 8.")
 }

@@ -58,11 +58,31 @@ pub fn compare(tab: BrowserTab, direction: Str, rhythm: Str) {
   tab.click(rhythm)
 }
 
-// The thread and the row are counted from 1, as the page counts them.
-pub fn point_at(tab: BrowserTab, thread: Int, row: Int) {
-  tab.type("Thread", "{thread}")
-  tab.type("Row", "{row}")
+// Opens the page on the pattern, or else on Ojo de pájaro, and answers the two questions. The page
+// starts by pointing at the middle, which in Ojo de pájaro is thread 57, row 15.
+pub fn at_swatches(direction: Str, rhythm: Str, pattern: Pattern? = none) -> BrowserTab {
+  tab = if pattern is some(own) { open_with(own) } else { open_tab("/") }
+  compare(tab, direction, rhythm)
+  tab
+}
+
+// Moves the sliders, in either language. The thread and the row are counted from 1, as on the page.
+pub fn point_at(tab: BrowserTab, thread: Int? = none, row: Int? = none) {
+  is_spanish = tab.is_visible("English")
+  if thread is some(number) {
+    tab.type(if is_spanish { "Hilo" } else { "Thread" }, "{number}")
+  }
+
+  if row is some(number) {
+    tab.type(if is_spanish { "Pasada" } else { "Row" }, "{number}")
+  }
 }
 
 // Chooses the swatch that lists this cause.
 pub fn choose(tab: BrowserTab, cause: Str) { tab.click(css(".cause", text: cause)) }
+
+// The question that she's asked, or the title of her fix.
+pub fn heading(tab: BrowserTab) -> Text {
+  [title] = tab.texts(css("#question")) else panic("the page should have one heading")
+  title
+}

@@ -1,6 +1,6 @@
 // The Spanish that tells her what to look for and which way to count, outside of a check or a fix.
 import test_tabs { BrowserTab, css, open_tab }
-import ./helpers { choose, cloth_in, compare, corner }
+import ./helpers { choose, cloth_in, compare, corner, point_at }
 
 with test_tabs
 
@@ -43,8 +43,7 @@ test "in Spanish, each answer about the flaw has its own explanation" {
 test "in Spanish, the pointer's buttons move it the way that they say" {
   tab = in_spanish()
   compare(tab, "A lo ancho", "No lo sé")
-  tab.type("Hilo", "30")
-  tab.type("Pasada", "23")
+  point_at(tab, thread: 30, row: 23)
   tab.click("Un hilo a la izquierda")
   tab.click("Una pasada después")
   expect tab.texts(css(".slider b")) == ["29", "24"]

@@ -1,17 +1,11 @@
 import test_tabs { BrowserTab, css, open_tab }
-import ../helpers { choose, compare }
+import ../helpers { at_swatches, choose }
 
 with test_tabs
 
-fn at_loom(direction: Str, rhythm: Str, cause: Str) -> BrowserTab {
-  tab = open_tab("/")
-  compare(tab, direction, rhythm)
-  choose(tab, cause)
-  tab
-}
-
 test "crossed and swapped threads are told apart by following one" {
-  tab = at_loom("Along the cloth", "Just once", "Threads 56 and 57 are crossed")
+  tab = at_swatches("Along the cloth", "Just once")
+  choose(tab, "Threads 56 and 57 are crossed")
   expect tab.texts(css(".question > *")) == [
     "Where does thread 56 go?",
     "In the green stripe, count 6 threads from its left side. Follow that thread from the reed back through the frames.",
@@ -25,7 +19,8 @@ test "crossed and swapped threads are told apart by following one" {
 }
 
 test "the picture of a thread shows its count, and its heddle on the right frame" {
-  tab = at_loom("Along the cloth", "Just once", "Threads 56 and 57 are crossed")
+  tab = at_swatches("Along the cloth", "Just once")
+  choose(tab, "Threads 56 and 57 are crossed")
   expect tab.texts(css(".sights > button:nth-of-type(1) .count")) == ["1", "2", "3", "4", "5", "6"]
 
   // The count ends at x = 224, the next thread is at 244, and frame 1 is the lowest, at y = 96.
@@ -37,7 +32,8 @@ test "the picture of a thread shows its count, and its heddle on the right frame
 }
 
 test "what she can't find on the loom sends her back to the swatches, with that one marked" {
-  tab = at_loom("Along the cloth", "Just once", "Thread 57 missed its heddle")
+  tab = at_swatches("Along the cloth", "Just once")
+  choose(tab, "Thread 57 missed its heddle")
   tab.click("I see something else")
   expect tab.texts(css(".rejected .cause"))
     == ["Thread 57 missed its heddle", "The heddle of thread 57 has broken"]

@@ -1,5 +1,5 @@
 import test_tabs { css }
-import ../helpers { choose, cloth_in, compare, open_with }
+import ../helpers { at_swatches, choose, cloth_in, compare, open_with, point_at }
 import ../rules/helpers as rule_helpers { order, twill, with_selvedges }
 import ../rules/pattern { Pattern }
 import ../rules/yarn { Yarn }
@@ -12,9 +12,8 @@ fn large() -> Pattern {
 }
 
 test "the large picture turns to the page that has the flaw that she chose" {
-  tab = open_with(large())
-  compare(tab, "Along the cloth", "Just once")
-  tab.type("Thread", "75")
+  tab = at_swatches("Along the cloth", "Just once", pattern: large())
+  point_at(tab, thread: 75)
   tab.click("Show more swatches")
   choose(tab, "Thread 76 has snapped, and left a gap")
   expect tab.texts(css(".cloth h2")) == ["Twill, with the flaw that you chose"]
@@ -29,13 +28,11 @@ test "whichever swatch she chooses where the pages meet, the large picture has a
     ("Across the cloth", "Just once"),
     ("Across the cloth", "Every 33 rows"),
   )
-  tab = open_with(large())
-  compare(tab, direction, rhythm)
+  tab = at_swatches(direction, rhythm, pattern: large())
 
   var sound_pages = List<List<Text>>()
   for (thread, row) in [(76, 34), (76, 33), (75, 34), (75, 33)] {
-    tab.type("Thread", "{thread}")
-    tab.type("Row", "{row}")
+    point_at(tab, thread: thread, row: row)
     sound_pages.push(cloth_in(tab, "#cloth"))
   }
 
@@ -51,7 +48,7 @@ test "whichever swatch she chooses where the pages meet, the large picture has a
 fn threads_shown_after_choosing(thread: Int) -> List<Text> {
   tab = open_with(Pattern { ..twill(), warp: List.filled(900, Yarn.red) })
   compare(tab, "Along the cloth", "Every 4 threads")
-  tab.type("Thread", "{thread}")
+  point_at(tab, thread: thread)
   choose(tab, "Thread 2 of each repeat is on frame 1, not 2")
   tab.texts(css(".cloth hgroup > *"))
 }
@@ -74,7 +71,7 @@ test "the large picture turns to the row to unweave and outlines it, even in pra
   tab = open_with(Pattern { ..twill(), steps: order("1 ".repeat(50) + "3 ".repeat(10)) })
   if each(false, true) { tab.click("Practice on a hidden mistake") }
   compare(tab, "Across the cloth", "Just once")
-  tab.type("Row", "2")
+  point_at(tab, row: 2)
   choose(tab, "A step was skipped at row 2")
   expect tab.has_text(css(".instructions"), "That is row 50 of the large picture.")
 

@@ -1,5 +1,5 @@
 import test_tabs { BrowserTab, css, open_tab }
-import ../helpers { cloth_in, compare, corner, open_with }
+import ../helpers { at_swatches, cloth_in, compare, corner, point_at }
 import ../rules/helpers as rule_helpers { with_selvedges }
 
 with test_tabs
@@ -9,9 +9,8 @@ fn causes(tab: BrowserTab, swatch: Int) -> List<Text> {
 }
 
 test "the swatches start at the thread that she points at, with lookalikes on one card" {
-  tab = open_tab("/")
-  compare(tab, "Along the cloth", "Just once")
-  tab.type("Thread", "3")
+  tab = at_swatches("Along the cloth", "Just once")
+  point_at(tab, thread: 3)
   expect tab.texts(css(".whereabouts")) == ["Count 3 threads in from the left edge."]
   expect List.filled_by(7, at => causes(tab, at + 1)) == [
     ["Threads 2 and 3 are crossed", "Threads 2 and 3 are on each other’s frames"],
@@ -25,10 +24,8 @@ test "the swatches start at the thread that she points at, with lookalikes on on
 }
 
 test "a swatch shows the cloth that its mistake weaves" {
-  tab = open_tab("/")
-  compare(tab, "Along the cloth", "Just once")
-  tab.type("Thread", "3")
-  tab.type("Row", "1")
+  tab = at_swatches("Along the cloth", "Just once")
+  point_at(tab, thread: 3, row: 1)
   expect corner(cloth_in(tab, ".reference"), 6, 3) == ["..rr..", ".rr..r", "rr..rr"]
 
   // These are threads 2 and 3 crossed, and thread 3 on frame 1.
@@ -39,8 +36,7 @@ test "a swatch shows the cloth that its mistake weaves" {
 }
 
 test "a tap on the cloth points at the crossing under it" {
-  tab = open_tab("/")
-  compare(tab, "Across the cloth", "Just once")
+  tab = at_swatches("Across the cloth", "Just once")
   tab.point_at(css("#cloth"), 205.0, 25.0)
   tab.pointer_down()
   tab.pointer_up()
@@ -50,9 +46,8 @@ test "a tap on the cloth points at the crossing under it" {
 }
 
 test "the buttons move the pointer by one, and stop at the edge" {
-  tab = open_tab("/")
-  compare(tab, "Along the cloth", "Just once")
-  tab.type("Thread", "112")
+  tab = at_swatches("Along the cloth", "Just once")
+  point_at(tab, thread: 112)
   tab.click("One thread right")
   tab.click("One row earlier")
   expect tab.texts(css(".slider b")) == ["113", "14"]
@@ -60,8 +55,7 @@ test "the buttons move the pointer by one, and stop at the edge" {
 }
 
 test "she can ask for more swatches until there are none left" {
-  tab = open_tab("/")
-  compare(tab, "Along the cloth", "Every 14 threads")
+  tab = at_swatches("Along the cloth", "Every 14 threads")
   expect tab.count(css(".swatches .choice")) == 12
   for _ in 0..3 { tab.click("Show more swatches") }
 
@@ -71,8 +65,7 @@ test "she can ask for more swatches until there are none left" {
 }
 
 test "the swatches can be widened, and their flaws lit up" {
-  tab = open_tab("/")
-  compare(tab, "Along the cloth", "Just once")
+  tab = at_swatches("Along the cloth", "Just once")
   first = ".swatches > :first-child"
   expect cloth_in(tab, first)[0].size == 17
   tab.click("Wide")
@@ -85,10 +78,8 @@ test "the swatches can be widened, and their flaws lit up" {
 }
 
 test "the marker and a swatch's arrows are on the row that she points at" {
-  tab = open_tab("/")
-  compare(tab, "Across the cloth", "Just once")
-  tab.type("Thread", "21")
-  tab.type("Row", "3")
+  tab = at_swatches("Across the cloth", "Just once")
+  point_at(tab, thread: 21, row: 3)
 
   // The third row from the bottom starts at y = 250 of the cloth's 280, and 130 of a swatch's 160.
   expect tab.attribute(css(".marker path"), "d") == "M0 250h1130v10H0z"
@@ -99,18 +90,15 @@ test "the marker and a swatch's arrows are on the row that she points at" {
 }
 
 test "only the swatch of a snapped thread has a gap" {
-  tab = open_tab("/")
-  compare(tab, "Along the cloth", "Just once")
-  tab.type("Thread", "3")
+  tab = at_swatches("Along the cloth", "Just once")
+  point_at(tab, thread: 3)
   expect tab.attribute(css(".swatches > :nth-child(6) .gaps"), "d") == ""
   expect tab.attribute(css(".swatches > :nth-child(7) .gaps"), "d") == "M25 0v160"
 }
 
 test "a tie's flaw on the thread that she points at is among the first, with arrows on that thread" {
-  tab = open_with(with_selvedges([0]))
-  compare(tab, "Along the cloth", "Just once")
-  tab.type("Thread", "1")
-  tab.type("Row", "17")
+  tab = at_swatches("Along the cloth", "Just once", pattern: with_selvedges([0]))
+  point_at(tab, thread: 1, row: 17)
   cause = "Pedal 5 has lost its tie to frame 5"
   if not tab.texts(css(".cause")).has(cause) { tab.click("Show more swatches") }
   at = List.filled_by(24, at => causes(tab, at + 1)).find_where(listed => listed.has(cause))
@@ -129,9 +117,8 @@ test "in plain weave an extra tie floats threads along the cloth, and is found t
 }
 
 test "a tie that spoils both selvedges is found along the cloth" {
-  tab = open_with(with_selvedges([0, 47]))
-  compare(tab, "Along the cloth", "More often")
-  tab.type("Thread", "1")
+  tab = at_swatches("Along the cloth", "More often", pattern: with_selvedges([0, 47]))
+  point_at(tab, thread: 1)
   expect tab.texts(css(".cause")).has("Pedal 1 has lost its tie to frame 5")
 }
 
@@ -140,7 +127,7 @@ test "a flaw that's beside her finger comes before those that are three threads 
   tab.click("Patterns")
   tab.click("Use Manta rayada")
   compare(tab, "Along the cloth", "I can’t tell")
-  tab.type("Thread", "53")
+  point_at(tab, thread: 53)
   for _ in 0..3 { tab.click("Show more swatches") }
   expect tab.count(css(".swatches .choice")) == 48
   in_order: List<Text> = [

@@ -1,6 +1,6 @@
 // The search on a loom whose pedals pull frames down, and are pressed two at once.
 import test_tabs { BrowserTab, css, open_tab }
-import ../helpers { choose, cloth_in, compare, corner, open_with }
+import ../helpers { at_swatches, choose, cloth_in, corner, heading }
 import ../rules/helpers as rule_helpers { order, sarga }
 import ../rules/pattern { Pattern, ties_of }
 
@@ -8,11 +8,8 @@ with test_tabs
 
 const kind_question = "Do your pedals raise frames, or pull them down?"
 
-fn heading(tab: BrowserTab) -> Text { tab.texts(css("#question")).join("") }
-
 fn with_every_swatch(pattern: Pattern, direction: Str, rhythm: Str) -> BrowserTab {
-  tab = open_with(pattern)
-  compare(tab, direction, rhythm)
+  tab = at_swatches(direction, rhythm, pattern: pattern)
   while tab.is_visible("Show more swatches") { tab.click("Show more swatches") }
   tab
 }
@@ -146,8 +143,7 @@ test "the check of what she presses offers pairs" {
 }
 
 test "after one row with the wrong pair, she starts again with both of its pedals" {
-  tab = open_with(sarga())
-  compare(tab, "Across the cloth", "Just once")
+  tab = at_swatches("Across the cloth", "Just once", pattern: sarga())
   expect tab.texts(css(".whereabouts")) == ["This is step 3 of 4, on pedals 3 and 4."]
   expect tab.texts(css(".cause")).count(cause => cause.starts_with("Row 15 was woven")) == 7
   go_on_with(tab, "Row 15 was woven with pedals 1 and 2, not pedals 3 and 4")

@@ -1,5 +1,5 @@
 import test_tabs { BrowserTab, css, open_tab }
-import ../helpers { choose, cloth_in, compare, open_with }
+import ../helpers { at_swatches, choose, cloth_in, compare, heading, open_with, point_at }
 import ../rules/helpers as rule_helpers { blocks, order, twill }
 import ../rules/pattern { Pattern, Press, ties_of }
 import ../rules/samples { samples }
@@ -9,23 +9,11 @@ with test_tabs
 const once = "Thread 57 is on frame 2, not 1"
 const in_each_repeat = "Thread 1 of each repeat is on frame 2, not 1"
 
-fn heading(tab: BrowserTab) -> Text { tab.texts(css("#question")).join("") }
-
-// The page starts with Ojo de pájaro, and points at thread 57, row 15.
-fn comparing(direction: Str, rhythm: Str) -> BrowserTab {
-  tab = open_tab("/")
-  compare(tab, direction, rhythm)
-  expect tab.texts(css(".slider b")) == ["57", "15"]
-  tab
-}
-
 test "a swatch that's the same picture as another leads to a second look, and then to either fix" {
-  tab = comparing("Along the cloth", "I can’t tell")
-  tab.type("Thread", "43")
-  tab.type("Row", "14")
+  tab = at_swatches("Along the cloth", "I can’t tell")
+  point_at(tab, thread: 43, row: 14)
   sound = cloth_in(tab, ".reference")
-  tab.type("Thread", "57")
-  tab.type("Row", "15")
+  point_at(tab, thread: 57, row: 15)
   choose(tab, each(once, in_each_repeat))
 
   second_look: List<Text> = [
@@ -55,15 +43,15 @@ test "a swatch that's the same picture as another leads to a second look, and th
 fn pick(tab: BrowserTab, words: Str) { tab.click(css(".looks :is(strong, small)", text: words)) }
 
 test "there's no second look if her answer or a wide swatch has ruled the other out" {
-  tab = comparing("Along the cloth", each("Just once", "I can’t tell"))
+  tab = at_swatches("Along the cloth", each("Just once", "I can’t tell"))
   if tab.is_visible("I can’t tell") { tab.click("Wide") }
   choose(tab, once)
   expect heading(tab) == "Move thread 57 to frame 1"
 }
 
 test "a row is counted from her flaw" {
-  tab = comparing("Across the cloth", "I can’t tell")
-  tab.type("Row", "5")
+  tab = at_swatches("Across the cloth", "I can’t tell")
+  point_at(tab, row: 5)
   choose(tab, "Row 5 was woven with pedal 2, not 1")
   expect tab.texts(css(".question p")) == [
     "Look at thread 57, 14 rows after your flaw, toward the reed. In the green stripe, count 7 threads from its left side.",
@@ -83,7 +71,7 @@ test "a row is counted from her flaw" {
 }
 
 test "where the look would be before a flaw that may have begun midway, she gets a check" {
-  tab = comparing("Across the cloth", "I can’t tell")
+  tab = at_swatches("Across the cloth", "I can’t tell")
   choose(tab, "Row 15 was woven with pedal 2, not 1")
   expect tab.texts(css(".lead, #question, .sights :is(strong, span > small)")) == [
     "2 mistakes could weave your flaw. It may have begun partway, so good cloth before it can’t tell them apart.",
@@ -98,7 +86,7 @@ test "where the look would be before a flaw that may have begun midway, she gets
 test "once a check has cleared the habit, she looks back for a skipped step, and Back undoes each" {
   tab = open_with(Pattern { ..twill(), steps: order("3 ".repeat(4) + "1 ".repeat(16)) })
   compare(tab, "Across the cloth", "I can’t tell")
-  tab.type("Row", "40")
+  point_at(tab, row: 40)
   choose(tab, "Step 20 is always woven with pedal 3, not 1")
   expect tab.texts(css(".sights span > small:last-child")).has("and 36 more")
   var screens: List<Text> = [tab.screen()]
@@ -119,10 +107,8 @@ test "once a check has cleared the habit, she looks back for a skipped step, and
 const lost_tie = "Pedal 4 has lost its tie to frame 4"
 
 fn in_blocks() -> BrowserTab {
-  tab = open_with(blocks())
-  compare(tab, "Across the cloth", "I can’t tell")
-  tab.type("Thread", "13")
-  tab.type("Row", "12")
+  tab = at_swatches("Across the cloth", "I can’t tell", pattern: blocks())
+  point_at(tab, thread: 13, row: 12)
   choose(tab, lost_tie)
   tab
 }
@@ -157,8 +143,7 @@ fn with_twin_frames() -> BrowserTab {
   })
 
   compare(tab, "Along the cloth", "Just once")
-  tab.type("Thread", "3")
-  tab.type("Row", "9")
+  point_at(tab, thread: 3, row: 9)
   tab
 }
 
@@ -198,7 +183,7 @@ test "if no picture matches, she's back at the swatches, with none marked" {
 }
 
 test "the large picture, and the mark for what she can't find, follow the cloth that she chose" {
-  tab = comparing("Along the cloth", "I can’t tell")
+  tab = at_swatches("Along the cloth", "I can’t tell")
   choose(tab, once)
   one_thread = cloth_in(tab, "#cloth")
   tab.click("Back")
@@ -217,10 +202,9 @@ test "in practice she's shown the practice cloth at the place of the look" {
   for _ in 0..8 {
     tab.click("Practice on a hidden mistake")
     compare(tab, "Along the cloth", "I can’t tell")
-    tab.type("Thread", "43")
-    tab.type("Row", "14")
+    point_at(tab, thread: 43, row: 14)
     hers = cloth_in(tab, ".reference")
-    tab.type("Thread", "57")
+    point_at(tab, thread: 57)
     choose(tab, once)
     expect cloth_in(tab, ".practice-cloth") == hers
     seen.add(hers)
@@ -240,7 +224,7 @@ test "on a phone, the two pictures are side by side below her flaw" {
   if is_practice { tab.click("Practice on a hidden mistake") }
   if is_wide {
     compare(tab, "Across the cloth", "I can’t tell")
-    tab.type("Row", "9")
+    point_at(tab, row: 9)
     tab.click("Wide")
   } else {
     compare(tab, "Along the cloth", "I can’t tell")

@@ -1,5 +1,5 @@
 import test_tabs { BrowserTab, css, open_tab }
-import ../helpers { choose, cloth_in, compare, corner }
+import ../helpers { at_swatches, choose, cloth_in, compare, corner, heading, point_at }
 
 with test_tabs
 
@@ -8,15 +8,11 @@ const straight = "The red thread runs straight to a heddle on frame 3"
 
 // She has chosen the swatch in which the second and third threads have changed places.
 fn at_the_check() -> BrowserTab {
-  tab = open_tab("/")
-  compare(tab, "Along the cloth", "Just once")
-  tab.type("Thread", "3")
-  tab.type("Row", "1")
+  tab = at_swatches("Along the cloth", "Just once")
+  point_at(tab, thread: 3, row: 1)
   choose(tab, "Threads 2 and 3 are crossed")
   tab
 }
-
-fn heading(tab: BrowserTab) -> Text { tab.texts(css("#question")).join("") }
 
 test "no fix is given until the check is made, and then it follows what she saw" {
   tab = at_the_check()
@@ -41,8 +37,7 @@ test "the fix is shown with the flawed cloth before it and the intended cloth af
 }
 
 test "a tie is drawn where it is now, and where it belongs" {
-  tab = open_tab("/")
-  compare(tab, "Across the cloth", "More often")
+  tab = at_swatches("Across the cloth", "More often")
   choose(tab, "Pedal 1 has lost its tie to frame 2")
   expect heading(tab) == "Tie pedal 1 to frame 2"
 
@@ -53,8 +48,7 @@ test "a tie is drawn where it is now, and where it belongs" {
 }
 
 test "a slip in each repeat gives the way to every one of its threads" {
-  tab = open_tab("/")
-  compare(tab, "Along the cloth", "Every 14 threads")
+  tab = at_swatches("Along the cloth", "Every 14 threads")
   choose(tab, "Thread 1 of each repeat is on frame 2, not 1")
   expect heading(tab) == "Move 9 threads to frame 1"
   tab.click("The way to each thread")
@@ -78,7 +72,7 @@ test "the trail leads back to any question, and a new search forgets the old one
   choose(tab, "Thread 3 has snapped, and left a gap")
   tab.click("Look for another flaw")
   compare(tab, "Along the cloth", "Just once")
-  tab.type("Thread", "3")
+  point_at(tab, thread: 3)
   expect tab.count(css(".rejected")) == 0
 }
 
@@ -132,7 +126,7 @@ test "the arrows mark the row to unweave, which is where the flaw shows, far bey
   tab.type("The order of the pedals", "1 ".repeat(20) + "3 ".repeat(20))
   tab.click("Save and use")
   compare(tab, "Across the cloth", "Just once")
-  tab.type("Row", "2")
+  point_at(tab, row: 2)
   choose(tab, "A step was skipped at row 2")
   expect heading(tab) == "Weave again from the marked row"
   expect tab.has_text(css(".instructions"), "That is row 20 of the large picture.")

@@ -1,6 +1,6 @@
 // The warning that a misstep at another step gives the same swatch.
 import test_tabs { BrowserTab, css, open_tab }
-import ../helpers { choose, compare, open_with, point_at }
+import ../helpers { at_swatches, choose, compare, heading, open_with, point_at }
 import ../pictures/framing { patch_for }
 import ../pictures/patch { Patch }
 import ../rules/catalog { Catalog }
@@ -15,15 +15,9 @@ with test_tabs
 
 fn warning(tab: BrowserTab) -> List<Text> { tab.texts(css(".mending .alert")) }
 
-fn in_blocks_at(row: Int) -> BrowserTab {
-  tab = open_with(blocks())
-  compare(tab, "Across the cloth", "Just once")
-  point_at(tab, 12, row)
-  tab
-}
-
 test "in Blocks, the fix for row 10 warns that step 14 looks the same" {
-  tab = in_blocks_at(10)
+  tab = at_swatches("Across the cloth", "Just once", pattern: blocks())
+  point_at(tab, thread: 12, row: 10)
   choose(tab, "Row 10 was woven with pedal 4, not 2")
   expect tab.texts(css(".instructions li"))[1] == "Start again at step 10, with pedal 2."
   expect warning(tab) == [
@@ -35,8 +29,7 @@ test "it names every such step, in Spanish too" {
   tab = open_with(blocks())
   tab.click("Español")
   compare(tab, "A lo ancho", "Una sola vez")
-  tab.type("Hilo", "12")
-  tab.type("Pasada", "6")
+  point_at(tab, thread: 12, row: 6)
   choose(tab, "La pasada 6 se tejió con el pedal 4, no con el 2")
   expect warning(tab) == [
     "Una mala pisada en los pasos 10 y 14 se ve igual en estos hilos. Primero compare con la imagen grande, para asegurarse de cuál es su pasada.",
@@ -44,18 +37,18 @@ test "it names every such step, in Spanish too" {
 }
 
 test "a wide swatch takes in the end of the block, so it needs no warning" {
-  tab = in_blocks_at(14)
+  tab = at_swatches("Across the cloth", "Just once", pattern: blocks())
+  point_at(tab, thread: 12, row: 14)
   tab.click("Wide")
   choose(tab, "Row 14 was woven with pedal 4, not 2")
-  expect tab.texts(css("#question")) == ["Weave again from the marked row"]
+  expect heading(tab) == "Weave again from the marked row"
   expect warning(tab).is_empty()
 }
 
 test "there's no warning if the swatch is like no other step's" {
-  tab = open_tab("/")
-  compare(tab, "Across the cloth", "Just once")
+  tab = at_swatches("Across the cloth", "Just once")
   choose(tab, "Row 15 was woven with pedal 2, not 1")
-  expect tab.texts(css("#question")) == ["Weave again from the marked row"]
+  expect heading(tab) == "Weave again from the marked row"
   expect warning(tab).is_empty()
 }
 
@@ -104,9 +97,8 @@ test "the fix names just the other steps at which a misstep gives her swatch" {
   pattern = Pattern { ..drawn, steps }
 
   spot = Spot { thread: pattern.width() / 2, row: seed * 5 }
-  tab = open_with(pattern)
-  compare(tab, "Across the cloth", "Just once")
-  point_at(tab, spot.thread + 1, spot.row + 1)
+  tab = at_swatches("Across the cloth", "Just once", pattern: pattern)
+  point_at(tab, thread: spot.thread + 1, row: spot.row + 1)
   for number in 1..=min(4, tab.count(css(".swatches .choice"))) {
     swatch = ".swatches > :nth-child({number})"
     truth = mistake_in(tab.texts(css("{swatch} .cause"))[0], pattern, :english)

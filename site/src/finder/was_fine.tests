@@ -1,7 +1,7 @@
 // The switch "My cloth was fine until now". The page opens on Ojo de pájaro, at thread 57 and
 // row 15.
 import test_tabs { BrowserTab, css, open_tab }
-import ../helpers { choose, cloth_in, compare, open_with }
+import ../helpers { at_swatches, choose, cloth_in, compare, heading, open_with, point_at }
 import ../rules/helpers as rule_helpers { order }
 import ../rules/pattern { Pattern }
 import ../rules/samples { samples }
@@ -14,13 +14,6 @@ const more = "Show more swatches"
 const nothing_hidden = "That is every flaw that fits your answers. If none matches, change an answer. There may also be more than one mistake."
 const some_hidden = "The switch “My cloth was fine until now” hides some swatches that fit your answers. If no swatch here matches, turn it off."
 
-fn at_swatches(direction: Str, rhythm: Str) -> BrowserTab {
-  tab = open_tab("/")
-  compare(tab, direction, rhythm)
-  expect tab.texts(css(".slider b")) == ["57", "15"] and not tab.is_checked(switch)
-  tab
-}
-
 // The causes on each swatch.
 fn swatches(tab: BrowserTab) -> List<List<Text>> {
   List.filled_by(tab.count(css(".swatches .choice")), at => {
@@ -32,6 +25,13 @@ fn swatches(tab: BrowserTab) -> List<List<Text>> {
 fn end_of_list(tab: BrowserTab) -> List<Text> {
   while tab.is_visible(more) { tab.click(more) }
   tab.texts(css(".swatches + p"))
+}
+
+test "whatever she answers, she starts at the middle of the cloth with the switch off" {
+  (direction, in_each_repeat) =
+    each(("Along the cloth", "Every 14 threads"), ("Across the cloth", "Every 14 rows"))
+  tab = at_swatches(direction, each("Just once", in_each_repeat, "More often", "I can’t tell"))
+  expect tab.texts(css(".slider b")) == ["57", "15"] and not tab.is_checked(switch)
 }
 
 test "a snapped thread two threads away is the 10th swatch, and not the 31st" {
@@ -54,16 +54,15 @@ test "a snapped thread two threads away is the 10th swatch, and not the 31st" {
   expect tab.count(css(".swatches .choice")) == 2 * 113
   expect not tab.texts(css(".cause")).any(cause => slips.has(cause))
   choose(tab, "Thread 57 has snapped, and left a gap")
-  expect tab.texts(css("#question")) == ["Join thread 57"]
+  expect heading(tab) == "Join thread 57"
 }
 
 test "turning it off keeps her place and the size, and goes back to the first twelve" {
-  (thread, row) = each(("57", "15"), ("20", "3"))
+  (thread, row) = each((57, 15), (20, 3))
   (tab, without) =
     (at_swatches("Along the cloth", "Just once"), at_swatches("Along the cloth", "Just once"))
   for either in [tab, without] {
-    either.type("Thread", thread)
-    either.type("Row", row)
+    point_at(either, thread: thread, row: row)
     either.click("Wide")
   }
 
@@ -71,7 +70,7 @@ test "turning it off keeps her place and the size, and goes back to the first tw
   tab.click(more)
   expect swatches(tab).size == 24
   tab.click(switch)
-  expect tab.texts(css(".slider b")) == [thread, row]
+  expect tab.texts(css(".slider b")) == ["{thread}", "{row}"]
   expect tab.texts(css(".trail .link")) == ["Along the cloth", "Just once"]
   expect swatches(tab).size == 12 and swatches(tab) == swatches(without)
   for number in 1..=12 {
@@ -100,7 +99,7 @@ test "across the cloth it leaves the feet and the lost ties, and is off for the 
   expect not tab.texts(css(".cause")).any(cause => slips.has(cause))
 
   tab.click(css(".swatches > :nth-child(4)"))
-  expect tab.texts(css("#question")) == ["Tie pedal 1 to frame 1"]
+  expect heading(tab) == "Tie pedal 1 to frame 1"
   tab.click("Back")
   expect tab.is_checked(switch)
   tab.click(css(".swatches > :nth-child(4)"))
@@ -196,7 +195,7 @@ test "on the widest warp it hides 7,000 slips in the repeat, and keeps a snapped
   expect end_of_list(tab) == [some_hidden] and swatches(tab).is_empty()
   tab.click("Back")
   tab.click("I can’t tell")
-  tab.type("Thread", "1995")
+  point_at(tab, thread: 1995)
   expect swatches(tab)[..3].map(causes => causes[0]) == [
     "Frame 3 hangs slack, and never rises",
     "Thread 1995 missed its heddle",

@@ -1,5 +1,5 @@
 import test_tabs { BrowserTab, css, open_tab }
-import ../helpers { choose, cloth_in, compare, corner }
+import ../helpers { choose, cloth_in, compare, corner, heading, point_at }
 
 with test_tabs
 
@@ -313,7 +313,7 @@ test "two tabs keep each other's patterns, and one doesn't change the other's se
   second = new_pattern("Mantel")
   first.click("Save and use")
   compare(first, "Along the cloth", "Just once")
-  first.type("Thread", "48")
+  point_at(first, thread: 48)
   choose(first, "Thread 48 has snapped, and left a gap")
 
   second.click("Save and use")
@@ -321,7 +321,7 @@ test "two tabs keep each other's patterns, and one doesn't change the other's se
   second.click("Change Faja")
   second.click("Remove stripe 2")
   second.click("Save and use")
-  expect first.texts(css("#question")) == ["Join thread 48"]
+  expect heading(first) == "Join thread 48"
 }
 
 // The name and the sizes on each card of her own.

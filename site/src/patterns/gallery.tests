@@ -1,5 +1,5 @@
 import test_tabs { css, open_tab }
-import ../helpers { choose, cloth_in, compare, corner, open_with }
+import ../helpers { choose, cloth_in, compare, corner, heading, open_with, point_at }
 import ../rules/helpers as rule_helpers { twill }
 
 with test_tabs
@@ -26,16 +26,16 @@ test "a look at the patterns keeps the search, but a change of pattern ends it a
   tab = open_tab("/")
   tab.click("Practice on a hidden mistake")
   compare(tab, "Along the cloth", "Just once")
-  tab.type("Thread", "113")
+  point_at(tab, thread: 113)
   choose(tab, "Thread 113 has snapped, and left a gap")
   tab.click("Patterns")
   tab.click("Find a flaw")
-  expect tab.texts(css("#question")) == ["Join thread 113"]
+  expect heading(tab) == "Join thread 113"
 
   // This pattern has no thread 113.
   tab.click("Patterns")
   tab.click("Use Manta rayada")
-  expect tab.texts(css("#question")) == ["Which way does the flaw run?"]
+  expect heading(tab) == "Which way does the flaw run?"
   expect tab.is_visible("Practice on a hidden mistake")
 }
 
@@ -47,13 +47,13 @@ test "in plain weave, the loom tells a slack frame from a loose tie" {
   expect tab.texts(css(".choice strong")) == ["Just once", "Every 4 threads", "More often"]
   tab.click("Every 4 threads")
   choose(tab, "Frame 1 hangs slack, and never rises")
-  expect tab.texts(css("#question")) == ["Which frames is pedal 1 tied to?"]
+  expect heading(tab) == "Which frames is pedal 1 tied to?"
   tab.click("It is tied to frames 1 and 3")
-  expect tab.texts(css("#question")) == ["Hang frame 1 again"]
+  expect heading(tab) == "Hang frame 1 again"
   expect tab.count(css(".before .slack")) == 1 and tab.count(css(".after .slack")) == 0
   tab.click("Back")
   tab.click("It is tied to frame 3")
-  expect tab.texts(css("#question")) == ["Tie pedal 1 to frame 1"]
+  expect heading(tab) == "Tie pedal 1 to frame 1"
 }
 
 test "her own card has its delete button on a line with Change, in both languages" {

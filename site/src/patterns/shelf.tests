@@ -1,6 +1,6 @@
 import json
 import test_tabs { BrowserTab, css, open_tab }
-import ../helpers { choose, cloth_in, compare, corner, open_with }
+import ../helpers { choose, cloth_in, compare, corner, heading, open_with }
 import ../rules/helpers as rule_helpers { sarga, twill }
 import ../rules/samples { samples }
 
@@ -163,7 +163,7 @@ test "a pattern that was saved earlier raises its frames, until she says that it
   expect causes_with_the_slack_frame(tab) == [slack_frame, "Pedal 2 has an extra tie, to frame 1"]
   choose(tab, slack_frame)
   tab.click("It is tied to frames 1, 2, and 4")
-  expect tab.texts(css("#question")) == ["Untie pedal 2 from frame 1"]
+  expect heading(tab) == "Untie pedal 2 from frame 1"
 
   // Now the arrow on the cord to frame 2, at y = 74, points down.
   expect tab.count(css(".after .marked .way[d=\"M219 88l-4 -8h8z\"]")) == 1

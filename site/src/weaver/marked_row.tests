@@ -1,6 +1,6 @@
 // The test weaver at the real page, with one bad row that looks like a misstep.
 import test_tabs { BrowserTab, css, open_tab }
-import ../helpers { choose, compare, open_with, point_at }
+import ../helpers { at_swatches, choose, heading, point_at }
 import ../pictures/patch { Patch }
 import ../rules/helpers as rule_helpers { order, sarga }
 import ../rules/loom { Stumble }
@@ -18,18 +18,10 @@ fn pairs(kind: Kind) -> Pattern {
   Pattern { ..sarga(), name: "Pairs", warp: List.filled(48, Yarn.white), kind }
 }
 
-fn heading(tab: BrowserTab) -> Text { tab.texts(css("#question")).join("") }
-
-fn after_taking(cause: Str, pattern: Pattern) -> BrowserTab {
-  tab = open_with(pattern)
-  compare(tab, "Across the cloth", "Just once")
-  point_at(tab, 24, 13)
-  choose(tab, cause)
-  tab
-}
-
 test "a tie that has just come off is told from a misstep by the pedal's cords" {
-  tab = after_taking(pedal_left_out, pairs(:pulling))
+  tab = at_swatches("Across the cloth", "Just once", pattern: pairs(:pulling))
+  point_at(tab, thread: 24, row: 13)
+  choose(tab, pedal_left_out)
   expect tab.texts(css(".lead, #question, .sights :is(strong, small)")) == [
     "A tie that has just come off, or a frame that has just gone slack, can weave a row like that too. Check before you weave it again.",
     "Which frames is pedal 1 tied to?",
@@ -52,7 +44,9 @@ test "on a raising loom, a frame that has just gone slack is told from both" {
     (Mistake.stumble(Stumble { row: 12, misstep: :pressed(:one(1)) }), weave_again),
   )
   pattern = pairs(:raising)
-  tab = after_taking(pedal_left_out, pattern)
+  tab = at_swatches("Across the cloth", "Just once", pattern: pattern)
+  point_at(tab, thread: 24, row: 13)
+  choose(tab, pedal_left_out)
   _ = go_to_the_fix(tab, Hers(pattern, truth, start: 12, rows: 13), Patch.whole(pattern), :english)
   expect heading(tab) == fix
 }
@@ -61,20 +55,22 @@ test "she's asked too if she couldn't tell how it repeats, and for a skipped ste
   (rhythm, cause) =
     each(("I can’t tell", pedal_left_out), ("Just once", "A step was skipped at row 13"))
   pattern = Pattern { ..pairs(:pulling), steps: order("1+2 2 3+4 1+4") }
-  tab = open_with(pattern)
-  compare(tab, "Across the cloth", rhythm)
-  point_at(tab, 24, 13)
+  tab = at_swatches("Across the cloth", rhythm, pattern: pattern)
+  point_at(tab, thread: 24, row: 13)
   while not tab.texts(css(".cause")).has(cause) { tab.click("Show more swatches") }
   choose(tab, cause)
   expect heading(tab) == "Which frames is pedal 1 tied to?"
 }
 
 test "a row that neither would weave goes straight to its fix" {
-  other_pair = "Row 13 was woven with pedals 3 and 4, not pedals 1 and 2"
-  expect heading(after_taking(other_pair, pairs(:pulling))) == weave_again
+  tab = at_swatches("Across the cloth", "Just once", pattern: pairs(:pulling))
+  point_at(tab, thread: 24, row: 13)
+  choose(tab, "Row 13 was woven with pedals 3 and 4, not pedals 1 and 2")
+  expect heading(tab) == weave_again
+}
 
-  tab = open_tab("/", browser: "another")
-  compare(tab, "Across the cloth", "Just once")
+test "so does one in a sample" {
+  tab = at_swatches("Across the cloth", "Just once")
   choose(tab, "Row 15 was woven with pedal 2, not 1")
   expect heading(tab) == weave_again
 }

@@ -1,6 +1,6 @@
 // The test weaver at the real page, with a flaw that began after some rows of good cloth.
 import test_tabs { BrowserTab, css, open_tab }
-import ../helpers { choose, compare, open_with, point_at }
+import ../helpers { at_swatches, choose, compare, heading, open_with, point_at }
 import ../pictures/framing { Zoom, changes, patch_for }
 import ../rules/catalog { Catalog }
 import ../rules/helpers as rule_helpers { blocks, drawn_pattern, in_blocks }
@@ -15,11 +15,11 @@ with test_tabs
 
 // She points, takes the swatch with this cause, and goes on to a fix, whose title this gives.
 fn fix_from(tab: BrowserTab, hers: Hers, cause: Str, spot: Spot, zoom: Zoom = :close) -> Text {
-  point_at(tab, spot.thread + 1, spot.row + 1)
+  point_at(tab, thread: spot.thread + 1, row: spot.row + 1)
   if zoom == :wide { tab.click("Wide") }
   choose(tab, cause)
   _ = go_to_the_fix(tab, hers, zoom.around(spot, hers.pattern), :english)
-  tab.texts(css("#question"))[0]
+  heading(tab)
 }
 
 test "in Blocks, good cloth before the flaw doesn't clear a slack frame or a lost tie" {
@@ -29,8 +29,7 @@ test "in Blocks, good cloth before the flaw doesn't clear a slack frame or a los
     (:slack_frame(3), 1, "Hang frame 4 again"),
     (:loose_tie(3, 3), 49, "Tie pedal 4 to frame 4"),
   )
-  tab = open_with(blocks())
-  compare(tab, "Along the cloth", "More often")
+  tab = at_swatches("Along the cloth", "More often", pattern: blocks())
   if each(false, true) { tab.click("My cloth was fine until now") }
   hers = Hers(blocks(), truth, start: first_row - 1, rows: 72)
   swatch = "Frame 4 hangs slack, and never rises"
@@ -45,15 +44,13 @@ test "a habit that began at row 15 is told from one misstep there" {
     (habit, "Press pedal 1 at step 1"),
     (:stumble(Stumble { row: 14, misstep: :pressed(:one(1)) }), "Weave again from the marked row"),
   )
-  tab = open_tab("/")
-  compare(tab, "Across the cloth", "I can’t tell")
+  tab = at_swatches("Across the cloth", "I can’t tell")
   hers = Hers(samples[0], truth, start: 14, rows: 56)
   expect fix_from(tab, hers, "Step 1 is always woven with pedal 2, not 1", at_row_15) == fix
 }
 
 test "it's found from the misstep's wide swatch too, which takes in the good round before it" {
-  tab = open_tab("/")
-  compare(tab, "Across the cloth", "I can’t tell")
+  tab = at_swatches("Across the cloth", "I can’t tell")
   hers = Hers(samples[0], habit, start: 14, rows: 56)
   expect fix_from(tab, hers, "Row 15 was woven with pedal 2, not 1", at_row_15, zoom: :wide)
     == "Press pedal 1 at step 1"
@@ -71,7 +68,7 @@ test "whatever row her flaw began in, any swatch that's like her cloth leads to 
   spot = Spot { thread: pattern.width() / 2, row: pattern.length() * 3 / 4 }
   tab = open_with(pattern)
   compare(tab, "{if direction == :along { "Along" } else { "Across" }} the cloth", "I can’t tell")
-  point_at(tab, spot.thread + 1, spot.row + 1)
+  point_at(tab, thread: spot.thread + 1, row: spot.row + 1)
 
   truths =
     fitting(Catalog(pattern), Symptom { direction, rhythm: none }).filter(can_go_on_from_any_row)

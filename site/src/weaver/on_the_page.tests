@@ -1,6 +1,6 @@
 // The test weaver at the real page, from her two answers to the mended loom, in both languages.
 import test_tabs { BrowserTab, css }
-import ../helpers { cloth_in, compare, open_with }
+import ../helpers { cloth_in, compare, heading, open_with, point_at }
 import ../pictures/framing { Zoom, patch_for }
 import ../pictures/patch { Patch }
 import ../rules/catalog { Catalog }
@@ -36,8 +36,6 @@ table Answer       | english: Str         | spanish: Str {
   cannot_tell      | "I can’t tell"       | "No lo sé"
   wide             | "Wide"               | "De lejos"
   back             | "Back"               | "Atrás"
-  thread           | "Thread"             | "Hilo"
-  row              | "Row"                | "Pasada"
   more             | "Show more swatches" | "Ver más muestras"
 }
 
@@ -142,8 +140,7 @@ test "she finds and mends a mistake of every kind, by what the page shows and sa
 
   tab = opened_with(pattern, language)
   compare(tab, direction.label(language), rhythm.label(language))
-  tab.type(Answer.thread.label(language), "{thread + 1}")
-  tab.type(Answer.row.label(language), "15")
+  point_at(tab, thread: thread + 1, row: 15)
   swatch = swatch_naming(tab, truth, pattern, language)
   expect cloth_in(tab, swatch) == close_up(flawed, thread)
   tab.click(css(swatch))
@@ -151,7 +148,7 @@ test "she finds and mends a mistake of every kind, by what the page shows and sa
 
   var weaver = Weaver.at(flawed, pattern, language)
   expect weaver.follow(tab.texts(css(".instructions li")), rows_with_arrows(tab)) == intended
-  expect weaver.has_done(tab.texts(css("#question"))[0], flawed, rows_with_arrows(tab))
+  expect weaver.has_done(heading(tab), flawed, rows_with_arrows(tab))
   expect tab.count(css(".mending .alert")) == 0
   expect cloth_in(tab, ".before") == close_up(flawed, thread)
   expect cloth_in(tab, ".after") == close_up(intended, thread)
@@ -257,8 +254,7 @@ test "whichever swatch she takes that's like her cloth, the fix that she ends wi
   tab = opened_with(Pattern { ..pattern, name: "Hers" }, language)
   answer: Answer = if direction == :along { :along } else { :across }
   compare(tab, answer.label(language), Answer.cannot_tell.label(language))
-  tab.type(Answer.thread.label(language), "{spot.thread + 1}")
-  tab.type(Answer.row.label(language), "{spot.row + 1}")
+  point_at(tab, thread: spot.thread + 1, row: spot.row + 1)
   if zoom == :wide { tab.click(Answer.wide.label(language)) }
 
   truths = fitting(Catalog(pattern), Symptom { direction, rhythm: none })

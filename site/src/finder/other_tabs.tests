@@ -1,7 +1,7 @@
 // Which pattern a search uses, when another tab has changed what's saved.
 import random
 import test_tabs { BrowserTab, css, open_tab }
-import ../helpers { choose, cloth_in, compare, open_with }
+import ../helpers { choose, cloth_in, compare, open_with, point_at }
 import ../rules/helpers as rule_helpers { twill }
 import ../rules/pattern { Pattern }
 import ../rules/yarn { Yarn }
@@ -69,7 +69,7 @@ test "a tab keeps its pattern when another is put on the loom, until its own is 
 test "a waiting tab forgets a place that the new pattern hasn't got, even if it's out of sight" {
   first = open_twill()
   compare(first, "Along the cloth", "Just once")
-  first.type("Thread", "48")
+  point_at(first, thread: 48)
   first.click("Along the cloth")
   first.hide()
 
