@@ -78,6 +78,26 @@ pub fn point_at(tab: BrowserTab, thread: Int? = none, row: Int? = none) {
   }
 }
 
+// The selector of a swatch's card. The first is number 1.
+pub fn card(number: Int) -> Text { ".swatches > :nth-child({number})" }
+
+pub fn causes_on(tab: BrowserTab, swatch: Str) -> List<Text> { tab.texts(css("{swatch} .cause")) }
+
+// The causes on each of the cards that are shown.
+pub fn swatches(tab: BrowserTab) -> List<List<Text>> {
+  List.filled_by(tab.count(css(".swatches .choice")), at => causes_on(tab, card(at + 1)))
+}
+
+// The selector of the card that lists this cause, among those that are shown.
+pub fn card_with(tab: BrowserTab, cause: Str) -> Text {
+  at = swatches(tab).find_where(causes => causes.has(cause)) else panic("no swatch has {cause}")
+  card(at + 1)
+}
+
+pub fn show_every_swatch(tab: BrowserTab) {
+  while tab.is_visible("Show more swatches") { tab.click("Show more swatches") }
+}
+
 // Chooses the swatch that lists this cause.
 pub fn choose(tab: BrowserTab, cause: Str) { tab.click(css(".cause", text: cause)) }
 

@@ -1,5 +1,5 @@
 import test_tabs { css }
-import ../helpers { at_swatches, choose, cloth_in, compare, open_with, point_at }
+import ../helpers { at_swatches, card, choose, cloth_in, compare, open_with, point_at }
 import ../rules/helpers as rule_helpers { order, twill, with_selvedges }
 import ../rules/pattern { Pattern }
 import ../rules/yarn { Yarn }
@@ -38,7 +38,7 @@ test "whichever swatch she chooses where the pages meet, the large picture has a
 
   tab.click("Show more swatches")
   for number in 1..=24 {
-    tab.click(css(".swatches > :nth-child({number})"))
+    tab.click(css(card(number)))
     expect not sound_pages.has(cloth_in(tab, "#cloth"))
     tab.click("Back")
   }

@@ -1,18 +1,17 @@
 import test_tabs { BrowserTab, css, open_tab }
-import ../helpers { at_swatches, cloth_in, compare, corner, point_at }
+import ../helpers {
+  at_swatches, card, card_with, causes_on, cloth_in, compare, corner, point_at, show_every_swatch,
+  swatches,
+}
 import ../rules/helpers as rule_helpers { with_selvedges }
 
 with test_tabs
-
-fn causes(tab: BrowserTab, swatch: Int) -> List<Text> {
-  tab.texts(css(".swatches > :nth-child({swatch}) .cause"))
-}
 
 test "the swatches start at the thread that she points at, with lookalikes on one card" {
   tab = at_swatches("Along the cloth", "Just once")
   point_at(tab, thread: 3)
   expect tab.texts(css(".whereabouts")) == ["Count 3 threads in from the left edge."]
-  expect List.filled_by(7, at => causes(tab, at + 1)) == [
+  expect swatches(tab)[..7] == [
     ["Threads 2 and 3 are crossed", "Threads 2 and 3 are on each other’s frames"],
     ["Threads 3 and 4 are crossed", "Threads 3 and 4 are on each other’s frames"],
     ["Thread 3 is on frame 1, not 3"],
@@ -29,10 +28,9 @@ test "a swatch shows the cloth that its mistake weaves" {
   expect corner(cloth_in(tab, ".reference"), 6, 3) == ["..rr..", ".rr..r", "rr..rr"]
 
   // These are threads 2 and 3 crossed, and thread 3 on frame 1.
-  expect corner(cloth_in(tab, ".swatches > :nth-child(1)"), 6, 3) == [".r.r..", ".rr..r", "r.r.rr"]
-  expect corner(cloth_in(tab, ".swatches > :nth-child(3)"), 6, 3) == ["...r..", ".r...r", "rrr.rr"]
-  expect tab.attribute(css(".swatches > :nth-child(3) .arrows"), "d")
-    == "M25 -1l-4 -7h8zM25 161l-4 7h8z"
+  expect corner(cloth_in(tab, card(1)), 6, 3) == [".r.r..", ".rr..r", "r.r.rr"]
+  expect corner(cloth_in(tab, card(3)), 6, 3) == ["...r..", ".r...r", "rrr.rr"]
+  expect tab.attribute(css("{card(3)} .arrows"), "d") == "M25 -1l-4 -7h8zM25 161l-4 7h8z"
 }
 
 test "a tap on the cloth points at the crossing under it" {
@@ -42,7 +40,7 @@ test "a tap on the cloth points at the crossing under it" {
   tab.pointer_up()
   expect tab.texts(css(".slider b")) == ["21", "26"]
   expect tab.texts(css(".whereabouts")) == ["This is step 12 of 14, on pedal 4."]
-  expect causes(tab, 1)[0] == "Row 26 was woven with pedal 1, not 4"
+  expect causes_on(tab, card(1))[0] == "Row 26 was woven with pedal 1, not 4"
 }
 
 test "the buttons move the pointer by one, and stop at the edge" {
@@ -66,7 +64,7 @@ test "she can ask for more swatches until there are none left" {
 
 test "the swatches can be widened, and their flaws lit up" {
   tab = at_swatches("Along the cloth", "Just once")
-  first = ".swatches > :first-child"
+  first = card(1)
   expect cloth_in(tab, first)[0].size == 17
   tab.click("Wide")
   expect cloth_in(tab, first)[0].size == 45 and cloth_in(tab, ".reference")[0].size == 45
@@ -85,15 +83,14 @@ test "the marker and a swatch's arrows are on the row that she points at" {
   expect tab.attribute(css(".marker path"), "d") == "M0 250h1130v10H0z"
   expect tab.attribute(css(".marker circle"), "cx") == "205"
   expect tab.attribute(css(".marker circle"), "cy") == "255"
-  expect tab.attribute(css(".swatches > :first-child .arrows"), "d")
-    == "M-1 135l-7 -4v8zM171 135l7 -4v8z"
+  expect tab.attribute(css("{card(1)} .arrows"), "d") == "M-1 135l-7 -4v8zM171 135l7 -4v8z"
 }
 
 test "only the swatch of a snapped thread has a gap" {
   tab = at_swatches("Along the cloth", "Just once")
   point_at(tab, thread: 3)
-  expect tab.attribute(css(".swatches > :nth-child(6) .gaps"), "d") == ""
-  expect tab.attribute(css(".swatches > :nth-child(7) .gaps"), "d") == "M25 0v160"
+  expect tab.attribute(css("{card(6)} .gaps"), "d") == ""
+  expect tab.attribute(css("{card(7)} .gaps"), "d") == "M25 0v160"
 }
 
 test "a tie's flaw on the thread that she points at is among the first, with arrows on that thread" {
@@ -101,9 +98,7 @@ test "a tie's flaw on the thread that she points at is among the first, with arr
   point_at(tab, thread: 1, row: 17)
   cause = "Pedal 5 has lost its tie to frame 5"
   if not tab.texts(css(".cause")).has(cause) { tab.click("Show more swatches") }
-  at = List.filled_by(24, at => causes(tab, at + 1)).find_where(listed => listed.has(cause))
-  expect at is not none
-  expect tab.attribute(css(".swatches > :nth-child({(at else 0) + 1}) .arrows"), "d")
+  expect tab.attribute(css("{card_with(tab, cause)} .arrows"), "d")
     == "M5 -1l-4 -7h8zM5 161l-4 7h8z"
 }
 
@@ -112,7 +107,7 @@ test "in plain weave an extra tie floats threads along the cloth, and is found t
   tab.click("Patterns")
   tab.click("Use Manta rayada")
   compare(tab, "Along the cloth", "Every 4 threads")
-  while tab.is_visible("Show more swatches") { tab.click("Show more swatches") }
+  show_every_swatch(tab)
   expect tab.texts(css(".cause")).has("Pedal 1 has an extra tie, to frame 2")
 }
 

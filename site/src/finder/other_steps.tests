@@ -1,6 +1,6 @@
 // The warning that a misstep at another step gives the same swatch.
 import test_tabs { BrowserTab, css, open_tab }
-import ../helpers { at_swatches, choose, compare, heading, open_with, point_at }
+import ../helpers { at_swatches, card, causes_on, choose, compare, heading, open_with, point_at }
 import ../pictures/framing { patch_for }
 import ../pictures/patch { Patch }
 import ../rules/catalog { Catalog }
@@ -100,8 +100,8 @@ test "the fix names just the other steps at which a misstep gives her swatch" {
   tab = at_swatches("Across the cloth", "Just once", pattern: pattern)
   point_at(tab, thread: spot.thread + 1, row: spot.row + 1)
   for number in 1..=min(4, tab.count(css(".swatches .choice"))) {
-    swatch = ".swatches > :nth-child({number})"
-    truth = mistake_in(tab.texts(css("{swatch} .cause"))[0], pattern, :english)
+    swatch = card(number)
+    truth = mistake_in(causes_on(tab, swatch)[0], pattern, :english)
     (hers, patch) = (Hers(pattern, truth), patch_for(truth, pattern, spot, :close))
     tab.click(css(swatch))
     _ = go_to_the_fix(tab, hers, patch, :english)

@@ -1,5 +1,5 @@
 import test_tabs { BrowserTab, css, open_tab, role }
-import ../helpers { choose, cloth_in, compare, open_with }
+import ../helpers { card, choose, cloth_in, compare, open_with }
 import ../rules/helpers as rule_helpers { sarga }
 
 with test_tabs
@@ -43,7 +43,7 @@ fn solve(tab: BrowserTab) {
   flawed = cloth_in(tab, ".reference")
   for number in 1..=60 {
     if number > tab.count(css(".swatches .choice")) { tab.click("Show more swatches") }
-    swatch = ".swatches > :nth-child({number})"
+    swatch = card(number)
     if cloth_in(tab, swatch) == flawed and try_swatch(tab, swatch) { return }
   }
 }

@@ -1,7 +1,10 @@
 // The switch "My cloth was fine until now". The page opens on Ojo de pájaro, at thread 57 and
 // row 15.
 import test_tabs { BrowserTab, css, open_tab }
-import ../helpers { at_swatches, choose, cloth_in, compare, heading, open_with, point_at }
+import ../helpers {
+  at_swatches, card, choose, cloth_in, compare, heading, open_with, point_at, show_every_swatch,
+  swatches,
+}
 import ../rules/helpers as rule_helpers { order }
 import ../rules/pattern { Pattern }
 import ../rules/samples { samples }
@@ -14,16 +17,9 @@ const more = "Show more swatches"
 const nothing_hidden = "That is every flaw that fits your answers. If none matches, change an answer. There may also be more than one mistake."
 const some_hidden = "The switch “My cloth was fine until now” hides some swatches that fit your answers. If no swatch here matches, turn it off."
 
-// The causes on each swatch.
-fn swatches(tab: BrowserTab) -> List<List<Text>> {
-  List.filled_by(tab.count(css(".swatches .choice")), at => {
-    tab.texts(css(".swatches > :nth-child({at + 1}) .cause"))
-  })
-}
-
 // Asks for every swatch, and reads the words after the last.
 fn end_of_list(tab: BrowserTab) -> List<Text> {
-  while tab.is_visible(more) { tab.click(more) }
+  show_every_swatch(tab)
   tab.texts(css(".swatches + p"))
 }
 
@@ -74,7 +70,7 @@ test "turning it off keeps her place and the size, and goes back to the first tw
   expect tab.texts(css(".trail .link")) == ["Along the cloth", "Just once"]
   expect swatches(tab).size == 12 and swatches(tab) == swatches(without)
   for number in 1..=12 {
-    swatch = ".swatches > :nth-child({number})"
+    swatch = card(number)
     expect cloth_in(tab, swatch)[0].size == 45
       and cloth_in(tab, swatch) == cloth_in(without, swatch)
   }
@@ -98,11 +94,11 @@ test "across the cloth it leaves the feet and the lost ties, and is off for the 
   expect end_of_list(tab) == [some_hidden]
   expect not tab.texts(css(".cause")).any(cause => slips.has(cause))
 
-  tab.click(css(".swatches > :nth-child(4)"))
+  tab.click(css(card(4)))
   expect heading(tab) == "Tie pedal 1 to frame 1"
   tab.click("Back")
   expect tab.is_checked(switch)
-  tab.click(css(".swatches > :nth-child(4)"))
+  tab.click(css(card(4)))
   tab.click("Look for another flaw")
   compare(tab, "Across the cloth", "I can’t tell")
   expect not tab.is_checked(switch)

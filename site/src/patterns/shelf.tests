@@ -1,6 +1,6 @@
 import json
 import test_tabs { BrowserTab, css, open_tab }
-import ../helpers { choose, cloth_in, compare, corner, heading, open_with }
+import ../helpers { card_with, causes_on, choose, cloth_in, compare, corner, heading, open_with }
 import ../rules/helpers as rule_helpers { sarga, twill }
 import ../rules/samples { samples }
 
@@ -137,12 +137,6 @@ const old_manta: Str = embed "old_manta.json"
 
 const slack_frame = "Frame 1 hangs slack, and never rises"
 
-fn causes_with_the_slack_frame(tab: BrowserTab) -> List<Text> {
-  compare(tab, "Along the cloth", "Every 4 threads")
-  swatches = List.filled_by(12, at => tab.texts(css(".swatches > :nth-child({at + 1}) .cause")))
-  swatches.first_where(causes => causes.has(slack_frame)) else []
-}
-
 test "a pattern that was saved earlier raises its frames, until she says that it pulls them down" {
   expect read_saved(old_manta)?.own == [Pattern { ..samples[1], name: "My Manta rayada" }]
   tab = open_tab("/")
@@ -150,7 +144,9 @@ test "a pattern that was saved earlier raises its frames, until she says that it
   tab.reload()
   expect tab.texts(css(".cloth :is(h2, .kind)"))
     == ["My Manta rayada, as it should weave", "Pedals raise frames"]
-  expect causes_with_the_slack_frame(tab) == [slack_frame, "Pedal 1 has lost its tie to frame 1"]
+  compare(tab, "Along the cloth", "Every 4 threads")
+  expect causes_on(tab, card_with(tab, slack_frame))
+    == [slack_frame, "Pedal 1 has lost its tie to frame 1"]
   choose(tab, slack_frame)
 
   // The arrow on the cord to frame 3, which is drawn at y = 52, points up.
@@ -160,7 +156,9 @@ test "a pattern that was saved earlier raises its frames, until she says that it
   tab.click("Change My Manta rayada")
   tab.type("Do your pedals raise frames, or pull them down?", "pulling")
   tab.click("Save and use")
-  expect causes_with_the_slack_frame(tab) == [slack_frame, "Pedal 2 has an extra tie, to frame 1"]
+  compare(tab, "Along the cloth", "Every 4 threads")
+  expect causes_on(tab, card_with(tab, slack_frame))
+    == [slack_frame, "Pedal 2 has an extra tie, to frame 1"]
   choose(tab, slack_frame)
   tab.click("It is tied to frames 1, 2, and 4")
   expect heading(tab) == "Untie pedal 2 from frame 1"

@@ -1,6 +1,6 @@
 // The test weaver at the real page, with a flaw that began after some rows of good cloth.
 import test_tabs { BrowserTab, css, open_tab }
-import ../helpers { at_swatches, choose, compare, heading, open_with, point_at }
+import ../helpers { at_swatches, card, causes_on, choose, compare, heading, open_with, point_at }
 import ../pictures/framing { Zoom, changes, patch_for }
 import ../rules/catalog { Catalog }
 import ../rules/helpers as rule_helpers { blocks, drawn_pattern, in_blocks }
@@ -73,8 +73,8 @@ test "whatever row her flaw began in, any swatch that's like her cloth leads to 
   truths =
     fitting(Catalog(pattern), Symptom { direction, rhythm: none }).filter(can_go_on_from_any_row)
   for number in 1..=12 {
-    swatch = ".swatches > :nth-child({number})"
-    named = mistake_in(tab.texts(css("{swatch} .cause"))[0], pattern, :english)
+    swatch = card(number)
+    named = mistake_in(causes_on(tab, swatch)[0], pattern, :english)
     patch = patch_for(named, pattern, spot, :close)
     shown = Hers(pattern, named).cloth_at(patch)
     flaw = changes(named, pattern, patch).min_by(change => change.row) else continue

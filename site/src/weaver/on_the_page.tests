@@ -1,6 +1,6 @@
 // The test weaver at the real page, from her two answers to the mended loom, in both languages.
 import test_tabs { BrowserTab, css }
-import ../helpers { cloth_in, compare, heading, open_with, point_at }
+import ../helpers { card, causes_on, cloth_in, compare, heading, open_with, point_at }
 import ../pictures/framing { Zoom, patch_for }
 import ../pictures/patch { Patch }
 import ../rules/catalog { Catalog }
@@ -77,9 +77,9 @@ fn close_up(loom: Loom, thread: Int) -> List<Text> {
 
 fn swatch_naming(tab: BrowserTab, truth: Mistake, pattern: Pattern, language: Language) -> Text {
   for number in 1..=200 {
-    swatch = ".swatches > :nth-child({number})"
+    swatch = card(number)
     if tab.count(css(swatch)) == 0 { tab.click(Answer.more.label(language)) }
-    causes = tab.texts(css("{swatch} .cause"))
+    causes = causes_on(tab, swatch)
     if causes.any(cause => mistake_in(cause, pattern, language) == truth) { return swatch }
   }
 
@@ -260,8 +260,8 @@ test "whichever swatch she takes that's like her cloth, the fix that she ends wi
   truths = fitting(Catalog(pattern), Symptom { direction, rhythm: none })
   weavers = truths.map(truth => Hers(pattern, truth))
   for number in 1..=12 {
-    swatch = ".swatches > :nth-child({number})"
-    named = mistake_in(tab.texts(css("{swatch} .cause"))[0], pattern, language)
+    swatch = card(number)
+    named = mistake_in(causes_on(tab, swatch)[0], pattern, language)
     patch = patch_for(named, pattern, spot, zoom)
     shown = Hers(pattern, named).cloth_at(patch)
     for hers in weavers.filter(hers => hers.cloth_at(patch) == shown) {

@@ -1,6 +1,8 @@
 // The search on a loom whose pedals pull frames down, and are pressed two at once.
 import test_tabs { BrowserTab, css, open_tab }
-import ../helpers { at_swatches, choose, cloth_in, corner, heading }
+import ../helpers {
+  at_swatches, card_with, causes_on, choose, cloth_in, corner, heading, show_every_swatch,
+}
 import ../rules/helpers as rule_helpers { order, sarga }
 import ../rules/pattern { Pattern, ties_of }
 
@@ -8,25 +10,10 @@ with test_tabs
 
 const kind_question = "Do your pedals raise frames, or pull them down?"
 
-fn with_every_swatch(pattern: Pattern, direction: Str, rhythm: Str) -> BrowserTab {
-  tab = at_swatches(direction, rhythm, pattern: pattern)
-  while tab.is_visible("Show more swatches") { tab.click("Show more swatches") }
-  tab
-}
-
-// The causes under the swatch that has this one, and the first threads of its first rows.
-fn swatch_with(tab: BrowserTab, cause: Str) -> (List<Text>, List<Text>) {
-  for number in 1..=tab.count(css(".swatches .choice")) {
-    swatch = ".swatches > :nth-child({number})"
-    causes = tab.texts(css("{swatch} .cause"))
-
-    // A close-up of the middle starts at thread 17, row 7, and each of these starts a repeat.
-    if causes.has(cause) {
-      return (causes, corner(cloth_in(tab, swatch)[..14], 4, 4).reversed())
-    }
-  }
-
-  panic("no swatch has {cause}")
+// The first threads of a swatch's first rows. A close-up of the middle starts at thread 17, row 7,
+// and thread 17 and row 9 each start a repeat.
+fn one_repeat(tab: BrowserTab, swatch: Str) -> List<Text> {
+  corner(cloth_in(tab, swatch)[..14], 4, 4).reversed()
 }
 
 // Takes the swatch, and at each second look the picture that has her cause under it.
@@ -73,16 +60,21 @@ const slack_frame = "Frame 1 hangs slack, and never rises"
 const extra_tie = "Pedal 3 has an extra tie, to frame 1"
 
 test "a lost tie leaves its threads on top, and has a swatch to itself" {
-  tab = with_every_swatch(sarga(), "Along the cloth", "Every 4 threads")
-  expect swatch_with(tab, lost_tie) == ([lost_tie], ["w.ww", "w..w", "ww..", "www."])
+  tab = at_swatches("Along the cloth", "Every 4 threads", pattern: sarga())
+  show_every_swatch(tab)
+  swatch = card_with(tab, lost_tie)
+  expect causes_on(tab, swatch) == [lost_tie]
+  expect one_repeat(tab, swatch) == ["w.ww", "w..w", "ww..", "www."]
   go_on_with(tab, lost_tie)
   expect heading(tab) == "Tie pedal 1 to frame 1"
 }
 
 test "a slack frame looks like an extra tie, and on a raising loom like a lost one" {
-  tab = with_every_swatch(sarga(), "Along the cloth", "Every 4 threads")
-  expect swatch_with(tab, slack_frame)
-    == ([slack_frame, extra_tie], ["..ww", "...w", ".w..", ".ww."])
+  tab = at_swatches("Along the cloth", "Every 4 threads", pattern: sarga())
+  show_every_swatch(tab)
+  swatch = card_with(tab, slack_frame)
+  expect causes_on(tab, swatch) == [slack_frame, extra_tie]
+  expect one_repeat(tab, swatch) == ["..ww", "...w", ".w..", ".ww."]
   go_on_with(tab, slack_frame)
   expect heading(tab) == "Which frames is pedal 3 tied to?"
   tab.click("It is tied to frame 3")
@@ -91,20 +83,24 @@ test "a slack frame looks like an extra tie, and on a raising loom like a lost o
   tab.click("It is tied to frames 1 and 3")
   expect heading(tab) == "Untie pedal 3 from frame 1"
 
-  raising =
-    with_every_swatch(Pattern { ..sarga(), kind: :raising }, "Along the cloth", "Every 4 threads")
-  expect swatch_with(raising, slack_frame).0 == [slack_frame, lost_tie]
+  raising = at_swatches("Along the cloth", "Every 4 threads", pattern: Pattern {
+    ..sarga(),
+    kind: :raising,
+  })
+
+  show_every_swatch(raising)
+  expect causes_on(raising, card_with(raising, slack_frame)) == [slack_frame, lost_tie]
 }
 
 test "a pedal that's left out of a pair looks like two faults in its ties, until she checks them" {
   habit = "Step 1 is always woven with pedal 1 alone, not pedals 1 and 3"
   pattern = Pattern { ..sarga(), steps: order("1+3 2+4") }
-  tab = with_every_swatch(pattern, "Along the cloth", "Every 4 threads")
-  expect swatch_with(tab, habit)
-    == (
-      [habit, "Pedal 3 has lost its tie to frame 3", "Pedal 3 is tied to frame 1, not 3"],
-      [".www", "w.w.", ".www", "w.w."],
-    )
+  tab = at_swatches("Along the cloth", "Every 4 threads", pattern: pattern)
+  show_every_swatch(tab)
+  swatch = card_with(tab, habit)
+  expect causes_on(tab, swatch)
+    == [habit, "Pedal 3 has lost its tie to frame 3", "Pedal 3 is tied to frame 1, not 3"]
+  expect one_repeat(tab, swatch) == [".www", "w.w.", ".www", "w.w."]
   go_on_with(tab, habit)
   for (sight, fix) in [
     ("It has no cords", "Tie pedal 3 to frame 3"),
@@ -133,7 +129,8 @@ test "the check of what she presses offers pairs" {
     steps: order("1+2 3 2"),
   }
 
-  tab = with_every_swatch(pattern, "Across the cloth", "Every 3 rows")
+  tab = at_swatches("Across the cloth", "Every 3 rows", pattern: pattern)
+  show_every_swatch(tab)
   go_on_with(tab, "Step 1 is always woven with pedals 1 and 5, not pedals 1 and 2")
   expect heading(tab) == "Which pedal or pedals do you press at step 1?"
   expect tab.texts(css(".sights strong")) == ["I press pedal 1", "I press pedals 1 and 5"]
@@ -162,7 +159,8 @@ test "a lost tie that the other pedal always covers has no swatch" {
   pattern = Pattern { ..sarga(), ties: ties_of([[0, 1], [1], [2], [3]]), steps: order("1+2 3+4") }
   direction = each("Along the cloth", "Across the cloth")
   rhythm = if direction == "Along the cloth" { "I can’t tell" } else { "Every 2 rows" }
-  tab = with_every_swatch(Pattern { ..pattern, warp: pattern.warp[..8] }, direction, rhythm)
+  tab = at_swatches(direction, rhythm, pattern: Pattern { ..pattern, warp: pattern.warp[..8] })
+  show_every_swatch(tab)
   expect tab.texts(css(".cause")).filter(cause => cause.contains("has lost its tie")).sorted()
     == [lost_tie, "Pedal 3 has lost its tie to frame 3", "Pedal 4 has lost its tie to frame 4"]
 }
