@@ -1,4 +1,4 @@
-import test_tabs { BrowserTab, css, open_tab }
+import test_tabs { css }
 import ../helpers { at_swatches, choose }
 
 with test_tabs

@@ -1,4 +1,4 @@
-import test_tabs { BrowserTab, css, open_tab }
+import test_tabs { css, open_tab }
 import ../helpers {
   at_swatches, card, card_with, causes_on, cloth_in, compare, corner, point_at, show_every_swatch,
   swatches,

@@ -1,5 +1,5 @@
 import ../pictures/framing { page_at }
-import ../rules/helpers { SmallPattern, order, picture, sarga, twill }
+import ../rules/helpers { SmallPattern, order, picture, pulling_twill, twill }
 import ../rules/loom { Loom, Stumble }
 import ../rules/pattern { Frame, Pattern, ties_of }
 import ../rules/samples { samples }
@@ -24,7 +24,12 @@ test "flaws of every direction and rhythm come up" {
 }
 
 test "a lost tie that the other pedal always covers is never hidden" {
-  pattern = Pattern { ..sarga(), ties: ties_of([[0, 1], [1], [2], [3]]), steps: order("1+2 3+4") }
+  pattern = Pattern {
+    ..pulling_twill(),
+    ties: ties_of([[0, 1], [1], [2], [3]]),
+    steps: order("1+2 3+4"),
+  }
+
   catalog = Catalog(pattern)
   hidden = List.filled_by(600, seed => mistake_to_hide(catalog, Patch.whole(pattern), u64(seed)))
   expect hidden.any(mistake => mistake is :loose_tie(_, _))

@@ -106,7 +106,7 @@ test "once a check has cleared the habit, she looks back for a skipped step, and
 
 const lost_tie = "Pedal 4 has lost its tie to frame 4"
 
-fn in_blocks() -> BrowserTab {
+fn at_a_look_in_blocks() -> BrowserTab {
   tab = at_swatches("Across the cloth", "I can’t tell", pattern: blocks())
   point_at(tab, thread: 13, row: 12)
   choose(tab, lost_tie)
@@ -114,7 +114,7 @@ fn in_blocks() -> BrowserTab {
 }
 
 test "she looks again while her choice stands for several cloths, and Back undoes one look" {
-  tab = in_blocks()
+  tab = at_a_look_in_blocks()
   first_look = tab.screen()
   expect tab.has_text(css(".question"), "Look at thread 12, 13 rows after your flaw")
   pick(tab, "Frame 4 hangs slack, and never rises")
@@ -168,13 +168,13 @@ test "if such a swatch still needs a check, what she sees is offered whichever m
 }
 
 test "a double click answers only one look" {
-  tab = in_blocks()
+  tab = at_a_look_in_blocks()
   tab.double_click(css(".looks > button:nth-of-type(1)"))
   expect tab.has_text(css(".question"), "Look at thread 28, level with your flaw.")
 }
 
 test "if no picture matches, she's back at the swatches, with none marked" {
-  tab = in_blocks()
+  tab = at_a_look_in_blocks()
   expect tab.texts(css(".trail [aria-current]")) == ["Swatch"]
   pick(tab, lost_tie)
   tab.click("No picture matches")

@@ -1,15 +1,16 @@
 // The warning that a misstep at another step gives the same swatch.
-import test_tabs { BrowserTab, css, open_tab }
+import test_tabs { BrowserTab, css }
 import ../helpers { at_swatches, card, causes_on, choose, compare, heading, open_with, point_at }
 import ../pictures/framing { patch_for }
-import ../pictures/patch { Patch }
+import ../pictures/helpers as patches { cloth_at, cut_out }
+import ../pictures/patch { Patch, Span }
 import ../rules/catalog { Catalog }
-import ../rules/helpers as rule_helpers { blocks, drawn_pattern, picture }
+import ../rules/helpers as rule_helpers { blocks, drawn_pattern }
 import ../rules/loom { Loom, Stumble }
 import ../rules/pattern { Pattern }
 import ../rules/symptom { Spot }
+import ../weaver/helpers as at_the_page { Weaving, go_to_the_fix }
 import ../weaver/meanings { mistake_in }
-import ../weaver/on_the_page { Hers, go_to_the_fix }
 
 with test_tabs
 
@@ -61,14 +62,15 @@ fn numbers_in(text: Str) -> List<Int> {
 fn steps_with(shown: [Text], patch: Patch, pattern: Pattern) -> List<Int> {
   round = pattern.steps.size
   far = shown.size.ceil_div(round) * round
-  sound = cut_out(Loom.intended(pattern), patch, far + 2 * round + shown.size)
+  strip = Patch { ..patch, rows: Span { start: 0, end: far + 2 * round + shown.size } }
+  sound = cloth_at(Loom.intended(pattern), strip)
   var steps = List<Int>()
   for mistake in Catalog(pattern).mistakes {
     :stumble(stumble) = mistake else continue
     if stumble.row / round != 1 { continue }
     row = far + stumble.row
     loom = Loom { ..Loom.intended(pattern), stumble: Stumble { ..stumble, row } }
-    cloth = cut_out(loom, patch, sound.size)
+    cloth = cloth_at(loom, strip)
     if cloth[row] == sound[row] { continue }
     for start in row + 1 - shown.size..=row {
       is_elsewhere = start % round != patch.rows.start % round
@@ -79,10 +81,6 @@ fn steps_with(shown: [Text], patch: Patch, pattern: Pattern) -> List<Int> {
   }
 
   steps.sorted()
-}
-
-fn cut_out(loom: Loom, patch: Patch, rows: Int) -> List<Text> {
-  picture(loom, rows: rows).map(row => Text(row[patch.threads.start..patch.threads.end]))
 }
 
 test "the fix names just the other steps at which a misstep gives her swatch" {
@@ -102,12 +100,12 @@ test "the fix names just the other steps at which a misstep gives her swatch" {
   for number in 1..=min(4, tab.count(css(".swatches .choice"))) {
     swatch = card(number)
     truth = mistake_in(causes_on(tab, swatch)[0], pattern, :english)
-    (hers, patch) = (Hers(pattern, truth), patch_for(truth, pattern, spot, :close))
+    (hers, patch) = (Weaving(pattern, truth), patch_for(truth, pattern, spot, :close))
     tab.click(css(swatch))
     _ = go_to_the_fix(tab, hers, patch, :english)
 
     own = numbers_in(tab.texts(css(".instructions li"))[1])[0]
-    alike = steps_with(hers.cloth_at(patch).reversed(), patch, pattern)
+    alike = steps_with(cut_out(hers.cloth, patch), patch, pattern)
     expect numbers_in(warning(tab).join("")) == alike.filter(step => step != own)
     tab.click("Swatch")
   }

@@ -1,6 +1,6 @@
 import test_tabs { BrowserTab, css, open_tab, role }
 import ../helpers { card, choose, cloth_in, compare, open_with }
-import ../rules/helpers as rule_helpers { sarga }
+import ../rules/helpers as rule_helpers { pulling_twill }
 
 with test_tabs
 
@@ -50,7 +50,7 @@ fn solve(tab: BrowserTab) {
 
 test "each hidden mistake can be found by its swatch, and its fix restores the cloth" {
   set_time_limit(120s)
-  tab = if each(false, true) { open_with(sarga()) } else { open_tab("/") }
+  tab = if each(false, true) { open_with(pulling_twill()) } else { open_tab("/") }
   intended = cloth_in(tab, "#cloth")
   tab.click("Practice on a hidden mistake")
   for _ in 0..6 {

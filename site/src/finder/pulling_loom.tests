@@ -3,7 +3,7 @@ import test_tabs { BrowserTab, css, open_tab }
 import ../helpers {
   at_swatches, card_with, causes_on, choose, cloth_in, corner, heading, show_every_swatch,
 }
-import ../rules/helpers as rule_helpers { order, sarga }
+import ../rules/helpers as rule_helpers { order, pulling_twill }
 import ../rules/pattern { Pattern, ties_of }
 
 with test_tabs
@@ -26,11 +26,11 @@ fn first_rows(tab: BrowserTab, svg: Str) -> List<Text> {
   corner(cloth_in(tab, svg), 4, 4).reversed()
 }
 
-test "Sarga is entered, outlasts a reload, and weaves the other face as a raising loom" {
+test "a pulling twill is entered, outlasts a reload, and weaves the other face as a raising loom" {
   tab = open_tab("/")
   tab.click("Patterns")
   tab.click("Enter your own")
-  tab.type("Name", "Sarga")
+  tab.type("Name", "Pulling twill")
   tab.type(kind_question, "pulling")
   for (pedal, frame) in [(1, 2), (2, 3), (3, 4), (4, 1)] {
     tab.click("Pedal {pedal} pulls down frame {frame}")
@@ -44,7 +44,7 @@ test "Sarga is entered, outlasts a reload, and weaves the other face as a raisin
   }
 
   tab.click("Patterns")
-  tab.click("Change Sarga")
+  tab.click("Change Pulling twill")
   tab.type(kind_question, "raising")
   for pedal in 1..=4 {
     for frame in 1..=4 {
@@ -60,7 +60,7 @@ const slack_frame = "Frame 1 hangs slack, and never rises"
 const extra_tie = "Pedal 3 has an extra tie, to frame 1"
 
 test "a lost tie leaves its threads on top, and has a swatch to itself" {
-  tab = at_swatches("Along the cloth", "Every 4 threads", pattern: sarga())
+  tab = at_swatches("Along the cloth", "Every 4 threads", pattern: pulling_twill())
   show_every_swatch(tab)
   swatch = card_with(tab, lost_tie)
   expect causes_on(tab, swatch) == [lost_tie]
@@ -70,7 +70,7 @@ test "a lost tie leaves its threads on top, and has a swatch to itself" {
 }
 
 test "a slack frame looks like an extra tie, and on a raising loom like a lost one" {
-  tab = at_swatches("Along the cloth", "Every 4 threads", pattern: sarga())
+  tab = at_swatches("Along the cloth", "Every 4 threads", pattern: pulling_twill())
   show_every_swatch(tab)
   swatch = card_with(tab, slack_frame)
   expect causes_on(tab, swatch) == [slack_frame, extra_tie]
@@ -84,7 +84,7 @@ test "a slack frame looks like an extra tie, and on a raising loom like a lost o
   expect heading(tab) == "Untie pedal 3 from frame 1"
 
   raising = at_swatches("Along the cloth", "Every 4 threads", pattern: Pattern {
-    ..sarga(),
+    ..pulling_twill(),
     kind: :raising,
   })
 
@@ -94,7 +94,7 @@ test "a slack frame looks like an extra tie, and on a raising loom like a lost o
 
 test "a pedal that's left out of a pair looks like two faults in its ties, until she checks them" {
   habit = "Step 1 is always woven with pedal 1 alone, not pedals 1 and 3"
-  pattern = Pattern { ..sarga(), steps: order("1+3 2+4") }
+  pattern = Pattern { ..pulling_twill(), steps: order("1+3 2+4") }
   tab = at_swatches("Along the cloth", "Every 4 threads", pattern: pattern)
   show_every_swatch(tab)
   swatch = card_with(tab, habit)
@@ -123,7 +123,7 @@ test "a pedal that's left out of a pair looks like two faults in its ties, until
 test "the check of what she presses offers pairs" {
   // Pedal 5 has no cords, so it makes no difference beside pedal 1.
   pattern = Pattern {
-    ..sarga(),
+    ..pulling_twill(),
     pedals: 5,
     ties: ties_of([[0], [1, 2], [3], [0, 3]]),
     steps: order("1+2 3 2"),
@@ -140,7 +140,7 @@ test "the check of what she presses offers pairs" {
 }
 
 test "after one row with the wrong pair, she starts again with both of its pedals" {
-  tab = at_swatches("Across the cloth", "Just once", pattern: sarga())
+  tab = at_swatches("Across the cloth", "Just once", pattern: pulling_twill())
   expect tab.texts(css(".whereabouts")) == ["This is step 3 of 4, on pedals 3 and 4."]
   expect tab.texts(css(".cause")).count(cause => cause.starts_with("Row 15 was woven")) == 7
   go_on_with(tab, "Row 15 was woven with pedals 1 and 2, not pedals 3 and 4")
@@ -156,7 +156,12 @@ test "after one row with the wrong pair, she starts again with both of its pedal
 }
 
 test "a lost tie that the other pedal always covers has no swatch" {
-  pattern = Pattern { ..sarga(), ties: ties_of([[0, 1], [1], [2], [3]]), steps: order("1+2 3+4") }
+  pattern = Pattern {
+    ..pulling_twill(),
+    ties: ties_of([[0, 1], [1], [2], [3]]),
+    steps: order("1+2 3+4"),
+  }
+
   direction = each("Along the cloth", "Across the cloth")
   rhythm = if direction == "Along the cloth" { "I can’t tell" } else { "Every 2 rows" }
   tab = at_swatches(direction, rhythm, pattern: Pattern { ..pattern, warp: pattern.warp[..8] })

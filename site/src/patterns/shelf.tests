@@ -1,7 +1,7 @@
 import json
 import test_tabs { BrowserTab, css, open_tab }
 import ../helpers { card_with, causes_on, choose, cloth_in, compare, corner, heading, open_with }
-import ../rules/helpers as rule_helpers { sarga, twill }
+import ../rules/helpers as rule_helpers { pulling_twill, twill }
 import ../rules/samples { samples }
 
 with test_tabs
@@ -172,14 +172,14 @@ fn old_entry() -> Text {
 }
 
 test "old patterns and new ones are read side by side, even if another is damaged" {
-  own = [old_entry(), json.encode(sarga())] + List.filled(each(0, 1), Text("null"))
+  own = [old_entry(), json.encode(pulling_twill())] + List.filled(each(0, 1), Text("null"))
   saved = read_saved("\{\"own\":[{own.join(",")}]}") else panic("it can't be read")
-  expect saved.own == [Pattern { ..samples[1], name: "My Manta rayada" }, sarga()]
+  expect saved.own == [Pattern { ..samples[1], name: "My Manta rayada" }, pulling_twill()]
   expect read_saved(write_saved(saved))?.own == saved.own
 }
 
 test "a pair that's saved out of order, or on a pedal that the loom hasn't got, can't be read" {
-  text = json.encode(sarga())
+  text = json.encode(pulling_twill())
   expect text.contains(`{"low":0,"high":1}`)
   for pair in [`{"low":1,"high":0}`, `{"low":1,"high":1}`, `{"low":0,"high":4}`] {
     expect json.try_decode<Pattern>(text.replace(`{"low":0,"high":1}`, pair)) is none
@@ -205,10 +205,10 @@ test "a form that the earlier page left open raises, and still replaces the patt
 }
 
 test "a pulling loom with pairs outlasts a save and a reload" {
-  tab = open_with(sarga())
+  tab = open_with(pulling_twill())
   save_new(tab, "Faja")
   tab.reload()
   tab.click("Patterns")
-  tab.click("Use Sarga")
+  tab.click("Use Pulling twill")
   expect corner(cloth_in(tab, "#cloth"), 4, 4) == [".rr.", "rr..", "r..r", "..rr"]
 }

@@ -1,10 +1,11 @@
 import ../rules/catalog { Catalog }
-import ../rules/helpers { drawn_pattern, picture, spoiled, twill }
+import ../rules/helpers as rule_helpers { drawn_pattern, spoiled, twill }
 import ../rules/lookalikes { group_by_cloth }
 import ../rules/loom { Stumble }
 import ../rules/pattern { Press, ties_of }
 import ../rules/samples { samples }
 import ../rules/symptom { Symptom, symptom_of }
+import ./helpers { cloth_at }
 import ./patch { Span }
 
 const spot = Spot { thread: 50, row: 14 }
@@ -97,8 +98,7 @@ test "in the samples, flaws of one direction and rhythm with the same picture ha
   var fixes = Map<(Symptom, Patch, List<Text>), Fix>()
   for group in group_by_cloth(catalog, catalog.mistakes, 100_000) {
     (patch, fix) = (patch_for(group[0], pattern, spot, zoom), fix_for(group[0], pattern))
-    rows = picture(group[0].loom(pattern), rows: patch.rows.end)[patch.rows.start..]
-    shown = rows.map(row => Text(row[patch.threads.start..patch.threads.end]))
+    shown = cloth_at(group[0].loom(pattern), patch)
     expect fixes.get_or_insert((symptom_of(group[0], pattern), patch, shown), fix) == fix
   }
 }

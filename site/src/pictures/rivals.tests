@@ -1,8 +1,9 @@
-import ../rules/helpers { blocks, drawn_pattern, in_blocks, picture, spoiled, twill }
+import ../rules/helpers as rule_helpers { blocks, drawn_pattern, spoiled, stretched, twill }
 import ../rules/loom { Misstep, Stumble }
 import ../rules/pattern { ties_of }
 import ../rules/samples { samples }
 import ../rules/symptom { Direction, fitting }
+import ./helpers { cloth_at }
 import ./look { look_at_swatch }
 
 const middle = Spot { thread: 56, row: 14 }
@@ -56,11 +57,6 @@ test "cloths that only differ under the weft are told apart there" {
   expect look.depth == :beneath and choices_at(look, rivals, untied).size == 2
 }
 
-fn face(mistake: Mistake, pattern: Pattern, patch: Patch) -> List<Text> {
-  rows = picture(mistake.loom(pattern), rows: patch.rows.end)[patch.rows.start..]
-  rows.map(row => Text(row[patch.threads.start..patch.threads.end]))
-}
-
 test "from any swatch whose face is like her cloth, her looks leave only her cloth or her fix" (
   seed: u64,
   at: u16,
@@ -68,7 +64,7 @@ test "from any swatch whose face is like her cloth, her looks leave only her clo
   zoom: Zoom,
 ) {
   set_time_limit(120s)
-  pattern = in_blocks(drawn_pattern(seed), 1 + Int(seed % 3))
+  pattern = stretched(drawn_pattern(seed), 1 + Int(seed % 3))
   pointed = Spot { thread: Int(at) % pattern.width(), row: Int(at) % pattern.length() }
   (catalog, symptom, whole) =
     (Catalog(pattern), Symptom { direction, rhythm: none }, Patch.whole(pattern))
@@ -78,13 +74,14 @@ test "from any swatch whose face is like her cloth, her looks leave only her clo
     if spoiled(pattern, swatch.loom(pattern), :along).is_empty() { continue }
     seen = look_at_swatch(swatch, pattern, pointed, zoom)
     if seen.depth == :beneath { continue }
-    (shown, all) = (face(swatch, pattern, seen.patch), rivals_of(catalog, symptom, swatch, seen))
-    for truth in candidates.filter(truth => face(truth, pattern, seen.patch) == shown) {
+    (shown, all) =
+      (cloth_at(swatch.loom(pattern), seen.patch), rivals_of(catalog, symptom, swatch, seen))
+    for truth in candidates.filter(truth => cloth_at(truth.loom(pattern), seen.patch) == shown) {
       var rivals = copy all
       while nearest_look(pattern, rivals, seen.spot, zoom) is some(look) {
-        hers = face(truth, pattern, look.patch)
+        hers = cloth_at(truth.loom(pattern), look.patch)
         [choice] = choices_at(look, rivals, pattern)
-            .filter(choice => { face(choice[0], pattern, look.patch) == hers })
+            .filter(choice => { cloth_at(choice[0].loom(pattern), look.patch) == hers })
           else panic("she can't choose")
         expect choice.size < rivals.size
         rivals = choice
@@ -92,7 +89,9 @@ test "from any swatch whose face is like her cloth, her looks leave only her clo
 
       expect rivals.has(truth)
       expect rivals.all(rival => fix_for(rival, pattern) == fix_for(truth, pattern))
-        or rivals.all(rival => face(rival, pattern, whole) == face(truth, pattern, whole))
+        or rivals.all(
+          rival => cloth_at(rival.loom(pattern), whole) == cloth_at(truth.loom(pattern), whole)
+        )
     }
   }
 }

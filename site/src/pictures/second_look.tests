@@ -1,32 +1,25 @@
 // The way from a swatch to a fix without the page, which leaves time for many more patterns.
 import ../rules/fix { Fix }
-import ../rules/helpers { drawn_pattern, in_blocks, picture }
+import ../rules/helpers as rule_helpers { drawn_pattern, picture, picture_from, stretched }
 import ../rules/loom { Stumble }
 import ../rules/symptom { Direction, fitting }
 import ./framing { changes }
+import ./helpers { cloth_at, cut_out }
 import ./look { look_at_swatch }
 import ./patch { Patch, Span }
 
-// Her cloth is sound before the row at `start`.
-fn cloth_at(patch: Patch, pattern: Pattern, truth: Mistake, start: Size = 0) -> List<Text> {
-  sound = picture(Loom.intended(pattern), rows: min(start, patch.rows.end))
-  rows = sound + picture(truth.loom(pattern), rows: patch.rows.end)[sound.size..]
-  rows[patch.rows.start..].map(row => Text(row[patch.threads.start..patch.threads.end]))
-}
-
 data Search { catalog: Catalog, symptom: Symptom, swatch: Mistake, seen: Look, zoom: Zoom }
 
-// She answers each check from a loom with the `truth` in it, and each look from a cloth that's
-// `woven` as with that mistake or another.
-fn Search.fix(self, truth: Mistake, woven: Mistake, start: Size) -> Fix {
+// She answers each check from a loom with the `truth` in it, and each look from her `cloth`.
+fn Search.fix(self, truth: Mistake, cloth: [Text]) -> Fix {
   pattern = @catalog.pattern
   since = first_flawed_row(@seen, pattern, @swatch)
   var standing = rivals_from_any_row(@catalog, @symptom, @swatch, @seen), findings = List<Finding>()
   loop {
     if next_look(pattern, standing, @seen, since, @zoom) is some(look) {
-      hers = cloth_at(look.patch, pattern, woven, start: start)
+      hers = cut_out(cloth, look.patch)
       [choice] = choices_at(look, standing, pattern)
-          .filter(choice => cloth_at(look.patch, pattern, choice[0]) == hers)
+          .filter(choice => cloth_at(choice[0].loom(pattern), look.patch) == hers)
         else panic("she can't choose")
       expect choice.size < standing.size
       standing = choice
@@ -51,7 +44,7 @@ test "from any swatch that's like her cloth she ends at her own fix, wherever he
   zoom: Zoom,
 ) {
   set_time_limit(120s)
-  pattern = in_blocks(drawn_pattern(seed), 1 + Int(seed % 5))
+  pattern = stretched(drawn_pattern(seed), 1 + Int(seed % 5))
   pointed = Spot { thread: Int(at) % pattern.width(), row: Int(seed % 997) % pattern.length() }
   (catalog, symptom) = (Catalog(pattern), Symptom { direction, rhythm: none })
   candidates = fitting(catalog, symptom)
@@ -65,15 +58,16 @@ test "from any swatch that's like her cloth she ends at her own fix, wherever he
     if changes(swatch, pattern, Patch.whole(pattern)).is_empty() { continue }
     seen = look_at_swatch(swatch, pattern, pointed, zoom)
     flaw = changes(swatch, pattern, seen.patch).min_by(change => change.row) else continue
-    shown = cloth_at(seen.patch, pattern, swatch)
+    shown = cloth_at(swatch.loom(pattern), seen.patch)
     search = Search { catalog, symptom, swatch, seen, zoom }
     for truth in candidates {
       woven = truth.loom(pattern).crossing(flaw.thread, flaw.row)
       if woven != swatch.loom(pattern).crossing(flaw.thread, flaw.row) { continue }
       for start in [0, flaw.row / 2, flaw.row] {
         if start > 0 and not lasting.has(truth) { continue }
-        if cloth_at(seen.patch, pattern, truth, start: start) != shown { continue }
-        expect search.fix(truth, truth, start) == fix_for(truth, pattern)
+        cloth = picture_from(start, truth.loom(pattern), pattern, pattern.length())
+        if cut_out(cloth, seen.patch) != shown { continue }
+        expect search.fix(truth, cloth) == fix_for(truth, pattern)
       }
     }
   }
@@ -94,9 +88,10 @@ test "if a lost tie or a slack frame has spoiled just one row, a misstep's swatc
     if changes(swatch, pattern, row).is_empty() { continue }
     seen = look_at_swatch(swatch, pattern, pointed, :wide)
     search = Search { catalog, symptom, swatch, seen, zoom: :wide }
+    cloth = picture(swatch.loom(pattern), rows: pattern.length())
     for truth in faults {
-      if cloth_at(row, pattern, truth) != cloth_at(row, pattern, swatch) { continue }
-      expect search.fix(truth, swatch, 0) == fix_for(truth, pattern)
+      if cloth_at(truth.loom(pattern), row) != cloth_at(swatch.loom(pattern), row) { continue }
+      expect search.fix(truth, cloth) == fix_for(truth, pattern)
     }
   }
 }

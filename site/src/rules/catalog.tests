@@ -1,4 +1,4 @@
-import ./helpers { drawn_pattern, order, sarga, twill }
+import ./helpers { drawn_pattern, order, pulling_twill, twill }
 import ./samples { samples }
 
 test "each mistake is listed once" {
@@ -30,7 +30,7 @@ test "no mistake is listed twice, on a loom of any size" (seed: u64) {
 
 // The ways to weave a step wrongly, which have to be the same in every round and in just the third.
 fn slips(steps: Str, step: Size) -> List<Press> {
-  pattern = Pattern { ..sarga(), steps: order(steps) }
+  pattern = Pattern { ..pulling_twill(), steps: order(steps) }
   var always = List<Press>(), once = List<Press>()
   for mistake in Catalog(pattern).mistakes {
     match mistake {

@@ -19,11 +19,12 @@ pub fn twill() -> Pattern {
   }
 }
 
-// The ticket's twill, on a pulling loom that has one frame to each pedal.
-pub fn sarga() -> Pattern {
+// A twill of 48 threads on a pulling loom, which has one frame to each pedal and a pair at each
+// step.
+pub fn pulling_twill() -> Pattern {
   Pattern {
     ..twill(),
-    name: "Sarga",
+    name: "Pulling twill",
     warp: List.filled(16, Yarn.red) + List.filled(16, Yarn.white) + List.filled(16, Yarn.red),
     ties: ties_of([[0], [1], [2], [3]]),
     steps: order("1+2 2+3 3+4 1+4"),
@@ -92,6 +93,13 @@ pub fn picture(loom: Loom, rows: Int = 4) -> List<Text> {
 
     line
   })
+}
+
+// Draws the first rows of a cloth that's sound before the row at `start`, and woven on the `flawed`
+// loom from there on.
+pub fn picture_from(start: Size, flawed: Loom, pattern: Pattern, rows: Int) -> List<Text> {
+  sound = picture(Loom.intended(pattern), rows: min(start, rows))
+  sound + picture(flawed, rows: rows)[sound.size..]
 }
 
 // The threads, or the rows, in which a loom's cloth isn't as the pattern has it.
@@ -182,10 +190,10 @@ pub fn drawn_pattern(seed: u64) -> Pattern {
 
 // Each thread and each step lasts several times as long, so that a swatch shows little of the
 // whole.
-pub fn in_blocks(pattern: Pattern, stretch: Int) -> Pattern {
+pub fn stretched(pattern: Pattern, times: Int) -> Pattern {
   Pattern {
     ..pattern,
-    threading: pattern.threading.flat_map(frame => List.filled(stretch, frame)),
-    steps: pattern.steps.flat_map(press => List.filled(stretch, press)),
+    threading: pattern.threading.flat_map(frame => List.filled(times, frame)),
+    steps: pattern.steps.flat_map(press => List.filled(times, press)),
   }
 }

@@ -1,4 +1,4 @@
-import ./helpers { order, picture, sarga, twill }
+import ./helpers { order, picture, pulling_twill, twill }
 import ./pattern { singly }
 
 fn stumbling(misstep: Misstep) -> Loom {
@@ -38,8 +38,9 @@ fn first_four(pattern: Pattern) -> List<Text> {
 }
 
 test "a pair moves the frames that either of its pedals is tied to, on both kinds of loom" {
-  expect first_four(sarga()) == ["..rr", "r..r", "rr..", ".rr."]
-  expect first_four(Pattern { ..sarga(), kind: :raising }) == ["rr..", ".rr.", "..rr", "r..r"]
+  expect first_four(pulling_twill()) == ["..rr", "r..r", "rr..", ".rr."]
+  expect first_four(Pattern { ..pulling_twill(), kind: :raising })
+    == ["rr..", ".rr.", "..rr", "r..r"]
   expect first_four(Pattern { ..twill(), steps: order("1+2 3 2+4") })
     == ["rrr.", "..rr", "rrrr", "rrr."]
 }

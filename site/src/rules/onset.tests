@@ -1,5 +1,4 @@
 import ./helpers { SmallPattern, drawn_pattern, twill }
-import ./pattern { singly, ties_of }
 import ./samples { samples }
 import ./symptom { Direction, Rhythm, Spot, Symptom, fitting, nearest_first }
 

@@ -1,4 +1,6 @@
-import ./helpers { SmallPattern, drawn_pattern, order, sarga, spoiled, twill, with_selvedges }
+import ./helpers {
+  SmallPattern, drawn_pattern, order, pulling_twill, spoiled, twill, with_selvedges,
+}
 import ./loom { Loom, Stumble }
 import ./pattern { singly, ties_of }
 import ./yarn { Yarn }
@@ -39,7 +41,7 @@ test "a tie's flaw comes back as often as its pedal is pressed" {
 }
 
 test "a tie's flaw isn't in the rows or on the threads where the other pedal of a pair covers it" {
-  pattern = Pattern { ..sarga(), ties: ties_of([[0, 1], [1], [2], [3]]) }
+  pattern = Pattern { ..pulling_twill(), ties: ties_of([[0, 1], [1], [2], [3]]) }
   expect lines_of(:loose_tie(0, 0), pattern)[..4] == [0, 3, 4, 7]
   expect rhythm_of(:loose_tie(0, 0), pattern) == :more_often
   expect lines_of(:loose_tie(0, 1), pattern)[..2] == [3, 7]

@@ -1,13 +1,13 @@
 // The test weaver at the real page, with one bad row that looks like a misstep.
-import test_tabs { BrowserTab, css, open_tab }
+import test_tabs { css }
 import ../helpers { at_swatches, choose, heading, point_at }
 import ../pictures/patch { Patch }
-import ../rules/helpers as rule_helpers { order, sarga }
+import ../rules/helpers as rule_helpers { order, pulling_twill }
 import ../rules/loom { Stumble }
 import ../rules/mistake { Mistake }
 import ../rules/pattern { Kind, Pattern }
 import ../rules/yarn { Yarn }
-import ./on_the_page { Hers, go_to_the_fix }
+import ./helpers as at_the_page { Weaving, go_to_the_fix }
 
 with test_tabs
 
@@ -15,7 +15,7 @@ const weave_again = "Weave again from the marked row"
 const pedal_left_out = "Row 13 was woven with pedal 2 alone, not pedals 1 and 2"
 
 fn pairs(kind: Kind) -> Pattern {
-  Pattern { ..sarga(), name: "Pairs", warp: List.filled(48, Yarn.white), kind }
+  Pattern { ..pulling_twill(), name: "Pairs", warp: List.filled(48, Yarn.white), kind }
 }
 
 test "a tie that has just come off is told from a misstep by the pedal's cords" {
@@ -47,7 +47,12 @@ test "on a raising loom, a frame that has just gone slack is told from both" {
   tab = at_swatches("Across the cloth", "Just once", pattern: pattern)
   point_at(tab, thread: 24, row: 13)
   choose(tab, pedal_left_out)
-  _ = go_to_the_fix(tab, Hers(pattern, truth, start: 12, rows: 13), Patch.whole(pattern), :english)
+  _ = go_to_the_fix(
+    tab,
+    Weaving(pattern, truth, start: 12, rows: 13),
+    Patch.whole(pattern),
+    :english,
+  )
   expect heading(tab) == fix
 }
 

@@ -1,20 +1,21 @@
 // The test weaver at the real page, with a flaw that began after some rows of good cloth.
-import test_tabs { BrowserTab, css, open_tab }
+import test_tabs { BrowserTab, css }
 import ../helpers { at_swatches, card, causes_on, choose, compare, heading, open_with, point_at }
 import ../pictures/framing { Zoom, changes, patch_for }
+import ../pictures/helpers as patches { cloth_at, cut_out }
 import ../rules/catalog { Catalog }
-import ../rules/helpers as rule_helpers { blocks, drawn_pattern, in_blocks }
+import ../rules/helpers as rule_helpers { blocks, drawn_pattern, stretched }
 import ../rules/loom { Loom, Stumble }
 import ../rules/mistake { Mistake }
 import ../rules/samples { samples }
 import ../rules/symptom { Direction, Spot, Symptom, fitting }
+import ./helpers as at_the_page { Weaving, go_to_the_fix, mended }
 import ./meanings { mistake_in }
-import ./on_the_page { Hers, go_to_the_fix, mended }
 
 with test_tabs
 
 // She points, takes the swatch with this cause, and goes on to a fix, whose title this gives.
-fn fix_from(tab: BrowserTab, hers: Hers, cause: Str, spot: Spot, zoom: Zoom = :close) -> Text {
+fn fix_from(tab: BrowserTab, hers: Weaving, cause: Str, spot: Spot, zoom: Zoom = :close) -> Text {
   point_at(tab, thread: spot.thread + 1, row: spot.row + 1)
   if zoom == :wide { tab.click("Wide") }
   choose(tab, cause)
@@ -31,7 +32,7 @@ test "in Blocks, good cloth before the flaw doesn't clear a slack frame or a los
   )
   tab = at_swatches("Along the cloth", "More often", pattern: blocks())
   if each(false, true) { tab.click("My cloth was fine until now") }
-  hers = Hers(blocks(), truth, start: first_row - 1, rows: 72)
+  hers = Weaving(blocks(), truth, start: first_row - 1, rows: 72)
   swatch = "Frame 4 hangs slack, and never rises"
   expect fix_from(tab, hers, swatch, Spot { thread: 11, row: 59 }) == fix
 }
@@ -45,13 +46,13 @@ test "a habit that began at row 15 is told from one misstep there" {
     (:stumble(Stumble { row: 14, misstep: :pressed(:one(1)) }), "Weave again from the marked row"),
   )
   tab = at_swatches("Across the cloth", "I can’t tell")
-  hers = Hers(samples[0], truth, start: 14, rows: 56)
+  hers = Weaving(samples[0], truth, start: 14, rows: 56)
   expect fix_from(tab, hers, "Step 1 is always woven with pedal 2, not 1", at_row_15) == fix
 }
 
 test "it's found from the misstep's wide swatch too, which takes in the good round before it" {
   tab = at_swatches("Across the cloth", "I can’t tell")
-  hers = Hers(samples[0], habit, start: 14, rows: 56)
+  hers = Weaving(samples[0], habit, start: 14, rows: 56)
   expect fix_from(tab, hers, "Row 15 was woven with pedal 2, not 1", at_row_15, zoom: :wide)
     == "Press pedal 1 at step 1"
 }
@@ -64,7 +65,7 @@ fn can_go_on_from_any_row(mistake: Mistake) -> Bool {
 test "whatever row her flaw began in, any swatch that's like her cloth leads to its fix" {
   set_time_limit(5m)
   (seed, direction) = (each(0..6), each(Direction.along, :across))
-  pattern = in_blocks(drawn_pattern(u64(seed)), 1 + seed % 3 * 2)
+  pattern = stretched(drawn_pattern(u64(seed)), 1 + seed % 3 * 2)
   spot = Spot { thread: pattern.width() / 2, row: pattern.length() * 3 / 4 }
   tab = open_with(pattern)
   compare(tab, "{if direction == :along { "Along" } else { "Across" }} the cloth", "I can’t tell")
@@ -76,12 +77,12 @@ test "whatever row her flaw began in, any swatch that's like her cloth leads to 
     swatch = card(number)
     named = mistake_in(causes_on(tab, swatch)[0], pattern, :english)
     patch = patch_for(named, pattern, spot, :close)
-    shown = Hers(pattern, named).cloth_at(patch)
+    shown = cloth_at(named.loom(pattern), patch)
     flaw = changes(named, pattern, patch).min_by(change => change.row) else continue
     for truth in truths.filter(truth => changes(truth, pattern, patch).has(flaw)) {
       for start in [flaw.row, flaw.row * 2 / 3, flaw.row / 3] {
-        hers = Hers(pattern, truth, start: start)
-        if hers.cloth_at(patch) != shown { continue }
+        hers = Weaving(pattern, truth, start: start)
+        if cut_out(hers.cloth, patch) != shown { continue }
         tab.click(css(swatch))
         expect mended(tab, hers, patch, :english) == Loom.intended(pattern)
       }

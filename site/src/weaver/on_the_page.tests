@@ -2,16 +2,18 @@
 import test_tabs { BrowserTab, css }
 import ../helpers { card, causes_on, cloth_in, compare, heading, open_with, point_at }
 import ../pictures/framing { Zoom, patch_for }
-import ../pictures/patch { Patch }
+import ../pictures/helpers as patches { as_drawn, cloth_at, cut_out }
+import ../pictures/patch { Patch, Span }
 import ../rules/catalog { Catalog }
 import ../rules/check { Sight }
-import ../rules/helpers as rule_helpers { blocks, order, picture, sarga }
+import ../rules/helpers as rule_helpers { blocks, order, pulling_twill }
 import ../rules/loom { Loom, Stumble }
 import ../rules/mistake { Mistake }
 import ../rules/pattern { Pattern }
 import ../rules/samples { samples }
 import ../rules/symptom { Direction, Spot, Symptom, fitting }
-import ./meanings { mistake_in, sight_in }
+import ./helpers as at_the_page { Answer, Weaving, make_check, mended }
+import ./meanings { mistake_in }
 import ./phrasebook { Language }
 import ./weaver { Weaver }
 
@@ -24,23 +26,6 @@ fn rombos_with_spares() -> Pattern {
   for frame in [0, 1, 2, 6] { ties[8][frame] = true }
   ties[9] = ties[3]
   Pattern { ..samples[3], name: "Rombos 10", pedals: 10, ties }
-}
-
-table Answer       | english: Str         | spanish: Str {
-  along            | "Along the cloth"    | "A lo largo"
-  across           | "Across the cloth"   | "A lo ancho"
-  once             | "Just once"          | "Una sola vez"
-  every_14_threads | "Every 14 threads"   | "Cada 14 hilos"
-  every_14_rows    | "Every 14 rows"      | "Cada 14 pasadas"
-  more_often       | "More often"         | "Más seguido"
-  cannot_tell      | "I can’t tell"       | "No lo sé"
-  wide             | "Wide"               | "De lejos"
-  back             | "Back"               | "Atrás"
-  more             | "Show more swatches" | "Ver más muestras"
-}
-
-fn Answer.label(self, language: Language) -> Str {
-  if language == :english { @english } else { @spanish }
 }
 
 // A mistake, what she'd answer, the thread that she points at, and how many checks it takes. She
@@ -70,9 +55,9 @@ fn opened_with(pattern: Pattern, language: Language) -> BrowserTab {
   tab
 }
 
-// The close-up round a thread, as `cloth_in` reads it. The weft shows where a thread has snapped.
-fn close_up(loom: Loom, thread: Int) -> List<Text> {
-  picture(loom, rows: 22)[6..].reversed().map(row => row[thread - 8..thread + 9].replace("_", "."))
+// The patch of a swatch round a thread, when she points at row 15.
+fn patch_round(thread: Int) -> Patch {
+  Patch { threads: Span { start: thread - 8, end: thread + 9 }, rows: Span { start: 6, end: 22 } }
 }
 
 fn swatch_naming(tab: BrowserTab, truth: Mistake, pattern: Pattern, language: Language) -> Text {
@@ -84,16 +69,6 @@ fn swatch_naming(tab: BrowserTab, truth: Mistake, pattern: Pattern, language: La
   }
 
   panic("no swatch names her mistake")
-}
-
-// Makes the check, and gives what she sees with the choice that says so.
-fn make_check(tab: BrowserTab, loom: Loom, pattern: Pattern, language: Language) -> (Sight, Text) {
-  [question, directions] = tab.texts(css(".question > *")) else panic("there's no question")
-  var weaver = Weaver.at(loom, pattern, language)
-  seen = weaver.look(question, directions)
-  at = tab.texts(css(".sights strong")).find_where(answer => sight_in(answer, language) == seen)
-    else panic("no answer says what she sees")
-  (seen, ".sights > button:nth-of-type({at + 1})")
 }
 
 fn answer_check(tab: BrowserTab, loom: Loom, pattern: Pattern, language: Language) {
@@ -142,7 +117,7 @@ test "she finds and mends a mistake of every kind, by what the page shows and sa
   compare(tab, direction.label(language), rhythm.label(language))
   point_at(tab, thread: thread + 1, row: 15)
   swatch = swatch_naming(tab, truth, pattern, language)
-  expect cloth_in(tab, swatch) == close_up(flawed, thread)
+  expect cloth_in(tab, swatch) == as_drawn(cloth_at(flawed, patch_round(thread)))
   tab.click(css(swatch))
   for _ in 0..checks { answer_check(tab, flawed, pattern, language) }
 
@@ -150,89 +125,8 @@ test "she finds and mends a mistake of every kind, by what the page shows and sa
   expect weaver.follow(tab.texts(css(".instructions li")), rows_with_arrows(tab)) == intended
   expect weaver.has_done(heading(tab), flawed, rows_with_arrows(tab))
   expect tab.count(css(".mending .alert")) == 0
-  expect cloth_in(tab, ".before") == close_up(flawed, thread)
-  expect cloth_in(tab, ".after") == close_up(intended, thread)
-}
-
-// Her loom as it stands now, and the rows that she has woven on it, with the first row first.
-pub data Hers { pattern: Pattern, loom: Loom, cloth: List<Text> }
-
-// Her cloth is sound before the row at `start`. She has woven all the rows that the page does,
-// unless `rows` says otherwise.
-pub fn Hers.new(pattern: Pattern, truth: Mistake, start: Size = 0, rows: Int? = none) -> Hers {
-  loom = truth.loom(pattern)
-  flawed = picture(loom, rows: rows else pattern.length())
-  Hers { pattern, loom, cloth: picture(Loom.intended(pattern), rows: start) + flawed[start..] }
-}
-
-// A patch of her cloth, with the top row first.
-pub fn Hers.cloth_at(self, patch: Patch) -> List<Text> {
-  rows = @cloth[patch.rows.start..patch.rows.end].reversed()
-  rows.map(row => Text(row[patch.threads.start..patch.threads.end]))
-}
-
-// The crossing that a picture's arrows point at, counted from its left and from its top. The arrows
-// start "MX -1" on a thread, and "M-1 Y" on a row.
-fn arrows_in(tab: BrowserTab, svg: Str) -> (Int, Int) {
-  path = tab.attribute(css("{svg} .arrows"), "d") else ""
-  (x, y) = (path[1..].cut(' ').0, path.split_text("M-1 ")[1].cut('l').0)
-  (some(right), some(down)) = (x.to_int(), y.to_int()) else panic("those aren't arrows: {path}")
-  (right / 10, down / 10)
-}
-
-// She counts to the place, holds each picture's arrows on it, and takes the one that's like her
-// cloth. `patch` is where her cloth was like the swatch.
-fn take_look(tab: BrowserTab, hers: Hers, patch: Patch, language: Language) {
-  (column, down) = arrows_in(tab, ".her-flaw")
-  (flaw_thread, flaw_row) = (patch.threads.start + column, patch.rows.end - 1 - down)
-  sound = picture(Loom.intended(hers.pattern), rows: flaw_row + 1)
-  expect hers.cloth[flaw_row][flaw_thread] != sound[flaw_row][flaw_thread]
-
-  var weaver = Weaver.at(hers.loom, hers.pattern, language)
-  (thread, row) = weaver.find_place(tab.texts(css(".question p"))[0], flaw_row)
-  choices = List.filled_by(tab.count(css(".looks > button")), at => {
-    ".looks > button:nth-of-type({at + 1})"
-  })
-
-  matching = choices.filter(choice => {
-    (drawn, (to_left, above)) = (cloth_in(tab, choice), arrows_in(tab, choice))
-    there = hers.cloth[..row + above + 1].reversed()[..drawn.size]
-    drawn == there.map(line => line[thread - to_left..][..drawn[0].size].replace("_", "."))
-  })
-
-  expect choices.size >= 2 and matching.size == 1
-  tab.click(css(matching[0]))
-}
-
-// Answers each look and check on the way from a swatch to its fix, and says how many there were.
-pub fn go_to_the_fix(tab: BrowserTab, hers: Hers, patch: Patch, language: Language) -> Int {
-  var steps = 0
-  while tab.count(css(".instructions")) == 0 {
-    if tab.count(css(".looks")) == 1 {
-      take_look(tab, hers, patch, language)
-    } else {
-      tab.click(css(make_check(tab, hers.loom, hers.pattern, language).1))
-    }
-
-    steps += 1
-  }
-
-  steps
-}
-
-// Goes from a swatch to its fix, and gives her loom once she has made that. She then presses Back
-// once for each step that she took.
-pub fn mended(tab: BrowserTab, hers: Hers, patch: Patch, language: Language) -> Loom {
-  steps = 1 + go_to_the_fix(tab, hers, patch, language)
-
-  // The fix for a misstep starts by naming the row that has the arrows.
-  first = language.read(tab.texts(css(".instructions li"))[0])[0]
-  marked_rows: List<Size> = if first.phrase == :unweave { [first.index("row")] } else { [] }
-  expect tab.count(css(".marker path")) == marked_rows.size
-  var weaver = Weaver.at(hers.loom, hers.pattern, language)
-  result = weaver.follow(tab.texts(css(".instructions li")), marked_rows)
-  for _ in 0..steps { tab.click(Answer.back.label(language)) }
-  result
+  expect cloth_in(tab, ".before") == as_drawn(cloth_at(flawed, patch_round(thread)))
+  expect cloth_in(tab, ".after") == as_drawn(cloth_at(intended, patch_round(thread)))
 }
 
 test "whichever swatch she takes that's like her cloth, the fix that she ends with mends her loom" {
@@ -242,7 +136,7 @@ test "whichever swatch she takes that's like her cloth, the fix that she ends wi
     (blocks(), Spot { thread: 12, row: 11 }),
     (
       Pattern {
-        ..sarga(),
+        ..pulling_twill(),
         steps: order("1+2 2+3 3 3+4 1+4 1 2+4 1+3 2 2+3 1+2 4 3+4 2+3 1+2 1+4 3+4"),
       },
       Spot { thread: 24, row: 14 },
@@ -258,13 +152,13 @@ test "whichever swatch she takes that's like her cloth, the fix that she ends wi
   if zoom == :wide { tab.click(Answer.wide.label(language)) }
 
   truths = fitting(Catalog(pattern), Symptom { direction, rhythm: none })
-  weavers = truths.map(truth => Hers(pattern, truth))
+  weavers = truths.map(truth => Weaving(pattern, truth))
   for number in 1..=12 {
     swatch = card(number)
     named = mistake_in(causes_on(tab, swatch)[0], pattern, language)
     patch = patch_for(named, pattern, spot, zoom)
-    shown = Hers(pattern, named).cloth_at(patch)
-    for hers in weavers.filter(hers => hers.cloth_at(patch) == shown) {
+    shown = cloth_at(named.loom(pattern), patch)
+    for hers in weavers.filter(hers => cut_out(hers.cloth, patch) == shown) {
       tab.click(css(swatch))
       expect mended(tab, hers, patch, language) == Loom.intended(pattern)
     }
