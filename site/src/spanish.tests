@@ -1,6 +1,7 @@
 // The Spanish that tells her what to look for and which way to count, outside of a check or a fix.
 import test_tabs { BrowserTab, css, open_tab }
-import ./helpers { choose, cloth_in, compare, corner, point_at }
+import ./helpers { choose, cloth_in, compare, corner, open_with, point_at }
+import ./rules/helpers as rule_helpers { pairs }
 
 with test_tabs
 
@@ -62,6 +63,25 @@ test "in Spanish, the pictures of a fix say which is before and which is after" 
   expect tab.texts(css(".after figcaption")) == ["Después del arreglo"]
   tab.click("No es lo que encuentro")
   expect tab.texts(css(".rejected .badge")) == ["No estaba en el telar"]
+}
+
+test "in Spanish, a check before she weaves a row again says why" {
+  tab = open_with(pairs())
+  tab.click("Español")
+  compare(tab, "A lo ancho", "Una sola vez")
+  point_at(tab, thread: 24, row: 13)
+  choose(tab, "La pasada 13 se tejió con el pedal 2 solo, no con los pedales 1 y 2")
+  expect tab.texts(css(".lead"))[0].starts_with(
+    "Un amarre que se acaba de soltar, o un marco que se acaba de aflojar, también puede tejer una pasada así."
+  )
+}
+
+test "in Spanish, so does a check for a flaw that may have started midway" {
+  tab = in_spanish()
+  compare(tab, "A lo ancho", "No lo sé")
+  choose(tab, "El paso 1 siempre se teje con el pedal 2, no con el 1")
+  expect tab.texts(css(".lead"))[0]
+    .starts_with("2 errores podrían tejer su falla. Pudo empezar a medio tejido")
 }
 
 // A pattern that's entered from the wrong side would put every fix in the wrong place.

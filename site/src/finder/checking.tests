@@ -1,5 +1,7 @@
 import test_tabs { css }
-import ../helpers { at_swatches, choose }
+import ../helpers { at_swatches, choose, point_at }
+import ../rules/helpers as rule_helpers { order, pairs }
+import ../rules/pattern { Pattern }
 
 with test_tabs
 
@@ -37,4 +39,27 @@ test "what she can't find on the loom sends her back to the swatches, with that 
   tab.click("I see something else")
   expect tab.texts(css(".rejected .cause"))
     == ["Thread 57 missed its heddle", "The heddle of thread 57 has broken"]
+}
+
+test "when the suspects weave one cloth, each answer lists all of its causes" {
+  // Pedals 5 to 10 have no cords.
+  spares = Pattern {
+    ..pairs(),
+    name: "Spares",
+    pedals: 10,
+    kind: :raising,
+    steps: order("2 3 4 1"),
+  }
+
+  lost_tie = "Pedal 1 has lost its tie to frame 1"
+  tab = at_swatches("Across the cloth", "Every 4 rows", pattern: spares)
+  point_at(tab, row: 16)
+  choose(tab, lost_tie)
+  expect tab.texts(css(".lead"))
+    == ["8 mistakes weave exactly this cloth, so only the loom can tell them apart."]
+
+  habits = List.filled_by(6, at => "Step 4 is always woven with pedal {at + 5}, not 1")
+  expect tab.texts(css(`.sights [aria-label="It is tied to frame 1"] span > small`))
+    == [Text("Frame 1 hangs slack, and never rises")] + habits
+  expect tab.texts(css(`.sights [aria-label="It has no cords"] span > small`)) == [lost_tie]
 }

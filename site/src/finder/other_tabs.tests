@@ -1,8 +1,8 @@
 // Which pattern a search uses, when another tab has changed what's saved.
 import random
 import test_tabs { BrowserTab, css, open_tab }
-import ../helpers { choose, cloth_in, compare, open_with, point_at }
-import ../rules/helpers as rule_helpers { twill }
+import ../helpers { choose, cloth_in, compare, heading, open_with, point_at }
+import ../rules/helpers as rule_helpers { pairs, twill }
 import ../rules/pattern { Pattern }
 import ../rules/yarn { Yarn }
 
@@ -64,6 +64,23 @@ test "a tab keeps its pattern when another is put on the loom, until its own is 
   expect is_joined_on(first, 1) and first.is_visible(notice)
   first.click(next_search)
   expect first.texts(css(".cloth h2")) == ["Manta rayada, as it should weave"]
+}
+
+test "in Spanish, a search keeps a pattern that's renamed, until she's back at the first question" {
+  first = open_with(pairs())
+  second = open_tab("/")
+  for tab in [first, second] { tab.click("Español") }
+  first.click("A lo largo")
+  second.click("Diseños")
+  second.click("Cambiar Pairs")
+  second.type("Nombre", "Faja")
+  second.click("Guardar y usar")
+  expect shown(first).0 == "Pairs"
+  expect first.has_text(css(".alert"), "Este diseño se cambió o se borró después de empezar.")
+
+  first.click("Atrás")
+  expect heading(first) == "¿Hacia dónde corre la falla?"
+  expect shown(first).0 == "Faja" and first.count(css(".alert")) == 0
 }
 
 test "a waiting tab forgets a place that the new pattern hasn't got, even if it's out of sight" {

@@ -2,10 +2,10 @@
 // row 15.
 import test_tabs { BrowserTab, css, open_tab }
 import ../helpers {
-  at_swatches, card, choose, cloth_in, compare, heading, open_with, point_at, show_every_swatch,
-  swatches,
+  at_swatches, card, card_with, causes_on, choose, cloth_in, compare, heading, open_with, point_at,
+  show_every_swatch, swatches,
 }
-import ../rules/helpers as rule_helpers { order }
+import ../rules/helpers as rule_helpers { order, pairs }
 import ../rules/pattern { Pattern }
 import ../rules/samples { samples }
 import ../rules/yarn { Yarn }
@@ -163,6 +163,24 @@ test "it clears no suspect, so a missed heddle is still told from a broken one a
     == ["Thread 57 missed its heddle", "The heddle of thread 57 has broken"]
   tab.click("I see something else")
   expect tab.is_checked(switch)
+}
+
+test "a slip in the ties stays on a swatch that could have started midway, and is checked for" {
+  (steps, midway, slip) = each(
+    (
+      "1+2 2+3 3+4 1+4",
+      "Frame 1 hangs slack, and never rises",
+      "Pedal 3 has an extra tie, to frame 1",
+    ),
+    ("1+3 2+4", "Pedal 3 has lost its tie to frame 3", "Pedal 3 is tied to frame 1, not 3"),
+  )
+  pattern = Pattern { ..pairs(), steps: order(steps) }
+  tab = at_swatches("Along the cloth", "Every 4 threads", pattern: pattern)
+  tab.click(switch)
+  show_every_swatch(tab)
+  expect causes_on(tab, card_with(tab, midway)).has(slip)
+  choose(tab, midway)
+  expect heading(tab) == "Which frames is pedal 3 tied to?"
 }
 
 test "in Spanish, the end of the list names the switch that hides swatches" {

@@ -33,6 +33,11 @@ pub fn pulling_twill() -> Pattern {
   }
 }
 
+// The same twill, all in white.
+pub fn pairs() -> Pattern {
+  Pattern { ..pulling_twill(), name: "Pairs", warp: List.filled(48, Yarn.white) }
+}
+
 // Reads an order such as "1+2 3", whose pedals are counted from 1.
 pub fn order(text: Str) -> List<Press> {
   text.words().list().map(step => {
