@@ -156,7 +156,8 @@
   "site/src/words/causes.Say.doubled: A step was woven twice at row {row}": "Se tejió un paso dos veces en la pasada {row}",
   "site/src/words/causes.Say.each_repeat: Thread {place} of each repeat is on frame {frame}, not {right}": "El hilo {place} de cada repetición está en el marco {frame}, no en el {right}",
   "site/src/words/causes.Say.extra_tie: Pedal {pedal} has an extra tie, to frame {frame}": "El pedal {pedal} tiene un amarre de más, al marco {frame}",
-  "site/src/words/causes.Say.loose_tie: Pedal {pedal} has lost its tie to frame {frame}": "El pedal {pedal} perdió su amarre al marco {frame}",
+  "site/src/words/causes.Say.habit: Step {step} is always woven with pedal {pedal}, not {right}": "El paso {step} siempre se teje con el pedal {pedal}, no con el {right}",
+  "site/src/words/causes.Say.lost_tie: Pedal {pedal} has lost its tie to frame {frame}": "El pedal {pedal} perdió su amarre al marco {frame}",
   "site/src/words/causes.Say.moved_tie: Pedal {pedal} is tied to frame {frame}, not {right}": "El pedal {pedal} está amarrado al marco {frame}, no al {right}",
   "site/src/words/causes.Say.no_heddle: Thread {thread} missed its heddle": "El hilo {thread} quedó fuera de su malla",
   "site/src/words/causes.Say.pressed: Row {row} was woven with pedal {pedal}, not {right}": "La pasada {row} se tejió con el pedal {pedal}, no con el {right}",
@@ -167,7 +168,6 @@
   "site/src/words/causes.Say.step_with_pair: Step {step} is always woven with {pressed}, not {right}": "El paso {step} siempre se teje con {pressed}, no con {right}",
   "site/src/words/causes.Say.swapped: Threads {left} and {right} are on each other’s frames": "Los hilos {left} y {right} tienen los marcos cambiados",
   "site/src/words/causes.Say.wrong_frame: Thread {thread} is on frame {frame}, not {right}": "El hilo {thread} está en el marco {frame}, no en el {right}",
-  "site/src/words/causes.Say.wrong_step: Step {step} is always woven with pedal {pedal}, not {right}": "El paso {step} siempre se teje con el pedal {pedal}, no con el {right}",
   "site/src/words/checks.Say.ask_cords: Which frames is pedal {pedal} tied to?": "¿A qué marcos está amarrado el pedal {pedal}?",
   "site/src/words/checks.Say.ask_follow: Where does thread {thread} go?": "¿Por dónde va el hilo {thread}?",
   "site/src/words/checks.Say.ask_hanging: How does frame {frame} hang?": "¿Cómo cuelga el marco {frame}?",

@@ -1,6 +1,6 @@
 import ../pictures/framing { page_at }
 import ../rules/helpers { SmallPattern, order, picture, pulling_twill, twill }
-import ../rules/loom { Loom, Stumble }
+import ../rules/loom { Loom, Misstep }
 import ../rules/pattern { Frame, Pattern, ties_of }
 import ../rules/samples { samples }
 import ../rules/symptom { Spot }
@@ -32,8 +32,8 @@ test "a lost tie that the other pedal always covers is never hidden" {
 
   catalog = Catalog(pattern)
   hidden = List.filled_by(600, seed => mistake_to_hide(catalog, Patch.whole(pattern), u64(seed)))
-  expect hidden.any(mistake => mistake is :loose_tie(_, _))
-  expect not hidden.has(:loose_tie(0, 1)) and not hidden.has(:loose_tie(1, 1))
+  expect hidden.any(mistake => mistake is :lost_tie(_, _))
+  expect not hidden.has(:lost_tie(0, 1)) and not hidden.has(:lost_tie(1, 1))
 }
 
 // Whether the patch of a cloth is a stretch of the intended one, begun at some step.
@@ -51,6 +51,6 @@ test "in Diamond, the large picture always has a flaw, and some are skipped or d
   (catalog, page) = (Catalog(diamond), page_at(Spot { thread: 44, row: 22 }, diamond))
   hidden = List.filled_by(400, seed => mistake_to_hide(catalog, page, u64(seed)))
   expect hidden.count(mistake => looks_faultless(mistake, diamond, page)) == 0
-  expect hidden.any(mistake => mistake is :stumble(Stumble { misstep: :skipped, .. }))
-  expect hidden.any(mistake => mistake is :stumble(Stumble { misstep: :doubled, .. }))
+  expect hidden.any(mistake => mistake is :misstep(Misstep { kind: :skipped, .. }))
+  expect hidden.any(mistake => mistake is :misstep(Misstep { kind: :doubled, .. }))
 }

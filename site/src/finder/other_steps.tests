@@ -6,7 +6,7 @@ import ../pictures/helpers as patches { cloth_at, cut_out }
 import ../pictures/patch { Patch, Span }
 import ../rules/catalog { Catalog }
 import ../rules/helpers as rule_helpers { blocks, drawn_pattern }
-import ../rules/loom { Loom, Stumble }
+import ../rules/loom { Loom, Misstep }
 import ../rules/pattern { Pattern }
 import ../rules/symptom { Spot }
 import ../weaver/helpers as at_the_page { Weaving, go_to_the_fix }
@@ -66,10 +66,10 @@ fn steps_with(shown: [Text], patch: Patch, pattern: Pattern) -> List<Int> {
   sound = cloth_at(Loom.intended(pattern), strip)
   var steps = List<Int>()
   for mistake in Catalog(pattern).mistakes {
-    :stumble(stumble) = mistake else continue
-    if stumble.row / round != 1 { continue }
-    row = far + stumble.row
-    loom = Loom { ..Loom.intended(pattern), stumble: Stumble { ..stumble, row } }
+    :misstep(misstep) = mistake else continue
+    if misstep.row / round != 1 { continue }
+    row = far + misstep.row
+    loom = Loom { ..Loom.intended(pattern), misstep: Misstep { ..misstep, row } }
     cloth = cloth_at(loom, strip)
     if cloth[row] == sound[row] { continue }
     for start in row + 1 - shown.size..=row {

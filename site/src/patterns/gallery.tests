@@ -39,7 +39,7 @@ test "a look at the patterns keeps the search, but a change of pattern ends it a
   expect tab.is_visible("Practice on a hidden mistake")
 }
 
-test "in plain weave, the loom tells a slack frame from a loose tie" {
+test "in plain weave, the loom tells a slack frame from a lost tie" {
   tab = open_tab("/")
   tab.click("Patterns")
   tab.click("Use Manta rayada")

@@ -1,7 +1,7 @@
 import ../rules/catalog { Catalog }
 import ../rules/helpers as rule_helpers { drawn_pattern, spoiled, twill }
 import ../rules/lookalikes { group_by_cloth }
-import ../rules/loom { Stumble }
+import ../rules/loom { Misstep }
 import ../rules/pattern { Press, ties_of }
 import ../rules/samples { samples }
 import ../rules/symptom { Symptom, symptom_of }
@@ -81,8 +81,7 @@ test "the large picture never leaves a page on which the flaw shows" {
   page = page_at(pointed, pattern)
   for mistake in Catalog(pattern).mistakes {
     // The rows after these are sound in themselves, so the flaw only shows where they break.
-    if mistake is :stumble(Stumble { row, misstep: :skipped | :doubled })
-        and not page.rows.has(row) {
+    if mistake is :misstep(Misstep { row, kind: :skipped | :doubled }) and not page.rows.has(row) {
       continue
     }
 

@@ -75,7 +75,7 @@ pub fn look_at_swatch(swatch: Mistake, pattern: Pattern, pointed: Spot, zoom: Zo
 
   // After a misstep all the later rows may be out of step, but she sees a flaw in the first.
   flaw = changes(swatch, pattern, patch).min_by(change => {
-    (if swatch is :stumble(_) { change.row } else { 0 }, change.distance_to(pointed))
+    (if swatch is :misstep(_) { change.row } else { 0 }, change.distance_to(pointed))
   })
 
   if flaw is some(spot) { return Look { patch, spot, depth: :face } }

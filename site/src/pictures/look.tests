@@ -1,6 +1,6 @@
 import ../rules/catalog { Catalog }
 import ../rules/helpers { drawn_pattern, spoiled, twill }
-import ../rules/loom { Stumble }
+import ../rules/loom { Misstep }
 import ../rules/pattern { ties_of }
 import ../rules/samples { samples }
 
@@ -17,7 +17,7 @@ test "her flaw is the spoiled crossing that's nearest to where she points" {
 }
 
 test "a skipped step's flaw is where the rows break, even if she points at a later one" {
-  expect flaw_of(:stumble(Stumble { row: 10, misstep: :skipped }), middle).row == 10
+  expect flaw_of(:misstep(Misstep { row: 10, kind: :skipped }), middle).row == 10
 }
 
 test "the color of a thread under the weft only counts if the swatch has no other flaw" {
@@ -48,7 +48,7 @@ test "wherever she points, every flaw's swatch has a spoiled crossing to count f
 }
 
 test "of two differences that are equally near, the one in the earlier row is taken" {
-  looms = [Mistake.wrong_step(0, :one(1)).loom(twill()), Loom.intended(twill())]
+  looms = [Mistake.habit(0, :one(1)).loom(twill()), Loom.intended(twill())]
   from = Spot { thread: 0, row: 6 }
   expect nearest_difference(twill(), looms, :face, Patch.whole(twill()), from)
     == Spot { thread: 0, row: 4 }

@@ -1,6 +1,6 @@
 // Her cloth has no row numbers, so she may have pointed at a row that only looks like hers.
 import ../rules/catalog { Catalog }
-import ../rules/loom { Loom, Stumble }
+import ../rules/loom { Loom, Misstep }
 import ./look { Look }
 
 // The steps at which a misstep gives this swatch's picture in other rows, on the same threads. Her
@@ -10,8 +10,8 @@ pub fn steps_with_picture(catalog: Catalog, shown: Loom, swatch: Look) -> List<S
   (round, rows, intended) = (pattern.steps.size, swatch.patch.rows, Loom.intended(pattern))
 
   // Every misstep can be made in the second round, but not in the very first row.
-  stumbles = catalog.mistakes.filter_map(mistake => {
-    if mistake is :stumble(stumble) and stumble.row / round == 1 { some(stumble) } else { none }
+  missteps = catalog.mistakes.filter_map(mistake => {
+    if mistake is :misstep(misstep) and misstep.row / round == 1 { some(misstep) } else { none }
   })
 
   var steps = List<Size>(), loom = copy intended
@@ -19,9 +19,9 @@ pub fn steps_with_picture(catalog: Catalog, shown: Loom, swatch: Look) -> List<S
     sound_rows = swatch.rows_alike(shown, intended, start)
     if sound_rows == rows.size() { continue }
     row = start + sound_rows
-    for stumble in stumbles {
-      if pattern.step_of(stumble.row) != pattern.step_of(row) { continue }
-      loom.stumble = Stumble { ..stumble, row }
+    for misstep in missteps {
+      if pattern.step_of(misstep.row) != pattern.step_of(row) { continue }
+      loom.misstep = Misstep { ..misstep, row }
       if swatch.rows_alike(shown, loom, start) == rows.size() {
         steps.push_unique(pattern.step_of(row))
       }

@@ -1,5 +1,5 @@
 import ../rules/helpers as rule_helpers { blocks, drawn_pattern, spoiled, stretched, twill }
-import ../rules/loom { Misstep, Stumble }
+import ../rules/loom { Misstep, MisstepKind }
 import ../rules/pattern { ties_of }
 import ../rules/samples { samples }
 import ../rules/symptom { Direction, fitting }
@@ -33,14 +33,14 @@ test "a slip in one thread is a rival of one in each repeat, unless she can see 
 }
 
 test "in a pattern of blocks, the look is in the nearest other block" {
-  expect doubt(blocks(), across, :loose_tie(3, 3), Spot { thread: 12, row: 11 })
-    == ([:loose_tie(3, 3), :slack_frame(3), :moved_tie(3, 3, 7)], Spot { thread: 11, row: 24 })
+  expect doubt(blocks(), across, :lost_tie(3, 3), Spot { thread: 12, row: 11 })
+    == ([:lost_tie(3, 3), :slack_frame(3), :moved_tie(3, 3, 7)], Spot { thread: 11, row: 24 })
 }
 
 test "there's no look between cloths that have the same fix" {
   // Row 21 is the swatch's last, and the steps on both sides of it are on pedal 2.
-  missteps: List<Misstep> = [:skipped, :pressed(:one(2)), :doubled]
-  rivals = missteps.map(misstep => Mistake.stumble(Stumble { row: 21, misstep }))
+  kinds: List<MisstepKind> = [:skipped, :pressed(:one(2)), :doubled]
+  rivals = kinds.map(kind => Mistake.misstep(Misstep { row: 21, kind }))
   expect doubt(samples[0], Symptom { ..across, rhythm: :once }, rivals[0], middle) == (rivals, none)
 }
 

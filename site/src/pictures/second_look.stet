@@ -26,8 +26,8 @@ spec data Hers { truth: Mistake, start: Size }
 spec fn Hers.is_possible(self, pattern: Pattern) -> Bool {
   @truth.is_possible(pattern)
     and (@start == 0
-      or @truth is :broken_heddle(_) | :snapped(_) | :slack_frame(_) | :loose_tie(_, _)
-      or @truth is :wrong_step(_, _))
+      or @truth is :broken_heddle(_) | :snapped(_) | :slack_frame(_) | :lost_tie(_, _)
+      or @truth is :habit(_, _))
 }
 
 // Whether the picture that's drawn from a mistake is like her cloth.
@@ -252,7 +252,7 @@ pub proof fn a_row_is_only_rewoven_on_a_checked_loom(
 ) {
   spec pattern = catalog.pattern
 
-  require fault.is_possible(pattern) and fault is :loose_tie(_, _) | :slack_frame(_)
+  require fault.is_possible(pattern) and fault is :lost_tie(_, _) | :slack_frame(_)
   require are_standing(pattern, standing, findings) and is_for_the_loom(pattern, standing)
   require standing.has(misstep) and misstep.is_possible(pattern)
 
@@ -288,13 +288,13 @@ proof fn no_check_or_look_leaves_one_fix(
   require rivals.all(rival => suspects.has(rival)) and is_for_the_loom(pattern, rivals)
   require every suspect in suspects {
     suspect.is_possible(pattern)
-      and (rivals.has(suspect) or suspect is not :stumble(_))
+      and (rivals.has(suspect) or suspect is not :misstep(_))
       and is_same_setup(suspect.loom(pattern), truth.loom(pattern))
   }
 
   claim every suspect in suspects { fix_for(suspect, pattern) == fix_for(truth, pattern) } by {
     one_setup_has_one_fix(pattern, suspect, truth)
-    if truth is :stumble(_) and suspect is :stumble(_) {
+    if truth is :misstep(_) and suspect is :misstep(_) {
       if looks_like(pattern, suspect, rivals[0]) and looks_like(pattern, truth, rivals[0]) {
         likeness_passes_on(pattern, truth, rivals[0])
         one_cloth_is_unwoven_alike(pattern, suspect, truth)
@@ -305,13 +305,13 @@ proof fn no_check_or_look_leaves_one_fix(
   // A flaw with an unknown start leaves a trace on the loom, which a misstep doesn't.
   if rivals.first_where(rival => has_unknown_start(rival)) is some(lasting) {
     one_setup_has_one_fix(pattern, lasting, truth)
-    prove truth is not :stumble(_)
+    prove truth is not :misstep(_)
   }
 }
 
 proof fn one_cloth_is_unwoven_alike(pattern: Pattern, a: Mistake, b: Mistake) {
-  require a is :stumble(_)
-    and b is :stumble(_)
+  require a is :misstep(_)
+    and b is :misstep(_)
     and looks_like(pattern, a, b)
     and is_flaw(pattern, b)
   require a.is_possible(pattern) and b.is_possible(pattern)

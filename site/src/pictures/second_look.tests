@@ -1,7 +1,7 @@
 // The way from a swatch to a fix without the page, which leaves time for many more patterns.
 import ../rules/fix { Fix }
 import ../rules/helpers as rule_helpers { drawn_pattern, picture, picture_from, stretched }
-import ../rules/loom { Stumble }
+import ../rules/loom { Misstep }
 import ../rules/symptom { Direction, fitting }
 import ./framing { changes }
 import ./helpers { cloth_at, cut_out }
@@ -49,8 +49,8 @@ test "from any swatch that's like her cloth she ends at her own fix, wherever he
   (catalog, symptom) = (Catalog(pattern), Symptom { direction, rhythm: none })
   candidates = fitting(catalog, symptom)
   lasting = candidates.filter(mistake => {
-    mistake is :broken_heddle(_) | :snapped(_) | :slack_frame(_) | :loose_tie(_, _)
-      or mistake is :wrong_step(_, _)
+    mistake is :broken_heddle(_) | :snapped(_) | :slack_frame(_) | :lost_tie(_, _)
+      or mistake is :habit(_, _)
   })
 
   for pick, swatches in [candidates, lasting, lasting] {
@@ -82,9 +82,9 @@ test "if a lost tie or a slack frame has spoiled just one row, a misstep's swatc
   pointed = Spot { thread: Int(at) % pattern.width(), row: Int(seed % 997) % pattern.length() }
   (catalog, symptom) = (Catalog(pattern), Symptom { direction: :across, rhythm: :once })
   row = Patch { ..Patch.whole(pattern), rows: Span { start: pointed.row, end: pointed.row + 1 } }
-  faults = catalog.mistakes.filter(fault => fault is :loose_tie(_, _) | :slack_frame(_))
+  faults = catalog.mistakes.filter(fault => fault is :lost_tie(_, _) | :slack_frame(_))
   for swatch in fitting(catalog, symptom) {
-    if swatch is not :stumble(Stumble { misstep: :pressed(_), .. }) { continue }
+    if swatch is not :misstep(Misstep { kind: :pressed(_), .. }) { continue }
     if changes(swatch, pattern, row).is_empty() { continue }
     seen = look_at_swatch(swatch, pattern, pointed, :wide)
     search = Search { catalog, symptom, swatch, seen, zoom: :wide }

@@ -1,5 +1,5 @@
 // Lists every mistake that can be made with a pattern.
-import ./loom { Loom, Stumble }
+import ./loom { Loom, Misstep }
 import ./mistake { Mistake }
 import ./pattern { Frame, Pair, Pattern, Pedal, Press, max_frames, max_pedals }
 
@@ -51,7 +51,7 @@ pub proof fn lists_every_cord_mistake(catalog: Catalog, pedal: Pedal, frame: Fra
   spec cords = pattern.ties[pedal]
 
   claim mistakes.has(:slack_frame(frame))
-  claim mistakes.has(:loose_tie(pedal, frame)) == cords[frame]
+  claim mistakes.has(:lost_tie(pedal, frame)) == cords[frame]
   claim mistakes.has(:extra_tie(pedal, frame)) == not cords[frame]
   claim mistakes.has(:moved_tie(pedal, frame, other)) == (cords[frame] and not cords[other])
 }
@@ -66,15 +66,16 @@ pub proof fn lists_every_foot_mistake(catalog: Catalog, row: Size, press: Press)
   spec is_wrong = press != due and can_come_out_as(pattern.steps, due, press)
 
   claim pattern.length() >= 2 * round
-  claim mistakes.has(:wrong_step(row, press)) == (is_wrong and row < round)
-  claim mistakes.has(:stumble(Stumble { row, misstep: :pressed(press) })) == is_wrong
+  claim mistakes.has(:habit(row, press)) == (is_wrong and row < round)
+  claim mistakes.has(:misstep(Misstep { row, kind: :pressed(press) })) == is_wrong
 
   // To start at another step isn't a mistake, since it leaves no break in the cloth.
-  claim mistakes.has(:stumble(Stumble { row, misstep: :skipped })) == (row > 0)
-  claim mistakes.has(:stumble(Stumble { row, misstep: :doubled })) == (row > 0)
+  claim mistakes.has(:misstep(Misstep { row, kind: :skipped })) == (row > 0)
+  claim mistakes.has(:misstep(Misstep { row, kind: :doubled })) == (row > 0)
 }
 
-// The ways in which her feet can miss a step. This must stay apart from `is_slip`, which it checks.
+// The ways in which her feet can miss a step. This must stay apart from `can_press_instead`, which
+// it checks.
 spec fn can_come_out_as(steps: [Press], due: Press, press: Press) -> Bool {
   if every step in steps { step is :one(_) } { return press is :one(_) }
   if steps.has(press) { return true }
@@ -109,11 +110,11 @@ pub proof fn lists_only_real_mistakes(catalog: Catalog, mistake: Mistake) {
     :no_heddle(thread) | :broken_heddle(thread) | :snapped(thread) => thread < pattern.width()
     :crossed(left) | :swapped(left) => left + 1 < pattern.width()
     :slack_frame(frame) => frame < frames
-    :loose_tie(pedal, frame) | :extra_tie(pedal, frame) => pedal < pedals and frame < frames
+    :lost_tie(pedal, frame) | :extra_tie(pedal, frame) => pedal < pedals and frame < frames
     :moved_tie(pedal, from, to) => pedal < pedals and from < frames and to < frames
-    :wrong_step(step, press) => step < pattern.steps.size and press.highest() < pedals
-    :stumble(Stumble { row, misstep }) => row < pattern.length()
-      and if misstep is :pressed(press) { press.highest() < pedals }
+    :habit(step, press) => step < pattern.steps.size and press.highest() < pedals
+    :misstep(Misstep { row, kind }) => row < pattern.length()
+      and if kind is :pressed(press) { press.highest() < pedals }
   }
 }
 
@@ -124,13 +125,13 @@ spec fn number_of(mistake: Mistake) -> Int {
     :crossed(thread) | :swapped(thread) => thread
     :wrong_frame(thread, _) | :wrong_in_each_repeat(thread, _) => thread
     :slack_frame(frame) => frame
-    :loose_tie(pedal, _) | :extra_tie(pedal, _) | :moved_tie(pedal, _, _) => pedal
-    :wrong_step(step, _) => step
-    :stumble(stumble) => stumble.row
+    :lost_tie(pedal, _) | :extra_tie(pedal, _) | :moved_tie(pedal, _, _) => pedal
+    :habit(step, _) => step
+    :misstep(misstep) => misstep.row
   }
 }
 
-spec fn is_of_the_feet(mistake: Mistake) -> Bool { mistake is :wrong_step(_, _) | :stumble(_) }
+spec fn is_of_the_feet(mistake: Mistake) -> Bool { mistake is :habit(_, _) | :misstep(_) }
 
 // A wide warp has many more threads than the cloth has `rows`.
 fn numbered(number: Size, rows: Int) -> List<Mistake> {
@@ -154,7 +155,7 @@ fn at_thread(thread: Size) -> List<Mistake> {
 }
 
 fn at_pedal(pedal: Pedal) -> List<Mistake> {
-  var found = List.filled_by(max_frames, frame => Mistake.loose_tie(pedal, frame))
+  var found = List.filled_by(max_frames, frame => Mistake.lost_tie(pedal, frame))
   found += List.filled_by(max_frames, frame => Mistake.extra_tie(pedal, frame))
   for from in 0..max_frames {
     found += List.filled_by(max_frames, to => Mistake.moved_tie(pedal, from, to))
@@ -169,10 +170,10 @@ fn at_row(row: Size) -> List<Mistake> {
   }
 
   presses = every_press()
-  var found = presses.map(press => Mistake.wrong_step(row, press))
-  found += presses.map(press => Mistake.stumble(Stumble { row, misstep: :pressed(press) }))
-  found.push(:stumble(Stumble { row, misstep: :skipped }))
-  found.push(:stumble(Stumble { row, misstep: :doubled }))
+  var found = presses.map(press => Mistake.habit(row, press))
+  found += presses.map(press => Mistake.misstep(Misstep { row, kind: :pressed(press) }))
+  found.push(:misstep(Misstep { row, kind: :skipped }))
+  found.push(:misstep(Misstep { row, kind: :doubled }))
   found
 }
 

@@ -29,13 +29,13 @@ test "no mistake is listed twice, on a loom of any size" (seed: u64) {
 }
 
 // The ways to weave a step wrongly, which have to be the same in every round and in just the third.
-fn slips(steps: Str, step: Size) -> List<Press> {
+fn wrong_presses(steps: Str, step: Size) -> List<Press> {
   pattern = Pattern { ..pulling_twill(), steps: order(steps) }
   var always = List<Press>(), once = List<Press>()
   for mistake in Catalog(pattern).mistakes {
     match mistake {
-      :wrong_step(at, press) if at == step => always.push(press)
-      :stumble(Stumble { row, misstep: :pressed(press) }) if row == 2 * pattern.steps.size + step =>
+      :habit(at, press) if at == step => always.push(press)
+      :misstep(Misstep { row, kind: :pressed(press) }) if row == 2 * pattern.steps.size + step =>
         once.push(press)
       else => {}
     }
@@ -46,12 +46,12 @@ fn slips(steps: Str, step: Size) -> List<Press> {
 }
 
 test "a pair can lose a pedal, have one replaced, or give way to another step" {
-  expect slips("1+2 2+3 3+4 1+4", 2) == order("3 4 1+2 1+3 1+4 2+3 2+4")
-  expect slips("2+3 3+4", 1) == order("3 4 1+3 1+4 2+3 2+4")
-  expect slips("1 2+3 4", 1) == order("1 2 3 4 1+2 1+3 2+4 3+4")
+  expect wrong_presses("1+2 2+3 3+4 1+4", 2) == order("3 4 1+2 1+3 1+4 2+3 2+4")
+  expect wrong_presses("2+3 3+4", 1) == order("3 4 1+3 1+4 2+3 2+4")
+  expect wrong_presses("1 2+3 4", 1) == order("1 2 3 4 1+2 1+3 2+4 3+4")
 }
 
 test "a single pedal can gain a second, but only if the order has a pair" {
-  expect slips("1 2+3 4", 0) == order("2 3 4 1+2 1+3 1+4 2+3")
-  expect slips("1 2 3 4", 0) == order("2 3 4")
+  expect wrong_presses("1 2+3 4", 0) == order("2 3 4 1+2 1+3 1+4 2+3")
+  expect wrong_presses("1 2 3 4", 0) == order("2 3 4")
 }

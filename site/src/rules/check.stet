@@ -34,7 +34,7 @@ pub spec fn is_same_setup(a: Loom, b: Loom) -> Bool {
   a.threads == b.threads and a.ties == b.ties and a.is_hung == b.is_hung and a.steps == b.steps
 }
 
-// Finds a check that comes out differently on two looms, trying the quick ones first. A stumble
+// Finds a check that comes out differently on two looms, trying the quick ones first. A misstep
 // leaves no trace on the loom, so there's none if that's all that differs.
 pub fn check_between(a: Loom, b: Loom) -> Check? {
   require a.threads.size == b.threads.size and a.steps.size == b.steps.size

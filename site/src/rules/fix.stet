@@ -32,12 +32,12 @@ pub fn fix_for(mistake: Mistake, pattern: Pattern) -> Fix {
     :wrong_in_each_repeat(place, _) =>
       :rethread_each(place, pattern.threading.size, pattern.threading[place])
     :slack_frame(frame) => :rehang(frame)
-    :loose_tie(pedal, frame) => :tie(pedal, frame)
+    :lost_tie(pedal, frame) => :tie(pedal, frame)
     :extra_tie(pedal, frame) => :untie(pedal, frame)
     :moved_tie(pedal, from, to) => :move_tie(pedal, to, from)
-    :wrong_step(step, _) => :correct_step(step, pattern.steps[step])
-    :stumble(stumble) =>
-      :reweave(mistake.loom(pattern).first_miswoven_row(pattern.length()) else stumble.row)
+    :habit(step, _) => :correct_step(step, pattern.steps[step])
+    :misstep(misstep) =>
+      :reweave(mistake.loom(pattern).first_miswoven_row(pattern.length()) else misstep.row)
   }
 }
 
@@ -45,7 +45,7 @@ pub fn fix_for(mistake: Mistake, pattern: Pattern) -> Fix {
 pub proof fn one_setup_has_one_fix(pattern: Pattern, a: Mistake, b: Mistake) {
   require a.is_possible(pattern) and b.is_possible(pattern)
   require is_same_setup(a.loom(pattern), b.loom(pattern))
-  claim (a is :stumble(_) and b is :stumble(_)) or fix_for(a, pattern) == fix_for(b, pattern)
+  claim (a is :misstep(_) and b is :misstep(_)) or fix_for(a, pattern) == fix_for(b, pattern)
 
   a_slip_shows_in_the_threads(pattern, a, b)
   a_slip_shows_in_the_threads(pattern, b, a)
@@ -119,8 +119,8 @@ pub fn Fix.made_on(self, before: Loom) -> Loom {
       loom.ties[pedal][to] = true
     }
     :correct_step(step, press) => loom.steps[step] = press
-    // Taking the cloth back to a row undoes a stumble, if all that's left of the cloth is sound.
-    :reweave(row) => if loom.first_miswoven_row(row) is none { loom.stumble = none }
+    // Taking the cloth back to a row undoes a misstep, if all that's left of the cloth is sound.
+    :reweave(row) => if loom.first_miswoven_row(row) is none { loom.misstep = none }
   }
 
   loom

@@ -1,5 +1,5 @@
 import ./helpers { picture, twill }
-import ./loom { Stumble }
+import ./loom { Misstep }
 
 fn is_mended(mistake: Mistake, fix: Fix) -> Bool {
   picture(fix.made_on(mistake.loom(twill()))) == picture(Loom.intended(twill()))
@@ -8,7 +8,7 @@ fn is_mended(mistake: Mistake, fix: Fix) -> Bool {
 test "a fix names the frame or the pedal that the pattern asks for" {
   expect fix_for(:wrong_frame(6, 0), twill()) == :rethread(6, 2)
   expect fix_for(:moved_tie(1, 2, 3), twill()) == :move_tie(1, 3, 2)
-  expect fix_for(:wrong_step(2, :one(0)), twill()) == :correct_step(2, :one(2))
+  expect fix_for(:habit(2, :one(0)), twill()) == :correct_step(2, :one(2))
   expect fix_for(:wrong_in_each_repeat(1, 3), twill()) == :rethread_each(1, 4, 1)
 }
 
@@ -20,8 +20,8 @@ test "a fix at the wrong thread, or of the wrong kind, leaves the flaw" {
   expect not is_mended(:crossed(3), :swap_heddles(3))
 }
 
-test "weaving again only helps if it starts at the stumble or before it" {
-  stumble = Mistake.stumble(Stumble { row: 2, misstep: :skipped })
-  expect is_mended(stumble, :reweave(1)) and is_mended(stumble, :reweave(2))
-  expect not is_mended(stumble, :reweave(3))
+test "weaving again only helps if it starts at the misstep or before it" {
+  misstep = Mistake.misstep(Misstep { row: 2, kind: :skipped })
+  expect is_mended(misstep, :reweave(1)) and is_mended(misstep, :reweave(2))
+  expect not is_mended(misstep, :reweave(3))
 }

@@ -2,7 +2,7 @@
 import ./catalog { Catalog }
 import ./check { Check, Sight, check_between, is_same_setup }
 import ./fix { Fix, fix_for, has_one_fix }
-import ./lookalikes { is_flaw, looks_like, lookalikes }
+import ./lookalikes { is_flaw, lookalikes, looks_like }
 import ./loom { Loom }
 import ./mistake { Mistake }
 import ./pattern { Pattern }
@@ -47,13 +47,13 @@ pub fn suspects(catalog: Catalog, swatch: Mistake, findings: [Finding]) -> List<
 pub fn row_to_unweave(pattern: Pattern, standing: [Mistake]) -> Size? {
   require standing.size > 0 and standing.all(rival => rival.is_possible(pattern))
 
-  if standing.any(rival => rival is not :stumble(_)) { return none }
+  if standing.any(rival => rival is not :misstep(_)) { return none }
   if fix_for(standing[0], pattern) is :reweave(row) { row } else { none }
 }
 
 // A fault that has only just come about may have spoiled one row so far, as a misstep does.
 pub spec fn would_weave_row(fault: Mistake, misstep: Mistake, row: Size, pattern: Pattern) -> Bool {
-  fault is :loose_tie(_, _) | :slack_frame(_)
+  fault is :lost_tie(_, _) | :slack_frame(_)
     and fault.is_possible(pattern)
     and every thread in 0..pattern.width() {
       fault.loom(pattern).crossing(thread, row) == misstep.loom(pattern).crossing(thread, row)
@@ -81,7 +81,7 @@ fn faults_weaving(row: Size, missteps: [Mistake], catalog: Catalog) -> List<Mist
 }
 
 fn weaves_row_like_any(fault: Mistake, looms: [Loom], row: Size, pattern: Pattern) -> Bool {
-  if fault is not :loose_tie(_, _) | :slack_frame(_) { return false }
+  if fault is not :lost_tie(_, _) | :slack_frame(_) { return false }
   loom = fault.loom(pattern)
   looms.any(other => loom.is_alike_in_row(other, row))
 }
@@ -188,7 +188,7 @@ pub fn advise(pattern: Pattern, suspects: [Mistake]) -> Advice {
   :mend(fix_for(first, pattern))
 }
 
-// Stumbles can't be told apart at the loom, but the fix that goes furthest back undoes any of them.
+// Missteps can't be told apart at the loom, but the fix that goes furthest back undoes any of them.
 fn unwoven_from(mistake: Mistake, pattern: Pattern) -> Int {
   require mistake.is_possible(pattern)
 

@@ -1,5 +1,5 @@
 import ./helpers { SmallPattern, picture, twill }
-import ./loom { Stumble, Thread }
+import ./loom { Misstep, Thread }
 import ./pattern { Press, singly }
 import ./samples { samples }
 
@@ -30,9 +30,9 @@ test "nothing is advised if the loom agrees with no suspect" {
   expect advice(twill(), :crossed(1), [followed(1, as_intended)]) == :nothing_fits
 }
 
-test "stumbles that weave alike share one fix, from the row where the flaw shows" {
+test "missteps that weave alike share one fix, from the row where the flaw shows" {
   pattern = Pattern { ..twill(), steps: singly([0, 1, 1, 2]) }
-  later = Mistake.stumble(Stumble { row: 2, misstep: :skipped })
+  later = Mistake.misstep(Misstep { row: 2, kind: :skipped })
   expect suspects(Catalog(pattern), later, []).size == 2
   expect advice(pattern, later, []) == :mend(:reweave(2))
 }
@@ -44,7 +44,7 @@ test "she isn't told to take out the sound rows of a block" {
   }
 
   // The first block has come out a row short, and its 19 rows are all as they should be.
-  short_block = Mistake.stumble(Stumble { row: 19, misstep: :skipped })
+  short_block = Mistake.misstep(Misstep { row: 19, kind: :skipped })
   expect advice(blocks, short_block, []) == :mend(:reweave(19))
 }
 

@@ -28,8 +28,8 @@ pub proof fn answers_lead_to_her_swatch(
 // What can start in the middle of weaving. This must stay apart from `can_start_midway`, which it
 // checks.
 spec fn can_befall_good_cloth(mistake: Mistake) -> Bool {
-  mistake is :broken_heddle(_) | :snapped(_) | :slack_frame(_) | :loose_tie(_, _)
-    or mistake is :wrong_step(_, _) | :stumble(_)
+  mistake is :broken_heddle(_) | :snapped(_) | :slack_frame(_) | :lost_tie(_, _)
+    or mistake is :habit(_, _) | :misstep(_)
 }
 
 // If her cloth was fine until now, the switch never costs her the swatch of what has just happened.
@@ -98,7 +98,7 @@ pub proof fn either_direction_describes_a_grid(
   spot: Spot,
   other: Spot,
 ) {
-  require truth.is_possible(pattern) and truth is not :stumble(_)
+  require truth.is_possible(pattern) and truth is not :misstep(_)
   require spot.thread + 1 < other.thread < pattern.width() and spot.row < pattern.length()
 
   spec (loom, intended) = (truth.loom(pattern), Loom.intended(pattern))

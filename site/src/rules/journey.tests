@@ -9,7 +9,7 @@ fn honest_answers(pattern: Pattern, loom: Loom) -> List<Symptom> {
   if threads.is_empty() { return [] }
 
   // The rows after a skipped or doubled step are sound in themselves, so she sees just one break.
-  if loom.stumble is not none { return [Symptom { direction: :across, rhythm: :once }] }
+  if loom.misstep is not none { return [Symptom { direction: :across, rhythm: :once }] }
   if threads[threads.size - 1] - threads[0] <= 1 {
     return [Symptom { direction: :along, rhythm: :once }]
   }
@@ -72,10 +72,9 @@ test "they do so for every mistake in every sample" {
 test "a tie to a frame that lifts one thread, or two neighbors, is also one line along the cloth" {
   one_line = Symptom { direction: :along, rhythm: :once }
   catalog = Catalog(Pattern { ..twill(), threading: [0, 1, 2, 2, 0, 3, 1, 0] })
-  expect fitting(catalog, one_line).filter(mistake => mistake is :loose_tie(_, _))
-    == [:loose_tie(1, 2), :loose_tie(2, 2), :loose_tie(2, 3), :loose_tie(3, 3)]
-  expect fitting(catalog, Symptom { direction: :across, rhythm: :each_repeat })
-    .has(:loose_tie(2, 3))
+  expect fitting(catalog, one_line).filter(mistake => mistake is :lost_tie(_, _))
+    == [:lost_tie(1, 2), :lost_tie(2, 2), :lost_tie(2, 3), :lost_tie(3, 3)]
+  expect fitting(catalog, Symptom { direction: :across, rhythm: :each_repeat }).has(:lost_tie(2, 3))
   expect_every_flaw_shown(catalog.pattern)
   expect_every_flaw_shown(Pattern { ..twill(), warp: [:red, :red], threading: [0] })
 }

@@ -124,13 +124,13 @@ pub fn may_reach(mistake: Mistake, pattern: Pattern, thread: Size, row: Size) ->
     :crossed(at) | :swapped(at) => at == thread or at + 1 == thread
     :wrong_in_each_repeat(place, _) => place == thread % pattern.threading.size
     :slack_frame(frame) => frame == its_frame
-    :loose_tie(pedal, frame) | :extra_tie(pedal, frame) => press.has(pedal) and frame == its_frame
+    :lost_tie(pedal, frame) | :extra_tie(pedal, frame) => press.has(pedal) and frame == its_frame
     :moved_tie(pedal, from, to) => press.has(pedal) and (from == its_frame or to == its_frame)
-    :wrong_step(step, _) => step == pattern.step_of(row)
-    :stumble(stumble) => if stumble.misstep is :pressed(_) {
-      stumble.row == row
+    :habit(step, _) => step == pattern.step_of(row)
+    :misstep(misstep) => if misstep.kind is :pressed(_) {
+      misstep.row == row
     } else {
-      stumble.row <= row
+      misstep.row <= row
     }
   }
 }

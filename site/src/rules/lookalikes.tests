@@ -13,12 +13,12 @@ test "a thread with no heddle looks like one with a broken heddle, but not like 
 }
 
 test "a moved tie can look like the habit of pressing another pedal" {
-  expect in_twill(:moved_tie(1, 2, 0)) == [:wrong_step(1, :one(0)), :moved_tie(1, 2, 0)]
+  expect in_twill(:moved_tie(1, 2, 0)) == [:habit(1, :one(0)), :moved_tie(1, 2, 0)]
 }
 
-test "a slack frame looks like a loose tie, if only one pedal raises it" {
+test "a slack frame looks like a lost tie, if only one pedal raises it" {
   plain = Pattern { ..twill(), ties: ties_of([[0, 2], [1, 3]]), steps: singly([0, 1]) }
-  expect lookalikes(Catalog(plain), :slack_frame(2)) == [:loose_tie(0, 2), :slack_frame(2)]
+  expect lookalikes(Catalog(plain), :slack_frame(2)) == [:lost_tie(0, 2), :slack_frame(2)]
 }
 
 test "a mistake that leaves no flaw gets no group" {

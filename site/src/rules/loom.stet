@@ -11,8 +11,8 @@ pub type Lean = straight | from_left | from_right
 pub data Thread { yarn: Yarn, path: Path, lean: Lean = :straight }
 
 // What the weaver's feet did at one row, in place of the step that was due.
-pub type Misstep = pressed(Press) | skipped | doubled
-pub data Stumble { row: Size, misstep: Misstep }
+pub type MisstepKind = pressed(Press) | skipped | doubled
+pub data Misstep { row: Size, kind: MisstepKind }
 
 pub data Loom {
   kind: Kind,
@@ -20,7 +20,7 @@ pub data Loom {
   ties: Ties,
   is_hung: [Bool; max_frames],  // A frame whose hanging cord is slack never rises.
   steps: List<Press>,
-  stumble: Stumble?,
+  misstep: Misstep?,
 } where steps.size > 0
 
 // One place in the cloth, where a row meets a lengthwise thread or the gap that it has left.
@@ -38,7 +38,7 @@ pub fn Loom.intended(pattern: Pattern) -> Loom {
     ties: pattern.ties,
     is_hung: [true; max_frames],
     steps: pattern.steps,
-    stumble: none,
+    misstep: none,
   }
 }
 
@@ -60,11 +60,11 @@ pub fn Loom.thread_each(edit self, place: Size, repeat: Size, frame: Frame) {
 pub fn Loom.press_of(self, row: Size) -> Press {
   count = @steps.size
   step = row % count
-  stumble = @stumble else return @steps[step]
-  match stumble.misstep {
-    :pressed(press) if row == stumble.row => press
-    :skipped if row >= stumble.row => @steps[(step + 1) % count]
-    :doubled if row >= stumble.row => @steps[(step + count - 1) % count]
+  misstep = @misstep else return @steps[step]
+  match misstep.kind {
+    :pressed(press) if row == misstep.row => press
+    :skipped if row >= misstep.row => @steps[(step + 1) % count]
+    :doubled if row >= misstep.row => @steps[(step + count - 1) % count]
     else => @steps[step]
   }
 }
@@ -98,16 +98,16 @@ pub fn Loom.is_alike_in_row(self, other: Loom, row: Size) -> Bool {
   true
 }
 
-// The first row before `end` that's woven differently because of the stumble. If the same pedal is
-// pressed several times running, that can be well after the stumble itself.
+// The first row before `end` that's woven differently because of the misstep. If the same pedal is
+// pressed several times running, that can be well after the misstep itself.
 pub fn Loom.first_miswoven_row(self, end: Size) -> Size? {
   claim if result is some(row) { row < end and @is_miswoven(row) }
   claim every row in 0..(result else end) { not @is_miswoven(row) }
   claim never panics
 
-  stumble = try @stumble
-  steady = Loom { ..self, stumble: none }
-  for row in stumble.row..end {
+  misstep = try @misstep
+  steady = Loom { ..self, misstep: none }
+  for row in misstep.row..end {
     for thread in 0..@threads.size {
       if @crossing(thread, row) != steady.crossing(thread, row) { return row }
     }
@@ -118,7 +118,7 @@ pub fn Loom.first_miswoven_row(self, end: Size) -> Size? {
 
 pub spec fn Loom.is_miswoven(self, row: Size) -> Bool {
   any thread in 0..@threads.size {
-    @crossing(thread, row) != Loom { ..self, stumble: none }.crossing(thread, row)
+    @crossing(thread, row) != Loom { ..self, misstep: none }.crossing(thread, row)
   }
 }
 

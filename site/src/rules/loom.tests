@@ -1,8 +1,8 @@
 import ./helpers { order, picture, pulling_twill, twill }
 import ./pattern { singly }
 
-fn stumbling(misstep: Misstep) -> Loom {
-  Loom { ..Loom.intended(twill()), stumble: Stumble { row: 1, misstep } }
+fn misstepping(kind: MisstepKind) -> Loom {
+  Loom { ..Loom.intended(twill()), misstep: Misstep { row: 1, kind } }
 }
 
 test "a twill's floats move over by one thread in each row, and then start again" {
@@ -11,15 +11,15 @@ test "a twill's floats move over by one thread in each row, and then start again
 }
 
 test "a wrong pedal changes one row" {
-  expect picture(stumbling(:pressed(:one(3)))) == ["rr..gg..", "r..rg..g", "..rr..gg", "r..rg..g"]
+  expect picture(misstepping(:pressed(:one(3)))) == ["rr..gg..", "r..rg..g", "..rr..gg", "r..rg..g"]
 }
 
 test "a skipped step brings every later row forward" {
-  expect picture(stumbling(:skipped)) == ["rr..gg..", "..rr..gg", "r..rg..g", "rr..gg.."]
+  expect picture(misstepping(:skipped)) == ["rr..gg..", "..rr..gg", "r..rg..g", "rr..gg.."]
 }
 
 test "a doubled step weaves the row before again, and holds back every later row" {
-  expect picture(stumbling(:doubled)) == ["rr..gg..", "rr..gg..", ".rr..gg.", "..rr..gg"]
+  expect picture(misstepping(:doubled)) == ["rr..gg..", "rr..gg..", ".rr..gg.", "..rr..gg"]
 }
 
 test "the cloth is two or more whole rounds of the pedals" {

@@ -1,5 +1,6 @@
-// The single mistakes that the page knows, and what each one does to the loom.
-import ./loom { Crossing, Loom, Stumble }
+// The single mistakes that the page knows, and what each one does to the loom. Her feet can make a
+// misstep, at one row, or have a habit, in every round. A slip is a mistake in setting up the loom.
+import ./loom { Crossing, Loom, Misstep }
 import ./pattern { Frame, Pattern, Pedal, Press }
 
 pub type Mistake =
@@ -11,11 +12,11 @@ pub type Mistake =
   | swapped(thread: Size)  // It's on the frame of the thread to its right, and that one is on its.
   | wrong_in_each_repeat(place: Size, frame: Frame)
   | slack_frame(frame: Frame)
-  | loose_tie(pedal: Pedal, frame: Frame)
+  | lost_tie(pedal: Pedal, frame: Frame)
   | extra_tie(pedal: Pedal, frame: Frame)
   | moved_tie(pedal: Pedal, from: Frame, to: Frame)
-  | wrong_step(step: Size, press: Press)  // She presses this in every round.
-  | stumble(Stumble)
+  | habit(step: Size, press: Press)  // She presses this in every round.
+  | misstep(Misstep)
 
 // Whether someone who's following the pattern could make this mistake.
 pub fn Mistake.is_possible(self, pattern: Pattern) -> Bool {
@@ -32,20 +33,20 @@ pub fn Mistake.is_possible(self, pattern: Pattern) -> Bool {
       and frame < frames
       and frame != threading[place]
     :slack_frame(frame) => frame < frames
-    :loose_tie(pedal, frame) => pedal < pedals and frame < frames and ties[pedal][frame]
+    :lost_tie(pedal, frame) => pedal < pedals and frame < frames and ties[pedal][frame]
     :extra_tie(pedal, frame) => pedal < pedals and frame < frames and not ties[pedal][frame]
     :moved_tie(pedal, from, to) =>
       pedal < pedals and from < frames and to < frames and ties[pedal][from] and not ties[pedal][to]
-    :wrong_step(step, press) => step < steps.size and is_slip(pattern, steps[step], press)
-    :stumble(Stumble { row, misstep }) => row < pattern.length() and match misstep {
-      :pressed(press) => is_slip(pattern, pattern.press_of(row), press)
+    :habit(step, press) => step < steps.size and can_press_instead(pattern, steps[step], press)
+    :misstep(Misstep { row, kind }) => row < pattern.length() and match kind {
+      :pressed(press) => can_press_instead(pattern, pattern.press_of(row), press)
       :skipped | :doubled => row > 0
     }
   }
 }
 
 // Whether she could press this by mistake, in place of what's due.
-fn is_slip(pattern: Pattern, due: Press, press: Press) -> Bool {
+fn can_press_instead(pattern: Pattern, due: Press, press: Press) -> Bool {
   if press == due or press.highest() >= pattern.pedals { return false }
   if press is :one(_) and due is :one(_) { return true }
 
@@ -77,14 +78,14 @@ pub fn Mistake.loom(self, pattern: Pattern) -> Loom {
     }
     :wrong_in_each_repeat(place, frame) => loom.thread_each(place, pattern.threading.size, frame)
     :slack_frame(frame) => loom.is_hung[frame] = false
-    :loose_tie(pedal, frame) => loom.ties[pedal][frame] = false
+    :lost_tie(pedal, frame) => loom.ties[pedal][frame] = false
     :extra_tie(pedal, frame) => loom.ties[pedal][frame] = true
     :moved_tie(pedal, from, to) => {
       loom.ties[pedal][from] = false
       loom.ties[pedal][to] = true
     }
-    :wrong_step(step, press) => loom.steps[step] = press
-    :stumble(stumble) => loom.stumble = stumble
+    :habit(step, press) => loom.steps[step] = press
+    :misstep(misstep) => loom.misstep = misstep
   }
 
   loom
@@ -137,12 +138,10 @@ spec fn lifted_by(mistake: Mistake, pattern: Pattern, thread: Int) -> Frame? {
 spec fn pressed_at(mistake: Mistake, pattern: Pattern, row: Int) -> Press {
   round = pattern.steps.size
   match mistake {
-    :wrong_step(step, press) if step == row % round => press
-    :stumble(Stumble { row: at, misstep: :pressed(press) }) if at == row => press
-    :stumble(Stumble { row: at, misstep: :skipped }) if at <= row =>
-      pattern.steps[(row + 1) % round]
-    :stumble(Stumble { row: at, misstep: :doubled }) if at <= row =>
-      pattern.steps[(row - 1) % round]
+    :habit(step, press) if step == row % round => press
+    :misstep(Misstep { row: at, kind: :pressed(press) }) if at == row => press
+    :misstep(Misstep { row: at, kind: :skipped }) if at <= row => pattern.steps[(row + 1) % round]
+    :misstep(Misstep { row: at, kind: :doubled }) if at <= row => pattern.steps[(row - 1) % round]
     else => pattern.steps[row % round]
   }
 }
@@ -156,7 +155,7 @@ spec fn rises(mistake: Mistake, pattern: Pattern, press: Press, frame: Frame) ->
 
 spec fn has_cord(mistake: Mistake, pattern: Pattern, pedal: Pedal, frame: Frame) -> Bool {
   match mistake {
-    :loose_tie(at, lost) | :moved_tie(at, lost, _) if at == pedal and lost == frame => false
+    :lost_tie(at, lost) | :moved_tie(at, lost, _) if at == pedal and lost == frame => false
     :extra_tie(at, gained) | :moved_tie(at, _, gained) if at == pedal and gained == frame => true
     else => pattern.ties[pedal][frame]
   }

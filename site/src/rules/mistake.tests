@@ -24,11 +24,11 @@ test "a slip in the threading or a slack frame shows in every repeat" {
   expect woven(:slack_frame(0)) == [".r...g..", ".rr..gg.", "..rr..gg", "...r...g"]
 }
 
-test "a wrong tie or a wrong step changes the rows of one pedal" {
-  expect woven(:loose_tie(1, 2)) == ["rr..gg..", ".r...g..", "..rr..gg", "r..rg..g"]
+test "a wrong tie or a habit changes the rows of one pedal" {
+  expect woven(:lost_tie(1, 2)) == ["rr..gg..", ".r...g..", "..rr..gg", "r..rg..g"]
   expect woven(:extra_tie(1, 0)) == ["rr..gg..", "rrr.ggg.", "..rr..gg", "r..rg..g"]
   expect woven(:moved_tie(1, 2, 3)) == ["rr..gg..", ".r.r.g.g", "..rr..gg", "r..rg..g"]
-  expect woven(:wrong_step(1, :one(0))) == ["rr..gg..", "rr..gg..", "..rr..gg", "r..rg..g"]
+  expect woven(:habit(1, :one(0))) == ["rr..gg..", "rr..gg..", "..rr..gg", "r..rg..g"]
 }
 
 // With no mistake, the first rows are ..rr..gg, r..rg..g, rr..gg.. and .rr..gg.
@@ -37,7 +37,7 @@ fn pulled(mistake: Mistake) -> List<Text> {
 }
 
 test "on a pulling loom, a lost tie leaves threads on top, and an extra one takes them under" {
-  expect pulled(:loose_tie(1, 2)) == ["..rr..gg", "r.rrg.gg", "rr..gg..", ".rr..gg."]
+  expect pulled(:lost_tie(1, 2)) == ["..rr..gg", "r.rrg.gg", "rr..gg..", ".rr..gg."]
   expect pulled(:extra_tie(1, 0)) == ["..rr..gg", "...r...g", "rr..gg..", ".rr..gg."]
 }
 

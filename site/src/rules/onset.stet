@@ -9,8 +9,8 @@ import ./pattern { Pattern }
 // The others are slips in setting up the loom.
 pub table can_start_midway(mistake: Mistake) -> Bool {
   :broken_heddle(_) or :snapped(_)                  => true
-  :slack_frame(_) or :loose_tie(_, _)               => true
-  :wrong_step(_, _) or :stumble(_)                  => true
+  :slack_frame(_) or :lost_tie(_, _)                => true
+  :habit(_, _) or :misstep(_)                       => true
   :wrong_frame(_, _) or :wrong_in_each_repeat(_, _) => false
   :no_heddle(_) or :crossed(_) or :swapped(_)       => false
   :extra_tie(_, _) or :moved_tie(_, _, _)           => false
@@ -19,7 +19,7 @@ pub table can_start_midway(mistake: Mistake) -> Bool {
 // Its flaw goes on once it has begun, and the page can't know in which row that was. A misstep has
 // a row of its own.
 pub fn has_unknown_start(mistake: Mistake) -> Bool {
-  can_start_midway(mistake) and mistake is not :stumble(_)
+  can_start_midway(mistake) and mistake is not :misstep(_)
 }
 
 // Something that can start midway weaves this mistake's cloth.

@@ -15,8 +15,8 @@ fn swatches(
 // What can start in the middle of weaving. This must stay apart from `can_start_midway`, which it
 // checks.
 fn is_listed(mistake: Mistake) -> Bool {
-  mistake is :broken_heddle(_) | :snapped(_) | :slack_frame(_) | :loose_tie(_, _)
-    or mistake is :wrong_step(_, _) | :stumble(_)
+  mistake is :broken_heddle(_) | :snapped(_) | :slack_frame(_) | :lost_tie(_, _)
+    or mistake is :habit(_, _) | :misstep(_)
 }
 
 // The model makes every swatch, and then strikes some out.

@@ -28,10 +28,10 @@ pub fn Spot.distance_to(self, other: Spot) -> Int {
 
 pub table direction_of(mistake: Mistake) -> Direction {
   :wrong_frame(_, _) or :no_heddle(_) or :broken_heddle(_) or :snapped(_) => :along
-  :crossed(_) or :swapped(_)                                  => :along
-  :wrong_in_each_repeat(_, _) or :slack_frame(_)              => :along
-  :loose_tie(_, _) or :extra_tie(_, _) or :moved_tie(_, _, _) => :across
-  :wrong_step(_, _) or :stumble(_)                            => :across
+  :crossed(_) or :swapped(_)                                 => :along
+  :wrong_in_each_repeat(_, _) or :slack_frame(_)             => :along
+  :lost_tie(_, _) or :extra_tie(_, _) or :moved_tie(_, _, _) => :across
+  :habit(_, _) or :misstep(_)                                => :across
 }
 
 // The threads that a mistake spoils if its flaw runs along the cloth, or else the rows.
@@ -41,12 +41,12 @@ pub fn lines_of(mistake: Mistake, pattern: Pattern) -> List<Size> {
     :crossed(at) | :swapped(at) => [at, at + 1]
     :wrong_in_each_repeat(place, _) => spaced(place, pattern.threading.size, pattern.width())
     :slack_frame(slack) => threads_on(pattern, frame => frame == slack)
-    :loose_tie(pedal, _) | :extra_tie(pedal, _) | :moved_tie(pedal, _, _) => {
+    :lost_tie(pedal, _) | :extra_tie(pedal, _) | :moved_tie(pedal, _, _) => {
       frames = mistied_frames(mistake, pattern)
       rows_on(pattern, press => frames.any(frame => shows_tie(pattern, press, pedal, frame)))
     }
-    :wrong_step(step, _) => spaced(step, pattern.steps.size, pattern.length())
-    :stumble(stumble) => [stumble.row]
+    :habit(step, _) => spaced(step, pattern.steps.size, pattern.length())
+    :misstep(misstep) => [misstep.row]
   }
 }
 
@@ -59,12 +59,12 @@ pub fn lines_running(direction: Direction, mistake: Mistake, pattern: Pattern) -
       pattern.raises(press, frame) != pattern.raises(press, pattern.frame_of(place))
     })
     :slack_frame(frame) => rows_on(pattern, press => pattern.raises(press, frame))
-    :loose_tie(pedal, _) | :extra_tie(pedal, _) | :moved_tie(pedal, _, _) => {
+    :lost_tie(pedal, _) | :extra_tie(pedal, _) | :moved_tie(pedal, _, _) => {
       frames = mistied_frames(mistake, pattern)
         .filter(frame => pattern.steps.any(press => shows_tie(pattern, press, pedal, frame)))
       threads_on(pattern, frame => frames.has(frame))
     }
-    :wrong_step(step, press) => threads_on(pattern, frame => {
+    :habit(step, press) => threads_on(pattern, frame => {
       pattern.raises(press, frame) != pattern.raises(pattern.press_of(step), frame)
     })
     else => []
@@ -75,7 +75,7 @@ pub fn lines_running(direction: Direction, mistake: Mistake, pattern: Pattern) -
 // moved tie is on a frame with no threads, only the other end can show.
 fn mistied_frames(mistake: Mistake, pattern: Pattern) -> List<Frame> {
   match mistake {
-    :loose_tie(_, frame) | :extra_tie(_, frame) => [frame]
+    :lost_tie(_, frame) | :extra_tie(_, frame) => [frame]
     :moved_tie(_, from, to) =>
       [from, to].filter(frame => pattern.threading.first_items(pattern.width()).has(frame))
     else => []
@@ -125,9 +125,9 @@ pub fn spaced(first: Size, gap: Size, end: Size) -> List<Size> {
 
 pub fn rhythm_of(mistake: Mistake, pattern: Pattern) -> Rhythm {
   match mistake {
-    :wrong_in_each_repeat(_, _) | :wrong_step(_, _) => :each_repeat
+    :wrong_in_each_repeat(_, _) | :habit(_, _) => :each_repeat
     :slack_frame(frame) => rhythm_for(pattern.threading.count(other => other == frame))
-    :loose_tie(_, _) | :extra_tie(_, _) | :moved_tie(_, _, _) =>
+    :lost_tie(_, _) | :extra_tie(_, _) | :moved_tie(_, _, _) =>
       rhythm_for(lines_of(mistake, pattern).count(row => row < pattern.steps.size))
     else => :once
   }

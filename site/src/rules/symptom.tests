@@ -1,7 +1,7 @@
 import ./helpers {
   SmallPattern, drawn_pattern, order, pulling_twill, spoiled, twill, with_selvedges,
 }
-import ./loom { Loom, Stumble }
+import ./loom { Loom, Misstep }
 import ./pattern { singly, ties_of }
 import ./yarn { Yarn }
 
@@ -22,7 +22,7 @@ fn expect_changes_on_its_lines(mistake: Mistake, pattern: Pattern) {
 
   // After a skipped or doubled step the pattern goes on out of step, so the flaw is where it
   // breaks.
-  does_shift = mistake is :stumble(Stumble { misstep: :skipped | :doubled, .. })
+  does_shift = mistake is :misstep(Misstep { kind: :skipped | :doubled, .. })
   for thread in 0..pattern.width() {
     for row in 0..pattern.length() {
       if loom.crossing(thread, row) == intended.crossing(thread, row) { continue }
@@ -34,28 +34,28 @@ fn expect_changes_on_its_lines(mistake: Mistake, pattern: Pattern) {
 
 test "a tie's flaw comes back as often as its pedal is pressed" {
   pattern = Pattern { ..twill(), steps: singly([0, 1, 2, 3, 2, 1]) }
-  expect rhythm_of(:loose_tie(0, 0), pattern) == :each_repeat
-  expect lines_of(:loose_tie(0, 0), pattern) == [0, 6, 12, 18, 24]
-  expect rhythm_of(:loose_tie(2, 2), pattern) == :more_often
-  expect lines_of(:loose_tie(2, 2), pattern) == [2, 4, 8, 10, 14, 16, 20, 22, 26, 28]
+  expect rhythm_of(:lost_tie(0, 0), pattern) == :each_repeat
+  expect lines_of(:lost_tie(0, 0), pattern) == [0, 6, 12, 18, 24]
+  expect rhythm_of(:lost_tie(2, 2), pattern) == :more_often
+  expect lines_of(:lost_tie(2, 2), pattern) == [2, 4, 8, 10, 14, 16, 20, 22, 26, 28]
 }
 
 test "a tie's flaw isn't in the rows or on the threads where the other pedal of a pair covers it" {
   pattern = Pattern { ..pulling_twill(), ties: ties_of([[0, 1], [1], [2], [3]]) }
-  expect lines_of(:loose_tie(0, 0), pattern)[..4] == [0, 3, 4, 7]
-  expect rhythm_of(:loose_tie(0, 0), pattern) == :more_often
-  expect lines_of(:loose_tie(0, 1), pattern)[..2] == [3, 7]
-  expect rhythm_of(:loose_tie(0, 1), pattern) == :each_repeat
+  expect lines_of(:lost_tie(0, 0), pattern)[..4] == [0, 3, 4, 7]
+  expect rhythm_of(:lost_tie(0, 0), pattern) == :more_often
+  expect lines_of(:lost_tie(0, 1), pattern)[..2] == [3, 7]
+  expect rhythm_of(:lost_tie(0, 1), pattern) == :each_repeat
 
   covered = Pattern { ..pattern, steps: order("1+2 3+4") }
-  expect lines_of(:loose_tie(0, 1), covered).is_empty()
+  expect lines_of(:lost_tie(0, 1), covered).is_empty()
   expect lines_running(:along, :moved_tie(0, 1, 2), covered)[..2] == [2, 6]
 }
 
 test "a tie's lines are just those that it spoils, in both directions" (seed: u64) {
   pattern = drawn_pattern(seed)
   for mistake in Catalog(pattern).mistakes {
-    if mistake is not :loose_tie(_, _) | :extra_tie(_, _) | :moved_tie(_, _, _) { continue }
+    if mistake is not :lost_tie(_, _) | :extra_tie(_, _) | :moved_tie(_, _, _) { continue }
     for direction in Direction.all {
       lines = spoiled(pattern, mistake.loom(pattern), direction)
       expect lines.is_empty()
@@ -98,7 +98,7 @@ test "flaws within two lines of where she points come first, and each lot is in 
     candidates = fitting(Catalog(pattern), Symptom { direction, rhythm: none })
     for mistake in nearest_first(candidates, pattern, spot, direction) {
       // The rows after these are all out of step, so the cloth doesn't say where their line is.
-      if mistake is :stumble(Stumble { misstep: :skipped | :doubled, .. }) { continue }
+      if mistake is :misstep(Misstep { kind: :skipped | :doubled, .. }) { continue }
       lines = spoiled(pattern, mistake.loom(pattern), direction)
       away = lines.map(line => (line - spot.line(direction)).abs()).min() else continue
 
@@ -121,7 +121,7 @@ test "threads or rows that lie side by side are one line, which may come once in
   }
 
   expect Symptom { direction: :along, rhythm: :each_repeat }.describes(:slack_frame(1), doubled)
-  expect Symptom { direction: :across, rhythm: :each_repeat }.describes(:loose_tie(0, 1), doubled)
+  expect Symptom { direction: :across, rhythm: :each_repeat }.describes(:lost_tie(0, 1), doubled)
 
   corded = with_selvedges([0, 1, 2])
   expect Symptom { direction: :along, rhythm: :once }.describes(:slack_frame(4), corded)

@@ -3,7 +3,7 @@ import test_tabs { css }
 import ../helpers { at_swatches, choose, heading, point_at }
 import ../pictures/patch { Patch }
 import ../rules/helpers as rule_helpers { order, pairs }
-import ../rules/loom { Stumble }
+import ../rules/loom { Misstep }
 import ../rules/mistake { Mistake }
 import ../rules/pattern { Pattern }
 import ./helpers as at_the_page { Weaving, go_to_the_fix }
@@ -60,8 +60,8 @@ test "if she sees something else at that check, only the swatch that she took is
 test "on a raising loom, a frame that has just gone slack is told from both" {
   (truth, fix) = each(
     (Mistake.slack_frame(0), "Hang frame 1 again"),
-    (:loose_tie(0, 0), "Tie pedal 1 to frame 1"),
-    (Mistake.stumble(Stumble { row: 12, misstep: :pressed(:one(1)) }), weave_again),
+    (:lost_tie(0, 0), "Tie pedal 1 to frame 1"),
+    (Mistake.misstep(Misstep { row: 12, kind: :pressed(:one(1)) }), weave_again),
   )
   pattern = Pattern { ..pairs(), kind: :raising }
   tab = at_swatches("Across the cloth", "Just once", pattern: pattern)

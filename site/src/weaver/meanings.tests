@@ -1,6 +1,6 @@
 // Turns the words for a sight or a mistake back into the thing that they describe.
 import ../rules/check { Sight }
-import ../rules/loom { Lean, Path, Stumble, Thread }
+import ../rules/loom { Lean, Misstep, Path, Thread }
 import ../rules/mistake { Mistake }
 import ../rules/pattern { Cords, Pattern, Press }
 import ./phrasebook { Language, Said }
@@ -47,7 +47,7 @@ pub fn mistake_in(text: Str, pattern: Pattern, language: Language) -> Mistake {
     :wrong_frame | :wrong_in_each_repeat =>
       expect said.index("meant") == threading[said.index("thread") % threading.size]
     :crossed | :swapped => expect said.index("right") == said.index("left") + 1
-    :wrong_step => expect Press.one(said.index("meant")) == steps[said.index("step")]
+    :habit => expect Press.one(said.index("meant")) == steps[said.index("step")]
     :wrong_pedal => expect Press.one(said.index("meant")) == steps[said.index("row") % steps.size]
     :step_with_pair => expect said.presses[1] == steps[said.index("step")]
     :row_with_pair => expect said.presses[1] == steps[said.index("row") % steps.size]
@@ -63,17 +63,16 @@ pub fn mistake_in(text: Str, pattern: Pattern, language: Language) -> Mistake {
     :swapped => :swapped(said.index("left"))
     :wrong_in_each_repeat => :wrong_in_each_repeat(said.index("thread"), said.index("frame"))
     :slack_frame => :slack_frame(said.index("frame"))
-    :loose_tie => :loose_tie(said.index("pedal"), said.index("frame"))
+    :lost_tie => :lost_tie(said.index("pedal"), said.index("frame"))
     :extra_tie => :extra_tie(said.index("pedal"), said.index("frame"))
     :moved_tie => :moved_tie(said.index("pedal"), said.index("meant"), said.index("frame"))
-    :wrong_step => :wrong_step(said.index("step"), :one(said.index("pedal")))
+    :habit => :habit(said.index("step"), :one(said.index("pedal")))
     :wrong_pedal =>
-      :stumble(Stumble { row: said.index("row"), misstep: :pressed(:one(said.index("pedal"))) })
-    :step_with_pair => :wrong_step(said.index("step"), said.presses[0])
-    :row_with_pair =>
-      :stumble(Stumble { row: said.index("row"), misstep: :pressed(said.presses[0]) })
-    :skipped => :stumble(Stumble { row: said.index("row"), misstep: :skipped })
-    :doubled => :stumble(Stumble { row: said.index("row"), misstep: :doubled })
+      :misstep(Misstep { row: said.index("row"), kind: :pressed(:one(said.index("pedal"))) })
+    :step_with_pair => :habit(said.index("step"), said.presses[0])
+    :row_with_pair => :misstep(Misstep { row: said.index("row"), kind: :pressed(said.presses[0]) })
+    :skipped => :misstep(Misstep { row: said.index("row"), kind: :skipped })
+    :doubled => :misstep(Misstep { row: said.index("row"), kind: :doubled })
     else => panic("that isn't a mistake: {text}")
   }
 }

@@ -5,7 +5,7 @@ import ../pictures/framing { Zoom, changes, patch_for }
 import ../pictures/helpers as patches { cloth_at, cut_out }
 import ../rules/catalog { Catalog }
 import ../rules/helpers as rule_helpers { blocks, drawn_pattern, stretched }
-import ../rules/loom { Loom, Stumble }
+import ../rules/loom { Loom, Misstep }
 import ../rules/mistake { Mistake }
 import ../rules/samples { samples }
 import ../rules/symptom { Direction, Spot, Symptom, fitting }
@@ -28,7 +28,7 @@ test "in Blocks, good cloth before the flaw doesn't clear a slack frame or a los
     (Mistake.slack_frame(3), 49, "Hang frame 4 again"),
     (:slack_frame(3), 44, "Hang frame 4 again"),
     (:slack_frame(3), 1, "Hang frame 4 again"),
-    (:loose_tie(3, 3), 49, "Tie pedal 4 to frame 4"),
+    (:lost_tie(3, 3), 49, "Tie pedal 4 to frame 4"),
   )
   tab = at_swatches("Along the cloth", "More often", pattern: blocks())
   if each(false, true) { tab.click("My cloth was fine until now") }
@@ -37,13 +37,13 @@ test "in Blocks, good cloth before the flaw doesn't clear a slack frame or a los
   expect fix_from(tab, hers, swatch, Spot { thread: 11, row: 59 }) == fix
 }
 
-const habit = Mistake.wrong_step(0, :one(1))
+const habit = Mistake.habit(0, :one(1))
 const at_row_15 = Spot { thread: 56, row: 14 }
 
 test "a habit that began at row 15 is told from one misstep there" {
   (truth, fix) = each(
     (habit, "Press pedal 1 at step 1"),
-    (:stumble(Stumble { row: 14, misstep: :pressed(:one(1)) }), "Weave again from the marked row"),
+    (:misstep(Misstep { row: 14, kind: :pressed(:one(1)) }), "Weave again from the marked row"),
   )
   tab = at_swatches("Across the cloth", "I can’t tell")
   hers = Weaving(samples[0], truth, start: 14, rows: 56)
@@ -58,8 +58,8 @@ test "it's found from the misstep's wide swatch too, which takes in the good rou
 }
 
 fn can_go_on_from_any_row(mistake: Mistake) -> Bool {
-  mistake is :broken_heddle(_) | :snapped(_) | :slack_frame(_) | :loose_tie(_, _)
-    or mistake is :wrong_step(_, _)
+  mistake is :broken_heddle(_) | :snapped(_) | :slack_frame(_) | :lost_tie(_, _)
+    or mistake is :habit(_, _)
 }
 
 test "whatever row her flaw began in, any swatch that's like her cloth leads to its fix" {

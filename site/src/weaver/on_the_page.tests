@@ -7,7 +7,7 @@ import ../pictures/patch { Patch, Span }
 import ../rules/catalog { Catalog }
 import ../rules/check { Sight }
 import ../rules/helpers as rule_helpers { blocks, order, pulling_twill }
-import ../rules/loom { Loom, Stumble }
+import ../rules/loom { Loom, Misstep }
 import ../rules/mistake { Mistake }
 import ../rules/pattern { Pattern }
 import ../rules/samples { samples }
@@ -40,13 +40,13 @@ const flaws: List<(Mistake, Answer, Answer, Int, Int)> = [
   (:swapped(76), :along, :once, 76, 1),
   (:wrong_in_each_repeat(5, 7), :along, :every_14_threads, 33, 0),
   (:slack_frame(5), :along, :more_often, 33, 0),
-  (:loose_tie(5, 6), :across, :more_often, 33, 0),
+  (:lost_tie(5, 6), :across, :more_often, 33, 0),
   (:extra_tie(0, 7), :across, :every_14_rows, 33, 0),
   (:moved_tie(0, 5, 6), :across, :every_14_rows, 33, 1),
-  (:wrong_step(0, :one(9)), :across, :every_14_rows, 33, 1),
-  (:stumble(Stumble { row: 15, misstep: :pressed(:one(6)) }), :across, :once, 33, 0),
-  (:stumble(Stumble { row: 13, misstep: :skipped }), :across, :once, 33, 0),
-  (:stumble(Stumble { row: 14, misstep: :doubled }), :across, :once, 33, 0),
+  (:habit(0, :one(9)), :across, :every_14_rows, 33, 1),
+  (:misstep(Misstep { row: 15, kind: :pressed(:one(6)) }), :across, :once, 33, 0),
+  (:misstep(Misstep { row: 13, kind: :skipped }), :across, :once, 33, 0),
+  (:misstep(Misstep { row: 14, kind: :doubled }), :across, :once, 33, 0),
 ]
 
 fn opened_with(pattern: Pattern, language: Language) -> BrowserTab {

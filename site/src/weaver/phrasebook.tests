@@ -100,10 +100,10 @@ pub table Phrase       | english: Str                                | spanish: 
   swapped              | `Threads {left} and {right} are on each other’s frames` | `Los hilos {left} y {right} tienen los marcos cambiados`
   wrong_in_each_repeat | `Thread {thread} of each repeat is on frame {frame}, not {meant}` | `El hilo {thread} de cada repetición está en el marco {frame}, no en el {meant}`
   slack_frame          | `Frame {frame} hangs slack, and never rises` | `El marco {frame} cuelga flojo y nunca sube`
-  loose_tie            | `Pedal {pedal} has lost its tie to frame {frame}` | `El pedal {pedal} perdió su amarre al marco {frame}`
+  lost_tie             | `Pedal {pedal} has lost its tie to frame {frame}` | `El pedal {pedal} perdió su amarre al marco {frame}`
   extra_tie            | `Pedal {pedal} has an extra tie, to frame {frame}` | `El pedal {pedal} tiene un amarre de más, al marco {frame}`
   moved_tie            | `Pedal {pedal} is tied to frame {frame}, not {meant}` | `El pedal {pedal} está amarrado al marco {frame}, no al {meant}`
-  wrong_step           | `Step {step} is always woven with pedal {pedal}, not {meant}` | `El paso {step} siempre se teje con el pedal {pedal}, no con el {meant}`
+  habit                | `Step {step} is always woven with pedal {pedal}, not {meant}` | `El paso {step} siempre se teje con el pedal {pedal}, no con el {meant}`
   wrong_pedal          | `Row {row} was woven with pedal {pedal}, not {meant}` | `La pasada {row} se tejió con el pedal {pedal}, no con el {meant}`
   step_with_pair       | `Step {step} is always woven with {pedals}, not {pedals}` | `El paso {step} siempre se teje con {pedals}, no con {pedals}`
   row_with_pair        | `Row {row} was woven with {pedals}, not {pedals}` | `La pasada {row} se tejió con {pedals}, no con {pedals}`

@@ -221,7 +221,7 @@ fn Weaver.work(edit self, said: Said, marked_rows: [Size]) {
     :unweave => {
       [row] = marked_rows else panic("the arrows mark {marked_rows.size} rows")
       expect said.index("row") == row
-      steady = Loom { ..@loom, stumble: none }
+      steady = Loom { ..@loom, misstep: none }
       if picture(@loom, rows: row) == picture(steady, rows: row) { @loom = steady }
       @unwoven_from = row
     }
@@ -267,7 +267,7 @@ pub fn Weaver.has_done(self, title: Str, before: Loom, marked_rows: [Size]) -> B
     :move_tie => gains_cord(after, before, said, "from") and gains_cord(before, after, said, "to")
     :press => before.steps[said.index("step")] != said.presses[0]
       and after.steps[said.index("step")] == said.presses[0]
-    :reweave => marked_rows.size == 1 and before.stumble is not none and after.stumble is none
+    :reweave => marked_rows.size == 1 and before.misstep is not none and after.misstep is none
     else => false
   }
 }

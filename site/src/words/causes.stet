@@ -1,6 +1,6 @@
 // Words for each mistake.
 import messages
-import ../rules/loom { Stumble }
+import ../rules/loom { Misstep }
 import ../rules/mistake { Mistake }
 import ../rules/pattern { Pattern, Press }
 import ./places { press_name }
@@ -14,10 +14,10 @@ table Say                                         | text: Literal? {
   swapped(left: Int, right: Int)                  | `Threads {left} and {right} are on each other’s frames`
   each_repeat(place: Int, frame: Int, right: Int) | `Thread {place} of each repeat is on frame {frame}, not {right}`
   slack_frame(frame: Int)                         | `Frame {frame} hangs slack, and never rises`
-  loose_tie(pedal: Int, frame: Int)               | `Pedal {pedal} has lost its tie to frame {frame}`
+  lost_tie(pedal: Int, frame: Int)                | `Pedal {pedal} has lost its tie to frame {frame}`
   extra_tie(pedal: Int, frame: Int)               | `Pedal {pedal} has an extra tie, to frame {frame}`
   moved_tie(pedal: Int, frame: Int, right: Int)   | `Pedal {pedal} is tied to frame {frame}, not {right}`
-  wrong_step(step: Int, pedal: Int, right: Int)   | `Step {step} is always woven with pedal {pedal}, not {right}`
+  habit(step: Int, pedal: Int, right: Int)        | `Step {step} is always woven with pedal {pedal}, not {right}`
   pressed(row: Int, pedal: Int, right: Int)       | `Row {row} was woven with pedal {pedal}, not {right}`
   step_with_pair(step: Int, pressed: Text, right: Text) | `Step {step} is always woven with {pressed}, not {right}`
   row_with_pair(row: Int, pressed: Text, right: Text) | `Row {row} was woven with {pressed}, not {right}`
@@ -39,14 +39,14 @@ pub fn cause(pattern: Pattern, mistake: Mistake) -> Text {
     :wrong_in_each_repeat(place, frame) =>
       :each_repeat(place + 1, frame + 1, pattern.frame_of(place) + 1)
     :slack_frame(frame) => :slack_frame(frame + 1)
-    :loose_tie(pedal, frame) => :loose_tie(pedal + 1, frame + 1)
+    :lost_tie(pedal, frame) => :lost_tie(pedal + 1, frame + 1)
     :extra_tie(pedal, frame) => :extra_tie(pedal + 1, frame + 1)
     :moved_tie(pedal, from, to) => :moved_tie(pedal + 1, to + 1, from + 1)
-    :wrong_step(step, press) => match (press, pattern.steps[step]) {
-      (:one(pedal), :one(right)) => :wrong_step(step + 1, pedal + 1, right + 1)
+    :habit(step, press) => match (press, pattern.steps[step]) {
+      (:one(pedal), :one(right)) => :habit(step + 1, pedal + 1, right + 1)
       (_, right) => :step_with_pair(step + 1, beside_a_pair(press), beside_a_pair(right))
     }
-    :stumble(Stumble { row, misstep }) => match misstep {
+    :misstep(Misstep { row, kind }) => match kind {
       :pressed(press) => match (press, pattern.press_of(row)) {
         (:one(pedal), :one(right)) => :pressed(row + 1, pedal + 1, right + 1)
         (_, right) => :row_with_pair(row + 1, beside_a_pair(press), beside_a_pair(right))
