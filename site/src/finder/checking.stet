@@ -2,7 +2,7 @@
 import messages
 import ../pictures/loom_part { LoomPart }
 import ../rules/check { Check }
-import ../rules/inquiry { Finding, Lineup, expected_sights }
+import ../search/inquiry { Finding, Lineup, expected_sights }
 import ../words/causes { cause }
 import ../words/checks { describe, how_to_check, question_for }
 import ./looking { FirstCauses }

@@ -4,8 +4,8 @@ import ../pictures/floats { floats_of }
 import ../pictures/framing { page_at, page_for, page_with_row }
 import ../pictures/patch { Patch, Span, cell }
 import ../pictures/weave { Weave }
-import ../rules/inquiry { row_to_unweave }
 import ../rules/loom { Loom }
+import ../search/inquiry { row_to_unweave }
 import ../words/places { kind_name, sizes_of }
 import ./practice
 import ./practicing { PracticeButtons }

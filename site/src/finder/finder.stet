@@ -1,6 +1,6 @@
 // The screen that leads from a flaw to its fix.
 import messages
-import ../rules/inquiry { advise, line_up }
+import ../search/inquiry { advise, line_up }
 import ./asking { DirectionQuestion, RhythmQuestion }
 import ./checking { LoomCheck }
 import ./cloth { Cloth }

@@ -1,13 +1,13 @@
 // Chooses a mistake to hide in the practice loom.
 import random
 import ../pictures/framing { changes }
-import ../pictures/look { Depth, Look }
 import ../pictures/patch { Patch }
 import ../rules/catalog { Catalog }
 import ../rules/loom { Loom }
 import ../rules/mistake { Mistake }
 import ../rules/pattern { Pattern }
 import ../rules/symptom { Spot, Symptom, symptom_of }
+import ../search/look { Depth, Look }
 
 // A single line along the cloth has the most kinds of cause, so it's listed three times.
 const symptoms: List<Symptom> = [

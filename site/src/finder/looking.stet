@@ -2,11 +2,11 @@
 // the swatch she chose.
 import messages
 import ../pictures/framing { changes }
-import ../pictures/look { Look }
-import ../pictures/rivals { choices_at }
 import ../pictures/swatch { Swatch }
 import ../rules/loom { Loom }
 import ../rules/mistake { Mistake }
+import ../search/look { Look }
+import ../search/rivals { choices_at }
 import ../words/causes { cause }
 import ../words/places { way_to_spot }
 import ./practice

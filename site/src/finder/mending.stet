@@ -4,7 +4,6 @@ import locale
 import messages
 import ../pictures/framing { patch_for_fix }
 import ../pictures/loom_part { LoomPart }
-import ../pictures/other_steps { steps_with_picture }
 import ../pictures/swatch { Marks, Swatch, marks_of }
 import ../rules/bearing { nearer_of_pair }
 import ../rules/check { Check }
@@ -12,6 +11,7 @@ import ../rules/fix { Fix, fix_for }
 import ../rules/loom { Loom }
 import ../rules/mistake { Mistake }
 import ../rules/symptom { spaced }
+import ../search/other_steps { steps_with_picture }
 import ../words/causes { cause }
 import ../words/fixes { find, instructions, title_of }
 import ./practice

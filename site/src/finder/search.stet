@@ -1,13 +1,13 @@
 // How far the weaver has got in her search for one flaw.
 import ../patterns/shelf
 import ../pictures/framing { Zoom }
-import ../pictures/look { Look, look_at_swatch }
-import ../pictures/rivals { first_flawed_row, next_look, rivals_from_any_row }
 import ../rules/catalog { Catalog }
-import ../rules/inquiry { Finding, left_standing }
 import ../rules/mistake { Mistake }
 import ../rules/pattern { Pattern }
 import ../rules/symptom { Direction, Spot, Symptom }
+import ../search/inquiry { Finding, left_standing }
+import ../search/look { Look, look_at_swatch }
+import ../search/rivals { first_flawed_row, next_look, rivals_from_any_row }
 
 const swatches_at_a_time = 12
 

@@ -3,13 +3,13 @@ import messages
 import ../rules/catalog { Catalog }
 import ../rules/check { Check, Sight }
 import ../rules/helpers { drawn_pattern }
-import ../rules/inquiry { Finding, advise, expected_sights, suspects }
 import ../rules/lookalikes { group_by_cloth }
 import ../rules/loom { Lean, Loom, Thread }
 import ../rules/mistake { Mistake }
 import ../rules/pattern { Pattern, Press, ties_of }
 import ../rules/samples { samples }
 import ../rules/yarn { Yarn }
+import ../search/inquiry { Finding, advise, expected_sights, suspects }
 import ../words/causes { cause }
 import ../words/checks { describe, how_to_check, question_for }
 import ../words/fixes { instructions }

@@ -1,4 +1,6 @@
 // Tells apart the mistakes that look the same in a swatch, and yet may weave other cloth.
+import ../pictures/framing { Zoom }
+import ../pictures/patch { Patch, Span }
 import ../rules/catalog { Catalog }
 import ../rules/fix { fix_for, has_one_fix }
 import ../rules/lookalikes { first_difference, is_flaw, looks_like, may_reach }
@@ -7,9 +9,7 @@ import ../rules/mistake { Mistake }
 import ../rules/onset { has_unknown_start }
 import ../rules/pattern { Pattern }
 import ../rules/symptom { Spot, Symptom }
-import ./framing { Zoom }
 import ./look { Depth, Look, differ_at, nearest_difference }
-import ./patch { Patch, Span }
 
 pub spec fn has_same_picture(look: Look, pattern: Pattern, a: Mistake, b: Mistake) -> Bool {
   opaque

@@ -1,12 +1,14 @@
 // Proves that the steps of a search fit together, in the order that the finder's screens take them.
-import ./catalog { Catalog }
+import ../rules/catalog { Catalog }
+import ../rules/lookalikes {
+  group_by_cloth, is_flaw, is_whole_group, likeness_passes_on, looks_like,
+}
+import ../rules/loom { Loom }
+import ../rules/mistake { Mistake }
+import ../rules/onset { may_be_new, sift }
+import ../rules/pattern { Pattern }
+import ../rules/symptom { Direction, Spot, Symptom, fitting, nearest_first }
 import ./inquiry { Finding, advise, expected_sights, suspects }
-import ./lookalikes { group_by_cloth, is_flaw, is_whole_group, likeness_passes_on, looks_like }
-import ./loom { Loom }
-import ./mistake { Mistake }
-import ./onset { may_be_new, sift }
-import ./pattern { Pattern }
-import ./symptom { Direction, Spot, Symptom, fitting, nearest_first }
 
 // Wherever she points, her flaw has a swatch, unless there are more swatches still to be shown.
 pub proof fn answers_lead_to_her_swatch(

@@ -1,12 +1,12 @@
 // The way from a swatch to a fix without the page, which leaves time for many more patterns.
+import ../pictures/framing { changes }
+import ../pictures/helpers { cloth_at, cut_out }
+import ../pictures/patch { Patch, Span }
 import ../rules/fix { Fix }
 import ../rules/helpers as rule_helpers { drawn_pattern, picture, picture_from, stretched }
 import ../rules/loom { Misstep }
 import ../rules/symptom { Direction, fitting }
-import ./framing { changes }
-import ./helpers { cloth_at, cut_out }
 import ./look { look_at_swatch }
-import ./patch { Patch, Span }
 
 data Search { catalog: Catalog, symptom: Symptom, swatch: Mistake, seen: Look, zoom: Zoom }
 

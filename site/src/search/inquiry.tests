@@ -1,7 +1,7 @@
-import ./helpers { SmallPattern, picture, twill }
-import ./loom { Misstep, Thread }
-import ./pattern { Press, singly }
-import ./samples { samples }
+import ../rules/helpers { SmallPattern, picture, twill }
+import ../rules/loom { Misstep, Thread }
+import ../rules/pattern { Press, singly }
+import ../rules/samples { samples }
 
 fn advice(pattern: Pattern, swatch: Mistake, findings: [Finding]) -> Advice {
   advise(pattern, suspects(Catalog(pattern), swatch, findings))

@@ -1,7 +1,7 @@
-import ./helpers { drawn_pattern, spoiled, twill }
-import ./pattern { Pattern }
-import ./samples { samples }
-import ./symptom { Rhythm }
+import ../rules/helpers { drawn_pattern, spoiled, twill }
+import ../rules/pattern { Pattern }
+import ../rules/samples { samples }
+import ../rules/symptom { Rhythm }
 
 // Every answer that she could honestly give from looking at the cloth.
 fn honest_answers(pattern: Pattern, loom: Loom) -> List<Symptom> {

@@ -1,10 +1,10 @@
 // What the weaver can make out when she holds one picture against her cloth.
+import ../pictures/framing { Zoom, changes, patch_for }
+import ../pictures/patch { Patch }
 import ../rules/loom { Crossing, Loom }
 import ../rules/mistake { Mistake }
 import ../rules/pattern { Pattern }
 import ../rules/symptom { Spot }
-import ./framing { Zoom, changes, patch_for }
-import ./patch { Patch }
 
 // A thread that's under the weft hardly shows, so its color only counts if nothing else differs.
 pub type Depth = face | beneath

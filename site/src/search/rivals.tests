@@ -1,9 +1,9 @@
+import ../pictures/helpers { cloth_at }
 import ../rules/helpers as rule_helpers { blocks, drawn_pattern, spoiled, stretched, twill }
 import ../rules/loom { Misstep, MisstepKind }
 import ../rules/pattern { ties_of }
 import ../rules/samples { samples }
 import ../rules/symptom { Direction, fitting }
-import ./helpers { cloth_at }
 import ./look { look_at_swatch }
 
 const middle = Spot { thread: 56, row: 14 }

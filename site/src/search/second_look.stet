@@ -1,18 +1,18 @@
 // Proves that the looks fit in between the swatch and the fix, as the finder's screens take them.
+import ../pictures/framing { Zoom }
 import ../rules/catalog { Catalog }
 import ../rules/check { is_same_setup }
 import ../rules/fix { fix_for, one_setup_has_one_fix }
-import ../rules/inquiry {
-  Finding, advise, expected_sights, faults_like, left_standing, line_up, row_to_unweave,
-  would_weave_row,
-}
 import ../rules/lookalikes { is_flaw, likeness_passes_on, looks_like }
 import ../rules/loom { Loom }
 import ../rules/mistake { Mistake }
 import ../rules/onset { has_unknown_start }
 import ../rules/pattern { Pattern }
 import ../rules/symptom { Spot, Symptom }
-import ./framing { Zoom }
+import ./inquiry {
+  Finding, advise, expected_sights, faults_like, left_standing, line_up, row_to_unweave,
+  would_weave_row,
+}
 import ./look { Look }
 import ./rivals {
   choices_at, first_flawed_row, flawed_part, has_same_picture, is_settled, next_look,

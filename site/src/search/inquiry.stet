@@ -1,11 +1,11 @@
 // Works back from the swatch that the weaver chose, through checks on the loom, to one fix.
-import ./catalog { Catalog }
-import ./check { Check, Sight, check_between, is_same_setup }
-import ./fix { Fix, fix_for, has_one_fix }
-import ./lookalikes { is_flaw, lookalikes, looks_like }
-import ./loom { Loom }
-import ./mistake { Mistake }
-import ./pattern { Pattern }
+import ../rules/catalog { Catalog }
+import ../rules/check { Check, Sight, check_between, is_same_setup }
+import ../rules/fix { Fix, fix_for, has_one_fix }
+import ../rules/lookalikes { is_flaw, lookalikes, looks_like }
+import ../rules/loom { Loom }
+import ../rules/mistake { Mistake }
+import ../rules/pattern { Pattern }
 
 // What she saw when she made a check.
 pub data Finding { check: Check, sight: Sight }
