@@ -31,8 +31,8 @@
   "site/src/finder/asking.Say.which_way: Which way does the flaw run?": "¿Hacia dónde corre la falla?",
   "site/src/finder/checking.Say.something_else: I see something else": "Veo otra cosa",
   "site/src/finder/checking.Say.why: {count} mistakes weave exactly this cloth, so only the loom can tell them apart.": "{count} errores tejen exactamente esta tela, así que solo el telar puede distinguirlos.",
+  "site/src/finder/checking.Say.why_lasting: {count} mistakes could weave your flaw. It may have begun partway, so good cloth before it can’t tell them apart.": "{count} errores podrían tejer su falla. Pudo empezar a medio tejido, así que la tela buena de antes no sirve para distinguirlos.",
   "site/src/finder/checking.Say.why_one_row: A tie that has just come off, or a frame that has just gone slack, can weave a row like that too. Check before you weave it again.": "Un amarre que se acaba de soltar, o un marco que se acaba de aflojar, también puede tejer una pasada así. Revise antes de volver a tejerla.",
-  "site/src/finder/checking.Say.why_partway: {count} mistakes could weave your flaw. It may have begun partway, so good cloth before it can’t tell them apart.": "{count} errores podrían tejer su falla. Pudo empezar a medio tejido, así que la tela buena de antes no sirve para distinguirlos.",
   "site/src/finder/cloth.Say.flawed: {name}, with the flaw that you chose": "{name}, con la falla que eligió",
   "site/src/finder/cloth.Say.hiding: {name}, with a mistake hidden in it": "{name}, con un error escondido",
   "site/src/finder/cloth.Say.intended: {name}, as it should weave": "{name}, como debe quedar",

@@ -12,7 +12,7 @@ import ./search
 
 table Say                 | text: Literal? {
   why(count: Int)         | `{count} mistakes weave exactly this cloth, so only the loom can tell them apart.`
-  why_partway(count: Int) | `{count} mistakes could weave your flaw. It may have begun partway, so good cloth before it can’t tell them apart.`
+  why_lasting(count: Int) | `{count} mistakes could weave your flaw. It may have begun partway, so good cloth before it can’t tell them apart.`
   why_one_row             | `A tie that has just come off, or a frame that has just gone slack, can weave a row like that too. Check before you weave it again.`
   something_else          | `I see something else`
 }
@@ -23,7 +23,7 @@ pub view LoomCheck(lineup: Lineup, check: Check) {
   (pattern, possible) = (search.pattern, lineup.possible)
   why: Say = match lineup.doubt {
     :one_cloth => :why(lineup.suspects.size)
-    :unknown_start => :why_partway(lineup.suspects.size)
+    :lasting => :why_lasting(lineup.suspects.size)
     :one_row => :why_one_row
   }
 

@@ -6,8 +6,8 @@ import ../pictures/swatch { FlawedSwatch, Marks, Swatch }
 import ../rules/lookalikes { group_by_cloth }
 import ../rules/loom { Loom }
 import ../rules/mistake { Mistake }
-import ../rules/onset { sift }
 import ../rules/symptom { Direction, Symptom, fitting, nearest_first }
+import ../search/sifting { sift }
 import ../words/causes { cause }
 import ./pointer { Pointer }
 import ./practice

@@ -110,7 +110,7 @@ pub fn choose_picture(rivals: List<Mistake>) {
   go_on(Visit { ..visit, rivals, before: @stage })
 }
 
-// Once a check has cleared what may have begun midway, her cloth can tell the rest apart.
+// Once a check has cleared the lasting rivals, her cloth can tell the rest apart.
 pub fn record(finding: Finding) {
   :at_loom(visit) = @stage else return
   findings = visit.findings + [finding]

@@ -1,6 +1,7 @@
 // Small patterns and plain pictures of cloth, which the rules' tests share.
 import random
 import ./loom { Loom }
+import ./mistake { Mistake }
 import ./pattern { Kind, Pattern, Press, singly, ties_of }
 import ./symptom { Direction }
 import ./yarn { Yarn }
@@ -121,6 +122,12 @@ pub fn spoiled(pattern: Pattern, loom: Loom, direction: Direction) -> List<Int> 
   var found = List<Int>()
   for line in lines { found.push(line) }
   found.sorted()
+}
+
+// What can start midway, apart from a misstep. This must stay apart from `can_start_midway` and
+// `is_lasting`, which it checks.
+pub fn is_listed_as_lasting(mistake: Mistake) -> Bool {
+  mistake is :broken_heddle(_) | :snapped(_) | :slack_frame(_) | :lost_tie(_, _) | :habit(_, _)
 }
 
 // A generated test draws one of these, since a Pattern that's drawn at random is seldom valid. It

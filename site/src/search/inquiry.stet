@@ -98,7 +98,7 @@ pub fn left_standing(catalog: Catalog, standing: [Mistake], findings: [Finding])
 }
 
 // Why her cloth can't tell the suspects apart.
-pub type Doubt = one_cloth | unknown_start | one_row
+pub type Doubt = one_cloth | lasting | one_row
 
 // Checks are asked for until they can't tell the `suspects` apart. At one she may see what any of
 // the `possible` mistakes would show. Those that aren't suspects have the same fix.
@@ -137,7 +137,7 @@ pub fn line_up(catalog: Catalog, standing: [Mistake], findings: [Finding]) -> Li
     return Lineup { suspects: alike, possible, doubt: :one_cloth }
   }
 
-  Lineup { suspects: possible, possible, doubt: :unknown_start }
+  Lineup { suspects: possible, possible, doubt: :lasting }
 }
 
 // Says what to do next. A fix is only advised once no check can tell the suspects apart.

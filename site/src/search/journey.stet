@@ -5,10 +5,10 @@ import ../rules/lookalikes {
 }
 import ../rules/loom { Loom }
 import ../rules/mistake { Mistake }
-import ../rules/onset { may_be_new, sift }
 import ../rules/pattern { Pattern }
 import ../rules/symptom { Direction, Spot, Symptom, fitting, nearest_first }
 import ./inquiry { Finding, advise, expected_sights, suspects }
+import ./sifting { has_midway_lookalike, sift }
 
 // Wherever she points, her flaw has a swatch, unless there are more swatches still to be shown.
 pub proof fn answers_lead_to_her_swatch(
@@ -27,9 +27,9 @@ pub proof fn answers_lead_to_her_swatch(
   claim groups.size == limit or groups.any(group => group.has(truth))
 }
 
-// What can start in the middle of weaving. This must stay apart from `can_start_midway`, which it
+// What can start midway. This must stay apart from `can_start_midway`, which it
 // checks.
-spec fn can_befall_good_cloth(mistake: Mistake) -> Bool {
+spec fn is_listed_as_midway(mistake: Mistake) -> Bool {
   mistake is :broken_heddle(_) | :snapped(_) | :slack_frame(_) | :lost_tie(_, _)
     or mistake is :habit(_, _) | :misstep(_)
 }
@@ -51,7 +51,7 @@ pub proof fn the_switch_loses_no_flaw(
   spec groups = group_by_cloth(catalog, candidates, limit)
   spec is_shown = groups.size == limit or groups.any(group => group.has(truth))
 
-  claim if can_befall_good_cloth(truth) or not was_fine { is_shown }
+  claim if is_listed_as_midway(truth) or not was_fine { is_shown }
   claim is_shown or sifted.hides_a_swatch(catalog)
 }
 
@@ -67,7 +67,7 @@ pub proof fn the_switch_hides_the_rest(
   spec candidates = nearest_first(sifted.shown, catalog.pattern, spot, symptom.direction)
   spec groups = group_by_cloth(catalog, candidates, limit)
 
-  claim every group in groups { group.any(mistake => can_befall_good_cloth(mistake)) }
+  claim every group in groups { group.any(mistake => is_listed_as_midway(mistake)) }
   claim if sifted.hides_a_swatch(catalog) {
     any mistake in fitting(catalog, symptom) {
       is_flaw(catalog.pattern, mistake) and not groups.any(group => group.has(mistake))
@@ -77,17 +77,18 @@ pub proof fn the_switch_hides_the_rest(
   prove every group in groups {
     every mistake in group {
       is_flaw(catalog.pattern, mistake)
-        and may_be_new(catalog.pattern, mistake) == group.any(other => can_befall_good_cloth(other))
+        and has_midway_lookalike(catalog.pattern, mistake)
+          == group.any(other => is_listed_as_midway(other))
     }
   } by {
-    a_group_is_new_as_one(catalog.pattern, group, mistake)
+    a_group_is_sifted_as_one(catalog.pattern, group, mistake)
   }
 }
 
-proof fn a_group_is_new_as_one(pattern: Pattern, group: [Mistake], mistake: Mistake) {
+proof fn a_group_is_sifted_as_one(pattern: Pattern, group: [Mistake], mistake: Mistake) {
   require is_whole_group(pattern, group) and group.has(mistake)
   claim is_flaw(pattern, mistake)
-  claim may_be_new(pattern, mistake) == group.any(other => can_befall_good_cloth(other))
+  claim has_midway_lookalike(pattern, mistake) == group.any(other => is_listed_as_midway(other))
 
   likeness_passes_on(pattern, mistake, group[0])
 }

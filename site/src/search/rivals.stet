@@ -5,8 +5,8 @@ import ../rules/catalog { Catalog }
 import ../rules/fix { fix_for, has_one_fix }
 import ../rules/lookalikes { first_difference, is_flaw, looks_like, may_reach }
 import ../rules/loom { Loom }
+import ../rules/midway { is_lasting }
 import ../rules/mistake { Mistake }
-import ../rules/onset { has_unknown_start }
 import ../rules/pattern { Pattern }
 import ../rules/symptom { Spot, Symptom }
 import ./look { Depth, Look, differ_at, nearest_difference }
@@ -139,7 +139,7 @@ pub fn rivals_from_any_row(
   claim every other: Mistake {
     result.has(other)
       == (is_rival(look, symptom, catalog.pattern, other, swatch)
-        or (has_unknown_start(other)
+        or (is_lasting(other)
           and has_same_picture(flawed, catalog.pattern, other, swatch)
           and symptom.describes(other, catalog.pattern)))
   }
@@ -160,7 +160,7 @@ fn lasting_with_its_picture(catalog: Catalog, swatch: Mistake, look: Look) -> Li
   claim every other in result { is_flaw(catalog.pattern, other) }
   claim every other: Mistake {
     result.has(other)
-      == (has_unknown_start(other) and has_same_picture(look, catalog.pattern, other, swatch))
+      == (is_lasting(other) and has_same_picture(look, catalog.pattern, other, swatch))
   }
 
   (pattern, shown) = (catalog.pattern, swatch.loom(catalog.pattern))
@@ -168,9 +168,7 @@ fn lasting_with_its_picture(catalog: Catalog, swatch: Mistake, look: Look) -> Li
     look.is_alike(other.loom(pattern), shown) == has_same_picture(look, pattern, other, swatch)
   }
 
-  catalog.mistakes.filter(
-    other => has_unknown_start(other) and gives_picture(other, pattern, shown, look)
-  )
+  catalog.mistakes.filter(other => is_lasting(other) and gives_picture(other, pattern, shown, look))
 }
 
 // The rows of a swatch from the first that shows its flaw.
@@ -284,17 +282,17 @@ pub fn next_look(
   require rivals.size > 0 and rivals.all(rival => rival.is_possible(pattern))
   require swatch.patch.is_within(pattern)
 
-  spec may_be_partway = rivals.any(rival => has_unknown_start(rival))
+  spec has_lasting_rival = rivals.any(rival => is_lasting(rival))
 
   claim if is_settled(pattern, rivals) { result is none }
-  claim if result is none { is_settled(pattern, rivals) or may_be_partway }
+  claim if result is none { is_settled(pattern, rivals) or has_lasting_rival }
   claim if result is some(look) { tells_apart(look, pattern, rivals) }
 
   // No picture has a flaw in rows where hers may not yet have begun.
   claim if result is some(look) {
     every rival in rivals {
       every spot: Spot {
-        if has_unknown_start(rival) and look.patch.has(spot) and spot.row < since {
+        if is_lasting(rival) and look.patch.has(spot) and spot.row < since {
           not shows_flaw_at(spot, look.depth, pattern, rival)
         }
       }
@@ -302,11 +300,11 @@ pub fn next_look(
   }
 
   // If the cloths differ on their face, that's where she looks, and they differ nowhere nearer.
-  // Rows outside her swatch may be passed over, if a rival may have begun partway.
+  // Rows outside her swatch may be passed over, if a rival is lasting.
   claim if result is some(look) {
     every spot: Spot {
       if are_unlike_at(pattern, rivals, :face, spot)
-          and (swatch.patch.rows.has(spot.row) or not may_be_partway) {
+          and (swatch.patch.rows.has(spot.row) or not has_lasting_rival) {
         look.depth == :face and look.spot.distance_to(swatch.spot) <= spot.distance_to(swatch.spot)
       }
     }
@@ -334,7 +332,7 @@ fn is_sure(look: Look, pattern: Pattern, rivals: [Mistake], since: Size) -> Bool
   require look.patch.is_within(pattern) and rivals.all(rival => rival.is_possible(pattern))
   claim result == every rival in rivals {
     every spot: Spot {
-      if has_unknown_start(rival) and look.patch.has(spot) and spot.row < since {
+      if is_lasting(rival) and look.patch.has(spot) and spot.row < since {
         not shows_flaw_at(spot, look.depth, pattern, rival)
       }
     }
@@ -343,8 +341,7 @@ fn is_sure(look: Look, pattern: Pattern, rivals: [Mistake], since: Size) -> Bool
   (start, intended) = (look.patch.rows.start, Loom.intended(pattern))
   unknown_rows = min(since - start, look.patch.rows.size())
   rivals.all(rival => {
-    not has_unknown_start(rival)
-      or look.rows_alike(rival.loom(pattern), intended, start) >= unknown_rows
+    not is_lasting(rival) or look.rows_alike(rival.loom(pattern), intended, start) >= unknown_rows
   })
 }
 

@@ -5,8 +5,8 @@ import ../rules/check { is_same_setup }
 import ../rules/fix { fix_for, one_setup_has_one_fix }
 import ../rules/lookalikes { is_flaw, likeness_passes_on, looks_like }
 import ../rules/loom { Loom }
+import ../rules/midway { is_lasting }
 import ../rules/mistake { Mistake }
-import ../rules/onset { has_unknown_start }
 import ../rules/pattern { Pattern }
 import ../rules/symptom { Spot, Symptom }
 import ./inquiry {
@@ -182,7 +182,7 @@ spec fn are_standing(pattern: Pattern, rivals: [Mistake], findings: [Finding]) -
 
 // This holds whenever `next_look` gives no look.
 spec fn is_for_the_loom(pattern: Pattern, rivals: [Mistake]) -> Bool {
-  is_settled(pattern, rivals) or rivals.any(rival => has_unknown_start(rival))
+  is_settled(pattern, rivals) or rivals.any(rival => is_lasting(rival))
 }
 
 // Once there's no look left, what she sees at a check is one of the choices, and a fix that's
@@ -302,8 +302,8 @@ proof fn no_check_or_look_leaves_one_fix(
     }
   }
 
-  // A flaw with an unknown start leaves a trace on the loom, which a misstep doesn't.
-  if rivals.first_where(rival => has_unknown_start(rival)) is some(lasting) {
+  // A lasting mistake leaves a trace on the loom, which a misstep doesn't.
+  if rivals.first_where(rival => is_lasting(rival)) is some(lasting) {
     one_setup_has_one_fix(pattern, lasting, truth)
     prove truth is not :misstep(_)
   }

@@ -3,7 +3,9 @@ import ../pictures/framing { changes }
 import ../pictures/helpers { cloth_at, cut_out }
 import ../pictures/patch { Patch, Span }
 import ../rules/fix { Fix }
-import ../rules/helpers as rule_helpers { drawn_pattern, picture, picture_from, stretched }
+import ../rules/helpers as rule_helpers {
+  drawn_pattern, is_listed_as_lasting, picture, picture_from, stretched,
+}
 import ../rules/loom { Misstep }
 import ../rules/symptom { Direction, fitting }
 import ./look { look_at_swatch }
@@ -48,10 +50,7 @@ test "from any swatch that's like her cloth she ends at her own fix, wherever he
   pointed = Spot { thread: Int(at) % pattern.width(), row: Int(seed % 997) % pattern.length() }
   (catalog, symptom) = (Catalog(pattern), Symptom { direction, rhythm: none })
   candidates = fitting(catalog, symptom)
-  lasting = candidates.filter(mistake => {
-    mistake is :broken_heddle(_) | :snapped(_) | :slack_frame(_) | :lost_tie(_, _)
-      or mistake is :habit(_, _)
-  })
+  lasting = candidates.filter(is_listed_as_lasting)
 
   for pick, swatches in [candidates, lasting, lasting] {
     swatch = swatches[(Int(at) + pick * 101) % swatches.size]

@@ -4,7 +4,7 @@ import ../helpers { at_swatches, card, causes_on, choose, compare, heading, open
 import ../pictures/framing { Zoom, changes, patch_for }
 import ../pictures/helpers as patches { cloth_at, cut_out }
 import ../rules/catalog { Catalog }
-import ../rules/helpers as rule_helpers { blocks, drawn_pattern, stretched }
+import ../rules/helpers as rule_helpers { blocks, drawn_pattern, is_listed_as_lasting, stretched }
 import ../rules/loom { Loom, Misstep }
 import ../rules/mistake { Mistake }
 import ../rules/samples { samples }
@@ -57,11 +57,6 @@ test "it's found from the misstep's wide swatch too, which takes in the good rou
     == "Press pedal 1 at step 1"
 }
 
-fn can_go_on_from_any_row(mistake: Mistake) -> Bool {
-  mistake is :broken_heddle(_) | :snapped(_) | :slack_frame(_) | :lost_tie(_, _)
-    or mistake is :habit(_, _)
-}
-
 test "whatever row her flaw began in, any swatch that's like her cloth leads to its fix" {
   set_time_limit(5m)
   (seed, direction) = (each(0..6), each(Direction.along, :across))
@@ -72,7 +67,7 @@ test "whatever row her flaw began in, any swatch that's like her cloth leads to 
   point_at(tab, thread: spot.thread + 1, row: spot.row + 1)
 
   truths =
-    fitting(Catalog(pattern), Symptom { direction, rhythm: none }).filter(can_go_on_from_any_row)
+    fitting(Catalog(pattern), Symptom { direction, rhythm: none }).filter(is_listed_as_lasting)
   for number in 1..=12 {
     swatch = card(number)
     named = mistake_in(causes_on(tab, swatch)[0], pattern, :english)

@@ -1,6 +1,6 @@
-import ./helpers { SmallPattern, drawn_pattern, twill }
-import ./samples { samples }
-import ./symptom { Direction, Rhythm, Spot, Symptom, fitting, nearest_first }
+import ../rules/helpers { SmallPattern, drawn_pattern, is_listed_as_lasting, twill }
+import ../rules/samples { samples }
+import ../rules/symptom { Direction, Rhythm, Spot, Symptom, fitting, nearest_first }
 
 // All the swatches, in the order that the page has them.
 fn swatches(
@@ -12,13 +12,6 @@ fn swatches(
   group_by_cloth(catalog, nearest_first(candidates, catalog.pattern, spot, way), 100_000)
 }
 
-// What can start in the middle of weaving. This must stay apart from `can_start_midway`, which it
-// checks.
-fn is_listed(mistake: Mistake) -> Bool {
-  mistake is :broken_heddle(_) | :snapped(_) | :slack_frame(_) | :lost_tie(_, _)
-    or mistake is :habit(_, _) | :misstep(_)
-}
-
 // The model makes every swatch, and then strikes some out.
 fn expect_swatches_struck_out(pattern: Pattern, spot: Spot) {
   catalog = Catalog(pattern)
@@ -27,7 +20,9 @@ fn expect_swatches_struck_out(pattern: Pattern, spot: Spot) {
     for rhythm in rhythms {
       candidates = fitting(catalog, Symptom { direction, rhythm })
       all = swatches(catalog, candidates, spot, direction)
-      kept = all.filter(group => group.any(is_listed))
+      kept = all.filter(
+        group => group.any(mistake => mistake is :misstep(_) or is_listed_as_lasting(mistake))
+      )
 
       sifted = sift(catalog, candidates, true)
       expect swatches(catalog, sifted.shown, spot, direction) == kept
@@ -53,7 +48,7 @@ test "so they are in every sample" {
   expect_swatches_struck_out(samples[each(0..samples.size)], Spot { thread: 56, row: 14 })
 }
 
-test "a slip in setting up stays if its cloth could also be new" {
+test "a slip in setting up stays if its cloth could also have started midway" {
   slips: List<Mistake> = [:no_heddle(2), :crossed(1), :moved_tie(1, 2, 0), :extra_tie(0, 2)]
   expect sift(Catalog(twill()), slips, true) == Sifted {
     shown: [:no_heddle(2), :moved_tie(1, 2, 0)],

@@ -1,29 +1,14 @@
-// Sets aside the flaws that would have been there from the first row, if her cloth was fine until
-// now.
-import ./catalog { Catalog }
-import ./lookalikes { first_difference, group_by_cloth, is_flaw, looks_like, weaves_flaw }
-import ./loom { Loom }
-import ./mistake { Mistake }
-import ./pattern { Pattern }
-
-// The others are slips in setting up the loom.
-pub table can_start_midway(mistake: Mistake) -> Bool {
-  :broken_heddle(_) or :snapped(_)                  => true
-  :slack_frame(_) or :lost_tie(_, _)                => true
-  :habit(_, _) or :misstep(_)                       => true
-  :wrong_frame(_, _) or :wrong_in_each_repeat(_, _) => false
-  :no_heddle(_) or :crossed(_) or :swapped(_)       => false
-  :extra_tie(_, _) or :moved_tie(_, _, _)           => false
-}
-
-// Its flaw goes on once it has begun, and the page can't know in which row that was. A misstep has
-// a row of its own.
-pub fn has_unknown_start(mistake: Mistake) -> Bool {
-  can_start_midway(mistake) and mistake is not :misstep(_)
-}
+// The switch "My cloth was fine until now", which hides the swatches of flaws that can't start
+// midway.
+import ../rules/catalog { Catalog }
+import ../rules/lookalikes { first_difference, group_by_cloth, is_flaw, looks_like, weaves_flaw }
+import ../rules/loom { Loom }
+import ../rules/midway { can_start_midway }
+import ../rules/mistake { Mistake }
+import ../rules/pattern { Pattern }
 
 // Something that can start midway weaves this mistake's cloth.
-pub spec fn may_be_new(pattern: Pattern, mistake: Mistake) -> Bool {
+pub spec fn has_midway_lookalike(pattern: Pattern, mistake: Mistake) -> Bool {
   any other: Mistake {
     can_start_midway(other) and looks_like(pattern, other, mistake)
   }
@@ -42,17 +27,19 @@ pub fn sift(catalog: Catalog, candidates: [Mistake], was_fine: Bool) -> Sifted {
   }
 
   claim every mistake in result.shown {
-    if was_fine and is_flaw(catalog.pattern, mistake) { may_be_new(catalog.pattern, mistake) }
+    if was_fine and is_flaw(catalog.pattern, mistake) {
+      has_midway_lookalike(catalog.pattern, mistake)
+    }
   }
 
   claim every mistake in result.hidden {
-    if is_flaw(catalog.pattern, mistake) { not may_be_new(catalog.pattern, mistake) }
+    if is_flaw(catalog.pattern, mistake) { not has_midway_lookalike(catalog.pattern, mistake) }
   }
 
   if not was_fine { return Sifted { shown: candidates } }
   var sifted = Sifted { shown: [] }
   for candidate in candidates {
-    if could_be_new(catalog, candidate) {
+    if could_have_started_midway(catalog, candidate) {
       sifted.shown.push(candidate)
     } else {
       sifted.hidden.push(candidate)
@@ -72,9 +59,11 @@ pub fn Sifted.hides_a_swatch(self, catalog: Catalog) -> Bool {
 
 // Whether something that can start midway weaves this mistake's flaw. A wide warp has thousands of
 // slips in its threading, so nearly all of those are settled without weaving them.
-fn could_be_new(catalog: Catalog, mistake: Mistake) -> Bool {
+fn could_have_started_midway(catalog: Catalog, mistake: Mistake) -> Bool {
   require mistake.is_possible(catalog.pattern)
-  claim if is_flaw(catalog.pattern, mistake) { result == may_be_new(catalog.pattern, mistake) }
+  claim if is_flaw(catalog.pattern, mistake) {
+    result == has_midway_lookalike(catalog.pattern, mistake)
+  }
 
   pattern = catalog.pattern
   if can_start_midway(mistake) or looks_like_broken_heddle(mistake, pattern) { return true }
@@ -85,7 +74,7 @@ fn could_be_new(catalog: Catalog, mistake: Mistake) -> Bool {
       }
     } by {
       if is_flaw(pattern, mistake) and can_start_midway(other) {
-        parted_twins_are_never_new(pattern, mistake, other)
+        parted_twins_are_unlike_midway_flaws(pattern, mistake, other)
       }
     }
 
@@ -145,7 +134,7 @@ spec fn is_spoiled(mistake: Mistake, pattern: Pattern, thread: Size, row: Size) 
   mistake.loom(pattern).crossing(thread, row) != Loom.intended(pattern).crossing(thread, row)
 }
 
-proof fn parted_twins_are_never_new(pattern: Pattern, slip: Mistake, other: Mistake) {
+proof fn parted_twins_are_unlike_midway_flaws(pattern: Pattern, slip: Mistake, other: Mistake) {
   require is_flaw(pattern, slip) and slip.is_possible(pattern) and parts_twins(slip, pattern)
   require not looks_like_broken_heddle(slip, pattern) and can_start_midway(other)
   claim not looks_like(pattern, other, slip)
