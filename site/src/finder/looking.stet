@@ -5,8 +5,8 @@ import ../pictures/framing { changes }
 import ../pictures/swatch { Swatch }
 import ../rules/loom { Loom }
 import ../rules/mistake { Mistake }
+import ../search/choices { choices_at }
 import ../search/look { Look }
-import ../search/rivals { choices_at }
 import ../words/causes { cause }
 import ../words/places { way_to_spot }
 import ./practice

@@ -7,7 +7,8 @@ import ../rules/pattern { Pattern }
 import ../rules/symptom { Direction, Spot, Symptom }
 import ../search/inquiry { Finding, left_standing }
 import ../search/look { Look, look_at_swatch }
-import ../search/rivals { first_flawed_row, next_look, rivals_from_any_row }
+import ../search/next_look { next_look }
+import ../search/rivals { first_flawed_row, rivals_from_any_row }
 
 const swatches_at_a_time = 12
 

@@ -1,6 +1,7 @@
 // What the weaver can make out when she holds one picture against her cloth.
 import ../pictures/framing { Zoom, changes, patch_for }
 import ../pictures/patch { Patch }
+import ../rules/lookalikes { looks_like }
 import ../rules/loom { Crossing, Loom }
 import ../rules/mistake { Mistake }
 import ../rules/pattern { Pattern }
@@ -36,6 +37,40 @@ pub fn Look.is_alike(self, a: Loom, b: Loom) -> Bool {
   }
 
   true
+}
+
+pub spec fn has_same_picture(look: Look, pattern: Pattern, a: Mistake, b: Mistake) -> Bool {
+  opaque
+
+  a.is_possible(pattern)
+    and b.is_possible(pattern)
+    and look.patch.is_within(pattern)
+    and every spot: Spot {
+      if look.patch.has(spot) {
+        look.depth.seen(a.loom(pattern), spot) == look.depth.seen(b.loom(pattern), spot)
+      }
+    }
+}
+
+pub proof fn one_cloth_has_one_picture(look: Look, pattern: Pattern, a: Mistake, b: Mistake) {
+  require look.patch.is_within(pattern) and looks_like(pattern, a, b)
+  claim has_same_picture(look, pattern, a, b)
+  claim every other: Mistake {
+    has_same_picture(look, pattern, a, other) == has_same_picture(look, pattern, b, other)
+  }
+}
+
+pub fn shows_flaw(look: Look, pattern: Pattern, swatch: Mistake) -> Bool {
+  swatch.is_possible(pattern)
+    and look.patch.is_within(pattern)
+    and shows_flaw_at(look.spot, look.depth, pattern, swatch)
+}
+
+pub fn shows_flaw_at(spot: Spot, depth: Depth, pattern: Pattern, mistake: Mistake) -> Bool {
+  require mistake.is_possible(pattern) and spot.thread < pattern.width()
+  claim never panics
+
+  depth.seen(mistake.loom(pattern), spot) != depth.seen(Loom.intended(pattern), spot)
 }
 
 // Holds a patch of one cloth against the rows of another from `start` on, over the same threads,

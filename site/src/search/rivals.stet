@@ -1,28 +1,14 @@
-// Tells apart the mistakes that look the same in a swatch, and yet may weave other cloth.
-import ../pictures/framing { Zoom }
+// Finds the rivals, which are the mistakes that may be hers once she has taken a swatch. They look
+// the same there, and yet may weave other cloth.
 import ../pictures/patch { Patch, Span }
 import ../rules/catalog { Catalog }
-import ../rules/fix { fix_for, has_one_fix }
 import ../rules/lookalikes { first_difference, is_flaw, looks_like, may_reach }
 import ../rules/loom { Loom }
 import ../rules/midway { is_lasting }
 import ../rules/mistake { Mistake }
 import ../rules/pattern { Pattern }
 import ../rules/symptom { Spot, Symptom }
-import ./look { Depth, Look, differ_at, nearest_difference }
-
-pub spec fn has_same_picture(look: Look, pattern: Pattern, a: Mistake, b: Mistake) -> Bool {
-  opaque
-
-  a.is_possible(pattern)
-    and b.is_possible(pattern)
-    and look.patch.is_within(pattern)
-    and every spot: Spot {
-      if look.patch.has(spot) {
-        look.depth.seen(a.loom(pattern), spot) == look.depth.seen(b.loom(pattern), spot)
-      }
-    }
-}
+import ./look { Look, has_same_picture, one_cloth_has_one_picture, shows_flaw, shows_flaw_at }
 
 // Her answers are about the cloth, so they're true of any mistake that weaves it.
 pub spec fn is_true_of(symptom: Symptom, pattern: Pattern, mistake: Mistake) -> Bool {
@@ -51,22 +37,9 @@ spec fn are_whole_cloths(pattern: Pattern, rivals: [Mistake]) -> Bool {
   }
 }
 
-pub fn shows_flaw(look: Look, pattern: Pattern, swatch: Mistake) -> Bool {
-  swatch.is_possible(pattern)
-    and look.patch.is_within(pattern)
-    and shows_flaw_at(look.spot, look.depth, pattern, swatch)
-}
-
-pub fn shows_flaw_at(spot: Spot, depth: Depth, pattern: Pattern, mistake: Mistake) -> Bool {
-  require mistake.is_possible(pattern) and spot.thread < pattern.width()
-  claim never panics
-
-  depth.seen(mistake.loom(pattern), spot) != depth.seen(Loom.intended(pattern), spot)
-}
-
 // The swatch's own mistake comes first. The rest have its picture, and weave a cloth that fits her
 // answers.
-fn rivals_of(catalog: Catalog, symptom: Symptom, swatch: Mistake, look: Look) -> List<Mistake> {
+pub fn rivals_of(catalog: Catalog, symptom: Symptom, swatch: Mistake, look: Look) -> List<Mistake> {
   require shows_flaw(look, catalog.pattern, swatch)
   claim result.first() == swatch and are_whole_cloths(catalog.pattern, result)
   claim every other: Mistake {
@@ -216,14 +189,6 @@ fn weaves_like_any(mistake: Mistake, others: [Mistake], pattern: Pattern) -> Boo
   others.any(other => first_difference(pattern, loom, other.loom(pattern)) is none)
 }
 
-pub proof fn one_cloth_has_one_picture(look: Look, pattern: Pattern, a: Mistake, b: Mistake) {
-  require look.patch.is_within(pattern) and looks_like(pattern, a, b)
-  claim has_same_picture(look, pattern, a, b)
-  claim every other: Mistake {
-    has_same_picture(look, pattern, a, other) == has_same_picture(look, pattern, b, other)
-  }
-}
-
 proof fn rivals_are_whole(
   look: Look,
   symptom: Symptom,
@@ -249,210 +214,5 @@ proof fn rivals_are_whole(
         if looks_like(pattern, rival, third) { looks_like(pattern, other, third) }
       }
     }
-  }
-}
-
-pub spec fn is_settled(pattern: Pattern, rivals: [Mistake]) -> Bool {
-  (every rival in rivals { fix_for(rival, pattern) == fix_for(rivals[0], pattern) })
-    or every rival in rivals { looks_like(pattern, rival, rivals[0]) }
-}
-
-spec fn are_unlike_at(pattern: Pattern, rivals: [Mistake], depth: Depth, spot: Spot) -> Bool {
-  Patch.whole(pattern).has(spot) and any rival in rivals {
-    depth.seen(rival.loom(pattern), spot) != depth.seen(rivals[0].loom(pattern), spot)
-  }
-}
-
-// She's never asked for nothing, since there are at least two pictures.
-spec fn tells_apart(look: Look, pattern: Pattern, rivals: [Mistake]) -> Bool {
-  look.patch.is_within(pattern)
-    and are_unlike_at(pattern, rivals, look.depth, look.spot)
-    and any rival in rivals { not has_same_picture(look, pattern, rival, rivals[0]) }
-}
-
-// Where she should look next, if her flaw has been there at least `since` a row of her swatch. It's
-// none if the rivals are settled, or if only the loom can settle them.
-pub fn next_look(
-  pattern: Pattern,
-  rivals: [Mistake],
-  swatch: Look,
-  since: Size,
-  zoom: Zoom,
-) -> Look? {
-  require rivals.size > 0 and rivals.all(rival => rival.is_possible(pattern))
-  require swatch.patch.is_within(pattern)
-
-  spec has_lasting_rival = rivals.any(rival => is_lasting(rival))
-
-  claim if is_settled(pattern, rivals) { result is none }
-  claim if result is none { is_settled(pattern, rivals) or has_lasting_rival }
-  claim if result is some(look) { tells_apart(look, pattern, rivals) }
-
-  // No picture has a flaw in rows where hers may not yet have begun.
-  claim if result is some(look) {
-    every rival in rivals {
-      every spot: Spot {
-        if is_lasting(rival) and look.patch.has(spot) and spot.row < since {
-          not shows_flaw_at(spot, look.depth, pattern, rival)
-        }
-      }
-    }
-  }
-
-  // If the cloths differ on their face, that's where she looks, and they differ nowhere nearer.
-  // Rows outside her swatch may be passed over, if a rival is lasting.
-  claim if result is some(look) {
-    every spot: Spot {
-      if are_unlike_at(pattern, rivals, :face, spot)
-          and (swatch.patch.rows.has(spot.row) or not has_lasting_rival) {
-        look.depth == :face and look.spot.distance_to(swatch.spot) <= spot.distance_to(swatch.spot)
-      }
-    }
-  }
-
-  nearest = try nearest_look(pattern, rivals, swatch.spot, zoom)
-  if is_sure(nearest, pattern, rivals, since) { return nearest }
-
-  // The swatch's own rows may still tell them apart, on other threads.
-  looms = looms_of(rivals, pattern)
-  rows = swatch.patch.rows
-  spot = try nearest_difference(
-    pattern,
-    looms,
-    :face,
-    Patch { ..Patch.whole(pattern), rows },
-    swatch.spot,
-  )
-  level = Look { patch: Patch { ..zoom.around(spot, pattern), rows }, spot, depth: :face }
-  if is_sure(level, pattern, rivals, since) { level } else { none }
-}
-
-// Whether each rival's picture is the same whichever row it began in, up to the row at `since`.
-fn is_sure(look: Look, pattern: Pattern, rivals: [Mistake], since: Size) -> Bool {
-  require look.patch.is_within(pattern) and rivals.all(rival => rival.is_possible(pattern))
-  claim result == every rival in rivals {
-    every spot: Spot {
-      if is_lasting(rival) and look.patch.has(spot) and spot.row < since {
-        not shows_flaw_at(spot, look.depth, pattern, rival)
-      }
-    }
-  }
-
-  (start, intended) = (look.patch.rows.start, Loom.intended(pattern))
-  unknown_rows = min(since - start, look.patch.rows.size())
-  rivals.all(rival => {
-    not is_lasting(rival) or look.rows_alike(rival.loom(pattern), intended, start) >= unknown_rows
-  })
-}
-
-// Where the rivals' cloths differ, if they've all been so from the first row. It's none if they all
-// have one fix, or all weave one cloth.
-fn nearest_look(pattern: Pattern, rivals: [Mistake], flaw: Spot, zoom: Zoom) -> Look? {
-  require rivals.size > 0 and rivals.all(rival => rival.is_possible(pattern))
-  require Patch.whole(pattern).has(flaw)
-  claim (result is none) == is_settled(pattern, rivals)
-  claim if result is some(look) { tells_apart(look, pattern, rivals) }
-
-  // If the cloths differ on their face, that's where she looks, and they differ nowhere nearer.
-  claim if result is some(look) {
-    every spot: Spot {
-      if are_unlike_at(pattern, rivals, :face, spot) {
-        look.depth == :face and look.spot.distance_to(flaw) <= spot.distance_to(flaw)
-      }
-    }
-  }
-
-  if has_one_fix(rivals, pattern) { return none }
-
-  (looms, whole) = (looms_of(rivals, pattern), Patch.whole(pattern))
-  proof differences_show(pattern, rivals)
-  nearest = try nearest_difference(pattern, looms, :beneath, whole, flaw)
-  (spot, depth) = match nearest_difference(pattern, looms, :face, whole, flaw) {
-    some(on_the_face) => (on_the_face, Depth.face)
-    none => (nearest, Depth.beneath)
-  }
-
-  Look { patch: zoom.around(spot, pattern), spot, depth }
-}
-
-fn looms_of(rivals: [Mistake], pattern: Pattern) -> List<Loom> {
-  require rivals.size > 0 and rivals.all(rival => rival.is_possible(pattern))
-  claim result.size > 0 and result.all(loom => loom.threads.size == pattern.width())
-  claim every depth: Depth {
-    every spot: Spot {
-      if Patch.whole(pattern).has(spot) {
-        differ_at(result, depth, spot) == are_unlike_at(pattern, rivals, depth, spot)
-      }
-    }
-  }
-
-  List.filled_by(rivals.size, at => rivals[at].loom(pattern))
-}
-
-proof fn differences_show(pattern: Pattern, rivals: [Mistake]) {
-  require rivals.size > 0 and rivals.all(rival => rival.is_possible(pattern))
-  claim (every spot: Spot { not are_unlike_at(pattern, rivals, :beneath, spot) })
-    == every rival in rivals { looks_like(pattern, rival, rivals[0]) }
-
-  if every spot: Spot { not are_unlike_at(pattern, rivals, :beneath, spot) } {
-    prove every rival in rivals {
-      every thread in 0..pattern.width() {
-        every row in 0..pattern.length() {
-          rival.loom(pattern).crossing(thread, row) == rivals[0].loom(pattern).crossing(thread, row)
-        }
-      }
-    }
-  }
-}
-
-// The rivals that give each different picture, in their order.
-pub fn choices_at(look: Look, rivals: [Mistake], pattern: Pattern) -> List<List<Mistake>> {
-  require look.patch.is_within(pattern) and rivals.all(rival => rival.is_possible(pattern))
-  claim every choice in result { is_one_picture(look, pattern, rivals, choice) }
-  claim every rival in rivals { result.any(choice => choice.has(rival)) }
-
-  var choices = List<List<Mistake>>()
-  for rival in rivals {
-    invariant every earlier in choices { is_one_picture(look, pattern, rivals, earlier) }
-
-    if choices.any(earlier => earlier.has(rival)) { continue }
-    choice = with_picture_of(rival, look, rivals, pattern)
-    prove choice.has(rival) and has_same_picture(look, pattern, choice[0], rival)
-    prove is_one_picture(look, pattern, rivals, choice)
-    choices.push(choice)
-  }
-
-  choices
-}
-
-fn with_picture_of(
-  rival: Mistake,
-  look: Look,
-  rivals: [Mistake],
-  pattern: Pattern,
-) -> List<Mistake> {
-  proved require look.patch.is_within(pattern) and rival.is_possible(pattern)
-  proved require rivals.all(other => other.is_possible(pattern))
-  claim every other: Mistake {
-    result.has(other) == (rivals.has(other) and has_same_picture(look, pattern, other, rival))
-  }
-
-  shown = rival.loom(pattern)
-  prove every other in rivals {
-    look.is_alike(other.loom(pattern), shown) == has_same_picture(look, pattern, other, rival)
-  }
-
-  rivals.filter(other => look.is_alike(other.loom(pattern), shown))
-}
-
-// The choice has just the rivals that give the picture of its first.
-pub spec fn is_one_picture(
-  look: Look,
-  pattern: Pattern,
-  rivals: [Mistake],
-  choice: [Mistake],
-) -> Bool {
-  choice.size > 0 and every other: Mistake {
-    choice.has(other) == (rivals.has(other) and has_same_picture(look, pattern, other, choice[0]))
   }
 }

@@ -9,15 +9,14 @@ import ../rules/midway { is_lasting }
 import ../rules/mistake { Mistake }
 import ../rules/pattern { Pattern }
 import ../rules/symptom { Spot, Symptom }
+import ./choices { choices_at }
 import ./inquiry {
   Finding, advise, expected_sights, faults_like, left_standing, line_up, row_to_unweave,
   would_weave_row,
 }
-import ./look { Look }
-import ./rivals {
-  choices_at, first_flawed_row, flawed_part, has_same_picture, is_settled, next_look,
-  one_cloth_has_one_picture, rivals_from_any_row, shows_flaw, shows_flaw_at,
-}
+import ./look { Look, has_same_picture, one_cloth_has_one_picture, shows_flaw, shows_flaw_at }
+import ./next_look { is_settled, next_look }
+import ./rivals { first_flawed_row, flawed_part, rivals_from_any_row }
 
 // Her cloth is sound before the row at `start`, and woven with her mistake from there on.
 spec data Hers { truth: Mistake, start: Size }

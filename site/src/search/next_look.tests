@@ -1,10 +1,13 @@
 import ../pictures/helpers { cloth_at }
+import ../rules/catalog { Catalog }
 import ../rules/helpers as rule_helpers { blocks, drawn_pattern, spoiled, stretched, twill }
 import ../rules/loom { Misstep, MisstepKind }
 import ../rules/pattern { ties_of }
 import ../rules/samples { samples }
-import ../rules/symptom { Direction, fitting }
+import ../rules/symptom { Direction, Symptom, fitting }
+import ./choices { choices_at }
 import ./look { look_at_swatch }
+import ./rivals { first_flawed_row, rivals_from_any_row, rivals_of }
 
 const middle = Spot { thread: 56, row: 14 }
 const along = Symptom { direction: :along, rhythm: none }
