@@ -33,12 +33,12 @@ pub view SecondLook(visit: Visit, look: Look) {
   pattern = search.pattern
 
   <p class="lead">{say(:why)}</p>
-  <Question title={say(:which)} hint={way_to_spot(pattern, visit.swatch.spot, look.spot)}/>
+  <Question title={say(:which)} hint={way_to_spot(pattern, visit.swatch.look.spot, look.spot)}/>
 
   // The key keeps a double press from answering the next look too.
-  <div class="choices looks" class.far={visit.zoom == :wide} key={look.spot}>
+  <div class="choices looks" class.far={visit.swatch.zoom == :wide} key={look.spot}>
     <figure class="her-flaw">
-      <Picture loom={visit.pictured.loom(pattern)} look={visit.swatch}/>
+      <Picture loom={visit.swatch.mistake.loom(pattern)} look={visit.swatch.look}/>
       <figcaption>{say(:her_flaw)}</figcaption>
     </figure>
     if practice.loom is some(loom) {
@@ -59,7 +59,7 @@ pub view SecondLook(visit: Visit, look: Look) {
 // One picture, with the mistakes that weave it. It may also take in the flaw that she knows of.
 view Choice(rivals: List<Mistake>, visit: Visit, look: Look) {
   pattern = search.pattern
-  is_sound = changes(rivals[0], pattern, look.patch).all(spot => visit.swatch.patch.has(spot))
+  is_sound = changes(rivals[0], pattern, look.patch).all(spot => visit.swatch.look.patch.has(spot))
 
   <button class="choice plain" on.click={search.choose_picture(rivals)}>
     <Picture loom={rivals[0].loom(pattern)} look={look}/>

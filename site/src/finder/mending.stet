@@ -82,7 +82,7 @@ fn causes_of(mistakes: [Mistake]) -> Text {
 
 // Warns her if she may have pointed at the wrong row, and so would start again at the wrong step.
 view OtherSteps(visit: Visit, row: Size) {
-  live steps = steps_with_picture(search.catalog, visit.pictured.loom(search.pattern), visit.swatch)
+  live steps = steps_with_picture(search.catalog, visit.swatch)
     .filter(step => step != search.pattern.step_of(row))
 
   if @steps.is_empty() { return }

@@ -6,9 +6,10 @@ import ../rules/mistake { Mistake }
 import ../rules/pattern { Pattern }
 import ../rules/symptom { Direction, Spot, Symptom }
 import ../search/inquiry { Finding, left_standing }
-import ../search/look { Look, look_at_swatch }
+import ../search/look { Look }
 import ../search/next_look { next_look }
-import ../search/rivals { first_flawed_row, rivals_from_any_row }
+import ../search/rivals { rivals_of }
+import ../search/taken_swatch { TakenSwatch }
 
 const swatches_at_a_time = 12
 
@@ -22,9 +23,7 @@ pub type Stage =
 // The swatch that she took, and what she has seen since, in her cloth and on the loom.
 pub data Visit {
   symptom: Symptom,
-  zoom: Zoom,
-  swatch: Look,
-  pictured: Mistake,      // The swatch was drawn from this one.
+  swatch: TakenSwatch,
   rivals: List<Mistake>,  // These fit every picture that she has chosen, and her findings.
   findings: List<Finding> = [],
   before: Stage,
@@ -101,9 +100,9 @@ pub fn set_was_fine(is_on: Bool) {
 pub fn show_more() { @swatches_shown += swatches_at_a_time }
 
 pub fn choose_swatch(symptom: Symptom, mistake: Mistake, zoom: Zoom) {
-  swatch = look_at_swatch(mistake, @pattern, @spot, zoom)
-  rivals = rivals_from_any_row(@catalog, symptom, mistake, swatch)
-  go_on(Visit { symptom, zoom, swatch, pictured: mistake, rivals, before: :comparing(symptom) })
+  swatch = TakenSwatch(mistake, @pattern, @spot, zoom)
+  rivals = rivals_of(@catalog, symptom, swatch)
+  go_on(Visit { symptom, swatch, rivals, before: :comparing(symptom) })
 }
 
 pub fn choose_picture(rivals: List<Mistake>) {
@@ -120,8 +119,7 @@ pub fn record(finding: Finding) {
 }
 
 fn go_on(visit: Visit) {
-  since = first_flawed_row(visit.swatch, @pattern, visit.pictured)
-  match next_look(@pattern, visit.rivals, visit.swatch, since, visit.zoom) {
+  match next_look(@pattern, visit.rivals, visit.swatch) {
     some(look) => go_to(:looking(visit, look))
     none => go_to(:at_loom(visit))
   }

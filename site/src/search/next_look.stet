@@ -9,7 +9,9 @@ import ../rules/mistake { Mistake }
 import ../rules/pattern { Pattern }
 import ../rules/symptom { Spot }
 import ./look { Depth, Look, differ_at, has_same_picture, nearest_difference, shows_flaw_at }
+import ./taken_swatch { TakenSwatch }
 
+// No look is needed, since they all have one fix or all weave one cloth.
 pub spec fn is_settled(pattern: Pattern, rivals: [Mistake]) -> Bool {
   (every rival in rivals { fix_for(rival, pattern) == fix_for(rivals[0], pattern) })
     or every rival in rivals { looks_like(pattern, rival, rivals[0]) }
@@ -28,73 +30,61 @@ spec fn tells_apart(look: Look, pattern: Pattern, rivals: [Mistake]) -> Bool {
     and any rival in rivals { not has_same_picture(look, pattern, rival, rivals[0]) }
 }
 
-// Where she should look next, if her flaw has been there at least `since` a row of her swatch. It's
-// none if the rivals are settled, or if only the loom can settle them.
-pub fn next_look(
-  pattern: Pattern,
-  rivals: [Mistake],
-  swatch: Look,
-  since: Size,
-  zoom: Zoom,
-) -> Look? {
-  require rivals.size > 0 and rivals.all(rival => rival.is_possible(pattern))
-  require swatch.patch.is_within(pattern)
+// No lasting rival's picture has a flaw before this row, so it's the same whichever earlier row the
+// rival started in.
+spec fn is_sound_before(row: Size, look: Look, pattern: Pattern, rivals: [Mistake]) -> Bool {
+  every rival in rivals {
+    every spot: Spot {
+      if is_lasting(rival) and look.patch.has(spot) and spot.row < row {
+        not shows_flaw_at(spot, look.depth, pattern, rival)
+      }
+    }
+  }
+}
 
+// It's none if the rivals are settled, or if only the loom can settle them.
+pub fn next_look(pattern: Pattern, rivals: [Mistake], swatch: TakenSwatch) -> Look? {
+  require rivals.size > 0 and rivals.all(rival => rival.is_possible(pattern))
+  require swatch.has_flaw(pattern)
+
+  spec first_flawed_row = swatch.first_flawed_row(pattern)
   spec has_lasting_rival = rivals.any(rival => is_lasting(rival))
 
   claim if is_settled(pattern, rivals) { result is none }
   claim if result is none { is_settled(pattern, rivals) or has_lasting_rival }
   claim if result is some(look) { tells_apart(look, pattern, rivals) }
 
-  // No picture has a flaw in rows where hers may not yet have begun.
-  claim if result is some(look) {
-    every rival in rivals {
-      every spot: Spot {
-        if is_lasting(rival) and look.patch.has(spot) and spot.row < since {
-          not shows_flaw_at(spot, look.depth, pattern, rival)
-        }
-      }
-    }
-  }
+  // No picture has a flaw in rows where hers may not yet have started.
+  claim if result is some(look) { is_sound_before(first_flawed_row, look, pattern, rivals) }
 
   // If the cloths differ on their face, that's where she looks, and they differ nowhere nearer.
   // Rows outside her swatch may be passed over, if a rival is lasting.
   claim if result is some(look) {
     every spot: Spot {
       if are_unlike_at(pattern, rivals, :face, spot)
-          and (swatch.patch.rows.has(spot.row) or not has_lasting_rival) {
-        look.depth == :face and look.spot.distance_to(swatch.spot) <= spot.distance_to(swatch.spot)
+          and (swatch.look.patch.rows.has(spot.row) or not has_lasting_rival) {
+        look.depth == :face
+          and look.spot.distance_to(swatch.look.spot) <= spot.distance_to(swatch.look.spot)
       }
     }
   }
 
-  nearest = try nearest_look(pattern, rivals, swatch.spot, zoom)
+  (flaw, rows, zoom) = (swatch.look.spot, swatch.look.patch.rows, swatch.zoom)
+  nearest = try nearest_look(pattern, rivals, flaw, zoom)
+  since = swatch.first_flawed_row(pattern)
   if is_sure(nearest, pattern, rivals, since) { return nearest }
 
   // The swatch's own rows may still tell them apart, on other threads.
-  looms = looms_of(rivals, pattern)
-  rows = swatch.patch.rows
-  spot = try nearest_difference(
-    pattern,
-    looms,
-    :face,
-    Patch { ..Patch.whole(pattern), rows },
-    swatch.spot,
-  )
+  own_rows = Patch { ..Patch.whole(pattern), rows }
+  spot = try nearest_difference(pattern, looms_of(rivals, pattern), :face, own_rows, flaw)
   level = Look { patch: Patch { ..zoom.around(spot, pattern), rows }, spot, depth: :face }
   if is_sure(level, pattern, rivals, since) { level } else { none }
 }
 
-// Whether each rival's picture is the same whichever row it began in, up to the row at `since`.
+// Whether the pictures are sure to be right, if her flaw has been there at least `since` that row.
 fn is_sure(look: Look, pattern: Pattern, rivals: [Mistake], since: Size) -> Bool {
   require look.patch.is_within(pattern) and rivals.all(rival => rival.is_possible(pattern))
-  claim result == every rival in rivals {
-    every spot: Spot {
-      if is_lasting(rival) and look.patch.has(spot) and spot.row < since {
-        not shows_flaw_at(spot, look.depth, pattern, rival)
-      }
-    }
-  }
+  claim result == is_sound_before(since, look, pattern, rivals)
 
   (start, intended) = (look.patch.rows.start, Loom.intended(pattern))
   unknown_rows = min(since - start, look.patch.rows.size())

@@ -6,8 +6,7 @@ import ../rules/pattern { ties_of }
 import ../rules/samples { samples }
 import ../rules/symptom { Direction, Symptom, fitting }
 import ./choices { choices_at }
-import ./look { look_at_swatch }
-import ./rivals { first_flawed_row, rivals_from_any_row, rivals_of }
+import ./rivals { rivals_of }
 
 const middle = Spot { thread: 56, row: 14 }
 const along = Symptom { direction: :along, rhythm: none }
@@ -21,9 +20,9 @@ fn doubt(
   pointed: Spot,
   zoom: Zoom = :close,
 ) -> (List<Mistake>, Spot?) {
-  seen = look_at_swatch(swatch, pattern, pointed, zoom)
-  rivals = rivals_from_any_row(Catalog(pattern), symptom, swatch, seen)
-  (rivals, next_look(pattern, rivals, seen, first_flawed_row(seen, pattern, swatch), zoom)?.spot)
+  taken = TakenSwatch(swatch, pattern, pointed, zoom)
+  rivals = rivals_of(Catalog(pattern), symptom, taken)
+  (rivals, next_look(pattern, rivals, taken)?.spot)
 }
 
 test "a slip in one thread is a rival of one in each repeat, unless she can see that it isn't" {
@@ -75,10 +74,10 @@ test "from any swatch whose face is like her cloth, her looks leave only her clo
   for pick in 0..min(3, candidates.size) {
     swatch = candidates[(Int(at) + pick * 101) % candidates.size]
     if spoiled(pattern, swatch.loom(pattern), :along).is_empty() { continue }
-    seen = look_at_swatch(swatch, pattern, pointed, zoom)
+    taken = TakenSwatch(swatch, pattern, pointed, zoom)
+    seen = taken.look
     if seen.depth == :beneath { continue }
-    (shown, all) =
-      (cloth_at(swatch.loom(pattern), seen.patch), rivals_of(catalog, symptom, swatch, seen))
+    (shown, all) = (cloth_at(swatch.loom(pattern), seen.patch), rivals_of(catalog, symptom, taken))
     for truth in candidates.filter(truth => cloth_at(truth.loom(pattern), seen.patch) == shown) {
       var rivals = copy all
       while nearest_look(pattern, rivals, seen.spot, zoom) is some(look) {

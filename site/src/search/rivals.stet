@@ -1,31 +1,45 @@
 // Finds the rivals, which are the mistakes that may be hers once she has taken a swatch. They look
 // the same there, and yet may weave other cloth.
-import ../pictures/patch { Patch, Span }
 import ../rules/catalog { Catalog }
 import ../rules/lookalikes { first_difference, is_flaw, looks_like, may_reach }
 import ../rules/loom { Loom }
 import ../rules/midway { is_lasting }
 import ../rules/mistake { Mistake }
 import ../rules/pattern { Pattern }
-import ../rules/symptom { Spot, Symptom }
-import ./look { Look, has_same_picture, one_cloth_has_one_picture, shows_flaw, shows_flaw_at }
+import ../rules/symptom { Symptom }
+import ./look { Look, has_same_picture, one_cloth_has_one_picture, shows_flaw }
+import ./taken_swatch { TakenSwatch }
 
 // Her answers are about the cloth, so they're true of any mistake that weaves it.
-pub spec fn is_true_of(symptom: Symptom, pattern: Pattern, mistake: Mistake) -> Bool {
+spec fn is_true_of(symptom: Symptom, pattern: Pattern, mistake: Mistake) -> Bool {
   any other: Mistake {
     looks_like(pattern, mistake, other) and symptom.describes(other, pattern)
   }
 }
 
-spec fn is_rival(
-  look: Look,
-  symptom: Symptom,
-  pattern: Pattern,
+// It has the whole of the swatch's picture, and weaves the swatch's cloth or one that fits her
+// answers.
+spec fn is_rival_from_first_row(
   other: Mistake,
-  swatch: Mistake,
+  symptom: Symptom,
+  swatch: TakenSwatch,
+  pattern: Pattern,
 ) -> Bool {
-  has_same_picture(look, pattern, other, swatch)
-    and (looks_like(pattern, other, swatch) or is_true_of(symptom, pattern, other))
+  has_same_picture(swatch.look, pattern, other, swatch.mistake)
+    and (looks_like(pattern, other, swatch.mistake) or is_true_of(symptom, pattern, other))
+}
+
+// It fits her answers, and has the swatch's picture if it started at the swatch's flaw.
+spec fn is_lasting_rival(
+  other: Mistake,
+  symptom: Symptom,
+  swatch: TakenSwatch,
+  flawed_part: Look,
+  pattern: Pattern,
+) -> Bool {
+  is_lasting(other)
+    and has_same_picture(flawed_part, pattern, other, swatch.mistake)
+    and symptom.describes(other, pattern)
 }
 
 // Each of these leaves a flaw, and has with it every mistake that weaves the same cloth.
@@ -37,28 +51,46 @@ spec fn are_whole_cloths(pattern: Pattern, rivals: [Mistake]) -> Bool {
   }
 }
 
-// The swatch's own mistake comes first. The rest have its picture, and weave a cloth that fits her
-// answers.
-pub fn rivals_of(catalog: Catalog, symptom: Symptom, swatch: Mistake, look: Look) -> List<Mistake> {
-  require shows_flaw(look, catalog.pattern, swatch)
-  claim result.first() == swatch and are_whole_cloths(catalog.pattern, result)
+// Her flaw has been there from the first row, or else it's a lasting one that started midway. The
+// swatch's own mistake comes first.
+pub fn rivals_of(catalog: Catalog, symptom: Symptom, swatch: TakenSwatch) -> List<Mistake> {
+  require swatch.has_flaw(catalog.pattern)
+
+  spec pattern = catalog.pattern
+  spec flawed_part = swatch.flawed_part(catalog.pattern)
+
+  claim result.first() == swatch.mistake and every rival in result { is_flaw(pattern, rival) }
   claim every other: Mistake {
-    result.has(other) == is_rival(look, symptom, catalog.pattern, other, swatch)
+    result.has(other)
+      == (is_rival_from_first_row(other, symptom, swatch, pattern)
+        or is_lasting_rival(other, symptom, swatch, flawed_part, pattern))
   }
 
-  pattern = catalog.pattern
-  alike = others_with_its_picture(catalog, swatch, look)
-  fitting = [swatch] + alike.filter(other => symptom.describes(other, pattern))
+  rivals = rivals_from_first_row(catalog, symptom, swatch)
+  rivals + lasting_rivals(catalog, symptom, swatch).filter(other => not rivals.has(other))
+}
+
+// These include the missteps, since a misstep's cloth has its good rows in it.
+fn rivals_from_first_row(catalog: Catalog, symptom: Symptom, swatch: TakenSwatch) -> List<Mistake> {
+  require swatch.has_flaw(catalog.pattern)
+  claim result.first() == swatch.mistake and are_whole_cloths(catalog.pattern, result)
+  claim every other: Mistake {
+    result.has(other) == is_rival_from_first_row(other, symptom, swatch, catalog.pattern)
+  }
+
+  (pattern, drawn, look) = (catalog.pattern, swatch.mistake, swatch.look)
+  alike = with_picture(catalog, drawn, look, other => other != drawn)
+  fitting = [drawn] + alike.filter(other => symptom.describes(other, pattern))
   prove every other: Mistake {
     fitting.has(other)
-      == (other == swatch or (alike.has(other) and symptom.describes(other, pattern)))
+      == (other == drawn or (alike.has(other) and symptom.describes(other, pattern)))
   }
 
-  rivals = [swatch] + alike.filter(other => weaves_like_any(other, fitting, pattern))
-  prove has_same_picture(look, pattern, swatch, swatch) and looks_like(pattern, swatch, swatch)
+  rivals = [drawn] + alike.filter(other => weaves_like_any(other, fitting, pattern))
+  prove has_same_picture(look, pattern, drawn, drawn) and looks_like(pattern, drawn, drawn)
   prove every other in alike {
     every fit: Mistake {
-      if looks_like(pattern, other, fit) { fit == swatch or alike.has(fit) }
+      if looks_like(pattern, other, fit) { fit == drawn or alike.has(fit) }
     }
   } by {
     if looks_like(pattern, other, fit) { one_cloth_has_one_picture(look, pattern, other, fit) }
@@ -66,106 +98,54 @@ pub fn rivals_of(catalog: Catalog, symptom: Symptom, swatch: Mistake, look: Look
 
   prove every other in alike {
     fitting.any(fit => looks_like(pattern, other, fit))
-      == is_rival(look, symptom, pattern, other, swatch)
+      == is_rival_from_first_row(other, symptom, swatch, pattern)
   }
 
   prove every other: Mistake {
     rivals.has(other)
-      == (other == swatch or (alike.has(other) and is_rival(look, symptom, pattern, other, swatch)))
+      == (other == drawn
+        or (alike.has(other) and is_rival_from_first_row(other, symptom, swatch, pattern)))
   }
 
-  proof rivals_are_whole(look, symptom, pattern, swatch, rivals)
+  proof rivals_are_whole(symptom, swatch, pattern, rivals)
   rivals
 }
 
-// The first row of a swatch that shows its flaw. Her own flaw began no later, but how much earlier
-// isn't known.
-pub fn first_flawed_row(look: Look, pattern: Pattern, swatch: Mistake) -> Size {
-  require shows_flaw(look, pattern, swatch)
-  claim look.patch.rows.start <= result <= look.spot.row
-  claim any thread in look.patch.threads.start..look.patch.threads.end {
-    shows_flaw_at(Spot { thread, row: result }, look.depth, pattern, swatch)
-  }
+fn lasting_rivals(catalog: Catalog, symptom: Symptom, swatch: TakenSwatch) -> List<Mistake> {
+  require swatch.has_flaw(catalog.pattern)
 
-  claim every spot: Spot {
-    if look.patch.has(spot) and spot.row < result {
-      not shows_flaw_at(spot, look.depth, pattern, swatch)
-    }
-  }
+  spec flawed_part = swatch.flawed_part(catalog.pattern)
 
-  start = look.patch.rows.start
-  start + look.rows_alike(swatch.loom(pattern), Loom.intended(pattern), start)
-}
-
-// The rivals, and then the mistakes that have the swatch's picture only if they began at its flaw.
-pub fn rivals_from_any_row(
-  catalog: Catalog,
-  symptom: Symptom,
-  swatch: Mistake,
-  look: Look,
-) -> List<Mistake> {
-  require shows_flaw(look, catalog.pattern, swatch)
-
-  spec flawed = flawed_part(look, catalog.pattern, swatch)
-
-  claim result.first() == swatch and every rival in result { is_flaw(catalog.pattern, rival) }
+  claim every rival in result { is_flaw(catalog.pattern, rival) }
   claim every other: Mistake {
-    result.has(other)
-      == (is_rival(look, symptom, catalog.pattern, other, swatch)
-        or (is_lasting(other)
-          and has_same_picture(flawed, catalog.pattern, other, swatch)
-          and symptom.describes(other, catalog.pattern)))
+    result.has(other) == is_lasting_rival(other, symptom, swatch, flawed_part, catalog.pattern)
   }
 
   pattern = catalog.pattern
-  rivals = rivals_of(catalog, symptom, swatch, look)
-  alike = lasting_with_its_picture(catalog, swatch, flawed_part(look, pattern, swatch))
-  fitting = alike.filter(other => symptom.describes(other, pattern))
-  prove every other: Mistake {
-    fitting.has(other) == (alike.has(other) and symptom.describes(other, pattern))
-  }
-
-  rivals + fitting.filter(other => not rivals.has(other))
+  alike = with_picture(catalog, swatch.mistake, swatch.flawed_part(pattern), is_lasting)
+  alike.filter(other => symptom.describes(other, pattern))
 }
 
-fn lasting_with_its_picture(catalog: Catalog, swatch: Mistake, look: Look) -> List<Mistake> {
-  proved require shows_flaw(look, catalog.pattern, swatch)
+// Those of the wanted mistakes that give the picture that was `drawn` from this one.
+fn with_picture(
+  catalog: Catalog,
+  drawn: Mistake,
+  look: Look,
+  is_wanted: fn(Mistake) -> Bool,
+) -> List<Mistake> {
+  proved require shows_flaw(look, catalog.pattern, drawn)
   claim every other in result { is_flaw(catalog.pattern, other) }
   claim every other: Mistake {
     result.has(other)
-      == (is_lasting(other) and has_same_picture(look, catalog.pattern, other, swatch))
+      == (is_wanted(other) and has_same_picture(look, catalog.pattern, other, drawn))
   }
 
-  (pattern, shown) = (catalog.pattern, swatch.loom(catalog.pattern))
+  (pattern, shown) = (catalog.pattern, drawn.loom(catalog.pattern))
   prove every other in catalog.mistakes {
-    look.is_alike(other.loom(pattern), shown) == has_same_picture(look, pattern, other, swatch)
+    look.is_alike(other.loom(pattern), shown) == has_same_picture(look, pattern, other, drawn)
   }
 
-  catalog.mistakes.filter(other => is_lasting(other) and gives_picture(other, pattern, shown, look))
-}
-
-// The rows of a swatch from the first that shows its flaw.
-pub fn flawed_part(look: Look, pattern: Pattern, swatch: Mistake) -> Look {
-  require shows_flaw(look, pattern, swatch)
-  claim shows_flaw(result, pattern, swatch)
-
-  rows = Span { ..look.patch.rows, start: first_flawed_row(look, pattern, swatch) }
-  Look { ..look, patch: Patch { ..look.patch, rows } }
-}
-
-fn others_with_its_picture(catalog: Catalog, swatch: Mistake, look: Look) -> List<Mistake> {
-  proved require shows_flaw(look, catalog.pattern, swatch)
-  claim every other: Mistake {
-    result.has(other)
-      == (other != swatch and has_same_picture(look, catalog.pattern, other, swatch))
-  }
-
-  (pattern, shown) = (catalog.pattern, swatch.loom(catalog.pattern))
-  prove every other in catalog.mistakes {
-    look.is_alike(other.loom(pattern), shown) == has_same_picture(look, pattern, other, swatch)
-  }
-
-  catalog.mistakes.filter(other => other != swatch and gives_picture(other, pattern, shown, look))
+  catalog.mistakes.filter(other => is_wanted(other) and gives_picture(other, pattern, shown, look))
 }
 
 // A wide warp has thousands of mistakes, so only those that reach her flaw are woven.
@@ -190,15 +170,14 @@ fn weaves_like_any(mistake: Mistake, others: [Mistake], pattern: Pattern) -> Boo
 }
 
 proof fn rivals_are_whole(
-  look: Look,
   symptom: Symptom,
+  swatch: TakenSwatch,
   pattern: Pattern,
-  swatch: Mistake,
   rivals: [Mistake],
 ) {
-  require shows_flaw(look, pattern, swatch)
+  require swatch.has_flaw(pattern)
   require every other: Mistake {
-    rivals.has(other) == is_rival(look, symptom, pattern, other, swatch)
+    rivals.has(other) == is_rival_from_first_row(other, symptom, swatch, pattern)
   }
 
   claim are_whole_cloths(pattern, rivals)
@@ -209,7 +188,7 @@ proof fn rivals_are_whole(
     }
   } by {
     if looks_like(pattern, other, rival) {
-      one_cloth_has_one_picture(look, pattern, other, rival)
+      one_cloth_has_one_picture(swatch.look, pattern, other, rival)
       prove every third: Mistake {
         if looks_like(pattern, rival, third) { looks_like(pattern, other, third) }
       }

@@ -1,5 +1,4 @@
 // Proves that the looks fit in between the swatch and the fix, as the finder's screens take them.
-import ../pictures/framing { Zoom }
 import ../rules/catalog { Catalog }
 import ../rules/check { is_same_setup }
 import ../rules/fix { fix_for, one_setup_has_one_fix }
@@ -14,9 +13,10 @@ import ./inquiry {
   Finding, advise, expected_sights, faults_like, left_standing, line_up, row_to_unweave,
   would_weave_row,
 }
-import ./look { Look, has_same_picture, one_cloth_has_one_picture, shows_flaw, shows_flaw_at }
+import ./look { Look, has_same_picture, one_cloth_has_one_picture, shows_flaw_at }
 import ./next_look { is_settled, next_look }
-import ./rivals { first_flawed_row, flawed_part, rivals_from_any_row }
+import ./rivals { rivals_of }
+import ./taken_swatch { TakenSwatch }
 
 // Her cloth is sound before the row at `start`, and woven with her mistake from there on.
 spec data Hers { truth: Mistake, start: Size }
@@ -48,27 +48,26 @@ pub proof fn a_swatch_keeps_her_mistake(
   truth: Mistake,
   start: Size,
   symptom: Symptom,
-  swatch: Mistake,
-  seen: Look,
+  swatch: TakenSwatch,
 ) {
   spec (pattern, hers) = (catalog.pattern, Hers { truth, start })
 
-  require hers.is_possible(pattern) and shows_flaw(seen, pattern, swatch)
-  require hers.is_like(swatch, seen, pattern)
-  require looks_like(pattern, truth, swatch) or symptom.describes(truth, pattern)
+  require hers.is_possible(pattern) and swatch.has_flaw(pattern)
+  require hers.is_like(swatch.mistake, swatch.look, pattern)
+  require looks_like(pattern, truth, swatch.mistake) or symptom.describes(truth, pattern)
 
-  claim if rivals_from_any_row(catalog, symptom, swatch, seen) returns rivals { rivals.has(truth) }
+  claim if rivals_of(catalog, symptom, swatch) returns rivals { rivals.has(truth) }
 
-  if looks_like(pattern, truth, swatch) {
+  if looks_like(pattern, truth, swatch.mistake) {
     // It's her own mistake's swatch.
-    one_cloth_has_one_picture(seen, pattern, truth, swatch)
+    one_cloth_has_one_picture(swatch.look, pattern, truth, swatch.mistake)
   } else if start == 0 {
-    has_her_picture(pattern, truth, start, swatch, seen, seen)
+    has_her_picture(pattern, truth, start, swatch, swatch.look)
     prove looks_like(pattern, truth, truth)
   } else {
-    part = flawed_part(seen, pattern, swatch)
-    it_had_begun_by_then(pattern, truth, start, swatch, seen, part.patch.rows.start)
-    has_her_picture(pattern, truth, start, swatch, seen, part)
+    part = swatch.flawed_part(pattern)
+    it_had_begun_by_then(pattern, truth, start, swatch, part.patch.rows.start)
+    has_her_picture(pattern, truth, start, swatch, part)
   }
 }
 
@@ -78,25 +77,19 @@ pub proof fn a_look_is_true_of_her_cloth(
   pattern: Pattern,
   truth: Mistake,
   start: Size,
-  swatch: Mistake,
-  seen: Look,
+  swatch: TakenSwatch,
   rivals: [Mistake],
-  zoom: Zoom,
 ) {
   spec hers = Hers { truth, start }
 
-  require hers.is_possible(pattern) and shows_flaw(seen, pattern, swatch)
-  require hers.is_like(swatch, seen, pattern)
+  require hers.is_possible(pattern) and swatch.has_flaw(pattern)
+  require hers.is_like(swatch.mistake, swatch.look, pattern)
   require rivals.has(truth) and rivals.all(rival => rival.is_possible(pattern))
 
-  spec since = first_flawed_row(seen, pattern, swatch)
+  claim if next_look(pattern, rivals, swatch) is some(look) { hers.is_like(truth, look, pattern) }
 
-  claim if next_look(pattern, rivals, seen, since, zoom) is some(look) {
-    hers.is_like(truth, look, pattern)
-  }
-
-  it_had_begun_by_then(pattern, truth, start, swatch, seen, since)
-  if next_look(pattern, rivals, seen, since, zoom) is some(look) {
+  it_had_begun_by_then(pattern, truth, start, swatch, swatch.first_flawed_row(pattern))
+  if next_look(pattern, rivals, swatch) is some(look) {
     prove every spot: Spot {
       if look.patch.has(spot) and spot.row < start {
         not shows_flaw_at(spot, look.depth, pattern, truth)
@@ -110,14 +103,14 @@ proof fn it_had_begun_by_then(
   pattern: Pattern,
   truth: Mistake,
   start: Size,
-  swatch: Mistake,
-  seen: Look,
+  swatch: TakenSwatch,
   row: Size,
 ) {
-  require truth.is_possible(pattern) and shows_flaw(seen, pattern, swatch)
-  require Hers { truth, start }.is_like(swatch, seen, pattern) and seen.patch.rows.has(row)
-  require any thread in seen.patch.threads.start..seen.patch.threads.end {
-    shows_flaw_at(Spot { thread, row }, seen.depth, pattern, swatch)
+  require truth.is_possible(pattern) and swatch.has_flaw(pattern)
+  require Hers { truth, start }.is_like(swatch.mistake, swatch.look, pattern)
+    and swatch.look.patch.rows.has(row)
+  require any thread in swatch.look.patch.threads.start..swatch.look.patch.threads.end {
+    shows_flaw_at(Spot { thread, row }, swatch.look.depth, pattern, swatch.mistake)
   }
 
   claim start <= row
@@ -127,16 +120,15 @@ proof fn has_her_picture(
   pattern: Pattern,
   truth: Mistake,
   start: Size,
-  swatch: Mistake,
-  seen: Look,
+  swatch: TakenSwatch,
   part: Look,
 ) {
-  require truth.is_possible(pattern) and shows_flaw(seen, pattern, swatch)
-  require Hers { truth, start }.is_like(swatch, seen, pattern)
-  require part.depth == seen.depth and part.patch.threads == seen.patch.threads
-  require part.patch.rows.end == seen.patch.rows.end
-  require part.patch.rows.start >= max(start, seen.patch.rows.start)
-  claim has_same_picture(part, pattern, truth, swatch)
+  require truth.is_possible(pattern) and swatch.has_flaw(pattern)
+  require Hers { truth, start }.is_like(swatch.mistake, swatch.look, pattern)
+  require part.depth == swatch.look.depth and part.patch.threads == swatch.look.patch.threads
+  require part.patch.rows.end == swatch.look.patch.rows.end
+  require part.patch.rows.start >= max(start, swatch.look.patch.rows.start)
+  claim has_same_picture(part, pattern, truth, swatch.mistake)
 }
 
 // One of the pictures is that of her mistake. Whichever she takes that is, her mistake is kept, and

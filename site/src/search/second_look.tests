@@ -1,5 +1,5 @@
 // The way from a swatch to a fix without the page, which leaves time for many more patterns.
-import ../pictures/framing { changes }
+import ../pictures/framing { Zoom, changes }
 import ../pictures/helpers { cloth_at, cut_out }
 import ../pictures/patch { Patch, Span }
 import ../rules/fix { Fix }
@@ -8,17 +8,15 @@ import ../rules/helpers as rule_helpers {
 }
 import ../rules/loom { Misstep }
 import ../rules/symptom { Direction, fitting }
-import ./look { look_at_swatch }
 
-data Search { catalog: Catalog, symptom: Symptom, swatch: Mistake, seen: Look, zoom: Zoom }
+data Search { catalog: Catalog, symptom: Symptom, swatch: TakenSwatch }
 
 // She answers each check from a loom with the `truth` in it, and each look from her `cloth`.
 fn Search.fix(self, truth: Mistake, cloth: [Text]) -> Fix {
   pattern = @catalog.pattern
-  since = first_flawed_row(@seen, pattern, @swatch)
-  var standing = rivals_from_any_row(@catalog, @symptom, @swatch, @seen), findings = List<Finding>()
+  var standing = rivals_of(@catalog, @symptom, @swatch), findings = List<Finding>()
   loop {
-    if next_look(pattern, standing, @seen, since, @zoom) is some(look) {
+    if next_look(pattern, standing, @swatch) is some(look) {
       hers = cut_out(cloth, look.patch)
       [choice] = choices_at(look, standing, pattern)
           .filter(choice => cloth_at(choice[0].loom(pattern), look.patch) == hers)
@@ -55,17 +53,17 @@ test "from any swatch that's like her cloth she ends at her own fix, wherever he
   for pick, swatches in [candidates, lasting, lasting] {
     swatch = swatches[(Int(at) + pick * 101) % swatches.size]
     if changes(swatch, pattern, Patch.whole(pattern)).is_empty() { continue }
-    seen = look_at_swatch(swatch, pattern, pointed, zoom)
-    flaw = changes(swatch, pattern, seen.patch).min_by(change => change.row) else continue
-    shown = cloth_at(swatch.loom(pattern), seen.patch)
-    search = Search { catalog, symptom, swatch, seen, zoom }
+    search = Search { catalog, symptom, swatch: TakenSwatch(swatch, pattern, pointed, zoom) }
+    patch = search.swatch.look.patch
+    flaw = changes(swatch, pattern, patch).min_by(change => change.row) else continue
+    shown = cloth_at(swatch.loom(pattern), patch)
     for truth in candidates {
       woven = truth.loom(pattern).crossing(flaw.thread, flaw.row)
       if woven != swatch.loom(pattern).crossing(flaw.thread, flaw.row) { continue }
       for start in [0, flaw.row / 2, flaw.row] {
         if start > 0 and not lasting.has(truth) { continue }
         cloth = picture_from(start, truth.loom(pattern), pattern, pattern.length())
-        if cut_out(cloth, seen.patch) != shown { continue }
+        if cut_out(cloth, patch) != shown { continue }
         expect search.fix(truth, cloth) == fix_for(truth, pattern)
       }
     }
@@ -85,8 +83,7 @@ test "if a lost tie or a slack frame has spoiled just one row, a misstep's swatc
   for swatch in fitting(catalog, symptom) {
     if swatch is not :misstep(Misstep { kind: :pressed(_), .. }) { continue }
     if changes(swatch, pattern, row).is_empty() { continue }
-    seen = look_at_swatch(swatch, pattern, pointed, :wide)
-    search = Search { catalog, symptom, swatch, seen, zoom: :wide }
+    search = Search { catalog, symptom, swatch: TakenSwatch(swatch, pattern, pointed, :wide) }
     cloth = picture(swatch.loom(pattern), rows: pattern.length())
     for truth in faults {
       if cloth_at(truth.loom(pattern), row) != cloth_at(swatch.loom(pattern), row) { continue }
