@@ -3,8 +3,15 @@ import ../rules/loom { Misstep, Thread }
 import ../rules/pattern { Press, singly }
 import ../rules/samples { samples }
 
+// The lookalikes of a swatch, with its own mistake first, as the page has its rivals.
+fn rivals_from(catalog: Catalog, swatch: Mistake) -> List<Mistake> {
+  [swatch] + lookalikes(catalog, swatch).filter(other => other != swatch)
+}
+
 fn advice(pattern: Pattern, swatch: Mistake, findings: [Finding]) -> Advice {
-  advise(pattern, suspects(Catalog(pattern), swatch, findings))
+  catalog = Catalog(pattern)
+  standing = left_standing(catalog, rivals_from(catalog, swatch), findings)
+  advise(pattern, line_up(catalog, standing, findings).suspects)
 }
 
 fn followed(thread: Size, seen: Thread) -> Finding {
@@ -27,13 +34,15 @@ test "following the thread tells a crossed one from a swapped one" {
 
 test "nothing is advised if the loom agrees with no suspect" {
   as_intended = Thread { yarn: :red, path: :through(1) }
-  expect advice(twill(), :crossed(1), [followed(1, as_intended)]) == :nothing_fits
+  catalog = Catalog(twill())
+  left = left_standing(catalog, rivals_from(catalog, :crossed(1)), [followed(1, as_intended)])
+  expect advise(twill(), left) == :nothing_fits
 }
 
 test "missteps that weave alike share one fix, from the row where the flaw shows" {
   pattern = Pattern { ..twill(), steps: singly([0, 1, 1, 2]) }
   later = Mistake.misstep(Misstep { row: 2, kind: :skipped })
-  expect suspects(Catalog(pattern), later, []).size == 2
+  expect lookalikes(Catalog(pattern), later).size == 2
   expect advice(pattern, later, []) == :mend(:reweave(2))
 }
 
@@ -60,15 +69,21 @@ fn trace_back(catalog: Catalog, truth: Mistake) {
     return
   }
 
-  var findings = List<Finding>()
-  while advise(pattern, suspects(catalog, swatch, findings)) is :look(check) {
-    expect findings.size < 10
-    findings.push(Finding { check, sight: check.sight(loom) })
+  var standing = rivals_from(catalog, swatch), findings = List<Finding>()
+  loop {
+    match advise(pattern, line_up(catalog, standing, findings).suspects) {
+      :look(check) => {
+        expect findings.size < 10
+        findings.push(Finding { check, sight: check.sight(loom) })
+        standing = left_standing(catalog, standing, findings)
+      }
+      :mend(fix) => {
+        expect picture(fix.made_on(loom), rows: pattern.length()) == intended
+        return
+      }
+      :nothing_fits => panic("the true mistake was cleared")
+    }
   }
-
-  :mend(fix) =
-    advise(pattern, suspects(catalog, swatch, findings)) else panic("the true mistake was cleared")
-  expect picture(fix.made_on(loom), rows: pattern.length()) == intended
 }
 
 test "honest answers always end in a fix that restores the cloth" (small: SmallPattern, pick: u16) {

@@ -9,7 +9,7 @@ import ../rules/mistake { Mistake }
 import ../rules/pattern { Pattern, Press, ties_of }
 import ../rules/samples { samples }
 import ../rules/yarn { Yarn }
-import ../search/inquiry { Finding, advise, expected_sights, suspects }
+import ../search/inquiry { Finding, advise, expected_sights, left_standing, line_up }
 import ../words/causes { cause }
 import ../words/checks { describe, how_to_check, question_for }
 import ../words/fixes { instructions }
@@ -85,22 +85,24 @@ test "the directions for every check lead to the part that it asks about" (seed:
 }
 
 // She goes by the words alone: at each check, just one of the answers says what she sees.
-fn tell_apart(catalog: Catalog, swatch: Mistake, truth: Mistake, language: Language) {
+fn tell_apart(catalog: Catalog, group: [Mistake], truth: Mistake, language: Language) {
   pattern = catalog.pattern
   loom = truth.loom(pattern)
-  var findings = List<Finding>(), remaining = suspects(catalog, swatch, [])
-  while advise(pattern, remaining) is :look(check) {
+  var standing: List<Mistake> = group, findings = List<Finding>()
+  var lineup = line_up(catalog, standing, findings)
+  while advise(pattern, lineup.suspects) is :look(check) {
     seen = seen_at(check, loom, pattern, language)
-    answers = expected_sights(pattern, remaining, check)
+    answers = expected_sights(pattern, lineup.possible, check)
       .filter(sight => sight_in(describe(sight), language) == seen)
     expect answers.size == 1
     findings.push(Finding { check, sight: answers[0] })
-    fewer = suspects(catalog, swatch, findings)
-    expect fewer.size < remaining.size
-    remaining = fewer
+    standing = left_standing(catalog, standing, findings)
+    next = line_up(catalog, standing, findings)
+    expect next.suspects.size < lineup.suspects.size
+    lineup = next
   }
 
-  :mend(fix) = advise(pattern, remaining) else panic("the true mistake was cleared")
+  :mend(fix) = advise(pattern, lineup.suspects) else panic("the true mistake was cleared")
   marked_rows: List<Size> = if fix is :reweave(row) { [row] } else { [] }
   var weaver = Weaver.at(loom, pattern, language)
   expect weaver.follow(instructions(pattern, fix), marked_rows) == Loom.intended(pattern)
@@ -111,7 +113,7 @@ fn tell_all_lookalikes_apart(pattern: Pattern, language: Language) {
   with Intl = Speaking(language) {
     for group in group_by_cloth(catalog, catalog.mistakes, 100_000) {
       if group.size == 1 { continue }
-      for truth in group { tell_apart(catalog, group[0], truth, language) }
+      for truth in group { tell_apart(catalog, group, truth, language) }
     }
   }
 }
