@@ -29,6 +29,7 @@
   "site/src/finder/asking.Say.once: Just once": "Una sola vez",
   "site/src/finder/asking.Say.once_hint: The rest of the cloth is sound.": "El resto de la tela está bien.",
   "site/src/finder/asking.Say.which_way: Which way does the flaw run?": "¿Hacia dónde corre la falla?",
+  "site/src/finder/cause_list.Say.more: and {count} more": "y {count} más",
   "site/src/finder/checking.Say.something_else: I see something else": "Veo otra cosa",
   "site/src/finder/checking.Say.why: {count} mistakes weave exactly this cloth, so only the loom can tell them apart.": "{count} errores tejen exactamente esta tela, así que solo el telar puede distinguirlos.",
   "site/src/finder/checking.Say.why_lasting: {count} mistakes could weave your flaw. It may have begun partway, so good cloth before it can’t tell them apart.": "{count} errores podrían tejer su falla. Pudo empezar a medio tejido, así que la tela buena de antes no sirve para distinguirlos.",
@@ -54,20 +55,19 @@
   "site/src/finder/finder.Say.outdated: This pattern has since been changed or deleted. This search keeps the old one, and the next will use what is saved now.": "Este diseño se cambió o se borró después de empezar. Esta búsqueda sigue con el anterior, y la próxima usará lo que está guardado ahora.",
   "site/src/finder/looking.Say.flawed: A flaw here too": "Aquí también hay falla",
   "site/src/finder/looking.Say.her_flaw: Your flaw": "Su falla",
-  "site/src/finder/looking.Say.more: and {count} more": "y {count} más",
   "site/src/finder/looking.Say.none_matches: No picture matches": "Ninguna imagen es igual",
   "site/src/finder/looking.Say.practice: The practice cloth at this place": "La tela de práctica en este lugar",
   "site/src/finder/looking.Say.sound: No other flaw here": "Aquí no hay otra falla",
   "site/src/finder/looking.Say.which: Which picture matches your cloth at this place?": "¿Qué imagen es igual a su tela en este lugar?",
   "site/src/finder/looking.Say.why: Other mistakes look the same in that swatch, so take a second look.": "Otros errores se ven igual en esa muestra, así que mire otra parte de la tela.",
   "site/src/finder/mending.Say.after: After the fix": "Después del arreglo",
+  "site/src/finder/mending.Say.also_undone: The same fix also undoes these, which look just like it: {causes}": "El mismo arreglo sirve para estos errores, que se ven igual: {causes}",
   "site/src/finder/mending.Say.done: Look for another flaw": "Buscar otra falla",
   "site/src/finder/mending.Say.each_thread: The way to each thread": "Cómo llegar a cada hilo",
   "site/src/finder/mending.Say.found: Here is the fix.": "Este es el arreglo.",
   "site/src/finder/mending.Say.not_found: That isn’t what I find": "No es lo que encuentro",
   "site/src/finder/mending.Say.now: What you should find": "Lo que debe encontrar",
   "site/src/finder/mending.Say.other_steps: {count, plural, one {A misstep at step {steps} looks} other {Missteps at steps {steps} look}} just the same on these threads. First make sure of your row against the large picture.": "{count, plural, one {Una mala pisada en el paso {steps} se ve} other {Una mala pisada en los pasos {steps} se ve}} igual en estos hilos. Primero compare con la imagen grande, para asegurarse de cuál es su pasada.",
-  "site/src/finder/mending.Say.others: The same fix also undoes these, which look just like it: {causes}": "El mismo arreglo sirve para estos errores, que se ven igual: {causes}",
   "site/src/finder/mending.Say.restored: With this fix, the loom weaves all {count, number} crossings as intended.": "Con este arreglo, el telar teje los {count, number} cruces como manda el diseño.",
   "site/src/finder/mending.Say.same_fix: {count} mistakes weave this cloth and leave no trace on the loom. One fix undoes any of them.": "{count} errores tejen esta tela y no dejan rastro en el telar. Un mismo arreglo sirve para cualquiera.",
   "site/src/finder/mending.Say.thread: Thread {thread}.": "Hilo {thread}.",

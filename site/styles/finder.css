@@ -126,7 +126,7 @@ figcaption { font-family: var(--font-heading); font-weight: 700; text-align: cen
 }
 
 .mending > .stack { gap: 1rem; padding-inline-end: 1rem }
-.others { margin: 0; font-size: 0.9rem }
+.also-undone { margin: 0; font-size: 0.9rem }
 .instructions { display: grid; gap: 0.625rem; margin: 0; padding-inline-start: 1.5rem }
 .instructions li:first-child { font-weight: 700 }
 .instructions li::marker { color: var(--mark); font-weight: 700 }

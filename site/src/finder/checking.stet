@@ -2,10 +2,9 @@
 import messages
 import ../pictures/loom_part { LoomPart }
 import ../rules/check { Check }
-import ../search/inquiry { Finding, Lineup, expected_sights }
-import ../words/causes { cause }
+import ../search/inquiry { Finding, Lineup, Outcome }
 import ../words/checks { describe, how_to_check, question_for }
-import ./looking { FirstCauses }
+import ./cause_list { AllCauses, FirstCauses }
 import ./practicing { PracticeSight }
 import ./question { Question }
 import ./search
@@ -19,8 +18,8 @@ table Say                 | text: Literal? {
 
 Say is translated
 
-pub view LoomCheck(lineup: Lineup, check: Check) {
-  (pattern, possible) = (search.pattern, lineup.possible)
+pub view LoomCheck(lineup: Lineup, check: Check, outcomes: List<Outcome>) {
+  pattern = search.pattern
   why: Say = match lineup.doubt {
     :one_cloth => :why(lineup.suspects.size)
     :lasting => :why_lasting(lineup.suspects.size)
@@ -33,17 +32,22 @@ pub view LoomCheck(lineup: Lineup, check: Check) {
   // The key keeps a double press from answering the next check too.
   <div class="choices sights" key={check}>
     <PracticeSight check={check}/>
-    for sight in expected_sights(pattern, possible, check) key sight {
-      finding = Finding { check, sight }
-      fitting = possible.filter(mistake => finding.fits(mistake.loom(pattern)))
-      <button class="choice plain" aria-label={describe(sight)} on.click={search.record(finding)}>
-        <LoomPart pattern={pattern} loom={fitting[0].loom(pattern)} check={check}/>
+    for outcome in outcomes key outcome.sight {
+      Outcome { sight, causes } = outcome
+      <button
+        class="choice plain"
+        aria-label={describe(sight)}
+        on.click={search.record(Finding { check, sight })}
+      >
+        <LoomPart pattern={pattern} loom={causes[0].loom(pattern)} check={check}/>
         <span>
           <strong>{describe(sight)}</strong>
+          // The causes of one cloth are listed in full, as they were on its swatch. The other
+          // doubts can take in a long run of skipped steps.
           if lineup.doubt == :one_cloth {
-            for mistake in fitting key mistake { <small>{cause(pattern, mistake)}</small> }
+            <AllCauses mistakes={causes}/>
           } else {
-            <FirstCauses mistakes={fitting}/>
+            <FirstCauses mistakes={causes}/>
           }
         </span>
       </button>

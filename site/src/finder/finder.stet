@@ -1,6 +1,6 @@
 // The screen that leads from a flaw to its fix.
 import messages
-import ../search/inquiry { advise, line_up }
+import ../search/inquiry { line_up }
 import ./asking { DirectionQuestion, RhythmQuestion }
 import ./checking { LoomCheck }
 import ./cloth { Cloth }
@@ -56,12 +56,14 @@ view CurrentStage() {
 view AtLoom(visit: Visit) {
   live lineup = line_up(search.catalog, visit.rivals, visit.findings)
 
-  // These weave other cloth, but she wasn't asked to look at it, since they have the same fix.
-  live others = @lineup.possible.filter(rival => not @lineup.suspects.has(rival))
-
-  match advise(search.pattern, @lineup.suspects) {
-    :look(check) => <LoomCheck lineup={@lineup} check={check}/>
-    :mend(fix) => <Mending visit={visit} suspects={@lineup.suspects} others={@others} fix={fix}/>
+  match @lineup.advice {
+    :check(check, outcomes) => <LoomCheck lineup={@lineup} check={check} outcomes={outcomes}/>
+    :mend(fix, also_undone) => <Mending
+      visit={visit}
+      suspects={@lineup.suspects}
+      also_undone={also_undone}
+      fix={fix}
+    />
     // She can only record a sight that one of the suspects gives, so there's always one left.
     :nothing_fits => {}
   }

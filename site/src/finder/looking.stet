@@ -7,27 +7,23 @@ import ../rules/loom { Loom }
 import ../rules/mistake { Mistake }
 import ../search/choices { choices_at }
 import ../search/look { Look }
-import ../words/causes { cause }
 import ../words/places { way_to_spot }
+import ./cause_list { FirstCauses }
 import ./practice
 import ./question { Question }
 import ./search { Visit }
 
-table Say          | text: Literal? {
-  why              | `Other mistakes look the same in that swatch, so take a second look.`
-  which            | `Which picture matches your cloth at this place?`
-  her_flaw         | `Your flaw`
-  practice         | `The practice cloth at this place`
-  sound            | `No other flaw here`
-  flawed           | `A flaw here too`
-  more(count: Int) | `and {count} more`
-  none_matches     | `No picture matches`
+table Say      | text: Literal? {
+  why          | `Other mistakes look the same in that swatch, so take a second look.`
+  which        | `Which picture matches your cloth at this place?`
+  her_flaw     | `Your flaw`
+  practice     | `The practice cloth at this place`
+  sound        | `No other flaw here`
+  flawed       | `A flaw here too`
+  none_matches | `No picture matches`
 }
 
 Say is translated
-
-// A step that's skipped could be at any of hundreds of rows.
-const causes_listed = 4
 
 pub view SecondLook(visit: Visit, look: Look) {
   pattern = search.pattern
@@ -70,13 +66,6 @@ view Choice(rivals: List<Mistake>, visit: Visit, look: Look) {
       <FirstCauses mistakes={rivals}/>
     </span>
   </button>
-}
-
-pub view FirstCauses(mistakes: List<Mistake>) {
-  for mistake in mistakes.first_items(causes_listed) key mistake {
-    <small>{cause(search.pattern, mistake)}</small>
-  }
-  if mistakes.size > causes_listed { <small>{say(:more(mistakes.size - causes_listed))}</small> }
 }
 
 view Picture(loom: Loom, look: Look) {

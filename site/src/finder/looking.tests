@@ -151,7 +151,7 @@ test "she isn't asked to look if all the mistakes have one fix, and the fix name
   tab = with_twin_frames()
   choose(tab, "Thread 3 is on frame 4, not 1")
   expect heading(tab) == "Move thread 3 to frame 1"
-  expect tab.texts(css(".others")) == [
+  expect tab.texts(css(".also-undone")) == [
     "The same fix also undoes these, which look just like it: Thread 3 is on frame 2, not 1. Thread 3 is on frame 3, not 1.",
   ]
 }
@@ -164,7 +164,7 @@ test "if such a swatch still needs a check, what she sees is offered whichever m
   tab.click("The red thread runs straight to a heddle on frame {frame}")
   expect tab.texts(css(".question > *"))
     == ["Move thread 3 to frame 1", "Thread 3 is on frame {frame}, not 1."]
-  expect tab.count(css(".others")) == 0
+  expect tab.count(css(".also-undone")) == 0
 }
 
 test "a double click answers only one look" {

@@ -22,7 +22,7 @@ import ./search { Visit }
 table Say                              | text: Literal? {
   found                                | `Here is the fix.`
   same_fix(count: Int)                 | `{count} mistakes weave this cloth and leave no trace on the loom. One fix undoes any of them.`
-  others(causes: Text)                 | `The same fix also undoes these, which look just like it: {causes}`
+  also_undone(causes: Text)            | `The same fix also undoes these, which look just like it: {causes}`
   other_steps(count: Int, steps: Text) | `{count, plural, one {A misstep at step {steps} looks} other {Missteps at steps {steps} look}} just the same on these threads. First make sure of your row against the large picture.`
   now                                  | `What you should find`
   after                                | `After the fix`
@@ -35,7 +35,7 @@ table Say                              | text: Literal? {
 
 Say is translated
 
-pub view Mending(visit: Visit, suspects: List<Mistake>, others: List<Mistake>, fix: Fix) {
+pub view Mending(visit: Visit, suspects: List<Mistake>, also_undone: List<Mistake>, fix: Fix) {
   pattern = search.pattern
   mistake = suspects.first_where(suspect => fix_for(suspect, pattern) == fix)
     else panic("the fix is for no suspect")
@@ -47,8 +47,8 @@ pub view Mending(visit: Visit, suspects: List<Mistake>, others: List<Mistake>, f
         {say(if suspects.size == 1 { :found } else { :same_fix(suspects.size) })}
       </p>
       <Question title={title_of(pattern, fix)} hint={causes_of(suspects)}/>
-      if not others.is_empty() {
-        <p class="muted others">{say(:others(causes_of(others)))}</p>
+      if not also_undone.is_empty() {
+        <p class="muted also-undone">{say(:also_undone(causes_of(also_undone)))}</p>
       }
       if fix is :reweave(row) { <OtherSteps visit={visit} row={row}/> }
       <Instructions fix={fix}/>

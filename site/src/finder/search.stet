@@ -5,7 +5,7 @@ import ../rules/catalog { Catalog }
 import ../rules/mistake { Mistake }
 import ../rules/pattern { Pattern }
 import ../rules/symptom { Direction, Spot, Symptom }
-import ../search/inquiry { Finding, left_standing }
+import ../search/inquiry { Finding, rivals_after_check }
 import ../search/look { Look }
 import ../search/next_look { next_look }
 import ../search/rivals { rivals_of }
@@ -114,7 +114,7 @@ pub fn choose_picture(rivals: List<Mistake>) {
 pub fn record(finding: Finding) {
   :at_loom(visit) = @stage else return
   findings = visit.findings + [finding]
-  rivals = left_standing(@catalog, visit.rivals, findings)
+  rivals = rivals_after_check(@catalog, visit.rivals, findings)
   go_on(Visit { ..visit, rivals, findings, before: @stage })
 }
 

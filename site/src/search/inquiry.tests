@@ -10,8 +10,8 @@ fn rivals_from(catalog: Catalog, swatch: Mistake) -> List<Mistake> {
 
 fn advice(pattern: Pattern, swatch: Mistake, findings: [Finding]) -> Advice {
   catalog = Catalog(pattern)
-  standing = left_standing(catalog, rivals_from(catalog, swatch), findings)
-  advise(pattern, line_up(catalog, standing, findings).suspects)
+  rivals = rivals_after_check(catalog, rivals_from(catalog, swatch), findings)
+  line_up(catalog, rivals, findings).advice
 }
 
 fn followed(thread: Size, seen: Thread) -> Finding {
@@ -19,31 +19,31 @@ fn followed(thread: Size, seen: Thread) -> Finding {
 }
 
 test "a swatch with one cause needs no check" {
-  expect advice(twill(), :wrong_frame(1, 3), []) == :mend(:rethread(1, 1))
+  expect advice(twill(), :wrong_frame(1, 3), []) == :mend(:rethread(1, 1), [])
 }
 
 test "following the thread tells a crossed one from a swapped one" {
-  expect advice(twill(), :crossed(1), []) == :look(:follow(1))
+  expect advice(twill(), :crossed(1), []) is :check(:follow(1), _)
 
   crossing = Thread { yarn: :red, path: :through(2), lean: :from_right }
-  expect advice(twill(), :crossed(1), [followed(1, crossing)]) == :mend(:uncross(1))
+  expect advice(twill(), :crossed(1), [followed(1, crossing)]) == :mend(:uncross(1), [])
 
   straight = Thread { yarn: :red, path: :through(2) }
-  expect advice(twill(), :crossed(1), [followed(1, straight)]) == :mend(:swap_heddles(1))
+  expect advice(twill(), :crossed(1), [followed(1, straight)]) == :mend(:swap_heddles(1), [])
 }
 
 test "nothing is advised if the loom agrees with no suspect" {
   as_intended = Thread { yarn: :red, path: :through(1) }
   catalog = Catalog(twill())
-  left = left_standing(catalog, rivals_from(catalog, :crossed(1)), [followed(1, as_intended)])
-  expect advise(twill(), left) == :nothing_fits
+  left = rivals_after_check(catalog, rivals_from(catalog, :crossed(1)), [followed(1, as_intended)])
+  expect advise(twill(), left, left) == :nothing_fits
 }
 
 test "missteps that weave alike share one fix, from the row where the flaw shows" {
   pattern = Pattern { ..twill(), steps: singly([0, 1, 1, 2]) }
   later = Mistake.misstep(Misstep { row: 2, kind: :skipped })
   expect lookalikes(Catalog(pattern), later).size == 2
-  expect advice(pattern, later, []) == :mend(:reweave(2))
+  expect advice(pattern, later, []) == :mend(:reweave(2), [])
 }
 
 test "she isn't told to take out the sound rows of a block" {
@@ -54,7 +54,7 @@ test "she isn't told to take out the sound rows of a block" {
 
   // The first block has come out a row short, and its 19 rows are all as they should be.
   short_block = Mistake.misstep(Misstep { row: 19, kind: :skipped })
-  expect advice(blocks, short_block, []) == :mend(:reweave(19))
+  expect advice(blocks, short_block, []) == :mend(:reweave(19), [])
 }
 
 // Makes a mistake, answers each check truthfully, and expects the fix to restore the cloth.
@@ -69,15 +69,15 @@ fn trace_back(catalog: Catalog, truth: Mistake) {
     return
   }
 
-  var standing = rivals_from(catalog, swatch), findings = List<Finding>()
+  var rivals = rivals_from(catalog, swatch), findings = List<Finding>()
   loop {
-    match advise(pattern, line_up(catalog, standing, findings).suspects) {
-      :look(check) => {
+    match line_up(catalog, rivals, findings).advice {
+      :check(check, _) => {
         expect findings.size < 10
         findings.push(Finding { check, sight: check.sight(loom) })
-        standing = left_standing(catalog, standing, findings)
+        rivals = rivals_after_check(catalog, rivals, findings)
       }
-      :mend(fix) => {
+      :mend(fix, _) => {
         expect picture(fix.made_on(loom), rows: pattern.length()) == intended
         return
       }

@@ -13,8 +13,7 @@ import ../rules/pattern { Pattern }
 import ../rules/symptom { Direction, Spot, Symptom, fitting, nearest_first }
 import ./choices { choices_at }
 import ./inquiry {
-  Finding, advise, expected_sights, faults_like, left_standing, line_up, row_to_unweave,
-  would_weave_row,
+  Finding, faults_like_marked_row, line_up, rivals_after_check, row_to_unweave, would_weave_row,
 }
 import ./look { Look, has_same_picture, one_cloth_has_one_picture, shows_flaw_at }
 import ./next_look { is_settled, next_look }
@@ -277,29 +276,29 @@ pub proof fn a_look_keeps_her_mistake(
 pub proof fn a_check_keeps_her_mistake(
   catalog: Catalog,
   truth: Mistake,
-  standing: [Mistake],
+  rivals: [Mistake],
   findings: [Finding],
 ) {
   spec pattern = catalog.pattern
 
-  require standing.size > 0 and standing.all(rival => rival.is_possible(pattern))
+  require rivals.size > 0 and rivals.all(rival => rival.is_possible(pattern))
   require truth.is_possible(pattern)
   require findings.all(finding => finding.check.is_possible(pattern))
   require findings.all(finding => finding.fits(truth.loom(pattern)))
 
-  spec left = left_standing(catalog, standing, findings)
+  spec left = rivals_after_check(catalog, rivals, findings)
 
   claim every rival in left { findings.all(finding => finding.fits(rival.loom(pattern))) }
-  claim if standing.has(truth) { left.has(truth) }
-  claim if faults_like(catalog, standing).has(truth) {
-    left.has(truth) or every rival in left { standing.has(rival) }
+  claim if rivals.has(truth) { left.has(truth) }
+  claim if faults_like_marked_row(catalog, rivals).has(truth) {
+    left.has(truth) or every rival in left { rivals.has(rival) }
   }
 }
 
 // 5. With no look left to take, `line_up` gives her a check that she can answer, or her own fix.
 
 // The rivals are flaws that fit all that she has found on the loom.
-spec fn are_standing(pattern: Pattern, rivals: [Mistake], findings: [Finding]) -> Bool {
+spec fn are_rivals(pattern: Pattern, rivals: [Mistake], findings: [Finding]) -> Bool {
   rivals.size > 0
     and findings.all(finding => finding.check.is_possible(pattern))
     and every rival in rivals {
@@ -319,29 +318,29 @@ spec fn is_for_the_loom(pattern: Pattern, rivals: [Mistake]) -> Bool {
 pub proof fn the_loom_leads_to_her_fix(
   catalog: Catalog,
   truth: Mistake,
-  standing: [Mistake],
+  rivals: [Mistake],
   findings: [Finding],
 ) {
   spec (pattern, loom) = (catalog.pattern, truth.loom(catalog.pattern))
 
-  require are_standing(pattern, standing, findings) and is_for_the_loom(pattern, standing)
-  require standing.has(truth) and truth.is_possible(pattern)
+  require are_rivals(pattern, rivals, findings) and is_for_the_loom(pattern, rivals)
+  require rivals.has(truth) and truth.is_possible(pattern)
 
-  claim if line_up(catalog, standing, findings) returns lineup {
-    match advise(pattern, lineup.suspects) {
-      :look(check) => expected_sights(pattern, lineup.possible, check).has(check.sight(loom))
-      :mend(fix) => fix == fix_for(truth, pattern)
+  claim if line_up(catalog, rivals, findings) returns lineup {
+    match lineup.advice {
+      :check(check, outcomes) => outcomes.any(outcome => outcome.sight == check.sight(loom))
+      :mend(fix, _) => fix == fix_for(truth, pattern)
         and fix.made_on(loom) == Loom.intended(pattern)
         and fix.suits_the_cords(loom)
       :nothing_fits => false
     }
   }
 
-  if line_up(catalog, standing, findings) returns lineup {
-    prove lineup.possible.has(truth) and lineup.suspects.has(standing[0])
-    is_everyone_suspected = every rival in lineup.possible { lineup.suspects.has(rival) }
-    if advise(pattern, lineup.suspects) is :mend(_) and is_everyone_suspected {
-      no_check_or_look_leaves_one_fix(pattern, truth, lineup.suspects, standing)
+  if line_up(catalog, rivals, findings) returns lineup {
+    prove lineup.suspects.has(rivals[0])
+    is_everyone_suspected = every rival in rivals { lineup.suspects.has(rival) }
+    if lineup.advice is :mend(_, _) and is_everyone_suspected {
+      no_check_or_look_leaves_one_fix(pattern, truth, lineup.suspects, rivals)
     }
   }
 }
@@ -398,32 +397,32 @@ pub proof fn a_row_is_only_rewoven_on_a_checked_loom(
   catalog: Catalog,
   misstep: Mistake,
   fault: Mistake,
-  standing: [Mistake],
+  rivals: [Mistake],
   findings: [Finding],
 ) {
   spec pattern = catalog.pattern
 
   require fault.is_possible(pattern) and fault is :lost_tie(_, _) | :slack_frame(_)
-  require are_standing(pattern, standing, findings) and is_for_the_loom(pattern, standing)
-  require standing.has(misstep) and misstep.is_possible(pattern)
+  require are_rivals(pattern, rivals, findings) and is_for_the_loom(pattern, rivals)
+  require rivals.has(misstep) and misstep.is_possible(pattern)
 
-  spec lineup = line_up(catalog, standing, findings)
-
-  claim if advise(pattern, lineup.suspects) is :mend(:reweave(row)) {
+  claim if line_up(catalog, rivals, findings) returns lineup
+      and lineup.advice is :mend(:reweave(row), _) {
     findings.any(finding => not finding.fits(fault.loom(pattern)))
       or any thread in 0..pattern.width() {
         fault.loom(pattern).crossing(thread, row) != misstep.loom(pattern).crossing(thread, row)
       }
   }
 
-  if advise(pattern, lineup.suspects) is :mend(:reweave(row)) {
-    prove every rival in standing { fix_for(rival, pattern) == :reweave(row) } by {
-      the_loom_leads_to_her_fix(catalog, rival, standing, findings)
+  if line_up(catalog, rivals, findings) returns lineup
+      and lineup.advice is :mend(:reweave(row), _) {
+    prove every rival in rivals { fix_for(rival, pattern) == :reweave(row) } by {
+      the_loom_leads_to_her_fix(catalog, rival, rivals, findings)
     }
 
-    prove row_to_unweave(pattern, standing) == row
+    prove row_to_unweave(pattern, rivals) == row
     if would_weave_row(fault, misstep, row, pattern) {
-      prove faults_like(catalog, standing).has(fault)
+      prove faults_like_marked_row(catalog, rivals).has(fault)
       prove not is_same_setup(fault.loom(pattern), misstep.loom(pattern))
     }
   }
@@ -433,18 +432,18 @@ pub proof fn a_row_is_only_rewoven_on_a_checked_loom(
 pub proof fn unweaves_to_the_first_flaw(
   catalog: Catalog,
   truth: Mistake,
-  standing: [Mistake],
+  rivals: [Mistake],
   findings: [Finding],
 ) {
   spec pattern = catalog.pattern
 
-  require are_standing(pattern, standing, findings) and is_for_the_loom(pattern, standing)
-  require standing.has(truth) and truth.is_possible(pattern)
+  require are_rivals(pattern, rivals, findings) and is_for_the_loom(pattern, rivals)
+  require rivals.has(truth) and truth.is_possible(pattern)
 
   spec (loom, intended) = (truth.loom(pattern), Loom.intended(pattern))
-  spec lineup = line_up(catalog, standing, findings)
 
-  claim if advise(pattern, lineup.suspects) is :mend(:reweave(row)) {
+  claim if line_up(catalog, rivals, findings) returns lineup
+      and lineup.advice is :mend(:reweave(row), _) {
     (any thread in 0..pattern.width() {
       loom.crossing(thread, row) != intended.crossing(thread, row)
     })
@@ -455,7 +454,7 @@ pub proof fn unweaves_to_the_first_flaw(
       }
   }
 
-  the_loom_leads_to_her_fix(catalog, truth, standing, findings)
+  the_loom_leads_to_her_fix(catalog, truth, rivals, findings)
   if truth is :misstep(_) {
     prove is_flaw(pattern, truth) and Loom { ..loom, misstep: none } == intended
     prove loom.first_miswoven_row(pattern.length()) is not none

@@ -91,24 +91,24 @@ data Search { catalog: Catalog, symptom: Symptom, swatch: TakenSwatch }
 // She answers each check from a loom with the `truth` in it, and each look from her `cloth`.
 fn Search.fix(self, truth: Mistake, cloth: [Text]) -> Fix {
   pattern = @catalog.pattern
-  var standing = rivals_of(@catalog, @symptom, @swatch), findings = List<Finding>()
+  var rivals = rivals_of(@catalog, @symptom, @swatch), findings = List<Finding>()
   loop {
-    if next_look(pattern, standing, @swatch) is some(look) {
+    if next_look(pattern, rivals, @swatch) is some(look) {
       hers = cut_out(cloth, look.patch)
-      [choice] = choices_at(look, standing, pattern)
+      [choice] = choices_at(look, rivals, pattern)
           .filter(choice => cloth_at(choice[0].loom(pattern), look.patch) == hers)
         else panic("she can't choose")
-      expect choice.size < standing.size
-      standing = choice
+      expect choice.size < rivals.size
+      rivals = choice
       continue
     }
 
-    match advise(pattern, line_up(@catalog, standing, findings).suspects) {
-      :look(check) => {
+    match line_up(@catalog, rivals, findings).advice {
+      :check(check, _) => {
         findings.push(Finding { check, sight: check.sight(truth.loom(pattern)) })
-        standing = left_standing(@catalog, standing, findings)
+        rivals = rivals_after_check(@catalog, rivals, findings)
       }
-      :mend(fix) => return fix
+      :mend(fix, _) => return fix
       :nothing_fits => panic("her mistake was cleared")
     }
   }

@@ -9,7 +9,7 @@ import ../rules/mistake { Mistake }
 import ../rules/pattern { Pattern, Press, ties_of }
 import ../rules/samples { samples }
 import ../rules/yarn { Yarn }
-import ../search/inquiry { Finding, advise, expected_sights, left_standing, line_up }
+import ../search/inquiry { Finding, line_up, rivals_after_check }
 import ../words/causes { cause }
 import ../words/checks { describe, how_to_check, question_for }
 import ../words/fixes { instructions }
@@ -88,21 +88,20 @@ test "the directions for every check lead to the part that it asks about" (seed:
 fn tell_apart(catalog: Catalog, group: [Mistake], truth: Mistake, language: Language) {
   pattern = catalog.pattern
   loom = truth.loom(pattern)
-  var standing: List<Mistake> = group, findings = List<Finding>()
-  var lineup = line_up(catalog, standing, findings)
-  while advise(pattern, lineup.suspects) is :look(check) {
+  var rivals: List<Mistake> = group, findings = List<Finding>()
+  var lineup = line_up(catalog, rivals, findings)
+  while lineup.advice is :check(check, outcomes) {
     seen = seen_at(check, loom, pattern, language)
-    answers = expected_sights(pattern, lineup.possible, check)
-      .filter(sight => sight_in(describe(sight), language) == seen)
+    answers = outcomes.filter(outcome => sight_in(describe(outcome.sight), language) == seen)
     expect answers.size == 1
-    findings.push(Finding { check, sight: answers[0] })
-    standing = left_standing(catalog, standing, findings)
-    next = line_up(catalog, standing, findings)
+    findings.push(Finding { check, sight: answers[0].sight })
+    rivals = rivals_after_check(catalog, rivals, findings)
+    next = line_up(catalog, rivals, findings)
     expect next.suspects.size < lineup.suspects.size
     lineup = next
   }
 
-  :mend(fix) = advise(pattern, lineup.suspects) else panic("the true mistake was cleared")
+  :mend(fix, _) = lineup.advice else panic("the true mistake was cleared")
   marked_rows: List<Size> = if fix is :reweave(row) { [row] } else { [] }
   var weaver = Weaver.at(loom, pattern, language)
   expect weaver.follow(instructions(pattern, fix), marked_rows) == Loom.intended(pattern)
