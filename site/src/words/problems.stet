@@ -1,6 +1,7 @@
 // Words for what's wrong with a pattern that's being entered.
 import messages
-import ../patterns/draft { Draft, Problem }
+import ../patterns/draft { Draft }
+import ../patterns/problem { Problem }
 import ../rules/pattern { max_steps, max_threads }
 
 table Say                            | text: Literal? {
