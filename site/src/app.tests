@@ -1,5 +1,5 @@
 import test_tabs { BrowserTab, css, open_tab }
-import ./helpers { choose, cloth_in, compare, corner, heading, point_at }
+import ./helpers { card, causes_on, choose, cloth_in, compare, corner, heading, point_at }
 
 with test_tabs
 
@@ -9,6 +9,25 @@ test "the cloth is drawn from the pattern, with its first row at the bottom" {
   expect not cloth.any(row => row.has('?') or row.has('*'))
   expect corner(cloth, 20, 3)
     == ["..rr..rrr..rr...yy..", ".rr..rr.rr..rr.yy..t", "rr..rr...rr..ryy..tt"]
+}
+
+test "the search in README.md goes just as it's shown there" {
+  tab = open_tab("/")
+  expect tab.texts(css(".cloth h2")) == ["Ojo de pájaro, as it should weave"]
+  expect heading(tab) == "Which way does the flaw run?"
+  tab.click("Along the cloth")
+  expect heading(tab) == "How does it repeat?"
+  tab.click("Just once")
+  expect heading(tab) == "Which swatch matches your cloth?"
+  point_at(tab, thread: 17)
+  expect causes_on(tab, card(2))
+    == ["Threads 17 and 18 are crossed", "Threads 17 and 18 are on each other’s frames"]
+  tab.click(css(card(2)))
+  expect heading(tab) == "Where does thread 17 go?"
+  tab.click("The yellow thread crosses its right neighbor, to a heddle on frame 4")
+  expect heading(tab) == "Uncross threads 17 and 18"
+  expect tab.texts(css(".instructions li"))[0]
+    .starts_with("In the 1st yellow stripe from the left, take the first thread on its right side.")
 }
 
 test "the rhythms that are offered come from the pattern" {
