@@ -59,8 +59,7 @@ pub proof fn answers_lead_to_her_swatch(
   claim groups.size == limit or groups.any(group => group.has(truth))
 }
 
-// What can start midway. This must stay apart from `can_start_midway`, which it
-// checks.
+// What can start midway. This must stay apart from `can_start_midway`, which it checks.
 spec fn is_listed_as_midway(mistake: Mistake) -> Bool {
   mistake is :broken_heddle(_) | :snapped(_) | :slack_frame(_) | :lost_tie(_, _)
     or mistake is :habit(_, _) | :misstep(_)
@@ -148,7 +147,7 @@ spec fn HerCloth.is_like(self, pictured: Mistake, look: Look, pattern: Pattern) 
   }
 }
 
-// Whatever row her flaw began in, a swatch that's like her cloth keeps her mistake. She needn't
+// Whatever row her flaw started in, a swatch that's like her cloth keeps her mistake. She needn't
 // have taken that mistake's own swatch, if it fits her answers.
 pub proof fn a_swatch_keeps_her_mistake(
   catalog: Catalog,

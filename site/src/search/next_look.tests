@@ -13,7 +13,7 @@ const along = Symptom { direction: :along, rhythm: none }
 const across = Symptom { direction: :across, rhythm: none }
 
 // A swatch's rivals, and the place of the second look.
-fn doubt(
+fn rivals_and_look(
   pattern: Pattern,
   symptom: Symptom,
   swatch: Mistake,
@@ -28,14 +28,15 @@ fn doubt(
 test "a slip in one thread is a rival of one in each repeat, unless she can see that it isn't" {
   (once, in_each) = (Mistake.wrong_frame(56, 1), Mistake.wrong_in_each_repeat(0, 1))
   next_repeat = Spot { thread: 42, row: 13 }
-  expect doubt(samples[0], along, once, middle) == ([once, in_each], next_repeat)
-  expect doubt(samples[0], along, in_each, middle) == ([in_each, once], next_repeat)
-  expect doubt(samples[0], Symptom { ..along, rhythm: :once }, once, middle) == ([once], none)
-  expect doubt(samples[0], along, once, middle, zoom: :wide) == ([once], none)
+  expect rivals_and_look(samples[0], along, once, middle) == ([once, in_each], next_repeat)
+  expect rivals_and_look(samples[0], along, in_each, middle) == ([in_each, once], next_repeat)
+  expect rivals_and_look(samples[0], Symptom { ..along, rhythm: :once }, once, middle)
+    == ([once], none)
+  expect rivals_and_look(samples[0], along, once, middle, zoom: :wide) == ([once], none)
 }
 
 test "in a pattern of blocks, the look is in the nearest other block" {
-  expect doubt(blocks(), across, :lost_tie(3, 3), Spot { thread: 12, row: 11 })
+  expect rivals_and_look(blocks(), across, :lost_tie(3, 3), Spot { thread: 12, row: 11 })
     == ([:lost_tie(3, 3), :slack_frame(3), :moved_tie(3, 3, 7)], Spot { thread: 11, row: 24 })
 }
 
@@ -43,11 +44,12 @@ test "there's no look between cloths that have the same fix" {
   // Row 21 is the swatch's last, and the steps on both sides of it are on pedal 2.
   kinds: List<MisstepKind> = [:skipped, :pressed(:one(2)), :doubled]
   rivals = kinds.map(kind => Mistake.misstep(Misstep { row: 21, kind }))
-  expect doubt(samples[0], Symptom { ..across, rhythm: :once }, rivals[0], middle) == (rivals, none)
+  expect rivals_and_look(samples[0], Symptom { ..across, rhythm: :once }, rivals[0], middle)
+    == (rivals, none)
 }
 
 test "there's no look between mistakes that weave one cloth" {
-  expect doubt(samples[0], along, :no_heddle(56), middle, zoom: :wide)
+  expect rivals_and_look(samples[0], along, :no_heddle(56), middle, zoom: :wide)
     == ([:no_heddle(56), :broken_heddle(56)], none)
 }
 
