@@ -63,6 +63,7 @@ pub fn first_difference(pattern: Pattern, a: Loom, b: Loom) -> (Size, Size)? {
 // Lists the mistakes that weave the same flaw as `model`. A mistake that leaves no flaw has none.
 pub fn lookalikes(catalog: Catalog, model: Mistake) -> List<Mistake> {
   require model.is_possible(catalog.pattern)
+  claim never panics
   claim every other: Mistake {
     result.has(other)
       == (is_flaw(catalog.pattern, model) and looks_like(catalog.pattern, other, model))

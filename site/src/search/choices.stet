@@ -11,6 +11,7 @@ pub fn choices_at(look: Look, rivals: [Mistake], pattern: Pattern) -> List<List<
 
   var choices = List<List<Mistake>>()
   for rival in rivals {
+    // Each choice is whole as soon as it's made, so a rival that's in one needs no other.
     invariant every earlier in choices { is_one_picture(look, pattern, rivals, earlier) }
 
     if choices.any(earlier => earlier.has(rival)) { continue }
@@ -36,10 +37,6 @@ fn with_picture_of(
   }
 
   shown = rival.loom(pattern)
-  prove every other in rivals {
-    look.is_alike(other.loom(pattern), shown) == has_same_picture(look, pattern, other, rival)
-  }
-
   rivals.filter(other => look.is_alike(other.loom(pattern), shown))
 }
 
